@@ -1,0 +1,52 @@
+// What the tests share: sample texts, and a check of a tree's shape.
+import random
+import ./counts { Counts }
+import ./tree { Tree }
+
+// The kinds of text that are hard in different ways.
+pub table Style | pieces: List<Text> {
+  mixed         | ["a", "word ", "é", "€", "🦀", "\n", "\r\n", "\r", "\u{2028}", "\u{0}", "e\u{301}"]
+  one_line      | ["a", "b", "c"]
+  wide          | ["🦀", "😀", "\u{10ffff}"]
+  breaks        | ["\n", "\r\n"]
+}
+
+// Returns a text of `size` bytes, which is the same each time for the same arguments.
+pub fn sample(style: Style, size: Int, seed: u64 = 1) -> Text {
+  var rng = random.new(seed), text = ""
+  pieces = style.pieces
+  while text.size < min(size, 1500) { text.add(pieces[rng.below(pieces.size)]) }
+
+  // A long text repeats, for speed. The numbers keep its parts from being mistaken for each other.
+  block = copy text
+  while text.size < size { text.add("{text.size}{block}") }
+
+  whole_chars = text.first_bytes(size)
+  whole_chars + ".".repeat(size - whole_chars.size)
+}
+
+// Sizes on both sides of each point where a new tree changes shape.
+pub const sizes: List<Int> = [0, 1, 255, 256, 1024, 1025, 1600, 12_544, 12_545, 40_000, 160_000]
+
+// Checks the shape that makes a tree's operations logarithmic, and the counts that it has stored.
+pub fn expect_sound(tree: Tree, is_root: Bool = true) {
+  match tree.body {
+    :leaf(chunk) => {
+      expect tree.height == 0
+      expect (is_root or chunk.size >= 256) and chunk.size <= 1024
+      expect chunk.value.bytes.utf8() is not none
+      expect tree.counts
+        == Counts { bytes: chunk.size, chars: chunk.char_count(), breaks: chunk.count("\n") }
+    }
+    :branch(children) => {
+      expect (if is_root { 2 } else { 4 }) <= children.size <= 16
+      expect tree.counts.bytes == children.sum(child => child.counts.bytes)
+      expect tree.counts.chars == children.sum(child => child.counts.chars)
+      expect tree.counts.breaks == children.sum(child => child.counts.breaks)
+      for child in children.value {
+        expect child.height == tree.height - 1
+        expect_sound(child, is_root: false)
+      }
+    }
+  }
+}

@@ -1,0 +1,70 @@
+// A B-tree of chunks of text, whose nodes are shared between versions.
+//
+// All chunks are at the same depth, and every node but the root is at least a quarter full, so the
+// height is logarithmic in the size. New nodes are left with room to grow, so that most edits
+// neither split nor merge one.
+
+import ./counts { Counts }
+
+// These are in bytes.
+const min_chunk = 256
+const new_chunk = 768
+const max_chunk = 1024
+
+const min_children = 4
+const new_children = 12
+const max_children = 16
+
+// The counts are outside the shared part, so a search can pass over a child without loading it.
+pub type Tree { pub readonly counts: Counts, pub readonly height: Int, pub readonly body: Body }
+pub type Body = leaf(Frozen<Text>) | branch(Frozen<List<Tree>>)
+
+pub fn Tree.of(text: Str) -> Tree {
+  if text.size <= max_chunk { return leaf(text) }
+
+  var leaves = List<Tree>(), rest = text
+  while rest.size > max_chunk {
+    // Taking at most half leaves enough for the last chunk.
+    chunk = rest.first_bytes(min(new_chunk, rest.size / 2))
+    leaves.push(leaf(chunk))
+    rest = rest[chunk.size..]
+  }
+
+  leaves.push(leaf(rest))
+  gather(leaves)
+}
+
+fn leaf(take chunk: Text) -> Tree {
+  Tree { counts: Counts.of(chunk), height: 0, body: :leaf(Frozen.of(chunk)) }
+}
+
+fn branch(take children: List<Tree>) -> Tree {
+  var counts = Counts {}
+  for child in children { counts = counts.plus(child.counts) }
+  Tree { counts, height: children[0].height + 1, body: :branch(Frozen.of(children)) }
+}
+
+// Makes one tree of any number of siblings, which have the same height and are full enough.
+fn gather(take siblings: List<Tree>) -> Tree {
+  if siblings.is_empty() { return leaf("") }
+  if siblings.size == 1 { return siblings[0] }
+  if siblings.size <= max_children { return branch(siblings) }
+
+  var parents = List<Tree>(), rest = siblings[..]
+  while rest.size > max_children {
+    count = min(new_children, rest.size / 2)
+    parents.push(branch(copy rest[..count]))
+    rest = rest[count..]
+  }
+
+  parents.push(branch(copy rest))
+  gather(parents)
+}
+
+// Adds all of the tree's text to `out`.
+pub fn Tree.write_to(self, edit out: Text) {
+  match @body {
+    :leaf(chunk) => out.add(chunk.value)
+    :branch(children) => for child in children.value { child.write_to(edit out) }
+  }
+}
