@@ -12,6 +12,9 @@ import ./tree { Tree }
 
 pub type Rope { root: Tree }
 
+// An iterator of Strs, which are borrowed from a rope.
+pub type Chunks = tree.Chunks
+
 Rope is Shown {
   // Copies the whole text into one string.
   fn text(self) -> Text {
@@ -34,3 +37,7 @@ pub fn Rope.char_count(self) -> Int { @root.counts.chars }
 pub fn Rope.line_count(self) -> Int { @root.counts.breaks + 1 }
 
 pub fn Rope.is_empty(self) -> Bool { @byte_count() == 0 }
+
+// Walks the text in order without copying it. Each chunk is one or more whole characters. Where
+// chunks end depends on how the rope was made, and may be between a CR and its LF.
+pub fn Rope.chunks(self) -> Chunks { @root.chunks() }

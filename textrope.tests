@@ -5,6 +5,8 @@ fn expect_holds(rope: Rope, text: Str) {
   expect rope.byte_count() == text.size and rope.is_empty() == text.is_empty()
   expect rope.char_count() == text.char_count()
   expect rope.line_count() == text.count("\n") + 1
+  expect rope.chunks().list().join("") == text
+  expect rope.chunks().all(chunk => not chunk.is_empty())
   expect_sound(rope.root)
 }
 
@@ -21,4 +23,11 @@ test "a new rope holds any string" (text: Text) { expect_holds(Rope(text), text)
 test "a new rope of any size is balanced" {
   text = sample(each(Style.all), each(sizes))
   expect_holds(Rope(text), text)
+}
+
+test "a walk that has ended stays ended" {
+  rope = Rope(sample(:mixed, each(0, 1, 40_000)))
+  var chunks = rope.chunks()
+  while chunks.next() is not none {}
+  expect chunks.next() is none
 }

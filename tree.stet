@@ -68,3 +68,35 @@ pub fn Tree.write_to(self, edit out: Text) {
     :branch(children) => for child in children.value { child.write_to(edit out) }
   }
 }
+
+// A walk over a tree's chunks. For each level that it's in, it has the nodes that are still to
+// come.
+pub type Chunks { next_node: read Tree?, pending: List<[Tree]> }
+
+pub fn Tree.chunks(self) -> Chunks {
+  Chunks { next_node: if @counts.bytes == 0 { none } else { self }, pending: [] }
+}
+
+pub Chunks is Iterator {
+  fn next(edit self) -> Str? {
+    var node: read Tree = @next_node.take() else try @next_sibling()
+    loop {
+      match node.body {
+        :leaf(chunk) => return chunk.value
+        :branch(children) => {
+          @pending.push(children.value[1..])
+          node = children.value[0]
+        }
+      }
+    }
+  }
+}
+
+fn Chunks.next_sibling(edit self) -> read Tree? {
+  loop {
+    siblings = try @pending.pop()
+    if siblings.is_empty() { continue }
+    @pending.push(siblings[1..])
+    return siblings[0]
+  }
+}
