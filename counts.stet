@@ -3,16 +3,19 @@
 // Each unit is a number of bytes of some kind, and no byte's kind depends on its neighbors. So the
 // counts of a text are the sums of its pieces' counts, wherever it's cut.
 
-// The size of some text. A position is described by the Counts of the text before it.
 pub data Counts { bytes: Int = 0, chars: Int = 0, breaks: Int = 0 }
 
 // In UTF-8, all but the first byte of a character look like 10xxxxxx.
-pub fn starts_char(byte: u8) -> Bool { byte & 0xc0 != 0x80 }
+fn starts_char(byte: u8) -> Bool { byte & 0xc0 != 0x80 }
 
-pub fn is_break(byte: u8) -> Bool { byte == '\n' }
+fn is_break(byte: u8) -> Bool { byte == '\n' }
 
-pub simd fn Counts.of(text: [u8]) -> Counts {
-  Counts { bytes: text.size, chars: text.count(starts_char), breaks: text.count(is_break) }
+pub simd fn count_chars(text: [u8]) -> Int { text.count(starts_char) }
+
+pub simd fn count_breaks(text: [u8]) -> Int { text.count(is_break) }
+
+pub fn Counts.of(text: [u8]) -> Counts {
+  Counts { bytes: text.size, chars: count_chars(text), breaks: count_breaks(text) }
 }
 
 pub fn Counts.plus(self, other: Counts) -> Counts {
@@ -21,4 +24,30 @@ pub fn Counts.plus(self, other: Counts) -> Counts {
     chars: @chars + other.chars,
     breaks: @breaks + other.breaks,
   }
+}
+
+// Returns the offset of the character that has `n` others before it, or the size if there's none.
+pub simd fn find_char(text: [u8], n: Int) -> Int { find_nth(text, n, starts_char) }
+
+// Returns the offset of the line break that has `n` others before it, or the size if there's none.
+pub simd fn find_break(text: [u8], n: Int) -> Int { find_nth(text, n, is_break) }
+
+const block_size = 32
+
+inline fn find_nth(text: [u8], n: Int, matches: fn(u8) -> Bool) -> Int {
+  // Counting is vectorized, so it's quicker to pass over whole blocks first.
+  var start = 0, to_pass = n
+  while start + block_size <= text.size {
+    in_block = text[start..start + block_size].count(matches)
+    if in_block > to_pass { break }
+    to_pass -= in_block
+    start += block_size
+  }
+
+  for at in start..text.size {
+    to_pass -= Int(matches(text[at]))
+    if to_pass < 0 { return at }
+  }
+
+  text.size
 }

@@ -8,12 +8,27 @@
 
 pub module
 
-import ./tree { Tree }
+import ./tree { Place, Tree }
 
 pub type Rope { root: Tree }
 
 // An iterator of Strs, which are borrowed from a rope.
 pub type Chunks = tree.Chunks
+
+// Why a call was refused.
+pub type Error = out_of_range(OutOfRange) | inside_char(Int)
+
+// A position, in the unit that the call takes, and the last one that the call would have accepted.
+pub data OutOfRange { position: Int, last: Int }
+
+Error is Shown {
+  fn text(self) -> Text {
+    match self {
+      :out_of_range(range) => "position {range.position} isn't between 0 and {range.last}"
+      :inside_char(byte) => "byte {byte} is inside a character"
+    }
+  }
+}
 
 Rope is Shown {
   // Copies the whole text into one string.
@@ -41,3 +56,42 @@ pub fn Rope.is_empty(self) -> Bool { @byte_count() == 0 }
 // Walks the text in order without copying it. Each chunk is one or more whole characters. Where
 // chunks end depends on how the rope was made, and may be between a CR and its LF.
 pub fn Rope.chunks(self) -> Chunks { @root.chunks() }
+
+// Returns the number of characters before a byte position.
+pub fn Rope.byte_to_char(self, byte: Int) -> Int fails Error { @at_byte(byte).char() }
+
+// Returns the line that a byte position is on. A line break is part of the line that it ends.
+pub fn Rope.byte_to_line(self, byte: Int) -> Int fails Error { @at_byte(byte).line() }
+
+// Returns the number of bytes before a character position.
+pub fn Rope.char_to_byte(self, char: Int) -> Int fails Error { @at_char(char).byte() }
+
+// Returns the line that a character position is on.
+pub fn Rope.char_to_line(self, char: Int) -> Int fails Error { @at_char(char).line() }
+
+// Returns the byte position at which a line starts.
+pub fn Rope.line_to_byte(self, line: Int) -> Int fails Error { @at_line(line).byte() }
+
+// Returns the character position at which a line starts.
+pub fn Rope.line_to_char(self, line: Int) -> Int fails Error { @at_line(line).char() }
+
+fn Rope.at_byte(self, byte: Int) -> Place {
+  check_position(byte, @byte_count())
+  place = @root.at_byte(byte)
+  if place.is_inside_char() { fail Error.inside_char(byte) }
+  place
+}
+
+fn Rope.at_char(self, char: Int) -> Place {
+  check_position(char, @char_count())
+  @root.at_char(char)
+}
+
+fn Rope.at_line(self, line: Int) -> Place {
+  check_position(line, @line_count() - 1)
+  @root.at_line(line)
+}
+
+fn check_position(position: Int, last: Int) {
+  if position < 0 or position > last { fail Error.out_of_range(OutOfRange { position, last }) }
+}

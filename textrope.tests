@@ -31,3 +31,62 @@ test "a walk that has ended stays ended" {
   while chunks.next() is not none {}
   expect chunks.next() is none
 }
+
+// Walks a plain string a character at a time, and tries each conversion at every `stride`th one.
+fn expect_positions(rope: Rope, text: Str, stride: Int = 1) {
+  var byte = 0, char = 0, line = 0, starts_line = true
+  for c in text.chars {
+    if char % stride == 0 {
+      expect_position(rope, byte, char, line, starts_line)
+      for inside in byte + 1..byte + c.utf8_size() {
+        expect rope.byte_to_char(inside) fails :inside_char(_)
+        expect rope.byte_to_line(inside) fails :inside_char(_)
+      }
+    }
+
+    byte += c.utf8_size()
+    char += 1
+    starts_line = c == '\n'
+    if starts_line { line += 1 }
+  }
+
+  expect_position(rope, byte, char, line, starts_line)
+}
+
+fn expect_position(rope: Rope, byte: Int, char: Int, line: Int, starts_line: Bool) {
+  expect rope.byte_to_char(byte) == char and rope.char_to_byte(char) == byte
+  expect rope.byte_to_line(byte) == line and rope.char_to_line(char) == line
+  if starts_line {
+    expect rope.line_to_byte(line) == byte and rope.line_to_char(line) == char
+  }
+}
+
+test "only an LF ends a line" {
+  rope = Rope("é\r\nb\rc\u{2028}d\n")
+  expect [0, 1, 2].map(line => rope.line_to_char(line)) == [0, 3, 9]
+  expect [0, 1, 2, 3, 8, 9].map(char => rope.char_to_line(char)) == [0, 0, 0, 1, 1, 2]
+}
+
+test "positions in any string are those of a plain walk" (text: Text) {
+  expect_positions(Rope(text), text)
+}
+
+test "positions across many chunks are those of a plain walk" {
+  text = sample(each(Style.all), each(0, 1024, 1025, 13_000))
+  expect_positions(Rope(text), text)
+}
+
+test "a position outside the text is refused" {
+  rope = Rope("é\nb")
+  expect rope.byte_to_char(5) fails :out_of_range(OutOfRange { position: 5, last: 4 })
+  expect rope.byte_to_line(5) fails :out_of_range(OutOfRange { position: 5, last: 4 })
+  expect rope.char_to_byte(4) fails :out_of_range(OutOfRange { position: 4, last: 3 })
+  expect rope.char_to_line(4) fails :out_of_range(OutOfRange { position: 4, last: 3 })
+  expect rope.line_to_byte(2) fails :out_of_range(OutOfRange { position: 2, last: 1 })
+  expect rope.line_to_char(2) fails :out_of_range(OutOfRange { position: 2, last: 1 })
+
+  far = each(-1, Int.min_value(), Int.max_value())
+  expect rope.byte_to_char(far) fails :out_of_range(_)
+  expect rope.char_to_byte(far) fails :out_of_range(_)
+  expect rope.line_to_byte(far) fails :out_of_range(_)
+}

@@ -4,7 +4,7 @@
 // height is logarithmic in the size. New nodes are left with room to grow, so that most edits
 // neither split nor merge one.
 
-import ./counts { Counts }
+import ./counts { Counts, count_breaks, count_chars, find_break, find_char }
 
 // These are in bytes.
 const min_chunk = 256
@@ -98,5 +98,61 @@ fn Chunks.next_sibling(edit self) -> read Tree? {
     if siblings.is_empty() { continue }
     @pending.push(siblings[1..])
     return siblings[0]
+  }
+}
+
+// A position in a tree's text, which can be read in any unit. `passed` counts the chunks that come
+// before `chunk`.
+pub type Place { passed: Counts, chunk: Str, offset: Int }
+
+pub fn Place.byte(self) -> Int { @passed.bytes + @offset }
+
+pub fn Place.char(self) -> Int { @passed.chars + count_chars(@chunk.bytes[..@offset]) }
+
+pub fn Place.line(self) -> Int { @passed.breaks + count_breaks(@chunk.bytes[..@offset]) }
+
+pub fn Place.is_inside_char(self) -> Bool { not @chunk.is_boundary(@offset) }
+
+pub fn Tree.at_byte(self, byte: Int) -> Place {
+  require 0 <= byte <= @counts.bytes
+
+  (passed, chunk) = @find_chunk(byte, counts => counts.bytes)
+  Place { passed, chunk, offset: byte - passed.bytes }
+}
+
+pub fn Tree.at_char(self, char: Int) -> Place {
+  require 0 <= char <= @counts.chars
+
+  (passed, chunk) = @find_chunk(char, counts => counts.chars)
+  Place { passed, chunk, offset: find_char(chunk, char - passed.chars) }
+}
+
+// Returns the start of a line.
+pub fn Tree.at_line(self, line: Int) -> Place {
+  require 0 <= line <= @counts.breaks
+
+  if line == 0 { return @at_byte(0) }
+  (passed, chunk) = @find_chunk(line - 1, counts => counts.breaks)
+  Place { passed, chunk, offset: find_break(chunk, line - 1 - passed.breaks) + 1 }
+}
+
+// Finds the chunk that has the byte, character or break at `position`, or else the last chunk.
+// Returns it with the counts of those before it.
+inline fn Tree.find_chunk(self, position: Int, unit: fn(Counts) -> Int) -> (Counts, Str) {
+  var node: read Tree = self, passed = Counts {}
+  loop {
+    match node.body {
+      :leaf(chunk) => return (passed, chunk.value)
+      :branch(children) => {
+        var index = 0
+        while index < children.size - 1
+            and unit(passed) + unit(children[index].counts) <= position {
+          passed = passed.plus(children[index].counts)
+          index += 1
+        }
+
+        node = children[index]
+      }
+    }
   }
 }
