@@ -8,7 +8,11 @@
 
 pub module
 
-import ./tree { Place, Tree }
+import ./tree { Place, Tree, join }
+
+// The most bytes that a rope can have, so that its number of lines fits in an Int. Since parts are
+// shared, a rope that's joined to itself over and over gets there with little memory.
+pub const max_bytes: Int = Int.max_value() - 1
 
 pub type Rope { root: Tree }
 
@@ -16,7 +20,7 @@ pub type Rope { root: Tree }
 pub type Chunks = tree.Chunks
 
 // Why a call was refused.
-pub type Error = out_of_range(OutOfRange) | inside_char(Int)
+pub type Error = out_of_range(OutOfRange) | inside_char(Int) | too_large
 
 // A position, in the unit that the call takes, and the last one that the call would have accepted.
 pub data OutOfRange { position: Int, last: Int }
@@ -26,6 +30,7 @@ Error is Shown {
     match self {
       :out_of_range(range) => "position {range.position} isn't between 0 and {range.last}"
       :inside_char(byte) => "byte {byte} is inside a character"
+      :too_large => "a rope can't have more than {max_bytes} bytes"
     }
   }
 }
@@ -56,6 +61,12 @@ pub fn Rope.is_empty(self) -> Bool { @byte_count() == 0 }
 // Walks the text in order without copying it. Each chunk is one or more whole characters. Where
 // chunks end depends on how the rope was made, and may be between a CR and its LF.
 pub fn Rope.chunks(self) -> Chunks { @root.chunks() }
+
+// Returns this text followed by the other.
+pub fn Rope.concat(take self, take other: Rope) -> Rope fails Error {
+  check_room(@byte_count(), other.byte_count())
+  Rope { root: join(take @root, take other.root) }
+}
 
 // Returns the number of characters before a byte position.
 pub fn Rope.byte_to_char(self, byte: Int) -> Int fails Error { @at_byte(byte).char() }
@@ -94,4 +105,8 @@ fn Rope.at_line(self, line: Int) -> Place {
 
 fn check_position(position: Int, last: Int) {
   if position < 0 or position > last { fail Error.out_of_range(OutOfRange { position, last }) }
+}
+
+fn check_room(kept: Int, added: Int) {
+  if added > max_bytes - kept { fail Error.too_large }
 }

@@ -90,3 +90,48 @@ test "a position outside the text is refused" {
   expect rope.char_to_byte(far) fails :out_of_range(_)
   expect rope.line_to_byte(far) fails :out_of_range(_)
 }
+
+test "ropes of any two sizes are joined, and stay as they were" {
+  a = sample(:mixed, each(sizes), seed: 1)
+  b = sample(:mixed, each(sizes), seed: 2)
+  left = Rope(a)
+  right = Rope(b)
+  expect_holds(left.concat(right), a + b)
+  expect left.text() == a and right.text() == b
+}
+
+test "a rope that grows at one end stays balanced" {
+  at_front = each(true, false)
+  var rope = Rope(), pieces = List<Text>()
+  for n in 0..1500 {
+    piece = "{n}" + "é".repeat(n % 200)
+    rope = if at_front { Rope(piece).concat(rope) } else { rope.concat(Rope(piece)) }
+    pieces.push(piece)
+  }
+
+  if at_front { pieces.reverse() }
+  expect_holds(rope, pieces.join(""))
+}
+
+test "a CR and an LF that are joined make one break" {
+  rope = Rope("a".repeat(299) + "\r").concat(Rope("\n" + "b".repeat(299)))
+  expect rope.chunks().count() == 2
+  expect rope.line_count() == 2 and rope.line_to_byte(1) == 301 and rope.byte_to_line(300) == 0
+}
+
+// Returns a rope of `max_bytes` line breaks.
+fn largest_rope() -> Rope {
+  var rope = Rope()
+  for _ in 0..62 { rope = rope.concat(rope).concat(Rope("\n\n")) }
+  rope
+}
+
+test "the largest rope works, and can't grow" {
+  rope = largest_rope()
+  expect rope.byte_count() == max_bytes and rope.line_count() == Int.max_value()
+  expect rope.line_to_char(max_bytes) == max_bytes and rope.char_to_line(1 << 62) == 1 << 62
+  expect rope.chunks().first() is some(chunk) and chunk.starts_with("\n")
+  expect rope.concat(Rope()).byte_count() == max_bytes
+  expect rope.concat(Rope("a")) fails :too_large
+  expect rope.concat(rope) fails :too_large
+}

@@ -61,6 +61,52 @@ fn gather(take siblings: List<Tree>) -> Tree {
   gather(parents)
 }
 
+// Returns a tree with the text of both. The time goes by the difference between their heights.
+pub fn join(take left: Tree, take right: Tree) -> Tree {
+  if left.counts.bytes == 0 { return right }
+  if right.counts.bytes == 0 { return left }
+
+  // The shorter tree is joined to the nearest child of the taller one.
+  if left.height > right.height {
+    var children = left.into_children()
+    last = children.remove(children.size - 1)
+    height = last.height
+    children.append(join(last, right).into_level(height))
+    return gather(children)
+  }
+
+  if left.height < right.height {
+    var children = right.into_children()
+    first = children.remove(0)
+    height = first.height
+    return gather(join(left, first).into_level(height) + children)
+  }
+
+  if left.is_full_enough() and right.is_full_enough() { return branch([left, right]) }
+  if left.body is :leaf(a) and right.body is :leaf(b) { return Tree.of(a.value + b.value) }
+  gather(left.into_children() + right.into_children())
+}
+
+// Whether the tree may be another's child, and not just a root.
+fn Tree.is_full_enough(self) -> Bool {
+  match @body {
+    :leaf(_) => @counts.bytes >= min_chunk
+    :branch(children) => children.size >= min_children
+  }
+}
+
+fn Tree.into_children(take self) -> List<Tree> {
+  match take @body {
+    :leaf(_) => panic("only a branch has children")
+    :branch(children) => children.into_owned()
+  }
+}
+
+// Returns the nodes at `height`, of a tree that's as tall as that or one taller.
+fn Tree.into_level(take self, height: Int) -> List<Tree> {
+  if @height == height { [self] } else { @into_children() }
+}
+
 // Adds all of the tree's text to `out`.
 pub fn Tree.write_to(self, edit out: Text) {
   match @body {
