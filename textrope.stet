@@ -20,16 +20,20 @@ pub type Rope { root: Tree }
 pub type Chunks = tree.Chunks
 
 // Why a call was refused.
-pub type Error = out_of_range(OutOfRange) | inside_char(Int) | too_large
+pub type Error = out_of_range(OutOfRange) | inside_char(Int) | backwards(Backwards) | too_large
 
 // A position, in the unit that the call takes, and the last one that the call would have accepted.
 pub data OutOfRange { position: Int, last: Int }
+
+// A range of bytes that ends before it starts.
+pub data Backwards { start: Int, end: Int }
 
 Error is Shown {
   fn text(self) -> Text {
     match self {
       :out_of_range(range) => "position {range.position} isn't between 0 and {range.last}"
       :inside_char(byte) => "byte {byte} is inside a character"
+      :backwards(range) => "the range {range.start}..{range.end} ends before it starts"
       :too_large => "a rope can't have more than {max_bytes} bytes"
     }
   }
@@ -61,6 +65,19 @@ pub fn Rope.is_empty(self) -> Bool { @byte_count() == 0 }
 // Walks the text in order without copying it. Each chunk is one or more whole characters. Where
 // chunks end depends on how the rope was made, and may be between a CR and its LF.
 pub fn Rope.chunks(self) -> Chunks { @root.chunks() }
+
+// Returns the text from byte `start` up to but not including byte `end`.
+pub fn Rope.slice(self, start: Int, end: Int) -> Rope fails Error {
+  @check_range(start, end)
+  Rope { root: @root.slice(start, end) }
+}
+
+// Returns the text of a line, with its line break if it has one.
+pub fn Rope.line(self, line: Int) -> Rope fails Error {
+  start = @line_to_byte(line)
+  end = if line == @line_count() - 1 { @byte_count() } else { @line_to_byte(line + 1) }
+  Rope { root: @root.slice(start, end) }
+}
 
 // Returns this text followed by the other.
 pub fn Rope.concat(take self, take other: Rope) -> Rope fails Error {
@@ -101,6 +118,12 @@ fn Rope.at_char(self, char: Int) -> Place {
 fn Rope.at_line(self, line: Int) -> Place {
   check_position(line, @line_count() - 1)
   @root.at_line(line)
+}
+
+fn Rope.check_range(self, start: Int, end: Int) {
+  _ = @at_byte(start)
+  if end != start { _ = @at_byte(end) }
+  if end < start { fail Error.backwards(Backwards { start, end }) }
 }
 
 fn check_position(position: Int, last: Int) {

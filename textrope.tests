@@ -135,3 +135,47 @@ test "the largest rope works, and can't grow" {
   expect rope.concat(Rope("a")) fails :too_large
   expect rope.concat(rope) fails :too_large
 }
+
+test "a slice is that of a plain string, or is refused where that would be" (text: Text) {
+  short = text.first_bytes(12)
+  rope = Rope(short)
+  for start in -1..short.size + 2 {
+    for end in -1..short.size + 2 {
+      match short.slice(start, end) {
+        some(part) => expect_holds(rope.slice(start, end), part)
+        none => expect rope.slice(start, end) fails _
+      }
+    }
+  }
+}
+
+test "a refused slice says why" {
+  rope = Rope("aéb")
+  expect rope.slice(0, 5) fails :out_of_range(OutOfRange { position: 5, last: 4 })
+  expect rope.slice(2, 2) fails :inside_char(2)
+  expect rope.slice(0, 2) fails :inside_char(2)
+  expect rope.slice(3, 1) fails :backwards(Backwards { start: 3, end: 1 })
+}
+
+// Positions on and beside the ends of chunks and branches, in a new rope of 160,000 ASCII bytes.
+const edges: List<Int> = [0, 1, 767, 768, 769, 9215, 9216, 9217, 20_000, 82_944, 159_999, 160_000]
+
+test "slices that end on or beside the ends of nodes are balanced" {
+  text = sample(:one_line, 160_000)
+  rope = Rope(text)
+  for i, start in edges {
+    for end in edges[i..] { expect_holds(rope.slice(start, end), text[start..end]) }
+  }
+}
+
+test "each line has its break, and the last has none" {
+  text = sample(each(Style.all), each(0, 3000))
+  rope = Rope(text)
+  lines = text.split('\n').list()
+  for n, line in lines {
+    expect rope.line(n).text() == line + if n < lines.size - 1 { "\n" } else { "" }
+  }
+
+  expect rope.line(lines.size) fails :out_of_range(_)
+  expect rope.line(-1) fails :out_of_range(_)
+}

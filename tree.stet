@@ -107,6 +107,39 @@ fn Tree.into_level(take self, height: Int) -> List<Tree> {
   if @height == height { [self] } else { @into_children() }
 }
 
+// Returns the text between two byte positions, neither of which is inside a character.
+pub fn Tree.slice(self, start: Int, end: Int) -> Tree {
+  require 0 <= start <= end <= @counts.bytes
+
+  if start == end { return leaf("") }
+  if end - start == @counts.bytes { return self }
+  match @body {
+    :leaf(chunk) => leaf(chunk.value[start..end])
+    :branch(children) => {
+      (first, first_start) = find_child(children.value, start)
+      (last, last_start) = find_child(children.value, end - 1)
+      if first == last {
+        return children[first].slice(start - first_start, end - first_start)
+      }
+
+      head = children[first].slice(start - first_start, children[first].counts.bytes)
+      tail = children[last].slice(0, end - last_start)
+      join(join(head, gather(copy children.value[first + 1..last])), tail)
+    }
+  }
+}
+
+// Finds the child that has a byte, or else the last child. Returns its index, and where it starts.
+fn find_child(children: [Tree], byte: Int) -> (Int, Int) {
+  var index = 0, start = 0
+  while index < children.size - 1 and start + children[index].counts.bytes <= byte {
+    start += children[index].counts.bytes
+    index += 1
+  }
+
+  (index, start)
+}
+
 // Adds all of the tree's text to `out`.
 pub fn Tree.write_to(self, edit out: Text) {
   match @body {
