@@ -26,6 +26,14 @@ pub fn Counts.plus(self, other: Counts) -> Counts {
   }
 }
 
+pub fn Counts.minus(self, other: Counts) -> Counts {
+  Counts {
+    bytes: @bytes - other.bytes,
+    chars: @chars - other.chars,
+    breaks: @breaks - other.breaks,
+  }
+}
+
 // Returns the offset of the character that has `n` others before it, or the size if there's none.
 pub simd fn find_char(text: [u8], n: Int) -> Int { find_nth(text, n, starts_char) }
 

@@ -66,6 +66,21 @@ pub fn Rope.is_empty(self) -> Bool { @byte_count() == 0 }
 // chunks end depends on how the rope was made, and may be between a CR and its LF.
 pub fn Rope.chunks(self) -> Chunks { @root.chunks() }
 
+// Returns a version with `text` inserted at a byte position.
+pub fn Rope.insert(take self, at: Int, text: Str) -> Rope fails Error { @replace(at, at, text) }
+
+// Returns a version without the bytes from `start` up to but not including `end`.
+pub fn Rope.delete(take self, start: Int, end: Int) -> Rope fails Error { @replace(start, end, "") }
+
+// Returns a version with `text` in place of the bytes from `start` up to but not including `end`.
+pub fn Rope.replace(take self, start: Int, end: Int, text: Str) -> Rope fails Error {
+  @check_range(start, end)
+  check_room(@byte_count() - (end - start), text.size)
+  var root = take @root
+  root.replace(start, end, text)
+  Rope { root }
+}
+
 // Returns the text from byte `start` up to but not including byte `end`.
 pub fn Rope.slice(self, start: Int, end: Int) -> Rope fails Error {
   @check_range(start, end)

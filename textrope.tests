@@ -134,6 +134,10 @@ test "the largest rope works, and can't grow" {
   expect rope.concat(Rope()).byte_count() == max_bytes
   expect rope.concat(Rope("a")) fails :too_large
   expect rope.concat(rope) fails :too_large
+  expect rope.insert(7, "a") fails :too_large
+  expect rope.replace(7, 8, "é") fails :too_large
+  expect rope.replace(7, 9, "é").char_count() == max_bytes - 1
+  expect rope.delete(1, max_bytes - 1).text() == "\n\n"
 }
 
 test "a slice is that of a plain string, or is refused where that would be" (text: Text) {
@@ -178,4 +182,52 @@ test "each line has its break, and the last has none" {
 
   expect rope.line(lines.size) fails :out_of_range(_)
   expect rope.line(-1) fails :out_of_range(_)
+}
+
+test "an edit makes a new version, and leaves the old one" {
+  first = Rope("héllo\nworld")
+  second = first.insert(7, "wide ")
+  third = second.delete(1, 3)
+  expect third.replace(0, 4, "bye").text() == "bye\nwide world"
+  expect [first, second, third].map(rope => rope.text())
+    == ["héllo\nworld", "héllo\nwide world", "hllo\nwide world"]
+}
+
+test "an edit is refused where a slice would be" {
+  rope = Rope("aéb")
+  expect rope.insert(2, "x") fails :inside_char(2)
+  expect rope.insert(2, "") fails :inside_char(2)
+  expect rope.insert(5, "x") fails :out_of_range(_)
+  expect rope.delete(1, 2) fails :inside_char(2)
+  expect rope.delete(3, 1) fails :backwards(_)
+  expect rope.replace(Int.min_value(), Int.max_value(), "x") fails :out_of_range(_)
+}
+
+test "edits that end on or beside the ends of nodes are balanced" {
+  text = sample(:one_line, 160_000)
+  added = sample(:mixed, each(0, 5, 300, 20_000))
+  rope = Rope(text)
+  for i, start in edges {
+    for end in edges[i..] {
+      expect_holds(rope.replace(start, end, added), text[..start] + added + text[end..])
+    }
+  }
+
+  expect_holds(rope, text)
+}
+
+test "typing in one place, and then deleting it all, keeps a rope balanced" {
+  var rope = Rope("[]")
+  for n in 0..20_000 {
+    rope = rope.insert(1 + 4 * n, "🦀")
+    if n % 100 == 0 { expect_sound(rope.root) }
+  }
+
+  expect_holds(rope, "[" + "🦀".repeat(20_000) + "]")
+  for n in 0..20_000 {
+    rope = rope.delete(1, 5)
+    if n % 100 == 0 { expect_sound(rope.root) }
+  }
+
+  expect_holds(rope, "[]")
 }

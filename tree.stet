@@ -129,6 +129,45 @@ pub fn Tree.slice(self, start: Int, end: Int) -> Tree {
   }
 }
 
+// Replaces the text between two byte positions, neither of which is inside a character. A node on
+// the way is copied if another version has it too, and is otherwise changed in place.
+pub fn Tree.replace(edit self, start: Int, end: Int, text: Str) {
+  require 0 <= start <= end <= @counts.bytes
+
+  match edit @body {
+    :leaf(chunk) => if chunk.size - (end - start) + text.size <= max_chunk {
+      @counts = @counts.minus(Counts.of(chunk.value[start..end])).plus(Counts.of(text))
+      chunk.edit_value(it => it.replace_range(start, end, text))
+      return
+    }
+    :branch(children) => {
+      (index, offset) = find_child(children.value, start)
+      if end <= offset + children[index].counts.bytes {
+        others = @counts.minus(children[index].counts)
+        children.edit_value(it => it[index].replace(start - offset, end - offset, text))
+        child = children[index]
+        if child.height == @height - 1 and child.is_full_enough() {
+          @counts = others.plus(child.counts)
+        } else {
+          self = rejoin(children.value, index)
+        }
+
+        return
+      }
+    }
+  }
+
+  // The edit overflows this chunk, or spans several of this node's children.
+  self = join(join(@slice(0, start), Tree.of(text)), @slice(end, @counts.bytes))
+}
+
+// Makes a balanced tree of siblings, of which the one at `misfit` may have any height or size.
+fn rejoin(siblings: [Tree], misfit: Int) -> Tree {
+  before = gather(copy siblings[..misfit])
+  after = gather(copy siblings[misfit + 1..])
+  join(join(before, siblings[misfit]), after)
+}
+
 // Finds the child that has a byte, or else the last child. Returns its index, and where it starts.
 fn find_child(children: [Tree], byte: Int) -> (Int, Int) {
   var index = 0, start = 0
