@@ -1,3 +1,4 @@
+import random
 import ./helpers { Style, expect_sound, sample, sizes }
 
 fn expect_holds(rope: Rope, text: Str) {
@@ -153,6 +154,15 @@ test "a slice is that of a plain string, or is refused where that would be" (tex
   }
 }
 
+test "each refusal has a message" {
+  expect "{Error.out_of_range(OutOfRange { position: 5, last: 4 })}"
+    == "position 5 isn't between 0 and 4"
+  expect "{Error.inside_char(2)}" == "byte 2 is inside a character"
+  expect "{Error.backwards(Backwards { start: 3, end: 1 })}"
+    == "the range 3..1 ends before it starts"
+  expect "{Error.too_large}" == "a rope can't have more than 9223372036854775806 bytes"
+}
+
 test "a refused slice says why" {
   rope = Rope("aéb")
   expect rope.slice(0, 5) fails :out_of_range(OutOfRange { position: 5, last: 4 })
@@ -230,4 +240,79 @@ test "typing in one place, and then deleting it all, keeps a rope balanced" {
   }
 
   expect_holds(rope, "[]")
+}
+
+// A generated step only says roughly how long its ranges and texts are, so that each scale comes up
+// often. The test's seed chooses the rest.
+type Step = replace(Length, Style, Length) | slice(Length) | append | prepend | go_back
+type Steps = List<Step> where it.size <= 16
+
+table Length | most: Int {
+  nothing    | 0
+  few        | 8
+  chunk      | 1200
+  branch     | 15_000
+  tree       | 200_000
+}
+
+data Version { rope: Rope, text: Text }
+
+// Chooses a range of whole characters. One in four is at the start or the end of the text.
+fn pick_range(edit rng: random.Rng, text: Str, length: Length) -> (Int, Int) {
+  size = rng.below(min(length.most, text.size) + 1)
+  room = text.size - size
+  start = if rng.below(4) == 0 { room * rng.below(2) } else { rng.below(room + 1) }
+  (text.first_bytes(start).size, text.first_bytes(start + size).size)
+}
+
+// Takes a step with the rope, and the same step with the plain string.
+fn Version.take_step(edit self, step: Step, other: Version, edit rng: random.Rng) {
+  match step {
+    :replace(removed, style, added) => {
+      (start, end) = pick_range(edit rng, @text, removed)
+      new_text = sample(style, rng.below(added.most + 1))
+      @rope = @rope.replace(start, end, new_text)
+      @text.replace_range(start, end, new_text)
+    }
+    :slice(length) => {
+      (start, end) = pick_range(edit rng, @text, length)
+      self = Version { rope: @rope.slice(start, end), text: @text[start..end] }
+    }
+    :append => self = Version { rope: @rope.concat(other.rope), text: @text + other.text }
+    :prepend => self = Version { rope: other.rope.concat(@rope), text: other.text + @text }
+    :go_back => self = other
+  }
+}
+
+test "every version agrees with a plain string" (first: Length, steps: Steps, seed: u64) {
+  text = sample(:mixed, first.most, seed)
+  var rng = random.new(seed), current = Version { rope: Rope(text), text }
+  var versions: List<Version> = [current]
+  for step in steps {
+    current.take_step(step, versions[rng.below(versions.size)], edit rng)
+    expect current.rope.text() == current.text
+    expect_sound(current.rope.root)
+    versions.push(current)
+  }
+
+  expect_positions(current.rope, current.text, stride: 1 + current.text.size / 500)
+  expect versions.all(version => version.rope.text() == version.text)
+}
+
+// Most of these edits are made in place, since only a few versions are kept.
+test "a long run of edits agrees with a plain string" {
+  text = sample(:mixed, 160_000)
+  var rng = random.new(each(1, 2, 3)), current = Version { rope: Rope(text), text }
+  var kept: List<Version> = [current]
+  lengths = [Length.nothing, :few, :few, :chunk, :chunk, :chunk, :branch]
+  for n in 0..2000 {
+    removed = lengths[rng.below(lengths.size)]
+    added = lengths[rng.below(lengths.size)]
+    current.take_step(:replace(removed, Style.all[n % 4], added), kept[0], edit rng)
+    if n % 20 == 0 { expect_sound(current.rope.root) }
+    if n % 200 == 0 { kept.push(current) }
+  }
+
+  expect_positions(current.rope, current.text, stride: 7)
+  for version in kept + [current] { expect_holds(version.rope, version.text) }
 }
