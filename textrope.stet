@@ -49,6 +49,30 @@ Rope is Shown {
   }
 }
 
+// Two ropes are equal if their texts are, wherever their chunks end.
+Rope is Equal {
+  fn equals(self, other: Rope) -> Bool {
+    if @root.counts != other.root.counts { return false }
+
+    var theirs = other.chunks(), unmatched: [u8] = []
+    for chunk in @chunks() {
+      var rest = chunk.bytes
+      while not rest.is_empty() {
+        if unmatched.is_empty() {
+          unmatched = (theirs.next() else panic("the sizes match")).bytes
+        }
+
+        size = min(rest.size, unmatched.size)
+        if rest[..size] != unmatched[..size] { return false }
+        rest = rest[size..]
+        unmatched = unmatched[size..]
+      }
+    }
+
+    true
+  }
+}
+
 // Copies a string into a new rope.
 pub fn Rope.new(text: Str = "") -> Rope { Rope { root: Tree.of(text) } }
 

@@ -242,6 +242,24 @@ test "typing in one place, and then deleting it all, keeps a rope balanced" {
   expect_holds(rope, "[]")
 }
 
+test "ropes are equal when their texts are" (a: Text, b: Text) {
+  expect (Rope(a) == Rope(b)) == (a == b)
+  expect Rope(a).concat(Rope(b)) == Rope(a + b)
+}
+
+test "equality doesn't depend on where chunks end" {
+  text = sample(:one_line, 20_000)
+  cut = each(300, 767, 10_001)
+  whole = Rope(text)
+  joined = Rope(text[..cut]).concat(Rope(text[cut..]))
+  expect whole.chunks().list() != joined.chunks().list()
+  expect whole == joined and joined == whole
+
+  at = each(0, cut - 1, cut, 19_999)
+  changed = joined.replace(at, at + 1, "?")
+  expect whole != changed and changed != whole
+}
+
 // A generated step only says roughly how long its ranges and texts are, so that each scale comes up
 // often. The test's seed chooses the rest.
 type Step = replace(Length, Style, Length) | slice(Length) | append | prepend | go_back
