@@ -1,0 +1,77 @@
+// Times each operation on ropes of several sizes. The largest needs about 3 GB of memory.
+import random
+import textrope { Rope }
+
+const calls = 200_000
+const log_line = "2027-01-06 09:00:00 request from Zoë took 12 µs, status 200\n"
+
+fn report(name: Str, start: MonotonicTime, count: Int, result: Int) {
+  nanos = (Clock.monotonic() - start).micros() * 1000 / count
+  Console.print("  {name.pad_end(28)}{nanos.with_commas().pad_start(14)} ns  ({result})")
+}
+
+// Prints the mean time of a step. Its results are summed and printed, so that no work is dropped.
+fn time<E>(name: Str, count: Int, step: fn(Int) -> Int fails E) fails E {
+  start = Clock.monotonic()
+  var sum = 0
+  for n in 0..count { sum += step(n) }
+  report(name, start, count, sum)
+}
+
+// Returns positions that are between characters, in a rope that's all `log_line`s.
+fn line_starts(rope: Rope) -> List<Int> {
+  var rng = random.new(1)
+  List.filled_by(calls, _ => rng.below(rope.line_count() - 1) * log_line.size)
+}
+
+fn time_reads(rope: Rope) {
+  starts = line_starts(rope)
+  time("byte_to_char", calls, n => rope.byte_to_char(starts[n]))
+  time("char_to_byte", calls, n => rope.char_to_byte(starts[n] * 9 / 10))
+  time("line_to_byte", calls, n => rope.line_to_byte(starts[n] / log_line.size))
+  time("line", calls, n => rope.line(starts[n] / log_line.size).byte_count())
+  time("slice", calls, n => {
+    other = starts[calls - 1 - n]
+    rope.slice(min(starts[n], other), max(starts[n], other)).byte_count()
+  })
+
+  time("concat", calls, _ => rope.concat(rope).byte_count())
+  time("walk all chunks", 1, _ => rope.chunks().count())
+}
+
+fn time_edits(original: Rope) {
+  starts = line_starts(original)
+  time("insert, old version kept", calls, n => original.insert(starts[n], "x").byte_count())
+
+  // These aren't closures, which wouldn't own the rope, and so would keep its old version.
+  var rope = original, start = Clock.monotonic()
+  for n in 0..calls { rope = rope.insert(starts[0] + n, "x") }
+  report("type in one place", start, calls, rope.byte_count())
+
+  rope = original
+  start = Clock.monotonic()
+  for at in starts { rope = rope.insert(at, log_line) }
+  report("insert a line anywhere", start, calls, rope.byte_count())
+
+  start = Clock.monotonic()
+  for at in starts { rope = rope.delete(at, at + log_line.size) }
+  report("delete a line anywhere", start, calls, rope.byte_count())
+}
+
+fn main() {
+  for megabytes in [1, 32, 1000] {
+    var text = log_line.repeat(megabytes * 1_000_000 / log_line.size), rope = Rope()
+    Console.print("{megabytes} MB")
+    time("new", 1, _ => {
+      rope = Rope(text)
+      rope.line_count()
+    })
+
+    time_reads(rope)
+    time_edits(rope)
+    time("insert in a plain string", 20, _ => {
+      text.insert(text.first_bytes(text.size / 2).size, log_line)
+      1
+    })
+  }
+}
