@@ -10,11 +10,21 @@ fn starts_char(byte: u8) -> Bool { byte & 0xc0 != 0x80 }
 
 fn is_break(byte: u8) -> Bool { byte == '\n' }
 
-pub simd fn count_chars(text: [u8]) -> Int { text.count(starts_char) }
+pub simd fn count_chars(text: [u8]) -> Int {
+  claim result == chars_in(text)
 
-pub simd fn count_breaks(text: [u8]) -> Int { text.count(is_break) }
+  text.count(starts_char)
+}
+
+pub simd fn count_breaks(text: [u8]) -> Int {
+  claim result == breaks_in(text)
+
+  text.count(is_break)
+}
 
 pub fn Counts.of(text: [u8]) -> Counts {
+  claim result.measure(text)
+
   Counts { bytes: text.size, chars: count_chars(text), breaks: count_breaks(text) }
 }
 
@@ -35,17 +45,35 @@ pub fn Counts.minus(self, other: Counts) -> Counts {
 }
 
 // Returns the offset of the character that has `n` others before it, or the size if there's none.
-pub simd fn find_char(text: [u8], n: Int) -> Int { find_nth(text, n, starts_char) }
+pub simd fn find_char(text: [u8], n: Int) -> Int {
+  require n >= 0
+  claim 0 <= result <= text.size and text.is_boundary(result)
+  claim chars_in(text[..result]) == min(n, chars_in(text))
+  claim (result < text.size) == (n < chars_in(text))
+
+  find_nth(text, n, starts_char)
+}
 
 // Returns the offset of the line break that has `n` others before it, or the size if there's none.
-pub simd fn find_break(text: [u8], n: Int) -> Int { find_nth(text, n, is_break) }
+pub simd fn find_break(text: [u8], n: Int) -> Int {
+  require n >= 0
+  claim if n < breaks_in(text) {
+    0 <= result < text.size and text[result] == '\n' and breaks_in(text[..result]) == n
+  }
+
+  find_nth(text, n, is_break)
+}
 
 const block_size = 32
 
 inline fn find_nth(text: [u8], n: Int, matches: fn(u8) -> Bool) -> Int {
+  proved require n >= 0
+
   // Counting is vectorized, so it's quicker to pass over whole blocks first.
   var start = 0, to_pass = n
   while start + block_size <= text.size {
+    invariant 0 <= start <= text.size and 0 <= to_pass == n - text[..start].count(matches)
+
     in_block = text[start..start + block_size].count(matches)
     if in_block > to_pass { break }
     to_pass -= in_block
@@ -53,9 +81,28 @@ inline fn find_nth(text: [u8], n: Int, matches: fn(u8) -> Bool) -> Int {
   }
 
   for at in start..text.size {
+    invariant 0 <= to_pass == n - text[..at].count(matches)
+
     to_pass -= Int(matches(text[at]))
     if to_pass < 0 { return at }
   }
 
   text.size
+}
+
+// The claims are written in terms of these definitions, which are never compiled.
+
+pub spec fn chars_in(text: [u8]) -> Int { text.count(byte => not 128 <= byte < 192) }
+
+// Counting the bytes that start a character counts the Unicode scalar values.
+pub proof fn chars_in_counts_chars(text: [u8]) {
+  claim chars_in(text) == text.char_count()
+
+  if text.size > 0 { chars_in_counts_chars(text[..text.size - 1]) }
+}
+
+pub spec fn breaks_in(text: [u8]) -> Int { text.count(byte => byte == '\n') }
+
+pub spec fn Counts.measure(self, text: [u8]) -> Bool {
+  @bytes == text.size and @chars == chars_in(text) and @breaks == breaks_in(text)
 }
