@@ -8,6 +8,7 @@
 
 pub module
 
+import ./counts { breaks_in, chars_in }
 import ./tree { Place, Tree, join }
 
 // The most bytes that a rope can have, so that its number of lines fits in an Int. Since parts are
@@ -42,6 +43,8 @@ Error is Shown {
 Rope is Shown {
   // Copies the whole text into one string.
   fn text(self) -> Text {
+    claim result.bytes == @bytes()
+
     var out = ""
     out.reserve(@byte_count())
     @root.write_to(edit out)
@@ -74,15 +77,31 @@ Rope is Equal {
 }
 
 // Copies a string into a new rope.
-pub fn Rope.new(text: Str = "") -> Rope { Rope { root: Tree.of(text) } }
+pub fn Rope.new(text: Str = "") -> Rope {
+  claim result.bytes() == text.bytes
 
-pub fn Rope.byte_count(self) -> Int { @root.counts.bytes }
+  Rope { root: Tree.of(text) }
+}
 
-pub fn Rope.char_count(self) -> Int { @root.counts.chars }
+pub fn Rope.byte_count(self) -> Int {
+  claim result == @bytes().size
+
+  @root.counts.bytes
+}
+
+pub fn Rope.char_count(self) -> Int {
+  claim result == chars_in(@bytes())
+
+  @root.counts.chars
+}
 
 // One more than the number of line breaks. So an empty rope has one line, and a rope that ends with
 // a break has an empty last line.
-pub fn Rope.line_count(self) -> Int { @root.counts.breaks + 1 }
+pub fn Rope.line_count(self) -> Int {
+  claim result == breaks_in(@bytes()) + 1
+
+  @root.counts.breaks + 1
+}
 
 pub fn Rope.is_empty(self) -> Bool { @byte_count() == 0 }
 
@@ -91,13 +110,29 @@ pub fn Rope.is_empty(self) -> Bool { @byte_count() == 0 }
 pub fn Rope.chunks(self) -> Chunks { @root.chunks() }
 
 // Returns a version with `text` inserted at a byte position.
-pub fn Rope.insert(take self, at: Int, text: Str) -> Rope fails Error { @replace(at, at, text) }
+pub fn Rope.insert(take self, at: Int, text: Str) -> Rope fails Error {
+  spec was = (old self).bytes()
+
+  claim if succeeds { result.bytes() == was[..at] + text.bytes + was[at..] }
+
+  @replace(at, at, text)
+}
 
 // Returns a version without the bytes from `start` up to but not including `end`.
-pub fn Rope.delete(take self, start: Int, end: Int) -> Rope fails Error { @replace(start, end, "") }
+pub fn Rope.delete(take self, start: Int, end: Int) -> Rope fails Error {
+  spec was = (old self).bytes()
+
+  claim if succeeds { result.bytes() == was[..start] + was[end..] }
+
+  @replace(start, end, "")
+}
 
 // Returns a version with `text` in place of the bytes from `start` up to but not including `end`.
 pub fn Rope.replace(take self, start: Int, end: Int, text: Str) -> Rope fails Error {
+  spec was = (old self).bytes()
+
+  claim if succeeds { result.bytes() == was[..start] + text.bytes + was[end..] }
+
   @check_range(start, end)
   check_room(@byte_count() - (end - start), text.size)
   var root = take @root
@@ -107,6 +142,8 @@ pub fn Rope.replace(take self, start: Int, end: Int, text: Str) -> Rope fails Er
 
 // Returns the text from byte `start` up to but not including byte `end`.
 pub fn Rope.slice(self, start: Int, end: Int) -> Rope fails Error {
+  claim if succeeds { result.bytes() == @bytes()[start..end] }
+
   @check_range(start, end)
   Rope { root: @root.slice(start, end) }
 }
@@ -120,6 +157,10 @@ pub fn Rope.line(self, line: Int) -> Rope fails Error {
 
 // Returns this text followed by the other.
 pub fn Rope.concat(take self, take other: Rope) -> Rope fails Error {
+  spec joined = (old self).bytes() + (old other).bytes()
+
+  claim if joined.size > max_bytes { fails } else { succeeds and result.bytes() == joined }
+
   check_room(@byte_count(), other.byte_count())
   Rope { root: join(take @root, take other.root) }
 }
@@ -172,3 +213,6 @@ fn check_position(position: Int, last: Int) {
 fn check_room(kept: Int, added: Int) {
   if added > max_bytes - kept { fail Error.too_large }
 }
+
+// The plain string that a rope stands for. This is only for claims, and is never compiled.
+pub spec fn Rope.bytes(self) -> [u8] { @root.text() }

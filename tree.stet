@@ -4,7 +4,7 @@
 // height is logarithmic in the size. New nodes are left with room to grow, so that most edits
 // neither split nor merge one.
 
-import ./counts { Counts, count_breaks, count_chars, find_break, find_char }
+import ./counts { Counts, breaks_in, chars_in, count_breaks, count_chars, find_break, find_char }
 
 // These are in bytes.
 const min_chunk = 256
@@ -17,13 +17,27 @@ const max_children = 16
 
 // The counts are outside the shared part, so a search can pass over a child without loading it.
 pub type Tree { pub readonly counts: Counts, pub readonly height: Int, pub readonly body: Body }
+  claim @counts.measure(@body.text())
+  claim match @body {
+    :leaf(chunk) => @height == 0 and chunk.size <= max_chunk
+    :branch(children) =>
+      2 <= children.size <= max_children and all_fit_at(children.value, @height - 1)
+  }
+  claim @height >= 0 and (@height == 0 or @counts.bytes >= min_chunk)
+
 pub type Body = leaf(Frozen<Text>) | branch(Frozen<List<Tree>>)
 
 pub fn Tree.of(text: Str) -> Tree {
+  claim result.text() == text.bytes
+  claim if text.size <= 2 * max_chunk { result.height <= 1 }
+
   if text.size <= max_chunk { return leaf(text) }
 
   var leaves = List<Tree>(), rest = text
   while rest.size > max_chunk {
+    invariant text_of(leaves) + rest.bytes == text.bytes and all_fit_at(leaves, 0)
+    invariant rest.size >= min_chunk and leaves.size * min_chunk + rest.size <= text.size
+
     // Taking at most half leaves enough for the last chunk.
     chunk = rest.first_bytes(min(new_chunk, rest.size / 2))
     leaves.push(leaf(chunk))
@@ -35,23 +49,49 @@ pub fn Tree.of(text: Str) -> Tree {
 }
 
 fn leaf(take chunk: Text) -> Tree {
+  proved require chunk.size <= max_chunk
+  claim result.text() == (old chunk).bytes and result.height == 0
+
   Tree { counts: Counts.of(chunk), height: 0, body: :leaf(Frozen.of(chunk)) }
 }
 
 fn branch(take children: List<Tree>) -> Tree {
+  proved require 2 <= children.size <= max_children and are_siblings(children)
+  claim result.text() == text_of(old children) and result.height == (old children)[0].height + 1
+  claim if (old children).size >= min_children { result.is_full_enough() }
+
   var counts = Counts {}
-  for child in children { counts = counts.plus(child.counts) }
+  for index, child in children {
+    invariant counts.measure(text_of(children[..index]))
+
+    counts = counts.plus(child.counts)
+  }
+
   Tree { counts, height: children[0].height + 1, body: :branch(Frozen.of(children)) }
 }
 
 // Makes one tree of any number of siblings, which have the same height and are full enough.
 fn gather(take siblings: List<Tree>) -> Tree {
+  spec given = old siblings
+
+  proved require are_siblings(siblings)
+  claim result.text() == text_of(given)
+  claim if given.size == 1 { result.height == given[0].height and result.is_full_enough() }
+  claim if 2 <= given.size <= max_children { result.height == given[0].height + 1 }
+  claim if min_children <= given.size <= max_children { result.is_full_enough() }
+  claim if max_children < given.size <= 2 * max_children { result.height == given[0].height + 2 }
+
   if siblings.is_empty() { return leaf("") }
   if siblings.size == 1 { return siblings[0] }
   if siblings.size <= max_children { return branch(siblings) }
 
   var parents = List<Tree>(), rest = siblings[..]
   while rest.size > max_children {
+    invariant text_of(parents) + text_of(rest) == text_of(siblings)
+    invariant all_fit_at(parents, siblings[0].height + 1) and all_fit_at(rest, siblings[0].height)
+    invariant rest.size >= min_children and parents.size * min_children + rest.size <= siblings.size
+    invariant parents.size > 0 or rest.size == siblings.size
+
     count = min(new_children, rest.size / 2)
     parents.push(branch(copy rest[..count]))
     rest = rest[count..]
@@ -63,6 +103,14 @@ fn gather(take siblings: List<Tree>) -> Tree {
 
 // Returns a tree with the text of both. The time goes by the difference between their heights.
 pub fn join(take left: Tree, take right: Tree) -> Tree {
+  spec taller = max(old left.height, old right.height)
+
+  claim result.text() == (old left).text() + (old right).text()
+  claim taller <= result.height <= taller + 1
+  claim if (old left).fits_at(result.height) or (old right).fits_at(result.height) {
+    result.is_full_enough()
+  }
+
   if left.counts.bytes == 0 { return right }
   if right.counts.bytes == 0 { return left }
 
@@ -96,6 +144,9 @@ fn Tree.is_full_enough(self) -> Bool {
 }
 
 fn Tree.into_children(take self) -> List<Tree> {
+  proved require @height > 0
+  claim (old self).body is :branch(children) and identical(result, children.value)
+
   match take @body {
     :leaf(_) => panic("only a branch has children")
     :branch(children) => children.into_owned()
@@ -104,12 +155,17 @@ fn Tree.into_children(take self) -> List<Tree> {
 
 // Returns the nodes at `height`, of a tree that's as tall as that or one taller.
 fn Tree.into_level(take self, height: Int) -> List<Tree> {
+  proved require height >= 0 and (@fits_at(height) or @height == height + 1)
+  claim text_of(result) == (old self).text() and all_fit_at(result, height)
+  claim 1 <= result.size <= max_children
+
   if @height == height { [self] } else { @into_children() }
 }
 
 // Returns the text between two byte positions, neither of which is inside a character.
 pub fn Tree.slice(self, start: Int, end: Int) -> Tree {
   require 0 <= start <= end <= @counts.bytes
+  claim result.text() == @text()[start..end]
 
   if start == end { return leaf("") }
   if end - start == @counts.bytes { return self }
@@ -133,6 +189,7 @@ pub fn Tree.slice(self, start: Int, end: Int) -> Tree {
 // the way is copied if another version has it too, and is otherwise changed in place.
 pub fn Tree.replace(edit self, start: Int, end: Int, text: Str) {
   require 0 <= start <= end <= @counts.bytes
+  claim @text() == (old self).text()[..start] + text.bytes + (old self).text()[end..]
 
   match edit @body {
     :leaf(chunk) => if chunk.size - (end - start) + text.size <= max_chunk {
@@ -144,7 +201,20 @@ pub fn Tree.replace(edit self, start: Int, end: Int, text: Str) {
       (index, offset) = find_child(children.value, start)
       if end <= offset + children[index].counts.bytes {
         others = @counts.minus(children[index].counts)
+        spec was = children.value
         children.edit_value(it => it[index].replace(start - offset, end - offset, text))
+        prove children.value[..index] == was[..index]
+          and children.value[index + 1..] == was[index + 1..]
+        proof split_around(was, index)
+        proof split_around(children.value, index)
+        proof replace_inside(
+          text_of(was[..index]),
+          was[index].text(),
+          text_of(was[index + 1..]),
+          start,
+          end,
+          text.bytes,
+        )
         child = children[index]
         if child.height == @height - 1 and child.is_full_enough() {
           @counts = others.plus(child.counts)
@@ -163,6 +233,10 @@ pub fn Tree.replace(edit self, start: Int, end: Int, text: Str) {
 
 // Makes a balanced tree of siblings, of which the one at `misfit` may have any height or size.
 fn rejoin(siblings: [Tree], misfit: Int) -> Tree {
+  proved require 0 <= misfit < siblings.size
+  proved require are_siblings(siblings[..misfit]) and are_siblings(siblings[misfit + 1..])
+  claim result.text() == text_of(siblings)
+
   before = gather(copy siblings[..misfit])
   after = gather(copy siblings[misfit + 1..])
   join(join(before, siblings[misfit]), after)
@@ -170,8 +244,15 @@ fn rejoin(siblings: [Tree], misfit: Int) -> Tree {
 
 // Finds the child that has a byte, or else the last child. Returns its index, and where it starts.
 fn find_child(children: [Tree], byte: Int) -> (Int, Int) {
+  proved require children.size > 0 and byte >= 0
+  claim 0 <= result.0 < children.size and result.1 == text_of(children[..result.0]).size
+  claim result.1 <= byte
+  claim byte < result.1 + children[result.0].counts.bytes or result.0 == children.size - 1
+
   var index = 0, start = 0
   while index < children.size - 1 and start + children[index].counts.bytes <= byte {
+    invariant 0 <= index < children.size and start == text_of(children[..index]).size <= byte
+
     start += children[index].counts.bytes
     index += 1
   }
@@ -181,9 +262,15 @@ fn find_child(children: [Tree], byte: Int) -> (Int, Int) {
 
 // Adds all of the tree's text to `out`.
 pub fn Tree.write_to(self, edit out: Text) {
+  claim out.bytes == (old out).bytes + @text()
+
   match @body {
     :leaf(chunk) => out.add(chunk.value)
-    :branch(children) => for child in children.value { child.write_to(edit out) }
+    :branch(children) => for index, child in children.value {
+      invariant out.bytes == (old out).bytes + text_of(children.value[..index])
+
+      child.write_to(edit out)
+    }
   }
 }
 
@@ -273,4 +360,42 @@ inline fn Tree.find_chunk(self, position: Int, unit: fn(Counts) -> Int) -> (Coun
       }
     }
   }
+}
+
+// The claims are written in terms of these definitions, which are never compiled.
+
+// The tree's chunks, one after another.
+pub spec fn Tree.text(self) -> [u8] { @body.text() }
+
+spec fn Body.text(self) -> [u8] {
+  match self {
+    :leaf(chunk) => chunk.value.bytes
+    :branch(children) => children.value.flat_map(child => child.body.text())
+  }
+}
+
+spec fn text_of(trees: [Tree]) -> [u8] { trees.flat_map(tree => tree.body.text()) }
+
+spec fn Tree.fits_at(self, height: Int) -> Bool { @height == height and @is_full_enough() }
+
+spec fn all_fit_at(trees: [Tree], height: Int) -> Bool {
+  every tree in trees { tree.fits_at(height) }
+}
+
+spec fn are_siblings(trees: [Tree]) -> Bool {
+  trees.size == 0 or all_fit_at(trees, trees[0].height)
+}
+
+proof fn split_around(trees: [Tree], index: Int) {
+  require 0 <= index < trees.size
+  claim text_of(trees)
+    == text_of(trees[..index]) + trees[index].text() + text_of(trees[index + 1..])
+}
+
+proof fn replace_inside(before: [u8], part: [u8], after: [u8], start: Int, end: Int, text: [u8]) {
+  require before.size <= start <= end <= before.size + part.size
+
+  spec whole = before + part + after
+  claim whole[..start] + text + whole[end..]
+    == before + (part[..start - before.size] + text + part[end - before.size..]) + after
 }
