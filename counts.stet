@@ -103,6 +103,16 @@ pub proof fn chars_in_counts_chars(text: [u8]) {
 
 pub spec fn breaks_in(text: [u8]) -> Int { text.count(byte => byte == '\n') }
 
+pub spec fn is_char_start(text: [u8], char: Int, byte: Int) -> Bool {
+  text.is_boundary(byte) and chars_in(text[..byte]) == char
+}
+
+pub spec fn is_line_start(text: [u8], line: Int, byte: Int) -> Bool {
+  0 <= byte <= text.size
+    and (byte == 0 or text[byte - 1] == '\n')
+    and breaks_in(text[..byte]) == line
+}
+
 pub spec fn Counts.measure(self, text: [u8]) -> Bool {
   @bytes == text.size and @chars == chars_in(text) and @breaks == breaks_in(text)
 }

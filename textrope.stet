@@ -8,7 +8,7 @@
 
 pub module
 
-import ./counts { breaks_in, chars_in }
+import ./counts { breaks_in, chars_in, is_char_start, is_line_start }
 import ./tree { Place, Tree, join }
 
 // The most bytes that a rope can have, so that its number of lines fits in an Int. Since parts are
@@ -16,6 +16,7 @@ import ./tree { Place, Tree, join }
 pub const max_bytes: Int = Int.max_value() - 1
 
 pub type Rope { root: Tree }
+  claim @root.counts.bytes <= max_bytes
 
 // An iterator of Strs, which are borrowed from a rope.
 pub type Chunks = tree.Chunks
@@ -113,6 +114,7 @@ pub fn Rope.chunks(self) -> Chunks { @root.chunks() }
 pub fn Rope.insert(take self, at: Int, text: Str) -> Rope fails Error {
   spec was = (old self).bytes()
 
+  claim succeeds == (was.is_boundary(at) and was.size + text.size <= max_bytes)
   claim if succeeds { result.bytes() == was[..at] + text.bytes + was[at..] }
 
   @replace(at, at, text)
@@ -122,6 +124,7 @@ pub fn Rope.insert(take self, at: Int, text: Str) -> Rope fails Error {
 pub fn Rope.delete(take self, start: Int, end: Int) -> Rope fails Error {
   spec was = (old self).bytes()
 
+  claim succeeds == is_range(was, start, end)
   claim if succeeds { result.bytes() == was[..start] + was[end..] }
 
   @replace(start, end, "")
@@ -131,6 +134,8 @@ pub fn Rope.delete(take self, start: Int, end: Int) -> Rope fails Error {
 pub fn Rope.replace(take self, start: Int, end: Int, text: Str) -> Rope fails Error {
   spec was = (old self).bytes()
 
+  claim succeeds
+    == (is_range(was, start, end) and was.size - (end - start) + text.size <= max_bytes)
   claim if succeeds { result.bytes() == was[..start] + text.bytes + was[end..] }
 
   @check_range(start, end)
@@ -142,6 +147,7 @@ pub fn Rope.replace(take self, start: Int, end: Int, text: Str) -> Rope fails Er
 
 // Returns the text from byte `start` up to but not including byte `end`.
 pub fn Rope.slice(self, start: Int, end: Int) -> Rope fails Error {
+  claim succeeds == is_range(@bytes(), start, end)
   claim if succeeds { result.bytes() == @bytes()[start..end] }
 
   @check_range(start, end)
@@ -150,8 +156,18 @@ pub fn Rope.slice(self, start: Int, end: Int) -> Rope fails Error {
 
 // Returns the text of a line, with its line break if it has one.
 pub fn Rope.line(self, line: Int) -> Rope fails Error {
+  claim succeeds == (0 <= line <= breaks_in(@bytes()))
+  claim if succeeds {
+    any from in 0..=@bytes().size {
+      any to in from..=@bytes().size {
+        is_line(@bytes(), line, from, to) and result.bytes() == @bytes()[from..to]
+      }
+    }
+  }
+
   start = @line_to_byte(line)
   end = if line == @line_count() - 1 { @byte_count() } else { @line_to_byte(line + 1) }
+  prove is_line(@bytes(), line, start, end)
   Rope { root: @root.slice(start, end) }
 }
 
@@ -166,22 +182,60 @@ pub fn Rope.concat(take self, take other: Rope) -> Rope fails Error {
 }
 
 // Returns the number of characters before a byte position.
-pub fn Rope.byte_to_char(self, byte: Int) -> Int fails Error { @at_byte(byte).char() }
+pub fn Rope.byte_to_char(self, byte: Int) -> Int fails Error {
+  claim succeeds == @bytes().is_boundary(byte)
+  claim if succeeds { result == chars_in(@bytes()[..byte]) }
+
+  @at_byte(byte).char()
+}
 
 // Returns the line that a byte position is on. A line break is part of the line that it ends.
-pub fn Rope.byte_to_line(self, byte: Int) -> Int fails Error { @at_byte(byte).line() }
+pub fn Rope.byte_to_line(self, byte: Int) -> Int fails Error {
+  claim succeeds == @bytes().is_boundary(byte)
+  claim if succeeds { result == breaks_in(@bytes()[..byte]) }
+
+  @at_byte(byte).line()
+}
 
 // Returns the number of bytes before a character position.
-pub fn Rope.char_to_byte(self, char: Int) -> Int fails Error { @at_char(char).byte() }
+pub fn Rope.char_to_byte(self, char: Int) -> Int fails Error {
+  claim succeeds == (0 <= char <= chars_in(@bytes()))
+  claim if succeeds { is_char_start(@bytes(), char, result) }
+
+  @at_char(char).byte()
+}
 
 // Returns the line that a character position is on.
-pub fn Rope.char_to_line(self, char: Int) -> Int fails Error { @at_char(char).line() }
+pub fn Rope.char_to_line(self, char: Int) -> Int fails Error {
+  claim succeeds == (0 <= char <= chars_in(@bytes()))
+  claim if succeeds {
+    any byte in 0..=@bytes().size {
+      is_char_start(@bytes(), char, byte) and result == breaks_in(@bytes()[..byte])
+    }
+  }
+
+  @at_char(char).line()
+}
 
 // Returns the byte position at which a line starts.
-pub fn Rope.line_to_byte(self, line: Int) -> Int fails Error { @at_line(line).byte() }
+pub fn Rope.line_to_byte(self, line: Int) -> Int fails Error {
+  claim succeeds == (0 <= line <= breaks_in(@bytes()))
+  claim if succeeds { is_line_start(@bytes(), line, result) }
+
+  @at_line(line).byte()
+}
 
 // Returns the character position at which a line starts.
-pub fn Rope.line_to_char(self, line: Int) -> Int fails Error { @at_line(line).char() }
+pub fn Rope.line_to_char(self, line: Int) -> Int fails Error {
+  claim succeeds == (0 <= line <= breaks_in(@bytes()))
+  claim if succeeds {
+    any byte in 0..=@bytes().size {
+      is_line_start(@bytes(), line, byte) and result == chars_in(@bytes()[..byte])
+    }
+  }
+
+  @at_line(line).char()
+}
 
 fn Rope.at_byte(self, byte: Int) -> Place {
   check_position(byte, @byte_count())
@@ -216,3 +270,12 @@ fn check_room(kept: Int, added: Int) {
 
 // The plain string that a rope stands for. This is only for claims, and is never compiled.
 pub spec fn Rope.bytes(self) -> [u8] { @root.text() }
+
+pub spec fn is_range(text: [u8], start: Int, end: Int) -> Bool {
+  start <= end and text.is_boundary(start) and text.is_boundary(end)
+}
+
+pub spec fn is_line(text: [u8], line: Int, start: Int, end: Int) -> Bool {
+  is_line_start(text, line, start)
+    and if line == breaks_in(text) { end == text.size } else { is_line_start(text, line + 1, end) }
+}

@@ -4,7 +4,10 @@
 // height is logarithmic in the size. New nodes are left with room to grow, so that most edits
 // neither split nor merge one.
 
-import ./counts { Counts, breaks_in, chars_in, count_breaks, count_chars, find_break, find_char }
+import ./counts {
+  Counts, breaks_in, chars_in, count_breaks, count_chars, find_break, find_char, is_char_start,
+  is_line_start,
+}
 
 // These are in bytes.
 const min_chunk = 256
@@ -320,6 +323,8 @@ pub fn Place.is_inside_char(self) -> Bool { not @chunk.is_boundary(@offset) }
 
 pub fn Tree.at_byte(self, byte: Int) -> Place {
   require 0 <= byte <= @counts.bytes
+  claim result.is_in(@text()) and result.byte() == byte
+  claim result.is_inside_char() == not @text().is_boundary(byte)
 
   (passed, chunk) = @find_chunk(byte, counts => counts.bytes)
   Place { passed, chunk, offset: byte - passed.bytes }
@@ -327,6 +332,7 @@ pub fn Tree.at_byte(self, byte: Int) -> Place {
 
 pub fn Tree.at_char(self, char: Int) -> Place {
   require 0 <= char <= @counts.chars
+  claim result.is_in(@text()) and is_char_start(@text(), char, result.byte())
 
   (passed, chunk) = @find_chunk(char, counts => counts.chars)
   Place { passed, chunk, offset: find_char(chunk, char - passed.chars) }
@@ -335,6 +341,7 @@ pub fn Tree.at_char(self, char: Int) -> Place {
 // Returns the start of a line.
 pub fn Tree.at_line(self, line: Int) -> Place {
   require 0 <= line <= @counts.breaks
+  claim result.is_in(@text()) and is_line_start(@text(), line, result.byte())
 
   if line == 0 { return @at_byte(0) }
   (passed, chunk) = @find_chunk(line - 1, counts => counts.breaks)
@@ -344,18 +351,30 @@ pub fn Tree.at_line(self, line: Int) -> Place {
 // Finds the chunk that has the byte, character or break at `position`, or else the last chunk.
 // Returns it with the counts of those before it.
 inline fn Tree.find_chunk(self, position: Int, unit: fn(Counts) -> Int) -> (Counts, Str) {
+  proved require position >= 0
+
   var node: read Tree = self, passed = Counts {}
   loop {
+    invariant lies_after(@text(), passed, node.text()) and unit(passed) <= position
+    invariant position < unit(passed) + unit(node.counts)
+      or passed.bytes + node.counts.bytes == @counts.bytes
+    decreases node.height
+
     match node.body {
       :leaf(chunk) => return (passed, chunk.value)
       :branch(children) => {
+        spec before = @text()[..passed.bytes]
         var index = 0
         while index < children.size - 1
             and unit(passed) + unit(children[index].counts) <= position {
+          invariant 0 <= index < children.size and unit(passed) <= position
+          invariant passed.measure(before + text_of(children.value[..index]))
+
           passed = passed.plus(children[index].counts)
           index += 1
         }
 
+        proof split_around(children.value, index)
         node = children[index]
       }
     }
@@ -384,6 +403,22 @@ spec fn all_fit_at(trees: [Tree], height: Int) -> Bool {
 
 spec fn are_siblings(trees: [Tree]) -> Bool {
   trees.size == 0 or all_fit_at(trees, trees[0].height)
+}
+
+// Whether `part` is in `text`, just after the text that `passed` counts.
+spec fn lies_after(text: [u8], passed: Counts, part: [u8]) -> Bool {
+  0 <= passed.bytes <= text.size - part.size
+    and passed.measure(text[..passed.bytes])
+    and text[passed.bytes..passed.bytes + part.size] == part
+}
+
+// Whether the place's byte, character and line are those of one position in `text`.
+pub spec fn Place.is_in(self, text: [u8]) -> Bool {
+  byte = @passed.bytes + @offset
+  0 <= @offset <= @chunk.size
+    and 0 <= byte <= text.size
+    and @passed.chars + chars_in(@chunk.bytes[..@offset]) == chars_in(text[..byte])
+    and @passed.breaks + breaks_in(@chunk.bytes[..@offset]) == breaks_in(text[..byte])
 }
 
 proof fn split_around(trees: [Tree], index: Int) {
