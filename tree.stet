@@ -79,6 +79,8 @@ fn gather(take siblings: List<Tree>) -> Tree {
 
   proved require are_siblings(siblings)
   claim result.text() == text_of(given)
+  claim terminates
+  decreases siblings.size
   claim if given.size == 1 { result.height == given[0].height and result.is_full_enough() }
   claim if 2 <= given.size <= max_children { result.height == given[0].height + 1 }
   claim if min_children <= given.size <= max_children { result.is_full_enough() }
@@ -110,6 +112,8 @@ pub fn join(take left: Tree, take right: Tree) -> Tree {
 
   claim result.text() == (old left).text() + (old right).text()
   claim taller <= result.height <= taller + 1
+  claim terminates
+  decreases left.height + right.height
   claim if (old left).fits_at(result.height) or (old right).fits_at(result.height) {
     result.is_full_enough()
   }
@@ -122,6 +126,8 @@ pub fn join(take left: Tree, take right: Tree) -> Tree {
     var children = left.into_children()
     last = children.remove(children.size - 1)
     height = last.height
+
+    // allow(deep-input): Each call goes down a level, and the height is logarithmic.
     children.append(join(last, right).into_level(height))
     return gather(children)
   }
@@ -419,6 +425,41 @@ pub spec fn Place.is_in(self, text: [u8]) -> Bool {
     and 0 <= byte <= text.size
     and @passed.chars + chars_in(@chunk.bytes[..@offset]) == chars_in(text[..byte])
     and @passed.breaks + breaks_in(@chunk.bytes[..@offset]) == breaks_in(text[..byte])
+}
+
+// Each level above the first at least quadruples the size, so the height is logarithmic.
+pub proof fn height_is_logarithmic(tree: Tree) {
+  claim if tree.height > 0 { tree.counts.bytes >= 512 * 4.power(tree.height - 1) }
+
+  if tree.body is :branch(children) {
+    full_tree_is_large(children[0])
+    full_tree_is_large(children[1])
+    prove text_of(children.value)
+      == children[0].text() + children[1].text() + text_of(children.value[2..])
+  }
+}
+
+proof fn full_tree_is_large(tree: Tree) {
+  require tree.is_full_enough()
+  claim tree.counts.bytes >= 256 * 4.power(tree.height)
+  decreases tree.height
+
+  if tree.body is :branch(children) {
+    prove every child in children.value {
+      child.counts.bytes >= 256 * 4.power(tree.height - 1)
+    } by {
+      full_tree_is_large(child)
+    }
+
+    sizes_add_up(children.value, 256 * 4.power(tree.height - 1))
+  }
+}
+
+proof fn sizes_add_up(trees: [Tree], least: Int) {
+  require every tree in trees { tree.counts.bytes >= least }
+  claim text_of(trees).size >= trees.size * least
+
+  if trees.size > 0 { sizes_add_up(trees[..trees.size - 1], least) }
 }
 
 proof fn split_around(trees: [Tree], index: Int) {
