@@ -4,6 +4,8 @@
 // height is logarithmic in the size. New nodes are left with room to grow, so that most edits
 // neither split nor merge one.
 
+part tree_lemmas
+
 import ./counts {
   Counts, breaks_in, chars_in, count_breaks, count_chars, find_break, find_char, is_char_start,
   is_line_start,
@@ -79,12 +81,12 @@ fn gather(take siblings: List<Tree>) -> Tree {
 
   proved require are_siblings(siblings)
   claim result.text() == text_of(given)
-  claim terminates
-  decreases siblings.size
   claim if given.size == 1 { result.height == given[0].height and result.is_full_enough() }
   claim if 2 <= given.size <= max_children { result.height == given[0].height + 1 }
   claim if min_children <= given.size <= max_children { result.is_full_enough() }
   claim if max_children < given.size <= 2 * max_children { result.height == given[0].height + 2 }
+  claim terminates
+  decreases siblings.size
 
   if siblings.is_empty() { return leaf("") }
   if siblings.size == 1 { return siblings[0] }
@@ -112,11 +114,12 @@ pub fn join(take left: Tree, take right: Tree) -> Tree {
 
   claim result.text() == (old left).text() + (old right).text()
   claim taller <= result.height <= taller + 1
-  claim terminates
-  decreases left.height + right.height
   claim if (old left).fits_at(result.height) or (old right).fits_at(result.height) {
     result.is_full_enough()
   }
+
+  claim terminates
+  decreases left.height + right.height
 
   if left.counts.bytes == 0 { return right }
   if right.counts.bytes == 0 { return left }
@@ -212,18 +215,7 @@ pub fn Tree.replace(edit self, start: Int, end: Int, text: Str) {
         others = @counts.minus(children[index].counts)
         spec was = children.value
         children.edit_value(it => it[index].replace(start - offset, end - offset, text))
-        prove children.value[..index] == was[..index]
-          and children.value[index + 1..] == was[index + 1..]
-        proof split_around(was, index)
-        proof split_around(children.value, index)
-        proof replace_inside(
-          text_of(was[..index]),
-          was[index].text(),
-          text_of(was[index + 1..]),
-          start,
-          end,
-          text.bytes,
-        )
+        proof edit_in_child(was, children.value, index, start, end, text.bytes)
         child = children[index]
         if child.height == @height - 1 and child.is_full_enough() {
           @counts = others.plus(child.counts)
@@ -425,53 +417,4 @@ pub spec fn Place.is_in(self, text: [u8]) -> Bool {
     and 0 <= byte <= text.size
     and @passed.chars + chars_in(@chunk.bytes[..@offset]) == chars_in(text[..byte])
     and @passed.breaks + breaks_in(@chunk.bytes[..@offset]) == breaks_in(text[..byte])
-}
-
-// Each level above the first at least quadruples the size, so the height is logarithmic.
-pub proof fn height_is_logarithmic(tree: Tree) {
-  claim if tree.height > 0 { tree.counts.bytes >= 512 * 4.power(tree.height - 1) }
-
-  if tree.body is :branch(children) {
-    full_tree_is_large(children[0])
-    full_tree_is_large(children[1])
-    prove text_of(children.value)
-      == children[0].text() + children[1].text() + text_of(children.value[2..])
-  }
-}
-
-proof fn full_tree_is_large(tree: Tree) {
-  require tree.is_full_enough()
-  claim tree.counts.bytes >= 256 * 4.power(tree.height)
-  decreases tree.height
-
-  if tree.body is :branch(children) {
-    prove every child in children.value {
-      child.counts.bytes >= 256 * 4.power(tree.height - 1)
-    } by {
-      full_tree_is_large(child)
-    }
-
-    sizes_add_up(children.value, 256 * 4.power(tree.height - 1))
-  }
-}
-
-proof fn sizes_add_up(trees: [Tree], least: Int) {
-  require every tree in trees { tree.counts.bytes >= least }
-  claim text_of(trees).size >= trees.size * least
-
-  if trees.size > 0 { sizes_add_up(trees[..trees.size - 1], least) }
-}
-
-proof fn split_around(trees: [Tree], index: Int) {
-  require 0 <= index < trees.size
-  claim text_of(trees)
-    == text_of(trees[..index]) + trees[index].text() + text_of(trees[index + 1..])
-}
-
-proof fn replace_inside(before: [u8], part: [u8], after: [u8], start: Int, end: Int, text: [u8]) {
-  require before.size <= start <= end <= before.size + part.size
-
-  spec whole = before + part + after
-  claim whole[..start] + text + whole[end..]
-    == before + (part[..start - before.size] + text + part[end - before.size..]) + after
 }
