@@ -1,3 +1,4 @@
+import cores
 import random
 import ./helpers { Style, expect_sound, sample, sizes }
 
@@ -127,6 +128,7 @@ fn largest_rope() -> Rope {
   rope
 }
 
+// A call whose time grew in step with the size would never finish here.
 test "the largest rope works, and can't grow" {
   rope = largest_rope()
   expect rope.byte_count() == max_bytes and rope.line_count() == Int.max_value()
@@ -139,6 +141,8 @@ test "the largest rope works, and can't grow" {
   expect rope.replace(7, 8, "é") fails :too_large
   expect rope.replace(7, 9, "é").char_count() == max_bytes - 1
   expect rope.delete(1, max_bytes - 1).text() == "\n\n"
+  expect rope.slice(3, max_bytes - 3).insert(1 << 62, "é").line(1 << 62).text() == "é\n"
+  expect rope.byte_to_char(1 << 62) == 1 << 62 and rope.char_to_byte(1 << 62) == 1 << 62
 }
 
 test "a slice is that of a plain string, or is refused where that would be" (text: Text) {
@@ -333,4 +337,21 @@ test "a long run of edits agrees with a plain string" {
 
   expect_positions(current.rope, current.text, stride: 7)
   for version in kept + [current] { expect_holds(version.rope, version.text) }
+}
+
+test "several tasks edit one version at the same time" {
+  text = sample(:one_line, 40_000)
+  shared_rope = Rope(text)
+  simulate(only: [], () => {
+    results = cores.map(["x", "y", "z"], typed => {
+      var rope = shared_rope
+      for _ in 0..50 { rope = rope.insert(20_000, typed) }
+      rope.text()
+    })
+
+    expect results
+      == ["x", "y", "z"].map(typed => text[..20_000] + typed.repeat(50) + text[20_000..])
+  })
+
+  expect_holds(shared_rope, text)
 }
