@@ -22,15 +22,9 @@ pub fn byte_round_trip(rope: Rope, byte: Int) -> Int {
 pub proof fn char_starts_once(text: [u8], char: Int, a: Int, b: Int) {
   require is_char_start(text, char, a), is_char_start(text, char, b), a <= b
   claim a == b
-
-  if a < b { prove text[..b] == text[..a] + [text[a]] + text[a + 1..b] }
 }
 
 pub proof fn line_starts_once(text: [u8], line: Int, a: Int, b: Int) {
   require is_line_start(text, line, a), is_line_start(text, line, b), a <= b
   claim a == b
-
-  if a < b {
-    prove text[..b] == text[..a] + text[a..b - 1] + [text[b - 1]]
-  }
 }

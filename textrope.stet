@@ -167,7 +167,6 @@ pub fn Rope.line(self, line: Int) -> Rope fails Error {
 
   start = @line_to_byte(line)
   end = if line == @line_count() - 1 { @byte_count() } else { @line_to_byte(line + 1) }
-  prove is_line(@bytes(), line, start, end)
   Rope { root: @root.slice(start, end) }
 }
 

@@ -72,6 +72,8 @@ fn branch(take children: List<Tree>) -> Tree {
     counts = counts.plus(child.counts)
   }
 
+  // The branch has at least as much text as its first child.
+  proof split_around(children, 0)
   Tree { counts, height: children[0].height + 1, body: :branch(Frozen.of(children)) }
 }
 
@@ -97,7 +99,6 @@ fn gather(take siblings: List<Tree>) -> Tree {
     invariant text_of(parents) + text_of(rest) == text_of(siblings)
     invariant all_fit_at(parents, siblings[0].height + 1) and all_fit_at(rest, siblings[0].height)
     invariant rest.size >= min_children and parents.size * min_children + rest.size <= siblings.size
-    invariant parents.size > 0 or rest.size == siblings.size
 
     count = min(new_children, rest.size / 2)
     parents.push(branch(copy rest[..count]))
@@ -252,8 +253,6 @@ fn find_child(children: [Tree], byte: Int) -> (Int, Int) {
 
   var index = 0, start = 0
   while index < children.size - 1 and start + children[index].counts.bytes <= byte {
-    invariant 0 <= index < children.size and start == text_of(children[..index]).size <= byte
-
     start += children[index].counts.bytes
     index += 1
   }
@@ -267,11 +266,7 @@ pub fn Tree.write_to(self, edit out: Text) {
 
   match @body {
     :leaf(chunk) => out.add(chunk.value)
-    :branch(children) => for index, child in children.value {
-      invariant out.bytes == (old out).bytes + text_of(children.value[..index])
-
-      child.write_to(edit out)
-    }
+    :branch(children) => for child in children.value { child.write_to(edit out) }
   }
 }
 

@@ -42,14 +42,6 @@ proof fn split_around(trees: [Tree], index: Int) {
     == text_of(trees[..index]) + trees[index].text() + text_of(trees[index + 1..])
 }
 
-proof fn replace_inside(before: [u8], part: [u8], after: [u8], start: Int, end: Int, text: [u8]) {
-  require before.size <= start <= end <= before.size + part.size
-
-  spec whole = before + part + after
-  claim whole[..start] + text + whole[end..]
-    == before + (part[..start - before.size] + text + part[end - before.size..]) + after
-}
-
 // An edit within one child is that same edit of all the children's text.
 proof fn edit_in_child(was: [Tree], now: [Tree], index: Int, start: Int, end: Int, text: [u8]) {
   spec before = text_of(was[..index])
@@ -66,5 +58,4 @@ proof fn edit_in_child(was: [Tree], now: [Tree], index: Int, start: Int, end: In
 
   split_around(was, index)
   split_around(now, index)
-  replace_inside(before, was[index].text(), text_of(was[index + 1..]), start, end, text)
 }
