@@ -11,3 +11,9 @@
 4. If I convert a character position to bytes and back, I get the same position.
 5. No answer depends on where chunks end.
 6. Edits, slices and conversions take logarithmic time, plus the length of any new text, however the rope was made.
+
+## Other rules
+- A position between a CR and its LF is accepted like any other, and is on the line that they end.
+- Text is kept byte for byte. Line endings and a byte order mark aren't changed or dropped.
+- If a range is wrong in several ways, its start is reported first, then its end, and then their order.
+- An edit that changes nothing, such as inserting "", is still refused at a bad position.
