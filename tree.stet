@@ -72,8 +72,6 @@ fn branch(take children: List<Tree>) -> Tree {
     counts = counts.plus(child.counts)
   }
 
-  // The branch has at least as much text as its first child.
-  proof split_around(children, 0)
   Tree { counts, height: children[0].height + 1, body: :branch(Frozen.of(children)) }
 }
 
@@ -219,6 +217,8 @@ pub fn Tree.replace(edit self, start: Int, end: Int, text: Str) {
         proof edit_in_child(was, children.value, index, start, end, text.bytes)
         child = children[index]
         if child.height == @height - 1 and child.is_full_enough() {
+          // The branch still has at least as much text as this child.
+          prove others.bytes >= 0 and child.counts.bytes >= min_chunk
           @counts = others.plus(child.counts)
         } else {
           self = rejoin(children.value, index)
