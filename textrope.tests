@@ -130,6 +130,7 @@ fn largest_rope() -> Rope {
 
 // A call whose time grew in step with the size would never finish here.
 test "the largest rope works, and can't grow" {
+  set_time_limit(120s)
   rope = largest_rope()
   expect rope.byte_count() == max_bytes and rope.line_count() == Int.max_value()
   expect rope.line_to_char(max_bytes) == max_bytes and rope.char_to_line(1 << 62) == 1 << 62
@@ -337,6 +338,100 @@ test "a long run of edits agrees with a plain string" {
 
   expect_positions(current.rope, current.text, stride: 7)
   for version in kept + [current] { expect_holds(version.rope, version.text) }
+}
+
+// What someone does at a cursor. These edits touch each other, which those above seldom do.
+type Key =
+  | letters(Style)
+  | lines(Style)
+  | backspace(Length)
+  | delete(Length)
+  | overwrite
+  | move(Length)
+  | undo
+
+type Keys = List<Key> where it.size <= 24
+
+// Returns the edit that a key makes, as a range and its new text.
+fn edit_at(cursor: Int, key: Key, text: Str, edit rng: random.Rng) -> (Int, Int, Text) {
+  match key {
+    :letters(style) => (cursor, cursor, style.pieces[rng.below(style.pieces.size)])
+    :lines(style) => (cursor, cursor, sample(style, rng.below(300), rng.next()) + "\n")
+    :backspace(length) => {
+      kept = text.first_bytes(max(0, cursor - rng.below(length.most / 8 + 2)))
+      (kept.size, cursor, "")
+    }
+    :delete(length) => {
+      removed = text[cursor..].first_bytes(rng.below(length.most / 8 + 5))
+      (cursor, cursor + removed.size, "")
+    }
+    :overwrite => {
+      start = text.first_bytes(max(0, cursor - rng.below(6))).size
+      (start, text.first_bytes(cursor + rng.below(6)).size, "é\nb")
+    }
+    :move(length) => {
+      at = text.first_bytes(max(0, cursor + rng.between(-length.most, length.most))).size
+      (at, at, "")
+    }
+    :undo => (cursor, cursor, "")
+  }
+}
+
+// Checks the positions within a few bytes of `at`, and the lines that they're on.
+fn expect_around(rope: Rope, text: Str, at: Int) {
+  from = text.first_bytes(max(0, at - 6))
+  var char = from.char_count(), line = from.count("\n")
+  for byte in from.size..=min(at + 6, text.size) {
+    if text.is_boundary(byte) {
+      start = (text[..byte].bytes.find_last('\n') else -1) + 1
+      expect_position(rope, byte, char, line, byte == start)
+      expect rope.line_to_byte(line) == start
+      expect rope.line_to_char(line) == char - text[start..byte].char_count()
+      end = min(byte + text[byte..].bytes.find_or_end('\n') + 1, text.size)
+      expect rope.line(line).text() == text[start..end]
+      expect rope.slice(from.size, byte).text() == text[from.size..byte]
+      char += 1
+      line += Int(text.get(byte) == '\n')
+    } else {
+      expect rope.byte_to_char(byte) fails :inside_char(_)
+      expect rope.insert(byte, "x") fails :inside_char(_)
+      expect rope.delete(min(byte, at), max(byte, at)) fails :inside_char(_)
+    }
+  }
+}
+
+test "work at a cursor agrees with a plain string" (
+  style: Style,
+  size: u16,
+  keys: Keys,
+  seed: u64,
+) {
+  text = sample(style, size % 6000, seed)
+  var rng = random.new(seed), current = Version { rope: Rope(text), text }
+  var cursor = text.first_bytes(rng.below(text.size + 1)).size
+  var versions: List<(Version, Int)> = [(current, cursor)]
+  for key in keys {
+    if key is :undo { (current, cursor) = versions[rng.below(versions.size)] }
+
+    // A key may be held down.
+    for _ in 0..[1, 1, 3, 40][rng.below(4)] {
+      (start, end, typed) = edit_at(cursor, key, current.text, edit rng)
+      current.rope = current.rope.replace(start, end, typed)
+      current.text.replace_range(start, end, typed)
+      cursor = start + typed.size
+    }
+
+    expect_around(current.rope, current.text, cursor)
+    expect_around(
+      current.rope,
+      current.text,
+      versions[versions.size - 1].1.clamp(0, current.text.size),
+    )
+    versions.push((current, cursor))
+  }
+
+  expect_positions(current.rope, current.text, stride: 1 + current.text.size / 100)
+  for (version, _) in versions { expect_holds(version.rope, version.text) }
 }
 
 test "several tasks edit one version at the same time" {
