@@ -6,6 +6,7 @@ import ./tree { Tree }
 // The kinds of text that are hard in different ways.
 pub table Style | pieces: List<Text> {
   mixed         | ["a", "word ", "é", "€", "🦀", "\n", "\r\n", "\r", "\u{2028}", "\u{0}", "e\u{301}"]
+  prose         | ["some words ", "and a few more ", "naïve ", "5 € ", "🦀", "the end.\n", "\n"]
   one_line      | ["a", "b", "c"]
   wide          | ["🦀", "😀", "\u{10ffff}"]
   breaks        | ["\n", "\r\n"]

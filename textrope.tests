@@ -331,7 +331,7 @@ test "a long run of edits agrees with a plain string" {
   for n in 0..2000 {
     removed = lengths[rng.below(lengths.size)]
     added = lengths[rng.below(lengths.size)]
-    current.take_step(:replace(removed, Style.all[n % 4], added), kept[0], edit rng)
+    current.take_step(:replace(removed, Style.all[n % Style.all.size], added), kept[0], edit rng)
     if n % 20 == 0 { expect_sound(current.rope.root) }
     if n % 200 == 0 { kept.push(current) }
   }

@@ -1,0 +1,78 @@
+import ./helpers { Style, sample }
+
+fn plain_counts(text: Str) -> Counts {
+  Counts { bytes: text.size, chars: text.char_count(), breaks: text.count("\n") }
+}
+
+// Tries each search at every position of a chunk, against a plain walk of its text.
+fn expect_searches(chunk: Chunk, text: Str) {
+  size = plain_counts(text)
+  expect chunk.text(0, text.size) == text
+
+  var passed = Counts {}
+  for c in text.chars {
+    expect chunk.before_byte(passed.bytes, size) == passed
+    expect chunk.before_char(passed.chars, size) == passed
+    for inside in 1..c.utf8_size() {
+      expect chunk.before_byte(passed.bytes + inside, size) is none
+    }
+
+    passed = passed.plus(Counts { bytes: c.utf8_size(), chars: 1, breaks: Int(c == '\n') })
+    if c == '\n' { expect chunk.through_break(passed.breaks - 1) == passed }
+  }
+}
+
+// Cuts a text into blocks, checks each, and returns their sizes.
+fn block_sizes(text: Str) -> List<Int> {
+  var sizes = List<Int>(), rest = text
+  while not rest.is_empty() {
+    (chunk, size) = Chunk.from_start_of(rest)
+    part = rest[..size.bytes]
+    expect size == plain_counts(part) and chunk.block.text == part and part.size <= max_block
+    expect part.size <= max_scan or chunk.block.breaks.size == size.breaks
+    expect part.split('\n').all(line => line.size <= max_scan + 3)
+    sizes.push(size.bytes)
+    rest = rest[size.bytes..]
+  }
+
+  sizes
+}
+
+test "a chunk's searches agree with a plain walk, wherever it starts and ends" {
+  text = sample(each(Style.all), each(1, 70, 2049, 7000))
+  (chunk, size) = Chunk.from_start_of(text)
+  skipped = text.first_bytes(size.bytes * each(0, 1) / 3)
+  end = text.first_bytes(size.bytes * each(2, 3) / 3).size
+  if end > skipped.size {
+    expect_searches(chunk.after(plain_counts(skipped)), text[skipped.size..end])
+  }
+}
+
+test "searches are right where lines are far from even" {
+  short = "é234567\n".repeat(300)
+  long = ("€".repeat(300) + "\n").repeat(8)
+  text = each(short + long, long + short, long + short + long)
+  (chunk, size) = Chunk.from_start_of(text)
+  expect size.bytes == text.size
+  expect_searches(chunk, text)
+}
+
+test "the last byte of a full block may be a break" {
+  text = ("a".repeat(63) + "\n").repeat(1024)
+  (chunk, size) = Chunk.from_start_of(text)
+  expect size.bytes == max_block and chunk.through_break(1023) == size
+  expect chunk.after(plain_counts(text[..max_block - 1])).through_break(0) == plain_counts("\n")
+}
+
+test "ordinary lines are shared evenly among large blocks" {
+  expect block_sizes(("a".repeat(63) + "\n").repeat(1025)) == [32_800, 32_800]
+}
+
+test "text with few breaks or very many goes in short blocks" {
+  expect block_sizes(each("a", "\n", "é").repeat(8192)).all(size => size == max_scan)
+}
+
+test "any mixture of texts is cut into sound blocks" (parts: [(Style, u16); 4]) {
+  text = parts.map(((style, size)) => sample(style, size % 5000)).join("")
+  expect block_sizes(text).sum() == text.size
+}
