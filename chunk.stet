@@ -112,15 +112,13 @@ pub fn Chunk.text(self, start: Int, end: Int) -> Str {
   @block.text[@start.bytes + start..@start.bytes + end]
 }
 
-// Returns the part of the chunk that comes after `skipped`, which mustn't be all of it.
-pub fn Chunk.after(self, skipped: Counts) -> Chunk {
-  start = Offsets {
+// Leaves out the start of the chunk, which mustn't be all of it.
+pub fn Chunk.skip(edit self, skipped: Counts) {
+  @start = Offsets {
     bytes: u16(@start.bytes + skipped.bytes),
     chars: u16(@start.chars + skipped.chars),
     breaks: u16(@start.breaks + skipped.breaks),
   }
-
-  Chunk { block: @block, start }
 }
 
 // Returns the counts up to and including the break that has `n` others before it in the chunk.

@@ -40,11 +40,12 @@ fn block_sizes(text: Str) -> List<Int> {
 
 test "a chunk's searches agree with a plain walk, wherever it starts and ends" {
   text = sample(each(Style.all), each(1, 70, 2049, 7000))
-  (chunk, size) = Chunk.from_start_of(text)
+  var (chunk, size) = Chunk.from_start_of(text)
   skipped = text.first_bytes(size.bytes * each(0, 1) / 3)
   end = text.first_bytes(size.bytes * each(2, 3) / 3).size
   if end > skipped.size {
-    expect_searches(chunk.after(plain_counts(skipped)), text[skipped.size..end])
+    chunk.skip(plain_counts(skipped))
+    expect_searches(chunk, text[skipped.size..end])
   }
 }
 
@@ -59,9 +60,10 @@ test "searches are right where lines are far from even" {
 
 test "the last byte of a full block may be a break" {
   text = ("a".repeat(63) + "\n").repeat(1024)
-  (chunk, size) = Chunk.from_start_of(text)
+  var (chunk, size) = Chunk.from_start_of(text)
   expect size.bytes == max_block and chunk.through_break(1023) == size
-  expect chunk.after(plain_counts(text[..max_block - 1])).through_break(0) == plain_counts("\n")
+  chunk.skip(plain_counts(text[..max_block - 1]))
+  expect chunk.through_break(0) == plain_counts("\n")
 }
 
 test "ordinary lines are shared evenly among large blocks" {

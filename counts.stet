@@ -5,6 +5,16 @@
 
 pub data Counts { bytes: Int = 0, chars: Int = 0, breaks: Int = 0 }
 
+pub type Unit = bytes | chars | breaks
+
+pub inline fn Counts.get(self, unit: Unit) -> Int {
+  match unit {
+    :bytes => @bytes
+    :chars => @chars
+    :breaks => @breaks
+  }
+}
+
 // In UTF-8, all but the first byte of a character look like 10xxxxxx.
 fn starts_char(byte: u8) -> Bool { byte & 0xc0 != 0x80 }
 

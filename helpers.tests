@@ -1,6 +1,7 @@
 // What the tests share: sample texts, and a check of a tree's shape.
 import random
 import ./counts { Counts }
+import ./node { Node, Side }
 import ./tree { Tree }
 
 // The kinds of text that are hard in different ways.
@@ -48,6 +49,27 @@ pub fn expect_sound(tree: Tree, is_root: Bool = true) {
         expect child.height == tree.height - 1
         expect_sound(child, is_root: false)
       }
+    }
+  }
+}
+
+// Checks that a node is full enough for where it is, and the counts that it has stored. `sides` are
+// the edges of the tree that it's on.
+pub fn expect_sound_node(node: Node, height: Int, sides: [Side] = [:front, :back]) {
+  size = node.size()
+  expect (if sides.is_empty() { 4 } else { 1 }) <= size <= 16
+  expect node.before(0) == Counts {}
+  match node.children {
+    :chunks(chunks) => for index, chunk in chunks {
+      text = chunk.text(0, node.counts_of(index).bytes)
+      expect height == 1 and 0 < text.size <= 65_536 and text.bytes.utf8() is not none
+      expect node.counts_of(index)
+        == Counts { bytes: text.size, chars: text.char_count(), breaks: text.count("\n") }
+    }
+    :nodes(nodes) => for index, child in nodes {
+      expect node.counts_of(index) == child.counts()
+      on_edges = sides.filter(side => index == if side is :front { 0 } else { size - 1 })
+      expect_sound_node(child, height - 1, on_edges)
     }
   }
 }

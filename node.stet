@@ -1,0 +1,337 @@
+// The nodes of a B-tree of chunks.
+//
+// All chunks are at the same depth. A node is at least a quarter full, unless it's on the tree's
+// left or right edge, where one child is enough. So cutting a tree only trims the nodes on one
+// path, and the work of balancing is left for when that edge is joined to another.
+
+import masks
+import ./chunk { Chunk }
+import ./counts { Counts, Unit }
+
+pub const min_children = 4
+pub const max_children = 16
+
+// Mending a seam takes at most two of a node's children, so this many is enough to start with.
+pub const roomy = min_children + 2
+
+// Neighboring chunks with no more bytes than this are copied into one, since each chunk costs about
+// 60 bytes of the tree.
+pub const max_fused = 128
+
+// The counts before each child, and then those of the whole node. Each unit has an array of its
+// own, so that a search compares all of them at once. What's past the whole node's counts is
+// ignored.
+data Starts {
+  bytes: [Int; max_children + 1] = [0; max_children + 1],
+  chars: [Int; max_children + 1] = [0; max_children + 1],
+  breaks: [Int; max_children + 1] = [0; max_children + 1],
+}
+
+pub type Node { starts: Starts, pub readonly children: Children }
+
+pub type Children = chunks(List<Chunk>) | nodes(List<Frozen<Node>>)
+
+pub type Child = chunk(Chunk) | node(Frozen<Node>)
+
+pub type Side = front | back
+
+// Returns a node with no children yet, whose first will be like this one.
+pub fn Node.to_hold(child: Child) -> Node {
+  Node { starts: Starts {}, children: if child is :chunk(_) { :chunks([]) } else { :nodes([]) } }
+}
+
+fn Node.empty_sibling(self) -> Node {
+  Node {
+    starts: Starts {},
+    children: if @children is :chunks(_) { :chunks([]) } else { :nodes([]) },
+  }
+}
+
+pub inline fn Node.size(self) -> Int {
+  match @children {
+    :chunks(chunks) => chunks.size
+    :nodes(nodes) => nodes.size
+  }
+}
+
+// The counts of the children before `index`.
+pub inline fn Node.before(self, index: Int) -> Counts {
+  Counts { bytes: @starts.bytes[index], chars: @starts.chars[index], breaks: @starts.breaks[index] }
+}
+
+inline fn Node.set_before(edit self, index: Int, counts: Counts) {
+  @starts.bytes[index] = counts.bytes
+  @starts.chars[index] = counts.chars
+  @starts.breaks[index] = counts.breaks
+}
+
+pub inline fn Node.counts(self) -> Counts { @before(@size()) }
+
+pub inline fn Node.counts_of(self, index: Int) -> Counts {
+  @before(index + 1).minus(@before(index))
+}
+
+// Returns the index of the child that has a byte, character or break, which must be in the node.
+pub inline fn Node.find(self, unit: Unit, position: Int) -> Int {
+  later = match unit {
+    :bytes => masks.bitmask_x16(k => @starts.bytes[k + 1] > position)
+    :chars => masks.bitmask_x16(k => @starts.chars[k + 1] > position)
+    :breaks => masks.bitmask_x16(k => @starts.breaks[k + 1] > position)
+  }
+
+  later.trailing_zeros()
+}
+
+fn Node.nodes(self) -> edit List<Frozen<Node>> {
+  match edit @children {
+    :chunks(_) => panic("the node isn't on the lowest level")
+    :nodes(nodes) => nodes
+  }
+}
+
+pub fn Node.insert(edit self, index: Int, counts: Counts, take child: Child) {
+  for k in reverse index..=@size() { @set_before(k + 1, @before(k).plus(counts)) }
+
+  match take child {
+    :node(node) => @nodes().insert(index, node)
+    :chunk(chunk) => {
+      if edit @children is :chunks(chunks) {
+        chunks.insert(index, chunk)
+      } else {
+        panic("chunks are on the lowest level")
+      }
+    }
+  }
+}
+
+// Updates the counts after a child node has been edited.
+fn Node.recount(edit self, index: Int) {
+  change = @nodes()[index].counts().minus(@counts_of(index))
+  for k in index + 1..=@size() { @set_before(k, @before(k).plus(change)) }
+}
+
+// Updates the counts after the child at `index` has been removed, and its text has gone to the one
+// before it.
+fn Node.remove_start(edit self, index: Int) {
+  for k in index..=@size() { @set_before(k, @before(k + 1)) }
+}
+
+// Returns the text between two positions, as a node of the same height. They can't be equal.
+pub simd fn Node.part(self, start: Counts, end: Counts) -> Frozen<Node> {
+  first = @find(:bytes, start.bytes)
+  last = @find(:bytes, end.bytes - 1)
+  children: Children = match @children {
+    :chunks(chunks) => {
+      var kept = copy chunks[first..last + 1]
+      kept[0].skip(start.minus(@before(first)))
+      :chunks(kept)
+    }
+    :nodes(nodes) => {
+      var kept = List<Frozen<Node>>()
+      kept.reserve_exact(last + 1 - first)
+      head = start.minus(@before(first))
+      tail = end.minus(@before(last))
+      if first == last {
+        kept.push(share_part(nodes[first], head, tail))
+      } else {
+        kept.push(share_part(nodes[first], head, @counts_of(first)))
+        kept.extend(nodes[first + 1..last])
+        kept.push(share_part(nodes[last], Counts {}, tail))
+      }
+
+      :nodes(kept)
+    }
+  }
+
+  var node = Node { starts: Starts {}, children }
+  for k in first + 1..=last { node.set_before(k - first, @before(k).minus(start)) }
+  node.set_before(last + 1 - first, end.minus(start))
+  Frozen.of(node)
+}
+
+inline fn share_part(node: Frozen<Node>, start: Counts, end: Counts) -> Frozen<Node> {
+  if end.bytes - start.bytes == node.counts().bytes { node } else { node.part(start, end) }
+}
+
+// Adds a subtree at one side of the node that's `depth` levels down on that edge. If this node has
+// no room for the result, returns another that goes beside it.
+pub fn Node.attach(
+  edit self,
+  side: Side,
+  depth: Int,
+  counts: Counts,
+  take child: Child,
+) -> Frozen<Node>? {
+  if depth > 0 {
+    edge = if side is :front { 0 } else { @size() - 1 }
+    overflow = @nodes()[edge].edit_value(it => it.attach(side, depth - 1, counts, child))
+    @recount(edge)
+    node = try overflow
+    if @size() < max_children {
+      @add(side, node.counts(), :node(node))
+      return none
+    }
+
+    var beside = @empty_sibling()
+    beside.add(side, node.counts(), :node(node))
+    return Frozen.of(beside)
+  }
+
+  if @size() < max_children {
+    @add_and_mend(side, counts, child)
+    return none
+  }
+
+  // Only the child at the seam moves, so a tree that grows at one end is left with full nodes.
+  var beside = @empty_sibling()
+  match side {
+    :front => divide(edit beside, edit self, 1)
+    :back => divide(edit self, edit beside, max_children - 1)
+  }
+
+  beside.add_and_mend(side, counts, child)
+  Frozen.of(beside)
+}
+
+pub fn Node.add(edit self, side: Side, counts: Counts, take child: Child) {
+  @insert(if side is :front { 0 } else { @size() }, counts, child)
+}
+
+pub fn Node.add_and_mend(edit self, side: Side, counts: Counts, take child: Child) {
+  @add(side, counts, child)
+  @mend(if side is :front { 1 } else { @size() - 1 })
+}
+
+// Fills out the nodes that used to be on two edges, which now meet before the child at `seam`.
+// This node may lose two children, so it has to be `roomy`, or else on an edge itself.
+fn Node.mend(edit self, seam: Int) {
+  if @children is :chunks(_) { return @fuse(seam - 1, seam + 1, @size() - 2) }
+
+  // The seam is moved inside one roomy child, `holder`, where it comes before the child at `inner`.
+  var holder = seam - 1, inner = @nodes()[holder].size()
+  both = inner + @nodes()[seam].size()
+  if both <= max_children {
+    @merge(holder)
+    if both < roomy and holder + 1 < @size() {
+      if both + @nodes()[holder + 1].size() <= max_children {
+        @merge(holder)
+      } else {
+        @redivide(holder, roomy)
+      }
+    } else if both < roomy and holder > 0 {
+      earlier = @nodes()[holder - 1].size()
+      if earlier + both <= max_children {
+        holder -= 1
+        @merge(holder)
+        inner += earlier
+      } else {
+        @redivide(holder - 1, earlier + both - roomy)
+        inner += roomy - both
+      }
+    }
+  } else if both == 2 * max_children {
+    return @edit_pair(holder, (edit left, edit right) => mend_between_full(edit left, edit right))
+  } else if 2 * inner <= both {
+    @redivide(holder, max(inner + 1, roomy))
+  } else {
+    kept = min(inner - 1, both - roomy)
+    @redivide(holder, kept)
+    holder += 1
+    inner -= kept
+  }
+
+  @nodes()[holder].edit_value(it => it.mend(inner))
+}
+
+// Neither node has room for the seam, so a third holds it for a while.
+fn mend_between_full(edit left: Node, edit right: Node) {
+  var middle = left.empty_sibling()
+  divide(edit left, edit middle, max_children - roomy / 2)
+  divide(edit middle, edit right, roomy)
+  middle.mend(roomy / 2)
+  divide(edit left, edit middle, max_children)
+  divide(edit middle, edit right, 0)
+}
+
+// Copies each small chunk from `first` to `last` into the one before it, if that's small too, for
+// as long as there are more than `keep`.
+fn Node.fuse(edit self, first: Int, last: Int, keep: Int) {
+  for index in reverse max(first, 1)..=min(last, @size() - 1) {
+    if @starts.bytes[index + 1] - @starts.bytes[index - 1] > max_fused or @size() <= keep {
+      continue
+    }
+
+    (left, right) = (@counts_of(index - 1).bytes, @counts_of(index).bytes)
+    if edit @children is :chunks(chunks) {
+      chunks[index - 1] =
+        Chunk.of_short(chunks[index - 1].text(0, left) + chunks[index].text(0, right))
+      chunks.remove(index)
+    }
+
+    @remove_start(index)
+  }
+}
+
+// Makes one child node of the one at `index` and the next.
+pub fn Node.merge(edit self, index: Int) {
+  right = @nodes().remove(index + 1)
+  @nodes()[index].edit_value(left => left.extend(right))
+  @remove_start(index + 1)
+}
+
+fn Node.extend(edit self, other: Node) {
+  (size, base) = (@size(), @counts())
+  for k in 1..=other.size() { @set_before(size + k, base.plus(other.before(k))) }
+
+  match edit @children {
+    :chunks(chunks) => if other.children is :chunks(more) { extend_exactly(edit chunks, more) }
+    :nodes(nodes) => extend_exactly(edit nodes, other.nodes())
+  }
+}
+
+// Old versions keep their nodes, so spare room would stay unused.
+inline fn extend_exactly<T: Copy + Owned>(edit items: List<T>, more: [T]) {
+  items.reserve_exact(more.size)
+  items.extend(more)
+}
+
+// Moves grandchildren between the child at `index` and the next, so that the first has `kept`.
+fn Node.redivide(edit self, index: Int, kept: Int) {
+  @edit_pair(index, (edit left, edit right) => divide(edit left, edit right, kept))
+}
+
+inline fn Node.edit_pair(edit self, index: Int, change: nonblocking fn(edit Node, edit Node)) {
+  @nodes().edit_two(index, index + 1, (a, b) => {
+    a.edit_value(left => b.edit_value(right => change(edit left, edit right)))
+  })
+
+  @set_before(index + 1, @before(index).plus(@nodes()[index].counts()))
+}
+
+// Moves children between two neighbors, so that the left one has `kept`.
+fn divide(edit left: Node, edit right: Node, kept: Int) {
+  (left_size, right_size) = (left.size(), right.size())
+  if kept >= left_size {
+    moving = kept - left_size
+    (base, moved) = (left.counts(), right.before(moving))
+    for k in 1..=moving { left.set_before(left_size + k, base.plus(right.before(k))) }
+    for k in moving..=right_size { right.set_before(k - moving, right.before(k).minus(moved)) }
+  } else {
+    moving = left_size - kept
+    (base, moved) = (left.before(kept), left.counts().minus(left.before(kept)))
+    for k in reverse 0..=right_size { right.set_before(k + moving, right.before(k).plus(moved)) }
+    for k in 1..moving { right.set_before(k, left.before(kept + k).minus(base)) }
+  }
+
+  match edit left.children {
+    :chunks(a) => if edit right.children is :chunks(b) { divide_items(edit a, edit b, kept) }
+    :nodes(a) => divide_items(edit a, edit right.nodes(), kept)
+  }
+}
+
+inline fn divide_items<T: Owned>(edit left: List<T>, edit right: List<T>, kept: Int) {
+  left.reserve_exact(max(0, kept - left.size))
+  right.reserve_exact(max(0, left.size - kept))
+  while left.size < kept { left.push(right.remove(0)) }
+  while left.size > kept { right.insert(0, left.remove(left.size - 1)) }
+}
