@@ -4,7 +4,7 @@
 // so a line is found without reading the text either, and any other position by reading one line.
 
 import masks
-import ./counts { Counts, count_chars, find_break, find_char }
+import ./counts { Counts, breaks_in, chars_in, count_chars, find_break, find_char }
 
 // The most bytes in a block. Every offset inside one fits in a u16.
 pub const max_block = 65_536
@@ -182,4 +182,36 @@ inline fn Chunk.line_start(
 
   passed = low + breaks[low..high].partition_point(found => unit(found) < position)
   if passed == 0 { Counts {} } else { @through_break(passed - 1) }
+}
+
+// The claims are written in terms of these definitions, which are never compiled.
+
+pub spec fn Chunk.bytes(self, size: Int) -> [u8] {
+  @block.text.bytes[@start.bytes..@start.bytes + size]
+}
+
+// Whether the chunk is some whole characters of its block, and has these counts.
+pub spec fn Chunk.has_counts(self, size: Counts) -> Bool {
+  text = @block.text
+  before = Counts { bytes: @start.bytes, chars: @start.chars, breaks: @start.breaks }
+  @block.is_sound()
+    and 0 < size.bytes <= text.size - before.bytes
+    and text.is_boundary(before.bytes)
+    and text.is_boundary(before.bytes + size.bytes)
+    and before.measure(text.bytes[..before.bytes])
+    and size.measure(@bytes(size.bytes))
+}
+
+spec fn Block.is_sound(self) -> Bool {
+  if @breaks.is_empty() { return @text.size <= max_scan }
+  @text.size <= max_block
+    and @breaks.size == breaks_in(@text.bytes)
+    and every n in 0..@breaks.size {
+      from = if n == 0 { 0 } else { Int(@breaks[n - 1].byte) + 1 }
+      chars = if n == 0 { 0 } else { Int(@breaks[n - 1].char) + 1 }
+      found = @breaks[n]
+      from <= found.byte < @text.size
+        and @text[found.byte] == '\n'
+        and found.char == chars + chars_in(@text.bytes[from..found.byte])
+    }
 }

@@ -1,5 +1,6 @@
 // What the tests share: sample texts, and a check of a tree's shape.
 import random
+import ./chunk { Chunk }
 import ./counts { Counts }
 import ./node { Node, Side }
 import ./tree { Tree }
@@ -28,29 +29,25 @@ pub fn sample(style: Style, size: Int, seed: u64 = 1) -> Text {
 }
 
 // Sizes on both sides of each point where a new tree changes shape.
-pub const sizes: List<Int> = [0, 1, 255, 256, 1024, 1025, 1600, 12_544, 12_545, 40_000, 160_000]
+pub const sizes: List<Int> = [0, 1, 64, 65, 2048, 2049, 32_768, 32_769, 65_536, 65_537, 160_000]
 
 // Checks the shape that makes a tree's operations logarithmic, and the counts that it has stored.
-pub fn expect_sound(tree: Tree, is_root: Bool = true) {
-  match tree.body {
-    :leaf(chunk) => {
-      expect tree.height == 0
-      expect (is_root or chunk.size >= 256) and chunk.size <= 1024
-      expect chunk.value.bytes.utf8() is not none
-      expect tree.counts
-        == Counts { bytes: chunk.size, chars: chunk.char_count(), breaks: chunk.count("\n") }
-    }
-    :branch(children) => {
-      expect (if is_root { 2 } else { 4 }) <= children.size <= 16
-      expect tree.counts.bytes == children.sum(child => child.counts.bytes)
-      expect tree.counts.chars == children.sum(child => child.counts.chars)
-      expect tree.counts.breaks == children.sum(child => child.counts.breaks)
-      for child in children.value {
-        expect child.height == tree.height - 1
-        expect_sound(child, is_root: false)
-      }
+pub fn expect_sound(tree: Tree) {
+  match tree.root {
+    :empty => expect tree.counts == Counts {}
+    :chunk(chunk) => expect_sound_chunk(chunk, tree.counts)
+    :branch(branch) => {
+      expect tree.counts == branch.node.counts() and branch.node.size() >= 2
+      if branch.node.children is :nodes([left, right]) { expect left.size() + right.size() > 16 }
+      expect_sound_node(branch.node, branch.height)
     }
   }
+}
+
+fn expect_sound_chunk(chunk: Chunk, counts: Counts) {
+  text = chunk.text(0, counts.bytes)
+  expect 0 < text.size <= 65_536 and text.bytes.utf8() is not none
+  expect counts == Counts { bytes: text.size, chars: text.char_count(), breaks: text.count("\n") }
 }
 
 // Checks that a node is full enough for where it is, and the counts that it has stored. `sides` are
@@ -61,10 +58,8 @@ pub fn expect_sound_node(node: Node, height: Int, sides: [Side] = [:front, :back
   expect node.before(0) == Counts {}
   match node.children {
     :chunks(chunks) => for index, chunk in chunks {
-      text = chunk.text(0, node.counts_of(index).bytes)
-      expect height == 1 and 0 < text.size <= 65_536 and text.bytes.utf8() is not none
-      expect node.counts_of(index)
-        == Counts { bytes: text.size, chars: text.char_count(), breaks: text.count("\n") }
+      expect height == 1
+      expect_sound_chunk(chunk, node.counts_of(index))
     }
     :nodes(nodes) => for index, child in nodes {
       expect node.counts_of(index) == child.counts()

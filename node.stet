@@ -35,9 +35,11 @@ pub type Child = chunk(Chunk) | node(Frozen<Node>)
 
 pub type Side = front | back
 
-// Returns a node with no children yet, whose first will be like this one.
-pub fn Node.to_hold(child: Child) -> Node {
-  Node { starts: Starts {}, children: if child is :chunk(_) { :chunks([]) } else { :nodes([]) } }
+pub fn Node.of(counts: Counts, take child: Child) -> Node {
+  children: Children = if child is :chunk(_) { :chunks([]) } else { :nodes([]) }
+  var node = Node { starts: Starts {}, children }
+  node.add(:back, counts, child)
+  node
 }
 
 fn Node.empty_sibling(self) -> Node {
@@ -154,17 +156,18 @@ inline fn share_part(node: Frozen<Node>, start: Counts, end: Counts) -> Frozen<N
 }
 
 // Adds a subtree at one side of the node that's `depth` levels down on that edge. If this node has
-// no room for the result, returns another that goes beside it.
+// no room for the result, returns another that goes beside it. The subtree is taken out of an
+// optional, since a closure would copy it, and its edge couldn't then be changed in place.
 pub fn Node.attach(
   edit self,
   side: Side,
   depth: Int,
   counts: Counts,
-  take child: Child,
+  edit subtree: Child?,
 ) -> Frozen<Node>? {
   if depth > 0 {
     edge = if side is :front { 0 } else { @size() - 1 }
-    overflow = @nodes()[edge].edit_value(it => it.attach(side, depth - 1, counts, child))
+    overflow = @nodes()[edge].edit_value(it => it.attach(side, depth - 1, counts, edit subtree))
     @recount(edge)
     node = try overflow
     if @size() < max_children {
@@ -177,6 +180,7 @@ pub fn Node.attach(
     return Frozen.of(beside)
   }
 
+  child = subtree.take() else panic("there's a subtree to add")
   if @size() < max_children {
     @add_and_mend(side, counts, child)
     return none
@@ -272,8 +276,14 @@ fn Node.fuse(edit self, first: Int, last: Int, keep: Int) {
   }
 }
 
+// Takes out all of the child nodes, as one.
+pub fn Node.merge_all(edit self) -> Frozen<Node> {
+  while @size() > 1 { @merge(0) }
+  @nodes().remove(0)
+}
+
 // Makes one child node of the one at `index` and the next.
-pub fn Node.merge(edit self, index: Int) {
+fn Node.merge(edit self, index: Int) {
   right = @nodes().remove(index + 1)
   @nodes()[index].edit_value(left => left.extend(right))
   @remove_start(index + 1)
@@ -334,4 +344,35 @@ inline fn divide_items<T: Owned>(edit left: List<T>, edit right: List<T>, kept: 
   right.reserve_exact(max(0, left.size - kept))
   while left.size < kept { left.push(right.remove(0)) }
   while left.size > kept { right.insert(0, left.remove(left.size - 1)) }
+}
+
+// The claims are written in terms of these definitions, which are never compiled.
+
+// The node's chunks, one after another.
+pub spec fn Node.text(self) -> [u8] { @text_before(@size()) }
+
+spec fn Node.text_before(self, index: Int) -> [u8] {
+  if index <= 0 { return [] }
+  @text_before(index - 1) + match @children {
+    :chunks(chunks) => chunks[index - 1].bytes(@counts_of(index - 1).bytes)
+    :nodes(nodes) => nodes[index - 1].text()
+  }
+}
+
+// Whether the node has this height, is full enough for the edges that it's on, and counts rightly.
+pub spec fn Node.is_sound(self, height: Int, is_first: Bool, is_last: Bool) -> Bool {
+  size = @size()
+  (if is_first or is_last { 1 } else { min_children }) <= size <= max_children
+    and @before(0) == Counts {}
+    and every k in 0..size {
+      @starts.bytes[k] <= @starts.bytes[k + 1]
+        and @starts.chars[k] <= @starts.chars[k + 1]
+        and @starts.breaks[k] <= @starts.breaks[k + 1]
+        and match @children {
+          :chunks(chunks) => height == 1 and chunks[k].has_counts(@counts_of(k))
+          :nodes(nodes) => height > 1
+            and nodes[k].is_sound(height - 1, is_first and k == 0, is_last and k == size - 1)
+            and nodes[k].counts() == @counts_of(k)
+        }
+    }
 }

@@ -64,10 +64,10 @@ fn expect_attaches(sizes: [Int; 2], tall: [Int; 3], short: [Int], side: Side) {
   var first = "", second = ""
   var node = build([0, sizes[0], sizes[1]], tall, edit first)
   added = build(sizes[2 - short.size..], short, edit second)
-  beside = node.attach(side, 2 - short.size, added.counts(), :node(Frozen.of(added)))
+  var subtree: Child? = :node(Frozen.of(added))
+  beside = node.attach(side, 2 - short.size, added.counts(), edit subtree)
 
-  var root = Node.to_hold(:node(Frozen.of(node)))
-  root.add(:back, node.counts(), :node(Frozen.of(node)))
+  var root = Node.of(node.counts(), :node(Frozen.of(node)))
   if beside is some(other) { root.add(side, other.counts(), :node(other)) }
   expect text_of(root) == if side is :front { second + first } else { first + second }
   expect_sound_node(root, 4)

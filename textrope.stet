@@ -8,18 +8,27 @@
 
 pub module
 
-import ./counts { breaks_in, chars_in, is_char_start, is_line_start }
-import ./tree { Place, Tree, join }
+import ./counts { Counts, breaks_in, chars_in, is_char_start, is_line_start }
+import ./tree { Tree, join }
 
 // The most bytes that a rope can have, so that its number of lines fits in an Int. Since parts are
 // shared, a rope that's joined to itself over and over gets there with little memory.
 pub const max_bytes: Int = Int.max_value() - 1
 
-pub type Rope { root: Tree }
-  claim @root.counts.bytes <= max_bytes
+pub type Rope { tree: Tree }
+  tested claim @tree.is_sound() and @tree.counts.bytes <= max_bytes
 
 // An iterator of Strs, which are borrowed from a rope.
-pub type Chunks = tree.Chunks
+pub type Chunks { rope: read Rope, byte: Int }
+
+pub Chunks is Iterator {
+  fn next(edit self) -> Str? {
+    if @byte == @rope.byte_count() { return none }
+    chunk = @rope.tree.text_at(@byte)
+    @byte += chunk.size
+    chunk
+  }
+}
 
 // Why a call was refused.
 pub type Error = out_of_range(OutOfRange) | inside_char(Int) | backwards(Backwards) | too_large
@@ -44,11 +53,13 @@ Error is Shown {
 Rope is Shown {
   // Copies the whole text into one string.
   fn text(self) -> Text {
-    claim result.bytes == @bytes()
+    tested claim result.bytes == @bytes()
+
+    if @tree.root is :chunk(chunk) { return chunk.text(0, @byte_count()) }
 
     var out = ""
     out.reserve(@byte_count())
-    @root.write_to(edit out)
+    for chunk in @chunks() { out.add(chunk) }
     out
   }
 }
@@ -56,7 +67,7 @@ Rope is Shown {
 // Two ropes are equal if their texts are, wherever their chunks end.
 Rope is Equal {
   fn equals(self, other: Rope) -> Bool {
-    if @root.counts != other.root.counts { return false }
+    if @tree.counts != other.tree.counts { return false }
 
     var theirs = other.chunks(), unmatched: [u8] = []
     for chunk in @chunks() {
@@ -79,43 +90,43 @@ Rope is Equal {
 
 // Copies a string into a new rope.
 pub fn Rope.new(text: Str = "") -> Rope {
-  claim result.bytes() == text.bytes
+  tested claim result.bytes() == text.bytes
 
-  Rope { root: Tree.of(text) }
+  Rope { tree: Tree.of(text) }
 }
 
 pub fn Rope.byte_count(self) -> Int {
-  claim result == @bytes().size
+  tested claim result == @bytes().size
 
-  @root.counts.bytes
+  @tree.counts.bytes
 }
 
 pub fn Rope.char_count(self) -> Int {
-  claim result == chars_in(@bytes())
+  tested claim result == chars_in(@bytes())
 
-  @root.counts.chars
+  @tree.counts.chars
 }
 
 // One more than the number of line breaks. So an empty rope has one line, and a rope that ends with
 // a break has an empty last line.
 pub fn Rope.line_count(self) -> Int {
-  claim result == breaks_in(@bytes()) + 1
+  tested claim result == breaks_in(@bytes()) + 1
 
-  @root.counts.breaks + 1
+  @tree.counts.breaks + 1
 }
 
 pub fn Rope.is_empty(self) -> Bool { @byte_count() == 0 }
 
 // Walks the text in order without copying it. Each chunk is one or more whole characters. Where
 // chunks end depends on how the rope was made, and may be between a CR and its LF.
-pub fn Rope.chunks(self) -> Chunks { @root.chunks() }
+pub fn Rope.chunks(self) -> Chunks { Chunks { rope: self, byte: 0 } }
 
 // Returns a version with `text` inserted at a byte position.
 pub fn Rope.insert(take self, at: Int, text: Str) -> Rope fails Error {
   spec was = (old self).bytes()
 
-  claim succeeds == (was.is_boundary(at) and was.size + text.size <= max_bytes)
-  claim if succeeds { result.bytes() == was[..at] + text.bytes + was[at..] }
+  tested claim succeeds == (was.is_boundary(at) and was.size + text.size <= max_bytes)
+  tested claim if succeeds { result.bytes() == was[..at] + text.bytes + was[at..] }
 
   @replace(at, at, text)
 }
@@ -124,8 +135,8 @@ pub fn Rope.insert(take self, at: Int, text: Str) -> Rope fails Error {
 pub fn Rope.delete(take self, start: Int, end: Int) -> Rope fails Error {
   spec was = (old self).bytes()
 
-  claim succeeds == is_range(was, start, end)
-  claim if succeeds { result.bytes() == was[..start] + was[end..] }
+  tested claim succeeds == is_range(was, start, end)
+  tested claim if succeeds { result.bytes() == was[..start] + was[end..] }
 
   @replace(start, end, "")
 }
@@ -134,30 +145,28 @@ pub fn Rope.delete(take self, start: Int, end: Int) -> Rope fails Error {
 pub fn Rope.replace(take self, start: Int, end: Int, text: Str) -> Rope fails Error {
   spec was = (old self).bytes()
 
-  claim succeeds
+  tested claim succeeds
     == (is_range(was, start, end) and was.size - (end - start) + text.size <= max_bytes)
-  claim if succeeds { result.bytes() == was[..start] + text.bytes + was[end..] }
+  tested claim if succeeds { result.bytes() == was[..start] + text.bytes + was[end..] }
 
-  @check_range(start, end)
+  (from, to) = @range(start, end)
   check_room(@byte_count() - (end - start), text.size)
-  var root = take @root
-  root.replace(start, end, text)
-  Rope { root }
+  Rope { tree: (take @tree).replace(from, to, Tree.of(text)) }
 }
 
 // Returns the text from byte `start` up to but not including byte `end`.
 pub fn Rope.slice(self, start: Int, end: Int) -> Rope fails Error {
-  claim succeeds == is_range(@bytes(), start, end)
-  claim if succeeds { result.bytes() == @bytes()[start..end] }
+  tested claim succeeds == is_range(@bytes(), start, end)
+  tested claim if succeeds { result.bytes() == @bytes()[start..end] }
 
-  @check_range(start, end)
-  Rope { root: @root.slice(start, end) }
+  (from, to) = @range(start, end)
+  Rope { tree: @tree.slice(from, to) }
 }
 
 // Returns the text of a line, with its line break if it has one.
 pub fn Rope.line(self, line: Int) -> Rope fails Error {
-  claim succeeds == (0 <= line <= breaks_in(@bytes()))
-  claim if succeeds {
+  tested claim succeeds == (0 <= line <= breaks_in(@bytes()))
+  tested claim if succeeds {
     any from in 0..=@bytes().size {
       any to in from..=@bytes().size {
         is_line(@bytes(), line, from, to) and result.bytes() == @bytes()[from..to]
@@ -165,98 +174,97 @@ pub fn Rope.line(self, line: Int) -> Rope fails Error {
     }
   }
 
-  start = @line_to_byte(line)
-  end = if line == @line_count() - 1 { @byte_count() } else { @line_to_byte(line + 1) }
-  Rope { root: @root.slice(start, end) }
+  check_position(line, @line_count() - 1)
+  Rope { tree: @tree.line(line) }
 }
 
 // Returns this text followed by the other.
 pub fn Rope.concat(take self, take other: Rope) -> Rope fails Error {
   spec joined = (old self).bytes() + (old other).bytes()
 
-  claim if joined.size > max_bytes { fails } else { succeeds and result.bytes() == joined }
+  tested claim if joined.size > max_bytes { fails } else { succeeds and result.bytes() == joined }
 
   check_room(@byte_count(), other.byte_count())
-  Rope { root: join(take @root, take other.root) }
+  Rope { tree: join(take @tree, take other.tree) }
 }
 
 // Returns the number of characters before a byte position.
 pub fn Rope.byte_to_char(self, byte: Int) -> Int fails Error {
-  claim succeeds == @bytes().is_boundary(byte)
-  claim if succeeds { result == chars_in(@bytes()[..byte]) }
+  tested claim succeeds == @bytes().is_boundary(byte)
+  tested claim if succeeds { result == chars_in(@bytes()[..byte]) }
 
-  @at_byte(byte).char()
+  @before_byte(byte).chars
 }
 
 // Returns the line that a byte position is on. A line break is part of the line that it ends.
 pub fn Rope.byte_to_line(self, byte: Int) -> Int fails Error {
-  claim succeeds == @bytes().is_boundary(byte)
-  claim if succeeds { result == breaks_in(@bytes()[..byte]) }
+  tested claim succeeds == @bytes().is_boundary(byte)
+  tested claim if succeeds { result == breaks_in(@bytes()[..byte]) }
 
-  @at_byte(byte).line()
+  @before_byte(byte).breaks
 }
 
 // Returns the number of bytes before a character position.
 pub fn Rope.char_to_byte(self, char: Int) -> Int fails Error {
-  claim succeeds == (0 <= char <= chars_in(@bytes()))
-  claim if succeeds { is_char_start(@bytes(), char, result) }
+  tested claim succeeds == (0 <= char <= chars_in(@bytes()))
+  tested claim if succeeds { is_char_start(@bytes(), char, result) }
 
-  @at_char(char).byte()
+  @before_char(char).bytes
 }
 
 // Returns the line that a character position is on.
 pub fn Rope.char_to_line(self, char: Int) -> Int fails Error {
-  claim succeeds == (0 <= char <= chars_in(@bytes()))
-  claim if succeeds {
+  tested claim succeeds == (0 <= char <= chars_in(@bytes()))
+  tested claim if succeeds {
     any byte in 0..=@bytes().size {
       is_char_start(@bytes(), char, byte) and result == breaks_in(@bytes()[..byte])
     }
   }
 
-  @at_char(char).line()
+  @before_char(char).breaks
 }
 
 // Returns the byte position at which a line starts.
 pub fn Rope.line_to_byte(self, line: Int) -> Int fails Error {
-  claim succeeds == (0 <= line <= breaks_in(@bytes()))
-  claim if succeeds { is_line_start(@bytes(), line, result) }
+  tested claim succeeds == (0 <= line <= breaks_in(@bytes()))
+  tested claim if succeeds { is_line_start(@bytes(), line, result) }
 
-  @at_line(line).byte()
+  @before_line(line).bytes
 }
 
 // Returns the character position at which a line starts.
 pub fn Rope.line_to_char(self, line: Int) -> Int fails Error {
-  claim succeeds == (0 <= line <= breaks_in(@bytes()))
-  claim if succeeds {
+  tested claim succeeds == (0 <= line <= breaks_in(@bytes()))
+  tested claim if succeeds {
     any byte in 0..=@bytes().size {
       is_line_start(@bytes(), line, byte) and result == chars_in(@bytes()[..byte])
     }
   }
 
-  @at_line(line).char()
+  @before_line(line).chars
 }
 
-fn Rope.at_byte(self, byte: Int) -> Place {
+fn Rope.before_byte(self, byte: Int) -> Counts {
   check_position(byte, @byte_count())
-  place = @root.at_byte(byte)
-  if place.is_inside_char() { fail Error.inside_char(byte) }
-  place
+  @tree.before_byte(byte) else fail Error.inside_char(byte)
 }
 
-fn Rope.at_char(self, char: Int) -> Place {
+fn Rope.before_char(self, char: Int) -> Counts {
   check_position(char, @char_count())
-  @root.at_char(char)
+  @tree.before_char(char)
 }
 
-fn Rope.at_line(self, line: Int) -> Place {
+fn Rope.before_line(self, line: Int) -> Counts {
   check_position(line, @line_count() - 1)
-  @root.at_line(line)
+  @tree.before_line(line)
 }
 
-fn Rope.check_range(self, start: Int, end: Int) {
-  _ = @at_byte(start)
-  if end != start { _ = @at_byte(end) }
+// Returns the counts before each end of a range of bytes.
+fn Rope.range(self, start: Int, end: Int) -> (Counts, Counts) {
+  from = @before_byte(start)
+  to = if end == start { from } else { @before_byte(end) }
   if end < start { fail Error.backwards(Backwards { start, end }) }
+  (from, to)
 }
 
 fn check_position(position: Int, last: Int) {
@@ -268,7 +276,7 @@ fn check_room(kept: Int, added: Int) {
 }
 
 // The plain string that a rope stands for. This is only for claims, and is never compiled.
-pub spec fn Rope.bytes(self) -> [u8] { @root.text() }
+pub spec fn Rope.bytes(self) -> [u8] { @tree.text() }
 
 pub spec fn is_range(text: [u8], start: Int, end: Int) -> Bool {
   start <= end and text.is_boundary(start) and text.is_boundary(end)

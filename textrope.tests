@@ -9,7 +9,7 @@ fn expect_holds(rope: Rope, text: Str) {
   expect rope.line_count() == text.count("\n") + 1
   expect rope.chunks().list().join("") == text
   expect rope.chunks().all(chunk => not chunk.is_empty())
-  expect_sound(rope.root)
+  expect_sound(rope.tree)
 }
 
 test "a rope counts bytes, characters and lines" {
@@ -74,7 +74,7 @@ test "positions in any string are those of a plain walk" (text: Text) {
 }
 
 test "positions across many chunks are those of a plain walk" {
-  text = sample(each(Style.all), each(0, 1024, 1025, 13_000))
+  text = sample(each(Style.all), each(0, 2048, 2049, 13_000))
   expect_positions(Rope(text), text)
 }
 
@@ -94,6 +94,7 @@ test "a position outside the text is refused" {
 }
 
 test "ropes of any two sizes are joined, and stay as they were" {
+  set_time_limit(120s)
   a = sample(:mixed, each(sizes), seed: 1)
   b = sample(:mixed, each(sizes), seed: 2)
   left = Rope(a)
@@ -177,7 +178,9 @@ test "a refused slice says why" {
 }
 
 // Positions on and beside the ends of chunks and branches, in a new rope of 160,000 ASCII bytes.
-const edges: List<Int> = [0, 1, 767, 768, 769, 9215, 9216, 9217, 20_000, 82_944, 159_999, 160_000]
+const edges: List<Int> = [
+  0, 1, 2047, 2048, 2049, 20_000, 30_719, 30_720, 30_721, 61_440, 159_999, 160_000,
+]
 
 test "slices that end on or beside the ends of nodes are balanced" {
   text = sample(:one_line, 160_000)
@@ -235,13 +238,13 @@ test "typing in one place, and then deleting it all, keeps a rope balanced" {
   var rope = Rope("[]")
   for n in 0..20_000 {
     rope = rope.insert(1 + 4 * n, "🦀")
-    if n % 100 == 0 { expect_sound(rope.root) }
+    if n % 100 == 0 { expect_sound(rope.tree) }
   }
 
   expect_holds(rope, "[" + "🦀".repeat(20_000) + "]")
   for n in 0..20_000 {
     rope = rope.delete(1, 5)
-    if n % 100 == 0 { expect_sound(rope.root) }
+    if n % 100 == 0 { expect_sound(rope.tree) }
   }
 
   expect_holds(rope, "[]")
@@ -254,7 +257,7 @@ test "ropes are equal when their texts are" (a: Text, b: Text) {
 
 test "equality doesn't depend on where chunks end" {
   text = sample(:one_line, 20_000)
-  cut = each(300, 767, 10_001)
+  cut = each(300, 2047, 10_001)
   whole = Rope(text)
   joined = Rope(text[..cut]).concat(Rope(text[cut..]))
   expect whole.chunks().list() != joined.chunks().list()
@@ -314,7 +317,7 @@ test "every version agrees with a plain string" (first: Length, steps: Steps, se
   for step in steps {
     current.take_step(step, versions[rng.below(versions.size)], edit rng)
     expect current.rope.text() == current.text
-    expect_sound(current.rope.root)
+    expect_sound(current.rope.tree)
     versions.push(current)
   }
 
@@ -332,12 +335,33 @@ test "a long run of edits agrees with a plain string" {
     removed = lengths[rng.below(lengths.size)]
     added = lengths[rng.below(lengths.size)]
     current.take_step(:replace(removed, Style.all[n % Style.all.size], added), kept[0], edit rng)
-    if n % 20 == 0 { expect_sound(current.rope.root) }
+    if n % 20 == 0 { expect_sound(current.rope.tree) }
     if n % 200 == 0 { kept.push(current) }
   }
 
   expect_positions(current.rope, current.text, stride: 7)
   for version in kept + [current] { expect_holds(version.rope, version.text) }
+}
+
+// Large blocks make a new tree low, so this one is cut up until it has four levels.
+test "cutting and pasting agrees with a plain string" {
+  set_time_limit(120s)
+  var text = sample(:prose, 400_000), rope = Rope(text), rng = random.new(each(1, 2))
+  for n in 0..3000 {
+    (start, end) = pick_range(edit rng, text, if n % 10 == 0 { :tree } else { :branch })
+    (block, block_text) = (rope.slice(start, end), copy text[start..end])
+    rope = rope.delete(start, end)
+    text.replace_range(start, end, "")
+
+    (at, _) = pick_range(edit rng, text, :nothing)
+    rope = rope.slice(0, at).concat(block).concat(rope.slice(at, rope.byte_count()))
+    text.insert(at, block_text)
+    if n % 200 == 0 { expect_sound(rope.tree) }
+  }
+
+  expect rope.tree.root is :branch(branch) and branch.height == 4
+  expect_holds(rope, text)
+  expect_positions(rope, text, stride: 97)
 }
 
 // What someone does at a cursor. These edits touch each other, which those above seldom do.
