@@ -8,15 +8,22 @@
 
 pub module
 
+import ./chunk { max_scan }
 import ./counts { Counts, breaks_in, chars_in, is_char_start, is_line_start }
+import ./draft { Draft, is_small_edit }
 import ./tree { Tree, join }
 
 // The most bytes that a rope can have, so that its number of lines fits in an Int. Since parts are
 // shared, a rope that's joined to itself over and over gets there with little memory.
 pub const max_bytes: Int = Int.max_value() - 1
 
-pub type Rope { tree: Tree }
-  tested claim @tree.is_sound() and @tree.counts.bytes <= max_bytes
+pub type Rope { state: State }
+  tested claim match @state {
+    :settled(tree) => tree.is_sound() and tree.counts.bytes <= max_bytes
+    :drafted(draft) => draft.is_sound() and draft.counts.bytes <= max_bytes
+  }
+
+type State = settled(Tree) | drafted(Draft)
 
 // An iterator of Strs, which are borrowed from a rope.
 pub type Chunks { rope: read Rope, byte: Int }
@@ -24,7 +31,11 @@ pub type Chunks { rope: read Rope, byte: Int }
 pub Chunks is Iterator {
   fn next(edit self) -> Str? {
     if @byte == @rope.byte_count() { return none }
-    chunk = @rope.tree.text_at(@byte)
+    chunk = match @rope.state {
+      :settled(tree) => tree.text_at(@byte)
+      :drafted(draft) => draft.text_at(@byte)
+    }
+
     @byte += chunk.size
     chunk
   }
@@ -55,7 +66,7 @@ Rope is Shown {
   fn text(self) -> Text {
     tested claim result.bytes == @bytes()
 
-    if @tree.root is :chunk(chunk) { return chunk.text(0, @byte_count()) }
+    if @only_chunk() is some(chunk) { return chunk }
 
     var out = ""
     out.reserve(@byte_count())
@@ -67,7 +78,7 @@ Rope is Shown {
 // Two ropes are equal if their texts are, wherever their chunks end.
 Rope is Equal {
   fn equals(self, other: Rope) -> Bool {
-    if @tree.counts != other.tree.counts { return false }
+    if @counts() != other.counts() { return false }
 
     var theirs = other.chunks(), unmatched: [u8] = []
     for chunk in @chunks() {
@@ -92,19 +103,19 @@ Rope is Equal {
 pub fn Rope.new(text: Str = "") -> Rope {
   tested claim result.bytes() == text.bytes
 
-  Rope { tree: Tree.of(text) }
+  Rope { state: :settled(Tree.of(text)) }
 }
 
 pub fn Rope.byte_count(self) -> Int {
   tested claim result == @bytes().size
 
-  @tree.counts.bytes
+  @counts().bytes
 }
 
 pub fn Rope.char_count(self) -> Int {
   tested claim result == chars_in(@bytes())
 
-  @tree.counts.chars
+  @counts().chars
 }
 
 // One more than the number of line breaks. So an empty rope has one line, and a rope that ends with
@@ -112,7 +123,7 @@ pub fn Rope.char_count(self) -> Int {
 pub fn Rope.line_count(self) -> Int {
   tested claim result == breaks_in(@bytes()) + 1
 
-  @tree.counts.breaks + 1
+  @counts().breaks + 1
 }
 
 pub fn Rope.is_empty(self) -> Bool { @byte_count() == 0 }
@@ -151,7 +162,16 @@ pub fn Rope.replace(take self, start: Int, end: Int, text: Str) -> Rope fails Er
 
   (from, to) = @range(start, end)
   check_room(@byte_count() - (end - start), text.size)
-  Rope { tree: (take @tree).replace(from, to, Tree.of(text)) }
+  if not is_small_edit(from, to, text) {
+    return Rope { state: :settled(@into_tree().replace(from, to, Tree.of(text))) }
+  }
+
+  edited = match take @state {
+    :settled(tree) => Draft.new(tree, from, to, text)
+    :drafted(draft) => draft.replace(from, to, text)
+  }
+
+  Rope { state: :drafted(edited) }
 }
 
 // Returns the text from byte `start` up to but not including byte `end`.
@@ -160,7 +180,12 @@ pub fn Rope.slice(self, start: Int, end: Int) -> Rope fails Error {
   tested claim if succeeds { result.bytes() == @bytes()[start..end] }
 
   (from, to) = @range(start, end)
-  Rope { tree: @tree.slice(from, to) }
+  part = match @state {
+    :settled(tree) => tree.slice(from, to)
+    :drafted(draft) => draft.slice(from, to)
+  }
+
+  Rope { state: :settled(part) }
 }
 
 // Returns the text of a line, with its line break if it has one.
@@ -175,7 +200,12 @@ pub fn Rope.line(self, line: Int) -> Rope fails Error {
   }
 
   check_position(line, @line_count() - 1)
-  Rope { tree: @tree.line(line) }
+  part = match @state {
+    :settled(tree) => tree.line(line)
+    :drafted(draft) => draft.line(line)
+  }
+
+  Rope { state: :settled(part) }
 }
 
 // Returns this text followed by the other.
@@ -185,7 +215,13 @@ pub fn Rope.concat(take self, take other: Rope) -> Rope fails Error {
   tested claim if joined.size > max_bytes { fails } else { succeeds and result.bytes() == joined }
 
   check_room(@byte_count(), other.byte_count())
-  Rope { tree: join(take @tree, take other.tree) }
+
+  // A short text is appended as any other is, so that many of them don't make many small chunks.
+  if other.byte_count() <= max_scan and other.only_chunk() is some(text) {
+    return @insert(@byte_count(), text)
+  }
+
+  Rope { state: :settled(join(@into_tree(), other.into_tree())) }
 }
 
 // Returns the number of characters before a byte position.
@@ -244,23 +280,55 @@ pub fn Rope.line_to_char(self, line: Int) -> Int fails Error {
   @before_line(line).chars
 }
 
-fn Rope.before_byte(self, byte: Int) -> Counts {
+fn Rope.into_tree(take self) -> Tree {
+  match take @state {
+    :settled(tree) => tree
+    :drafted(draft) => draft.settle()
+  }
+}
+
+inline fn Rope.counts(self) -> Counts {
+  match @state {
+    :settled(tree) => tree.counts
+    :drafted(draft) => draft.counts
+  }
+}
+
+// Returns the whole text if it's in one piece, as a line usually is.
+inline fn Rope.only_chunk(self) -> Str? {
+  :settled(tree) = @state else return none
+  :chunk(chunk) = tree.root else return none
+  chunk.text(0, tree.counts.bytes)
+}
+
+inline fn Rope.before_byte(self, byte: Int) -> Counts {
   check_position(byte, @byte_count())
-  @tree.before_byte(byte) else fail Error.inside_char(byte)
+  counts = match @state {
+    :settled(tree) => tree.before_byte(byte)
+    :drafted(draft) => draft.before_byte(byte)
+  }
+
+  counts else fail Error.inside_char(byte)
 }
 
-fn Rope.before_char(self, char: Int) -> Counts {
+inline fn Rope.before_char(self, char: Int) -> Counts {
   check_position(char, @char_count())
-  @tree.before_char(char)
+  match @state {
+    :settled(tree) => tree.before_char(char)
+    :drafted(draft) => draft.before_char(char)
+  }
 }
 
-fn Rope.before_line(self, line: Int) -> Counts {
+inline fn Rope.before_line(self, line: Int) -> Counts {
   check_position(line, @line_count() - 1)
-  @tree.before_line(line)
+  match @state {
+    :settled(tree) => tree.before_line(line)
+    :drafted(draft) => draft.before_line(line)
+  }
 }
 
 // Returns the counts before each end of a range of bytes.
-fn Rope.range(self, start: Int, end: Int) -> (Counts, Counts) {
+inline fn Rope.range(self, start: Int, end: Int) -> (Counts, Counts) {
   from = @before_byte(start)
   to = if end == start { from } else { @before_byte(end) }
   if end < start { fail Error.backwards(Backwards { start, end }) }
@@ -276,7 +344,12 @@ fn check_room(kept: Int, added: Int) {
 }
 
 // The plain string that a rope stands for. This is only for claims, and is never compiled.
-pub spec fn Rope.bytes(self) -> [u8] { @tree.text() }
+pub spec fn Rope.bytes(self) -> [u8] {
+  match @state {
+    :settled(tree) => tree.text()
+    :drafted(draft) => draft.text()
+  }
+}
 
 pub spec fn is_range(text: [u8], start: Int, end: Int) -> Bool {
   start <= end and text.is_boundary(start) and text.is_boundary(end)

@@ -2,6 +2,9 @@ import cores
 import random
 import ./helpers { Style, expect_sound, sample, sizes }
 
+// The tree that a rope has once any draft is settled.
+fn Rope.tree(self) -> Tree { (copy self).into_tree() }
+
 fn expect_holds(rope: Rope, text: Str) {
   expect rope.text() == text
   expect rope.byte_count() == text.size and rope.is_empty() == text.is_empty()
@@ -9,7 +12,7 @@ fn expect_holds(rope: Rope, text: Str) {
   expect rope.line_count() == text.count("\n") + 1
   expect rope.chunks().list().join("") == text
   expect rope.chunks().all(chunk => not chunk.is_empty())
-  expect_sound(rope.tree)
+  expect_sound(rope.tree())
 }
 
 test "a rope counts bytes, characters and lines" {
@@ -238,13 +241,13 @@ test "typing in one place, and then deleting it all, keeps a rope balanced" {
   var rope = Rope("[]")
   for n in 0..20_000 {
     rope = rope.insert(1 + 4 * n, "🦀")
-    if n % 100 == 0 { expect_sound(rope.tree) }
+    if n % 100 == 0 { expect_sound(rope.tree()) }
   }
 
   expect_holds(rope, "[" + "🦀".repeat(20_000) + "]")
   for n in 0..20_000 {
     rope = rope.delete(1, 5)
-    if n % 100 == 0 { expect_sound(rope.tree) }
+    if n % 100 == 0 { expect_sound(rope.tree()) }
   }
 
   expect_holds(rope, "[]")
@@ -317,7 +320,7 @@ test "every version agrees with a plain string" (first: Length, steps: Steps, se
   for step in steps {
     current.take_step(step, versions[rng.below(versions.size)], edit rng)
     expect current.rope.text() == current.text
-    expect_sound(current.rope.tree)
+    expect_sound(current.rope.tree())
     versions.push(current)
   }
 
@@ -335,7 +338,7 @@ test "a long run of edits agrees with a plain string" {
     removed = lengths[rng.below(lengths.size)]
     added = lengths[rng.below(lengths.size)]
     current.take_step(:replace(removed, Style.all[n % Style.all.size], added), kept[0], edit rng)
-    if n % 20 == 0 { expect_sound(current.rope.tree) }
+    if n % 20 == 0 { expect_sound(current.rope.tree()) }
     if n % 200 == 0 { kept.push(current) }
   }
 
@@ -356,10 +359,10 @@ test "cutting and pasting agrees with a plain string" {
     (at, _) = pick_range(edit rng, text, :nothing)
     rope = rope.slice(0, at).concat(block).concat(rope.slice(at, rope.byte_count()))
     text.insert(at, block_text)
-    if n % 200 == 0 { expect_sound(rope.tree) }
+    if n % 200 == 0 { expect_sound(rope.tree()) }
   }
 
-  expect rope.tree.root is :branch(branch) and branch.height == 4
+  expect rope.tree().root is :branch(branch) and branch.height == 4
   expect_holds(rope, text)
   expect_positions(rope, text, stride: 97)
 }

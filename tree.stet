@@ -16,7 +16,11 @@ pub type Root = empty | chunk(Chunk) | branch(Branch)
 // quarter full, and the height is logarithmic.
 pub data Branch { node: Frozen<Node>, height: Int }
 
-pub fn Tree.empty() -> Tree { Tree {} }
+// Makes a tree of a text of at most `max_scan` bytes, without copying it.
+pub fn Tree.of_short(take text: Text) -> Tree {
+  if text.is_empty() { return Tree {} }
+  Tree { counts: Counts.of(text), root: :chunk(Chunk.of_short(text)) }
+}
 
 pub fn Tree.of(text: Str) -> Tree {
   var tree = Tree {}, rest = text
