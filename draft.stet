@@ -4,12 +4,13 @@
 // the tree would copy a path of them. But typing and appending continue where the last edit ended.
 // So that text is kept beside the tree, until there's a lot of it or an edit comes somewhere else.
 
-import ./chunk { max_scan }
+import ./chunk { max_block, max_scan }
 import ./counts { Counts, find_break, find_char, is_line_start }
 import ./tree { Tree, join }
 
 // The part of `tree` from `start` to `end` is being replaced. Many versions share one of these.
-type Site { tree: Tree, start: Counts, end: Counts }
+// The `loose` bytes before `start` are short chunks, from earlier drafts of the same run of text.
+type Site { tree: Tree, start: Counts, end: Counts, loose: Int }
 
 // `text` goes in the site. The position after it is called the cursor, and `line_start` is the
 // start of its line, which an editor asks for after every key.
@@ -22,7 +23,7 @@ pub fn is_small_edit(start: Counts, end: Counts, text: Str) -> Bool {
   end.bytes - start.bytes <= max_scan and text.size <= max_scan
 }
 
-pub fn Draft.new(take tree: Tree, start: Counts, end: Counts, text: Str) -> Draft {
+pub fn Draft.new(take tree: Tree, start: Counts, end: Counts, text: Str, loose: Int = 0) -> Draft {
   cursor = start.plus(Counts.of(text))
   counts = cursor.plus(tree.counts.minus(end))
   line_start = if cursor.breaks > start.breaks {
@@ -31,7 +32,7 @@ pub fn Draft.new(take tree: Tree, start: Counts, end: Counts, text: Str) -> Draf
     tree.before_line(start.breaks)
   }
 
-  site = Frozen.of(Site { tree, start, end })
+  site = Frozen.of(Site { tree, start, end, loose })
   Draft { counts, typed: Frozen.of(Typed { site, text, cursor, line_start }) }
 }
 
@@ -48,9 +49,11 @@ pub inline fn Draft.replace(take self, start: Counts, end: Counts, text: Str) ->
 
   // Each edit copies the text so far, so short additions get a lower limit.
   limit = if text.is_empty() { max_scan } else { min(max_scan, 256 + 24 * text.size) }
-  if not start.bytes <= typed.cursor.bytes <= end.bytes or kept + text.size > limit {
+  if not start.bytes <= typed.cursor.bytes <= end.bytes {
     return Draft.new(@settle(), start, end, text)
   }
+
+  if kept + text.size > limit { return @run_on(start, end, text) }
 
   cursor = start.plus(Counts.of(text))
   line_start = if cursor.breaks > start.breaks {
@@ -71,6 +74,23 @@ pub inline fn Draft.replace(take self, start: Counts, end: Counts, text: Str) ->
   }
 }
 
+// Settles a draft that's full, and starts the next. A long run of them is gathered into large
+// blocks, which are quicker to search and take less memory.
+fn Draft.run_on(take self, start: Counts, end: Counts, text: Str) -> Draft {
+  (site, cursor) = (@typed.site.value, @typed.cursor)
+  run = site.loose + @typed.text.size
+  if run + max_scan <= max_block {
+    return Draft.new(@settle(), start, end, text, loose: max(0, run - (cursor.bytes - start.bytes)))
+  }
+
+  first = site.tree.before_byte(cursor.bytes - run) else panic("a draft starts at a character")
+  var gathered = ""
+  gathered.reserve(run)
+  while gathered.size < run { gathered.add(@text_at(first.bytes + gathered.size)) }
+
+  Draft.new(site.tree.replace(first, site.end, Tree.of(gathered)), start, end, text)
+}
+
 // Returns a site that also takes in a range around the cursor.
 fn Draft.widened(self, start: Counts, end: Counts) -> Frozen<Site> {
   site = @typed.site.value
@@ -78,13 +98,14 @@ fn Draft.widened(self, start: Counts, end: Counts) -> Frozen<Site> {
     tree: site.tree,
     start: if start.bytes < site.start.bytes { start } else { site.start },
     end: @in_tree(end),
+    loose: max(0, site.loose - max(0, site.start.bytes - start.bytes)),
   })
 }
 
 // Makes the edit in the tree.
 pub fn Draft.settle(take self) -> Tree {
   Typed { site, text, .. } = (take @typed).into_owned()
-  Site { tree, start, end } = site.into_owned()
+  Site { tree, start, end, .. } = site.into_owned()
   tree.replace(start, end, Tree.of_short(text))
 }
 
@@ -202,6 +223,8 @@ pub spec fn Draft.is_sound(self) -> Bool {
     and is_position(site.start, site.tree.text())
     and is_position(site.end, site.tree.text())
     and site.start.bytes <= site.end.bytes
+    and 0 <= site.loose <= site.start.bytes
+    and site.tree.text().is_boundary(site.start.bytes - site.loose)
     and @typed.text.size <= max_scan
     and @counts.measure(@text())
     and is_position(@typed.cursor, @text())

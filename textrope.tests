@@ -1,5 +1,6 @@
 import cores
 import random
+import ./chunk { max_block }
 import ./helpers { Style, expect_sound, sample, sizes }
 
 // The tree that a rope has once any draft is settled.
@@ -365,6 +366,31 @@ test "cutting and pasting agrees with a plain string" {
   expect rope.tree().root is :branch(branch) and branch.height == 4
   expect_holds(rope, text)
   expect_positions(rope, text, stride: 97)
+}
+
+test "a long run of added lines is gathered into large chunks" {
+  (before, after) = each(("", ""), ("début\n", "fin"))
+  by_concat = after.is_empty() and each(true, false)
+  var rope = Rope(before + after), text = copy before, kept = List<Version>(), rng = random.new(1)
+  for n in 0..3000 {
+    line = "{n} " + "é€x".repeat(rng.below(24)) + "\n"
+    rope = if by_concat { rope.concat(Rope(line)) } else { rope.insert(text.size, line) }
+    text.add(line)
+
+    // A few of these reach back past the start of the draft.
+    if n % 7 == 0 {
+      cut = text.first_bytes(max(0, text.size - rng.below(150))).size
+      rope = rope.delete(cut, text.size)
+      text.truncate(cut)
+    }
+
+    if n % 500 == 0 { kept.push(Version { rope, text: text + after }) }
+  }
+
+  expect rope.chunks().filter(chunk => chunk.size > 60_000).size == text.size / max_block
+  expect_holds(rope, text + after)
+  expect_positions(rope, text + after, stride: 31)
+  for version in kept { expect_holds(version.rope, version.text) }
 }
 
 // What someone does at a cursor. These edits touch each other, which those above seldom do.
