@@ -3,6 +3,7 @@
 // A chunk is cut in two without copying or reading its text. A large block lists its line breaks,
 // so a line is found without reading the text either, and any other position by reading one line.
 
+import hint
 import masks
 import ./counts { Counts, breaks_in, chars_in, count_chars, find_break, find_char }
 
@@ -21,7 +22,13 @@ const max_stride_breaks = stride / 8
 data Break { byte: u16, char: u16 }
 
 // `breaks` has all of the text's breaks, or else is empty.
-type Block { text: Text, breaks: List<Break> }
+type Block { text: Text, breaks: List<Break>, guide: Guide = Guide {} }
+
+// Where every `1 << shift`th line of a block starts, or about where it would. This is much smaller
+// than the list of breaks, so it's likely to be in the cache when that isn't.
+data Guide { shift: u8 where it < 16 = 0, starts: [u16; guide_size + 1] = [0; guide_size + 1] }
+
+const guide_size = 32
 
 data Offsets { bytes: u16 = 0, chars: u16 = 0, breaks: u16 = 0 }
 
@@ -44,7 +51,7 @@ pub fn Chunk.from_start_of(text: Str) -> (Chunk, Counts) {
     share = text.first_bytes(text.size.ceil_div(blocks))
     (breaks, size) = list_breaks(share)
     if size.bytes > stride + 3 {
-      block = Block { text: share[..size.bytes], breaks }
+      block = Block { text: share[..size.bytes], guide: Guide.of(breaks, size.bytes), breaks }
       return (Chunk { block: Frozen.of(block) }, size)
     }
   }
@@ -107,6 +114,27 @@ simd fn list_breaks(text: Str) -> (List<Break>, Counts) {
   (copy breaks[..], Counts { bytes: at, chars, breaks: breaks.size })
 }
 
+fn Guide.of(breaks: [Break], size: Int) -> Guide {
+  var guide = Guide { shift: u8(u64(breaks.size / guide_size).bit_width()) }
+  for k in 1..=guide_size {
+    line = k << guide.shift
+    guide.starts[k] = if breaks.get(line - 1) is some(found) {
+      found.byte
+    } else {
+      u16(min(line * size / breaks.size, max_block - 1))
+    }
+  }
+
+  guide
+}
+
+// Returns about where a line of the block starts.
+inline fn Guide.guess(self, line: Int) -> Int {
+  k = line >> @shift
+  span = Int(@starts[k + 1]) - Int(@starts[k])
+  Int(@starts[k]) + ((span * (line & ((1 << @shift) - 1))) >> @shift)
+}
+
 // Returns the chunk's text between two of its byte positions.
 pub fn Chunk.text(self, start: Int, end: Int) -> Str {
   @block.text[@start.bytes + start..@start.bytes + end]
@@ -132,7 +160,37 @@ pub inline fn Chunk.through_break(self, n: Int) -> Counts {
   }
 }
 
+// Returns the line that's ended by the break with `n` others before it in the chunk, and its
+// counts. It mustn't be the first break, whose line may start in another chunk.
+pub inline fn Chunk.line(self, n: u16) -> (Chunk, Counts) {
+  if @block.breaks.is_empty() { return @scan_line(n) }
+
+  // The caller is about to read the line, so that wait for memory can overlap the one for its
+  // breaks.
+  line = Int(@start.breaks) + n
+  guess = @block.guide.guess(line)
+  for k in 0..8 { @block.text.bytes.prefetch(guess - 128 + 64 * k) }
+
+  (previous, found) = (@block.breaks[line - 1], @block.breaks[line])
+  start = Offsets { bytes: previous.byte + 1, chars: previous.char + 1, breaks: u16(line) }
+  counts = Counts {
+    bytes: Int(found.byte) - previous.byte,
+    chars: Int(found.char) - previous.char,
+    breaks: 1,
+  }
+
+  (Chunk { block: @block, start }, counts)
+}
+
+fn Chunk.scan_line(self, n: Int) -> (Chunk, Counts) {
+  hint.no_inline()
+  var line = copy self
+  line.skip(@scan_through_break(n - 1))
+  (line, line.scan_through_break(0))
+}
+
 fn Chunk.scan_through_break(self, n: Int) -> Counts {
+  hint.no_inline()
   bytes = find_break(@onward(0), n) + 1
   Counts { bytes, chars: count_chars(@onward(0)[..bytes]), breaks: n + 1 }
 }

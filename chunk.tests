@@ -9,7 +9,7 @@ fn expect_searches(chunk: Chunk, text: Str) {
   size = plain_counts(text)
   expect chunk.text(0, text.size) == text
 
-  var passed = Counts {}
+  var passed = Counts {}, line_start = 0
   for c in text.chars {
     expect chunk.before_byte(passed.bytes, size) == passed
     expect chunk.before_char(passed.chars, size) == passed
@@ -18,7 +18,17 @@ fn expect_searches(chunk: Chunk, text: Str) {
     }
 
     passed = passed.plus(Counts { bytes: c.utf8_size(), chars: 1, breaks: Int(c == '\n') })
-    if c == '\n' { expect chunk.through_break(passed.breaks - 1) == passed }
+    if c != '\n' { continue }
+
+    expect chunk.through_break(passed.breaks - 1) == passed
+    if passed.breaks > 1 {
+      (line, counts) = chunk.line(u16(passed.breaks - 1))
+      expect line.text(0, counts.bytes) == text[line_start..passed.bytes]
+      expect counts == plain_counts(text[line_start..passed.bytes])
+      expect line.through_break(0) == counts
+    }
+
+    line_start = passed.bytes
   }
 }
 

@@ -5,6 +5,7 @@
 // path, and the work of balancing is left for when that edge is joined to another.
 
 import masks
+import cpu/simd512
 import ./chunk { Chunk }
 import ./counts { Counts, Unit }
 
@@ -75,6 +76,7 @@ pub inline fn Node.counts_of(self, index: Int) -> Counts {
 
 // Returns the index of the child that has a byte, character or break, which must be in the node.
 pub inline fn Node.find(self, unit: Unit, position: Int) -> Int {
+  simd512.enable()
   later = match unit {
     :bytes => masks.bitmask_x16(k => @starts.bytes[k + 1] > position)
     :chars => masks.bitmask_x16(k => @starts.chars[k + 1] > position)

@@ -63,16 +63,18 @@ Error is Shown {
 
 Rope is Shown {
   // Copies the whole text into one string.
-  fn text(self) -> Text {
+  inline fn text(self) -> Text {
     tested claim result.bytes == @bytes()
 
-    if @only_chunk() is some(chunk) { return chunk }
-
-    var out = ""
-    out.reserve(@byte_count())
-    for chunk in @chunks() { out.add(chunk) }
-    out
+    if @only_chunk() is some(chunk) { chunk } else { @joined_chunks() }
   }
+}
+
+fn Rope.joined_chunks(self) -> Text {
+  var out = ""
+  out.reserve(@byte_count())
+  for chunk in @chunks() { out.add(chunk) }
+  out
 }
 
 // Two ropes are equal if their texts are, wherever their chunks end.
@@ -189,7 +191,7 @@ pub fn Rope.slice(self, start: Int, end: Int) -> Rope fails Error {
 }
 
 // Returns the text of a line, with its line break if it has one.
-pub fn Rope.line(self, line: Int) -> Rope fails Error {
+pub inline fn Rope.line(self, line: Int) -> Rope fails Error {
   tested claim succeeds == (0 <= line <= breaks_in(@bytes()))
   tested claim if succeeds {
     any from in 0..=@bytes().size {
@@ -241,7 +243,7 @@ pub fn Rope.byte_to_line(self, byte: Int) -> Int fails Error {
 }
 
 // Returns the number of bytes before a character position.
-pub fn Rope.char_to_byte(self, char: Int) -> Int fails Error {
+pub inline fn Rope.char_to_byte(self, char: Int) -> Int fails Error {
   tested claim succeeds == (0 <= char <= chars_in(@bytes()))
   tested claim if succeeds { is_char_start(@bytes(), char, result) }
 
@@ -249,7 +251,7 @@ pub fn Rope.char_to_byte(self, char: Int) -> Int fails Error {
 }
 
 // Returns the line that a character position is on.
-pub fn Rope.char_to_line(self, char: Int) -> Int fails Error {
+pub inline fn Rope.char_to_line(self, char: Int) -> Int fails Error {
   tested claim succeeds == (0 <= char <= chars_in(@bytes()))
   tested claim if succeeds {
     any byte in 0..=@bytes().size {
@@ -261,7 +263,7 @@ pub fn Rope.char_to_line(self, char: Int) -> Int fails Error {
 }
 
 // Returns the byte position at which a line starts.
-pub fn Rope.line_to_byte(self, line: Int) -> Int fails Error {
+pub inline fn Rope.line_to_byte(self, line: Int) -> Int fails Error {
   tested claim succeeds == (0 <= line <= breaks_in(@bytes()))
   tested claim if succeeds { is_line_start(@bytes(), line, result) }
 
@@ -269,7 +271,7 @@ pub fn Rope.line_to_byte(self, line: Int) -> Int fails Error {
 }
 
 // Returns the character position at which a line starts.
-pub fn Rope.line_to_char(self, line: Int) -> Int fails Error {
+pub inline fn Rope.line_to_char(self, line: Int) -> Int fails Error {
   tested claim succeeds == (0 <= line <= breaks_in(@bytes()))
   tested claim if succeeds {
     any byte in 0..=@bytes().size {

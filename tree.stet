@@ -2,6 +2,7 @@
 //
 // A position is passed around as the counts of the text before it, so it's only searched for once.
 
+import hint
 import ./chunk { Chunk }
 import ./counts { Counts, Unit }
 import ./node { Child, Node, Side, max_children, max_fused }
@@ -130,13 +131,18 @@ inline fn tree_in(take chunk: Chunk, start: Counts, counts: Counts) -> Tree {
 // Returns a line with its break.
 pub simd fn Tree.line(self, line: Int) -> Tree {
   if line < @counts.breaks {
-    place = @find(:breaks, line)
-    if place.offset > 0 {
-      start = place.chunk.through_break(place.offset - 1)
-      return tree_in(place.chunk, start, place.chunk.through_break(place.offset).minus(start))
+    (chunk, n) = @descend(:breaks, line, (_, _) => {})
+    if n > 0 {
+      (part, counts) = chunk.line(u16(n))
+      return Tree { counts, root: :chunk(part) }
     }
   }
 
+  @line_across_chunks(line)
+}
+
+fn Tree.line_across_chunks(self, line: Int) -> Tree {
+  hint.no_inline()
   @slice(@before_line(line), if line < @counts.breaks { @before_line(line + 1) } else { @counts })
 }
 
@@ -160,8 +166,13 @@ pub simd fn Tree.before_char(self, char: Int) -> Counts {
 
 pub simd fn Tree.before_line(self, line: Int) -> Counts {
   if line == 0 { return Counts {} }
-  place = @find(:breaks, line - 1)
-  place.passed.plus(place.chunk.through_break(place.offset))
+  var passed = Counts {}
+  (chunk, n) = @descend(:breaks, line - 1, (node, index) => {
+    passed.bytes += node.before(index).bytes
+    passed.chars += node.before(index).chars
+  })
+
+  Counts { ..passed.plus(chunk.through_break(n)), breaks: line }
 }
 
 // Returns the text from a byte position to the end of the chunk that has it.
@@ -173,26 +184,34 @@ pub simd fn Tree.text_at(self, byte: Int) -> Str {
 // A position in a chunk. `passed` counts the chunks before it, and `size` the chunk itself.
 type Place { chunk: read Chunk, passed: Counts, size: Counts, offset: Int }
 
-// Finds the chunk that has a byte, character or break, which must be in the tree.
 inline fn Tree.find(self, unit: Unit, position: Int) -> Place {
+  var passed = Counts {}, size = @counts
+  (chunk, offset) = @descend(unit, position, (node, index) => {
+    passed = passed.plus(node.before(index))
+    if node.children is :chunks(_) { size = node.counts_of(index) }
+  })
+
+  Place { chunk, passed, size, offset }
+}
+
+// Finds the chunk that has a byte, character or break, which must be in the tree, and how many come
+// before it there. `visit` is given each node on the way, with the index of the child that's taken.
+inline fn Tree.descend(self, unit: Unit, position: Int, visit: fn(Node, Int)) -> (read Chunk, Int) {
+  from self
+
   var node: read Node = match @root {
     :empty => panic("the position is in the tree")
-    :chunk(chunk) => return Place { chunk, passed: Counts {}, size: @counts, offset: position }
+    :chunk(chunk) => return (chunk, position)
     :branch(branch) => branch.node.value
   }
 
-  var passed = Counts {}, offset = position
+  var offset = position
   loop {
     index = node.find(unit, offset)
-    passed = passed.plus(node.before(index))
+    visit(node, index)
     offset -= node.before(index).get(unit)
     match node.children {
-      :chunks(chunks) => return Place {
-        chunk: chunks[index],
-        passed,
-        size: node.counts_of(index),
-        offset,
-      }
+      :chunks(chunks) => return (chunks[index], offset)
       :nodes(nodes) => node = nodes[index].value
     }
   }
