@@ -3,6 +3,8 @@
 // Each unit is a number of bytes of some kind, and no byte's kind depends on its neighbors. So the
 // counts of a text are the sums of its pieces' counts, wherever it's cut.
 
+import masks
+
 pub data Counts { bytes: Int = 0, chars: Int = 0, breaks: Int = 0 }
 
 pub type Unit = bytes | chars | breaks
@@ -26,16 +28,50 @@ pub simd fn count_chars(text: [u8]) -> Int {
   text.count(starts_char)
 }
 
-pub simd fn count_breaks(text: [u8]) -> Int {
-  claim result == breaks_in(text)
+pub inline fn Counts.of(text: [u8]) -> Counts {
+  tested claim result.measure(text)
 
-  text.count(is_break)
+  (chars, breaks) = if text is [byte] {
+    (Int(starts_char(byte)), Int(is_break(byte)))
+  } else {
+    count_both(text)
+  }
+
+  Counts { bytes: text.size, chars, breaks }
 }
 
-pub fn Counts.of(text: [u8]) -> Counts {
-  claim result.measure(text)
+// Counts characters and breaks. The last vector overlaps the one before, so that no bytes are left
+// to be counted one at a time.
+simd fn count_both(text: [u8]) -> (Int, Int) {
+  var chars = 0, breaks = 0
+  if text.size < 16 {
+    for byte in text {
+      chars += Int(starts_char(byte))
+      breaks += Int(is_break(byte))
+    }
 
-  Counts { bytes: text.size, chars: count_chars(text), breaks: count_breaks(text) }
+    return (chars, breaks)
+  }
+
+  var at = 0
+  while at + 64 < text.size {
+    chars += masks.bitmask_x64(k => starts_char(text[at + k])).count_ones()
+    breaks += masks.bitmask_x64(k => is_break(text[at + k])).count_ones()
+    at += 64
+  }
+
+  (chars + count_last(text, at, starts_char), breaks + count_last(text, at, is_break))
+}
+
+// Counts from `start` on, where there are 1 to 64 bytes, in a text of at least 16.
+inline fn count_last(text: [u8], start: Int, matches: fn(u8) -> Bool) -> Int {
+  var found: u64 = 0
+  for quarter in 0..4 {
+    at = min(start + 16 * quarter, text.size - 16)
+    found |= u64(masks.bitmask_x16(k => matches(text[at + k]))) << (at - text.size + 64)
+  }
+
+  (found >> (start - text.size + 64)).count_ones()
 }
 
 pub fn Counts.plus(self, other: Counts) -> Counts {

@@ -37,23 +37,48 @@ pub fn Draft.new(take tree: Tree, start: Counts, end: Counts, text: Str, loose: 
 }
 
 // Returns the position after the last break in a text that ends at `end`.
-fn last_line_start(text: [u8], end: Counts) -> Counts {
+inline fn last_line_start(text: [u8], end: Counts) -> Counts {
+  if text.last() == '\n' { return end }
   last = text.find_last('\n') else panic("the text has a break")
   end.minus(Counts.of(text[last + 1..]))
 }
 
-// Makes a small edit.
-pub inline fn Draft.replace(take self, start: Counts, end: Counts, text: Str) -> Draft {
-  typed = @typed.value
-  kept = max(0, start.bytes - typed.site.start.bytes)
+// Each edit copies the text so far, so short additions get a lower limit.
+inline fn has_room(kept: Int, added: Int) -> Bool {
+  added == 0 or kept + added <= min(max_scan, 256 + 24 * added)
+}
 
-  // Each edit copies the text so far, so short additions get a lower limit.
-  limit = if text.is_empty() { max_scan } else { min(max_scan, 256 + 24 * text.size) }
+// Whether `text` can be inserted at a byte position by `extended`.
+pub inline fn Draft.can_extend(self, at: Int, text: Str) -> Bool {
+  at == @typed.cursor.bytes and has_room(@typed.text.size, text.size)
+}
+
+pub inline fn Draft.extended(self, text: Str) -> Draft {
+  added = Counts.of(text)
+  cursor = @typed.cursor.plus(added)
+  line_start = if added.breaks == 0 { @typed.line_start } else { last_line_start(text, cursor) }
+  typed = Typed { site: @typed.site, text: joined(@typed.text, text), cursor, line_start }
+  Draft { counts: @counts.plus(added), typed: Frozen.of(typed) }
+}
+
+// This allocates once, where `+` would grow a copy of `a`.
+inline fn joined(a: Str, b: Str) -> Text {
+  var text = ""
+  text.reserve(a.size + b.size)
+  text.add(a)
+  text.add(b)
+  text
+}
+
+// Makes any small edit.
+pub fn Draft.replace(take self, start: Counts, end: Counts, text: Str) -> Draft {
+  typed = @typed.value
   if not start.bytes <= typed.cursor.bytes <= end.bytes {
     return Draft.new(@settle(), start, end, text)
   }
 
-  if kept + text.size > limit { return @run_on(start, end, text) }
+  kept = max(0, start.bytes - typed.site.start.bytes)
+  if not has_room(kept, text.size) { return @run_on(start, end, text) }
 
   cursor = start.plus(Counts.of(text))
   line_start = if cursor.breaks > start.breaks {
@@ -70,7 +95,7 @@ pub inline fn Draft.replace(take self, start: Counts, end: Counts, text: Str) ->
 
   Draft {
     counts: cursor.plus(@counts.minus(end)),
-    typed: Frozen.of(Typed { site, text: typed.text[..kept] + text, cursor, line_start }),
+    typed: Frozen.of(Typed { site, text: joined(typed.text[..kept], text), cursor, line_start }),
   }
 }
 
@@ -104,9 +129,9 @@ fn Draft.widened(self, start: Counts, end: Counts) -> Frozen<Site> {
 
 // Makes the edit in the tree.
 pub fn Draft.settle(take self) -> Tree {
-  Typed { site, text, .. } = (take @typed).into_owned()
+  Typed { site, text, cursor, .. } = (take @typed).into_owned()
   Site { tree, start, end, .. } = site.into_owned()
-  tree.replace(start, end, Tree.of_short(text))
+  tree.replace(start, end, Tree.of_short(text, cursor.minus(start)))
 }
 
 // These two convert a position that's at or after the cursor.
@@ -192,7 +217,7 @@ pub fn Draft.slice(self, start: Counts, end: Counts) -> Tree {
   if start.bytes >= cursor.bytes { return site.tree.slice(@in_tree(start), @in_tree(end)) }
 
   from = max(start.bytes, site.start.bytes) - site.start.bytes
-  var tree = Tree.of_short(@typed.text[from..min(end.bytes, cursor.bytes) - site.start.bytes])
+  var tree = Tree.of(@typed.text[from..min(end.bytes, cursor.bytes) - site.start.bytes])
   if start.bytes < site.start.bytes { tree = join(site.tree.slice(start, site.start), tree) }
   if end.bytes > cursor.bytes { tree = join(tree, site.tree.slice(site.end, @in_tree(end))) }
   tree

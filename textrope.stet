@@ -141,6 +141,11 @@ pub fn Rope.insert(take self, at: Int, text: Str) -> Rope fails Error {
   tested claim succeeds == (was.is_boundary(at) and was.size + text.size <= max_bytes)
   tested claim if succeeds { result.bytes() == was[..at] + text.bytes + was[at..] }
 
+  if @state is :drafted(draft) and draft.can_extend(at, text) {
+    check_room(draft.counts.bytes, text.size)
+    return Rope { state: :drafted(draft.extended(text)) }
+  }
+
   @replace(at, at, text)
 }
 

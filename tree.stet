@@ -18,9 +18,9 @@ pub type Root = empty | chunk(Chunk) | branch(Branch)
 pub data Branch { node: Frozen<Node>, height: Int }
 
 // Makes a tree of a text of at most `max_scan` bytes, without copying it.
-pub fn Tree.of_short(take text: Text) -> Tree {
+pub fn Tree.of_short(take text: Text, counts: Counts) -> Tree {
   if text.is_empty() { return Tree {} }
-  Tree { counts: Counts.of(text), root: :chunk(Chunk.of_short(text)) }
+  Tree { counts, root: :chunk(Chunk.of_short(text)) }
 }
 
 pub fn Tree.of(text: Str) -> Tree {
