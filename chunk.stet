@@ -42,6 +42,15 @@ pub fn Chunk.of_short(take text: Text) -> Chunk {
   Chunk { block: Frozen.of(Block { text, breaks: [] }) }
 }
 
+// This allocates once, where `+` would grow a copy of `a`.
+pub inline fn joined(a: Str, b: Str) -> Text {
+  var text = ""
+  text.reserve(a.size + b.size)
+  text.add(a)
+  text.add(b)
+  text
+}
+
 // Copies as much of the start of `text` as belongs in one block, and returns it with its counts.
 pub fn Chunk.from_start_of(text: Str) -> (Chunk, Counts) {
   if text.size > max_scan {

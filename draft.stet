@@ -4,7 +4,7 @@
 // the tree would copy a path of them. But typing and appending continue where the last edit ended.
 // So that text is kept beside the tree, until there's a lot of it or an edit comes somewhere else.
 
-import ./chunk { max_block, max_scan }
+import ./chunk { joined, max_block, max_scan }
 import ./counts { Counts, find_break, find_char, is_line_start }
 import ./tree { Tree, join }
 
@@ -59,15 +59,6 @@ pub inline fn Draft.extended(self, text: Str) -> Draft {
   line_start = if added.breaks == 0 { @typed.line_start } else { last_line_start(text, cursor) }
   typed = Typed { site: @typed.site, text: joined(@typed.text, text), cursor, line_start }
   Draft { counts: @counts.plus(added), typed: Frozen.of(typed) }
-}
-
-// This allocates once, where `+` would grow a copy of `a`.
-inline fn joined(a: Str, b: Str) -> Text {
-  var text = ""
-  text.reserve(a.size + b.size)
-  text.add(a)
-  text.add(b)
-  text
 }
 
 // Makes any small edit.

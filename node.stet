@@ -6,7 +6,7 @@
 
 import masks
 import cpu/simd512
-import ./chunk { Chunk }
+import ./chunk { Chunk, joined }
 import ./counts { Counts, Unit }
 
 pub const min_children = 4
@@ -43,11 +43,19 @@ pub fn Node.of(counts: Counts, take child: Child) -> Node {
   node
 }
 
-fn Node.empty_sibling(self) -> Node {
-  Node {
-    starts: Starts {},
-    children: if @children is :chunks(_) { :chunks([]) } else { :nodes([]) },
+inline fn Node.empty_sibling(self, room: Int = 0) -> Node {
+  children: Children = match @children {
+    :chunks(_) => :chunks(with_room<Chunk>(room))
+    :nodes(_) => :nodes(with_room<Frozen<Node>>(room))
   }
+
+  Node { starts: Starts {}, children }
+}
+
+inline fn with_room<T: Owned>(room: Int) -> List<T> {
+  var items = List<T>()
+  items.reserve_exact(room)
+  items
 }
 
 pub inline fn Node.size(self) -> Int {
@@ -93,18 +101,19 @@ fn Node.nodes(self) -> edit List<Frozen<Node>> {
   }
 }
 
-pub fn Node.insert(edit self, index: Int, counts: Counts, take child: Child) {
+fn Node.chunks(self) -> edit List<Chunk> {
+  match edit @children {
+    :chunks(chunks) => chunks
+    :nodes(_) => panic("the node is on the lowest level")
+  }
+}
+
+fn Node.insert(edit self, index: Int, counts: Counts, take child: Child) {
   for k in reverse index..=@size() { @set_before(k + 1, @before(k).plus(counts)) }
 
   match take child {
     :node(node) => @nodes().insert(index, node)
-    :chunk(chunk) => {
-      if edit @children is :chunks(chunks) {
-        chunks.insert(index, chunk)
-      } else {
-        panic("chunks are on the lowest level")
-      }
-    }
+    :chunk(chunk) => @chunks().insert(index, chunk)
   }
 }
 
@@ -124,37 +133,96 @@ fn Node.remove_start(edit self, index: Int) {
 pub simd fn Node.part(self, start: Counts, end: Counts) -> Frozen<Node> {
   first = @find(:bytes, start.bytes)
   last = @find(:bytes, end.bytes - 1)
-  children: Children = match @children {
-    :chunks(chunks) => {
-      var kept = copy chunks[first..last + 1]
-      kept[0].skip(start.minus(@before(first)))
-      :chunks(kept)
-    }
-    :nodes(nodes) => {
-      var kept = List<Frozen<Node>>()
-      kept.reserve_exact(last + 1 - first)
-      head = start.minus(@before(first))
-      tail = end.minus(@before(last))
-      if first == last {
-        kept.push(share_part(nodes[first], head, tail))
-      } else {
-        kept.push(share_part(nodes[first], head, @counts_of(first)))
-        kept.extend(nodes[first + 1..last])
-        kept.push(share_part(nodes[last], Counts {}, tail))
-      }
-
-      :nodes(kept)
-    }
-  }
-
-  var node = Node { starts: Starts {}, children }
-  for k in first + 1..=last { node.set_before(k - first, @before(k).minus(start)) }
-  node.set_before(last + 1 - first, end.minus(start))
+  var node = @empty_sibling(room: last + 1 - first)
+  node.add_part(self, first, last, start, end)
   Frozen.of(node)
 }
 
-inline fn share_part(node: Frozen<Node>, start: Counts, end: Counts) -> Frozen<Node> {
-  if end.bytes - start.bytes == node.counts().bytes { node } else { node.part(start, end) }
+// Adds the text between two positions of `source`, which are in its children `first` and `last`.
+inline fn Node.add_part(
+  edit self,
+  source: Node,
+  first: Int,
+  last: Int,
+  start: Counts,
+  end: Counts,
+) {
+  (at, shift) = (@size(), @counts().minus(start))
+  for k in first + 1..=last { @set_before(at + k - first, source.before(k).plus(shift)) }
+  @set_before(at + last + 1 - first, end.plus(shift))
+
+  head = start.minus(source.before(first))
+  match source.children {
+    :chunks(given) => {
+      edit chunks = @chunks()
+      for chunk in given[first..last + 1] { chunks.push(chunk) }
+      chunks[at].skip(head)
+    }
+    :nodes(given) => {
+      edit nodes = @nodes()
+      head_end = if first == last { end } else { source.before(first + 1) }
+      nodes.push(
+        share_part(
+          given[first],
+          head,
+          head_end.minus(source.before(first)),
+          source.counts_of(first).bytes,
+        )
+      )
+      if first < last {
+        for node in given[first + 1..last] { nodes.push(node) }
+        nodes.push(
+          share_part(
+            given[last],
+            Counts {},
+            end.minus(source.before(last)),
+            source.counts_of(last).bytes,
+          )
+        )
+      }
+    }
+  }
+}
+
+inline fn share_part(node: Frozen<Node>, start: Counts, end: Counts, bytes: Int) -> Frozen<Node> {
+  if end.bytes - start.bytes == bytes { node } else { node.part(start, end) }
+}
+
+// Returns a copy in which a range is replaced by a chunk of `size`, or by nothing. Returns none if
+// that would leave this node too full or too empty, or would change one of its edges.
+pub simd fn Node.spliced(
+  self,
+  start: Counts,
+  end: Counts,
+  added: Chunk?,
+  size: Counts,
+) -> Frozen<Node>? {
+  first = @find(:bytes, max(0, start.bytes - 1))
+  if @children is :nodes(nodes) and end.bytes <= @before(first + 1).bytes {
+    offset = @before(first)
+    if nodes[first].spliced(start.minus(offset), end.minus(offset), added, size) is some(child) {
+      var node = copy self
+      node.nodes()[first] = child
+      node.recount(first)
+      return Frozen.of(node)
+    }
+  }
+
+  (has_head, has_tail) = (start.bytes > 0, end.bytes < @counts().bytes)
+  is_lowest = @children is :chunks(_)
+  if not is_lowest and not (has_head and has_tail and added is none) { return none }
+
+  seam = if has_head { first + 1 } else { 0 }
+  last = if has_tail { @find(:bytes, end.bytes) } else { @size() }
+  count = seam + Int(added is not none) + @size() - last
+  if not (if is_lowest { min_children } else { roomy }) <= count <= max_children { return none }
+
+  var node = @empty_sibling(room: count)
+  if has_head { node.add_part(self, 0, first, Counts {}, start) }
+  if added is some(chunk) { node.add(:back, size, :chunk(chunk)) }
+  if has_tail { node.add_part(self, last, @size() - 1, end, @counts()) }
+  if is_lowest { node.fuse(seam - 1, seam + 2, min_children) } else { node.mend(seam) }
+  Frozen.of(node)
 }
 
 // Adds a subtree at one side of the node that's `depth` levels down on that edge. If this node has
@@ -213,40 +281,49 @@ pub fn Node.add_and_mend(edit self, side: Side, counts: Counts, take child: Chil
 fn Node.mend(edit self, seam: Int) {
   if @children is :chunks(_) { return @fuse(seam - 1, seam + 1, @size() - 2) }
 
-  // The seam is moved inside one roomy child, `holder`, where it comes before the child at `inner`.
-  var holder = seam - 1, inner = @nodes()[holder].size()
+  // The seam is moved inside one roomy child, which is then mended in the same way.
+  inner = @nodes()[seam - 1].size()
   both = inner + @nodes()[seam].size()
-  if both <= max_children {
-    @merge(holder)
-    if both < roomy and holder + 1 < @size() {
-      if both + @nodes()[holder + 1].size() <= max_children {
-        @merge(holder)
-      } else {
-        @redivide(holder, roomy)
-      }
-    } else if both < roomy and holder > 0 {
-      earlier = @nodes()[holder - 1].size()
-      if earlier + both <= max_children {
-        holder -= 1
-        @merge(holder)
-        inner += earlier
-      } else {
-        @redivide(holder - 1, earlier + both - roomy)
-        inner += roomy - both
-      }
+  if both < roomy and @size() > 2 { return @mend_thin(seam - 1, inner, both) }
+  if both <= max_children { return @merge(seam - 1, (edit merged) => merged.mend(inner)) }
+
+  @edit_pair(seam - 1, (edit left, edit right) => {
+    if both == 2 * max_children {
+      mend_between_full(edit left, edit right)
+    } else if 2 * inner <= both {
+      divide(edit left, edit right, max(inner + 1, roomy))
+      left.mend(inner)
+    } else {
+      kept = min(inner - 1, both - roomy)
+      divide(edit left, edit right, kept)
+      right.mend(inner - kept)
     }
-  } else if both == 2 * max_children {
-    return @edit_pair(holder, (edit left, edit right) => mend_between_full(edit left, edit right))
-  } else if 2 * inner <= both {
-    @redivide(holder, max(inner + 1, roomy))
-  } else {
-    kept = min(inner - 1, both - roomy)
-    @redivide(holder, kept)
-    holder += 1
-    inner -= kept
+  })
+}
+
+// The children at `index` and after it have too few between them, so they get more from a neighbor.
+fn Node.mend_thin(edit self, index: Int, inner: Int, both: Int) {
+  @merge(index, (edit _) => {})
+  if index + 1 < @size() {
+    if both + @nodes()[index + 1].size() <= max_children {
+      return @merge(index, (edit merged) => merged.mend(inner))
+    }
+
+    return @edit_pair(index, (edit left, edit right) => {
+      divide(edit left, edit right, roomy)
+      left.mend(inner)
+    })
   }
 
-  @nodes()[holder].edit_value(it => it.mend(inner))
+  earlier = @nodes()[index - 1].size()
+  if earlier + both <= max_children {
+    return @merge(index - 1, (edit merged) => merged.mend(earlier + inner))
+  }
+
+  @edit_pair(index - 1, (edit left, edit right) => {
+    divide(edit left, edit right, earlier + both - roomy)
+    right.mend(inner + roomy - both)
+  })
 }
 
 // Neither node has room for the seam, so a third holds it for a while.
@@ -268,48 +345,41 @@ fn Node.fuse(edit self, first: Int, last: Int, keep: Int) {
     }
 
     (left, right) = (@counts_of(index - 1).bytes, @counts_of(index).bytes)
-    if edit @children is :chunks(chunks) {
-      chunks[index - 1] =
-        Chunk.of_short(chunks[index - 1].text(0, left) + chunks[index].text(0, right))
-      chunks.remove(index)
-    }
-
+    edit chunks = @chunks()
+    chunks[index - 1] =
+      Chunk.of_short(joined(chunks[index - 1].text(0, left), chunks[index].text(0, right)))
+    chunks.remove(index)
     @remove_start(index)
   }
 }
 
-// Takes out all of the child nodes, as one.
-pub fn Node.merge_all(edit self) -> Frozen<Node> {
-  while @size() > 1 { @merge(0) }
-  @nodes().remove(0)
-}
-
-// Makes one child node of the one at `index` and the next.
-fn Node.merge(edit self, index: Int) {
-  right = @nodes().remove(index + 1)
-  @nodes()[index].edit_value(left => left.extend(right))
-  @remove_start(index + 1)
-}
-
-fn Node.extend(edit self, other: Node) {
-  (size, base) = (@size(), @counts())
-  for k in 1..=other.size() { @set_before(size + k, base.plus(other.before(k))) }
-
-  match edit @children {
-    :chunks(chunks) => if other.children is :chunks(more) { extend_exactly(edit chunks, more) }
-    :nodes(nodes) => extend_exactly(edit nodes, other.nodes())
+// Whether the node's children are one node, or two that would fit in one.
+pub fn Node.children_fit_in_one(self) -> Bool {
+  match @children {
+    :nodes([_]) => true
+    :nodes([left, right]) => left.size() + right.size() <= max_children
+    else => false
   }
 }
 
-// Old versions keep their nodes, so spare room would stay unused.
-inline fn extend_exactly<T: Copy + Owned>(edit items: List<T>, more: [T]) {
-  items.reserve_exact(more.size)
-  items.extend(more)
+// Makes one node of the one or two child nodes.
+pub fn Node.merge_all(edit self) -> Frozen<Node> {
+  if @size() > 1 {
+    @merge(0, (edit _) => {})
+  }
+
+  @nodes().remove(0)
 }
 
-// Moves grandchildren between the child at `index` and the next, so that the first has `kept`.
-fn Node.redivide(edit self, index: Int, kept: Int) {
-  @edit_pair(index, (edit left, edit right) => divide(edit left, edit right, kept))
+// Makes one child node of the one at `index` and the next, and then has `finish` edit it. That's
+// done here since each edit of a Frozen moves the whole node twice.
+inline fn Node.merge(edit self, index: Int, finish: nonblocking fn(edit Node)) {
+  var right = @nodes().remove(index + 1).into_owned()
+  @remove_start(index + 1)
+  @nodes()[index].edit_value(left => {
+    divide(edit left, edit right, left.size() + right.size())
+    finish(edit left)
+  })
 }
 
 inline fn Node.edit_pair(edit self, index: Int, change: nonblocking fn(edit Node, edit Node)) {
@@ -336,14 +406,16 @@ fn divide(edit left: Node, edit right: Node, kept: Int) {
   }
 
   match edit left.children {
-    :chunks(a) => if edit right.children is :chunks(b) { divide_items(edit a, edit b, kept) }
-    :nodes(a) => divide_items(edit a, edit right.nodes(), kept)
+    :chunks(chunks) => divide_items(edit chunks, edit right.chunks(), kept)
+    :nodes(nodes) => divide_items(edit nodes, edit right.nodes(), kept)
   }
 }
 
+// Old versions keep their nodes, so the lists get no spare room.
 inline fn divide_items<T: Owned>(edit left: List<T>, edit right: List<T>, kept: Int) {
   left.reserve_exact(max(0, kept - left.size))
   right.reserve_exact(max(0, left.size - kept))
+  if kept == left.size + right.size { return left.append(right.take()) }
   while left.size < kept { left.push(right.remove(0)) }
   while left.size > kept { right.insert(0, left.remove(left.size - 1)) }
 }

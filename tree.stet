@@ -3,9 +3,9 @@
 // A position is passed around as the counts of the text before it, so it's only searched for once.
 
 import hint
-import ./chunk { Chunk }
+import ./chunk { Chunk, joined }
 import ./counts { Counts, Unit }
-import ./node { Child, Node, Side, max_children, max_fused }
+import ./node { Child, Node, Side, max_fused }
 
 pub type Tree { pub readonly counts: Counts = Counts {}, pub readonly root: Root = :empty }
 
@@ -36,26 +36,14 @@ pub fn Tree.of(text: Str) -> Tree {
 
 // Makes a tree of a node, without the levels at the top that aren't needed.
 fn rooted(take node: Frozen<Node>, height: Int) -> Tree {
-  var top = node, levels = height
-  loop {
-    match top.children {
-      :chunks(chunks) => {
-        if chunks.size == 1 {
-          return Tree { counts: top.counts(), root: :chunk(chunks[0]) }
-        }
-
-        break
-      }
-      :nodes(nodes) => if nodes.size > 2 or nodes.sum(child => child.size()) > max_children {
-        break
-      }
+  match node.children {
+    :chunks([chunk]) => Tree { counts: node.counts(), root: :chunk(chunk) }
+    :nodes(_) if node.children_fit_in_one() => {
+      var top = node.into_owned()
+      rooted(top.merge_all(), height - 1)
     }
-
-    top = top.edit_value(it => it.merge_all())
-    levels -= 1
+    else => Tree { counts: node.counts(), root: :branch(Branch { node, height }) }
   }
-
-  Tree { counts: top.counts(), root: :branch(Branch { node: top, height: levels }) }
 }
 
 fn Tree.height(self) -> Int {
@@ -78,13 +66,14 @@ pub fn join(take left: Tree, take right: Tree) -> Tree {
   if left.height() > right.height() { return left.with_shorter(:back, right) }
   if left.height() < right.height() { return right.with_shorter(:front, left) }
   if left.counts.bytes <= max_fused - right.counts.bytes and left.height() == 0 {
-    text = left.text_at(0) + right.text_at(0)
+    text = joined(left.text_at(0), right.text_at(0))
     return Tree { counts: left.counts.plus(right.counts), root: :chunk(Chunk.of_short(text)) }
   }
 
   (height, left_counts, right_counts) = (left.height(), left.counts, right.counts)
   var parent = Node.of(left_counts, left.into_child())
   parent.add_and_mend(:back, right_counts, right.into_child())
+  if parent.children_fit_in_one() { return rooted(parent.merge_all(), height) }
   rooted(Frozen.of(parent), height + 1)
 }
 
@@ -147,6 +136,13 @@ fn Tree.line_across_chunks(self, line: Int) -> Tree {
 }
 
 pub fn Tree.replace(take self, start: Counts, end: Counts, take added: Tree) -> Tree {
+  if @root is :branch(branch) and added.height() == 0 and start.bytes < @counts.bytes {
+    chunk: Chunk? = if added.root is :chunk(only) { only } else { none }
+    if branch.node.spliced(start, end, chunk, added.counts) is some(node) {
+      return rooted(node, branch.height)
+    }
+  }
+
   join(join(@slice(Counts {}, start), added), @slice(end, @counts))
 }
 
