@@ -4,13 +4,12 @@
 // left or right edge, where one child is enough. So cutting a tree only trims the nodes on one
 // path, and the work of balancing is left for when that edge is joined to another.
 
-import masks
-import cpu/simd512
+import hint
 import ./chunk { Chunk, joined }
 import ./counts { Counts, Unit }
+import ./starts { Starts, max_children }
 
 pub const min_children = 4
-pub const max_children = 16
 
 // Mending a seam takes at most two of a node's children, so this many is enough to start with.
 pub const roomy = min_children + 2
@@ -18,15 +17,6 @@ pub const roomy = min_children + 2
 // Neighboring chunks with no more bytes than this are copied into one, since each chunk costs about
 // 60 bytes of the tree.
 pub const max_fused = 128
-
-// The counts before each child, and then those of the whole node. Each unit has an array of its
-// own, so that a search compares all of them at once. What's past the whole node's counts is
-// ignored.
-data Starts {
-  bytes: [Int; max_children + 1] = [0; max_children + 1],
-  chars: [Int; max_children + 1] = [0; max_children + 1],
-  breaks: [Int; max_children + 1] = [0; max_children + 1],
-}
 
 pub type Node { starts: Starts, pub readonly children: Children }
 
@@ -38,7 +28,7 @@ pub type Side = front | back
 
 pub fn Node.of(counts: Counts, take child: Child) -> Node {
   children: Children = if child is :chunk(_) { :chunks([]) } else { :nodes([]) }
-  var node = Node { starts: Starts {}, children }
+  var node = Node { starts: Starts.new(), children }
   node.add(:back, counts, child)
   node
 }
@@ -49,7 +39,7 @@ inline fn Node.empty_sibling(self, room: Int = 0) -> Node {
     :nodes(_) => :nodes(with_room<Frozen<Node>>(room))
   }
 
-  Node { starts: Starts {}, children }
+  Node { starts: Starts.new(), children }
 }
 
 inline fn with_room<T: Owned>(room: Int) -> List<T> {
@@ -66,15 +56,7 @@ pub inline fn Node.size(self) -> Int {
 }
 
 // The counts of the children before `index`.
-pub inline fn Node.before(self, index: Int) -> Counts {
-  Counts { bytes: @starts.bytes[index], chars: @starts.chars[index], breaks: @starts.breaks[index] }
-}
-
-inline fn Node.set_before(edit self, index: Int, counts: Counts) {
-  @starts.bytes[index] = counts.bytes
-  @starts.chars[index] = counts.chars
-  @starts.breaks[index] = counts.breaks
-}
+pub inline fn Node.before(self, index: Int) -> Counts { @starts.get(index) }
 
 pub inline fn Node.counts(self) -> Counts { @before(@size()) }
 
@@ -83,16 +65,7 @@ pub inline fn Node.counts_of(self, index: Int) -> Counts {
 }
 
 // Returns the index of the child that has a byte, character or break, which must be in the node.
-pub inline fn Node.find(self, unit: Unit, position: Int) -> Int {
-  simd512.enable()
-  later = match unit {
-    :bytes => masks.bitmask_x16(k => @starts.bytes[k + 1] > position)
-    :chars => masks.bitmask_x16(k => @starts.chars[k + 1] > position)
-    :breaks => masks.bitmask_x16(k => @starts.breaks[k + 1] > position)
-  }
-
-  later.trailing_zeros()
-}
+pub inline fn Node.find(self, unit: Unit, position: Int) -> Int { @starts.find(unit, position) }
 
 fn Node.nodes(self) -> edit List<Frozen<Node>> {
   match edit @children {
@@ -109,7 +82,8 @@ fn Node.chunks(self) -> edit List<Chunk> {
 }
 
 fn Node.insert(edit self, index: Int, counts: Counts, take child: Child) {
-  for k in reverse index..=@size() { @set_before(k + 1, @before(k).plus(counts)) }
+  @starts.move(index + 2, index + 1, @size(), counts)
+  @starts.set(index + 1, @before(index).plus(counts))
 
   match take child {
     :node(node) => @nodes().insert(index, node)
@@ -120,17 +94,18 @@ fn Node.insert(edit self, index: Int, counts: Counts, take child: Child) {
 // Updates the counts after a child node has been edited.
 fn Node.recount(edit self, index: Int) {
   change = @nodes()[index].counts().minus(@counts_of(index))
-  for k in index + 1..=@size() { @set_before(k, @before(k).plus(change)) }
+  @starts.move(index + 1, index + 1, @size(), change)
 }
 
 // Updates the counts after the child at `index` has been removed, and its text has gone to the one
 // before it.
 fn Node.remove_start(edit self, index: Int) {
-  for k in index..=@size() { @set_before(k, @before(k + 1)) }
+  @starts.move(index, index + 1, @size() + 1, Counts {})
 }
 
 // Returns the text between two positions, as a node of the same height. They can't be equal.
 pub simd fn Node.part(self, start: Counts, end: Counts) -> Frozen<Node> {
+  hint.no_inline()  // It would be inlined in itself, several times over.
   first = @find(:bytes, start.bytes)
   last = @find(:bytes, end.bytes - 1)
   var node = @empty_sibling(room: last + 1 - first)
@@ -148,8 +123,8 @@ inline fn Node.add_part(
   end: Counts,
 ) {
   (at, shift) = (@size(), @counts().minus(start))
-  for k in first + 1..=last { @set_before(at + k - first, source.before(k).plus(shift)) }
-  @set_before(at + last + 1 - first, end.plus(shift))
+  @starts.copy_from(at + 1, source.starts, first + 1, last, shift)
+  @starts.set(at + last + 1 - first, end.plus(shift))
 
   head = start.minus(source.before(first))
   match source.children {
@@ -340,7 +315,7 @@ fn mend_between_full(edit left: Node, edit right: Node) {
 // as long as there are more than `keep`.
 fn Node.fuse(edit self, first: Int, last: Int, keep: Int) {
   for index in reverse max(first, 1)..=min(last, @size() - 1) {
-    if @starts.bytes[index + 1] - @starts.bytes[index - 1] > max_fused or @size() <= keep {
+    if @before(index + 1).bytes - @before(index - 1).bytes > max_fused or @size() <= keep {
       continue
     }
 
@@ -387,7 +362,7 @@ inline fn Node.edit_pair(edit self, index: Int, change: nonblocking fn(edit Node
     a.edit_value(left => b.edit_value(right => change(edit left, edit right)))
   })
 
-  @set_before(index + 1, @before(index).plus(@nodes()[index].counts()))
+  @starts.set(index + 1, @before(index).plus(@nodes()[index].counts()))
 }
 
 // Moves children between two neighbors, so that the left one has `kept`.
@@ -395,14 +370,11 @@ fn divide(edit left: Node, edit right: Node, kept: Int) {
   (left_size, right_size) = (left.size(), right.size())
   if kept >= left_size {
     moving = kept - left_size
-    (base, moved) = (left.counts(), right.before(moving))
-    for k in 1..=moving { left.set_before(left_size + k, base.plus(right.before(k))) }
-    for k in moving..=right_size { right.set_before(k - moving, right.before(k).minus(moved)) }
+    left.starts.copy_from(left_size + 1, right.starts, 1, moving, left.counts())
+    right.starts.move(1, moving + 1, right_size, Counts {}.minus(right.before(moving)))
   } else {
-    moving = left_size - kept
-    (base, moved) = (left.before(kept), left.counts().minus(left.before(kept)))
-    for k in reverse 0..=right_size { right.set_before(k + moving, right.before(k).plus(moved)) }
-    for k in 1..moving { right.set_before(k, left.before(kept + k).minus(base)) }
+    right.starts.move(left_size - kept + 1, 1, right_size, left.counts().minus(left.before(kept)))
+    right.starts.copy_from(1, left.starts, kept + 1, left_size, Counts {}.minus(left.before(kept)))
   }
 
   match edit left.children {
@@ -439,9 +411,9 @@ pub spec fn Node.is_sound(self, height: Int, is_first: Bool, is_last: Bool) -> B
   (if is_first or is_last { 1 } else { min_children }) <= size <= max_children
     and @before(0) == Counts {}
     and every k in 0..size {
-      @starts.bytes[k] <= @starts.bytes[k + 1]
-        and @starts.chars[k] <= @starts.chars[k + 1]
-        and @starts.breaks[k] <= @starts.breaks[k + 1]
+      @before(k).bytes <= @before(k + 1).bytes
+        and @before(k).chars <= @before(k + 1).chars
+        and @before(k).breaks <= @before(k + 1).breaks
         and match @children {
           :chunks(chunks) => height == 1 and chunks[k].has_counts(@counts_of(k))
           :nodes(nodes) => height > 1

@@ -10,7 +10,7 @@ fn build(
 ) -> Node {
   size = if sides.is_empty() { sizes[0] } else { edge_sizes[0] }
   var node = Node {
-    starts: Starts {},
+    starts: Starts.new(),
     children: if sizes.size == 1 { :chunks([]) } else { :nodes([]) },
   }
 

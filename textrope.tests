@@ -151,6 +151,38 @@ test "the largest rope works, and can't grow" {
   expect rope.byte_to_char(1 << 62) == 1 << 62 and rope.char_to_byte(1 << 62) == 1 << 62
 }
 
+// A node keeps its counts in a wider form from 2 GB on. This rope is always whole copies of one
+// text, so every position in it is known, and its pieces are on both sides of that size.
+test "ropes of a few gigabytes are cut and joined" {
+  set_time_limit(120s)
+  unit = sample(:prose, 9999) + "\n"
+  (chars, breaks) = (unit.char_count(), unit.count("\n"))
+  var rope = Rope(unit), rng = random.new(1)
+  for _ in 0..19 { rope = rope.concat(rope) }
+
+  for _ in 0..150 {
+    copies = rope.byte_count() / unit.size
+    offset = unit.first_bytes(rng.below(unit.size)).size
+    first = rng.below(copies / 2)
+    (start, end) =
+      (first * unit.size + offset, (first + rng.below(copies / 2)) * unit.size + offset)
+    block = rope.slice(start, end)
+    rope = rope.delete(start, end)
+
+    n = rng.below(rope.byte_count() / unit.size)
+    at = n * unit.size + offset
+    rope = rope.slice(0, at).concat(block).concat(rope.slice(at, rope.byte_count()))
+    rope = rope.replace(at, at + unit.size, unit[offset..] + unit[..offset])
+    expect (rope.byte_count(), rope.char_count(), rope.line_count())
+      == (copies * unit.size, copies * chars, copies * breaks + 1)
+
+    for k in [first, n, rng.below(copies)] {
+      expect rope.slice(k * unit.size, (k + 1) * unit.size).text() == unit
+      expect_position(rope, k * unit.size, k * chars, k * breaks, starts_line: true)
+    }
+  }
+}
+
 test "a slice is that of a plain string, or is refused where that would be" (text: Text) {
   short = text.first_bytes(12)
   rope = Rope(short)
