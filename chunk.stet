@@ -149,6 +149,11 @@ pub fn Chunk.text(self, start: Int, end: Int) -> Str {
   @block.text[@start.bytes + start..@start.bytes + end]
 }
 
+// Starts loading the first few cache lines of the chunk's text.
+pub inline fn Chunk.prefetch(self) {
+  for k in 0..3 { @block.text.bytes.prefetch(Int(@start.bytes) + 64 * k) }
+}
+
 // Leaves out the start of the chunk, which mustn't be all of it.
 pub fn Chunk.skip(edit self, skipped: Counts) {
   @start = Offsets {

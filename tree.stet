@@ -171,10 +171,20 @@ pub simd fn Tree.before_line(self, line: Int) -> Counts {
   Counts { ..passed.plus(chunk.through_break(n)), breaks: line }
 }
 
-// Returns the text from a byte position to the end of the chunk that has it.
+// Returns the text from a byte position to the end of the chunk that has it. This is for walks.
 pub simd fn Tree.text_at(self, byte: Int) -> Str {
-  place = @find(:bytes, byte)
-  place.chunk.text(place.offset, place.size.bytes)
+  var size = @counts.bytes
+  (chunk, offset) = @descend(:bytes, byte, (node, index) => {
+    :chunks(chunks) = node.children else return
+    size = node.counts_of(index).bytes
+
+    // After many edits, neighboring chunks are far apart in memory.
+    if index == 0 {
+      for later in chunks { later.prefetch() }
+    }
+  })
+
+  chunk.text(offset, size)
 }
 
 // A position in a chunk. `passed` counts the chunks before it, and `size` the chunk itself.
