@@ -21,8 +21,8 @@ const max_stride_breaks = stride / 8
 // The position of a line break in its block.
 data Break { byte: u16, char: u16 }
 
-// `breaks` has all of the text's breaks, or else is empty.
-type Block { text: Text, breaks: List<Break>, guide: Guide = Guide {} }
+// `breaks` has all of the text's breaks and there's a guide, or else it's empty and there's none.
+type Block { text: Text, breaks: List<Break>, guide: Box<Guide>? = none }
 
 // Where every `1 << shift`th line of a block starts, or about where it would. This is much smaller
 // than the list of breaks, so it's likely to be in the cache when that isn't.
@@ -60,7 +60,12 @@ pub fn Chunk.from_start_of(text: Str) -> (Chunk, Counts) {
     share = text.first_bytes(text.size.ceil_div(blocks))
     (breaks, size) = list_breaks(share)
     if size.bytes > stride + 3 {
-      block = Block { text: share[..size.bytes], guide: Guide.of(breaks, size.bytes), breaks }
+      block = Block {
+        text: share[..size.bytes],
+        guide: Box.of(Guide.of(breaks, size.bytes)),
+        breaks,
+      }
+
       return (Chunk { block: Frozen.of(block) }, size)
     }
   }
@@ -177,12 +182,12 @@ pub inline fn Chunk.through_break(self, n: Int) -> Counts {
 // Returns the line that's ended by the break with `n` others before it in the chunk, and its
 // counts. It mustn't be the first break, whose line may start in another chunk.
 pub inline fn Chunk.line(self, n: u16) -> (Chunk, Counts) {
-  if @block.breaks.is_empty() { return @scan_line(n) }
+  guide = @block.guide else return @scan_line(n)
 
   // The caller is about to read the line, so that wait for memory can overlap the one for its
   // breaks.
   line = Int(@start.breaks) + n
-  guess = @block.guide.guess(line)
+  guess = guide.guess(line)
   for k in 0..8 { @block.text.bytes.prefetch(guess - 128 + 64 * k) }
 
   (previous, found) = (@block.breaks[line - 1], @block.breaks[line])
@@ -275,8 +280,9 @@ pub spec fn Chunk.has_counts(self, size: Counts) -> Bool {
 }
 
 spec fn Block.is_sound(self) -> Bool {
-  if @breaks.is_empty() { return @text.size <= max_scan }
-  @text.size <= max_block
+  if @breaks.is_empty() { return @guide is none and @text.size <= max_scan }
+  @guide is not none
+    and @text.size <= max_block
     and @breaks.size == breaks_in(@text.bytes)
     and every n in 0..@breaks.size {
       from = if n == 0 { 0 } else { Int(@breaks[n - 1].byte) + 1 }

@@ -29,7 +29,7 @@ pub fn sample(style: Style, size: Int, seed: u64 = 1) -> Text {
 }
 
 // Sizes on both sides of each point where a new tree changes shape.
-pub const sizes: List<Int> = [0, 1, 64, 65, 2048, 2049, 32_768, 32_769, 65_536, 65_537, 160_000]
+pub const sizes: List<Int> = [0, 1, 32, 33, 2048, 2049, 32_768, 32_769, 65_536, 65_537, 160_000]
 
 // Checks the shape that makes a tree's operations logarithmic, and the counts that it has stored.
 pub fn expect_sound(tree: Tree) {

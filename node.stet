@@ -16,7 +16,7 @@ pub const roomy = min_children + 2
 
 // Neighboring chunks with no more bytes than this are copied into one, since each chunk costs about
 // 60 bytes of the tree.
-pub const max_fused = 128
+pub const max_fused = 64
 
 pub type Node { starts: Starts, pub readonly children: Children }
 
