@@ -4,7 +4,7 @@
 // the tree would copy a path of them. But typing and appending continue where the last edit ended.
 // So that text is kept beside the tree, until there's a lot of it or an edit comes somewhere else.
 
-import ./chunk { joined, max_block, max_scan }
+import ./chunk { max_block, max_scan }
 import ./counts { Counts, find_break, find_char, is_line_start }
 import ./tree { Tree, join }
 
@@ -12,11 +12,38 @@ import ./tree { Tree, join }
 // The `loose` bytes before `start` are short chunks, from earlier drafts of the same run of text.
 type Site { tree: Tree, start: Counts, end: Counts, loose: Int }
 
-// `text` goes in the site. The position after it is called the cursor, and `line_start` is the
-// start of its line, which an editor asks for after every key.
-type Typed { site: Frozen<Site>, text: Text, cursor: Counts, line_start: Counts }
+// `text` goes in the site, and `end` is the position after it. `line_start` is the start of the
+// line there, which an editor asks for after every key.
+type Typed { site: Frozen<Site>, text: Text, end: Counts, line_start: Counts }
 
-pub type Draft { pub readonly counts: Counts, typed: Frozen<Typed> }
+// The last few keys come after the typed text. They're held here, so most keys don't allocate. The
+// position after them is called the cursor.
+pub type Draft { pub readonly counts: Counts, typed: Frozen<Typed>, keys: Keys = Keys {} }
+
+// ASCII characters other than breaks, so that their number gives their counts.
+data Keys { chars: [Ascii; max_keys] = [0; max_keys], size: u8 = 0 }
+
+// This many fit in the room that a rope has for a Tree.
+const max_keys = 15
+
+inline fn Keys.text(self) -> Str { @chars[..@size].as_str() }
+
+inline fn key_counts(keys: Int) -> Counts { Counts { bytes: keys, chars: keys } }
+
+inline fn Draft.cursor(self) -> Counts { @typed.end.plus(key_counts(@keys.size)) }
+
+// How many bytes go in the site.
+inline fn Draft.added_size(self) -> Int { @typed.text.size + @keys.size }
+
+// Returns the first `size` of those bytes, followed by `more`.
+inline fn Draft.added_text(self, size: Int, more: Str = "") -> Text {
+  var text = ""
+  text.reserve(size + more.size)
+  text.add(@typed.text[..min(size, @typed.text.size)])
+  if size > @typed.text.size { text.add(@keys.text()[..size - @typed.text.size]) }
+  text.add(more)
+  text
+}
 
 // Whether an edit is small enough for a draft.
 pub fn is_small_edit(start: Counts, end: Counts, text: Str) -> Bool {
@@ -33,7 +60,7 @@ pub fn Draft.new(take tree: Tree, start: Counts, end: Counts, text: Str, loose: 
   }
 
   site = Frozen.of(Site { tree, start, end, loose })
-  Draft { counts, typed: Frozen.of(Typed { site, text, cursor, line_start }) }
+  Draft { counts, typed: Frozen.of(Typed { site, text, end: cursor, line_start }) }
 }
 
 // Returns the position after the last break in a text that ends at `end`.
@@ -50,21 +77,41 @@ inline fn has_room(kept: Int, added: Int) -> Bool {
 
 // Whether `text` can be inserted at a byte position by `extended`.
 pub inline fn Draft.can_extend(self, at: Int, text: Str) -> Bool {
-  at == @typed.cursor.bytes and has_room(@typed.text.size, text.size)
+  at == @cursor().bytes and has_room(@added_size(), text.size)
 }
 
-pub inline fn Draft.extended(self, text: Str) -> Draft {
+pub inline fn Draft.extended(take self, text: Str) -> Draft {
+  if text.bytes is [byte]
+      and Ascii.of(byte) is some(key)
+      and key != '\n'
+      and @keys.size < max_keys {
+    var keys = @keys
+    keys.chars[keys.size] = key
+    keys.size += 1
+    return Draft { counts: @counts.plus(key_counts(1)), typed: take @typed, keys }
+  }
+
   added = Counts.of(text)
-  cursor = @typed.cursor.plus(added)
-  line_start = if added.breaks == 0 { @typed.line_start } else { last_line_start(text, cursor) }
-  typed = Typed { site: @typed.site, text: joined(@typed.text, text), cursor, line_start }
+  end = @cursor().plus(added)
+  line_start = if added.breaks == 0 { @typed.line_start } else { last_line_start(text, end) }
+  typed = Typed { site: @typed.site, text: @added_text(@added_size(), text), end, line_start }
   Draft { counts: @counts.plus(added), typed: Frozen.of(typed) }
+}
+
+// Whether a range of bytes can be deleted by `without_keys`.
+pub inline fn Draft.ends_with_keys(self, start: Int, end: Int) -> Bool {
+  @typed.end.bytes <= start <= end and end == @cursor().bytes
+}
+
+pub inline fn Draft.without_keys(take self, count: Int) -> Draft {
+  keys = Keys { chars: @keys.chars, size: u8(@keys.size - count) }
+  Draft { counts: @counts.minus(key_counts(count)), typed: take @typed, keys }
 }
 
 // Makes any small edit.
 pub fn Draft.replace(take self, start: Counts, end: Counts, text: Str) -> Draft {
   typed = @typed.value
-  if not start.bytes <= typed.cursor.bytes <= end.bytes {
+  if not start.bytes <= @cursor().bytes <= end.bytes {
     return Draft.new(@settle(), start, end, text)
   }
 
@@ -78,7 +125,7 @@ pub fn Draft.replace(take self, start: Counts, end: Counts, text: Str) -> Draft 
     @before_line(start.breaks)
   }
 
-  site = if start.bytes >= typed.site.start.bytes and end.bytes == typed.cursor.bytes {
+  site = if start.bytes >= typed.site.start.bytes and end.bytes == @cursor().bytes {
     typed.site
   } else {
     @widened(start, end)
@@ -86,15 +133,15 @@ pub fn Draft.replace(take self, start: Counts, end: Counts, text: Str) -> Draft 
 
   Draft {
     counts: cursor.plus(@counts.minus(end)),
-    typed: Frozen.of(Typed { site, text: joined(typed.text[..kept], text), cursor, line_start }),
+    typed: Frozen.of(Typed { site, text: @added_text(kept, text), end: cursor, line_start }),
   }
 }
 
 // Settles a draft that's full, and starts the next. A long run of them is gathered into large
 // blocks, which are quicker to search and take less memory.
 fn Draft.run_on(take self, start: Counts, end: Counts, text: Str) -> Draft {
-  (site, cursor) = (@typed.site.value, @typed.cursor)
-  run = site.loose + @typed.text.size
+  (site, cursor) = (@typed.site.value, @cursor())
+  run = site.loose + @added_size()
   if run + max_scan <= max_block {
     return Draft.new(@settle(), start, end, text, loose: max(0, run - (cursor.bytes - start.bytes)))
   }
@@ -120,7 +167,8 @@ fn Draft.widened(self, start: Counts, end: Counts) -> Frozen<Site> {
 
 // Makes the edit in the tree.
 pub fn Draft.settle(take self) -> Tree {
-  Typed { site, text, cursor, .. } = (take @typed).into_owned()
+  (text, cursor) = (@added_text(@added_size()), @cursor())
+  Typed { site, .. } = (take @typed).into_owned()
   Site { tree, start, end, .. } = site.into_owned()
   tree.replace(start, end, Tree.of_short(text, cursor.minus(start)))
 }
@@ -128,34 +176,36 @@ pub fn Draft.settle(take self) -> Tree {
 // These two convert a position that's at or after the cursor.
 
 inline fn Draft.in_tree(self, position: Counts) -> Counts {
-  position.minus(@typed.cursor).plus(@typed.site.end)
+  position.minus(@cursor()).plus(@typed.site.end)
 }
 
 inline fn Draft.in_draft(self, position: Counts) -> Counts {
-  position.minus(@typed.site.end).plus(@typed.cursor)
+  position.minus(@typed.site.end).plus(@cursor())
 }
 
 // Returns the counts before a byte position, or none if that's inside a character.
 pub inline fn Draft.before_byte(self, byte: Int) -> Counts? {
-  if byte == @typed.cursor.bytes { @typed.cursor } else { @search_byte(byte) }
+  key = byte - @typed.end.bytes
+  if 0 <= key <= @keys.size { @typed.end.plus(key_counts(key)) } else { @search_byte(byte) }
 }
 
 fn Draft.search_byte(self, byte: Int) -> Counts? {
-  (site, cursor) = (@typed.site.value, @typed.cursor)
+  (site, cursor) = (@typed.site.value, @cursor())
   if byte < site.start.bytes { return site.tree.before_byte(byte) }
   if byte > cursor.bytes {
     return @in_draft(try site.tree.before_byte(byte - cursor.bytes + site.end.bytes))
   }
 
-  cursor.minus(Counts.of(try @typed.text.slice(byte - site.start.bytes, @typed.text.size)))
+  @typed.end.minus(Counts.of(try @typed.text.slice(byte - site.start.bytes, @typed.text.size)))
 }
 
 pub inline fn Draft.before_char(self, char: Int) -> Counts {
-  if char == @typed.cursor.chars { @typed.cursor } else { @search_char(char) }
+  key = char - @typed.end.chars
+  if 0 <= key <= @keys.size { @typed.end.plus(key_counts(key)) } else { @search_char(char) }
 }
 
 fn Draft.search_char(self, char: Int) -> Counts {
-  (site, cursor) = (@typed.site.value, @typed.cursor)
+  (site, cursor) = (@typed.site.value, @cursor())
   if char < site.start.chars { return site.tree.before_char(char) }
   if char > cursor.chars {
     return @in_draft(site.tree.before_char(char - cursor.chars + site.end.chars))
@@ -163,23 +213,23 @@ fn Draft.search_char(self, char: Int) -> Counts {
 
   // A backspace asks for the last character.
   text = @typed.text.bytes
-  offset = if char == cursor.chars - 1 {
+  offset = if char == @typed.end.chars - 1 {
     text.find_last_where(byte => byte & 0xc0 != 0x80) else panic("the text has a character")
   } else {
     find_char(text, char - site.start.chars)
   }
 
-  cursor.minus(Counts.of(text[offset..]))
+  @typed.end.minus(Counts.of(text[offset..]))
 }
 
 pub inline fn Draft.before_line(self, line: Int) -> Counts {
-  if line == @typed.cursor.breaks { return @typed.line_start }
+  if line == @typed.end.breaks { return @typed.line_start }
   if line <= @typed.site.start.breaks { return @typed.site.tree.before_line(line) }
   @search_line(line)
 }
 
 fn Draft.search_line(self, line: Int) -> Counts {
-  (site, cursor) = (@typed.site.value, @typed.cursor)
+  (site, cursor) = (@typed.site.value, @cursor())
   if line > cursor.breaks {
     return @in_draft(site.tree.before_line(line - cursor.breaks + site.end.breaks))
   }
@@ -189,7 +239,7 @@ fn Draft.search_line(self, line: Int) -> Counts {
 }
 
 pub inline fn Draft.line(self, line: Int) -> Tree {
-  (site, cursor) = (@typed.site.value, @typed.cursor)
+  (site, cursor) = (@typed.site.value, @cursor())
   if line < site.start.breaks { return site.tree.line(line) }
   if line > cursor.breaks {
     return site.tree.line(line - cursor.breaks + site.end.breaks)
@@ -203,12 +253,12 @@ fn Draft.typed_line(self, line: Int) -> Tree {
 }
 
 pub fn Draft.slice(self, start: Counts, end: Counts) -> Tree {
-  (site, cursor) = (@typed.site.value, @typed.cursor)
+  (site, cursor) = (@typed.site.value, @cursor())
   if end.bytes <= site.start.bytes { return site.tree.slice(start, end) }
   if start.bytes >= cursor.bytes { return site.tree.slice(@in_tree(start), @in_tree(end)) }
 
   from = max(start.bytes, site.start.bytes) - site.start.bytes
-  var tree = Tree.of(@typed.text[from..min(end.bytes, cursor.bytes) - site.start.bytes])
+  var tree = Tree.of(@added_text(min(end.bytes, cursor.bytes) - site.start.bytes)[from..])
   if start.bytes < site.start.bytes { tree = join(site.tree.slice(start, site.start), tree) }
   if end.bytes > cursor.bytes { tree = join(tree, site.tree.slice(site.end, @in_tree(end))) }
   tree
@@ -216,11 +266,12 @@ pub fn Draft.slice(self, start: Counts, end: Counts) -> Tree {
 
 // Returns the text from a byte position to the end of the chunk that has it.
 pub fn Draft.text_at(self, byte: Int) -> Str {
-  (site, cursor) = (@typed.site.value, @typed.cursor)
+  (site, cursor) = (@typed.site.value, @cursor())
   if byte >= cursor.bytes {
     return site.tree.text_at(byte - cursor.bytes + site.end.bytes)
   }
 
+  if byte >= @typed.end.bytes { return @keys.text()[byte - @typed.end.bytes..] }
   if byte >= site.start.bytes { return @typed.text[byte - site.start.bytes..] }
   site.tree.text_at(byte).first_bytes(site.start.bytes - byte)
 }
@@ -229,7 +280,10 @@ pub fn Draft.text_at(self, byte: Int) -> Str {
 
 pub spec fn Draft.text(self) -> [u8] {
   site = @typed.site.value
-  site.tree.text()[..site.start.bytes] + @typed.text.bytes + site.tree.text()[site.end.bytes..]
+  site.tree.text()[..site.start.bytes]
+    + @typed.text.bytes
+    + @keys.chars[..@keys.size].as_str().bytes
+    + site.tree.text()[site.end.bytes..]
 }
 
 // Whether the tree is sound, and each position that the draft keeps is right.
@@ -241,12 +295,14 @@ pub spec fn Draft.is_sound(self) -> Bool {
     and site.start.bytes <= site.end.bytes
     and 0 <= site.loose <= site.start.bytes
     and site.tree.text().is_boundary(site.start.bytes - site.loose)
-    and @typed.text.size <= max_scan
+    and @keys.size <= max_keys
+    and not @keys.chars[..@keys.size].has('\n')
+    and @typed.text.size + @keys.size <= max_scan
     and @counts.measure(@text())
-    and is_position(@typed.cursor, @text())
-    and @typed.cursor.bytes == site.start.bytes + @typed.text.size
+    and is_position(@typed.end, @text())
+    and @typed.end.bytes == site.start.bytes + @typed.text.size
     and is_position(@typed.line_start, @text())
-    and is_line_start(@text(), @typed.cursor.breaks, @typed.line_start.bytes)
+    and is_line_start(@text(), @typed.end.breaks, @typed.line_start.bytes)
 }
 
 spec fn is_position(counts: Counts, text: [u8]) -> Bool {

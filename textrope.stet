@@ -135,28 +135,34 @@ pub fn Rope.is_empty(self) -> Bool { @byte_count() == 0 }
 pub fn Rope.chunks(self) -> Chunks { Chunks { rope: self, byte: 0 } }
 
 // Returns a version with `text` inserted at a byte position.
-pub fn Rope.insert(take self, at: Int, text: Str) -> Rope fails Error {
+pub inline fn Rope.insert(take self, at: Int, text: Str) -> Rope fails Error {
   spec was = (old self).bytes()
 
   tested claim succeeds == (was.is_boundary(at) and was.size + text.size <= max_bytes)
   tested claim if succeeds { result.bytes() == was[..at] + text.bytes + was[at..] }
 
-  if @state is :drafted(draft) and draft.can_extend(at, text) {
-    check_room(draft.counts.bytes, text.size)
-    return Rope { state: :drafted(draft.extended(text)) }
+  match take @state {
+    :drafted(draft) if draft.can_extend(at, text) => {
+      check_room(draft.counts.bytes, text.size)
+      Rope { state: :drafted(draft.extended(text)) }
+    }
+    state => Rope { state }.replace(at, at, text)
   }
-
-  @replace(at, at, text)
 }
 
 // Returns a version without the bytes from `start` up to but not including `end`.
-pub fn Rope.delete(take self, start: Int, end: Int) -> Rope fails Error {
+pub inline fn Rope.delete(take self, start: Int, end: Int) -> Rope fails Error {
   spec was = (old self).bytes()
 
   tested claim succeeds == is_range(was, start, end)
   tested claim if succeeds { result.bytes() == was[..start] + was[end..] }
 
-  @replace(start, end, "")
+  match take @state {
+    :drafted(draft) if draft.ends_with_keys(start, end) => Rope {
+      state: :drafted(draft.without_keys(end - start)),
+    }
+    state => Rope { state }.replace(start, end, "")
+  }
 }
 
 // Returns a version with `text` in place of the bytes from `start` up to but not including `end`.

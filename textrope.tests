@@ -145,6 +145,7 @@ test "the largest rope works, and can't grow" {
   expect rope.concat(rope) fails :too_large
   expect rope.insert(7, "a") fails :too_large
   expect rope.replace(7, 8, "é") fails :too_large
+  expect rope.delete(7, 8).insert(7, "a").insert(8, "b") fails :too_large
   expect rope.replace(7, 9, "é").char_count() == max_bytes - 1
   expect rope.delete(1, max_bytes - 1).text() == "\n\n"
   expect rope.slice(3, max_bytes - 3).insert(1 << 62, "é").line(1 << 62).text() == "é\n"
@@ -501,7 +502,14 @@ test "work at a cursor agrees with a plain string" (
     // A key may be held down.
     for _ in 0..[1, 1, 3, 40][rng.below(4)] {
       (start, end, typed) = edit_at(cursor, key, current.text, edit rng)
-      current.rope = current.rope.replace(start, end, typed)
+      current.rope = if start == end {
+        current.rope.insert(start, typed)
+      } else if typed.is_empty() {
+        current.rope.delete(start, end)
+      } else {
+        current.rope.replace(start, end, typed)
+      }
+
       current.text.replace_range(start, end, typed)
       cursor = start + typed.size
     }
@@ -517,6 +525,27 @@ test "work at a cursor agrees with a plain string" (
 
   expect_positions(current.rope, current.text, stride: 1 + current.text.size / 100)
   for (version, _) in versions { expect_holds(version.rope, version.text) }
+}
+
+test "each key leaves the version before it as it was" {
+  var rope = Rope("é\n]"), text = "é\n]", cursor = 3, versions = List<Version>()
+  for key in "a run of more than fifteen keys<<<<<<<<<<<<<<<<<<<<é<x\n<y\nz<<<".chars {
+    versions.push(Version { rope, text })
+    (start, typed) = if key == '<' {
+      (text.first_bytes(cursor - 1).size, "")
+    } else {
+      (cursor, "{key}")
+    }
+
+    rope = if key == '<' { rope.delete(start, cursor) } else { rope.insert(cursor, typed) }
+    text.replace_range(start, cursor, typed)
+    cursor = start + typed.size
+  }
+
+  for version in versions {
+    expect_holds(version.rope, version.text)
+    expect_positions(version.rope, version.text)
+  }
 }
 
 test "several tasks edit one version at the same time" {
