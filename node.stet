@@ -86,7 +86,10 @@ fn Node.insert(edit self, index: Int, counts: Counts, take child: Child) {
   @starts.set(index + 1, @before(index).plus(counts))
 
   match take child {
-    :node(node) => @nodes().insert(index, node)
+    :node(node) => {
+      @nodes().reserve_exact(1)
+      @nodes().insert(index, node)
+    }
     :chunk(chunk) => @chunks().insert(index, chunk)
   }
 }
@@ -163,41 +166,89 @@ inline fn share_part(node: Frozen<Node>, start: Counts, end: Counts, bytes: Int)
   if end.bytes - start.bytes == bytes { node } else { node.part(start, end) }
 }
 
-// Returns a copy in which a range is replaced by a chunk of `size`, or by nothing. Returns none if
-// that would leave this node too full or too empty, or would change one of its edges.
-pub simd fn Node.spliced(
-  self,
+// A node that overflows is split, and its second half is returned.
+pub type Spliced = done | split(Frozen<Node>) | declined
+
+// Replaces a range with a chunk of `size`, or with nothing, under the lowest node that has all of
+// the range. Declines if that would leave this node too empty or change one of its edges.
+pub simd fn Node.splice(
+  edit self,
   start: Counts,
   end: Counts,
   added: Chunk?,
   size: Counts,
-) -> Frozen<Node>? {
+) -> Spliced {
   first = @find(:bytes, max(0, start.bytes - 1))
-  if @children is :nodes(nodes) and end.bytes <= @before(first + 1).bytes {
-    offset = @before(first)
-    if nodes[first].spliced(start.minus(offset), end.minus(offset), added, size) is some(child) {
-      var node = copy self
-      node.nodes()[first] = child
-      node.recount(first)
-      return Frozen.of(node)
+  is_lowest = @children is :chunks(_)
+  if not is_lowest and end.bytes <= @before(first + 1).bytes {
+    (from, to) = (start.minus(@before(first)), end.minus(@before(first)))
+    outcome = @nodes()[first].edit_value(it => it.splice(from, to, added, size))
+    if outcome is not :declined {
+      @recount(first)
+      :split(half) = take outcome else return :done
+      return @insert_or_split(first + 1, half)
     }
   }
 
   (has_head, has_tail) = (start.bytes > 0, end.bytes < @counts().bytes)
-  is_lowest = @children is :chunks(_)
-  if not is_lowest and not (has_head and has_tail and added is none) { return none }
+  if not is_lowest and not (has_head and has_tail and added is none) { return :declined }
 
   seam = if has_head { first + 1 } else { 0 }
   last = if has_tail { @find(:bytes, end.bytes) } else { @size() }
   count = seam + Int(added is not none) + @size() - last
-  if not (if is_lowest { min_children } else { roomy }) <= count <= max_children { return none }
+  if is_lowest and count > max_children { return @split_and_splice(start, end, added, size) }
+  if not (if is_lowest { min_children } else { roomy }) <= count <= max_children {
+    return :declined
+  }
 
   var node = @empty_sibling(room: count)
   if has_head { node.add_part(self, 0, first, Counts {}, start) }
   if added is some(chunk) { node.add(:back, size, :chunk(chunk)) }
   if has_tail { node.add_part(self, last, @size() - 1, end, @counts()) }
   if is_lowest { node.fuse(seam - 1, seam + 2, min_children) } else { node.mend(seam) }
-  Frozen.of(node)
+  self = node
+  :done
+}
+
+// A range that overflows a node of chunks takes in at most two of them, so it fits in one half.
+fn Node.split_and_splice(
+  edit self,
+  start: Counts,
+  end: Counts,
+  added: Chunk?,
+  size: Counts,
+) -> Spliced {
+  middle = max_children / 2
+  kept = if start.bytes < @before(middle).bytes < end.bytes { middle + 2 } else { middle }
+  var half = @empty_sibling()
+  divide(edit self, edit half, kept)
+  offset = @counts()
+  outcome = if end.bytes <= offset.bytes {
+    @splice(start, end, added, size)
+  } else {
+    half.splice(start.minus(offset), end.minus(offset), added, size)
+  }
+
+  if outcome is not :done { panic("half of a node has room for a splice") }
+  :split(Frozen.of(half))
+}
+
+fn Node.insert_or_split(edit self, index: Int, take node: Frozen<Node>) -> Spliced {
+  if @size() < max_children {
+    @insert(index, node.counts(), :node(node))
+    return :done
+  }
+
+  middle = max_children / 2
+  var half = @empty_sibling()
+  divide(edit self, edit half, middle)
+  if index <= middle {
+    @insert(index, node.counts(), :node(node))
+  } else {
+    half.insert(index - middle, node.counts(), :node(node))
+  }
+
+  :split(Frozen.of(half))
 }
 
 // Adds a subtree at one side of the node that's `depth` levels down on that edge. If this node has

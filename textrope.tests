@@ -401,6 +401,25 @@ test "cutting and pasting agrees with a plain string" {
   expect_positions(rope, text, stride: 97)
 }
 
+// The tree grows to four levels by splits, and shrinks again as its nodes empty.
+test "scattered small edits agree with a plain string" {
+  set_time_limit(120s)
+  var text = sample(:prose, 100_000), rope = Rope(text), rng = random.new(1)
+  for n in 0..9000 {
+    if n == 6000 {
+      expect rope.tree().root is :branch(branch) and branch.height == 4
+    }
+
+    (start, end) = pick_range(edit rng, text, if n < 6000 { :few } else { :chunk })
+    typed = sample(:mixed, if n < 6000 { 70 } else { rng.below(2) * 400 }, u64(n))
+    rope = rope.replace(start, end, typed)
+    text.replace_range(start, end, typed)
+    if n % 500 == 0 { expect_holds(rope, text) }
+  }
+
+  expect_holds(rope, text)
+}
+
 test "a long run of added lines is gathered into large chunks" {
   (before, after) = each(("", ""), ("début\n", "fin"))
   by_concat = after.is_empty() and each(true, false)

@@ -78,12 +78,22 @@ pub fn join(take left: Tree, take right: Tree) -> Tree {
 }
 
 fn Tree.with_shorter(take self, side: Side, take other: Tree) -> Tree {
-  (height, depth, counts) = (@height(), @height() - other.height() - 1, other.counts)
-  :node(root) = @into_child() else panic("the taller tree has a node")
-  var node = root, child: Child? = other.into_child()
-  overflow = node.edit_value(it => it.attach(side, depth, counts, edit child))
-  beside = overflow else return rooted(node, height)
+  (depth, counts) = (@height() - other.height() - 1, other.counts)
+  var child: Child? = other.into_child()
+  overflow = if edit @root is :branch(branch) {
+    branch.node.edit_value(it => it.attach(side, depth, counts, edit child))
+  } else {
+    panic("the taller tree has a node")
+  }
 
+  @regrown(side, overflow)
+}
+
+// Brings a tree up to date once its root has been edited, and has perhaps overflowed at one side.
+fn Tree.regrown(take self, side: Side, take overflow: Frozen<Node>?) -> Tree {
+  height = @height()
+  :node(node) = @into_child() else panic("the root is a node")
+  beside = overflow else return rooted(node, height)
   var parent = Node.of(node.counts(), :node(node))
   parent.add(side, beside.counts(), :node(beside))
   rooted(Frozen.of(parent), height + 1)
@@ -135,11 +145,14 @@ fn Tree.line_across_chunks(self, line: Int) -> Tree {
   @slice(@before_line(line), if line < @counts.breaks { @before_line(line + 1) } else { @counts })
 }
 
+// A node on the way is copied if another version has it too, and is otherwise changed in place.
 pub fn Tree.replace(take self, start: Counts, end: Counts, take added: Tree) -> Tree {
-  if @root is :branch(branch) and added.height() == 0 and start.bytes < @counts.bytes {
+  if edit @root is :branch(branch) and added.height() == 0 and start.bytes < @counts.bytes {
     chunk: Chunk? = if added.root is :chunk(only) { only } else { none }
-    if branch.node.spliced(start, end, chunk, added.counts) is some(node) {
-      return rooted(node, branch.height)
+    match branch.node.edit_value(it => it.splice(start, end, chunk, added.counts)) {
+      :done => return @regrown(:back, none)
+      :split(half) => return @regrown(:back, half)
+      :declined => {}
     }
   }
 
