@@ -4,8 +4,9 @@ fn plain_counts(text: Str) -> Counts {
   Counts { bytes: text.size, chars: text.char_count(), breaks: text.count("\n") }
 }
 
-// Tries each search at every position of a chunk, against a plain walk of its text.
-fn expect_searches(chunk: Chunk, text: Str) {
+// Tries each search at every position of a chunk, against a plain walk of its text. That's the
+// expected answer, so it's a Text, which a thorough run doesn't damage as it does an input.
+fn expect_searches(chunk: Chunk, text: Text) {
   size = plain_counts(text)
   expect chunk.text(0, text.size) == text
 
@@ -51,6 +52,8 @@ fn block_sizes(text: Str) -> List<Int> {
 test "a chunk's searches agree with a plain walk, wherever it starts and ends" {
   text = sample(each(Style.all), each(1, 70, 2049, 7000))
   var (chunk, size) = Chunk.from_start_of(text)
+  expect size.bytes > 0 and text.starts_with(chunk.text(0, size.bytes))
+
   skipped = text.first_bytes(size.bytes * each(0, 1) / 3)
   end = text.first_bytes(size.bytes * each(2, 3) / 3).size
   if end > skipped.size {
@@ -71,7 +74,8 @@ test "searches are right where lines are far from even" {
 test "the last byte of a full block may be a break" {
   text = ("a".repeat(63) + "\n").repeat(1024)
   var (chunk, size) = Chunk.from_start_of(text)
-  expect size.bytes == max_block and chunk.through_break(1023) == size
+  expect size == plain_counts(text) and size.bytes == max_block
+  expect chunk.through_break(1023) == size
   chunk.skip(plain_counts(text[..max_block - 1]))
   expect chunk.through_break(0) == plain_counts("\n")
 }

@@ -1,4 +1,4 @@
-// Laws about several calls. This file is only here for its proofs, and users can't import it.
+// Laws about several calls. This file is only here for its claims, and users can't import it.
 import ./counts { chars_in, is_char_start, is_line_start }
 import ./textrope { Rope }
 
