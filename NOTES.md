@@ -1,6 +1,7 @@
 # Notes
 
 ## Open questions
+- **Is a chunk of up to 64 KB small enough?** The spec asks for small chunks, and leaves their size to the builder. An edit doesn't copy a large chunk, and a search reads at most about 2 KB of one. But a short slice keeps its whole block of up to 64 KB alive.
 - **Should a lone CR, or one of Unicode's separators, end a line?** The spec leaves it to the builder. Here only LF does, so CR LF is one break. An editor that has to agree with a language server about files with lone CRs would need more.
 - **Which unit do edits and slices take?** The spec doesn't say. They take bytes, as Stet's strings do, and a caller with a character or a line position converts it first.
 

@@ -41,33 +41,53 @@ demo/main.stet has an editor's buffer with undo, and a jump into a long log. Bui
 - **A refused call** fails with an `Error`: `:out_of_range`, `:inside_char` for a byte position inside a character, `:backwards` for a range that ends before it starts, or `:too_large` for a result of more than `max_bytes`, which is 2^63 - 2.
 
 ## Speed
-The text is kept in chunks of up to 1 KB, under a B-tree whose nodes are shared between versions. Copying a rope takes constant time, and keeping the version before a small edit to 32 MB costs about 4 KB. With `rope = rope.insert(…)` on a local variable, nodes that no other version has are changed in place.
+- The text is copied once, into blocks of up to 64 KB that list their line breaks (chunk.stet). A chunk is a part of a block, so a cut copies no text, and a line is found without reading any.
+- The chunks are under a B-tree whose nodes are shared between versions (tree.stet, node.stet and starts.stet). Copying a rope takes constant time.
+- The latest small edit is kept beside the tree (draft.stet). So typing, backspacing and appending seldom change the tree, even if the rope is in a field or its old versions are kept.
 
-bench/main.stet measured these on one machine:
+A slice or a line keeps alive each block that it has a part of. To keep a few lines of a text that you're dropping, copy them, as in `Rope(part.text())`.
+
+bench/load.stet times an editor and a log viewer. These are the best of five runs on one noisy machine, and the memory is the peak, with the caller's own copy of the file:
+
+| Editor: 1.4 s, 116 MB | ms | Log viewer: 1.3 s, 424 MB | ms |
+|-|-:|-|-:|
+| Open 50 MB | 20 | Load 250 MB in pieces | 70 |
+| 2,000,000 keystrokes, and 100,000 versions | 82 | Append 2,000,000 lines, or 160 MB | 221 |
+| 50,000 screens of 60 lines | 255 | Jump to 2,000,000 random lines | 971 |
+| Cut and paste 100,000 blocks | 882 | | |
+| Save | 58 | | |
+
+bench/main.stet times single calls, and bench/unusual.stet times tiny texts and those with very long or very short lines.
 
 | | 1 MB | 32 MB | 1 GB |
 |-|-:|-:|-:|
-| Make a rope | 0.8 ms | 20 ms | 390 ms |
-| Convert a random position | 0.15 µs | 0.6 µs | 1.1 µs |
-| Slice a random range | 1.8 µs | 3.7 µs | 6.1 µs |
-| Type in one place | 0.13 µs | 0.17 µs | 0.2 µs |
-| Insert anywhere, and keep the old version | 0.6 µs | 1.3 µs | 2.2 µs |
-| Insert in the middle of a plain string | 16 µs | 830 µs | 48,000 µs |
+| Convert a random line to bytes | 0.01 µs | 0.04 µs | 0.3 µs |
+| Convert a random character to bytes | 0.13 µs | 0.45 µs | 2 µs |
+| Slice a random range | 0.16 µs | 0.8 µs | 2.1 µs |
+| Concatenate two large ropes | 0.6 µs | 0.7 µs | 1.4 µs |
+| Type in one place | 0.01 µs | 0.01 µs | 0.01 µs |
+| Insert a line somewhere new each time | 1.3 µs | 3.2 µs | 3.6 µs |
+| Insert in the middle of a plain string | 16 µs | 1,900 µs | 99,000 µs |
 
 ## What's proved
-These hold for every rope, however it was made, and for every call that doesn't panic.
-- Inserting, deleting, replacing, slicing, concatenating and taking a line give the same text as on a plain string, and `text()` returns that text.
-- The three counts and the six conversions give the plain string's answers, wherever chunks end.
-- A call is refused exactly when a position is out of range or inside a character, a range is backwards, or the result would be too large.
-- Converting a character position to bytes and back returns the same position, and so does converting a byte position to characters and back (proved.stet).
-- The tree stays balanced. No chunk has more than 1,024 bytes, no node has more than 16 children, and the height is logarithmic in the size (tree_lemmas.stet).
+Little is, since the rope was rewritten for speed and its claims haven't been proved again yet.
+- The scans that count a text's characters, or find its nth character or line break, give the right answer (`count_chars`, `find_char` and `find_break` in counts.stet). Choosing which text to scan, and the other ways that the rope counts and searches, are only tested.
+- In a plain string, a character or a line has only one start (proved.stet). So if a conversion meets its claim, its answer can't depend on where chunks end.
 
-The language keeps two more rules. A chunk is a `Text`, so it can't hold part of a character, which is checked at run time wherever one is cut. And a shared node can't be changed, so earlier versions stay as they were. Tests check both too.
+The language keeps two more rules. A chunk is read as a `Str`, so it can't give part of a character, which is checked at run time on each read. And a shared block or node can't be changed, so earlier versions stay as they were. Tests check both too.
 
 ## What's only tested
+These are written as `tested claim`s, which tests check on small ropes:
+- Inserting, deleting, replacing, slicing, concatenating and taking a line give the same text as on a plain string, and `text()` returns that text.
+- The three counts and the six conversions give the plain string's answers.
+- A call is refused exactly when a position is out of range or inside a character, a range is backwards, or the result would be too large.
+- Converting a character position to bytes and back returns the same position, and so does converting a byte position to characters and back (proved.stet).
+- The tree stays balanced and its counts are right. No chunk has more than 65,536 bytes, no node has more than 16 children, and the height is logarithmic in the size.
+
+These have only ordinary tests:
 - That `chunks()` yields the whole text in order, and that `==` compares texts.
 - Which `Error` a refused call fails with, and its message.
-- That calls don't panic. Some indexes and sums are checked at run time.
+- That calls don't panic. Indexes and sums are checked at run time.
 - That calls take logarithmic time. Tests edit, slice and convert in a rope of `max_bytes`, where a linear call would never finish, and test/large.stet keeps 20,000 versions of 256 MB.
 
-The tests also run generated series of edits on ropes and on plain strings, and compare every version.
+The tests also run generated series of edits, of work at a cursor and of cutting and pasting, on ropes and on plain strings, and compare the versions.

@@ -9,13 +9,13 @@ import ./chunk { Chunk, joined }
 import ./counts { Counts, Unit }
 import ./starts { Starts, max_children }
 
-pub const min_children = 4
+const min_children = 4
 
 // Mending a seam takes at most two of a node's children, so this many is enough to start with.
-pub const roomy = min_children + 2
+const roomy = min_children + 2
 
 // Neighboring chunks with no more bytes than this are copied into one, since each chunk costs about
-// 60 bytes of the tree.
+// 40 bytes of the tree.
 pub const max_fused = 64
 
 pub type Node { starts: Starts, pub readonly children: Children }

@@ -1,6 +1,6 @@
 // A persistent rope for large texts.
 //
-// A Rope never changes. An edit returns a new version, which shares all but a few chunks with the
+// A Rope never changes. An edit returns a new version, which shares nearly all its memory with the
 // old one, and copying a Rope takes constant time.
 //
 // Positions count from 0. A character is a Unicode scalar value. A line break is an LF, so CR LF is
@@ -23,6 +23,7 @@ pub type Rope { state: State }
     :drafted(draft) => draft.is_sound() and draft.counts.bytes <= max_bytes
   }
 
+// After a small edit, a rope is a draft, which has that edit beside the tree from before it.
 type State = settled(Tree) | drafted(Draft)
 
 // An iterator of Strs, which are borrowed from a rope.
@@ -187,7 +188,8 @@ pub fn Rope.replace(take self, start: Int, end: Int, text: Str) -> Rope fails Er
   Rope { state: :drafted(edited) }
 }
 
-// Returns the text from byte `start` up to but not including byte `end`.
+// Returns the text from byte `start` up to but not including byte `end`. It isn't copied, so the
+// result keeps alive each block, of up to 64 KB, that it has a part of.
 pub fn Rope.slice(self, start: Int, end: Int) -> Rope fails Error {
   tested claim succeeds == is_range(@bytes(), start, end)
   tested claim if succeeds { result.bytes() == @bytes()[start..end] }
