@@ -3,7 +3,6 @@
 // A chunk is cut in two without copying or reading its text. A large block lists its line breaks,
 // so a line is found without reading the text either, and any other position by reading one line.
 
-import hint
 import masks
 import ./counts { Counts, breaks_in, chars_in, count_chars, find_break, find_char }
 
@@ -202,14 +201,12 @@ pub inline fn Chunk.line(self, n: u16) -> (Chunk, Counts) {
 }
 
 fn Chunk.scan_line(self, n: Int) -> (Chunk, Counts) {
-  hint.no_inline()
   var line = copy self
   line.skip(@scan_through_break(n - 1))
   (line, line.scan_through_break(0))
 }
 
 fn Chunk.scan_through_break(self, n: Int) -> Counts {
-  hint.no_inline()
   bytes = find_break(@onward(0), n) + 1
   Counts { bytes, chars: count_chars(@onward(0)[..bytes]), breaks: n + 1 }
 }

@@ -4,7 +4,6 @@
 // left or right edge, where one child is enough. So cutting a tree only trims the nodes on one
 // path, and the work of balancing is left for when that edge is joined to another.
 
-import hint
 import ./chunk { Chunk, joined }
 import ./counts { Counts, Unit }
 import ./starts { Starts, max_children }
@@ -108,7 +107,6 @@ fn Node.remove_start(edit self, index: Int) {
 
 // Returns the text between two positions, as a node of the same height. They can't be equal.
 pub simd fn Node.part(self, start: Counts, end: Counts) -> Frozen<Node> {
-  hint.no_inline()  // It would be inlined in itself, several times over.
   first = @find(:bytes, start.bytes)
   last = @find(:bytes, end.bytes - 1)
   var node = @empty_sibling(room: last + 1 - first)

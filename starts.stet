@@ -1,12 +1,9 @@
 // The counts before each of a node's children, and then those of the whole node.
 
-import arrays
-import hint
 import masks
-import cpu/simd512
 import ./counts { Counts, Unit }
 
-// A node's children fill a vector of 16 lanes.
+// A search compares this many starts at once.
 pub const max_children = 16
 
 // Each unit has an array of its own, so that a search compares all of them at once. The first of
@@ -29,7 +26,6 @@ pub inline fn Starts.new() -> Starts {
 
 pub inline fn Starts.get(self, index: Int) -> Counts {
   if @wide is some(wide) {
-    hint.cold_path()
     return Counts { bytes: wide.bytes[index], chars: wide.chars[index], breaks: wide.breaks[index] }
   }
 
@@ -47,11 +43,10 @@ pub inline fn Starts.set(edit self, index: Int, counts: Counts) {
 }
 
 fn Starts.set_wide(edit self, index: Int, counts: Counts) {
-  hint.no_inline()
   var wide = @wide.take() else Box.of(Columns {
-    bytes: arrays.map(@narrow.bytes, n => Int(n)),
-    chars: arrays.map(@narrow.chars, n => Int(n)),
-    breaks: arrays.map(@narrow.breaks, n => Int(n)),
+    bytes: widened(@narrow.bytes),
+    chars: widened(@narrow.chars),
+    breaks: widened(@narrow.breaks),
   })
 
   wide.bytes[index] = counts.bytes
@@ -60,11 +55,15 @@ fn Starts.set_wide(edit self, index: Int, counts: Counts) {
   @wide = wide
 }
 
+fn widened(column: [i32; max_children + 1]) -> [Int; max_children + 1] {
+  var wide = [0; max_children + 1]
+  for k, count in column { wide[k] = count }
+  wide
+}
+
 // Returns the index of the child that has a byte, character or break, which must be in the node.
 pub inline fn Starts.find(self, unit: Unit, position: Int) -> Int {
-  simd512.enable()
   if @wide is not none {
-    hint.cold_path()
     var index = 0
     while @get(index + 1).get(unit) <= position { index += 1 }
     return index

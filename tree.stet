@@ -2,7 +2,6 @@
 //
 // A position is passed around as the counts of the text before it, so it's only searched for once.
 
-import hint
 import ./chunk { Chunk, joined }
 import ./counts { Counts, Unit }
 import ./node { Child, Node, Side, max_fused }
@@ -141,7 +140,6 @@ pub simd fn Tree.line(self, line: Int) -> Tree {
 }
 
 fn Tree.line_across_chunks(self, line: Int) -> Tree {
-  hint.no_inline()
   @slice(@before_line(line), if line < @counts.breaks { @before_line(line + 1) } else { @counts })
 }
 
