@@ -3,6 +3,8 @@
 // Each unit is a number of bytes of some kind, and no byte's kind depends on its neighbors. So the
 // counts of a text are the sums of its pieces' counts, wherever it's cut.
 
+part proofs/counts
+
 import masks
 
 pub data Counts { bytes: Int = 0, chars: Int = 0, breaks: Int = 0 }
@@ -29,7 +31,8 @@ pub simd fn count_chars(text: [u8]) -> Int {
 }
 
 pub inline fn Counts.of(text: [u8]) -> Counts {
-  tested claim result.measure(text)
+  claim result.measure(text)
+  claim never panics
 
   (chars, breaks) = if text is [byte] {
     (Int(starts_char(byte)), Int(is_break(byte)))
@@ -43,9 +46,14 @@ pub inline fn Counts.of(text: [u8]) -> Counts {
 // Counts characters and breaks. The last vector overlaps the one before, so that no bytes are left
 // to be counted one at a time.
 simd fn count_both(text: [u8]) -> (Int, Int) {
+  claim result.0 == chars_in(text) and result.1 == breaks_in(text)
+  claim never panics
+
   var chars = 0, breaks = 0
   if text.size < 16 {
-    for byte in text {
+    for at, byte in text {
+      invariant chars == chars_in(text[..at]) and breaks == breaks_in(text[..at])
+
       chars += Int(starts_char(byte))
       breaks += Int(is_break(byte))
     }
@@ -55,22 +63,47 @@ simd fn count_both(text: [u8]) -> (Int, Int) {
 
   var at = 0
   while at + 64 < text.size {
-    chars += masks.bitmask_x64(k => starts_char(text[at + k])).count_ones()
-    breaks += masks.bitmask_x64(k => is_break(text[at + k])).count_ones()
+    invariant 0 <= at < text.size
+    invariant chars == text[..at].count(starts_char) and breaks == text[..at].count(is_break)
+
+    chars += count_next(text, at, starts_char)
+    breaks += count_next(text, at, is_break)
     at += 64
   }
 
   (chars + count_last(text, at, starts_char), breaks + count_last(text, at, is_break))
 }
 
+// Counts in the 64 bytes from `start` on.
+inline fn count_next(text: [u8], start: Int, matches: fn(u8) -> Bool) -> Int {
+  proved require 0 <= start <= text.size - 64
+  claim result == text[start..start + 64].count(matches)
+
+  found = masks.bitmask_x64(k => matches(text[start + k]))
+  proof mask_counts(found, text[start..start + 64], matches)
+  found.count_ones()
+}
+
 // Counts from `start` on, where there are 1 to 64 bytes, in a text of at least 16.
 inline fn count_last(text: [u8], start: Int, matches: fn(u8) -> Bool) -> Int {
+  proved require text.size >= 16 and 0 <= start < text.size <= start + 64
+  claim result == text[start..].count(matches)
+
   var found: u64 = 0
   for quarter in 0..4 {
+    invariant every k in start - text.size + 64..64 {
+      has_bit(found, k)
+        == (k + text.size - 64 < start + 16 * quarter and matches(text[k + text.size - 64]))
+    }
+
     at = min(start + 16 * quarter, text.size - 16)
-    found |= u64(masks.bitmask_x16(k => matches(text[at + k]))) << (at - text.size + 64)
+    mask = masks.bitmask_x16(k => matches(text[at + k]))
+    proof bits_are_added(found, mask, at - text.size + 64)
+    found |= u64(mask) << (at - text.size + 64)
   }
 
+  proof bits_are_dropped(found, start - text.size + 64)
+  proof mask_counts(found >> (start - text.size + 64), text[start..], matches)
   (found >> (start - text.size + 64)).count_ones()
 }
 
