@@ -195,3 +195,21 @@ pub spec fn is_line_start(text: [u8], line: Int, byte: Int) -> Bool {
 pub spec fn Counts.measure(self, text: [u8]) -> Bool {
   @bytes == text.size and @chars == chars_in(text) and @breaks == breaks_in(text)
 }
+
+// Whether some text could have these counts.
+pub spec fn Counts.is_valid(self) -> Bool { 0 <= @breaks <= @chars <= @bytes }
+
+// Whether some text could lie between this position and a later one.
+pub spec fn Counts.precedes(self, later: Counts) -> Bool {
+  0 <= later.breaks - @breaks <= later.chars - @chars <= later.bytes - @bytes
+}
+
+// This is `self == a.plus(b)`, but it can't overflow.
+pub spec fn Counts.is_sum(self, a: Counts, b: Counts) -> Bool {
+  @bytes == a.bytes + b.bytes and @chars == a.chars + b.chars and @breaks == a.breaks + b.breaks
+}
+
+// Whether the sum is valid, and fits.
+pub spec fn Counts.can_add(self, other: Counts) -> Bool {
+  0 <= @breaks + other.breaks <= @chars + other.chars <= @bytes + other.bytes <= Int.max_value()
+}

@@ -21,10 +21,15 @@ const zeros = [i32(0); max_children + 1]
 pub type Starts { narrow: Columns<i32>, wide: Box<Columns<Int>>? = none }
 
 pub inline fn Starts.new() -> Starts {
+  claim result.at(0) == Counts {}
+
   Starts { narrow: Columns { bytes: zeros, chars: zeros, breaks: zeros } }
 }
 
 pub inline fn Starts.get(self, index: Int) -> Counts {
+  proved require 0 <= index <= max_children
+  claim result == @at(index)
+
   if @wide is some(wide) {
     return Counts { bytes: wide.bytes[index], chars: wide.chars[index], breaks: wide.breaks[index] }
   }
@@ -33,6 +38,11 @@ pub inline fn Starts.get(self, index: Int) -> Counts {
 }
 
 pub inline fn Starts.set(edit self, index: Int, counts: Counts) {
+  proved require 0 <= index <= max_children and counts.is_valid()
+  claim @at(index) == counts
+  claim every k in 0..=max_children { k == index or @at(k) == (old self).at(k) }
+  claim never panics
+
   if @wide is none and i32.of(counts.bytes) is some(bytes) {
     @narrow.bytes[index] = bytes
     @narrow.chars[index] = i32(counts.chars)
@@ -43,6 +53,11 @@ pub inline fn Starts.set(edit self, index: Int, counts: Counts) {
 }
 
 fn Starts.set_wide(edit self, index: Int, counts: Counts) {
+  proved require 0 <= index <= max_children
+  claim @at(index) == counts
+  claim every k in 0..=max_children { k == index or @at(k) == (old self).at(k) }
+  claim never panics
+
   var wide = @wide.take() else Box.of(Columns {
     bytes: widened(@narrow.bytes),
     chars: widened(@narrow.chars),
@@ -56,6 +71,8 @@ fn Starts.set_wide(edit self, index: Int, counts: Counts) {
 }
 
 fn widened(column: [i32; max_children + 1]) -> [Int; max_children + 1] {
+  claim every k in 0..=max_children { result[k] == column[k] }
+
   var wide = [0; max_children + 1]
   for k, count in column { wide[k] = count }
   wide
@@ -63,9 +80,22 @@ fn widened(column: [i32; max_children + 1]) -> [Int; max_children + 1] {
 
 // Returns the index of the child that has a byte, character or break, which must be in the node.
 pub inline fn Starts.find(self, unit: Unit, position: Int) -> Int {
+  proved require position >= 0 and any k in 1..=max_children { position < @at(k).get(unit) }
+  claim 0 <= result < max_children and position < @at(result + 1).get(unit)
+  claim every k in 1..=result { @at(k).get(unit) <= position }
+  claim never panics
+  claim terminates
+
   if @wide is not none {
     var index = 0
-    while @get(index + 1).get(unit) <= position { index += 1 }
+    while @get(index + 1).get(unit) <= position {
+      invariant 0 <= index < max_children
+      invariant every k in 1..=index { @at(k).get(unit) <= position }
+      decreases max_children - index
+
+      index += 1
+    }
+
     return index
   }
 
@@ -88,14 +118,71 @@ pub inline fn Starts.copy_from(
   last: Int,
   shift: Counts,
 ) {
-  for k in first..=last { @set(to + k - first, source.get(k).plus(shift)) }
+  proved require 0 <= first <= last + 1 and last <= max_children
+  proved require 0 <= to and to + last - first <= max_children
+  proved require every k in first..=last { source.at(k).can_add(shift) }
+  claim @is_copy(old self, to, source, first, last, shift)
+  claim never panics
+
+  for k in first..=last {
+    invariant @is_copy(old self, to, source, first, k - 1, shift)
+
+    @set(to + k - first, source.get(k).plus(shift))
+  }
 }
 
 // Does the same within these starts.
 pub inline fn Starts.move(edit self, to: Int, first: Int, last: Int, shift: Counts) {
+  proved require 0 <= first <= last + 1 and last <= max_children
+  proved require 0 <= to and to + last - first <= max_children
+  proved require every k in first..=last { @at(k).can_add(shift) }
+  claim @is_copy(old self, to, old self, first, last, shift)
+  claim never panics
+
   if to <= first {
-    for k in first..=last { @set(to + k - first, @get(k).plus(shift)) }
+    for k in first..=last {
+      invariant @is_copy(old self, to, old self, first, k - 1, shift)
+
+      @set(to + k - first, @get(k).plus(shift))
+    }
   } else {
-    for k in reverse first..=last { @set(to + k - first, @get(k).plus(shift)) }
+    for k in reverse first..=last {
+      invariant @is_copy(old self, to + k + 1 - first, old self, k + 1, last, shift)
+
+      @set(to + k - first, @get(k).plus(shift))
+    }
+  }
+}
+
+// The claims are written in terms of these definitions, which are never compiled.
+
+// A start, in whichever form it's kept.
+pub spec fn Starts.at(self, index: Int) -> Counts {
+  opaque
+
+  if not 0 <= index <= max_children { return Counts {} }
+  if @wide is some(wide) {
+    return Counts { bytes: wide.bytes[index], chars: wide.chars[index], breaks: wide.breaks[index] }
+  }
+
+  Counts { bytes: @narrow.bytes[index], chars: @narrow.chars[index], breaks: @narrow.breaks[index] }
+}
+
+// Whether these are the starts that `copy_from` makes of `was`.
+pub spec fn Starts.is_copy(
+  self,
+  was: Starts,
+  to: Int,
+  source: Starts,
+  first: Int,
+  last: Int,
+  shift: Counts,
+) -> Bool {
+  every k in 0..=max_children {
+    if to <= k <= to + last - first {
+      @at(k).is_sum(source.at(k - to + first), shift)
+    } else {
+      @at(k) == was.at(k)
+    }
   }
 }
