@@ -3,8 +3,14 @@
 // A chunk is cut in two without copying or reading its text. A large block lists its line breaks,
 // so a line is found without reading the text either, and any other position by reading one line.
 
+part proofs/chunk
+
 import masks
-import ./counts { Counts, breaks_in, chars_in, count_chars, find_break, find_char }
+import ./counts {
+  Counts, Unit, boundary_in_part, breaks_in, chars_in, count_chars, find_break, find_char, has_part,
+  is_byte_position, is_line_position, is_position, is_span, line_of, line_is_between, mask_counts,
+  position_in_part, positions_are_ordered, span_is_part,
+}
 
 // The most bytes in a block. Every offset inside one fits in a u16.
 pub const max_block = 65_536
@@ -19,6 +25,10 @@ const max_stride_breaks = stride / 8
 
 // The position of a line break in its block.
 data Break { byte: u16, char: u16 }
+
+inline fn Break.get(self, unit: Unit) -> Int {
+  if unit is :bytes { @byte } else { @char }
+}
 
 // `breaks` has all of the text's breaks and there's a guide, or else it's empty and there's none.
 type Block { text: Text, breaks: List<Break>, guide: Box<Guide>? = none }
@@ -37,12 +47,18 @@ pub type Chunk { block: Frozen<Block>, start: Offsets = Offsets {} }
 // Makes a chunk of all of a short text.
 pub fn Chunk.of_short(take text: Text) -> Chunk {
   require text.size <= max_scan
+  claim result.bytes(text.size) == text.bytes
+  claim every size: Counts {
+    if size.measure(text.bytes) and size.bytes > 0 { result.has_counts(size) }
+  }
 
   Chunk { block: Frozen.of(Block { text, breaks: [] }) }
 }
 
 // This allocates once, where `+` would grow a copy of `a`.
 pub inline fn joined(a: Str, b: Str) -> Text {
+  claim result.bytes == a.bytes + b.bytes
+
   var text = ""
   text.reserve(a.size + b.size)
   text.add(a)
@@ -52,6 +68,13 @@ pub inline fn joined(a: Str, b: Str) -> Text {
 
 // Copies as much of the start of `text` as belongs in one block, and returns it with its counts.
 pub fn Chunk.from_start_of(text: Str) -> (Chunk, Counts) {
+  proved require text.size > 0
+  claim result.0.has_counts(result.1) and text.is_boundary(result.1.bytes)
+  claim result.1.bytes <= text.size
+    and result.0.bytes(result.1.bytes) == text.bytes[..result.1.bytes]
+  claim never panics
+  claim terminates
+
   if text.size > max_scan {
     // Equal shares keep a text that's just too long for one block from leaving a scrap. There's
     // room for each to end up to three bytes early, before a character.
@@ -59,12 +82,14 @@ pub fn Chunk.from_start_of(text: Str) -> (Chunk, Counts) {
     share = text.first_bytes(text.size.ceil_div(blocks))
     (breaks, size) = list_breaks(share)
     if size.bytes > stride + 3 {
+      proof prefix_keeps_breaks(breaks, share.bytes, size.bytes)
       block = Block {
         text: share[..size.bytes],
         guide: Box.of(Guide.of(breaks, size.bytes)),
         breaks,
       }
 
+      prove block.is_sound()
       return (Chunk { block: Frozen.of(block) }, size)
     }
   }
@@ -77,41 +102,47 @@ pub fn Chunk.from_start_of(text: Str) -> (Chunk, Counts) {
 // that's there. Returns them with the counts of that part.
 simd fn list_breaks(text: Str) -> (List<Break>, Counts) {
   require text.size <= max_block
+  claim is_position(result.1, text.bytes)
+  claim result.0.size == result.1.breaks and are_breaks(result.0, result.0.size, 0, text.bytes)
+  claim if result.1.bytes > stride + 3 { result.0.size > 0 }
+  claim never panics
+  claim terminates
 
   var breaks = List<Break>(), found = [Break { byte: 0, char: 0 }; stride + 2]
   var at = 0, chars = 0
   while at < text.size {
+    invariant 0 <= at <= text.size and chars == chars_in(text.bytes[..at])
+    invariant breaks.size == breaks_in(text.bytes[..at]) and (at == 0 or breaks.size > 0)
+    invariant are_breaks(breaks, breaks.size, 0, text.bytes)
+    decreases text.size - at
+
+    spec start = at
     end = min(at + stride, text.size)
     var count = 0
     while at + 64 <= end {
-      var rest = masks.bitmask_x64(k => text[at + k] == '\n')
+      invariant start <= at <= end and chars == chars_in(text.bytes[..at])
+      invariant 0 <= count <= at - start and breaks.size + count == breaks_in(text.bytes[..at])
+      invariant are_breaks(found, count, breaks.size, text.bytes)
+
+      ends = masks.bitmask_x64(k => text[at + k] == '\n')
       starts = masks.bitmask_x64(k => text[at + k] & 0xc0 != 0x80)
-      next_count = count + rest.count_ones()
-
-      // Two are noted whether they're there or not, since a branch on that can't be predicted.
-      loop {
-        for k in 0..2 {
-          before = (rest ^ (rest -% 1)) >> 1
-          found[count + k] = Break {
-            byte: u16(at + before.count_ones()),
-            char: u16(chars + (starts & before).count_ones()),
-          }
-
-          rest = masks.clear_first_set_bit(rest)
-        }
-
-        if rest == 0 { break }
-        count += 2
-      }
-
-      count = next_count
+      prove marks_breaks(ends, text.bytes, at, 0)
+      prove marks_chars(starts, text.bytes, at)
+      proof vector_counts(ends, starts, text.bytes, at)
+      note_breaks(edit found, count, ends, starts, at, chars, proof_only(text.bytes))
+      count += ends.count_ones()
       chars += starts.count_ones()
       at += 64
     }
 
     while at < end {
+      invariant start <= at <= end and chars == chars_in(text.bytes[..at])
+      invariant 0 <= count <= at - start and breaks.size + count == breaks_in(text.bytes[..at])
+      invariant are_breaks(found, count, breaks.size, text.bytes)
+
       if text[at] == '\n' {
         found[count] = Break { byte: u16(at), char: u16(chars) }
+        prove found[count].is_nth(breaks.size + count, text.bytes)
         count += 1
       }
 
@@ -123,13 +154,90 @@ simd fn list_breaks(text: Str) -> (List<Break>, Counts) {
     if count == 0 or count > max_stride_breaks { break }
   }
 
-  while not text.is_boundary(at) { at += 1 }
+  spec listed = at
+  proof char_ends_soon(text, at)
+  while not text.is_boundary(at) {
+    invariant listed <= at <= text.size and every k in listed..at { not text.bytes.is_boundary(k) }
+    invariant chars == chars_in(text.bytes[..at]) and breaks.size == breaks_in(text.bytes[..at])
+    decreases text.size - at
+
+    at += 1
+  }
+
   (copy breaks[..], Counts { bytes: at, chars, breaks: breaks.size })
 }
 
+// Notes the breaks in the 64 bytes from `at` on, after the `count` that were found before. The
+// masks mark the bytes that end a line and that start a character. There are `chars` before those
+// bytes.
+inline fn note_breaks(
+  edit found: [Break; stride + 2],
+  count: Int,
+  ends: u64,
+  starts: u64,
+  at: Int,
+  chars: Int,
+  text: ProofOnly<List<u8>>,
+) {
+  spec earlier = breaks_in(text[..at]) - count
+
+  proved require 0 <= at <= text.size - 64 and text.size <= max_block and 0 <= count <= stride - 64
+  proved require marks_breaks(ends, text, at, 0) and marks_chars(starts, text, at)
+  proved require chars == chars_in(text[..at]) and are_breaks(found, count, earlier, text)
+  claim are_breaks(found, breaks_in(text[..at + 64]) - earlier, earlier, text)
+  claim never panics
+  claim terminates
+
+  var rest = ends, next = count
+  spec var passed = 0
+
+  // Two are noted whether they're there or not, since a branch on that can't be predicted.
+  loop {
+    invariant 0 <= next - count <= passed <= 64 and marks_breaks(rest, text, at, passed)
+    invariant earlier + next == breaks_in(text[..at + passed])
+    invariant are_breaks(found, next, earlier, text)
+    decreases 64 - passed
+
+    found[next] = first_break(rest, starts, at, chars)
+    proof break_is_noted(found[next], rest, starts, text, at, passed)
+    spec passed = past_first_bit(rest)
+    rest = masks.clear_first_set_bit(rest)
+
+    found[next + 1] = first_break(rest, starts, at, chars)
+    proof break_is_noted(found[next + 1], rest, starts, text, at, passed)
+    spec passed = past_first_bit(rest)
+    rest = masks.clear_first_set_bit(rest)
+
+    prove are_breaks(found, breaks_in(text[..at + passed]) - earlier, earlier, text)
+    if rest == 0 {
+      proof no_breaks_between(rest, text, at, passed, 64)
+      break
+    }
+
+    next += 2
+  }
+}
+
+// Returns the first break that a mask marks, or any value if it marks none.
+inline fn first_break(ends: u64, starts: u64, at: Int, chars: Int) -> Break {
+  proved require 0 <= chars <= at <= max_block - 64
+  claim ends == 0 or result.is_first(ends, starts, at, chars)
+  claim never panics
+
+  before = (ends ^ (ends -% 1)) >> 1
+  proof bits_before_first(ends, starts, before)
+  Break { byte: u16(at + before.count_ones()), char: u16(chars + (starts & before).count_ones()) }
+}
+
 fn Guide.of(breaks: [Break], size: Int) -> Guide {
+  proved require 0 < breaks.size <= size <= max_block
+  claim breaks.size >> result.shift < guide_size
+  claim never panics
+
   var guide = Guide { shift: u8(u64(breaks.size / guide_size).bit_width()) }
   for k in 1..=guide_size {
+    invariant breaks.size >> guide.shift < guide_size
+
     line = k << guide.shift
     guide.starts[k] = if breaks.get(line - 1) is some(found) {
       found.byte
@@ -143,6 +251,10 @@ fn Guide.of(breaks: [Break], size: Int) -> Guide {
 
 // Returns about where a line of the block starts.
 inline fn Guide.guess(self, line: Int) -> Int {
+  proved require 0 <= line <= max_block and line >> @shift < guide_size
+  claim -(1 << 32) <= result <= 1 << 32
+  claim never panics
+
   k = line >> @shift
   span = Int(@starts[k + 1]) - Int(@starts[k])
   Int(@starts[k]) + ((span * (line & ((1 << @shift) - 1))) >> @shift)
@@ -150,6 +262,10 @@ inline fn Guide.guess(self, line: Int) -> Int {
 
 // Returns the chunk's text between two of its byte positions.
 pub fn Chunk.text(self, start: Int, end: Int) -> Str {
+  proved require @can_read(end) and 0 <= start <= end and @bytes(end).is_boundary(start)
+  claim result.bytes == @bytes(end)[start..]
+  claim never panics
+
   @block.text[@start.bytes + start..@start.bytes + end]
 }
 
@@ -160,6 +276,10 @@ pub inline fn Chunk.prefetch(self) {
 
 // Leaves out the start of the chunk, which mustn't be all of it.
 pub fn Chunk.skip(edit self, skipped: Counts) {
+  proved require @can_skip(skipped)
+  claim @is_rest(old self, skipped)
+  claim never panics
+
   @start = Offsets {
     bytes: u16(@start.bytes + skipped.bytes),
     chars: u16(@start.chars + skipped.chars),
@@ -168,9 +288,15 @@ pub fn Chunk.skip(edit self, skipped: Counts) {
 }
 
 // Returns the counts up to and including the break that has `n` others before it in the chunk.
-pub inline fn Chunk.through_break(self, n: Int) -> Counts {
-  if @block.breaks.is_empty() { return @scan_through_break(n) }
+pub inline fn Chunk.through_break(self, n: Int, size: ProofOnly<Counts>) -> Counts {
+  proved require @has_counts(size) and 0 <= n < size.breaks
+  claim is_line_position(result, @bytes(size.bytes), n + 1)
+  claim never panics
+  claim terminates
+
+  if @block.breaks.is_empty() { return @scan_through_break(n, size) }
   found = @block.breaks[@start.breaks + n]
+  proof listed_break_is_in_chunk(self, size, n)
   Counts {
     bytes: Int(found.byte) + 1 - @start.bytes,
     chars: Int(found.char) + 1 - @start.chars,
@@ -180,12 +306,25 @@ pub inline fn Chunk.through_break(self, n: Int) -> Counts {
 
 // Returns the line that's ended by the break with `n` others before it in the chunk, and its
 // counts. It mustn't be the first break, whose line may start in another chunk.
-pub inline fn Chunk.line(self, n: u16) -> (Chunk, Counts) {
-  guide = @block.guide else return @scan_line(n)
+pub inline fn Chunk.line(self, n: u16, size: ProofOnly<Counts>) -> (Chunk, Counts) {
+  proved require @has_counts(size) and 0 < n < size.breaks
+  claim result.0.has_counts(result.1)
+  claim result.0.bytes(result.1.bytes) == line_of(@bytes(size.bytes), n)
+  claim never panics
+  claim terminates
+
+  guide = @block.guide else return @scan_line(n, size)
+
+  proof {
+    listed_break_is_in_chunk(self, size, n - 1)
+    listed_break_is_in_chunk(self, size, n)
+    line_is_between(@bytes(size.bytes), n, @after_listed(n - 1), @after_listed(n))
+  }
 
   // The caller is about to read the line, so that wait for memory can overlap the one for its
   // breaks.
   line = Int(@start.breaks) + n
+  proof shift_keeps_order(line, @block.breaks.size, guide.shift)
   guess = guide.guess(line)
   for k in 0..8 { @block.text.bytes.prefetch(guess - 128 + 64 * k) }
 
@@ -197,23 +336,60 @@ pub inline fn Chunk.line(self, n: u16) -> (Chunk, Counts) {
     breaks: 1,
   }
 
+  proof span_is_chunk(
+    self,
+    size,
+    @after_listed(n - 1),
+    @after_listed(n),
+    Chunk { block: @block, start },
+    counts,
+  )
   (Chunk { block: @block, start }, counts)
 }
 
-fn Chunk.scan_line(self, n: Int) -> (Chunk, Counts) {
+fn Chunk.scan_line(self, n: Int, size: ProofOnly<Counts>) -> (Chunk, Counts) {
+  proved require @has_counts(size) and 0 < n < size.breaks
+  claim result.0.has_counts(result.1)
+  claim result.0.bytes(result.1.bytes) == line_of(@bytes(size.bytes), n)
+  claim never panics
+  claim terminates
+
+  start = @scan_through_break(n - 1, size)
+  proof positions_are_ordered(@bytes(size.bytes), start, size)
   var line = copy self
-  line.skip(@scan_through_break(n - 1))
-  (line, line.scan_through_break(0))
+  line.skip(start)
+  spec rest = size.minus(start)
+  proof span_is_chunk(self, size, start, size, line, rest)
+
+  counts = line.scan_through_break(0, proof_only(rest))
+  proof {
+    span_is_part(@bytes(size.bytes), start, size)
+    position_in_part(@bytes(size.bytes), start, line.bytes(rest.bytes), counts, start.plus(counts))
+    line_is_between(@bytes(size.bytes), n, start, start.plus(counts))
+    span_is_chunk(self, size, start, start.plus(counts), line, counts)
+  }
+
+  (line, counts)
 }
 
-fn Chunk.scan_through_break(self, n: Int) -> Counts {
+fn Chunk.scan_through_break(self, n: Int, size: ProofOnly<Counts>) -> Counts {
+  proved require @has_counts(size) and 0 <= n < size.breaks
+  claim is_line_position(result, @bytes(size.bytes), n + 1)
+  claim never panics
+  claim terminates
+
   bytes = find_break(@onward(0), n) + 1
   Counts { bytes, chars: count_chars(@onward(0)[..bytes]), breaks: n + 1 }
 }
 
 // Returns the counts before a byte position, or none if that's inside a character.
 pub fn Chunk.before_byte(self, byte: Int, size: Counts) -> Counts? {
-  line = @line_start(@start.bytes + byte, size.breaks, found => found.byte)
+  proved require @has_counts(size) and 0 <= byte < size.bytes
+  claim is_byte_position(result, @bytes(size.bytes), byte)
+  claim never panics
+  claim terminates
+
+  line = @line_start(:bytes, @start.bytes + byte, size)
   if line.bytes == byte { return line }
   if not @block.text.is_boundary(@start.bytes + byte) { return none }
   line.plus(Counts.of(@onward(line.bytes)[..byte - line.bytes]))
@@ -221,7 +397,12 @@ pub fn Chunk.before_byte(self, byte: Int, size: Counts) -> Counts? {
 
 // Returns the counts before a character position.
 pub fn Chunk.before_char(self, char: Int, size: Counts) -> Counts {
-  line = @line_start(@start.chars + char, size.breaks, found => found.char)
+  proved require @has_counts(size) and 0 <= char < size.chars
+  claim is_position(result, @bytes(size.bytes)) and result.chars == char
+  claim never panics
+  claim terminates
+
+  line = @line_start(:chars, @start.chars + char, size)
   if line.chars == char { return line }
   rest = @onward(line.bytes)
   line.plus(Counts.of(rest[..find_char(rest, char - line.chars)]))
@@ -233,60 +414,111 @@ fn Chunk.onward(self, byte: Int) -> [u8] { @block.text.bytes[@start.bytes + byte
 // How many breaks fill a cache line.
 const nearby = 16
 
-// Returns the counts through the last listed break, of the chunk's `break_count`, that's before a
+// Returns the counts through the chunk's last listed break that's before a byte or a character
 // position in the block. They're zeros if there's none.
-inline fn Chunk.line_start(
-  self,
-  position: Int,
-  break_count: Int,
-  unit: fn(Break) -> u16,
-) -> Counts {
+inline fn Chunk.line_start(self, unit: Unit, position: Int, size: Counts) -> Counts {
+  spec offset = position - @skipped().get(unit)
+
+  proved require @has_counts(size) and unit is not :breaks and 0 <= offset <= max_block
+  claim is_position(result, @bytes(size.bytes)) and result.get(unit) <= offset
+  claim never panics
+  claim terminates
+
   if @block.breaks.is_empty() { return Counts {} }
 
-  breaks = @block.breaks[@start.breaks..@start.breaks + break_count]
+  proof chunk_is_in_block(self, size)
+  breaks = @block.breaks[@start.breaks..@start.breaks + size.breaks]
   var low = 0, high = breaks.size
   if breaks.size > 4 * nearby {
     // A search of the whole list would wait for memory at most of its steps, so guess first.
-    (first, last) = (Int(unit(breaks[0])), Int(unit(breaks[high - 1])))
+    (first, last) = (breaks[0].get(unit), breaks[high - 1].get(unit))
+    prove first < last by {
+      listed_break_is_in_chunk(self, size, 0)
+      listed_break_is_in_chunk(self, size, high - 1)
+      positions_are_ordered(@bytes(size.bytes), @after_listed(0), @after_listed(high - 1))
+    }
+
     guess = (position - first) * high / (last - first)
     (below, above) = ((guess - nearby).clamp(0, high - 1), (guess + nearby).clamp(0, high - 1))
-    if unit(breaks[below]) < position { low = below }
-    if unit(breaks[above]) >= position { high = above }
+    if breaks[below].get(unit) < position { low = below }
+    if breaks[above].get(unit) >= position { high = above }
   }
 
-  passed = low + breaks[low..high].partition_point(found => unit(found) < position)
-  if passed == 0 { Counts {} } else { @through_break(passed - 1) }
+  passed = low + breaks[low..high].partition_point(found => found.get(unit) < position)
+  prove passed == 0 or breaks[passed - 1].get(unit) < position
+  if passed == 0 { Counts {} } else { @through_break(passed - 1, proof_only(size)) }
 }
 
 // The claims are written in terms of these definitions, which are never compiled.
 
 pub spec fn Chunk.bytes(self, size: Int) -> [u8] {
+  opaque
+
+  if not 0 <= size <= @block.text.size - @start.bytes { return [] }
   @block.text.bytes[@start.bytes..@start.bytes + size]
 }
 
 // Whether the chunk is some whole characters of its block, and has these counts.
 pub spec fn Chunk.has_counts(self, size: Counts) -> Bool {
-  text = @block.text
-  before = Counts { bytes: @start.bytes, chars: @start.chars, breaks: @start.breaks }
+  opaque
+
+  claim if result {
+    0 < size.bytes <= max_block and size.is_all(@bytes(size.bytes)) and @can_read(size.bytes)
+  }
+
+  claim if result {
+    @skipped().is_valid() and @skipped().bytes + size.bytes <= max_block
+  }
+
   @block.is_sound()
-    and 0 < size.bytes <= text.size - before.bytes
-    and text.is_boundary(before.bytes)
-    and text.is_boundary(before.bytes + size.bytes)
-    and before.measure(text.bytes[..before.bytes])
+    and size.bytes > 0
+    and @can_read(size.bytes)
+    and is_position(@skipped(), @block.text.bytes)
     and size.measure(@bytes(size.bytes))
 }
 
 spec fn Block.is_sound(self) -> Bool {
-  if @breaks.is_empty() { return @guide is none and @text.size <= max_scan }
-  @guide is not none
-    and @text.size <= max_block
-    and @breaks.size == breaks_in(@text.bytes)
-    and every n in 0..@breaks.size {
-      from = if n == 0 { 0 } else { Int(@breaks[n - 1].byte) + 1 }
-      chars = if n == 0 { 0 } else { Int(@breaks[n - 1].char) + 1 }
-      found = @breaks[n]
-      from <= found.byte < @text.size
-        and @text[found.byte] == '\n'
-        and found.char == chars + chars_in(@text.bytes[from..found.byte])
-    }
+  guide = @guide else return @breaks.is_empty() and @text.size <= max_scan
+  @text.size <= max_block
+    and 0 < @breaks.size == breaks_in(@text.bytes)
+    and @breaks.size >> guide.shift < guide_size
+    and are_breaks(@breaks, @breaks.size, 0, @text.bytes)
+}
+
+// The counts of the block's text before the chunk.
+pub spec fn Chunk.skipped(self) -> Counts {
+  Counts { bytes: @start.bytes, chars: @start.chars, breaks: @start.breaks }
+}
+
+// Whether the block has this many bytes from the chunk's start, and they end with a whole
+// character.
+pub spec fn Chunk.can_read(self, size: Int) -> Bool {
+  opaque
+
+  size >= 0 and @block.text.bytes.is_boundary(@start.bytes + size)
+}
+
+// Whether the chunk's offsets would still fit in 16 bits.
+pub spec fn Chunk.can_skip(self, more: Counts) -> Bool {
+  @skipped().is_valid() and more.is_valid() and @skipped().bytes + more.bytes < max_block
+}
+
+// Whether this is `whole` from the position `start` on.
+pub spec fn Chunk.is_rest(self, whole: Chunk, start: Counts) -> Bool {
+  identical(@block, whole.block) and @skipped().is_sum(whole.skipped(), start)
+}
+
+// Whether this is the break that has `n` others before it in the text.
+spec fn Break.is_nth(self, n: Int, text: [u8]) -> Bool {
+  opaque
+
+  @byte < text.size
+    and text[@byte] == '\n'
+    and breaks_in(text[..@byte]) == n
+    and chars_in(text[..@byte]) == @char
+}
+
+// Whether the first `count` of these are the text's breaks, after the `earlier` ones.
+spec fn are_breaks(breaks: [Break], count: Int, earlier: Int, text: [u8]) -> Bool {
+  count <= breaks.size and every n in 0..count { breaks[n].is_nth(earlier + n, text) }
 }

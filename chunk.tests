@@ -21,12 +21,12 @@ fn expect_searches(chunk: Chunk, text: Text) {
     passed = passed.plus(Counts { bytes: c.utf8_size(), chars: 1, breaks: Int(c == '\n') })
     if c != '\n' { continue }
 
-    expect chunk.through_break(passed.breaks - 1) == passed
+    expect chunk.through_break(passed.breaks - 1, proof_only(size)) == passed
     if passed.breaks > 1 {
-      (line, counts) = chunk.line(u16(passed.breaks - 1))
+      (line, counts) = chunk.line(u16(passed.breaks - 1), proof_only(size))
       expect line.text(0, counts.bytes) == text[line_start..passed.bytes]
       expect counts == plain_counts(text[line_start..passed.bytes])
-      expect line.through_break(0) == counts
+      expect line.through_break(0, proof_only(counts)) == counts
     }
 
     line_start = passed.bytes
@@ -75,9 +75,10 @@ test "the last byte of a full block may be a break" {
   text = ("a".repeat(63) + "\n").repeat(1024)
   var (chunk, size) = Chunk.from_start_of(text)
   expect size == plain_counts(text) and size.bytes == max_block
-  expect chunk.through_break(1023) == size
+  expect chunk.through_break(1023, proof_only(size)) == size
   chunk.skip(plain_counts(text[..max_block - 1]))
-  expect chunk.through_break(0) == plain_counts("\n")
+  rest = plain_counts("\n")
+  expect chunk.through_break(0, proof_only(rest)) == rest
 }
 
 test "ordinary lines are shared evenly among large blocks" {

@@ -3,7 +3,7 @@
 // Each unit is a number of bytes of some kind, and no byte's kind depends on its neighbors. So the
 // counts of a text are the sums of its pieces' counts, wherever it's cut.
 
-part proofs/counts
+part proofs/masks, proofs/positions
 
 import masks
 
@@ -212,4 +212,71 @@ pub spec fn Counts.is_sum(self, a: Counts, b: Counts) -> Bool {
 // Whether the sum is valid, and fits.
 pub spec fn Counts.can_add(self, other: Counts) -> Bool {
   0 <= @breaks + other.breaks <= @chars + other.chars <= @bytes + other.bytes <= Int.max_value()
+}
+
+// Whether these are the counts before a character of the text, or before its end.
+pub spec fn is_position(counts: Counts, text: [u8]) -> Bool {
+  opaque
+
+  claim if result {
+    counts.is_valid() and counts.bytes <= text.size and text.is_boundary(counts.bytes)
+  }
+
+  text.is_boundary(counts.bytes) and counts.measure(text[..counts.bytes])
+}
+
+// Whether these are the counts of all of a text, which doesn't start inside a character.
+pub spec fn Counts.is_all(self, text: [u8]) -> Bool {
+  @bytes == text.size and is_position(Counts {}, text) and is_position(self, text)
+}
+
+// Whether these are the counts before a line.
+pub spec fn is_line_position(counts: Counts, text: [u8], line: Int) -> Bool {
+  is_position(counts, text)
+    and counts.breaks == line
+    and (counts.bytes == 0 or text[counts.bytes - 1] == '\n')
+}
+
+// Whether a search for a byte position gave its counts, or none if it's inside a character.
+pub spec fn is_byte_position(found: Counts?, text: [u8], byte: Int) -> Bool {
+  match found {
+    some(counts) => counts.bytes == byte and is_position(counts, text)
+    none => not text.is_boundary(byte)
+  }
+}
+
+// Whether both are positions in the text, and they're in order.
+pub spec fn is_span(start: Counts, end: Counts, text: [u8]) -> Bool {
+  is_position(start, text) and is_position(end, text) and start.bytes <= end.bytes
+}
+
+// Whether `part` is some whole characters of the text, from the position `start` on.
+pub spec fn has_part(text: [u8], start: Counts, part: [u8]) -> Bool {
+  opaque
+
+  claim if result {
+    is_position(start, text) and start.bytes + part.size <= text.size
+  }
+
+  is_position(start, text)
+    and text.is_boundary(start.bytes + part.size)
+    and text[start.bytes..start.bytes + part.size] == part
+}
+
+// Where a line starts. Those after the last are taken to start at the end of the text.
+pub spec fn start_of_line(text: [u8], line: Int) -> Int {
+  opaque
+
+  claim 0 <= result <= text.size
+  claim if 0 <= line <= breaks_in(text) { is_line_start(text, line, result) }
+  claim if line > breaks_in(text) { result == text.size }
+
+  if text.size == 0 or breaks_in(text[..text.size - 1]) < line { return text.size }
+  start_of_line(text[..text.size - 1], line)
+}
+
+// A line, with its break.
+pub spec fn line_of(text: [u8], line: Int) -> [u8] {
+  start = start_of_line(text, line)
+  text[start..max(start, start_of_line(text, line + 1))]
 }

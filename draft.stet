@@ -5,7 +5,7 @@
 // So that text is kept beside the tree, until there's a lot of it or an edit comes somewhere else.
 
 import ./chunk { max_block, max_scan }
-import ./counts { Counts, find_break, find_char, is_line_start }
+import ./counts { Counts, find_break, find_char, is_line_start, is_position }
 import ./tree { Tree, join }
 
 // The part of `tree` from `start` to `end` is being replaced. Many versions share one of these.
@@ -303,8 +303,4 @@ pub spec fn Draft.is_sound(self) -> Bool {
     and @typed.end.bytes == site.start.bytes + @typed.text.size
     and is_position(@typed.line_start, @text())
     and is_line_start(@text(), @typed.end.breaks, @typed.line_start.bytes)
-}
-
-spec fn is_position(counts: Counts, text: [u8]) -> Bool {
-  text.is_boundary(counts.bytes) and counts.measure(text[..counts.bytes])
 }

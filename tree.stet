@@ -131,7 +131,7 @@ pub simd fn Tree.line(self, line: Int) -> Tree {
   if line < @counts.breaks {
     (chunk, n) = @descend(:breaks, line, (_, _) => {})
     if n > 0 {
-      (part, counts) = chunk.line(u16(n))
+      (part, counts) = chunk.line(u16(n), proof_only(@counts))
       return Tree { counts, root: :chunk(part) }
     }
   }
@@ -179,7 +179,7 @@ pub simd fn Tree.before_line(self, line: Int) -> Counts {
     passed.chars += node.before(index).chars
   })
 
-  Counts { ..passed.plus(chunk.through_break(n)), breaks: line }
+  Counts { ..passed.plus(chunk.through_break(n, proof_only(@counts))), breaks: line }
 }
 
 // Returns the text from a byte position to the end of the chunk that has it. This is for walks.

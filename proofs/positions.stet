@@ -1,0 +1,119 @@
+// Lemmas about positions in a plain string.
+part of counts
+
+// The three units agree about which of two positions comes first.
+pub proof fn positions_are_ordered(text: [u8], a: Counts, b: Counts) {
+  require is_position(a, text), is_position(b, text)
+  claim if a.bytes <= b.bytes { a.precedes(b) } else { b.precedes(a) }
+  claim (a.bytes == b.bytes) == (a.chars == b.chars)
+
+  if a.bytes <= b.bytes { span_is_part(text, a, b) } else { span_is_part(text, b, a) }
+}
+
+// The text between two positions has the difference of their counts.
+pub proof fn span_is_part(text: [u8], start: Counts, end: Counts) {
+  require is_span(start, end, text)
+  claim start.precedes(end) and (start.bytes == end.bytes or start.chars < end.chars)
+  claim has_part(text, start, text[start.bytes..end.bytes])
+  claim end.minus(start).is_all(text[start.bytes..end.bytes])
+
+  unfold is_position(start, text)
+  unfold is_position(end, text)
+}
+
+// A position in a part is one in the whole text, once the part's start is added.
+pub proof fn position_in_part(text: [u8], start: Counts, part: [u8], inner: Counts, outer: Counts) {
+  require has_part(text, start, part), outer.is_sum(start, inner), 0 <= inner.bytes <= part.size
+  claim is_position(inner, part) == is_position(outer, text)
+  claim if inner.bytes > 0 { part[inner.bytes - 1] == text[outer.bytes - 1] }
+
+  unfold has_part(text, start, part)
+  unfold is_position(start, text)
+  unfold is_position(inner, part)
+  unfold is_position(outer, text)
+  prove text[..outer.bytes] == text[..start.bytes] + part[..inner.bytes]
+}
+
+pub proof fn boundary_in_part(text: [u8], start: Counts, part: [u8], byte: Int) {
+  require has_part(text, start, part), 0 <= byte <= part.size
+  claim part.is_boundary(byte) == text.is_boundary(start.bytes + byte)
+}
+
+pub proof fn slice_in_part(text: [u8], start: Counts, part: [u8], from: Int, to: Int) {
+  require has_part(text, start, part), 0 <= from <= to <= part.size
+  claim part[from..to] == text[start.bytes + from..start.bytes + to]
+}
+
+pub proof fn part_in_part(
+  text: [u8],
+  start: Counts,
+  part: [u8],
+  inner: Counts,
+  outer: Counts,
+  piece: [u8],
+) {
+  require has_part(text, start, part), has_part(part, inner, piece), outer.is_sum(start, inner)
+  claim has_part(text, outer, piece)
+
+  position_in_part(text, start, part, inner, outer)
+  boundary_in_part(text, start, part, inner.bytes + piece.size)
+  slice_in_part(text, start, part, inner.bytes, inner.bytes + piece.size)
+}
+
+// A line has only one start.
+pub proof fn line_starts_at(text: [u8], line: Int, byte: Int) {
+  require is_line_start(text, line, byte)
+  claim start_of_line(text, line) == byte
+
+  prove 0 <= line <= breaks_in(text)
+
+  other = start_of_line(text, line)
+  if other < byte {
+    prove breaks_in(text[..other]) <= breaks_in(text[..byte - 1])
+  }
+
+  if byte < other {
+    prove breaks_in(text[..byte]) <= breaks_in(text[..other - 1])
+  }
+}
+
+// A line runs from its start to that of the next, or else to the end of the text.
+pub proof fn line_is_between(text: [u8], line: Int, start: Counts, end: Counts) {
+  require is_line_position(start, text, line)
+  require is_line_position(end, text, line + 1) or (end.is_all(text) and end.breaks == line)
+  claim start.precedes(end) and line_of(text, line) == text[start.bytes..end.bytes]
+
+  unfold is_position(start, text)
+  unfold is_position(end, text)
+  positions_are_ordered(text, start, end)
+  line_starts_at(text, line, start.bytes)
+  if end.breaks > line { line_starts_at(text, line + 1, end.bytes) }
+}
+
+// A line of a part is one of the whole text, unless it may go on past either end of the part.
+pub proof fn line_in_part(text: [u8], start: Counts, part: [u8], line: Int) {
+  require has_part(text, start, part), 0 <= line <= breaks_in(part)
+  require line > 0 or start.bytes == 0
+  require line < breaks_in(part) or start.bytes + part.size == text.size
+  claim line_of(part, line) == line_of(text, start.breaks + line)
+
+  line_start_in_part(text, start, part, line)
+  line_start_in_part(text, start, part, line + 1)
+  from = start_of_line(part, line)
+  slice_in_part(text, start, part, from, max(from, start_of_line(part, line + 1)))
+}
+
+proof fn line_start_in_part(text: [u8], start: Counts, part: [u8], line: Int) {
+  require has_part(text, start, part), line >= 0
+  require line > 0 or start.bytes == 0
+  require line <= breaks_in(part) or start.bytes + part.size == text.size
+  claim start_of_line(text, start.breaks + line) == start.bytes + start_of_line(part, line)
+
+  unfold has_part(text, start, part)
+  unfold is_position(start, text)
+  byte = start_of_line(part, line)
+  prove text[..start.bytes + byte] == text[..start.bytes] + part[..byte]
+  if line <= breaks_in(part) {
+    line_starts_at(text, start.breaks + line, start.bytes + byte)
+  }
+}
