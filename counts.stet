@@ -209,6 +209,16 @@ pub spec fn Counts.is_sum(self, a: Counts, b: Counts) -> Bool {
   @bytes == a.bytes + b.bytes and @chars == a.chars + b.chars and @breaks == a.breaks + b.breaks
 }
 
+// The counts from this position to a later one.
+pub spec fn Counts.until(self, later: Counts) -> Counts {
+  if not (@is_valid() and later.is_valid()) { return Counts {} }
+  Counts {
+    bytes: later.bytes - @bytes,
+    chars: later.chars - @chars,
+    breaks: later.breaks - @breaks,
+  }
+}
+
 // Whether the sum is valid, and fits.
 pub spec fn Counts.can_add(self, other: Counts) -> Bool {
   0 <= @breaks + other.breaks <= @chars + other.chars <= @bytes + other.bytes <= Int.max_value()

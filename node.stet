@@ -4,8 +4,10 @@
 // left or right edge, where one child is enough. So cutting a tree only trims the nodes on one
 // path, and the work of balancing is left for when that edge is joined to another.
 
+part proofs/entries
+
 import ./chunk { Chunk, joined }
-import ./counts { Counts, Unit }
+import ./counts { Counts, Unit, counts_add_up, has_part, is_position, is_span, span_is_part }
 import ./starts { Starts, max_children }
 
 const min_children = 4
@@ -26,6 +28,11 @@ pub type Child = chunk(Chunk) | node(Frozen<Node>)
 pub type Side = front | back
 
 pub fn Node.of(counts: Counts, take child: Child) -> Node {
+  proved require counts.is_valid()
+  claim result.is_ordered() and result.is_lowest() == (child is :chunk(_))
+  claim result.entries() == [Entry { child, size: counts }] and result.total() == counts
+  claim never panics
+
   children: Children = if child is :chunk(_) { :chunks([]) } else { :nodes([]) }
   var node = Node { starts: Starts.new(), children }
   node.add(:back, counts, child)
@@ -33,6 +40,8 @@ pub fn Node.of(counts: Counts, take child: Child) -> Node {
 }
 
 inline fn Node.empty_sibling(self, room: Int = 0) -> Node {
+  claim result.is_ordered() and result.is_lowest() == @is_lowest() and result.size() == 0
+
   children: Children = match @children {
     :chunks(_) => :chunks(with_room<Chunk>(room))
     :nodes(_) => :nodes(with_room<Frozen<Node>>(room))
@@ -55,16 +64,38 @@ pub inline fn Node.size(self) -> Int {
 }
 
 // The counts of the children before `index`.
-pub inline fn Node.before(self, index: Int) -> Counts { @starts.get(index) }
+pub inline fn Node.before(self, index: Int) -> Counts {
+  proved require 0 <= index <= max_children
+  claim result == @start(index)
 
-pub inline fn Node.counts(self) -> Counts { @before(@size()) }
+  @starts.get(index)
+}
+
+pub inline fn Node.counts(self) -> Counts {
+  proved require @size() <= max_children
+  claim result == @total()
+
+  @before(@size())
+}
 
 pub inline fn Node.counts_of(self, index: Int) -> Counts {
+  proved require @is_ordered() and 0 <= index < @size()
+  claim result == @entry(index).size and @start(index + 1).is_sum(@start(index), result)
+  claim never panics
+
   @before(index + 1).minus(@before(index))
 }
 
 // Returns the index of the child that has a byte, character or break, which must be in the node.
-pub inline fn Node.find(self, unit: Unit, position: Int) -> Int { @starts.find(unit, position) }
+pub inline fn Node.find(self, unit: Unit, position: Int) -> Int {
+  proved require @is_ordered() and 0 <= position < @total().get(unit)
+  claim 0 <= result < @size()
+  claim @start(result).get(unit) <= position < @start(result + 1).get(unit)
+  claim never panics
+  claim terminates
+
+  @starts.find(unit, position)
+}
 
 fn Node.nodes(self) -> edit List<Frozen<Node>> {
   match edit @children {
@@ -81,6 +112,14 @@ fn Node.chunks(self) -> edit List<Chunk> {
 }
 
 fn Node.insert(edit self, index: Int, counts: Counts, take child: Child) {
+  spec was = (old self).entries()
+
+  proved require @can_take(counts, child) and 0 <= index <= @size()
+  claim @is_ordered() and @is_lowest() == (old self).is_lowest()
+  claim @entries() == was[..index] + [Entry { child, size: counts }] + was[index..]
+  claim @total().is_sum((old self).total(), counts)
+  claim never panics
+
   @starts.move(index + 2, index + 1, @size(), counts)
   @starts.set(index + 1, @before(index).plus(counts))
 
@@ -91,17 +130,47 @@ fn Node.insert(edit self, index: Int, counts: Counts, take child: Child) {
     }
     :chunk(chunk) => @chunks().insert(index, chunk)
   }
+
+  prove every k in 0..@size() {
+    @entry(k)
+      == if k == index {
+        Entry { child: old child, size: counts }
+      } else {
+        (old self).entry(if k < index { k } else { k - 1 })
+      }
+  }
 }
 
 // Updates the counts after a child node has been edited.
 fn Node.recount(edit self, index: Int) {
+  proved require @is_ordered() and not @is_lowest() and 0 <= index < @size()
+  proved require @child(index).is_ordered()
+  proved require @total().bytes - @entry(index).size.bytes + @child(index).total().bytes
+    <= Int.max_value()
+  claim @is_ordered() and identical(@children, old @children)
+  claim @entries() == (old self).entries().with_item_at(index, @child(index).as_entry())
+  claim @total().bytes
+    == (old self).total().bytes - (old self).entry(index).size.bytes + @child(index).total().bytes
+  claim never panics
+
   change = @nodes()[index].counts().minus(@counts_of(index))
   @starts.move(index + 1, index + 1, @size(), change)
+  prove every k in 0..@size() {
+    @entry(k) == if k == index { @child(index).as_entry() } else { (old self).entry(k) }
+  }
 }
 
 // Updates the counts after the child at `index` has been removed, and its text has gone to the one
 // before it.
 fn Node.remove_start(edit self, index: Int) {
+  proved require 0 < index <= @size() and @starts.is_ordered(@size() + 1)
+  claim @is_ordered() and identical(@children, old @children)
+  claim every k in 0..=@size() {
+    @start(k) == (old self).start(if k < index { k } else { k + 1 })
+  }
+
+  claim never panics
+
   @starts.move(index, index + 1, @size() + 1, Counts {})
 }
 
@@ -292,6 +361,12 @@ pub fn Node.attach(
 }
 
 pub fn Node.add(edit self, side: Side, counts: Counts, take child: Child) {
+  proved require @can_take(counts, child)
+  claim @is_ordered() and @is_lowest() == (old self).is_lowest()
+  claim @entries() == side.add((old self).entries(), [Entry { child, size: counts }])
+  claim @total().is_sum((old self).total(), counts)
+  claim never panics
+
   @insert(if side is :front { 0 } else { @size() }, counts, child)
 }
 
@@ -416,6 +491,25 @@ inline fn Node.edit_pair(edit self, index: Int, change: nonblocking fn(edit Node
 
 // Moves children between two neighbors, so that the left one has `kept`.
 fn divide(edit left: Node, edit right: Node, kept: Int) {
+  spec all = (old left).entries() + (old right).entries()
+
+  proved require are_siblings(left, right)
+  proved require 0 <= kept <= max_children and 0 <= all.size - kept <= max_children
+  claim are_siblings(left, right) and left.is_lowest() == (old left).is_lowest()
+  claim left.entries() == all[..kept] and right.entries() == all[kept..]
+  claim have_same_total(left, right, old left, old right)
+  claim every k in 0..=(old left).size() {
+    (old left).start(k).bytes
+      == if k <= kept {
+        left.start(k).bytes
+      } else {
+        left.total().bytes + right.start(k - kept).bytes
+      }
+  }
+
+  claim never panics
+  claim terminates
+
   (left_size, right_size) = (left.size(), right.size())
   if kept >= left_size {
     moving = kept - left_size
@@ -430,44 +524,208 @@ fn divide(edit left: Node, edit right: Node, kept: Int) {
     :chunks(chunks) => divide_items(edit chunks, edit right.chunks(), kept)
     :nodes(nodes) => divide_items(edit nodes, edit right.nodes(), kept)
   }
+
+  prove left.size() == kept and right.size() == all.size - kept
+  prove left.is_ordered()
+  prove right.is_ordered()
+  prove every k in 0..kept {
+    left.entry(k)
+      == if k < left_size { (old left).entry(k) } else { (old right).entry(k - left_size) }
+  }
+
+  prove every k in 0..right.size() {
+    right.entry(k)
+      == if kept + k < left_size {
+        (old left).entry(kept + k)
+      } else {
+        (old right).entry(kept + k - left_size)
+      }
+  }
 }
 
 // Old versions keep their nodes, so the lists get no spare room.
 inline fn divide_items<T: Owned>(edit left: List<T>, edit right: List<T>, kept: Int) {
+  spec all = old left + old right
+
+  proved require 0 <= kept <= all.size
+  claim identical(left, all[..kept]) and identical(right, all[kept..])
+  claim never panics
+  claim terminates
+
   left.reserve_exact(max(0, kept - left.size))
   right.reserve_exact(max(0, left.size - kept))
   if kept == left.size + right.size { return left.append(right.take()) }
-  while left.size < kept { left.push(right.remove(0)) }
-  while left.size > kept { right.insert(0, left.remove(left.size - 1)) }
+  while left.size < kept {
+    invariant identical(left + right, all)
+
+    left.push(right.remove(0))
+  }
+
+  while left.size > kept {
+    invariant identical(left + right, all) and left.size >= kept
+
+    right.insert(0, left.remove(left.size - 1))
+  }
 }
 
 // The claims are written in terms of these definitions, which are never compiled.
 
+// A child with its counts. Proofs see a node as a list of these, and so can forget its starts.
+pub spec data Entry { child: Child, size: Counts }
+
+// Where a node or a chunk is in a tree: how high, and whether it's on the left or the right edge.
+pub spec data Spot { height: Int, is_first: Bool, is_last: Bool }
+
+pub spec fn Spot.root(height: Int) -> Spot { Spot { height, is_first: true, is_last: true } }
+
+// The spots of two neighbors that share this one.
+
+pub spec fn Spot.left(self) -> Spot { Spot { ..self, is_last: false } }
+
+pub spec fn Spot.right(self) -> Spot { Spot { ..self, is_first: false } }
+
+// The spot of one of `size` children.
+pub spec fn Spot.child(self, index: Int, size: Int) -> Spot { @unmended_child(index, size, 0) }
+
+// If two edges meet before the child at `seam`, the children there still count as being on them.
+pub spec fn Spot.unmended_child(self, index: Int, size: Int, seam: Int) -> Spot {
+  Spot {
+    height: @height - 1,
+    is_first: if index == 0 { @is_first } else { index == seam },
+    is_last: if index == size - 1 { @is_last } else { index + 1 == seam },
+  }
+}
+
+pub spec fn Spot.is_edge(self) -> Bool { @is_first or @is_last }
+
+pub spec fn Side.add<T: Exact>(self, items: [T], added: [T]) -> [T] {
+  if self is :front { added + items } else { items + added }
+}
+
+pub spec fn Node.is_lowest(self) -> Bool { @children is :chunks(_) }
+
+pub spec fn Node.start(self, index: Int) -> Counts { @starts.at(index) }
+
+pub spec fn Node.total(self) -> Counts { @start(@size()) }
+
+pub spec fn Node.is_ordered(self) -> Bool { @starts.is_ordered(@size()) }
+
+// This has some value even if there's no such child, so that claims needn't test for that.
+pub spec fn Node.child(self, index: Int) -> Node {
+  if @children is :nodes(nodes) and 0 <= index < nodes.size { nodes[index].value } else { self }
+}
+
+pub spec fn Node.entry(self, index: Int) -> Entry {
+  child: Child = if @children is :chunks(chunks) and 0 <= index < chunks.size {
+    :chunk(chunks[index])
+  } else {
+    :node(Frozen.of(@child(index)))
+  }
+
+  Entry { child, size: @start(index).until(@start(index + 1)) }
+}
+
+pub spec fn Node.entries(self) -> [Entry] {
+  opaque
+
+  claim result.size == @size()
+  claim every k in 0..@size() { result[k] == @entry(k) }
+
+  range_list(0, @size()).map(k => @entry(k))
+}
+
+pub spec fn Node.as_entry(self) -> Entry { Entry { child: :node(Frozen.of(self)), size: @total() } }
+
 // The node's chunks, one after another.
-pub spec fn Node.text(self) -> [u8] { @text_before(@size()) }
+pub spec fn Node.text(self) -> [u8] {
+  opaque
+
+  @text_before(@size())
+}
 
 spec fn Node.text_before(self, index: Int) -> [u8] {
-  if index <= 0 { return [] }
+  opaque
+
+  if not 0 < index <= @size() { return [] }
   @text_before(index - 1) + match @children {
-    :chunks(chunks) => chunks[index - 1].bytes(@counts_of(index - 1).bytes)
+    :chunks(chunks) => chunks[index - 1].bytes(@entry(index - 1).size.bytes)
     :nodes(nodes) => nodes[index - 1].text()
   }
 }
 
-// Whether the node has this height, is full enough for the edges that it's on, and counts rightly.
-pub spec fn Node.is_sound(self, height: Int, is_first: Bool, is_last: Bool) -> Bool {
-  size = @size()
-  (if is_first or is_last { 1 } else { min_children }) <= size <= max_children
-    and @before(0) == Counts {}
-    and every k in 0..size {
-      @before(k).bytes <= @before(k + 1).bytes
-        and @before(k).chars <= @before(k + 1).chars
-        and @before(k).breaks <= @before(k + 1).breaks
-        and match @children {
-          :chunks(chunks) => height == 1 and chunks[k].has_counts(@counts_of(k))
-          :nodes(nodes) => height > 1
-            and nodes[k].is_sound(height - 1, is_first and k == 0, is_last and k == size - 1)
-            and nodes[k].counts() == @counts_of(k)
-        }
-    }
+pub spec fn Entry.text(self) -> [u8] {
+  match @child {
+    :chunk(chunk) => chunk.bytes(@size.bytes)
+    :node(node) => node.text()
+  }
+}
+
+pub spec fn text_in(entries: [Entry]) -> [u8] {
+  opaque
+
+  entries.flat_map(entry => entry.text())
+}
+
+// Whether the node has the spot's height, is full enough for it, and counts rightly, and the same
+// goes for every node under it.
+pub spec fn Node.is_sound(self, spot: Spot) -> Bool {
+  opaque
+
+  decreases (max(0, spot.height), 1)
+  claim if result { @is_at(spot.height) and @size() > 0 }
+
+  @is_at(spot.height)
+    and @size() >= (if spot.is_edge() { 1 } else { min_children })
+    and are_mendable(@entries(), spot, 0)
+}
+
+// Whether these could be the children of a node at this spot, if their number didn't matter.
+pub spec fn are_sound(entries: [Entry], spot: Spot) -> Bool { are_mendable(entries, spot, 0) }
+
+// The same, if a seam among them were mended.
+pub spec fn are_mendable(entries: [Entry], spot: Spot, seam: Int) -> Bool {
+  decreases (max(0, spot.height), 0)
+
+  spot.height > 0 and every k in 0..entries.size {
+    entries[k].is_sound(spot.unmended_child(k, entries.size, seam))
+  }
+}
+
+pub spec fn Entry.is_sound(self, spot: Spot) -> Bool {
+  opaque
+
+  decreases (max(0, spot.height), 2)
+
+  match @child {
+    :chunk(chunk) => spot.height == 0 and chunk.has_counts(@size)
+    :node(node) => node.is_sound(spot) and node.total() == @size
+  }
+}
+
+// Whether the node's starts are in order, and it has the right kind of children for this height.
+pub spec fn Node.is_at(self, height: Int) -> Bool {
+  @is_ordered() and height > 0 and @is_lowest() == (height == 1)
+}
+
+pub spec fn Node.can_take(self, counts: Counts, child: Child) -> Bool {
+  @is_ordered()
+    and @size() < max_children
+    and @is_lowest() == (child is :chunk(_))
+    and counts.is_valid()
+    and @total().bytes + counts.bytes <= Int.max_value()
+}
+
+// Whether children can be moved from either node to the other.
+spec fn are_siblings(left: Node, right: Node) -> Bool {
+  left.is_ordered()
+    and right.is_ordered()
+    and left.is_lowest() == right.is_lowest()
+    and left.total().bytes + right.total().bytes <= Int.max_value()
+}
+
+// Whether the first two nodes have the same counts between them as the other two.
+spec fn have_same_total(a: Node, b: Node, c: Node, d: Node) -> Bool {
+  a.total().bytes + b.total().bytes == c.total().bytes + d.total().bytes
+    and a.total().chars + b.total().chars == c.total().chars + d.total().chars
+    and a.total().breaks + b.total().breaks == c.total().breaks + d.total().breaks
 }

@@ -186,3 +186,20 @@ pub spec fn Starts.is_copy(
     }
   }
 }
+
+// Whether the starts of `size` children, and then the end of the last, go up from zero.
+pub spec fn Starts.is_ordered(self, size: Int) -> Bool {
+  opaque
+
+  claim if result {
+    0 <= size <= max_children and @at(0) == Counts {} and @at(size).is_valid()
+  }
+
+  claim if result {
+    every k in 0..=size { @at(k).is_valid() and @at(k).precedes(@at(size)) }
+  }
+
+  0 <= size <= max_children and @at(0) == Counts {} and every j in 0..=size {
+    every i in 0..=j { @at(i).precedes(@at(j)) }
+  }
+}

@@ -4,7 +4,7 @@
 
 import ./chunk { Chunk, joined }
 import ./counts { Counts, Unit }
-import ./node { Child, Node, Side, max_fused }
+import ./node { Child, Node, Side, Spot, max_fused }
 
 pub type Tree { pub readonly counts: Counts = Counts {}, pub readonly root: Root = :empty }
 
@@ -250,9 +250,9 @@ pub spec fn Tree.is_sound(self) -> Bool {
   match @root {
     :empty => @counts == Counts {}
     :chunk(chunk) => chunk.has_counts(@counts)
-    :branch(branch) => branch.node.is_sound(branch.height, true, true)
+    :branch(branch) => branch.node.is_sound(Spot.root(branch.height))
       and branch.node.size() >= 2
-      and branch.node.counts() == @counts
+      and branch.node.total() == @counts
       and (branch.height < 2 or @counts.bytes >= 4.power(branch.height - 2))
   }
 }

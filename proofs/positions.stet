@@ -21,6 +21,14 @@ pub proof fn span_is_part(text: [u8], start: Counts, end: Counts) {
   unfold is_position(end, text)
 }
 
+pub proof fn counts_add_up(a: Counts, first: [u8], b: Counts, second: [u8], sum: Counts) {
+  require a.is_all(first), b.is_all(second), sum.is_sum(a, b)
+  claim sum.is_all(first + second) and is_position(a, first + second)
+
+  unfold is_position(a, first)
+  unfold is_position(b, second)
+}
+
 // A position in a part is one in the whole text, once the part's start is added.
 pub proof fn position_in_part(text: [u8], start: Counts, part: [u8], inner: Counts, outer: Counts) {
   require has_part(text, start, part), outer.is_sum(start, inner), 0 <= inner.bytes <= part.size
