@@ -4,10 +4,13 @@
 // left or right edge, where one child is enough. So cutting a tree only trims the nodes on one
 // path, and the work of balancing is left for when that edge is joined to another.
 
-part proofs/entries
+part proofs/cuts, proofs/entries
 
-import ./chunk { Chunk, joined }
-import ./counts { Counts, Unit, counts_add_up, has_part, is_position, is_span, span_is_part }
+import ./chunk { Chunk, joined, span_is_chunk }
+import ./counts {
+  Counts, Unit, counts_add_up, has_part, is_position, is_span, positions_are_ordered, span_in_part,
+  span_is_part,
+}
 import ./starts { Starts, max_children }
 
 const min_children = 4
@@ -56,8 +59,10 @@ inline fn with_room<T: Owned>(room: Int) -> List<T> {
   items
 }
 
-pub inline fn Node.size(self) -> Int {
-  match @children {
+pub inline fn Node.size(self) -> Int { @children.size() }
+
+inline fn Children.size(self) -> Int {
+  match self {
     :chunks(chunks) => chunks.size
     :nodes(nodes) => nodes.size
   }
@@ -97,15 +102,19 @@ pub inline fn Node.find(self, unit: Unit, position: Int) -> Int {
   @starts.find(unit, position)
 }
 
-fn Node.nodes(self) -> edit List<Frozen<Node>> {
-  match edit @children {
+fn Node.nodes(self) -> edit List<Frozen<Node>> { @children.as_nodes() }
+
+fn Node.chunks(self) -> edit List<Chunk> { @children.as_chunks() }
+
+fn Children.as_nodes(self) -> edit List<Frozen<Node>> {
+  match edit self {
     :chunks(_) => panic("the node isn't on the lowest level")
     :nodes(nodes) => nodes
   }
 }
 
-fn Node.chunks(self) -> edit List<Chunk> {
-  match edit @children {
+fn Children.as_chunks(self) -> edit List<Chunk> {
+  match edit self {
     :chunks(chunks) => chunks
     :nodes(_) => panic("the node is on the lowest level")
   }
@@ -175,11 +184,29 @@ fn Node.remove_start(edit self, index: Int) {
 }
 
 // Returns the text between two positions, as a node of the same height. They can't be equal.
-pub simd fn Node.part(self, start: Counts, end: Counts) -> Frozen<Node> {
+pub simd fn Node.part(self, start: Counts, end: Counts, spot: ProofOnly<Spot>) -> Frozen<Node> {
+  spec height = spot.height
+
+  proved require @can_cut(start, end, spot)
+  decreases (height, 2)
+  claim result.is_part(self, start, end, spot)
+  claim never panics except ["deep recursion"]
+  claim terminates
+
+  proof node_is_counted(self, spot)
   first = @find(:bytes, start.bytes)
   last = @find(:bytes, end.bytes - 1)
+  prove first <= last by { unfold @starts.is_ordered(@size()) }
   var node = @empty_sibling(room: last + 1 - first)
-  node.add_part(self, first, last, start, end)
+  node.add_part(self, first, last, start, end, spot)
+  proof {
+    text_is_in_entries(node)
+    prove node.entries()[0..] == node.entries()
+    unfold @is_sound(spot)
+    run_is_counted(self, spot, 0, first)
+    run_is_counted(self, spot, last + 1, @size())
+  }
+
   Frozen.of(node)
 }
 
@@ -191,46 +218,157 @@ inline fn Node.add_part(
   last: Int,
   start: Counts,
   end: Counts,
+  spot: ProofOnly<Spot>,
 ) {
+  spec height = spot.height
+  spec kept = (old self).size()
+
+  proved require source.can_cut(start, end, spot) and source.has_range_in(first, last, start, end)
+  proved require @is_at(spot.height) and kept + last - first < max_children
+  proved require @total().bytes + end.bytes - start.bytes <= Int.max_value()
+  decreases (height, 1)
+  claim @is_at(spot.height) and @size() == kept + last + 1 - first
+  claim @total().is_sum((old self).total(), start.until(end))
+  claim @entries()[..kept] == (old self).entries()
+  claim are_sound(@entries()[kept..], source.spot_of_part(start, end, spot))
+  claim text_in(@entries()[kept..]) == source.text()[start.bytes..end.bytes]
+  claim never panics except ["deep recursion"]
+  claim terminates
+
+  proof range_is_ordered(source, spot, first, last, start, end)
   (at, shift) = (@size(), @counts().minus(start))
   @starts.copy_from(at + 1, source.starts, first + 1, last, shift)
   @starts.set(at + last + 1 - first, end.plus(shift))
+  prove @starts.is_ordered(at + last + 1 - first)
+  prove every k in 0..=at { @start(k) == (old self).start(k) }
+  prove every k in first..=last {
+    @start(at + k - first).until(@start(at + k - first + 1))
+      == source.within(k, start).until(source.within(k, end))
+  }
+
+  @children.add_part(source, first, last, start, end, spot)
+
+  prove every k in 0..at { @entry(k) == (old self).entry(k) }
+  prove every k in 0..=last - first {
+    @entry(at + k).is_trimmed(source, first + k, start, end, spot)
+  }
+
+  proof trimmed_run_is_part(@entries()[at..], source, spot, first, start, end)
+}
+
+// Adds just the children for that.
+inline fn Children.add_part(
+  edit self,
+  source: Node,
+  first: Int,
+  last: Int,
+  start: Counts,
+  end: Counts,
+  spot: ProofOnly<Spot>,
+) {
+  spec height = spot.height
+  spec kept = (old self).size()
+
+  proved require source.can_cut(start, end, spot) and source.has_range_in(first, last, start, end)
+  proved require (self is :chunks(_)) == source.is_lowest() and kept < max_children
+  decreases (height, 0)
+  claim (self is :chunks(_)) == source.is_lowest() and @size() == kept + last + 1 - first
+  claim every k in 0..kept { @get(k) == (old self).get(k) }
+  claim every k in kept..@size() {
+    @get(k) is some(child) and child.is_trimmed(source, first + k - kept, start, end, spot)
+  }
+
+  claim never panics except ["deep recursion"]
+  claim terminates
+
+  proof {
+    range_is_ordered(source, spot, first, last, start, end)
+    range_in_child(source, spot, first, start, end)
+    range_in_child(source, spot, last, start, end)
+  }
 
   head = start.minus(source.before(first))
+  prove head == source.within(first, start)
   match source.children {
     :chunks(given) => {
-      edit chunks = @chunks()
-      for chunk in given[first..last + 1] { chunks.push(chunk) }
+      edit chunks = @as_chunks()
+      at = chunks.size
+      spec was = chunks
+      for done, chunk in given[first..last + 1] {
+        invariant chunks == was + given[first..first + done]
+
+        chunks.push(chunk)
+      }
+
       chunks[at].skip(head)
+      prove every k in at..chunks.size {
+        chunks[k].is_rest(given[first + k - at], source.within(first + k - at, start))
+      }
+
+      prove every k in at..chunks.size {
+        Child.chunk(chunks[k]).is_trimmed(source, first + k - at, start, end, spot)
+      }
     }
     :nodes(given) => {
-      edit nodes = @nodes()
+      edit nodes = @as_nodes()
       head_end = if first == last { end } else { source.before(first + 1) }
+      prove source.start(first).until(head_end) == source.within(first, end)
       nodes.push(
         share_part(
           given[first],
           head,
           head_end.minus(source.before(first)),
           source.counts_of(first).bytes,
+          proof_only(spot.child(first, source.size())),
         )
       )
+      prove Child.node(nodes[kept]).is_trimmed(source, first, start, end, spot)
       if first < last {
-        for node in given[first + 1..last] { nodes.push(node) }
+        for done, node in given[first + 1..last] {
+          invariant nodes.size == kept + 1 + done
+          invariant every k in 0..kept { (old self).get(k) == Child.node(nodes[k]) }
+          invariant every k in kept..nodes.size {
+            Child.node(nodes[k]).is_trimmed(source, first + k - kept, start, end, spot)
+          }
+
+          proof inner_child_is_kept(source, spot, first + 1 + done, start, end)
+          nodes.push(node)
+        }
+
+        prove source.within(last, start) == Counts {}
+        prove source.within(last, end) == source.start(last).until(end)
         nodes.push(
           share_part(
             given[last],
             Counts {},
             end.minus(source.before(last)),
             source.counts_of(last).bytes,
+            proof_only(spot.child(last, source.size())),
           )
         )
+        prove Child.node(nodes[nodes.size - 1]).is_trimmed(source, last, start, end, spot)
       }
     }
   }
 }
 
-inline fn share_part(node: Frozen<Node>, start: Counts, end: Counts, bytes: Int) -> Frozen<Node> {
-  if end.bytes - start.bytes == bytes { node } else { node.part(start, end) }
+inline fn share_part(
+  node: Frozen<Node>,
+  start: Counts,
+  end: Counts,
+  bytes: Int,
+  spot: ProofOnly<Spot>,
+) -> Frozen<Node> {
+  spec height = spot.height
+
+  proved require node.can_cut(start, end, spot) and bytes == node.total().bytes
+  decreases (height, 3)
+  claim result.is_part(node, start, end, spot)
+  claim never panics except ["deep recursion"]
+  claim terminates
+
+  proof if end.bytes - start.bytes == bytes { whole_is_part(node, spot, start, end) }
+  if end.bytes - start.bytes == bytes { node } else { node.part(start, end, spot) }
 }
 
 // A node that overflows is split, and its second half is returned.
@@ -244,12 +382,14 @@ pub simd fn Node.splice(
   end: Counts,
   added: Chunk?,
   size: Counts,
+  spot: ProofOnly<Spot>,
 ) -> Spliced {
   first = @find(:bytes, max(0, start.bytes - 1))
   is_lowest = @children is :chunks(_)
   if not is_lowest and end.bytes <= @before(first + 1).bytes {
     (from, to) = (start.minus(@before(first)), end.minus(@before(first)))
-    outcome = @nodes()[first].edit_value(it => it.splice(from, to, added, size))
+    below: ProofOnly<Spot> = proof_only(spot.child(first, @size()))
+    outcome = @nodes()[first].edit_value(it => it.splice(from, to, added, size, below))
     if outcome is not :declined {
       @recount(first)
       :split(half) = take outcome else return :done
@@ -263,15 +403,15 @@ pub simd fn Node.splice(
   seam = if has_head { first + 1 } else { 0 }
   last = if has_tail { @find(:bytes, end.bytes) } else { @size() }
   count = seam + Int(added is not none) + @size() - last
-  if is_lowest and count > max_children { return @split_and_splice(start, end, added, size) }
+  if is_lowest and count > max_children { return @split_and_splice(start, end, added, size, spot) }
   if not (if is_lowest { min_children } else { roomy }) <= count <= max_children {
     return :declined
   }
 
   var node = @empty_sibling(room: count)
-  if has_head { node.add_part(self, 0, first, Counts {}, start) }
+  if has_head { node.add_part(self, 0, first, Counts {}, start, spot) }
   if added is some(chunk) { node.add(:back, size, :chunk(chunk)) }
-  if has_tail { node.add_part(self, last, @size() - 1, end, @counts()) }
+  if has_tail { node.add_part(self, last, @size() - 1, end, @counts(), spot) }
   if is_lowest { node.fuse(seam - 1, seam + 2, min_children) } else { node.mend(seam) }
   self = node
   :done
@@ -284,6 +424,7 @@ fn Node.split_and_splice(
   end: Counts,
   added: Chunk?,
   size: Counts,
+  spot: ProofOnly<Spot>,
 ) -> Spliced {
   middle = max_children / 2
   kept = if start.bytes < @before(middle).bytes < end.bytes { middle + 2 } else { middle }
@@ -291,9 +432,9 @@ fn Node.split_and_splice(
   divide(edit self, edit half, kept)
   offset = @counts()
   outcome = if end.bytes <= offset.bytes {
-    @splice(start, end, added, size)
+    @splice(start, end, added, size, proof_only(spot.left()))
   } else {
-    half.splice(start.minus(offset), end.minus(offset), added, size)
+    half.splice(start.minus(offset), end.minus(offset), added, size, proof_only(spot.right()))
   }
 
   if outcome is not :done { panic("half of a node has room for a splice") }
@@ -610,18 +751,22 @@ pub spec fn Node.total(self) -> Counts { @start(@size()) }
 
 pub spec fn Node.is_ordered(self) -> Bool { @starts.is_ordered(@size()) }
 
-// This has some value even if there's no such child, so that claims needn't test for that.
+pub spec fn Children.get(self, index: Int) -> Child? {
+  if not 0 <= index < @size() { return none }
+  match self {
+    :chunks(chunks) => Child.chunk(chunks[index])
+    :nodes(nodes) => Child.node(nodes[index])
+  }
+}
+
+// These two have some value even if there's no such child, so that claims needn't test for that.
+
 pub spec fn Node.child(self, index: Int) -> Node {
   if @children is :nodes(nodes) and 0 <= index < nodes.size { nodes[index].value } else { self }
 }
 
 pub spec fn Node.entry(self, index: Int) -> Entry {
-  child: Child = if @children is :chunks(chunks) and 0 <= index < chunks.size {
-    :chunk(chunks[index])
-  } else {
-    :node(Frozen.of(@child(index)))
-  }
-
+  child = @children.get(index) else Child.node(Frozen.of(self))
   Entry { child, size: @start(index).until(@start(index + 1)) }
 }
 
@@ -728,4 +873,32 @@ spec fn have_same_total(a: Node, b: Node, c: Node, d: Node) -> Bool {
   a.total().bytes + b.total().bytes == c.total().bytes + d.total().bytes
     and a.total().chars + b.total().chars == c.total().chars + d.total().chars
     and a.total().breaks + b.total().breaks == c.total().breaks + d.total().breaks
+}
+
+pub spec fn Node.holds(self, text: [u8], spot: Spot) -> Bool { @is_sound(spot) and @text() == text }
+
+pub spec fn Node.can_cut(self, start: Counts, end: Counts, spot: Spot) -> Bool {
+  @is_sound(spot) and is_span(start, end, @text()) and start.bytes < end.bytes
+}
+
+// A cut makes a new edge.
+pub spec fn Node.spot_of_part(self, start: Counts, end: Counts, spot: Spot) -> Spot {
+  Spot {
+    height: spot.height,
+    is_first: spot.is_first or start.bytes > 0,
+    is_last: spot.is_last or end.bytes < @total().bytes,
+  }
+}
+
+pub spec fn Node.is_part(self, whole: Node, start: Counts, end: Counts, spot: Spot) -> Bool {
+  is_span(start, end, whole.text())
+    and @holds(whole.text()[start.bytes..end.bytes], whole.spot_of_part(start, end, spot))
+    and end.is_sum(start, @total())
+}
+
+// Whether a range's first byte is in the child `first`, and its last byte in the child `last`.
+spec fn Node.has_range_in(self, first: Int, last: Int, start: Counts, end: Counts) -> Bool {
+  0 <= first <= last < @size()
+    and @start(first).bytes <= start.bytes < @start(first + 1).bytes
+    and @start(last).bytes < end.bytes <= @start(last + 1).bytes
 }

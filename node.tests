@@ -52,7 +52,7 @@ test "a part of a node has that part of its text" (a: u16, b: u16) {
   node = build([0, 4, 5], [3, 4, 5], edit text)
   start = text.first_bytes(min(a % text.size, b % text.size))
   end = text.first_bytes(max(a % text.size, b % text.size) + 2)
-  part = node.part(Counts.of(start), Counts.of(end))
+  part = node.part(Counts.of(start), Counts.of(end), proof_only(Spot.root(3)))
   expect text_of(part) == end[start.size..]
   expect_sound_node(part, 3)
 }

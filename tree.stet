@@ -117,7 +117,7 @@ pub simd fn Tree.slice(self, start: Counts, end: Counts) -> Tree {
     }
   }
 
-  rooted(node.part(from, from.plus(counts)), height)
+  rooted(node.part(from, from.plus(counts), proof_only(Spot.root(height))), height)
 }
 
 inline fn tree_in(take chunk: Chunk, start: Counts, counts: Counts) -> Tree {
@@ -147,7 +147,8 @@ fn Tree.line_across_chunks(self, line: Int) -> Tree {
 pub fn Tree.replace(take self, start: Counts, end: Counts, take added: Tree) -> Tree {
   if edit @root is :branch(branch) and added.height() == 0 and start.bytes < @counts.bytes {
     chunk: Chunk? = if added.root is :chunk(only) { only } else { none }
-    match branch.node.edit_value(it => it.splice(start, end, chunk, added.counts)) {
+    spot: ProofOnly<Spot> = proof_only(Spot.root(branch.height))
+    match branch.node.edit_value(it => it.splice(start, end, chunk, added.counts, spot)) {
       :done => return @regrown(:back, none)
       :split(half) => return @regrown(:back, half)
       :declined => {}

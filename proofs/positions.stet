@@ -52,6 +52,18 @@ pub proof fn slice_in_part(text: [u8], start: Counts, part: [u8], from: Int, to:
   claim part[from..to] == text[start.bytes + from..start.bytes + to]
 }
 
+// A range of the text that lies within a part is a range of that part.
+pub proof fn span_in_part(text: [u8], start: Counts, part: [u8], from: Counts, to: Counts) {
+  require has_part(text, start, part), is_span(from, to, text)
+  require start.bytes <= from.bytes, to.bytes <= start.bytes + part.size
+  claim is_span(start.until(from), start.until(to), part)
+  claim part[from.bytes - start.bytes..to.bytes - start.bytes] == text[from.bytes..to.bytes]
+
+  position_in_part(text, start, part, start.until(from), from)
+  position_in_part(text, start, part, start.until(to), to)
+  slice_in_part(text, start, part, from.bytes - start.bytes, to.bytes - start.bytes)
+}
+
 pub proof fn part_in_part(
   text: [u8],
   start: Counts,
