@@ -4,7 +4,7 @@
 // left or right edge, where one child is enough. So cutting a tree only trims the nodes on one
 // path, and the work of balancing is left for when that edge is joined to another.
 
-part proofs/cuts, proofs/entries
+part proofs/cuts, proofs/entries, proofs/seams
 
 import ./chunk { Chunk, joined, span_is_chunk }
 import ./counts {
@@ -412,7 +412,7 @@ pub simd fn Node.splice(
   if has_head { node.add_part(self, 0, first, Counts {}, start, spot) }
   if added is some(chunk) { node.add(:back, size, :chunk(chunk)) }
   if has_tail { node.add_part(self, last, @size() - 1, end, @counts(), spot) }
-  if is_lowest { node.fuse(seam - 1, seam + 2, min_children) } else { node.mend(seam) }
+  if is_lowest { node.fuse(seam - 1, seam + 2, min_children, spot) } else { node.mend(seam, spot) }
   self = node
   :done
 }
@@ -468,10 +468,13 @@ pub fn Node.attach(
   depth: Int,
   counts: Counts,
   edit subtree: Child?,
+  spot: ProofOnly<Spot>,
 ) -> Frozen<Node>? {
   if depth > 0 {
     edge = if side is :front { 0 } else { @size() - 1 }
-    overflow = @nodes()[edge].edit_value(it => it.attach(side, depth - 1, counts, edit subtree))
+    below: ProofOnly<Spot> = proof_only(spot.child(edge, @size()))
+    overflow =
+      @nodes()[edge].edit_value(it => it.attach(side, depth - 1, counts, edit subtree, below))
     @recount(edge)
     node = try overflow
     if @size() < max_children {
@@ -486,7 +489,7 @@ pub fn Node.attach(
 
   child = subtree.take() else panic("there's a subtree to add")
   if @size() < max_children {
-    @add_and_mend(side, counts, child)
+    @add_and_mend(side, counts, child, spot)
     return none
   }
 
@@ -497,7 +500,7 @@ pub fn Node.attach(
     :back => divide(edit self, edit beside, max_children - 1)
   }
 
-  beside.add_and_mend(side, counts, child)
+  beside.add_and_mend(side, counts, child, proof_only(spot.half(side)))
   Frozen.of(beside)
 }
 
@@ -511,90 +514,166 @@ pub fn Node.add(edit self, side: Side, counts: Counts, take child: Child) {
   @insert(if side is :front { 0 } else { @size() }, counts, child)
 }
 
-pub fn Node.add_and_mend(edit self, side: Side, counts: Counts, take child: Child) {
+pub fn Node.add_and_mend(
+  edit self,
+  side: Side,
+  counts: Counts,
+  take child: Child,
+  spot: ProofOnly<Spot>,
+) {
+  spec added = Entry { child: old child, size: counts }
+
+  proved require @is_sound(spot)
+    and @size() < max_children
+    and @can_attach(side, added, spot.height - 1, spot)
+  claim @holds(side.add((old self).text(), added.text()), spot) and @size() <= (old self).size() + 1
+  claim never panics except ["deep recursion"]
+  claim terminates
+
+  proof edges_meet(self, spot, side, added)
   @add(side, counts, child)
-  @mend(if side is :front { 1 } else { @size() - 1 })
+  proof text_is_in_entries(self)
+  @mend(if side is :front { 1 } else { @size() - 1 }, spot)
 }
 
 // Fills out the nodes that used to be on two edges, which now meet before the child at `seam`.
 // This node may lose two children, so it has to be `roomy`, or else on an edge itself.
-fn Node.mend(edit self, seam: Int) {
-  if @children is :chunks(_) { return @fuse(seam - 1, seam + 1, @size() - 2) }
+fn Node.mend(edit self, seam: Int, spot: ProofOnly<Spot>) {
+  spec height = spot.height
+
+  proved require @has_seam(seam, spot) and (@size() >= roomy or spot.is_edge())
+  decreases (height, 2)
+  claim @holds(text_in((old self).entries()), spot) and @total() == (old self).total()
+  claim (old self).size() - 2 <= @size() <= (old self).size()
+  claim never panics except ["deep recursion"]
+  claim terminates
+
+  if @children is :chunks(_) {
+    proof chunks_are_sound_anywhere(@entries(), spot, seam, spot)
+    proof node_is_its_entries(self, spot)
+    return @fuse(seam - 1, seam + 1, @size() - 2, spot)
+  }
 
   // The seam is moved inside one roomy child, which is then mended in the same way.
+  proof seam_is_in_pair(self, spot, seam)
   inner = @nodes()[seam - 1].size()
   both = inner + @nodes()[seam].size()
-  if both < roomy and @size() > 2 { return @mend_thin(seam - 1, inner, both) }
-  if both <= max_children { return @merge(seam - 1, (edit merged) => merged.mend(inner)) }
+  if both < roomy and @size() > 2 {
+    @mend_thin(seam - 1, inner, both, spot)
+  } else if both <= max_children {
+    @merge(seam - 1, inner, spot)
+  } else {
+    kept = if 2 * inner <= both { max(inner + 1, roomy) } else { min(inner - 1, both - roomy) }
+    @share(seam - 1, kept, inner, spot)
+  }
 
-  @edit_pair(seam - 1, (edit left, edit right) => {
-    if both == 2 * max_children {
-      mend_between_full(edit left, edit right)
-    } else if 2 * inner <= both {
-      divide(edit left, edit right, max(inner + 1, roomy))
-      left.mend(inner)
-    } else {
-      kept = min(inner - 1, both - roomy)
-      divide(edit left, edit right, kept)
-      right.mend(inner - kept)
-    }
-  })
+  proof node_is_its_entries(self, spot)
 }
 
 // The children at `index` and after it have too few between them, so they get more from a neighbor.
-fn Node.mend_thin(edit self, index: Int, inner: Int, both: Int) {
-  @merge(index, (edit _) => {})
-  if index + 1 < @size() {
-    if both + @nodes()[index + 1].size() <= max_children {
-      return @merge(index, (edit merged) => merged.mend(inner))
-    }
+fn Node.mend_thin(edit self, index: Int, inner: Int, both: Int, spot: ProofOnly<Spot>) {
+  spec height = spot.height
 
-    return @edit_pair(index, (edit left, edit right) => {
-      divide(edit left, edit right, roomy)
-      left.mend(inner)
-    })
+  proved require @has_seam_in_pair(index, inner, spot) and @size() > 2
+  proved require @pair(index).size == both < roomy
+  decreases (height, 1)
+  claim @is_mended(old self, spot) and (old self).size() - 2 <= @size() <= (old self).size()
+  claim never panics except ["deep recursion"]
+  claim terminates
+
+  @merge(index, none, spot)
+  proof seam_is_in_merger(old self, self, spot, index, inner)
+  if index + 1 < @size() {
+    if both + @nodes()[index + 1].size() <= max_children { return @merge(index, inner, spot) }
+    return @share(index, roomy, inner, spot)
   }
 
   earlier = @nodes()[index - 1].size()
-  if earlier + both <= max_children {
-    return @merge(index - 1, (edit merged) => merged.mend(earlier + inner))
-  }
-
-  @edit_pair(index - 1, (edit left, edit right) => {
-    divide(edit left, edit right, earlier + both - roomy)
-    right.mend(inner + roomy - both)
-  })
+  if earlier + both <= max_children { return @merge(index - 1, earlier + inner, spot) }
+  @share(index - 1, earlier + both - roomy, earlier + inner, spot)
 }
 
 // Neither node has room for the seam, so a third holds it for a while.
-fn mend_between_full(edit left: Node, edit right: Node) {
+fn mend_between_full(edit left: Node, edit right: Node, spot: ProofOnly<Spot>) {
+  spec height = spot.height
+  spec all = (old left).entries() + (old right).entries()
+
+  proved require share_seam(left, right, max_children, spot)
+  proved require left.size() == max_children and right.size() == max_children
+  decreases (height, 3)
+  claim are_halves(left, right, text_in(all), spot)
+  claim have_same_total(left, right, old left, old right)
+  claim never panics except ["deep recursion"]
+  claim terminates
+
   var middle = left.empty_sibling()
   divide(edit left, edit middle, max_children - roomy / 2)
   divide(edit middle, edit right, roomy)
-  middle.mend(roomy / 2)
+  spec (from, to) = (left.size(), left.size() + roomy)
+  prove left.entries() == all[..from]
+    and middle.entries() == all[from..to]
+    and right.entries() == all[to..]
+
+  proof middle_has_seam(all, spot, max_children, from, to)
+  middle.mend(roomy / 2, proof_only(spot.left().right()))
+  spec mended = all[..from] + middle.entries() + all[to..]
+  proof middle_is_mended(all, spot, max_children, from, to, middle)
+
   divide(edit left, edit middle, max_children)
   divide(edit middle, edit right, 0)
+  prove left.entries() + right.entries() == mended
+  proof halves_are_sound(left, right, spot)
 }
 
 // Copies each small chunk from `first` to `last` into the one before it, if that's small too, for
 // as long as there are more than `keep`.
-fn Node.fuse(edit self, first: Int, last: Int, keep: Int) {
-  for index in reverse max(first, 1)..=min(last, @size() - 1) {
-    if @before(index + 1).bytes - @before(index - 1).bytes > max_fused or @size() <= keep {
-      continue
-    }
+fn Node.fuse(edit self, first: Int, last: Int, keep: Int, spot: ProofOnly<Spot>) {
+  proved require @is_sound(spot) and @is_lowest() and (keep >= min_children or spot.is_edge())
+  claim @holds((old self).text(), spot) and @total() == (old self).total()
+  claim min(keep, (old self).size()) <= @size() <= (old self).size()
+  claim never panics
+  claim terminates
 
-    (left, right) = (@counts_of(index - 1).bytes, @counts_of(index).bytes)
-    edit chunks = @chunks()
-    chunks[index - 1] =
-      Chunk.of_short(joined(chunks[index - 1].text(0, left), chunks[index].text(0, right)))
-    chunks.remove(index)
-    @remove_start(index)
+  for index in reverse max(first, 1)..min(last, @size() - 1) + 1 {
+    invariant @holds((old self).text(), spot) and @total() == (old self).total()
+    invariant min(keep, (old self).size()) <= @size() <= (old self).size()
+    invariant index <= max(@size(), first)
+
+    if @before(index + 1).bytes - @before(index - 1).bytes <= max_fused and @size() > keep {
+      @fuse_pair(index - 1, spot)
+    }
+  }
+}
+
+inline fn Node.fuse_pair(edit self, index: Int, spot: ProofOnly<Spot>) {
+  proved require @is_sound(spot) and @is_lowest() and (@size() > min_children or spot.is_edge())
+  proved require 0 <= index < @size() - 1
+    and @start(index + 2).bytes - @start(index).bytes <= max_fused
+  claim @holds((old self).text(), spot) and @total() == (old self).total()
+  claim @size() == (old self).size() - 1
+  claim never panics
+
+  proof pair_is_counted(self, spot, index)
+  (left, right) = (@counts_of(index).bytes, @counts_of(index + 1).bytes)
+  edit chunks = @chunks()
+  chunks[index] =
+    Chunk.of_short(joined(chunks[index].text(0, left), chunks[index + 1].text(0, right)))
+  chunks.remove(index + 1)
+  @remove_start(index + 1)
+
+  proof {
+    merger_has_entries(old self, self, index)
+    text_of_few([@entry(index)])
+    prove @entry(index).is_sound(spot.child(index, @size()))
+    pair_is_replaced(old self, self, spot, index, [@entry(index)])
+    node_is_its_entries(self, spot)
   }
 }
 
 // Whether the node's children are one node, or two that would fit in one.
 pub fn Node.children_fit_in_one(self) -> Bool {
+  claim result == @is_needless()
+
   match @children {
     :nodes([_]) => true
     :nodes([left, right]) => left.size() + right.size() <= max_children
@@ -603,31 +682,122 @@ pub fn Node.children_fit_in_one(self) -> Bool {
 }
 
 // Makes one node of the one or two child nodes.
-pub fn Node.merge_all(edit self) -> Frozen<Node> {
-  if @size() > 1 {
-    @merge(0, (edit _) => {})
-  }
+pub fn Node.merge_all(edit self, spot: ProofOnly<Spot>) -> Frozen<Node> {
+  proved require @is_sound(spot) and spot == Spot.root(spot.height) and @is_needless()
+  claim result.holds((old self).text(), Spot.root(spot.height - 1))
+  claim never panics except ["deep recursion"]
+  claim terminates
 
+  proof top_is_needless(self, spot)
+  if @size() > 1 { @merge(0, none, spot) }
+  proof node_is_its_entries(@child(0), Spot.root(spot.height - 1))
   @nodes().remove(0)
 }
 
-// Makes one child node of the one at `index` and the next, and then has `finish` edit it. That's
+// Makes one child node of the one at `index` and the next, and then mends any seam in it. That's
 // done here since each edit of a Frozen moves the whole node twice.
-inline fn Node.merge(edit self, index: Int, finish: nonblocking fn(edit Node)) {
+inline fn Node.merge(edit self, index: Int, seam: Int?, spot: ProofOnly<Spot>) {
+  spec height = spot.height
+  spec pair = (old self).pair(index)
+
+  proved require @is_sound_around(index, spot) and pair.size <= max_children
+  proved require if seam is some(at) {
+    @has_seam_in_pair(index, at, spot)
+      and (pair.size >= roomy or spot.pair(index, @size()).is_edge())
+  }
+
+  decreases (height, 0)
+  claim @replaces_pair(old self, index, [@child(index).as_entry()])
+    and @size() == (old self).size() - 1
+  claim @child(index).is_at(spot.height - 1)
+  claim if seam is none { @child(index).entries() == pair } else { @is_mended(old self, spot) }
+  claim never panics except ["deep recursion"]
+  claim terminates
+
+  below: ProofOnly<Spot> = proof_only(spot.pair(index, @size()))
   var right = @nodes().remove(index + 1).into_owned()
   @remove_start(index + 1)
-  @nodes()[index].edit_value(left => {
-    divide(edit left, edit right, left.size() + right.size())
-    finish(edit left)
-  })
+  @nodes()[index].edit_value(left => absorb(edit left, edit right, seam, below))
+
+  proof {
+    merger_has_entries(old self, self, index)
+    if seam is not none { merger_is_mended(old self, self, spot, index) }
+  }
 }
 
-inline fn Node.edit_pair(edit self, index: Int, change: nonblocking fn(edit Node, edit Node)) {
+inline fn absorb(edit left: Node, edit right: Node, seam: Int?, spot: ProofOnly<Spot>) {
+  spec height = spot.height
+  spec all = (old left).entries() + (old right).entries()
+
+  proved require are_siblings(left, right) and left.is_at(spot.height) and all.size <= max_children
+  proved require if seam is some(at) {
+    share_seam(left, right, at, spot) and (all.size >= roomy or spot.is_edge())
+  }
+
+  decreases (height, 3)
+  claim left.is_at(spot.height) and left.total().is_sum((old left).total(), (old right).total())
+  claim if seam is none { left.entries() == all } else { left.holds(text_in(all), spot) }
+  claim never panics except ["deep recursion"]
+  claim terminates
+
+  divide(edit left, edit right, left.size() + right.size())
+  prove left.entries() == all
+  if seam is some(at) { left.mend(at, spot) }
+}
+
+// Leaves the child at `index` with `kept` of its own and the next one's children, and mends the
+// seam among those.
+fn Node.share(edit self, index: Int, kept: Int, seam: Int, spot: ProofOnly<Spot>) {
+  spec height = spot.height
+
+  proved require @has_seam_in_pair(index, seam, spot) and can_share(@pair(index).size, kept, seam)
+  decreases (height, 0)
+  claim @is_mended(old self, spot) and @size() == (old self).size()
+  claim never panics except ["deep recursion"]
+  claim terminates
+
+  below: ProofOnly<Spot> = proof_only(spot.pair(index, @size()))
   @nodes().edit_two(index, index + 1, (a, b) => {
-    a.edit_value(left => b.edit_value(right => change(edit left, edit right)))
+    a.edit_value(left => b.edit_value(right => mend_pair(edit left, edit right, kept, seam, below)))
   })
 
   @starts.set(index + 1, @before(index).plus(@nodes()[index].counts()))
+  proof shared_pair_is_mended(old self, self, spot, index)
+}
+
+inline fn mend_pair(
+  edit left: Node,
+  edit right: Node,
+  kept: Int,
+  seam: Int,
+  spot: ProofOnly<Spot>,
+) {
+  spec height = spot.height
+  spec all = (old left).entries() + (old right).entries()
+
+  proved require share_seam(left, right, seam, spot) and can_share(all.size, kept, seam)
+  decreases (height, 4)
+  claim are_halves(left, right, text_in(all), spot)
+  claim have_same_total(left, right, old left, old right)
+  claim never panics except ["deep recursion"]
+  claim terminates
+
+  if left.size() + right.size() == 2 * max_children {
+    return mend_between_full(edit left, edit right, spot)
+  }
+
+  divide(edit left, edit right, kept)
+  proof {
+    entries_split(all, spot, seam, kept)
+    node_is_its_entries(left, spot.left())
+    node_is_its_entries(right, spot.right())
+  }
+
+  if seam < kept {
+    left.mend(seam, proof_only(spot.left()))
+  } else {
+    right.mend(seam - kept, proof_only(spot.right()))
+  }
 }
 
 // Moves children between two neighbors, so that the left one has `kept`.
@@ -724,6 +894,10 @@ pub spec fn Spot.root(height: Int) -> Spot { Spot { height, is_first: true, is_l
 pub spec fn Spot.left(self) -> Spot { Spot { ..self, is_last: false } }
 
 pub spec fn Spot.right(self) -> Spot { Spot { ..self, is_first: false } }
+
+pub spec fn Spot.half(self, side: Side) -> Spot {
+  if side is :front { @left() } else { @right() }
+}
 
 // The spot of one of `size` children.
 pub spec fn Spot.child(self, index: Int, size: Int) -> Spot { @unmended_child(index, size, 0) }
@@ -829,6 +1003,8 @@ pub spec fn are_sound(entries: [Entry], spot: Spot) -> Bool { are_mendable(entri
 
 // The same, if a seam among them were mended.
 pub spec fn are_mendable(entries: [Entry], spot: Spot, seam: Int) -> Bool {
+  opaque
+
   decreases (max(0, spot.height), 0)
 
   spot.height > 0 and every k in 0..entries.size {
@@ -901,4 +1077,26 @@ spec fn Node.has_range_in(self, first: Int, last: Int, start: Counts, end: Count
   0 <= first <= last < @size()
     and @start(first).bytes <= start.bytes < @start(first + 1).bytes
     and @start(last).bytes < end.bytes <= @start(last + 1).bytes
+}
+
+// Whether two nodes have this text between them, and are sound as neighbors that share a spot.
+pub spec fn are_halves(left: Node, right: Node, text: [u8], spot: Spot) -> Bool {
+  left.is_sound(spot.left()) and right.is_sound(spot.right()) and left.text() + right.text() == text
+}
+
+// Whether the node is on that edge of its tree, and `added` is all of another that isn't too large.
+pub spec fn Node.can_attach(self, side: Side, added: Entry, height: Int, spot: Spot) -> Bool {
+  (if side is :front { spot.is_first } else { spot.is_last })
+    and added.is_sound(Spot.root(height))
+    and @total().bytes + added.size.bytes <= Int.max_value()
+}
+
+spec fn Node.has_seam(self, seam: Int, spot: Spot) -> Bool {
+  @is_at(spot.height) and 0 < seam < @size() and are_mendable(@entries(), spot, seam)
+}
+
+// Whether one node could take the place of this one and all of its children.
+pub spec fn Node.is_needless(self) -> Bool {
+  not @is_lowest()
+    and (@size() == 1 or (@size() == 2 and @child(0).size() + @child(1).size() <= max_children))
 }

@@ -65,7 +65,7 @@ fn expect_attaches(sizes: [Int; 2], tall: [Int; 3], short: [Int], side: Side) {
   var node = build([0, sizes[0], sizes[1]], tall, edit first)
   added = build(sizes[2 - short.size..], short, edit second)
   var subtree: Child? = :node(Frozen.of(added))
-  beside = node.attach(side, 2 - short.size, added.counts(), edit subtree)
+  beside = node.attach(side, 2 - short.size, added.counts(), edit subtree, proof_only(Spot.root(3)))
 
   var root = Node.of(node.counts(), :node(Frozen.of(node)))
   if beside is some(other) { root.add(side, other.counts(), :node(other)) }

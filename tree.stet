@@ -39,7 +39,7 @@ fn rooted(take node: Frozen<Node>, height: Int) -> Tree {
     :chunks([chunk]) => Tree { counts: node.counts(), root: :chunk(chunk) }
     :nodes(_) if node.children_fit_in_one() => {
       var top = node.into_owned()
-      rooted(top.merge_all(), height - 1)
+      rooted(top.merge_all(proof_only(Spot.root(height))), height - 1)
     }
     else => Tree { counts: node.counts(), root: :branch(Branch { node, height }) }
   }
@@ -70,9 +70,10 @@ pub fn join(take left: Tree, take right: Tree) -> Tree {
   }
 
   (height, left_counts, right_counts) = (left.height(), left.counts, right.counts)
+  spot: ProofOnly<Spot> = proof_only(Spot.root(height + 1))
   var parent = Node.of(left_counts, left.into_child())
-  parent.add_and_mend(:back, right_counts, right.into_child())
-  if parent.children_fit_in_one() { return rooted(parent.merge_all(), height) }
+  parent.add_and_mend(:back, right_counts, right.into_child(), spot)
+  if parent.children_fit_in_one() { return rooted(parent.merge_all(spot), height) }
   rooted(Frozen.of(parent), height + 1)
 }
 
@@ -80,7 +81,8 @@ fn Tree.with_shorter(take self, side: Side, take other: Tree) -> Tree {
   (depth, counts) = (@height() - other.height() - 1, other.counts)
   var child: Child? = other.into_child()
   overflow = if edit @root is :branch(branch) {
-    branch.node.edit_value(it => it.attach(side, depth, counts, edit child))
+    spot: ProofOnly<Spot> = proof_only(Spot.root(branch.height))
+    branch.node.edit_value(it => it.attach(side, depth, counts, edit child, spot))
   } else {
     panic("the taller tree has a node")
   }

@@ -137,3 +137,79 @@ pub proof fn child_is_part(node: Node, spot: Spot, index: Int) {
   span_is_part(node.text(), node.start(index), node.start(index + 1))
   prove node.text()[node.start(index).bytes..node.start(index + 1).bytes] == entry.text()
 }
+
+pub proof fn node_is_its_entries(node: Node, spot: Spot) {
+  claim node.text() == text_in(node.entries())
+  claim node.is_sound(spot)
+    == (node.is_at(spot.height)
+      and node.size() >= (if spot.is_edge() { 1 } else { min_children })
+      and are_sound(node.entries(), spot))
+
+  text_is_in_entries(node)
+  unfold node.is_sound(spot)
+}
+
+// Entries can be split anywhere but at a seam, which then goes with one of the two sides.
+proof fn entries_split(entries: [Entry], spot: Spot, seam: Int, at: Int) {
+  require are_mendable(entries, spot, seam), 0 < at < entries.size, at != seam
+  claim are_mendable(entries[..at], spot.left(), if seam < at { seam } else { 0 })
+  claim are_mendable(entries[at..], spot.right(), if seam < at { 0 } else { seam - at })
+  claim text_in(entries) == text_in(entries[..at]) + text_in(entries[at..])
+
+  text_splits(entries, at)
+  unfold are_mendable(entries, spot, seam)
+}
+
+proof fn halves_are_sound(left: Node, right: Node, spot: Spot) {
+  spec all = left.entries() + right.entries()
+
+  require left.is_at(spot.height), right.is_at(spot.height), are_sound(all, spot)
+  require left.size() >= (if spot.is_first { 1 } else { min_children })
+  require right.size() >= (if spot.is_last { 1 } else { min_children })
+
+  claim are_halves(left, right, text_in(all), spot)
+
+  entries_split(all, spot, 0, left.size())
+  prove all[..left.size()] == left.entries() and all[left.size()..] == right.entries()
+  node_is_its_entries(left, spot.left())
+  node_is_its_entries(right, spot.right())
+}
+
+// Whether the entries are sound, apart from those in a range.
+spec fn are_sound_outside(entries: [Entry], spot: Spot, from: Int, to: Int) -> Bool {
+  opaque
+
+  spot.height > 0 and every k in 0..entries.size {
+    from <= k < to or entries[k].is_sound(spot.child(k, entries.size))
+  }
+}
+
+proof fn run_is_replaced(was: [Entry], spot: Spot, from: Int, to: Int, added: [Entry]) {
+  spec now = was[..from] + added + was[to..]
+
+  require 0 <= from < to <= was.size, are_sound_outside(was, spot, from, to), added.size > 0
+  require every k in 0..added.size { added[k].is_sound(spot.child(from + k, now.size)) }
+
+  claim are_sound(now, spot)
+
+  unfold are_sound_outside(was, spot, from, to)
+  prove every k in 0..now.size { now[k].is_sound(spot.child(k, now.size)) } by {
+    cases k < from, k < from + added.size
+  }
+}
+
+proof fn text_is_replaced(was: [Entry], from: Int, to: Int, added: [Entry]) {
+  spec head = text_in(was[..from])
+  spec tail = text_in(was[to..])
+
+  require 0 <= from <= to <= was.size
+
+  claim text_in(was) == head + text_in(was[from..to]) + tail
+  claim text_in(was[..from] + added + was[to..]) == head + text_in(added) + tail
+
+  prove was == was[..from] + was[from..to] + was[to..]
+  texts_join(was[..from], was[from..to])
+  texts_join(was[..from] + was[from..to], was[to..])
+  texts_join(was[..from], added)
+  texts_join(was[..from] + added, was[to..])
+}
