@@ -290,3 +290,12 @@ pub spec fn line_of(text: [u8], line: Int) -> [u8] {
   start = start_of_line(text, line)
   text[start..max(start, start_of_line(text, line + 1))]
 }
+
+// The text with `added` in place of a range of it.
+pub spec fn spliced(text: [u8], start: Int, end: Int, added: [u8]) -> [u8] {
+  opaque
+
+  claim if 0 <= start <= end <= text.size { result.size == text.size - (end - start) + added.size }
+
+  if 0 <= start <= end <= text.size { text[..start] + added + text[end..] } else { text }
+}

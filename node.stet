@@ -4,12 +4,12 @@
 // left or right edge, where one child is enough. So cutting a tree only trims the nodes on one
 // path, and the work of balancing is left for when that edge is joined to another.
 
-part proofs/cuts, proofs/entries, proofs/seams
+part proofs/cuts, proofs/entries, proofs/growth, proofs/seams
 
 import ./chunk { Chunk, joined, span_is_chunk }
 import ./counts {
   Counts, Unit, counts_add_up, has_part, is_position, is_span, positions_are_ordered, span_in_part,
-  span_is_part,
+  span_is_part, splice_in_part, spliced, texts_are_parts,
 }
 import ./starts { Starts, max_children }
 
@@ -384,37 +384,168 @@ pub simd fn Node.splice(
   size: Counts,
   spot: ProofOnly<Spot>,
 ) -> Spliced {
+  spec height = spot.height
+
+  proved require @can_splice(start, end, added, size, spot)
+  decreases (height, @size(), 2)
+  claim @is_spliced(old self, result, (old self).text_with(start, end, added, size), spot)
+  claim if (old self).has_room_for(start, end) { result is :done }
+  claim never panics except ["deep recursion"]
+  claim terminates
+
+  proof node_is_counted(self, spot)
   first = @find(:bytes, max(0, start.bytes - 1))
-  is_lowest = @children is :chunks(_)
-  if not is_lowest and end.bytes <= @before(first + 1).bytes {
-    (from, to) = (start.minus(@before(first)), end.minus(@before(first)))
-    below: ProofOnly<Spot> = proof_only(spot.child(first, @size()))
-    outcome = @nodes()[first].edit_value(it => it.splice(from, to, added, size, below))
-    if outcome is not :declined {
-      @recount(first)
-      :split(half) = take outcome else return :done
-      return @insert_or_split(first + 1, half)
-    }
+  if @children is :nodes(_) and end.bytes <= @before(first + 1).bytes {
+    outcome = @splice_in_child(first, start, end, added, size, spot)
+    if outcome is not :declined { return outcome }
   }
 
+  @splice_here(first, start, end, added, size, spot)
+}
+
+inline fn Node.splice_in_child(
+  edit self,
+  index: Int,
+  start: Counts,
+  end: Counts,
+  added: Chunk?,
+  size: Counts,
+  spot: ProofOnly<Spot>,
+) -> Spliced {
+  spec height = spot.height
+
+  proved require @can_splice(start, end, added, size, spot)
+    and not @is_lowest()
+    and 0 <= index < @size()
+  proved require @start(index).bytes <= start.bytes and end.bytes <= @start(index + 1).bytes
+  decreases (height, @size(), 1)
+  claim @is_spliced(old self, result, (old self).text_with(start, end, added, size), spot)
+  claim never panics except ["deep recursion"]
+  claim terminates
+
+  proof {
+    node_is_counted(self, spot)
+    child_is_part(self, spot, index)
+    span_in_part(@text(), @start(index), @child(index).text(), start, end)
+  }
+
+  (from, to) = (start.minus(@before(index)), end.minus(@before(index)))
+  below: ProofOnly<Spot> = proof_only(spot.child(index, @size()))
+  spec edited = @child(index).text_with(from, to, added, size)
+  proof splice_in_part(
+    @text(),
+    @start(index),
+    @child(index).text(),
+    from.bytes,
+    to.bytes,
+    chunk_text(added, size),
+  )
+
+  outcome = @nodes()[index].edit_value(it => it.splice(from, to, added, size, below))
+  if outcome is :declined { return :declined }
+
+  proof child_has_grown(old self, self, spot, index, outcome.half(), :back, edited)
+  @recount(index)
+  proof node_is_its_entries(self, spot)
+  :split(half) = take outcome else return :done
+  @insert_or_split(index + 1, half, spot)
+}
+
+// Makes a new node of what's on either side of the range. The child `first` has the byte before it.
+inline fn Node.splice_here(
+  edit self,
+  first: Int,
+  start: Counts,
+  end: Counts,
+  added: Chunk?,
+  size: Counts,
+  spot: ProofOnly<Spot>,
+) -> Spliced {
+  spec height = spot.height
+
+  proved require @can_splice(start, end, added, size, spot)
+    and @has_byte_in(first, max(0, start.bytes - 1))
+  decreases (height, @size(), 1)
+  claim @is_spliced(old self, result, (old self).text_with(start, end, added, size), spot)
+  claim if (old self).has_room_for(start, end) { result is :done }
+  claim never panics except ["deep recursion"]
+  claim terminates
+
+  proof node_is_counted(self, spot)
+  is_lowest = @children is :chunks(_)
   (has_head, has_tail) = (start.bytes > 0, end.bytes < @counts().bytes)
   if not is_lowest and not (has_head and has_tail and added is none) { return :declined }
 
   seam = if has_head { first + 1 } else { 0 }
   last = if has_tail { @find(:bytes, end.bytes) } else { @size() }
   count = seam + Int(added is not none) + @size() - last
+  proof range_takes_children(self, spot, seam, last, start, end)
   if is_lowest and count > max_children { return @split_and_splice(start, end, added, size, spot) }
   if not (if is_lowest { min_children } else { roomy }) <= count <= max_children {
     return :declined
   }
 
-  var node = @empty_sibling(room: count)
-  if has_head { node.add_part(self, 0, first, Counts {}, start, spot) }
-  if added is some(chunk) { node.add(:back, size, :chunk(chunk)) }
-  if has_tail { node.add_part(self, last, @size() - 1, end, @counts(), spot) }
+  var node = @rebuilt(seam, last, start, end, added, size, spot)
+  proof node_is_its_entries(node, spot)
   if is_lowest { node.fuse(seam - 1, seam + 2, min_children, spot) } else { node.mend(seam, spot) }
   self = node
   :done
+}
+
+// The first `seam` children have the text before the range, and those from `last` on have the rest.
+inline fn Node.rebuilt(
+  self,
+  seam: Int,
+  last: Int,
+  start: Counts,
+  end: Counts,
+  added: Chunk?,
+  size: Counts,
+  spot: ProofOnly<Spot>,
+) -> Node {
+  spec count = seam + Int(added is not none) + @size() - last
+
+  proved require @can_splice(start, end, added, size, spot) and @surrounds(seam, last, start, end)
+  proved require count <= max_children
+    and (@is_lowest() or (added is none and seam > 0 and last < @size()))
+  claim result.is_at(spot.height) and result.size() == count
+  claim text_in(result.entries()) == @text_with(start, end, added, size)
+  claim are_mendable(result.entries(), spot, if @is_lowest() { 0 } else { seam })
+  claim never panics except ["deep recursion"]
+  claim terminates
+
+  proof {
+    node_is_counted(self, spot)
+    child_is_part(self, spot, 0)
+    child_is_part(self, spot, @size() - 1)
+  }
+
+  var node = @empty_sibling(room: seam + Int(added is not none) + @size() - last)
+  if seam > 0 { node.add_part(self, 0, seam - 1, Counts {}, start, spot) }
+  spec head = node.entries()
+  prove head[0..] == head
+  proof run_has_edge(head, @spot_of_part(Counts {}, start, spot), Spot { ..spot, is_last: true })
+  prove text_in(head) == @text()[..start.bytes] and node.total().bytes == start.bytes
+
+  if added is some(chunk) { node.add(:back, size, :chunk(chunk)) }
+  spec left = node.entries()
+  proof if added is some(chunk) {
+    chunk_is_added(head, Spot { ..spot, is_last: true }, chunk, size)
+  }
+
+  prove are_sound(left, Spot { ..spot, is_last: true })
+  prove text_in(left) == @text()[..start.bytes] + chunk_text(added, size)
+
+  if last < @size() { node.add_part(self, last, @size() - 1, end, @counts(), spot) }
+  spec tail = node.entries()[left.size..]
+  proof {
+    run_has_edge(tail, @spot_of_part(end, @total(), spot), Spot { ..spot, is_first: true })
+    prove text_in(tail) == @text()[end.bytes..] and node.entries() == left + tail
+    sides_are_joined(left, tail, spot)
+    unfold spliced(@text(), start.bytes, end.bytes, chunk_text(added, size))
+  }
+
+  node
 }
 
 // A range that overflows a node of chunks takes in at most two of them, so it fits in one half.
@@ -426,14 +557,37 @@ fn Node.split_and_splice(
   size: Counts,
   spot: ProofOnly<Spot>,
 ) -> Spliced {
+  spec height = spot.height
+
+  proved require @can_splice(start, end, added, size, spot)
+  proved require @is_lowest() and @size() >= max_children - 1 and @keeps_children(start, end)
+  decreases (height, @size(), 0)
+  claim @is_spliced(old self, result, (old self).text_with(start, end, added, size), spot)
+  claim never panics except ["deep recursion"]
+  claim terminates
+
   middle = max_children / 2
   kept = if start.bytes < @before(middle).bytes < end.bytes { middle + 2 } else { middle }
+  prove not start.bytes < @start(kept).bytes < end.bytes by { unfold @starts.is_ordered(@size()) }
   var half = @empty_sibling()
   divide(edit self, edit half, kept)
+  proof {
+    node_is_its_entries(old self, spot)
+    prove @entries() + half.entries() == (old self).entries()
+    halves_are_sound(self, half, spot)
+    range_is_in_half(self, half, spot, start, end, chunk_text(added, size))
+  }
+
   offset = @counts()
   outcome = if end.bytes <= offset.bytes {
+    prove @has_room_for(start, end)
     @splice(start, end, added, size, proof_only(spot.left()))
   } else {
+    prove every k in 0..=half.size() {
+      half.start(k).bytes == (old self).start(kept + k).bytes - offset.bytes
+    }
+
+    prove half.has_room_for(offset.until(start), offset.until(end))
     half.splice(start.minus(offset), end.minus(offset), added, size, proof_only(spot.right()))
   }
 
@@ -441,9 +595,22 @@ fn Node.split_and_splice(
   :split(Frozen.of(half))
 }
 
-fn Node.insert_or_split(edit self, index: Int, take node: Frozen<Node>) -> Spliced {
+fn Node.insert_or_split(
+  edit self,
+  index: Int,
+  take node: Frozen<Node>,
+  spot: ProofOnly<Spot>,
+) -> Spliced {
+  spec all = (old self).entries()[..index] + [(old node).as_entry()] + (old self).entries()[index..]
+
+  proved require 0 < index <= @size() and @can_grow_to(all, node, spot)
+  claim result is not :declined and @has_grown(result.half(), :back, text_in(all), spot)
+  claim never panics
+  claim terminates
+
   if @size() < max_children {
     @insert(index, node.counts(), :node(node))
+    proof node_is_its_entries(self, spot)
     return :done
   }
 
@@ -456,6 +623,8 @@ fn Node.insert_or_split(edit self, index: Int, take node: Frozen<Node>) -> Splic
     half.insert(index - middle, node.counts(), :node(node))
   }
 
+  prove @entries() + half.entries() == all
+  proof halves_are_sound(self, half, spot)
   :split(Frozen.of(half))
 }
 
@@ -470,24 +639,80 @@ pub fn Node.attach(
   edit subtree: Child?,
   spot: ProofOnly<Spot>,
 ) -> Frozen<Node>? {
-  if depth > 0 {
-    edge = if side is :front { 0 } else { @size() - 1 }
-    below: ProofOnly<Spot> = proof_only(spot.child(edge, @size()))
-    overflow =
-      @nodes()[edge].edit_value(it => it.attach(side, depth - 1, counts, edit subtree, below))
-    @recount(edge)
-    node = try overflow
-    if @size() < max_children {
-      @add(side, node.counts(), :node(node))
-      return none
-    }
+  spec added = Entry { child: (old subtree) else (old self).as_entry().child, size: counts }
 
-    var beside = @empty_sibling()
-    beside.add(side, node.counts(), :node(node))
-    return Frozen.of(beside)
+  proved require @is_sound(spot) and 0 <= depth < spot.height and subtree is not none
+  proved require @can_attach(side, added, spot.height - 1 - depth, spot)
+  decreases depth
+  claim @has_grown(result, side, side.add((old self).text(), added.text()), spot)
+  claim never panics except ["deep recursion"]
+  claim terminates
+
+  if depth <= 0 {
+    return @attach_here(side, counts, subtree.take() else panic("there's a subtree to add"), spot)
   }
 
-  child = subtree.take() else panic("there's a subtree to add")
+  edge = if side is :front { 0 } else { @size() - 1 }
+  below: ProofOnly<Spot> = proof_only(spot.child(edge, @size()))
+  spec grown = side.add(@child(edge).text(), added.text())
+  proof {
+    entry_is_counted(added, Spot.root(spot.height - 1 - depth))
+    child_is_part(self, spot, edge)
+    edge_is_extended(self, spot, side, edge, added.text())
+  }
+
+  overflow =
+    @nodes()[edge].edit_value(it => it.attach(side, depth - 1, counts, edit subtree, below))
+  proof child_has_grown(old self, self, spot, edge, overflow, side, grown)
+  @recount(edge)
+  proof node_is_its_entries(self, spot)
+  @add_or_overflow(side, try overflow, spot)
+}
+
+inline fn Node.add_or_overflow(
+  edit self,
+  side: Side,
+  take node: Frozen<Node>,
+  spot: ProofOnly<Spot>,
+) -> Frozen<Node>? {
+  spec all = side.add((old self).entries(), [(old node).as_entry()])
+
+  proved require @can_grow_to(all, node, spot) and spot.half(side).is_edge()
+  claim @has_grown(result, side, text_in(all), spot)
+  claim never panics
+
+  if @size() < max_children {
+    @add(side, node.counts(), :node(node))
+    proof node_is_its_entries(self, spot)
+    return none
+  }
+
+  var beside = @empty_sibling()
+  beside.add(side, node.counts(), :node(node))
+  prove side.add(@entries(), beside.entries()) == all
+  proof if side is :front {
+    halves_are_sound(beside, self, spot)
+  } else {
+    halves_are_sound(self, beside, spot)
+  }
+
+  Frozen.of(beside)
+}
+
+inline fn Node.attach_here(
+  edit self,
+  side: Side,
+  counts: Counts,
+  take child: Child,
+  spot: ProofOnly<Spot>,
+) -> Frozen<Node>? {
+  spec added = Entry { child: old child, size: counts }
+
+  proved require @is_sound(spot) and @can_attach(side, added, spot.height - 1, spot)
+  claim @has_grown(result, side, side.add((old self).text(), added.text()), spot)
+  claim never panics except ["deep recursion"]
+  claim terminates
+
   if @size() < max_children {
     @add_and_mend(side, counts, child, spot)
     return none
@@ -498,6 +723,16 @@ pub fn Node.attach(
   match side {
     :front => divide(edit beside, edit self, 1)
     :back => divide(edit self, edit beside, max_children - 1)
+  }
+
+  proof {
+    node_is_its_entries(old self, spot)
+    prove side.add(@entries(), beside.entries()) == (old self).entries()
+    if side is :front {
+      halves_are_sound(beside, self, spot)
+    } else {
+      halves_are_sound(self, beside, spot)
+    }
   }
 
   beside.add_and_mend(side, counts, child, proof_only(spot.half(side)))
@@ -913,6 +1148,10 @@ pub spec fn Spot.unmended_child(self, index: Int, size: Int, seam: Int) -> Spot 
 
 pub spec fn Spot.is_edge(self) -> Bool { @is_first or @is_last }
 
+pub spec fn Spot.min_size(self) -> Int {
+  if @is_edge() { 1 } else { min_children }
+}
+
 pub spec fn Side.add<T: Exact>(self, items: [T], added: [T]) -> [T] {
   if self is :front { added + items } else { items + added }
 }
@@ -993,9 +1232,7 @@ pub spec fn Node.is_sound(self, spot: Spot) -> Bool {
   decreases (max(0, spot.height), 1)
   claim if result { @is_at(spot.height) and @size() > 0 }
 
-  @is_at(spot.height)
-    and @size() >= (if spot.is_edge() { 1 } else { min_children })
-    and are_mendable(@entries(), spot, 0)
+  @is_at(spot.height) and @size() >= spot.min_size() and are_mendable(@entries(), spot, 0)
 }
 
 // Whether these could be the children of a node at this spot, if their number didn't matter.
@@ -1086,7 +1323,7 @@ pub spec fn are_halves(left: Node, right: Node, text: [u8], spot: Spot) -> Bool 
 
 // Whether the node is on that edge of its tree, and `added` is all of another that isn't too large.
 pub spec fn Node.can_attach(self, side: Side, added: Entry, height: Int, spot: Spot) -> Bool {
-  (if side is :front { spot.is_first } else { spot.is_last })
+  spot.half(side).is_edge()
     and added.is_sound(Spot.root(height))
     and @total().bytes + added.size.bytes <= Int.max_value()
 }
@@ -1099,4 +1336,87 @@ spec fn Node.has_seam(self, seam: Int, spot: Spot) -> Bool {
 pub spec fn Node.is_needless(self) -> Bool {
   not @is_lowest()
     and (@size() == 1 or (@size() == 2 and @child(0).size() + @child(1).size() <= max_children))
+}
+
+// Whether the node is sound and has this text, along with any that it has overflowed into.
+pub spec fn Node.has_grown(
+  self,
+  overflow: Frozen<Node>?,
+  side: Side,
+  text: [u8],
+  spot: Spot,
+) -> Bool {
+  beside = overflow else return @holds(text, spot)
+  if side is :front {
+    are_halves(beside, self, text, spot)
+  } else {
+    are_halves(self, beside, text, spot)
+  }
+}
+
+// Whether the node would be sound with `all` as its children, if it had room for the added one.
+spec fn Node.can_grow_to(self, all: [Entry], added: Node, spot: Spot) -> Bool {
+  @is_at(spot.height)
+    and not @is_lowest()
+    and @size() >= spot.min_size()
+    and are_sound(all, spot)
+    and added.is_ordered()
+    and @total().bytes + added.total().bytes <= Int.max_value()
+}
+
+pub spec fn chunk_text(chunk: Chunk?, size: Counts) -> [u8] {
+  if chunk is some(given) { given.bytes(size.bytes) } else { [] }
+}
+
+pub spec fn Node.text_with(self, start: Counts, end: Counts, added: Chunk?, size: Counts) -> [u8] {
+  spliced(@text(), start.bytes, end.bytes, chunk_text(added, size))
+}
+
+pub spec fn Node.can_splice(
+  self,
+  start: Counts,
+  end: Counts,
+  added: Chunk?,
+  size: Counts,
+  spot: Spot,
+) -> Bool {
+  @is_sound(spot)
+    and is_span(start, end, @text())
+    and (if added is some(chunk) { chunk.has_counts(size) } else { true })
+    and @text_with(start, end, added, size).size <= Int.max_value()
+}
+
+pub spec fn Spliced.half(self) -> Frozen<Node>? {
+  if self is :split(half) { half } else { none }
+}
+
+pub spec fn Node.is_spliced(self, was: Node, outcome: Spliced, text: [u8], spot: Spot) -> Bool {
+  if outcome is :declined {
+    identical(self, was)
+  } else {
+    @has_grown(outcome.half(), :back, text, spot)
+  }
+}
+
+// Whether each child has some text outside the range.
+pub spec fn Node.keeps_children(self, start: Counts, end: Counts) -> Bool {
+  every k in 0..@size() {
+    @start(k).bytes < start.bytes or end.bytes < @start(k + 1).bytes
+  }
+}
+
+// Whether a splice is sure to leave this node with neither too few chunks nor too many.
+pub spec fn Node.has_room_for(self, start: Counts, end: Counts) -> Bool {
+  @is_lowest() and min_children <= @size() <= max_children - 2 and @keeps_children(start, end)
+}
+
+spec fn Node.has_byte_in(self, index: Int, byte: Int) -> Bool {
+  0 <= index < @size() and @start(index).bytes <= byte < @start(index + 1).bytes
+}
+
+// Whether just the first `seam` children have text before a range, and those from `last` on after
+// it.
+spec fn Node.surrounds(self, seam: Int, last: Int, start: Counts, end: Counts) -> Bool {
+  (if start.bytes == 0 { seam == 0 } else { @has_byte_in(seam - 1, start.bytes - 1) })
+    and (if end.bytes == @total().bytes { last == @size() } else { @has_byte_in(last, end.bytes) })
 }

@@ -142,7 +142,7 @@ pub proof fn node_is_its_entries(node: Node, spot: Spot) {
   claim node.text() == text_in(node.entries())
   claim node.is_sound(spot)
     == (node.is_at(spot.height)
-      and node.size() >= (if spot.is_edge() { 1 } else { min_children })
+      and node.size() >= spot.min_size()
       and are_sound(node.entries(), spot))
 
   text_is_in_entries(node)
@@ -164,8 +164,7 @@ proof fn halves_are_sound(left: Node, right: Node, spot: Spot) {
   spec all = left.entries() + right.entries()
 
   require left.is_at(spot.height), right.is_at(spot.height), are_sound(all, spot)
-  require left.size() >= (if spot.is_first { 1 } else { min_children })
-  require right.size() >= (if spot.is_last { 1 } else { min_children })
+  require left.size() >= spot.left().min_size(), right.size() >= spot.right().min_size()
 
   claim are_halves(left, right, text_in(all), spot)
 

@@ -29,6 +29,14 @@ pub proof fn counts_add_up(a: Counts, first: [u8], b: Counts, second: [u8], sum:
   unfold is_position(b, second)
 }
 
+pub proof fn texts_are_parts(counts: Counts, first: [u8], second: [u8]) {
+  require counts.is_all(first), second.is_boundary(0)
+  claim has_part(first + second, Counts {}, first) and has_part(first + second, counts, second)
+
+  unfold is_position(counts, first)
+  prove is_position(counts, first + second) and is_position(Counts {}, first + second)
+}
+
 // A position in a part is one in the whole text, once the part's start is added.
 pub proof fn position_in_part(text: [u8], start: Counts, part: [u8], inner: Counts, outer: Counts) {
   require has_part(text, start, part), outer.is_sum(start, inner), 0 <= inner.bytes <= part.size
@@ -62,6 +70,28 @@ pub proof fn span_in_part(text: [u8], start: Counts, part: [u8], from: Counts, t
   position_in_part(text, start, part, start.until(from), from)
   position_in_part(text, start, part, start.until(to), to)
   slice_in_part(text, start, part, from.bytes - start.bytes, to.bytes - start.bytes)
+}
+
+// To edit a part, and put it back, is to edit the whole text.
+pub proof fn splice_in_part(
+  text: [u8],
+  start: Counts,
+  part: [u8],
+  from: Int,
+  to: Int,
+  added: [u8],
+) {
+  spec base = start.bytes
+
+  require has_part(text, start, part), 0 <= from <= to <= part.size
+
+  claim spliced(text, base, base + part.size, spliced(part, from, to, added))
+    == spliced(text, base + from, base + to, added)
+
+  slice_in_part(text, start, part, 0, from)
+  slice_in_part(text, start, part, to, part.size)
+  prove text[..base + from] == text[..base] + part[..from]
+  prove text[base + to..] == part[to..] + text[base + part.size..]
 }
 
 pub proof fn part_in_part(
