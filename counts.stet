@@ -237,6 +237,8 @@ pub spec fn is_position(counts: Counts, text: [u8]) -> Bool {
 
 // Whether these are the counts of all of a text, which doesn't start inside a character.
 pub spec fn Counts.is_all(self, text: [u8]) -> Bool {
+  claim if result { @measure(text) }
+
   @bytes == text.size and is_position(Counts {}, text) and is_position(self, text)
 }
 
@@ -271,6 +273,12 @@ pub spec fn has_part(text: [u8], start: Counts, part: [u8]) -> Bool {
   is_position(start, text)
     and text.is_boundary(start.bytes + part.size)
     and text[start.bytes..start.bytes + part.size] == part
+}
+
+// Whether `piece` is the text from this byte on, up to the end of some character.
+pub spec fn is_piece(piece: [u8], text: [u8], byte: Int) -> Bool {
+  end = byte + piece.size
+  0 <= byte < end and text.is_boundary(end) and text[byte..end] == piece
 }
 
 // Where a line starts. Those after the last are taken to start at the end of the text.

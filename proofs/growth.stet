@@ -31,6 +31,18 @@ pub proof fn grown_is_sound(
   }
 }
 
+pub proof fn only_child_is_root(parent: Node, height: Int) {
+  spec only = parent.entry(0)
+
+  require parent.is_ordered(), parent.size() == 1, only.is_sound(Spot.root(height - 1))
+
+  claim parent.holds(only.text(), Spot.root(height))
+
+  unfold only.is_sound(Spot.root(height - 1))
+  node_is_its_entries(parent, Spot.root(height))
+  text_of_few(parent.entries())
+}
+
 // Once a child has been edited, its parent only has to recount it and take in any overflow.
 proof fn child_has_grown(
   was: Node,
