@@ -3,7 +3,7 @@
 // Each unit is a number of bytes of some kind, and no byte's kind depends on its neighbors. So the
 // counts of a text are the sums of its pieces' counts, wherever it's cut.
 
-part proofs/masks, proofs/positions
+part proofs/edits, proofs/masks, proofs/positions
 
 import masks
 

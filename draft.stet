@@ -4,8 +4,15 @@
 // the tree would copy a path of them. But typing and appending continue where the last edit ended.
 // So that text is kept beside the tree, until there's a lot of it or an edit comes somewhere else.
 
+part proofs/draft
+
 import ./chunk { max_block, max_scan }
-import ./counts { Counts, find_break, find_char, is_line_start, is_position }
+import ./counts {
+  Counts, breaks_in, chars_in, find_break, find_char, edit_keeps_sides, has_part, agree_up_to,
+  span_is_part, is_byte_position, is_line_position, is_piece, is_position, is_span, line_in_head,
+  line_in_tail, line_is_between, line_of, others_are_ordered, position_in_part, position_in_tail,
+  share_head, share_tail, spliced, tail_is_shared,
+}
 import ./tree { Tree, join }
 
 // The part of `tree` from `start` to `end` is being replaced. Many versions share one of these.
@@ -26,17 +33,33 @@ data Keys { chars: [Ascii; max_keys] = [0; max_keys], size: u8 = 0 }
 // This many fit in the room that a rope has for a Tree.
 const max_keys = 15
 
-inline fn Keys.text(self) -> Str { @chars[..@size].as_str() }
+inline fn Keys.text(self) -> Str {
+  proved require @size <= max_keys
+  claim result.bytes == @bytes()
+
+  @chars[..@size].as_str()
+}
 
 inline fn key_counts(keys: Int) -> Counts { Counts { bytes: keys, chars: keys } }
 
-inline fn Draft.cursor(self) -> Counts { @typed.end.plus(key_counts(@keys.size)) }
+inline fn Draft.cursor(self) -> Counts {
+  proved require @is_sound()
+  claim result == @at_cursor()
+  claim never panics
+
+  proof draft_is_sound(self)
+  @typed.end.plus(key_counts(@keys.size))
+}
 
 // How many bytes go in the site.
 inline fn Draft.added_size(self) -> Int { @typed.text.size + @keys.size }
 
 // Returns the first `size` of those bytes, followed by `more`.
 inline fn Draft.added_text(self, size: Int, more: Str = "") -> Text {
+  proved require @keys.size <= max_keys and @added().is_boundary(size)
+  claim result.bytes == @added()[..size] + more.bytes
+  claim never panics
+
   var text = ""
   text.reserve(size + more.size)
   text.add(@typed.text[..min(size, @typed.text.size)])
@@ -51,23 +74,52 @@ pub fn is_small_edit(start: Counts, end: Counts, text: Str) -> Bool {
 }
 
 pub fn Draft.new(take tree: Tree, start: Counts, end: Counts, text: Str, loose: Int = 0) -> Draft {
+  spec edited = spliced((old tree).text(), start.bytes, end.bytes, text.bytes)
+
+  proved require Site { tree, start, end, loose }.is_sound()
+  proved require text.size <= max_scan and edited.size <= Int.max_value()
+  claim result.holds(edited)
+  claim never panics
+  claim terminates
+
   cursor = start.plus(Counts.of(text))
+  proof edit_keeps_sides(tree.text(), start, end, text.bytes, cursor)
+  proof others_are_ordered(tree.text(), end)
   counts = cursor.plus(tree.counts.minus(end))
   line_start = if cursor.breaks > start.breaks {
-    last_line_start(text, cursor)
+    last_line_start(text, cursor, proof_only(edited))
   } else {
     tree.before_line(start.breaks)
   }
 
+  prove is_line_position(line_start, edited, cursor.breaks)
   site = Frozen.of(Site { tree, start, end, loose })
   Draft { counts, typed: Frozen.of(Typed { site, text, end: cursor, line_start }) }
 }
 
 // Returns the position after the last break in a text that ends at `end`.
-inline fn last_line_start(text: [u8], end: Counts) -> Counts {
-  if text.last() == '\n' { return end }
-  last = text.find_last('\n') else panic("the text has a break")
-  end.minus(Counts.of(text[last + 1..]))
+inline fn last_line_start(text: Str, end: Counts, whole: ProofOnly<List<u8>>) -> Counts {
+  proved require ends_at(whole, end, text.bytes) and breaks_in(text.bytes) > 0
+  claim is_line_position(result, whole, end.breaks)
+  claim never panics
+  claim terminates
+
+  if text.bytes.last() == '\n' { return end }
+  last = text.bytes.find_last('\n') else panic("the text has a break")
+  prove text.is_boundary(last + 1) and breaks_in(text.bytes[last + 1..]) == 0
+  start_of(text.bytes[last + 1..], end, whole)
+}
+
+// Returns the position of a text that ends at `end`.
+inline fn start_of(text: [u8], end: Counts, whole: ProofOnly<List<u8>>) -> Counts {
+  proved require ends_at(whole, end, text) and text.is_boundary(0)
+  claim is_position(result, whole) and result.until(end).measure(text)
+  claim never panics
+  claim terminates
+
+  proof unfold is_position(end, whole)
+  prove whole[..end.bytes] == whole[..end.bytes - text.size] + text
+  end.minus(Counts.of(text))
 }
 
 // Each edit copies the text so far, so short additions get a lower limit.
@@ -77,10 +129,33 @@ inline fn has_room(kept: Int, added: Int) -> Bool {
 
 // Whether `text` can be inserted at a byte position by `extended`.
 pub inline fn Draft.can_extend(self, at: Int, text: Str) -> Bool {
+  proved require @is_sound()
+  claim if result {
+    at == @at_cursor().bytes and @text().is_boundary(at) and @added().size + text.size <= max_scan
+  }
+
+  claim never panics
+
+  proof draft_has_parts(self)
   at == @cursor().bytes and has_room(@added_size(), text.size)
 }
 
 pub inline fn Draft.extended(take self, text: Str) -> Draft {
+  spec at = (old self).at_cursor()
+  spec edited = spliced((old self).text(), at.bytes, at.bytes, text.bytes)
+
+  proved require @is_sound() and @added().size + text.size <= max_scan
+  proved require @counts.bytes + text.size <= Int.max_value()
+  claim result.holds(edited)
+  claim never panics
+  claim terminates
+
+  proof {
+    draft_has_parts(self)
+    site_is_edited(self, at.bytes, at.bytes, text.bytes)
+    edit_keeps_sides(@text(), at, at, text.bytes, at.plus(Counts.of(text)))
+  }
+
   if text.bytes is [byte]
       and Ascii.of(byte) is some(key)
       and key != '\n'
@@ -88,28 +163,71 @@ pub inline fn Draft.extended(take self, text: Str) -> Draft {
     var keys = @keys
     keys.chars[keys.size] = key
     keys.size += 1
+    prove keys.bytes() == @keys.bytes() + text.bytes
     return Draft { counts: @counts.plus(key_counts(1)), typed: take @typed, keys }
   }
 
   added = Counts.of(text)
   end = @cursor().plus(added)
-  line_start = if added.breaks == 0 { @typed.line_start } else { last_line_start(text, end) }
+  line_start = if added.breaks == 0 {
+    @typed.line_start
+  } else {
+    last_line_start(text, end, proof_only(edited))
+  }
+
+  prove is_line_position(line_start, edited, end.breaks)
   typed = Typed { site: @typed.site, text: @added_text(@added_size(), text), end, line_start }
   Draft { counts: @counts.plus(added), typed: Frozen.of(typed) }
 }
 
 // Whether a range of bytes can be deleted by `without_keys`.
 pub inline fn Draft.ends_with_keys(self, start: Int, end: Int) -> Bool {
+  proved require @is_sound()
+  claim if result {
+    end == @at_cursor().bytes
+      and @has_keys(end - start)
+      and @text().is_boundary(start)
+      and @text().is_boundary(end)
+  }
+
+  claim never panics
+
+  proof draft_has_parts(self)
+  proof if @has_keys(start - @typed.end.bytes) { key_is_position(self, start - @typed.end.bytes) }
   @typed.end.bytes <= start <= end and end == @cursor().bytes
 }
 
 pub inline fn Draft.without_keys(take self, count: Int) -> Draft {
+  spec end = (old self).at_cursor()
+
+  proved require @is_sound() and @has_keys(count)
+  claim result.holds(spliced((old self).text(), end.bytes - count, end.bytes, []))
+  claim never panics
+
+  spec start = @after_keys(@keys.size - count)
+  proof {
+    draft_has_parts(self)
+    key_is_position(self, @keys.size - count)
+    site_is_edited(self, start.bytes, end.bytes, [])
+    edit_keeps_sides(@text(), start, end, [], start)
+  }
+
   keys = Keys { chars: @keys.chars, size: u8(@keys.size - count) }
+  prove @typed.text.bytes + keys.bytes() == @added()[..@added().size - count]
   Draft { counts: @counts.minus(key_counts(count)), typed: take @typed, keys }
 }
 
 // Makes any small edit.
 pub fn Draft.replace(take self, start: Counts, end: Counts, text: Str) -> Draft {
+  spec edited = spliced((old self).text(), start.bytes, end.bytes, text.bytes)
+
+  proved require @is_sound() and is_span(start, end, @text())
+  proved require text.size <= max_scan and edited.size <= Int.max_value()
+  claim result.holds(edited)
+  claim never panics except ["deep recursion"]
+  claim terminates
+
+  proof draft_has_parts(self)
   typed = @typed.value
   if not start.bytes <= @cursor().bytes <= end.bytes {
     return Draft.new(@settle(), start, end, text)
@@ -119,12 +237,19 @@ pub fn Draft.replace(take self, start: Counts, end: Counts, text: Str) -> Draft 
   if not has_room(kept, text.size) { return @run_on(start, end, text) }
 
   cursor = start.plus(Counts.of(text))
+  proof {
+    others_are_ordered(@text(), end)
+    site_is_edited(self, start.bytes, end.bytes, text.bytes)
+    edit_keeps_sides(@text(), start, end, text.bytes, cursor)
+  }
+
   line_start = if cursor.breaks > start.breaks {
-    last_line_start(text, cursor)
+    last_line_start(text, cursor, proof_only(edited))
   } else {
     @before_line(start.breaks)
   }
 
+  prove is_line_position(line_start, edited, cursor.breaks)
   site = if start.bytes >= typed.site.start.bytes and end.bytes == @cursor().bytes {
     typed.site
   } else {
@@ -140,6 +265,15 @@ pub fn Draft.replace(take self, start: Counts, end: Counts, text: Str) -> Draft 
 // Settles a draft that's full, and starts the next. A long run of them is gathered into large
 // blocks, which are quicker to search and take less memory.
 fn Draft.run_on(take self, start: Counts, end: Counts, text: Str) -> Draft {
+  spec edited = spliced((old self).text(), start.bytes, end.bytes, text.bytes)
+
+  proved require @is_sound() and is_span(start, end, @text()) and start.bytes <= @at_cursor().bytes
+  proved require text.size <= max_scan and edited.size <= Int.max_value()
+  claim result.holds(edited)
+  claim never panics except ["deep recursion"]
+  claim terminates
+
+  proof draft_has_parts(self)
   (site, cursor) = (@typed.site.value, @cursor())
   run = site.loose + @added_size()
   if run + max_scan <= max_block {
@@ -149,13 +283,29 @@ fn Draft.run_on(take self, start: Counts, end: Counts, text: Str) -> Draft {
   first = site.tree.before_byte(cursor.bytes - run) else panic("a draft starts at a character")
   var gathered = ""
   gathered.reserve(run)
-  while gathered.size < run { gathered.add(@text_at(first.bytes + gathered.size)) }
+  while gathered.size < run {
+    invariant gathered.size <= run and @text().is_boundary(first.bytes + gathered.size)
+    invariant gathered.bytes == @text()[first.bytes..first.bytes + gathered.size]
+    decreases run - gathered.size
 
+    gathered.add(@text_at(first.bytes + gathered.size))
+  }
+
+  proof run_is_gathered(self, first.bytes)
   Draft.new(site.tree.replace(first, site.end, Tree.of(gathered)), start, end, text)
 }
 
 // Returns a site that also takes in a range around the cursor.
 fn Draft.widened(self, start: Counts, end: Counts) -> Frozen<Site> {
+  spec was = @typed.site.value
+
+  proved require @is_sound() and is_span(start, end, @text()) and end.bytes >= @at_cursor().bytes
+  claim result.is_sound() and result.tree.text() == was.tree.text()
+  claim result.start.bytes == min(start.bytes, was.start.bytes)
+  claim result.end.bytes == end.bytes - @at_cursor().bytes + was.end.bytes
+  claim never panics
+
+  proof draft_has_parts(self)
   site = @typed.site.value
   Frozen.of(Site {
     tree: site.tree,
@@ -167,6 +317,13 @@ fn Draft.widened(self, start: Counts, end: Counts) -> Frozen<Site> {
 
 // Makes the edit in the tree.
 pub fn Draft.settle(take self) -> Tree {
+  proved require @is_sound()
+  claim result.holds((old self).text())
+  claim never panics except ["deep recursion"]
+  claim terminates
+
+  proof draft_has_parts(self)
+  proof unfold @text()
   (text, cursor) = (@added_text(@added_size()), @cursor())
   Typed { site, .. } = (take @typed).into_owned()
   Site { tree, start, end, .. } = site.into_owned()
@@ -176,36 +333,97 @@ pub fn Draft.settle(take self) -> Tree {
 // These two convert a position that's at or after the cursor.
 
 inline fn Draft.in_tree(self, position: Counts) -> Counts {
+  spec site = @typed.site.value
+
+  proved require @is_sound()
+    and is_position(position, @text())
+    and position.bytes >= @at_cursor().bytes
+  claim is_position(result, site.tree.text())
+    and result.is_sum(site.end, @at_cursor().until(position))
+  claim never panics
+
+  proof draft_has_parts(self)
+  proof position_in_tail(@text(), @at_cursor(), site.tree.text(), site.end, position)
   position.minus(@cursor()).plus(@typed.site.end)
 }
 
 inline fn Draft.in_draft(self, position: Counts) -> Counts {
+  spec site = @typed.site.value
+
+  proved require @is_sound()
+    and is_position(position, site.tree.text())
+    and position.bytes >= site.end.bytes
+  claim is_position(result, @text()) and result.is_sum(@at_cursor(), site.end.until(position))
+  claim if position.bytes > site.end.bytes {
+    @text()[result.bytes - 1] == site.tree.text()[position.bytes - 1]
+  }
+
+  claim never panics
+
+  proof draft_has_parts(self)
+  proof position_in_tail(site.tree.text(), site.end, @text(), @at_cursor(), position)
   position.minus(@typed.site.end).plus(@cursor())
 }
 
 // Returns the counts before a byte position, or none if that's inside a character.
 pub inline fn Draft.before_byte(self, byte: Int) -> Counts? {
+  proved require @is_sound() and 0 <= byte <= @counts.bytes
+  claim is_byte_position(result, @text(), byte)
+  claim never panics
+  claim terminates
+
+  proof draft_is_sound(self)
   key = byte - @typed.end.bytes
+  proof if @has_keys(key) { key_is_position(self, key) }
   if 0 <= key <= @keys.size { @typed.end.plus(key_counts(key)) } else { @search_byte(byte) }
 }
 
 fn Draft.search_byte(self, byte: Int) -> Counts? {
+  proved require @is_sound() and 0 <= byte <= @counts.bytes
+  proved require not @has_keys(byte - @typed.end.bytes)
+  claim is_byte_position(result, @text(), byte)
+  claim never panics
+  claim terminates
+
+  proof draft_has_parts(self)
   (site, cursor) = (@typed.site.value, @cursor())
   if byte < site.start.bytes { return site.tree.before_byte(byte) }
   if byte > cursor.bytes {
+    proof tail_is_shared(@text(), cursor, site.tree.text(), site.end, byte, byte)
     return @in_draft(try site.tree.before_byte(byte - cursor.bytes + site.end.bytes))
   }
 
-  @typed.end.minus(Counts.of(try @typed.text.slice(byte - site.start.bytes, @typed.text.size)))
+  proof typed_text_is_part(self)
+  start_of(
+    try @typed.text.slice(byte - site.start.bytes, @typed.text.size),
+    @typed.end,
+    proof_only(@text()),
+  )
 }
 
 pub inline fn Draft.before_char(self, char: Int) -> Counts {
+  proved require @is_sound() and 0 <= char <= @counts.chars
+  claim is_position(result, @text()) and result.chars == char
+  claim never panics
+  claim terminates
+
+  proof draft_is_sound(self)
   key = char - @typed.end.chars
+  proof if @has_keys(key) { key_is_position(self, key) }
   if 0 <= key <= @keys.size { @typed.end.plus(key_counts(key)) } else { @search_char(char) }
 }
 
 fn Draft.search_char(self, char: Int) -> Counts {
+  proved require @is_sound() and 0 <= char <= @counts.chars
+  proved require not @has_keys(char - @typed.end.chars)
+  claim is_position(result, @text()) and result.chars == char
+  claim never panics
+  claim terminates
+
+  proof draft_has_parts(self)
   (site, cursor) = (@typed.site.value, @cursor())
+  proof others_are_ordered(site.tree.text(), site.start)
+  proof others_are_ordered(site.tree.text(), site.end)
   if char < site.start.chars { return site.tree.before_char(char) }
   if char > cursor.chars {
     return @in_draft(site.tree.before_char(char - cursor.chars + site.end.chars))
@@ -213,35 +431,66 @@ fn Draft.search_char(self, char: Int) -> Counts {
 
   // A backspace asks for the last character.
   text = @typed.text.bytes
+  proof typed_text_is_part(self)
   offset = if char == @typed.end.chars - 1 {
     text.find_last_where(byte => byte & 0xc0 != 0x80) else panic("the text has a character")
   } else {
     find_char(text, char - site.start.chars)
   }
 
-  @typed.end.minus(Counts.of(text[offset..]))
+  prove chars_in(text[offset..]) == @typed.end.chars - char
+  start_of(text[offset..], @typed.end, proof_only(@text()))
 }
 
 pub inline fn Draft.before_line(self, line: Int) -> Counts {
+  proved require @is_sound() and 0 <= line <= @counts.breaks
+  claim is_line_position(result, @text(), line)
+  claim never panics
+  claim terminates
+
+  proof draft_has_parts(self)
+  proof others_are_ordered(@typed.site.tree.text(), @typed.site.start)
   if line == @typed.end.breaks { return @typed.line_start }
   if line <= @typed.site.start.breaks { return @typed.site.tree.before_line(line) }
   @search_line(line)
 }
 
 fn Draft.search_line(self, line: Int) -> Counts {
+  proved require @is_sound() and @typed.site.start.breaks < line <= @counts.breaks
+  claim is_line_position(result, @text(), line)
+  claim never panics
+  claim terminates
+
+  proof draft_has_parts(self)
   (site, cursor) = (@typed.site.value, @cursor())
   if line > cursor.breaks {
+    proof others_are_ordered(site.tree.text(), site.end)
     return @in_draft(site.tree.before_line(line - cursor.breaks + site.end.breaks))
   }
 
   text = @typed.text.bytes
-  site.start.plus(Counts.of(text[..find_break(text, line - 1 - site.start.breaks) + 1]))
+  proof typed_text_is_part(self)
+  inner = Counts.of(text[..find_break(text, line - 1 - site.start.breaks) + 1])
+  prove is_line_position(inner, text, line - site.start.breaks)
+  proof position_in_part(@text(), site.start, text, inner, site.start.plus(inner))
+  site.start.plus(inner)
 }
 
 pub inline fn Draft.line(self, line: Int) -> Tree {
+  proved require @is_sound() and 0 <= line <= @counts.breaks
+  claim result.holds(line_of(@text(), line))
+  claim never panics except ["deep recursion"]
+  claim terminates
+
+  proof draft_has_parts(self)
   (site, cursor) = (@typed.site.value, @cursor())
-  if line < site.start.breaks { return site.tree.line(line) }
+  if line < site.start.breaks {
+    proof line_in_head(site.tree.text(), @text(), site.start, line)
+    return site.tree.line(line)
+  }
+
   if line > cursor.breaks {
+    proof line_in_tail(@text(), cursor, site.tree.text(), site.end, line)
     return site.tree.line(line - cursor.breaks + site.end.breaks)
   }
 
@@ -249,10 +498,25 @@ pub inline fn Draft.line(self, line: Int) -> Tree {
 }
 
 fn Draft.typed_line(self, line: Int) -> Tree {
-  @slice(@before_line(line), if line < @counts.breaks { @before_line(line + 1) } else { @counts })
+  proved require @is_sound() and 0 <= line <= @counts.breaks
+  claim result.holds(line_of(@text(), line))
+  claim never panics except ["deep recursion"]
+  claim terminates
+
+  start = @before_line(line)
+  end = if line < @counts.breaks { @before_line(line + 1) } else { @counts }
+  proof line_is_between(@text(), line, start, end)
+  @slice(start, end)
 }
 
 pub fn Draft.slice(self, start: Counts, end: Counts) -> Tree {
+  proved require @is_sound() and is_span(start, end, @text())
+  claim result.holds(@text()[start.bytes..end.bytes])
+  claim never panics except ["deep recursion"]
+  claim terminates
+
+  proof draft_has_parts(self)
+  proof range_has_pieces(self, start.bytes, end.bytes)
   (site, cursor) = (@typed.site.value, @cursor())
   if end.bytes <= site.start.bytes { return site.tree.slice(start, end) }
   if start.bytes >= cursor.bytes { return site.tree.slice(@in_tree(start), @in_tree(end)) }
@@ -266,11 +530,22 @@ pub fn Draft.slice(self, start: Counts, end: Counts) -> Tree {
 
 // Returns the text from a byte position to the end of the chunk that has it.
 pub fn Draft.text_at(self, byte: Int) -> Str {
+  proved require @is_sound() and byte < @counts.bytes and @text().is_boundary(byte)
+  claim is_piece(result.bytes, @text(), byte)
+  claim if byte < @at_cursor().bytes { byte + result.size <= @at_cursor().bytes }
+  claim never panics
+  claim terminates
+
+  proof draft_has_parts(self)
   (site, cursor) = (@typed.site.value, @cursor())
   if byte >= cursor.bytes {
-    return site.tree.text_at(byte - cursor.bytes + site.end.bytes)
+    proof tail_is_shared(@text(), cursor, site.tree.text(), site.end, byte, byte)
+    piece = site.tree.text_at(byte - cursor.bytes + site.end.bytes)
+    proof tail_is_shared(@text(), cursor, site.tree.text(), site.end, byte, byte + piece.size)
+    return piece
   }
 
+  proof text_has_pieces(self)
   if byte >= @typed.end.bytes { return @keys.text()[byte - @typed.end.bytes..] }
   if byte >= site.start.bytes { return @typed.text[byte - site.start.bytes..] }
   site.tree.text_at(byte).first_bytes(site.start.bytes - byte)
@@ -279,28 +554,59 @@ pub fn Draft.text_at(self, byte: Int) -> Str {
 // The claims are written in terms of these definitions, which are never compiled.
 
 pub spec fn Draft.text(self) -> [u8] {
+  opaque
+
   site = @typed.site.value
-  site.tree.text()[..site.start.bytes]
-    + @typed.text.bytes
-    + @keys.chars[..@keys.size].as_str().bytes
-    + site.tree.text()[site.end.bytes..]
+  spliced(site.tree.text(), site.start.bytes, site.end.bytes, @added())
 }
+
+// The text that goes in the site.
+pub spec fn Draft.added(self) -> [u8] { @typed.text.bytes + @keys.bytes() }
+
+spec fn Keys.bytes(self) -> [u8] { @chars[..min(@size, max_keys)] }
+
+pub spec fn Draft.has_keys(self, count: Int) -> Bool { 0 <= count <= @keys.size }
+
+spec fn Draft.after_keys(self, count: Int) -> Counts {
+  end = @typed.end
+  if not (end.is_valid() and 0 <= count <= Int.max_value() - end.bytes) { return end }
+  Counts { bytes: end.bytes + count, chars: end.chars + count, breaks: end.breaks }
+}
+
+pub spec fn Draft.at_cursor(self) -> Counts { @after_keys(@keys.size) }
 
 // Whether the tree is sound, and each position that the draft keeps is right.
 pub spec fn Draft.is_sound(self) -> Bool {
-  site = @typed.site.value
-  site.tree.is_sound()
-    and is_position(site.start, site.tree.text())
-    and is_position(site.end, site.tree.text())
-    and site.start.bytes <= site.end.bytes
-    and 0 <= site.loose <= site.start.bytes
-    and site.tree.text().is_boundary(site.start.bytes - site.loose)
+  opaque
+
+  claim if result { @counts.is_all(@text()) }
+
+  @keeps_rules()
+}
+
+spec fn Draft.keeps_rules(self) -> Bool {
+  @typed.site.is_sound()
     and @keys.size <= max_keys
-    and not @keys.chars[..@keys.size].has('\n')
-    and @typed.text.size + @keys.size <= max_scan
-    and @counts.measure(@text())
+    and (every k in 0..@keys.size { @keys.chars[k] != '\n' })
+    and @added().size <= max_scan
+    and @counts.is_all(@text())
     and is_position(@typed.end, @text())
-    and @typed.end.bytes == site.start.bytes + @typed.text.size
-    and is_position(@typed.line_start, @text())
-    and is_line_start(@text(), @typed.end.breaks, @typed.line_start.bytes)
+    and @typed.end.bytes == @typed.site.start.bytes + @typed.text.size
+    and is_line_position(@typed.line_start, @text(), @typed.end.breaks)
+}
+
+pub spec fn Draft.holds(self, text: [u8]) -> Bool { @text() == text and @is_sound() }
+
+spec fn Site.is_sound(self) -> Bool {
+  @tree.is_sound()
+    and is_span(@start, @end, @tree.text())
+    and 0 <= @loose <= max_block
+    and @tree.text().is_boundary(@start.bytes - @loose)
+}
+
+// Whether `end` is a position in the whole text, and this part comes just before it.
+spec fn ends_at(whole: [u8], end: Counts, part: [u8]) -> Bool {
+  is_position(end, whole)
+    and part.size <= end.bytes
+    and whole[end.bytes - part.size..end.bytes] == part
 }
