@@ -4,14 +4,14 @@ import ./textrope { Rope }
 
 // Converting a character position to bytes and back returns the same position.
 pub fn char_round_trip(rope: Rope, char: Int) -> Int {
-  tested claim if 0 <= char <= chars_in(rope.bytes()) { succeeds and result == char }
+  claim if 0 <= char <= chars_in(rope.bytes()) { succeeds and result == char }
 
   rope.byte_to_char(rope.char_to_byte(char))
 }
 
 // So does converting a byte position that's between characters.
 pub fn byte_round_trip(rope: Rope, byte: Int) -> Int {
-  tested claim if rope.bytes().is_boundary(byte) { succeeds and result == byte }
+  claim if rope.bytes().is_boundary(byte) { succeeds and result == byte }
 
   rope.char_to_byte(rope.byte_to_char(byte))
 }

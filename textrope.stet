@@ -9,7 +9,10 @@
 pub module
 
 import ./chunk { max_scan }
-import ./counts { Counts, breaks_in, chars_in, is_char_start, is_line_start }
+import ./counts {
+  Counts, breaks_in, chars_in, is_char_start, is_line_position, is_line_start, is_position, is_span,
+  line_of, spliced, start_of_line,
+}
 import ./draft { Draft, is_small_edit }
 import ./tree { Tree, join }
 
@@ -18,7 +21,7 @@ import ./tree { Tree, join }
 pub const max_bytes: Int = Int.max_value() - 1
 
 pub type Rope { state: State }
-  tested claim match @state {
+  claim match @state {
     :settled(tree) => tree.is_sound() and tree.counts.bytes <= max_bytes
     :drafted(draft) => draft.is_sound() and draft.counts.bytes <= max_bytes
   }
@@ -28,9 +31,20 @@ type State = settled(Tree) | drafted(Draft)
 
 // An iterator of Strs, which are borrowed from a rope.
 pub type Chunks { rope: read Rope, byte: Int }
+  claim @rope.bytes().is_boundary(@byte)
 
 pub Chunks is Iterator {
   fn next(edit self) -> Str? {
+    // Each chunk is the next one or more whole characters, until there are none left.
+    claim match result {
+      some(chunk) =>
+        chunk.size > 0 and is_utf8(chunk.bytes) and (old self).rest() == chunk.bytes + @rest()
+      none => (old self).rest().size == 0 and @rest().size == 0
+    }
+
+    claim never panics
+    claim terminates
+
     if @byte == @rope.byte_count() { return none }
     chunk = match @rope.state {
       :settled(tree) => tree.text_at(@byte)
@@ -65,36 +79,66 @@ Error is Shown {
 Rope is Shown {
   // Copies the whole text into one string.
   inline fn text(self) -> Text {
-    tested claim result.bytes == @bytes()
+    claim result.bytes == @bytes()
+    claim never panics
+    claim terminates
 
     if @only_chunk() is some(chunk) { chunk } else { @joined_chunks() }
   }
 }
 
 fn Rope.joined_chunks(self) -> Text {
+  claim result.bytes == @bytes()
+  claim never panics
+  claim terminates
+
   var out = ""
   out.reserve(@byte_count())
-  for chunk in @chunks() { out.add(chunk) }
+  for chunk in @chunks() {
+    invariant out.bytes + _rest.rest() == @bytes()
+    decreases _rest.rest().size
+
+    out.add(chunk)
+  }
+
   out
 }
 
 // Two ropes are equal if their texts are, wherever their chunks end.
 Rope is Equal {
   fn equals(self, other: Rope) -> Bool {
+    claim result == (@bytes() == other.bytes())
+    claim never panics
+    claim terminates
+
     if @counts() != other.counts() { return false }
 
     var theirs = other.chunks(), unmatched: [u8] = []
+    spec var done = 0
     for chunk in @chunks() {
+      invariant 0 <= done <= @bytes().size and @bytes()[..done] == other.bytes()[..done]
+      invariant _rest.rest() == @bytes()[done..]
+        and unmatched + theirs.rest() == other.bytes()[done..]
+      decreases _rest.rest().size
+
+      spec end = done + chunk.size
       var rest = chunk.bytes
       while not rest.is_empty() {
+        invariant 0 <= done <= end and @bytes()[..done] == other.bytes()[..done]
+        invariant rest == @bytes()[done..end] and unmatched + theirs.rest() == other.bytes()[done..]
+        decreases rest.size
+
         if unmatched.is_empty() {
           unmatched = (theirs.next() else panic("the sizes match")).bytes
         }
 
         size = min(rest.size, unmatched.size)
+        prove rest[..size] == @bytes()[done..done + size]
+        prove unmatched[..size] == other.bytes()[done..done + size]
         if rest[..size] != unmatched[..size] { return false }
         rest = rest[size..]
         unmatched = unmatched[size..]
+        spec done += size
       }
     }
 
@@ -104,19 +148,25 @@ Rope is Equal {
 
 // Copies a string into a new rope.
 pub fn Rope.new(text: Str = "") -> Rope {
-  tested claim result.bytes() == text.bytes
+  claim result.bytes() == text.bytes
+  claim never panics except ["deep recursion"]
+  claim terminates
 
   Rope { state: :settled(Tree.of(text)) }
 }
 
 pub fn Rope.byte_count(self) -> Int {
-  tested claim result == @bytes().size
+  claim result == @bytes().size
+  claim never panics
+  claim terminates
 
   @counts().bytes
 }
 
 pub fn Rope.char_count(self) -> Int {
-  tested claim result == chars_in(@bytes())
+  claim result == chars_in(@bytes())
+  claim never panics
+  claim terminates
 
   @counts().chars
 }
@@ -124,23 +174,40 @@ pub fn Rope.char_count(self) -> Int {
 // One more than the number of line breaks. So an empty rope has one line, and a rope that ends with
 // a break has an empty last line.
 pub fn Rope.line_count(self) -> Int {
-  tested claim result == breaks_in(@bytes()) + 1
+  claim result == breaks_in(@bytes()) + 1
+  claim never panics
+  claim terminates
 
   @counts().breaks + 1
 }
 
-pub fn Rope.is_empty(self) -> Bool { @byte_count() == 0 }
+pub fn Rope.is_empty(self) -> Bool {
+  claim result == (@bytes().size == 0)
+  claim never panics
+  claim terminates
+
+  @byte_count() == 0
+}
 
 // Walks the text in order without copying it. Each chunk is one or more whole characters. Where
 // chunks end depends on how the rope was made, and may be between a CR and its LF.
-pub fn Rope.chunks(self) -> Chunks { Chunks { rope: self, byte: 0 } }
+pub fn Rope.chunks(self) -> Chunks {
+  claim result.rest() == @bytes()
+  claim never panics
+  claim terminates
+
+  Chunks { rope: self, byte: 0 }
+}
 
 // Returns a version with `text` inserted at a byte position.
 pub inline fn Rope.insert(take self, at: Int, text: Str) -> Rope fails Error {
   spec was = (old self).bytes()
 
-  tested claim succeeds == (was.is_boundary(at) and was.size + text.size <= max_bytes)
-  tested claim if succeeds { result.bytes() == was[..at] + text.bytes + was[at..] }
+  claim succeeds == (was.is_boundary(at) and was.size + text.size <= max_bytes)
+  claim if succeeds { result.bytes() == was[..at] + text.bytes + was[at..] }
+  claim if fails error { error.is_for_edit(was, at, at) }
+  claim never panics except ["deep recursion"]
+  claim terminates
 
   match take @state {
     :drafted(draft) if draft.can_extend(at, text) => {
@@ -155,8 +222,11 @@ pub inline fn Rope.insert(take self, at: Int, text: Str) -> Rope fails Error {
 pub inline fn Rope.delete(take self, start: Int, end: Int) -> Rope fails Error {
   spec was = (old self).bytes()
 
-  tested claim succeeds == is_range(was, start, end)
-  tested claim if succeeds { result.bytes() == was[..start] + was[end..] }
+  claim succeeds == is_range(was, start, end)
+  claim if succeeds { result.bytes() == was[..start] + was[end..] }
+  claim if fails error { error.is_for_range(was, start, end) }
+  claim never panics except ["deep recursion"]
+  claim terminates
 
   match take @state {
     :drafted(draft) if draft.ends_with_keys(start, end) => Rope {
@@ -170,9 +240,12 @@ pub inline fn Rope.delete(take self, start: Int, end: Int) -> Rope fails Error {
 pub fn Rope.replace(take self, start: Int, end: Int, text: Str) -> Rope fails Error {
   spec was = (old self).bytes()
 
-  tested claim succeeds
+  claim succeeds
     == (is_range(was, start, end) and was.size - (end - start) + text.size <= max_bytes)
-  tested claim if succeeds { result.bytes() == was[..start] + text.bytes + was[end..] }
+  claim if succeeds { result.bytes() == was[..start] + text.bytes + was[end..] }
+  claim if fails error { error.is_for_edit(was, start, end) }
+  claim never panics except ["deep recursion"]
+  claim terminates
 
   (from, to) = @range(start, end)
   check_room(@byte_count() - (end - start), text.size)
@@ -191,8 +264,11 @@ pub fn Rope.replace(take self, start: Int, end: Int, text: Str) -> Rope fails Er
 // Returns the text from byte `start` up to but not including byte `end`. It isn't copied, so the
 // result keeps alive each block, of up to 64 KB, that it has a part of.
 pub fn Rope.slice(self, start: Int, end: Int) -> Rope fails Error {
-  tested claim succeeds == is_range(@bytes(), start, end)
-  tested claim if succeeds { result.bytes() == @bytes()[start..end] }
+  claim succeeds == is_range(@bytes(), start, end)
+  claim if succeeds { result.bytes() == @bytes()[start..end] }
+  claim if fails error { error.is_for_range(@bytes(), start, end) }
+  claim never panics except ["deep recursion"]
+  claim terminates
 
   (from, to) = @range(start, end)
   part = match @state {
@@ -205,8 +281,8 @@ pub fn Rope.slice(self, start: Int, end: Int) -> Rope fails Error {
 
 // Returns the text of a line, with its line break if it has one.
 pub inline fn Rope.line(self, line: Int) -> Rope fails Error {
-  tested claim succeeds == (0 <= line <= breaks_in(@bytes()))
-  tested claim if succeeds {
+  claim succeeds == (0 <= line <= breaks_in(@bytes()))
+  claim if succeeds {
     any from in 0..=@bytes().size {
       any to in from..=@bytes().size {
         is_line(@bytes(), line, from, to) and result.bytes() == @bytes()[from..to]
@@ -214,7 +290,12 @@ pub inline fn Rope.line(self, line: Int) -> Rope fails Error {
     }
   }
 
+  claim if fails error { error.is_out_of_range(line, breaks_in(@bytes())) }
+  claim never panics except ["deep recursion"]
+  claim terminates
+
   check_position(line, @line_count() - 1)
+  proof line_of_is_line(@bytes(), line)
   part = match @state {
     :settled(tree) => tree.line(line)
     :drafted(draft) => draft.line(line)
@@ -227,7 +308,10 @@ pub inline fn Rope.line(self, line: Int) -> Rope fails Error {
 pub fn Rope.concat(take self, take other: Rope) -> Rope fails Error {
   spec joined = (old self).bytes() + (old other).bytes()
 
-  tested claim if joined.size > max_bytes { fails } else { succeeds and result.bytes() == joined }
+  claim if joined.size > max_bytes { fails } else { succeeds and result.bytes() == joined }
+  claim if fails { fails :too_large }
+  claim never panics except ["deep recursion"]
+  claim terminates
 
   check_room(@byte_count(), other.byte_count())
 
@@ -241,61 +325,83 @@ pub fn Rope.concat(take self, take other: Rope) -> Rope fails Error {
 
 // Returns the number of characters before a byte position.
 pub fn Rope.byte_to_char(self, byte: Int) -> Int fails Error {
-  tested claim succeeds == @bytes().is_boundary(byte)
-  tested claim if succeeds { result == chars_in(@bytes()[..byte]) }
+  claim succeeds == @bytes().is_boundary(byte)
+  claim if succeeds { result == chars_in(@bytes()[..byte]) }
+  claim if fails error { error.is_for_byte(@bytes(), byte) }
+  claim never panics
+  claim terminates
 
   @before_byte(byte).chars
 }
 
 // Returns the line that a byte position is on. A line break is part of the line that it ends.
 pub fn Rope.byte_to_line(self, byte: Int) -> Int fails Error {
-  tested claim succeeds == @bytes().is_boundary(byte)
-  tested claim if succeeds { result == breaks_in(@bytes()[..byte]) }
+  claim succeeds == @bytes().is_boundary(byte)
+  claim if succeeds { result == breaks_in(@bytes()[..byte]) }
+  claim if fails error { error.is_for_byte(@bytes(), byte) }
+  claim never panics
+  claim terminates
 
   @before_byte(byte).breaks
 }
 
 // Returns the number of bytes before a character position.
 pub inline fn Rope.char_to_byte(self, char: Int) -> Int fails Error {
-  tested claim succeeds == (0 <= char <= chars_in(@bytes()))
-  tested claim if succeeds { is_char_start(@bytes(), char, result) }
+  claim succeeds == (0 <= char <= chars_in(@bytes()))
+  claim if succeeds { is_char_start(@bytes(), char, result) }
+  claim if fails error { error.is_out_of_range(char, chars_in(@bytes())) }
+  claim never panics
+  claim terminates
 
   @before_char(char).bytes
 }
 
 // Returns the line that a character position is on.
 pub inline fn Rope.char_to_line(self, char: Int) -> Int fails Error {
-  tested claim succeeds == (0 <= char <= chars_in(@bytes()))
-  tested claim if succeeds {
+  claim succeeds == (0 <= char <= chars_in(@bytes()))
+  claim if succeeds {
     any byte in 0..=@bytes().size {
       is_char_start(@bytes(), char, byte) and result == breaks_in(@bytes()[..byte])
     }
   }
+
+  claim if fails error { error.is_out_of_range(char, chars_in(@bytes())) }
+  claim never panics
+  claim terminates
 
   @before_char(char).breaks
 }
 
 // Returns the byte position at which a line starts.
 pub inline fn Rope.line_to_byte(self, line: Int) -> Int fails Error {
-  tested claim succeeds == (0 <= line <= breaks_in(@bytes()))
-  tested claim if succeeds { is_line_start(@bytes(), line, result) }
+  claim succeeds == (0 <= line <= breaks_in(@bytes()))
+  claim if succeeds { is_line_start(@bytes(), line, result) }
+  claim if fails error { error.is_out_of_range(line, breaks_in(@bytes())) }
+  claim never panics
+  claim terminates
 
   @before_line(line).bytes
 }
 
 // Returns the character position at which a line starts.
 pub inline fn Rope.line_to_char(self, line: Int) -> Int fails Error {
-  tested claim succeeds == (0 <= line <= breaks_in(@bytes()))
-  tested claim if succeeds {
+  claim succeeds == (0 <= line <= breaks_in(@bytes()))
+  claim if succeeds {
     any byte in 0..=@bytes().size {
       is_line_start(@bytes(), line, byte) and result == chars_in(@bytes()[..byte])
     }
   }
 
+  claim if fails error { error.is_out_of_range(line, breaks_in(@bytes())) }
+  claim never panics
+  claim terminates
+
   @before_line(line).chars
 }
 
 fn Rope.into_tree(take self) -> Tree {
+  claim result.holds((old self).bytes())
+
   match take @state {
     :settled(tree) => tree
     :drafted(draft) => draft.settle()
@@ -303,6 +409,8 @@ fn Rope.into_tree(take self) -> Tree {
 }
 
 inline fn Rope.counts(self) -> Counts {
+  claim result.is_all(@bytes()) and result.bytes <= max_bytes
+
   match @state {
     :settled(tree) => tree.counts
     :drafted(draft) => draft.counts
@@ -311,12 +419,19 @@ inline fn Rope.counts(self) -> Counts {
 
 // Returns the whole text if it's in one piece, as a line usually is.
 inline fn Rope.only_chunk(self) -> Str? {
+  claim if result is some(text) { text.bytes == @bytes() }
+  claim never panics
+
   :settled(tree) = @state else return none
   :chunk(chunk) = tree.root else return none
   chunk.text(0, tree.counts.bytes)
 }
 
 inline fn Rope.before_byte(self, byte: Int) -> Counts {
+  claim succeeds == @bytes().is_boundary(byte)
+  claim if succeeds { result.bytes == byte and is_position(result, @bytes()) }
+  claim if fails error { error.is_for_byte(@bytes(), byte) }
+
   check_position(byte, @byte_count())
   counts = match @state {
     :settled(tree) => tree.before_byte(byte)
@@ -373,4 +488,41 @@ pub spec fn is_range(text: [u8], start: Int, end: Int) -> Bool {
 pub spec fn is_line(text: [u8], line: Int, start: Int, end: Int) -> Bool {
   is_line_start(text, line, start)
     and if line == breaks_in(text) { end == text.size } else { is_line_start(text, line + 1, end) }
+}
+
+// The text that a walk has yet to yield.
+pub spec fn Chunks.rest(self) -> [u8] { @rope.bytes()[@byte..] }
+
+// These say which Error a refused call fails with.
+
+pub spec fn Error.is_out_of_range(self, position: Int, last: Int) -> Bool {
+  self is :out_of_range(range) and range.position == position and range.last == last
+}
+
+pub spec fn Error.is_for_byte(self, text: [u8], byte: Int) -> Bool {
+  if 0 <= byte <= text.size {
+    self is :inside_char(at) and at == byte
+  } else {
+    @is_out_of_range(byte, text.size)
+  }
+}
+
+// A range's start is reported first, then its end, and then their order.
+pub spec fn Error.is_for_range(self, text: [u8], start: Int, end: Int) -> Bool {
+  if not text.is_boundary(start) { return @is_for_byte(text, start) }
+  if not text.is_boundary(end) { return @is_for_byte(text, end) }
+  self is :backwards(range) and range.start == start and range.end == end
+}
+
+pub spec fn Error.is_for_edit(self, text: [u8], start: Int, end: Int) -> Bool {
+  if is_range(text, start, end) { self is :too_large } else { @is_for_range(text, start, end) }
+}
+
+proof fn line_of_is_line(text: [u8], line: Int) {
+  spec start = start_of_line(text, line)
+  spec end = start_of_line(text, line + 1)
+
+  require 0 <= line <= breaks_in(text)
+
+  claim start <= end and is_line(text, line, start, end) and line_of(text, line) == text[start..end]
 }
