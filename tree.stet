@@ -418,6 +418,7 @@ inline fn Tree.find(self, unit: Unit, position: Int, purpose: Purpose) -> Place 
     decreases spot.height
 
     index = node.find(unit, offset)
+    start = node.before(index)
     proof {
       node_is_counted(node, spot)
       child_is_part(node, spot, index)
@@ -425,16 +426,16 @@ inline fn Tree.find(self, unit: Unit, position: Int, purpose: Purpose) -> Place 
         @text(),
         true_passed,
         node.text(),
-        node.start(index),
-        true_passed.plus(node.start(index)),
+        start,
+        true_passed.plus(start),
         node.entry(index).text(),
       )
     }
 
     spec spot = spot.child(index, node.size())
-    true_passed = proof_only(true_passed.plus(node.start(index)))
-    if purpose.reads_passed { passed = passed.plus(node.before(index)) }
-    offset -= node.before(index).get(unit)
+    true_passed = proof_only(true_passed.plus(start))
+    if purpose.reads_passed { passed = passed.plus(start) }
+    offset -= start.get(unit)
     match node.children {
       :nodes(nodes) => node = nodes[index].value
       :chunks(chunks) => {
