@@ -1,6 +1,6 @@
 import ./helpers { Style, sample }
 
-// Generated ropes are tiny, so this gives the round trips one with a node, and one with a draft.
+// This gives the round trips a rope with a node, and one with a draft.
 test "positions come back from a round trip" {
   text = sample(each(Style.all), 2500)
   joined = Rope(text).concat(Rope(text))
@@ -14,4 +14,12 @@ test "positions come back from a round trip" {
     expect char_round_trip(rope, char) == char
     expect byte_round_trip(rope, rope.char_to_byte(char)) == rope.char_to_byte(char)
   }
+}
+
+test "no text is lost by undoing an edit or by saving" {
+  text = sample(each(Style.all), 2500)
+  rope = Rope(text).concat(Rope(text)).insert(text.size, "é\n")
+  expect insert_is_undone(rope, each(0, text.size + 2), each("x", text))
+  expect cut_is_undone(rope, text.size + 2, rope.byte_count())
+  expect saved(rope) == "{text}é\n{text}".bytes and counts_chars_as_a_string(rope)
 }
