@@ -214,6 +214,13 @@ test "a refused slice says why" {
   expect rope.slice(3, 1) fails :backwards(Backwards { start: 3, end: 1 })
 }
 
+test "a range that's wrong in several ways reports its start, then its end, then their order" {
+  rope = each(Rope("aéb"), Rope("ab").insert(1, "é"))
+  expect rope.slice(2, 9) fails :inside_char(2)
+  expect rope.delete(9, 2) fails :out_of_range(OutOfRange { position: 9, last: 4 })
+  expect rope.replace(3, 2, "x") fails :inside_char(2)
+}
+
 // Positions on and beside the ends of chunks and branches, in a new rope of 160,000 ASCII bytes.
 const edges: List<Int> = [
   0, 1, 2047, 2048, 2049, 20_000, 30_719, 30_720, 30_721, 61_440, 159_999, 160_000,
