@@ -441,6 +441,7 @@ inline fn Node.splice_in_child(
     chunk_text(added, size),
   )
 
+  // allow(deep-input): this recurses for each level, and a tree has at most `max_height` of them.
   outcome = @nodes()[index].edit_value(it => it.splice(from, to, added, size, below))
   if outcome is :declined { return :declined }
 
@@ -794,6 +795,7 @@ fn Node.mend(edit self, seam: Int, spot: ProofOnly<Spot>) {
   inner = @nodes()[seam - 1].size()
   both = inner + @nodes()[seam].size()
   if both < roomy and @size() > 2 {
+    // allow(deep-input): this recurses for each level, and a tree has at most `max_height` of them.
     @mend_thin(seam - 1, inner, both, spot)
   } else if both <= max_children {
     @merge(seam - 1, inner, spot)

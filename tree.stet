@@ -69,6 +69,8 @@ fn rooted(take node: Frozen<Node>, height: Int) -> Tree {
     :chunks([chunk]) => Tree { counts: node.counts(), root: :chunk(chunk) }
     :nodes(_) if node.children_fit_in_one() => {
       var top = node.into_owned()
+
+      // allow(deep-input): each call drops a level, and a tree has at most `max_height` of them.
       rooted(top.merge_all(proof_only(Spot.root(height))), height - 1)
     }
     else => Tree { counts: node.counts(), root: :branch(Branch { node, height }) }
