@@ -7,9 +7,9 @@ part proofs/chunk
 
 import masks
 import ./counts {
-  Counts, Unit, boundary_in_part, breaks_in, chars_in, count_chars, find_break, find_char, has_part,
-  is_byte_position, is_line_position, is_position, is_span, line_of, line_is_between, mask_counts,
-  position_in_part, positions_are_ordered, span_is_part,
+  Counts, Unit, breaks_in, chars_in, count_chars, find_break, find_char, has_part, is_byte_position,
+  is_line_position, is_position, is_span, line_is_between, line_of, mask_counts, position_in_part,
+  span_is_part,
 }
 
 // The most bytes in a block. Every offset inside one fits in a u16.
@@ -208,7 +208,6 @@ inline fn note_breaks(
     spec passed = past_first_bit(rest)
     rest = masks.clear_first_set_bit(rest)
 
-    prove are_breaks(found, breaks_in(text[..at + passed]) - earlier, earlier, text)
     if rest == 0 {
       proof no_breaks_between(rest, text, at, passed, 64)
       break
@@ -236,8 +235,6 @@ fn Guide.of(breaks: [Break], size: Int) -> Guide {
 
   var guide = Guide { shift: u8(u64(breaks.size / guide_size).bit_width()) }
   for k in 1..=guide_size {
-    invariant breaks.size >> guide.shift < guide_size
-
     line = k << guide.shift
     guide.starts[k] = if breaks.get(line - 1) is some(found) {
       found.byte
@@ -324,7 +321,6 @@ pub inline fn Chunk.line(self, n: u16, size: ProofOnly<Counts>) -> (Chunk, Count
   // The caller is about to read the line, so that wait for memory can overlap the one for its
   // breaks.
   line = Int(@start.breaks) + n
-  proof shift_keeps_order(line, @block.breaks.size, guide.shift)
   guess = guide.guess(line)
   for k in 0..8 { @block.text.bytes.prefetch(guess - 128 + 64 * k) }
 
@@ -355,7 +351,6 @@ fn Chunk.scan_line(self, n: Int, size: ProofOnly<Counts>) -> (Chunk, Counts) {
   claim terminates
 
   start = @scan_through_break(n - 1, size)
-  proof positions_are_ordered(@bytes(size.bytes), start, size)
   var line = copy self
   line.skip(start)
   spec rest = size.minus(start)
@@ -363,10 +358,8 @@ fn Chunk.scan_line(self, n: Int, size: ProofOnly<Counts>) -> (Chunk, Counts) {
 
   counts = line.scan_through_break(0, proof_only(rest))
   proof {
-    span_is_part(@bytes(size.bytes), start, size)
     position_in_part(@bytes(size.bytes), start, line.bytes(rest.bytes), counts, start.plus(counts))
     line_is_between(@bytes(size.bytes), n, start, start.plus(counts))
-    span_is_chunk(self, size, start, start.plus(counts), line, counts)
   }
 
   (line, counts)
@@ -435,7 +428,6 @@ inline fn Chunk.line_start(self, unit: Unit, position: Int, size: Counts) -> Cou
     prove first < last by {
       listed_break_is_in_chunk(self, size, 0)
       listed_break_is_in_chunk(self, size, high - 1)
-      positions_are_ordered(@bytes(size.bytes), @after_listed(0), @after_listed(high - 1))
     }
 
     guess = (position - first) * high / (last - first)
@@ -445,7 +437,6 @@ inline fn Chunk.line_start(self, unit: Unit, position: Int, size: Counts) -> Cou
   }
 
   passed = low + breaks[low..high].partition_point(found => found.get(unit) < position)
-  prove passed == 0 or breaks[passed - 1].get(unit) < position
   if passed == 0 { Counts {} } else { @through_break(passed - 1, proof_only(size)) }
 }
 

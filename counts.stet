@@ -98,11 +98,9 @@ inline fn count_last(text: [u8], start: Int, matches: fn(u8) -> Bool) -> Int {
 
     at = min(start + 16 * quarter, text.size - 16)
     mask = masks.bitmask_x16(k => matches(text[at + k]))
-    proof bits_are_added(found, mask, at - text.size + 64)
     found |= u64(mask) << (at - text.size + 64)
   }
 
-  proof bits_are_dropped(found, start - text.size + 64)
   proof mask_counts(found >> (start - text.size + 64), text[start..], matches)
   (found >> (start - text.size + 64)).count_ones()
 }

@@ -8,10 +8,10 @@ part proofs/draft
 
 import ./chunk { max_block, max_scan }
 import ./counts {
-  Counts, breaks_in, chars_in, find_break, find_char, edit_keeps_sides, has_part, agree_up_to,
-  span_is_part, is_byte_position, is_line_position, is_piece, is_position, is_span, line_in_head,
-  line_in_tail, line_is_between, line_of, others_are_ordered, position_in_part, position_in_tail,
-  share_head, share_tail, spliced, tail_is_shared,
+  Counts, agree_up_to, breaks_in, chars_in, edit_keeps_sides, find_break, find_char, has_part,
+  is_byte_position, is_line_position, is_piece, is_position, is_span, line_in_head, line_in_tail,
+  line_is_between, line_of, others_are_ordered, position_in_part, position_in_tail, share_head,
+  share_tail, span_is_part, spliced,
 }
 import ./tree { Tree, join }
 
@@ -47,7 +47,6 @@ inline fn Draft.cursor(self) -> Counts {
   claim result == @at_cursor()
   claim never panics
 
-  proof draft_is_sound(self)
   @typed.end.plus(key_counts(@keys.size))
 }
 
@@ -106,7 +105,6 @@ inline fn last_line_start(text: Str, end: Counts, whole: ProofOnly<List<u8>>) ->
 
   if text.bytes.last() == '\n' { return end }
   last = text.bytes.find_last('\n') else panic("the text has a break")
-  prove text.is_boundary(last + 1) and breaks_in(text.bytes[last + 1..]) == 0
   start_of(text.bytes[last + 1..], end, whole)
 }
 
@@ -117,8 +115,6 @@ inline fn start_of(text: [u8], end: Counts, whole: ProofOnly<List<u8>>) -> Count
   claim never panics
   claim terminates
 
-  proof unfold is_position(end, whole)
-  prove whole[..end.bytes] == whole[..end.bytes - text.size] + text
   end.minus(Counts.of(text))
 }
 
@@ -192,8 +188,6 @@ pub inline fn Draft.ends_with_keys(self, start: Int, end: Int) -> Bool {
 
   claim never panics
 
-  proof draft_has_parts(self)
-  proof if @has_keys(start - @typed.end.bytes) { key_is_position(self, start - @typed.end.bytes) }
   @typed.end.bytes <= start <= end and end == @cursor().bytes
 }
 
@@ -291,7 +285,6 @@ fn Draft.run_on(take self, start: Counts, end: Counts, text: Str) -> Draft {
     gathered.add(@text_at(first.bytes + gathered.size))
   }
 
-  proof run_is_gathered(self, first.bytes)
   Draft.new(site.tree.replace(first, site.end, Tree.of(gathered)), start, end, text)
 }
 
@@ -323,7 +316,6 @@ pub fn Draft.settle(take self) -> Tree {
   claim terminates
 
   proof draft_has_parts(self)
-  proof unfold @text()
   (text, cursor) = (@added_text(@added_size()), @cursor())
   Typed { site, .. } = (take @typed).into_owned()
   Site { tree, start, end, .. } = site.into_owned()
@@ -372,7 +364,6 @@ pub inline fn Draft.before_byte(self, byte: Int) -> Counts? {
   claim never panics
   claim terminates
 
-  proof draft_is_sound(self)
   key = byte - @typed.end.bytes
   proof if @has_keys(key) { key_is_position(self, key) }
   if 0 <= key <= @keys.size { @typed.end.plus(key_counts(key)) } else { @search_byte(byte) }
@@ -389,7 +380,6 @@ fn Draft.search_byte(self, byte: Int) -> Counts? {
   (site, cursor) = (@typed.site.value, @cursor())
   if byte < site.start.bytes { return site.tree.before_byte(byte) }
   if byte > cursor.bytes {
-    proof tail_is_shared(@text(), cursor, site.tree.text(), site.end, byte, byte)
     return @in_draft(try site.tree.before_byte(byte - cursor.bytes + site.end.bytes))
   }
 
@@ -407,7 +397,6 @@ pub inline fn Draft.before_char(self, char: Int) -> Counts {
   claim never panics
   claim terminates
 
-  proof draft_is_sound(self)
   key = char - @typed.end.chars
   proof if @has_keys(key) { key_is_position(self, key) }
   if 0 <= key <= @keys.size { @typed.end.plus(key_counts(key)) } else { @search_char(char) }
@@ -516,7 +505,6 @@ pub fn Draft.slice(self, start: Counts, end: Counts) -> Tree {
   claim terminates
 
   proof draft_has_parts(self)
-  proof range_has_pieces(self, start.bytes, end.bytes)
   (site, cursor) = (@typed.site.value, @cursor())
   if end.bytes <= site.start.bytes { return site.tree.slice(start, end) }
   if start.bytes >= cursor.bytes { return site.tree.slice(@in_tree(start), @in_tree(end)) }
@@ -539,9 +527,7 @@ pub fn Draft.text_at(self, byte: Int) -> Str {
   proof draft_has_parts(self)
   (site, cursor) = (@typed.site.value, @cursor())
   if byte >= cursor.bytes {
-    proof tail_is_shared(@text(), cursor, site.tree.text(), site.end, byte, byte)
     piece = site.tree.text_at(byte - cursor.bytes + site.end.bytes)
-    proof tail_is_shared(@text(), cursor, site.tree.text(), site.end, byte, byte + piece.size)
     return piece
   }
 

@@ -9,7 +9,7 @@ part proofs/cuts, proofs/entries, proofs/growth, proofs/seams
 import ./chunk { Chunk, joined, span_is_chunk }
 import ./counts {
   Counts, Unit, counts_add_up, has_part, is_position, is_span, positions_are_ordered, span_in_part,
-  span_is_part, splice_in_part, spliced, texts_are_parts,
+  splice_in_part, spliced,
 }
 import ./starts { Starts, max_children }
 
@@ -196,13 +196,11 @@ pub simd fn Node.part(self, start: Counts, end: Counts, spot: ProofOnly<Spot>) -
   proof node_is_counted(self, spot)
   first = @find(:bytes, start.bytes)
   last = @find(:bytes, end.bytes - 1)
-  prove first <= last by { unfold @starts.is_ordered(@size()) }
+  prove first <= last
   var node = @empty_sibling(room: last + 1 - first)
   node.add_part(self, first, last, start, end, spot)
   proof {
     text_is_in_entries(node)
-    prove node.entries()[0..] == node.entries()
-    unfold @is_sound(spot)
     run_is_counted(self, spot, 0, first)
     run_is_counted(self, spot, last + 1, @size())
   }
@@ -312,7 +310,6 @@ inline fn Children.add_part(
     :nodes(given) => {
       edit nodes = @as_nodes()
       head_end = if first == last { end } else { source.before(first + 1) }
-      prove source.start(first).until(head_end) == source.within(first, end)
       nodes.push(
         share_part(
           given[first],
@@ -322,21 +319,14 @@ inline fn Children.add_part(
           proof_only(spot.child(first, source.size())),
         )
       )
-      prove Child.node(nodes[kept]).is_trimmed(source, first, start, end, spot)
       if first < last {
         for done, node in given[first + 1..last] {
           invariant nodes.size == kept + 1 + done
-          invariant every k in 0..kept { (old self).get(k) == Child.node(nodes[k]) }
-          invariant every k in kept..nodes.size {
-            Child.node(nodes[k]).is_trimmed(source, first + k - kept, start, end, spot)
-          }
 
           proof inner_child_is_kept(source, spot, first + 1 + done, start, end)
           nodes.push(node)
         }
 
-        prove source.within(last, start) == Counts {}
-        prove source.within(last, end) == source.start(last).until(end)
         nodes.push(
           share_part(
             given[last],
@@ -524,7 +514,6 @@ inline fn Node.rebuilt(
   var node = @empty_sibling(room: seam + Int(added is not none) + @size() - last)
   if seam > 0 { node.add_part(self, 0, seam - 1, Counts {}, start, spot) }
   spec head = node.entries()
-  prove head[0..] == head
   proof run_has_edge(head, @spot_of_part(Counts {}, start, spot), Spot { ..spot, is_last: true })
   prove text_in(head) == @text()[..start.bytes] and node.total().bytes == start.bytes
 
@@ -534,7 +523,6 @@ inline fn Node.rebuilt(
     chunk_is_added(head, Spot { ..spot, is_last: true }, chunk, size)
   }
 
-  prove are_sound(left, Spot { ..spot, is_last: true })
   prove text_in(left) == @text()[..start.bytes] + chunk_text(added, size)
 
   if last < @size() { node.add_part(self, last, @size() - 1, end, @counts(), spot) }
@@ -543,7 +531,6 @@ inline fn Node.rebuilt(
     run_has_edge(tail, @spot_of_part(end, @total(), spot), Spot { ..spot, is_first: true })
     prove text_in(tail) == @text()[end.bytes..] and node.entries() == left + tail
     sides_are_joined(left, tail, spot)
-    unfold spliced(@text(), start.bytes, end.bytes, chunk_text(added, size))
   }
 
   node
@@ -569,7 +556,6 @@ fn Node.split_and_splice(
 
   middle = max_children / 2
   kept = if start.bytes < @before(middle).bytes < end.bytes { middle + 2 } else { middle }
-  prove not start.bytes < @start(kept).bytes < end.bytes by { unfold @starts.is_ordered(@size()) }
   var half = @empty_sibling()
   divide(edit self, edit half, kept)
   proof {
@@ -581,14 +567,8 @@ fn Node.split_and_splice(
 
   offset = @counts()
   outcome = if end.bytes <= offset.bytes {
-    prove @has_room_for(start, end)
     @splice(start, end, added, size, proof_only(spot.left()))
   } else {
-    prove every k in 0..=half.size() {
-      half.start(k).bytes == (old self).start(kept + k).bytes - offset.bytes
-    }
-
-    prove half.has_room_for(offset.until(start), offset.until(end))
     half.splice(start.minus(offset), end.minus(offset), added, size, proof_only(spot.right()))
   }
 
@@ -666,7 +646,6 @@ pub fn Node.attach(
     @nodes()[edge].edit_value(it => it.attach(side, depth - 1, counts, edit subtree, below))
   proof child_has_grown(old self, self, spot, edge, overflow, side, grown)
   @recount(edge)
-  proof node_is_its_entries(self, spot)
   @add_or_overflow(side, try overflow, spot)
 }
 
@@ -690,7 +669,6 @@ inline fn Node.add_or_overflow(
 
   var beside = @empty_sibling()
   beside.add(side, node.counts(), :node(node))
-  prove side.add(@entries(), beside.entries()) == all
   proof if side is :front {
     halves_are_sound(beside, self, spot)
   } else {
@@ -728,7 +706,6 @@ inline fn Node.attach_here(
 
   proof {
     node_is_its_entries(old self, spot)
-    prove side.add(@entries(), beside.entries()) == (old self).entries()
     if side is :front {
       halves_are_sound(beside, self, spot)
     } else {
@@ -768,7 +745,6 @@ pub fn Node.add_and_mend(
 
   proof edges_meet(self, spot, side, added)
   @add(side, counts, child)
-  proof text_is_in_entries(self)
   @mend(if side is :front { 1 } else { @size() - 1 }, spot)
 }
 
@@ -786,7 +762,6 @@ fn Node.mend(edit self, seam: Int, spot: ProofOnly<Spot>) {
 
   if @children is :chunks(_) {
     proof chunks_are_sound_anywhere(@entries(), spot, seam, spot)
-    proof node_is_its_entries(self, spot)
     return @fuse(seam - 1, seam + 1, @size() - 2, spot)
   }
 
@@ -853,12 +828,10 @@ fn mend_between_full(edit left: Node, edit right: Node, spot: ProofOnly<Spot>) {
 
   proof middle_has_seam(all, spot, max_children, from, to)
   middle.mend(roomy / 2, proof_only(spot.left().right()))
-  spec mended = all[..from] + middle.entries() + all[to..]
   proof middle_is_mended(all, spot, max_children, from, to, middle)
 
   divide(edit left, edit middle, max_children)
   divide(edit middle, edit right, 0)
-  prove left.entries() + right.entries() == mended
   proof halves_are_sound(left, right, spot)
 }
 
@@ -872,8 +845,6 @@ fn Node.fuse(edit self, first: Int, last: Int, keep: Int, spot: ProofOnly<Spot>)
   claim terminates
 
   for index in reverse max(first, 1)..min(last, @size() - 1) + 1 {
-    invariant @holds((old self).text(), spot) and @total() == (old self).total()
-    invariant min(keep, (old self).size()) <= @size() <= (old self).size()
     invariant index <= max(@size(), first)
 
     if @before(index + 1).bytes - @before(index - 1).bytes <= max_fused and @size() > keep {
@@ -978,7 +949,6 @@ inline fn absorb(edit left: Node, edit right: Node, seam: Int?, spot: ProofOnly<
   claim terminates
 
   divide(edit left, edit right, left.size() + right.size())
-  prove left.entries() == all
   if seam is some(at) { left.mend(at, spot) }
 }
 
@@ -1026,7 +996,6 @@ inline fn mend_pair(
   divide(edit left, edit right, kept)
   proof {
     entries_split(all, spot, seam, kept)
-    node_is_its_entries(left, spot.left())
     node_is_its_entries(right, spot.right())
   }
 
@@ -1103,17 +1072,9 @@ inline fn divide_items<T: Owned>(edit left: List<T>, edit right: List<T>, kept: 
   left.reserve_exact(max(0, kept - left.size))
   right.reserve_exact(max(0, left.size - kept))
   if kept == left.size + right.size { return left.append(right.take()) }
-  while left.size < kept {
-    invariant identical(left + right, all)
+  while left.size < kept { left.push(right.remove(0)) }
 
-    left.push(right.remove(0))
-  }
-
-  while left.size > kept {
-    invariant identical(left + right, all) and left.size >= kept
-
-    right.insert(0, left.remove(left.size - 1))
-  }
+  while left.size > kept { right.insert(0, left.remove(left.size - 1)) }
 }
 
 // The claims are written in terms of these definitions, which are never compiled.

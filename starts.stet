@@ -89,8 +89,6 @@ pub inline fn Starts.find(self, unit: Unit, position: Int) -> Int {
   if @wide is not none {
     var index = 0
     while @get(index + 1).get(unit) <= position {
-      invariant 0 <= index < max_children
-      invariant every k in 1..=index { @at(k).get(unit) <= position }
       decreases max_children - index
 
       index += 1
@@ -124,11 +122,7 @@ pub inline fn Starts.copy_from(
   claim @is_copy(old self, to, source, first, last, shift)
   claim never panics
 
-  for k in first..=last {
-    invariant @is_copy(old self, to, source, first, k - 1, shift)
-
-    @set(to + k - first, source.get(k).plus(shift))
-  }
+  for k in first..=last { @set(to + k - first, source.get(k).plus(shift)) }
 }
 
 // Does the same within these starts.

@@ -10,8 +10,7 @@ pub module
 
 import ./chunk { max_scan }
 import ./counts {
-  Counts, breaks_in, chars_in, is_char_start, is_line_position, is_line_start, is_position, is_span,
-  line_of, spliced, start_of_line,
+  Counts, breaks_in, chars_in, is_char_start, is_line_start, is_position, line_of, start_of_line,
 }
 import ./draft { Draft, is_small_edit }
 import ./tree { Tree, join }
@@ -116,6 +115,7 @@ Rope is Equal {
     var theirs = other.chunks(), unmatched: [u8] = []
     spec var done = 0
     for chunk in @chunks() {
+      // The first `done` bytes match, and each walk has the rest of its text still to come.
       invariant 0 <= done <= @bytes().size and @bytes()[..done] == other.bytes()[..done]
       invariant _rest.rest() == @bytes()[done..]
         and unmatched + theirs.rest() == other.bytes()[done..]
@@ -133,8 +133,6 @@ Rope is Equal {
         }
 
         size = min(rest.size, unmatched.size)
-        prove rest[..size] == @bytes()[done..done + size]
-        prove unmatched[..size] == other.bytes()[done..done + size]
         if rest[..size] != unmatched[..size] { return false }
         rest = rest[size..]
         unmatched = unmatched[size..]

@@ -6,13 +6,13 @@ part proofs/tree
 
 import ./chunk { Chunk, joined, max_scan, span_is_chunk }
 import ./counts {
-  Counts, Unit, boundary_in_part, counts_add_up, has_part, is_byte_position, is_line_position,
-  is_piece, is_position, is_span, line_in_part, line_is_between, line_of, part_in_part,
-  position_in_part, positions_are_ordered, slice_in_part, span_in_part, span_is_part, spliced,
+  Counts, Unit, counts_add_up, has_part, is_byte_position, is_line_position, is_piece, is_position,
+  is_span, line_in_part, line_is_between, line_of, part_in_part, positions_are_ordered,
+  span_in_part, spliced,
 }
 import ./node {
-  Child, Entry, Node, Side, Spot, child_is_part, chunk_text, grown_is_sound, is_sound_on_edge,
-  max_fused, node_is_counted, node_is_its_entries, only_child_is_root,
+  Child, Entry, Node, Side, Spot, child_is_part, grown_is_sound, is_sound_on_edge, max_fused,
+  node_is_counted, node_is_its_entries, only_child_is_root,
 }
 
 pub type Tree { pub readonly counts: Counts = Counts {}, pub readonly root: Root = :empty }
@@ -45,6 +45,7 @@ pub fn Tree.of(text: Str) -> Tree {
 
   var tree = Tree {}, rest = text
   while not rest.is_empty() {
+    // The tree has all of the text that comes before `rest`.
     invariant tree.is_sound() and tree.text() + rest.bytes == text.bytes
     decreases rest.size
 
@@ -116,7 +117,6 @@ pub fn join(take left: Tree, take right: Tree) -> Tree {
       right.text(),
       left.counts.plus(right.counts),
     )
-    prove left.counts.plus(right.counts).measure(text.bytes)
     return Tree { counts: left.counts.plus(right.counts), root: :chunk(Chunk.of_short(text)) }
   }
 
@@ -138,7 +138,6 @@ fn Tree.with_shorter(take self, side: Side, take other: Tree) -> Tree {
   claim terminates
 
   proof height_is_logarithmic(self)
-  proof height_is_logarithmic(other)
   text: ProofOnly<List<u8>> = proof_only(side.add(@text(), other.text()))
   (depth, counts) = (@height() - other.height() - 1, other.counts)
   var child: Child? = other.into_child()
@@ -203,7 +202,6 @@ pub simd fn Tree.slice(self, start: Counts, end: Counts) -> Tree {
     invariant node.text()[from.bytes..to.bytes] == wanted
     decreases height
 
-    proof node_is_counted(node, spot)
     index = node.find(:bytes, from.bytes)
     if from.bytes + counts.bytes > node.before(index + 1).bytes { break }
 
@@ -287,7 +285,6 @@ pub fn Tree.replace(take self, start: Counts, end: Counts, take added: Tree) -> 
   proof height_is_logarithmic(self)
   if edit @root is :branch(branch) and added.height() == 0 and start.bytes < @counts.bytes {
     chunk: Chunk? = if added.root is :chunk(only) { only } else { none }
-    prove chunk_text(chunk, added.counts) == added.text()
     spot: ProofOnly<Spot> = proof_only(Spot.root(branch.height))
     match branch.node.edit_value(it => it.splice(start, end, chunk, added.counts, spot)) {
       :done => return @regrown(:back, none, proof_only(edited))
@@ -310,7 +307,6 @@ pub simd fn Tree.before_byte(self, byte: Int) -> Counts? {
   if byte == 0 { return Counts {} }
   if byte == @counts.bytes { return @counts }
   place = @find(:bytes, byte, :position)
-  proof boundary_in_part(@text(), place.passed, place.text(), place.offset)
   place.in_tree(try place.chunk.before_byte(place.offset, place.size), proof_only(@text()))
 }
 
@@ -345,9 +341,6 @@ pub simd fn Tree.text_at(self, byte: Int) -> Str {
   claim terminates
 
   place = @find(:bytes, byte, :walk)
-  proof boundary_in_part(@text(), place.true_passed, place.text(), place.offset)
-  proof boundary_in_part(@text(), place.true_passed, place.text(), place.size.bytes)
-  proof slice_in_part(@text(), place.true_passed, place.text(), place.offset, place.size.bytes)
   place.chunk.text(place.offset, place.size.bytes)
 }
 
@@ -378,7 +371,6 @@ inline fn Place.in_tree(self, position: Counts, text: ProofOnly<List<u8>>) -> Co
   claim if position.bytes > 0 { text[result.bytes - 1] == @text()[position.bytes - 1] }
   claim never panics
 
-  proof position_in_part(text, @passed, @text(), position, @passed.plus(position))
   @passed.plus(position)
 }
 
@@ -395,8 +387,6 @@ inline fn Tree.find(self, unit: Unit, position: Int, purpose: Purpose) -> Place 
   claim never panics
   claim terminates
 
-  proof span_is_part(@text(), Counts {}, @counts)
-  prove has_part(@text(), Counts {}, @text())
   var offset = position, passed = Counts {}, size = @counts
   var true_passed: ProofOnly<Counts> = proof_only(passed)
   var node: read Node = match @root {
@@ -415,6 +405,8 @@ inline fn Tree.find(self, unit: Unit, position: Int, purpose: Purpose) -> Place 
   spec var spot = Spot.root(@height())
   loop {
     invariant node.is_sound(spot) and has_part(@text(), true_passed, node.text())
+
+    // The offset is the same position, counted from the start of this node.
     invariant offset == position - true_passed.get(unit) and 0 <= offset < node.total().get(unit)
     invariant if purpose.reads_passed { passed == true_passed }
     decreases spot.height
@@ -422,7 +414,6 @@ inline fn Tree.find(self, unit: Unit, position: Int, purpose: Purpose) -> Place 
     index = node.find(unit, offset)
     start = node.before(index)
     proof {
-      node_is_counted(node, spot)
       child_is_part(node, spot, index)
       part_in_part(
         @text(),

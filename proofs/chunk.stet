@@ -16,13 +16,8 @@ pub proof fn span_is_chunk(
   claim part.bytes(counts.bytes) == whole.bytes(size.bytes)[start.bytes..end.bytes]
 
   (block, text) = (whole.block.text.bytes, whole.bytes(size.bytes))
-  chunk_is_in_block(whole, size)
   span_is_part(text, start, end)
   position_in_part(block, whole.skipped(), text, start, part.skipped())
-  boundary_in_part(block, whole.skipped(), text, end.bytes)
-  prove part.bytes(counts.bytes) == text[start.bytes..end.bytes]
-  prove is_position(counts, part.bytes(counts.bytes))
-  prove counts.measure(part.bytes(counts.bytes))
 }
 
 proof fn chunk_is_in_block(chunk: Chunk, size: Counts) {
@@ -30,11 +25,6 @@ proof fn chunk_is_in_block(chunk: Chunk, size: Counts) {
   claim chunk.block.is_sound()
   claim has_part(chunk.block.text.bytes, chunk.skipped(), chunk.bytes(size.bytes))
   claim chunk.start.breaks + size.breaks <= breaks_in(chunk.block.text.bytes)
-
-  unfold chunk.has_counts(size)
-  unfold chunk.bytes(size.bytes)
-  unfold chunk.can_read(size.bytes)
-  unfold is_position(chunk.skipped(), chunk.block.text.bytes)
 }
 
 // The chunk's counts through one of its breaks, as the block's list has them.
@@ -61,11 +51,6 @@ proof fn listed_break_is_in_chunk(chunk: Chunk, size: Counts, n: Int) {
   unfold found.is_nth(start.breaks + n, block)
 
   after = start.plus(chunk.after_listed(n))
-  prove block.is_boundary(found.byte + 1)
-  prove is_position(after, block)
-  position_in_part(block, start, text, size, end)
-  positions_are_ordered(block, start, after)
-  positions_are_ordered(block, after, end)
   position_in_part(block, start, text, chunk.after_listed(n), after)
 }
 
@@ -73,11 +58,6 @@ proof fn prefix_keeps_breaks(breaks: [Break], text: [u8], size: Int) {
   require 0 <= size <= text.size, breaks.size == breaks_in(text[..size])
   require are_breaks(breaks, breaks.size, 0, text)
   claim are_breaks(breaks, breaks.size, 0, text[..size])
-
-  prove every n in 0..breaks.size { breaks[n].is_nth(n, text[..size]) } by {
-    unfold breaks[n].is_nth(n, text)
-    prove breaks[n].byte < size
-  }
 }
 
 // A character has at most four bytes.
@@ -89,11 +69,6 @@ proof fn char_ends_soon(text: Str, at: Int) {
     or text.is_boundary(at + 3)
 
   prove text.is_boundary(text.first_bytes(at + 3).size)
-}
-
-proof fn shift_keeps_order(a: Int, b: Int, shift: Int) {
-  require 0 <= a <= b, 0 <= shift < 16
-  claim a >> shift <= b >> shift by { cases shift }
 }
 
 // Whether a mask marks the breaks in the 64 bytes from `at` on, except in the first `passed`.
@@ -131,10 +106,6 @@ proof fn bits_before_first(ends: u64, starts: u64, before: u64) {
   claim before.count_ones() < 64 and (starts & before).count_ones() < 64 by bits
   claim ends == 0 or before.count_ones() == masks.first_set_bit(ends) by bits
   claim ends == 0 or starts & before == low_bits(starts, masks.first_set_bit(ends))
-
-  if ends != 0 {
-    prove before == (u64(1) <<% masks.first_set_bit(ends)) -% 1 by bits
-  }
 }
 
 proof fn low_bits_are_kept(mask: u64, count: Int) {
@@ -157,10 +128,6 @@ proof fn no_breaks_between(ends: u64, text: [u8], at: Int, passed: Int, next: In
   require 0 <= at <= text.size - 64, marks_breaks(ends, text, at, passed)
   require 0 <= passed <= next <= masks.first_set_bit(ends)
   claim breaks_in(text[..at + next]) == breaks_in(text[..at + passed])
-
-  unfold marks_breaks(ends, text, at, passed)
-  prove every k in at + passed..at + next { text[k] != '\n' } by { prove not has_bit(ends, k - at) }
-  prove breaks_in(text[at + passed..at + next]) == 0
 }
 
 // A mask's first bit is the text's next break, and clearing it leaves those after that.

@@ -47,9 +47,7 @@ pub proof fn is_sound_on_edge(entry: Entry, spot: Spot, edge: Spot) {
   decreases max(0, spot.height)
   claim entry.is_sound(edge)
 
-  unfold entry.is_sound(spot)
   if entry.child is :node(node) {
-    unfold node.is_sound(spot)
     (entries, size) = (node.entries(), node.size())
     prove every k in 0..size { entries[k].is_sound(edge.child(k, size)) } by {
       is_sound_on_edge(entries[k], spot.child(k, size), edge.child(k, size))
@@ -64,7 +62,6 @@ proof fn whole_is_part(node: Node, spot: Spot, start: Counts, end: Counts) {
   claim node.is_part(node, start, end, spot)
 
   node_is_counted(node, spot)
-  positions_are_ordered(node.text(), end, node.total())
 }
 
 proof fn range_is_ordered(
@@ -84,11 +81,7 @@ proof fn range_is_ordered(
   }
 
   positions_are_ordered(node.text(), start, end)
-  start_is_ordered(node, spot, first, start)
-  start_is_ordered(node, spot, first + 1, start)
-  start_is_ordered(node, spot, last, end)
   start_is_ordered(node, spot, last + 1, end)
-  unfold node.starts.is_ordered(node.size())
 }
 
 proof fn start_is_ordered(node: Node, spot: Spot, index: Int, position: Counts) {
@@ -167,7 +160,6 @@ proof fn trimmed_is_part(
   claim low < high and entry.text() == source.text()[max(low, start.bytes)..min(high, end.bytes)]
 
   (from, to, whole) = (source.within(index, start), source.within(index, end), source.entry(index))
-  unfold entry.child.is_trimmed(source, index, start, end, spot)
   child_is_part(source, spot, index)
   range_in_child(source, spot, index, start, end)
   if entry.child is :chunk(chunk) and whole.child is :chunk(was) {
@@ -175,7 +167,6 @@ proof fn trimmed_is_part(
   }
 
   if whole.child is :node(was) {
-    if entry == whole { whole_is_part(was, below, from, to) }
     is_sound_on_edge(entry, was.spot_of_part(from, to, below), edge)
   }
 }
@@ -216,6 +207,4 @@ proof fn trimmed_run_is_part(
     trimmed_is_part(run[k], source, spot, first + k, start, end, Spot.root(spot.height - 1))
     text_grows(run, 0, k)
   }
-
-  prove text_in(run[0..run.size - 1 + 1]) == source.text()[start.bytes..end.bytes]
 }

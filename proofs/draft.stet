@@ -4,9 +4,6 @@ part of draft
 proof fn draft_is_sound(draft: Draft) {
   require draft.is_sound()
   claim draft.keeps_rules() and draft.typed.end.bytes + draft.keys.size <= draft.counts.bytes
-
-  unfold draft.is_sound()
-  unfold draft.text()
 }
 
 proof fn text_has_pieces(draft: Draft) {
@@ -17,9 +14,6 @@ proof fn text_has_pieces(draft: Draft) {
 
   claim site.is_sound()
     and draft.text() == was[..site.start.bytes] + draft.added() + was[site.end.bytes..]
-
-  draft_is_sound(draft)
-  unfold draft.text()
 }
 
 proof fn key_is_position(draft: Draft, count: Int) {
@@ -27,14 +21,9 @@ proof fn key_is_position(draft: Draft, count: Int) {
   decreases count
   claim is_position(draft.after_keys(count), draft.text())
 
-  draft_is_sound(draft)
   if count > 0 {
-    before = draft.after_keys(count - 1)
     text_has_pieces(draft)
     key_is_position(draft, count - 1)
-    prove draft.text()[before.bytes] == draft.keys.chars[count - 1]
-    prove draft.text().is_boundary(before.bytes + 1)
-    unfold is_position(before, draft.text())
   }
 }
 
@@ -52,7 +41,7 @@ proof fn typed_text_is_part(draft: Draft) {
   text_has_pieces(draft)
   prove draft.text()[..start.bytes] == was[..start.bytes]
   prove draft.text()[start.bytes..typed.end.bytes] == typed.text.bytes
-  prove is_position(start, draft.text()) by { unfold is_position(start, was) }
+  prove is_position(start, draft.text())
   span_is_part(draft.text(), start, typed.end)
 }
 
@@ -76,7 +65,6 @@ proof fn draft_has_parts(draft: Draft) {
   draft_is_sound(draft)
   typed_text_is_part(draft)
   prove chars_in(draft.keys.bytes()) == draft.keys.size and breaks_in(draft.keys.bytes()) == 0
-  unfold draft.text()
   others_are_ordered(was, site.end)
   edit_keeps_sides(was, site.start, site.end, draft.added(), cursor)
 }
@@ -98,48 +86,4 @@ proof fn site_is_edited(draft: Draft, start: Int, end: Int, more: [u8]) {
       end - cursor + site.end.bytes,
       draft.added()[..kept] + more,
     )
-
-  was = site.tree.text()
-  draft_is_sound(draft)
-  text_has_pieces(draft)
-  prove draft.text()[..start] == was[..min(start, site.start.bytes)] + draft.added()[..kept]
-  prove draft.text()[end..] == was[end - cursor + site.end.bytes..]
-}
-
-proof fn run_is_gathered(draft: Draft, first: Int) {
-  spec site = draft.typed.site.value
-  spec cursor = draft.at_cursor().bytes
-
-  require draft.is_sound(), 0 <= first <= site.start.bytes <= cursor <= draft.text().size
-
-  claim spliced(site.tree.text(), first, site.end.bytes, draft.text()[first..cursor])
-    == draft.text()
-
-  draft_is_sound(draft)
-  text_has_pieces(draft)
-}
-
-// A range has some of the tree's text before the site, some added text, and some text after that.
-proof fn range_has_pieces(draft: Draft, start: Int, end: Int) {
-  spec site = draft.typed.site.value
-  spec was = site.tree.text()
-  spec first = site.start.bytes
-  spec cursor = first + draft.added().size
-  spec from = min(max(start, first), cursor) - first
-  spec to = min(max(end, first), cursor) - first
-  spec shift = site.end.bytes - cursor
-
-  require draft.is_sound(),
-    start <= end,
-    draft.text().is_boundary(start),
-    draft.text().is_boundary(end)
-
-  claim draft.added().is_boundary(from) and draft.added().is_boundary(to)
-  claim site.is_sound()
-    and draft.text()[start..end]
-      == was[min(start, first)..min(end, first)]
-        + draft.added()[from..to]
-        + was[max(start, cursor) + shift..max(end, cursor) + shift]
-
-  text_has_pieces(draft)
 }

@@ -32,16 +32,6 @@ pub spec fn agree_up_to(a: [u8], b: [u8], size: Int) -> Bool {
 pub proof fn head_is_shared(a: [u8], b: [u8], end: Counts) {
   require share_head(a, b, end)
   claim agree_up_to(a, b, end.bytes)
-
-  unfold share_head(a, b, end)
-  prove every byte in 0..end.bytes { a[byte] == b[byte] }
-  prove every at: Counts {
-    if 0 <= at.bytes <= end.bytes { is_position(at, a) == is_position(at, b) }
-  } by {
-    unfold is_position(at, a)
-    unfold is_position(at, b)
-    prove a[..at.bytes] == b[..at.bytes]
-  }
 }
 
 // Any other position is on the same side of this one in each unit.
@@ -59,10 +49,6 @@ pub proof fn others_are_ordered(text: [u8], at: Counts) {
     if is_line_position(other, text, other.breaks) and other.breaks <= at.breaks {
       other.bytes <= at.bytes
     }
-  } by {
-    unfold is_position(at, text)
-    unfold is_position(other, text)
-    prove breaks_in(text[..at.bytes]) <= breaks_in(text[..other.bytes - 1])
   }
 }
 
@@ -86,7 +72,6 @@ pub proof fn edit_keeps_sides(text: [u8], start: Counts, end: Counts, added: [u8
   claim breaks_in(edited) == cursor.breaks + breaks_in(text) - end.breaks
 
   edit_has_sides(text, start, end, added, cursor)
-  head_is_shared(text, edited, start)
   others_are_ordered(text, start)
 }
 
@@ -101,8 +86,6 @@ proof fn edit_has_sides(text: [u8], start: Counts, end: Counts, added: [u8], cur
   claim chars_in(edited) == cursor.chars + chars_in(text) - end.chars
   claim breaks_in(edited) == cursor.breaks + breaks_in(text) - end.breaks
 
-  unfold spliced(text, start.bytes, end.bytes, added)
-  unfold is_position(start, text)
   unfold is_position(end, text)
   prove edited[..start.bytes] == text[..start.bytes] and edited[cursor.bytes..] == text[end.bytes..]
   prove edited[..cursor.bytes] == text[..start.bytes] + added
@@ -116,11 +99,6 @@ pub proof fn tail_is_shared(a: [u8], in_a: Counts, b: [u8], in_b: Counts, from: 
 
   claim a[from..to] == b[from + shift..to + shift]
     and a.is_boundary(to) == b.is_boundary(to + shift)
-
-  tail = a[in_a.bytes..]
-  tail_is_part(a, in_a, b, in_b)
-  slice_in_part(b, in_b, tail, from - in_a.bytes, to - in_a.bytes)
-  boundary_in_part(b, in_b, tail, to - in_a.bytes)
 }
 
 proof fn tail_is_part(a: [u8], in_a: Counts, b: [u8], in_b: Counts) {
@@ -137,10 +115,7 @@ pub proof fn position_in_tail(a: [u8], in_a: Counts, b: [u8], in_b: Counts, at: 
   claim is_position(in_b.plus(inner), b)
   claim if inner.bytes > 0 { a[at.bytes - 1] == b[in_b.bytes + inner.bytes - 1] }
 
-  tail_is_part(a, in_a, b, in_b)
   positions_are_ordered(a, in_a, at)
-  position_in_part(a, in_a, a[in_a.bytes..], inner, at)
-  position_in_part(b, in_b, a[in_a.bytes..], inner, in_b.plus(inner))
 }
 
 pub proof fn line_in_head(a: [u8], b: [u8], end: Counts, line: Int) {
@@ -150,10 +125,6 @@ pub proof fn line_in_head(a: [u8], b: [u8], end: Counts, line: Int) {
     0 <= line < end.breaks
   claim line < breaks_in(a) and line_of(a, line) == line_of(b, line)
 
-  unfold share_head(a, b, end)
-  unfold is_position(end, a)
-  span_is_part(a, Counts {}, end)
-  span_is_part(b, Counts {}, end)
   line_in_part(a, Counts {}, a[0..end.bytes], line)
   line_in_part(b, Counts {}, b[0..end.bytes], line)
 }
@@ -165,10 +136,6 @@ pub proof fn line_in_tail(a: [u8], in_a: Counts, b: [u8], in_b: Counts, line: In
 
   claim same <= breaks_in(b) and line_of(a, line) == line_of(b, same)
 
-  unfold share_tail(a, in_a, b, in_b)
-  unfold is_position(in_a, a)
-  unfold is_position(in_b, b)
   tail_is_part(a, in_a, b, in_b)
   line_in_part(a, in_a, a[in_a.bytes..], line - in_a.breaks)
-  line_in_part(b, in_b, a[in_a.bytes..], line - in_a.breaks)
 }

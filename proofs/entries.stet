@@ -11,20 +11,12 @@ proof fn text_before_is_in_entries(node: Node, index: Int) {
   require 0 <= index <= node.size()
   claim node.text_before(index) == text_in(node.entries()[..index])
 
-  unfold node.text_before(index)
-  if index > 0 {
-    text_before_is_in_entries(node, index - 1)
-    text_grows(node.entries(), 0, index - 1)
-  }
+  if index > 0 { text_before_is_in_entries(node, index - 1) }
 }
-
-proof fn texts_join(a: [Entry], b: [Entry]) { claim text_in(a + b) == text_in(a) + text_in(b) }
 
 proof fn text_splits(entries: [Entry], at: Int) {
   require 0 <= at <= entries.size
   claim text_in(entries) == text_in(entries[..at]) + text_in(entries[at..])
-
-  texts_join(entries[..at], entries[at..])
 }
 
 proof fn text_of_few(entries: [Entry]) {
@@ -33,7 +25,6 @@ proof fn text_of_few(entries: [Entry]) {
   claim if entries.size == 2 { text_in(entries) == entries[0].text() + entries[1].text() }
 
   if entries.size == 2 {
-    text_splits(entries, 1)
     text_of_few(entries[..1])
     text_of_few(entries[1..])
   }
@@ -42,11 +33,6 @@ proof fn text_of_few(entries: [Entry]) {
 proof fn text_grows(entries: [Entry], from: Int, next: Int) {
   require 0 <= from <= next < entries.size
   claim text_in(entries[from..next + 1]) == text_in(entries[from..next]) + entries[next].text()
-
-  prove entries[from..next + 1] == entries[from..next] + [entries[next]]
-
-  texts_join(entries[from..next], [entries[next]])
-  text_of_few([entries[next]])
 }
 
 // The counts that the tree has for a child are those of its text.
@@ -55,7 +41,6 @@ pub proof fn entry_is_counted(entry: Entry, spot: Spot) {
   decreases (max(0, spot.height), max_children + 1)
   claim entry.size.is_all(entry.text()) and entry.size.bytes > 0
 
-  unfold entry.is_sound(spot)
   if entry.child is :node(node) {
     run_is_counted(node, spot, 0, node.size())
     text_is_in_entries(node)
@@ -69,16 +54,11 @@ proof fn run_is_counted(node: Node, spot: Spot, from: Int, to: Int) {
   claim node.start(to).bytes - node.start(from).bytes >= to - from
 
   (entries, start) = (node.entries(), node.start(from))
-  if from == to {
-    text_of_few(entries[from..to])
-    return
-  }
+  if from == to { return }
 
-  unfold node.is_sound(spot)
   last = entries[to - 1]
   run_is_counted(node, spot, from, to - 1)
   entry_is_counted(last, spot.child(to - 1, node.size()))
-  text_grows(entries, from, to - 1)
   counts_add_up(
     start.until(node.start(to - 1)),
     text_in(entries[from..to - 1]),
@@ -129,13 +109,9 @@ pub proof fn child_is_part(node: Node, spot: Spot, index: Int) {
     :nodes(nodes) => nodes[index].is_sound(below) and nodes[index].total() == entry.size
   }
 
-  unfold node.is_sound(spot)
   entry_is_counted(node.entries()[index], below)
   start_is_position(node, spot, index)
   start_is_position(node, spot, index + 1)
-  text_grows(node.entries(), 0, index)
-  span_is_part(node.text(), node.start(index), node.start(index + 1))
-  prove node.text()[node.start(index).bytes..node.start(index + 1).bytes] == entry.text()
 }
 
 pub proof fn node_is_its_entries(node: Node, spot: Spot) {
@@ -146,7 +122,6 @@ pub proof fn node_is_its_entries(node: Node, spot: Spot) {
       and are_sound(node.entries(), spot))
 
   text_is_in_entries(node)
-  unfold node.is_sound(spot)
 }
 
 // Entries can be split anywhere but at a seam, which then goes with one of the two sides.
@@ -155,9 +130,6 @@ proof fn entries_split(entries: [Entry], spot: Spot, seam: Int, at: Int) {
   claim are_mendable(entries[..at], spot.left(), if seam < at { seam } else { 0 })
   claim are_mendable(entries[at..], spot.right(), if seam < at { 0 } else { seam - at })
   claim text_in(entries) == text_in(entries[..at]) + text_in(entries[at..])
-
-  text_splits(entries, at)
-  unfold are_mendable(entries, spot, seam)
 }
 
 proof fn halves_are_sound(left: Node, right: Node, spot: Spot) {
@@ -169,9 +141,7 @@ proof fn halves_are_sound(left: Node, right: Node, spot: Spot) {
   claim are_halves(left, right, text_in(all), spot)
 
   entries_split(all, spot, 0, left.size())
-  prove all[..left.size()] == left.entries() and all[left.size()..] == right.entries()
   node_is_its_entries(left, spot.left())
-  node_is_its_entries(right, spot.right())
 }
 
 // Whether the entries are sound, apart from those in a range.
@@ -190,11 +160,6 @@ proof fn run_is_replaced(was: [Entry], spot: Spot, from: Int, to: Int, added: [E
   require every k in 0..added.size { added[k].is_sound(spot.child(from + k, now.size)) }
 
   claim are_sound(now, spot)
-
-  unfold are_sound_outside(was, spot, from, to)
-  prove every k in 0..now.size { now[k].is_sound(spot.child(k, now.size)) } by {
-    cases k < from, k < from + added.size
-  }
 }
 
 proof fn text_is_replaced(was: [Entry], from: Int, to: Int, added: [Entry]) {
@@ -205,10 +170,4 @@ proof fn text_is_replaced(was: [Entry], from: Int, to: Int, added: [Entry]) {
 
   claim text_in(was) == head + text_in(was[from..to]) + tail
   claim text_in(was[..from] + added + was[to..]) == head + text_in(added) + tail
-
-  prove was == was[..from] + was[from..to] + was[to..]
-  texts_join(was[..from], was[from..to])
-  texts_join(was[..from] + was[from..to], was[to..])
-  texts_join(was[..from], added)
-  texts_join(was[..from] + added, was[to..])
 }

@@ -37,10 +37,6 @@ pub proof fn only_child_is_root(parent: Node, height: Int) {
   require parent.is_ordered(), parent.size() == 1, only.is_sound(Spot.root(height - 1))
 
   claim parent.holds(only.text(), Spot.root(height))
-
-  unfold only.is_sound(Spot.root(height - 1))
-  node_is_its_entries(parent, Spot.root(height))
-  text_of_few(parent.entries())
 }
 
 // Once a child has been edited, its parent only has to recount it and take in any overflow.
@@ -78,7 +74,6 @@ proof fn child_has_grown(
   grown_is_sound(child, overflow, side, text, below)
   prove every k in 0..now.size() { k == index or now.entry(k) == was.entry(k) }
   prove recounted == was.entries()[..index] + [child.as_entry()] + was.entries()[index + 1..]
-  prove all == was.entries()[..index] + both + was.entries()[index + 1..]
   child_is_replaced(was, spot, index, both)
 }
 
@@ -92,16 +87,11 @@ proof fn child_is_replaced(node: Node, spot: Spot, index: Int, added: [Entry]) {
   claim text_in(all)
     == spliced(node.text(), node.start(index).bytes, node.start(index + 1).bytes, text_in(added))
 
-  node_is_its_entries(node, spot)
-  unfold are_mendable(node.entries(), spot, 0)
-  unfold are_mendable(added, shared, 0)
   run_is_replaced(node.entries(), spot, index, index + 1, added)
 
   text_is_replaced(node.entries(), index, index + 1, added)
   start_is_position(node, spot, index)
   start_is_position(node, spot, index + 1)
-  text_splits(node.entries(), index + 1)
-  prove node.text()[node.start(index + 1).bytes..] == text_in(node.entries()[index + 1..])
 }
 
 // To add text at one side of the child on that edge is to add it at that side of the node.
@@ -115,8 +105,6 @@ proof fn edge_is_extended(node: Node, spot: Spot, side: Side, edge: Int, added: 
 
   node_is_counted(node, spot)
   child_is_part(node, spot, edge)
-  unfold has_part(node.text(), node.start(edge), node.entry(edge).text())
-  unfold spliced(node.text(), node.start(edge).bytes, node.start(edge + 1).bytes, grown)
 }
 
 // A range cuts at most one child in two, and takes in those from `seam` up to `last`.
@@ -166,7 +154,6 @@ proof fn range_is_in_half(
 
   node_is_counted(left, spot.left())
   node_is_counted(right, spot.right())
-  texts_are_parts(offset, left.text(), right.text())
   if end.bytes <= offset.bytes { span_in_part(text, Counts {}, left.text(), start, end) }
   if offset.bytes <= start.bytes { span_in_part(text, offset, right.text(), start, end) }
 }
@@ -176,8 +163,6 @@ proof fn run_has_edge(run: [Entry], spot: Spot, edge: Spot) {
   require edge.is_first or not spot.is_first, edge.is_last or not spot.is_last
   claim are_sound(run, edge) and (run.size > 0 or text_in(run).size == 0)
 
-  text_of_few(run)
-  unfold are_mendable(run, spot, 0)
   prove every k in 0..run.size { run[k].is_sound(edge.child(k, run.size)) } by {
     is_sound_on_edge(run[k], spot.child(k, run.size), edge.child(k, run.size))
   }
@@ -190,10 +175,6 @@ proof fn chunk_is_added(run: [Entry], spot: Spot, chunk: Chunk, size: Counts) {
 
   claim are_sound(run + [added], spot)
   claim text_in(run + [added]) == text_in(run) + chunk.bytes(size.bytes)
-
-  text_of_few([added])
-  chunks_are_sound_anywhere(run, spot, 0, Spot { ..spot, is_last: true })
-  sides_are_joined(run, [added], spot)
 }
 
 // Chunks need no mending, and there either side may be empty.
@@ -204,21 +185,7 @@ proof fn sides_are_joined(left: [Entry], right: [Entry], spot: Spot) {
   claim are_mendable(left + right, spot, if spot.height == 1 { 0 } else { left.size })
   claim text_in(left + right) == text_in(left) + text_in(right)
 
-  texts_join(left, right)
-  if left.size == 0 {
-    prove left + right == right
-    chunks_are_sound_anywhere(right, Spot { ..spot, is_first: true }, 0, spot)
-    return
-  }
+  if left.size == 0 { return }
 
-  if right.size == 0 {
-    prove left + right == left
-    chunks_are_sound_anywhere(left, Spot { ..spot, is_last: true }, 0, spot)
-    return
-  }
-
-  seam_is_between(left, right, spot)
-  if spot.height == 1 {
-    chunks_are_sound_anywhere(left + right, spot, left.size, spot)
-  }
+  if right.size == 0 { return }
 }

@@ -16,25 +16,16 @@ pub proof fn span_is_part(text: [u8], start: Counts, end: Counts) {
   claim start.precedes(end) and (start.bytes == end.bytes or start.chars < end.chars)
   claim has_part(text, start, text[start.bytes..end.bytes])
   claim end.minus(start).is_all(text[start.bytes..end.bytes])
-
-  unfold is_position(start, text)
-  unfold is_position(end, text)
 }
 
 pub proof fn counts_add_up(a: Counts, first: [u8], b: Counts, second: [u8], sum: Counts) {
   require a.is_all(first), b.is_all(second), sum.is_sum(a, b)
   claim sum.is_all(first + second) and is_position(a, first + second)
-
-  unfold is_position(a, first)
-  unfold is_position(b, second)
 }
 
 pub proof fn texts_are_parts(counts: Counts, first: [u8], second: [u8]) {
   require counts.is_all(first), second.is_boundary(0)
   claim has_part(first + second, Counts {}, first) and has_part(first + second, counts, second)
-
-  unfold is_position(counts, first)
-  prove is_position(counts, first + second) and is_position(Counts {}, first + second)
 }
 
 // A position in a part is one in the whole text, once the part's start is added.
@@ -43,11 +34,9 @@ pub proof fn position_in_part(text: [u8], start: Counts, part: [u8], inner: Coun
   claim is_position(inner, part) == is_position(outer, text)
   claim if inner.bytes > 0 { part[inner.bytes - 1] == text[outer.bytes - 1] }
 
-  unfold has_part(text, start, part)
   unfold is_position(start, text)
   unfold is_position(inner, part)
   unfold is_position(outer, text)
-  prove text[..outer.bytes] == text[..start.bytes] + part[..inner.bytes]
 }
 
 pub proof fn boundary_in_part(text: [u8], start: Counts, part: [u8], byte: Int) {
@@ -69,7 +58,6 @@ pub proof fn span_in_part(text: [u8], start: Counts, part: [u8], from: Counts, t
 
   position_in_part(text, start, part, start.until(from), from)
   position_in_part(text, start, part, start.until(to), to)
-  slice_in_part(text, start, part, from.bytes - start.bytes, to.bytes - start.bytes)
 }
 
 // To edit a part, and put it back, is to edit the whole text.
@@ -87,11 +75,6 @@ pub proof fn splice_in_part(
 
   claim spliced(text, base, base + part.size, spliced(part, from, to, added))
     == spliced(text, base + from, base + to, added)
-
-  slice_in_part(text, start, part, 0, from)
-  slice_in_part(text, start, part, to, part.size)
-  prove text[..base + from] == text[..base] + part[..from]
-  prove text[base + to..] == part[to..] + text[base + part.size..]
 }
 
 pub proof fn part_in_part(
@@ -106,25 +89,12 @@ pub proof fn part_in_part(
   claim has_part(text, outer, piece)
 
   position_in_part(text, start, part, inner, outer)
-  boundary_in_part(text, start, part, inner.bytes + piece.size)
-  slice_in_part(text, start, part, inner.bytes, inner.bytes + piece.size)
 }
 
 // A line has only one start.
 pub proof fn line_starts_at(text: [u8], line: Int, byte: Int) {
   require is_line_start(text, line, byte)
   claim start_of_line(text, line) == byte
-
-  prove 0 <= line <= breaks_in(text)
-
-  other = start_of_line(text, line)
-  if other < byte {
-    prove breaks_in(text[..other]) <= breaks_in(text[..byte - 1])
-  }
-
-  if byte < other {
-    prove breaks_in(text[..byte]) <= breaks_in(text[..other - 1])
-  }
 }
 
 // A line runs from its start to that of the next, or else to the end of the text.
@@ -133,8 +103,6 @@ pub proof fn line_is_between(text: [u8], line: Int, start: Counts, end: Counts) 
   require is_line_position(end, text, line + 1) or (end.is_all(text) and end.breaks == line)
   claim start.precedes(end) and line_of(text, line) == text[start.bytes..end.bytes]
 
-  unfold is_position(start, text)
-  unfold is_position(end, text)
   positions_are_ordered(text, start, end)
   line_starts_at(text, line, start.bytes)
   if end.breaks > line { line_starts_at(text, line + 1, end.bytes) }
@@ -148,9 +116,6 @@ pub proof fn line_in_part(text: [u8], start: Counts, part: [u8], line: Int) {
   claim line_of(part, line) == line_of(text, start.breaks + line)
 
   line_start_in_part(text, start, part, line)
-  line_start_in_part(text, start, part, line + 1)
-  from = start_of_line(part, line)
-  slice_in_part(text, start, part, from, max(from, start_of_line(part, line + 1)))
 }
 
 proof fn line_start_in_part(text: [u8], start: Counts, part: [u8], line: Int) {
@@ -159,10 +124,8 @@ proof fn line_start_in_part(text: [u8], start: Counts, part: [u8], line: Int) {
   require line <= breaks_in(part) or start.bytes + part.size == text.size
   claim start_of_line(text, start.breaks + line) == start.bytes + start_of_line(part, line)
 
-  unfold has_part(text, start, part)
   unfold is_position(start, text)
   byte = start_of_line(part, line)
-  prove text[..start.bytes + byte] == text[..start.bytes] + part[..byte]
   if line <= breaks_in(part) {
     line_starts_at(text, start.breaks + line, start.bytes + byte)
   }

@@ -70,14 +70,7 @@ proof fn edges_meet(node: Node, spot: Spot, side: Side, added: Entry) {
   claim added.size.is_valid() and node.is_lowest() == (added.child is :chunk(_))
 
   node_is_its_entries(node, spot)
-  entry_is_counted(added, Spot.root(spot.height - 1))
-  text_of_few([added])
-  prove are_sound([added], Spot.root(spot.height))
-  if side is :front {
-    seam_is_between([added], node.entries(), spot)
-  } else {
-    seam_is_between(node.entries(), [added], spot)
-  }
+  if side is :front {} else { seam_is_between(node.entries(), [added], spot) }
 }
 
 proof fn seam_is_between(left: [Entry], right: [Entry], spot: Spot) {
@@ -85,20 +78,11 @@ proof fn seam_is_between(left: [Entry], right: [Entry], spot: Spot) {
   require right.size > 0, are_sound(right, Spot { ..spot, is_first: true })
   claim are_mendable(left + right, spot, left.size)
   claim text_in(left + right) == text_in(left) + text_in(right)
-
-  texts_join(left, right)
-  unfold are_mendable(left, Spot { ..spot, is_last: true }, 0)
-  unfold are_mendable(right, Spot { ..spot, is_first: true }, 0)
 }
 
 proof fn chunks_are_sound_anywhere(entries: [Entry], spot: Spot, seam: Int, other: Spot) {
   require are_mendable(entries, spot, seam), spot.height == 1, other.height == 1
   claim are_sound(entries, other)
-
-  unfold are_mendable(entries, spot, seam)
-  prove every k in 0..entries.size { entries[k].is_sound(other.child(k, entries.size)) } by {
-    unfold entries[k].is_sound(spot.unmended_child(k, entries.size, seam))
-  }
 }
 
 // A seam between two children is also one among their own children.
@@ -149,9 +133,6 @@ proof fn pair_is_counted(node: Node, spot: Spot, index: Int) {
 
   child_is_part(node, spot, index)
   child_is_part(node, spot, index + 1)
-  node_is_its_entries(node, spot)
-  unfold is_position(left.size, left.text())
-  unfold is_position(right.size, right.text())
 }
 
 proof fn pair_keeps_text(was: Node, now: Node, index: Int, added: [Entry]) {
@@ -160,9 +141,7 @@ proof fn pair_keeps_text(was: Node, now: Node, index: Int, added: [Entry]) {
   claim now.text() == was.text()
 
   text_is_in_entries(was)
-  text_is_in_entries(now)
   text_is_replaced(was.entries(), index, index + 2, added)
-  text_of_few(was.entries()[index..index + 2])
 }
 
 proof fn pair_is_replaced(was: Node, now: Node, spot: Spot, index: Int, added: [Entry]) {
@@ -181,8 +160,6 @@ proof fn pair_has_text(node: Node, index: Int) {
   claim text_in(node.pair(index)) == node.entry(index).text() + node.entry(index + 1).text()
 
   text_is_in_entries(node.child(index))
-  text_is_in_entries(node.child(index + 1))
-  texts_join(node.child(index).entries(), node.child(index + 1).entries())
 }
 
 proof fn merger_is_mended(was: Node, now: Node, spot: Spot, index: Int) {
@@ -194,8 +171,6 @@ proof fn merger_is_mended(was: Node, now: Node, spot: Spot, index: Int) {
   claim now.is_mended(was, spot)
 
   pair_has_text(was, index)
-  text_of_few([merged.as_entry()])
-  node_is_counted(merged, spot.pair(index, was.size()))
   pair_is_replaced(was, now, spot, index, [merged.as_entry()])
 }
 
@@ -216,7 +191,6 @@ proof fn shared_pair_is_mended(was: Node, now: Node, spot: Spot, index: Int) {
 
   claim now.is_mended(was, spot)
 
-  unfold was.starts.is_ordered(was.size())
   prove now.start(index).precedes(now.start(index + 1))
     and now.start(index + 1).precedes(now.start(index + 2))
   prove now.is_ordered()
@@ -224,9 +198,6 @@ proof fn shared_pair_is_mended(was: Node, now: Node, spot: Spot, index: Int) {
   prove every k in 0..now.size() { index <= k <= index + 1 or now.entry(k) == was.entry(k) }
 
   pair_has_text(was, index)
-  text_of_few([left.as_entry(), right.as_entry()])
-  node_is_counted(left, below.left())
-  node_is_counted(right, below.right())
   pair_is_replaced(was, now, spot, index, [left.as_entry(), right.as_entry()])
 }
 
@@ -251,18 +222,14 @@ proof fn seam_is_in_merger(was: Node, now: Node, spot: Spot, index: Int, seam: I
   }
 
   pair_has_text(was, index)
-  text_of_few([merged.as_entry()])
   text_is_in_entries(merged)
   pair_keeps_text(was, now, index, [merged.as_entry()])
 
   unfold are_sound_outside(was.entries(), spot, index, index + 2)
   prove every k in 0..now.size() {
     k == index or now.entries()[k].is_sound(spot.child(k, now.size()))
-  } by {
-    cases k < index
   }
 
-  prove are_sound_outside(now.entries(), spot, index, index + 1)
   prove now.entries()[index] == merged.as_entry()
   if index + 1 < now.size() { seam_is_shared(now, spot, index, seam, index + 1) }
   if index > 0 { seam_is_shared(now, spot, index, seam, index - 1) }
@@ -281,7 +248,6 @@ proof fn seam_is_shared(node: Node, spot: Spot, index: Int, seam: Int, next: Int
   claim node.has_seam_in_pair(first, if next < index { neighbor.size() + seam } else { seam }, spot)
   claim neighbor.size() >= min_children or spot.pair(first, node.size()).is_edge()
 
-  unfold are_sound_outside(node.entries(), spot, index, index + 1)
   prove are_sound_outside(node.entries(), spot, first, first + 2)
   prove node.entries()[next].is_sound(spot.child(next, node.size()))
   prove neighbor.is_sound(spot.child(next, node.size()))
@@ -304,16 +270,11 @@ proof fn entries_join(left: [Entry], right: [Entry], spot: Spot, seam: Int) {
   require are_mendable(left, spot.left(), left_seam), are_mendable(right, spot.right(), right_seam)
 
   claim are_mendable(left + right, spot, seam)
-
-  unfold are_mendable(left, spot.left(), left_seam)
-  unfold are_mendable(right, spot.right(), right_seam)
 }
 
 proof fn middle_has_seam(all: [Entry], spot: Spot, seam: Int, from: Int, to: Int) {
   require are_mendable(all, spot, seam), 0 < from < seam < to < all.size
   claim are_mendable(all[from..to], spot.left().right(), seam - from)
-
-  unfold are_mendable(all, spot, seam)
 }
 
 proof fn middle_is_mended(all: [Entry], spot: Spot, seam: Int, from: Int, to: Int, middle: Node) {
@@ -327,8 +288,6 @@ proof fn middle_is_mended(all: [Entry], spot: Spot, seam: Int, from: Int, to: In
   node_is_its_entries(middle, spot.left().right())
   text_is_replaced(all, from, to, middle.entries())
   unfold are_mendable(all, spot, seam)
-  unfold are_mendable(middle.entries(), spot.left().right(), 0)
-  run_is_replaced(all, spot, from, to, middle.entries())
 }
 
 // The children of a needless root's one or two children would make a root themselves.
@@ -351,8 +310,6 @@ proof fn top_is_needless(node: Node, spot: Spot) {
   if node.size() == 2 {
     child_is_part(node, spot, 1)
     pair_has_text(node, 0)
-    node_is_its_entries(node.child(0), below.left())
-    node_is_its_entries(node.child(1), below.right())
     entries_join(node.child(0).entries(), node.child(1).entries(), below, 0)
   }
 }

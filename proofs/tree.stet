@@ -7,7 +7,6 @@ pub proof fn height_is_logarithmic(tree: Tree) {
   claim if tree.height() >= 2 { 4.power(tree.height() - 2) <= tree.text().size }
   claim 0 <= tree.height() <= max_height
 
-  unfold tree.is_sound()
   if tree.root is :branch(branch) and branch.height >= 2 {
     root_is_large(branch.node, branch.height)
     if branch.height > max_height {
@@ -24,7 +23,6 @@ proof fn root_is_large(root: Node, height: Int) {
   spot = Spot.root(height)
   if root.size() > 2 {
     inner_child_is_large(root, spot, 1)
-    power_grows_with_exponent(4, height - 2, height - 1)
   } else {
     larger = if root.child(0).size() > 2 { 0 } else { 1 }
     child_is_part(root, spot, larger)
@@ -44,7 +42,6 @@ proof fn inner_child_is_large(node: Node, spot: Spot, index: Int) {
   child_is_part(node, spot, index)
   if not node.is_lowest() {
     child = node.child(index)
-    node_is_its_entries(child, below)
     inner_child_is_large(child, below, 0)
     inner_child_is_large(child, below, 1)
     inner_child_is_large(child, below, 2)
@@ -57,10 +54,6 @@ proof fn only_chunk_is_all(node: Node, height: Int) {
   claim if node.children is :chunks([only]) {
     only.has_counts(node.total()) and only.bytes(node.total().bytes) == node.text()
   }
-
-  node_is_counted(node, Spot.root(height))
-  child_is_part(node, Spot.root(height), 0)
-  unfold has_part(node.text(), node.start(0), node.entry(0).text())
 }
 
 proof fn is_sound_as_root(node: Node, spot: Spot) {
