@@ -131,6 +131,7 @@ fn Node.insert(edit self, index: Int, counts: Counts, take child: Child) {
 
   @starts.move(index + 2, index + 1, @size(), counts)
   @starts.set(index + 1, @before(index).plus(counts))
+  proof insert_keeps_order(old @starts, @starts, @size(), index, counts)
 
   match take child {
     :node(node) => {

@@ -171,3 +171,12 @@ proof fn text_is_replaced(was: [Entry], from: Int, to: Int, added: [Entry]) {
   claim text_in(was) == head + text_in(was[from..to]) + tail
   claim text_in(was[..from] + added + was[to..]) == head + text_in(added) + tail
 }
+
+proof fn insert_keeps_order(was: Starts, now: Starts, size: Int, index: Int, added: Counts) {
+  require was.is_ordered(size), 0 <= index <= size < max_children, added.is_valid()
+  require every k in 0..=size + 1 {
+    if k <= index { now.at(k) == was.at(k) } else { now.at(k).is_sum(was.at(k - 1), added) }
+  }
+
+  claim now.is_ordered(size + 1)
+}

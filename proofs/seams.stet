@@ -70,7 +70,7 @@ proof fn edges_meet(node: Node, spot: Spot, side: Side, added: Entry) {
   claim added.size.is_valid() and node.is_lowest() == (added.child is :chunk(_))
 
   node_is_its_entries(node, spot)
-  if side is :front {} else { seam_is_between(node.entries(), [added], spot) }
+  if side is :back { seam_is_between(node.entries(), [added], spot) }
 }
 
 proof fn seam_is_between(left: [Entry], right: [Entry], spot: Spot) {
