@@ -70,24 +70,27 @@ bench/main.stet times single calls, and bench/unusual.stet times tiny texts and 
 | Insert in the middle of a plain string | 16 µs | 1,900 µs | 99,000 µs |
 
 ## What's proved
-Little is, since the rope was rewritten for speed and its claims haven't been proved again yet.
-- The scans that count a text's characters, or find its nth character or line break, give the right answer (`count_chars`, `find_char` and `find_break` in counts.stet). Choosing which text to scan, and the other ways that the rope counts and searches, are only tested.
-- In a plain string, a character or a line has only one start (proved.stet). So if a conversion meets its claim, its answer can't depend on where chunks end.
+These hold for every rope, of any size and however it was made. The claims are on the public calls in textrope.stet, those about several calls are in proved.stet, and proofs/ has the lemmas.
+- **Text.** A new rope has the string that it was given. Inserting, deleting, replacing, slicing, concatenating and taking a line give the same text as on a plain string, and `text()` returns that text.
+- **Positions.** The three counts, `is_empty()` and the six conversions give the plain string's answers, so none of them depends on where chunks end.
+- **Round trips.** Converting a character position to bytes and back returns the same position, and so does converting a byte position that's between characters.
+- **Refusals.** A call is refused exactly when a position is out of range or inside a character, a range is backwards, or the result would be too large. Its `Error` says which, and has the right numbers.
+- **Walks.** `chunks()` yields the whole text in order, and then ends. Each chunk is one or more whole characters.
+- **Equality.** `a == b` is true exactly when the texts are the same.
+- **Balance.** All chunks are at the same depth, and each has 1 to 65,536 bytes. A node has at most 16 children, and at least 4 unless it's on the tree's left or right edge. A root has at least two, and if those are just two nodes, they wouldn't fit in one (`Tree.is_sound`).
+- **Height.** It follows that a tree of height h has at least 4^(h - 2) bytes, and so no tree is higher than 33 (`height_is_logarithmic` in proofs/tree.stet). While small edits are kept beside the tree, those bytes are the text from before them.
+- **No panics, and no hangs.** Every call in the table of calls ends, joins included, whatever its arguments are. None of them overflows a number, narrows a count that doesn't fit, indexes out of range or reaches a `panic`.
 
-The language keeps two more rules. A chunk is read as a `Str`, so it can't give part of a character, which is checked at run time on each read. And a shared block or node can't be changed, so earlier versions stay as they were. Tests check both too.
+The language keeps one more rule. A shared block or node can't be changed, so earlier versions stay as they were. Tests check that too.
+
+### Where the proofs stop
+- **Memory.** Running out of it ends the program. A rope that shares its parts can be far larger than memory, and `text()` then runs out, so save a rope with `chunks()`.
+- **The stack.** Making, editing, slicing and joining ropes and taking a line recurse a few calls deep for each of the tree's levels. That those fit on the stack is only tested, on a tree of 31 levels.
+- **Stet itself.** The proofs assume the claims of its standard library, which are proved separately.
 
 ## What's only tested
-These are written as `tested claim`s, which tests check on small ropes:
-- Inserting, deleting, replacing, slicing, concatenating and taking a line give the same text as on a plain string, and `text()` returns that text.
-- The three counts and the six conversions give the plain string's answers.
-- A call is refused exactly when a position is out of range or inside a character, a range is backwards, or the result would be too large.
-- Converting a character position to bytes and back returns the same position, and so does converting a byte position to characters and back (proved.stet).
-- The tree stays balanced and its counts are right. No chunk has more than 65,536 bytes, no node has more than 16 children, and the height is logarithmic in the size.
-
-These have only ordinary tests:
-- That `chunks()` yields the whole text in order, and that `==` compares texts.
-- Which `Error` a refused call fails with, and its message.
-- That calls don't panic. Indexes and sums are checked at run time.
-- That calls take logarithmic time. Tests edit, slice and convert in a rope of `max_bytes`, where a linear call would never finish, and test/large.stet keeps 20,000 versions of 256 MB.
+- That calls take logarithmic time. The height is proved, but not how much work a call does. Tests edit, slice and convert in a rope of `max_bytes`, where a linear call would never finish, and test/large.stet keeps 20,000 versions of 256 MB.
+- That a block's lines are short enough for a search to read about 2 KB at most, and that appended text is gathered into large blocks. The other shortcuts under Speed are proved to give the right answers, but only the benchmarks show that they're taken.
+- An `Error`'s message.
 
 The tests also run generated series of edits, of work at a cursor and of cutting and pasting, on ropes and on plain strings, and compare the versions.
