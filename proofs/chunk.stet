@@ -62,7 +62,7 @@ proof fn prefix_keeps_breaks(breaks: [Break], text: [u8], size: Int) {
 
 // A character has at most four bytes.
 proof fn char_ends_soon(text: Str, at: Int) {
-  require 0 <= at <= text.size
+  require 0 <= at <= text.size <= max_block
   claim text.is_boundary(at)
     or text.is_boundary(at + 1)
     or text.is_boundary(at + 2)
