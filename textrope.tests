@@ -1,5 +1,6 @@
 import cores
 import random
+import tasks
 import ./chunk { max_block }
 import ./helpers { Style, expect_sound, sample, sizes }
 
@@ -572,6 +573,35 @@ test "each key leaves the version before it as it was" {
     expect_holds(version.rope, version.text)
     expect_positions(version.rope, version.text)
   }
+}
+
+// Where a run of small edits eats into a text.
+type Eaten = front | back | middle
+
+// Removes 1000 bytes at a time from an ASCII text, and each edit touches the one before.
+fn whittled(text: Text, eaten: Eaten) -> Rope {
+  var rope = Rope(text)
+  while rope.byte_count() > 1000 {
+    size = rope.byte_count()
+    rope = match eaten {
+      :front => rope.delete(0, 1000)
+      :back => rope.delete(size - 1000, size)
+      :middle => rope.replace(size / 2 - 500, size / 2 + 501, "x")
+    }
+  }
+
+  rope
+}
+
+// The texts come to 50 MB, but only one of them is needed at a time.
+test "text that's deleted a little at a time is freed" {
+  (text, eaten) = (sample(:one_line, 1_000_080), each(Eaten.all))
+  left = tasks.isolated(limits: tasks.Limits { memory: 8 << 20 }, () => {
+    ropes = List.filled_by(50, _ => whittled(text, eaten))
+    ropes.sum(rope => rope.byte_count())
+  })
+
+  expect left == 50 * 80
 }
 
 test "several tasks edit one version at the same time" {
