@@ -546,6 +546,9 @@ pub spec fn Draft.text(self) -> [u8] {
   spliced(site.tree.text(), site.start.bytes, site.end.bytes, @added())
 }
 
+// The tree from before the edit.
+pub spec fn Draft.tree(self) -> Tree { @typed.site.tree }
+
 // The text that goes in the site.
 pub spec fn Draft.added(self) -> [u8] { @typed.text.bytes + @keys.bytes() }
 

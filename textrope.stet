@@ -25,6 +25,9 @@ pub type Rope { state: State }
     :drafted(draft) => draft.is_sound() and draft.counts.bytes <= max_bytes
   }
 
+  // Deleted text doesn't pile up in a rope's tree, where it would cost memory and time.
+  claim @stored_tree().counts.bytes <= @bytes().size + 2048
+
 // After a small edit, a rope is a draft, which has that edit beside the tree from before it.
 type State = settled(Tree) | drafted(Draft)
 
@@ -476,6 +479,14 @@ pub spec fn Rope.bytes(self) -> [u8] {
   match @state {
     :settled(tree) => tree.text()
     :drafted(draft) => draft.text()
+  }
+}
+
+// The tree that a rope keeps alive, and that its calls search.
+spec fn Rope.stored_tree(self) -> Tree {
+  match @state {
+    :settled(tree) => tree
+    :drafted(draft) => draft.tree()
   }
 }
 
