@@ -3,6 +3,7 @@
 // A rope that's in a field is copied for each edit, so its nodes are always shared, and changing
 // the tree would copy a path of them. But typing and appending continue where the last edit ended.
 // So that text is kept beside the tree, until there's a lot of it or an edit comes somewhere else.
+// The same goes for a run of deletions, whose text isn't freed until the tree is changed.
 
 part proofs/draft
 
@@ -216,7 +217,7 @@ pub fn Draft.replace(take self, start: Counts, end: Counts, text: Str) -> Draft 
   spec edited = spliced((old self).text(), start.bytes, end.bytes, text.bytes)
 
   proved require @is_sound() and is_span(start, end, @text())
-  proved require text.size <= max_scan and edited.size <= Int.max_value()
+  proved require is_small_edit(start, end, text) and edited.size <= Int.max_value()
   claim result.holds(edited)
   claim never panics except ["deep recursion"]
   claim terminates
@@ -227,8 +228,10 @@ pub fn Draft.replace(take self, start: Counts, end: Counts, text: Str) -> Draft 
     return Draft.new(@settle(), start, end, text)
   }
 
+  // The draft would have `kept` of its added bytes, and leave out `removed` of the tree's.
   kept = max(0, start.bytes - typed.site.start.bytes)
-  if not has_room(kept, text.size) { return @run_on(start, end, text) }
+  removed = @in_tree(end).bytes - min(start.bytes, typed.site.start.bytes)
+  if removed > max_scan or not has_room(kept, text.size) { return @run_on(start, end, text) }
 
   cursor = start.plus(Counts.of(text))
   proof {
@@ -262,7 +265,7 @@ fn Draft.run_on(take self, start: Counts, end: Counts, text: Str) -> Draft {
   spec edited = spliced((old self).text(), start.bytes, end.bytes, text.bytes)
 
   proved require @is_sound() and is_span(start, end, @text()) and start.bytes <= @at_cursor().bytes
-  proved require text.size <= max_scan and edited.size <= Int.max_value()
+  proved require is_small_edit(start, end, text) and edited.size <= Int.max_value()
   claim result.holds(edited)
   claim never panics except ["deep recursion"]
   claim terminates
@@ -291,11 +294,13 @@ fn Draft.run_on(take self, start: Counts, end: Counts, text: Str) -> Draft {
 // Returns a site that also takes in a range around the cursor.
 fn Draft.widened(self, start: Counts, end: Counts) -> Frozen<Site> {
   spec was = @typed.site.value
+  spec from = min(start.bytes, was.start.bytes)
+  spec to = end.bytes - @at_cursor().bytes + was.end.bytes
 
   proved require @is_sound() and is_span(start, end, @text()) and end.bytes >= @at_cursor().bytes
+  proved require to - from <= max_scan
   claim result.is_sound() and result.tree.text() == was.tree.text()
-  claim result.start.bytes == min(start.bytes, was.start.bytes)
-  claim result.end.bytes == end.bytes - @at_cursor().bytes + was.end.bytes
+  claim result.start.bytes == from and result.end.bytes == to
   claim never panics
 
   proof draft_has_parts(self)
@@ -569,6 +574,9 @@ pub spec fn Draft.is_sound(self) -> Bool {
   opaque
 
   claim if result { @counts.is_all(@text()) }
+  claim if result {
+    @tree().is_sound() and @tree().counts.bytes <= @counts.bytes + max_scan
+  }
 
   @keeps_rules()
 }
@@ -589,6 +597,7 @@ pub spec fn Draft.holds(self, text: [u8]) -> Bool { @text() == text and @is_soun
 spec fn Site.is_sound(self) -> Bool {
   @tree.is_sound()
     and is_span(@start, @end, @tree.text())
+    and @end.bytes - @start.bytes <= max_scan
     and 0 <= @loose <= max_block
     and @tree.text().is_boundary(@start.bytes - @loose)
 }
