@@ -78,7 +78,7 @@ These hold for every rope, of any size and however it was made. The claims are o
 - **Walks.** `chunks()` yields the whole text in order, and then ends. Each chunk is one or more whole characters.
 - **Equality.** `a == b` is true exactly when the texts are the same.
 - **Balance.** All chunks are at the same depth, and each has 1 to 65,536 bytes. A node has at most 16 children, and at least 4 unless it's on the tree's left or right edge. A root has at least two, and if those are just two nodes, they wouldn't fit in one (`Tree.is_sound`).
-- **Height.** It follows that a tree of height h has at least 4^(h - 2) bytes, and so no tree is higher than 33 (`height_is_logarithmic` in proofs/tree.stet). While small edits are kept beside the tree, those bytes are the text from before them.
+- **Height.** It follows that a tree of height h has at least 4^(h - 2) bytes, and so no tree is higher than 33 (`height_is_logarithmic` in proofs/tree.stet). While small edits are kept beside the tree, it has at most 2,048 bytes more than the rope, so the height is logarithmic in the rope's own size too (`rope_is_low`).
 - **No panics, and no hangs.** Every call in the table of calls ends, joins included, whatever its arguments are. None of them overflows a number, narrows a count that doesn't fit, indexes out of range or reaches a `panic`.
 
 The language keeps one more rule. A shared block or node can't be changed, so earlier versions stay as they were. Tests check that too.

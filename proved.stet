@@ -1,6 +1,7 @@
 // Laws about several calls. This file is only here for its claims, and users can't import it.
 import ./counts { chars_in, chars_in_counts_chars, is_char_start, is_line_start }
 import ./textrope { Rope, is_range, max_bytes }
+import ./tree { height_is_logarithmic }
 
 // Converting a character position to bytes and back returns the same position.
 pub fn char_round_trip(rope: Rope, char: Int) -> Int {
@@ -56,6 +57,15 @@ pub fn counts_chars_as_a_string(rope: Rope) -> Bool {
 
   proof chars_in_counts_chars(rope.bytes())
   rope.char_count() == rope.text().char_count()
+}
+
+// The height of a rope's tree is logarithmic in the rope's own size, whatever it used to hold.
+pub proof fn rope_is_low(rope: Rope) {
+  spec height = rope.stored_tree().height()
+
+  claim if height >= 2 { 4.power(height - 2) <= rope.bytes().size + 2048 }
+
+  height_is_logarithmic(rope.stored_tree())
 }
 
 // The conversions' claims speak only of the text. These two show that they leave just one answer,

@@ -483,7 +483,7 @@ pub spec fn Rope.bytes(self) -> [u8] {
 }
 
 // The tree that a rope keeps alive, and that its calls search.
-spec fn Rope.stored_tree(self) -> Tree {
+internal spec fn Rope.stored_tree(self) -> Tree {
   match @state {
     :settled(tree) => tree
     :drafted(draft) => draft.tree()
