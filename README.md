@@ -89,8 +89,8 @@ The language keeps one more rule. A shared block or node can't be changed, so ea
 - **Stet itself.** The proofs assume the claims of its standard library, which are proved separately.
 
 ## What's only tested
-- That calls take logarithmic time. The height is proved, but not how much work a call does. Tests edit, slice and convert in a rope of `max_bytes`, where a linear call would never finish, and test/large.stet keeps 20,000 versions of 256 MB.
-- That a block's lines are short enough for a search to read about 2 KB at most, and that appended text is gathered into large blocks. The other shortcuts under Speed are proved to give the right answers, but only the benchmarks show that they're taken.
+- That calls take logarithmic time. The height is proved, but not how much work a call does. tests/work.tests limits each call's steps and allocation, in ropes of up to about 2^59 bytes. Other tests edit, slice and convert in a rope of `max_bytes`, where a linear call would never finish, and test/large.stet keeps 20,000 versions of 256 MB.
+- That a block's lines are short enough for a search to read about 2 KB at most, that appended text is gathered into large blocks, that tiny chunks are fused, and that a key at the cursor needn't allocate. The other shortcuts under Speed are proved to give the right answers, but only the benchmarks show that they're taken.
 - An `Error`'s message.
 
 The tests also run generated series of edits, of work at a cursor and of cutting and pasting, on ropes and on plain strings, and compare the versions.
