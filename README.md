@@ -43,9 +43,9 @@ demo/main.stet has an editor's buffer with undo, and a jump into a long log. Bui
 ## Speed
 - The text is copied once, into blocks of up to 64 KB that list their line breaks (chunk.stet). A chunk is a part of a block, so a cut copies no text, and a line is found without reading any.
 - The chunks are under a B-tree whose nodes are shared between versions (tree.stet, node.stet and starts.stet). Copying a rope takes constant time.
-- The latest small edit is kept beside the tree (draft.stet). So typing, backspacing and appending seldom change the tree, even if the rope is in a field or its old versions are kept.
+- The latest small edit is kept beside the tree (draft.stet). So typing, backspacing and appending seldom change the tree, even if the rope is in a field or its old versions are kept. Once a run of added text nears 64 KB, the next edit there copies it into one block.
 
-A slice or a line keeps alive each block that it has a part of. To keep a few lines of a text that you're dropping, copy them, as in `Rope(part.text())`.
+A rope keeps alive each block that it has a part of, whether it's a slice, a line or what's left after deletions. So a line of 80 bytes can hold 64 KB. To keep a few lines of a text that you're dropping, copy them, as in `Rope(part.text())`.
 
 bench/load.stet times an editor and a log viewer. These are the best of five runs on one noisy machine, and the memory is the peak, with the caller's own copy of the file:
 
@@ -84,13 +84,15 @@ These hold for every rope, of any size and however it was made. The claims are o
 The language keeps one more rule. A shared block or node can't be changed, so earlier versions stay as they were. Tests check that too.
 
 ### Where the proofs stop
-- **Memory.** Running out of it ends the program. A rope that shares its parts can be far larger than memory, and `text()` then runs out, so save a rope with `chunks()`.
+- **Memory.** Running out of it ends the program. A rope that shares its parts can be far larger than memory, and `text()` then runs out, so save a rope with `chunks()`. No claim limits the unused parts of the blocks that a rope keeps alive.
+- **Time.** That a call ends doesn't say how soon. `==` reads all of two equal texts, even where they share their parts, so on ropes far larger than memory it may take years.
 - **The stack.** Making, editing, slicing and joining ropes and taking a line recurse a few calls deep for each of the tree's levels. That those fit on the stack is only tested, on a tree of 31 levels.
 - **Stet itself.** The proofs assume the claims of its standard library, which are proved separately.
 
 ## What's only tested
 - That calls take logarithmic time. The height is proved, but not how much work a call does. tests/work.tests limits each call's steps and allocation, in ropes of up to about 2^59 bytes. Other tests edit, slice and convert in a rope of `max_bytes`, where a linear call would never finish, and test/large.stet keeps 20,000 versions of 256 MB.
 - That a block's lines are short enough for a search to read about 2 KB at most, that appended text is gathered into large blocks, that tiny chunks are fused, and that a key at the cursor needn't allocate. The other shortcuts under Speed are proved to give the right answers, but only the benchmarks show that they're taken.
+- That text which is deleted a little at a time is freed. It's proved to leave the tree, apart from 2,048 bytes.
 - An `Error`'s message.
 
 The tests also run generated series of edits, of work at a cursor and of cutting and pasting, on ropes and on plain strings, and compare the versions.
