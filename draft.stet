@@ -542,6 +542,21 @@ pub fn Draft.text_at(self, byte: Int) -> Str {
   site.tree.text_at(byte).first_bytes(site.start.bytes - byte)
 }
 
+// Returns all of the chunk that has a byte, after the position at which it starts.
+pub fn Draft.chunk_around(self, byte: Int) -> (Int, Str) {
+  (site, cursor) = (@typed.site.value, @cursor())
+  if byte >= cursor.bytes {
+    (start, chunk) = site.tree.chunk_around(byte - cursor.bytes + site.end.bytes)
+    kept = max(start, site.end.bytes)
+    return (kept - site.end.bytes + cursor.bytes, chunk[kept - start..])
+  }
+
+  if byte >= @typed.end.bytes { return (@typed.end.bytes, @keys.text()) }
+  if byte >= site.start.bytes { return (site.start.bytes, @typed.text) }
+  (start, chunk) = site.tree.chunk_around(byte)
+  (start, chunk[..min(chunk.size, site.start.bytes - start)])
+}
+
 // The claims are written in terms of these definitions, which are never compiled.
 
 pub spec fn Draft.text(self) -> [u8] {

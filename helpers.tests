@@ -3,6 +3,7 @@ import random
 import ./chunk { Chunk }
 import ./counts { Counts }
 import ./node { Node, Side }
+import ./textrope { Rope }
 import ./tree { Tree }
 
 // The kinds of text that are hard in different ways.
@@ -26,6 +27,43 @@ pub fn sample(style: Style, size: Int, seed: u64 = 1) -> Text {
 
   whole_chars = text.first_bytes(size)
   whole_chars + ".".repeat(size - whole_chars.size)
+}
+
+// The ways to make a rope of a text, whose chunks end in different places.
+pub type Build = whole | pieces | typed
+
+// Returns a rope of the text. The seed chooses where it's cut.
+pub fn built(text: Str, build: Build, seed: u64 = 1) -> Rope {
+  var rng = random.new(seed)
+  match build {
+    :whole => Rope(text)
+    :pieces => {
+      // These are as short as they can be without being fused, and go in front to stay apart.
+      var rope = Rope(), rest = text
+      while not rest.is_empty() {
+        piece = rest.last_bytes(36 + rng.below(8))
+        rope = Rope(piece).concat(rope)
+        rest = rest[..rest.size - piece.size]
+      }
+
+      rope
+    }
+    :typed => {
+      // This leaves a draft, which has some typed text and some keys in place of a crab.
+      start = text.first_bytes(rng.below(text.size + 1)).size
+      typed = text[start..].first_bytes(rng.below(9))
+      keys = text[start + typed.size..].first_bytes(rng.below(5))
+      end = start + typed.size + keys.size
+      var rope = Rope("{text[..start]}🦀{text[end..]}").replace(start, start + 4, typed)
+      var cursor = start + typed.size
+      for key in keys.chars {
+        rope = rope.insert(cursor, "{key}")
+        cursor += key.utf8_size()
+      }
+
+      rope
+    }
+  }
 }
 
 // Sizes on both sides of each point where a new tree changes shape.

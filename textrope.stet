@@ -428,6 +428,14 @@ inline fn Rope.only_chunk(self) -> Str? {
   chunk.text(0, tree.counts.bytes)
 }
 
+// Returns all of the chunk that has a byte, after the position at which it starts.
+internal fn Rope.chunk_around(self, byte: Int) -> (Int, Str) {
+  match @state {
+    :settled(tree) => tree.chunk_around(byte)
+    :drafted(draft) => draft.chunk_around(byte)
+  }
+}
+
 inline fn Rope.before_byte(self, byte: Int) -> Counts {
   claim succeeds == @bytes().is_boundary(byte)
   claim if succeeds { result.bytes == byte and is_position(result, @bytes()) }

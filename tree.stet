@@ -344,6 +344,12 @@ pub simd fn Tree.text_at(self, byte: Int) -> Str {
   place.chunk.text(place.offset, place.size.bytes)
 }
 
+// Returns all of the chunk that has a byte, after the position at which it starts.
+pub simd fn Tree.chunk_around(self, byte: Int) -> (Int, Str) {
+  place = @find(:bytes, byte, :walk)
+  (byte - place.offset, place.chunk.text(0, place.size.bytes))
+}
+
 // A search only works out the counts that its caller reads.
 table Purpose | reads_passed: Bool | reads_size: Bool {
   position    | true               | true

@@ -1,0 +1,18 @@
+// Reads a rope at any position. It keeps the last chunk that it found, so a pass in either
+// direction searches the tree once for each chunk, and not for each byte.
+
+import ./textrope { Rope }
+
+// `chunk` is the rope's text from byte `start` on.
+pub type Reader { rope: read Rope, start: Int = 0, chunk: Str = "" }
+
+pub fn Reader.new(rope: Rope) -> Reader { Reader { rope } }
+
+pub inline fn Reader.byte(edit self, at: Int) -> u8 {
+  @move_to(at)
+  @chunk[at - @start]
+}
+
+inline fn Reader.move_to(edit self, at: Int) {
+  if not 0 <= at - @start < @chunk.size { (@start, @chunk) = @rope.chunk_around(at) }
+}
