@@ -13,6 +13,7 @@ import ./counts {
   Counts, breaks_in, chars_in, is_char_start, is_line_start, is_position, line_of, start_of_line,
 }
 import ./draft { Draft, is_small_edit }
+import ./search { Search }
 import ./tree { Tree, join }
 
 // The most bytes that a rope can have, so that its number of lines fits in an Int. Since parts are
@@ -58,8 +59,20 @@ pub Chunks is Iterator {
   }
 }
 
+// An iterator of the byte positions at which matches start. It borrows a rope.
+pub type Matches { search: Search }
+
+pub Matches is Iterator {
+  fn next(edit self) -> Int? { @search.next() }
+}
+
 // Why a call was refused.
-pub type Error = out_of_range(OutOfRange) | inside_char(Int) | backwards(Backwards) | too_large
+pub type Error =
+  | out_of_range(OutOfRange)
+  | inside_char(Int)
+  | backwards(Backwards)
+  | too_large
+  | empty_pattern
 
 // A position, in the unit that the call takes, and the last one that the call would have accepted.
 pub data OutOfRange { position: Int, last: Int }
@@ -74,6 +87,7 @@ Error is Shown {
       :inside_char(byte) => "byte {byte} is inside a character"
       :backwards(range) => "the range {range.start}..{range.end} ends before it starts"
       :too_large => "a rope can't have more than {max_bytes} bytes"
+      :empty_pattern => "the pattern is empty"
     }
   }
 }
@@ -400,6 +414,25 @@ pub inline fn Rope.line_to_char(self, line: Int) -> Int fails Error {
   @before_line(line).chars
 }
 
+// Returns the byte position of the earliest match that lies wholly inside a range of bytes. A
+// pattern has no special characters.
+pub fn Rope.find(self, pattern: Str, start: Int, end: Int) -> Int? fails Error {
+  var matches = @matches(pattern, start, end)
+  matches.next()
+}
+
+// Walks the matches from left to right, and finds each only when it's asked for. Each is the first
+// that starts at or after the end of the one before.
+pub fn Rope.matches(self, pattern: Str, start: Int, end: Int) -> Matches fails Error {
+  @check_search(pattern, start, end)
+  Matches { search: Search(self, pattern, start, end) }
+}
+
+// Returns how many matches the walk gives.
+pub fn Rope.count_matches(self, pattern: Str, start: Int, end: Int) -> Int fails Error {
+  @matches(pattern, start, end).count()
+}
+
 fn Rope.into_tree(take self) -> Tree {
   claim result.holds((old self).bytes())
 
@@ -472,6 +505,11 @@ inline fn Rope.range(self, start: Int, end: Int) -> (Counts, Counts) {
   to = if end == start { from } else { @before_byte(end) }
   if end < start { fail Error.backwards(Backwards { start, end }) }
   (from, to)
+}
+
+fn Rope.check_search(self, pattern: Str, start: Int, end: Int) {
+  _ = @range(start, end)
+  if pattern.is_empty() { fail Error.empty_pattern }
 }
 
 fn check_position(position: Int, last: Int) {

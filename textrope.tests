@@ -205,6 +205,7 @@ test "each refusal has a message" {
   expect "{Error.backwards(Backwards { start: 3, end: 1 })}"
     == "the range 3..1 ends before it starts"
   expect "{Error.too_large}" == "a rope can't have more than 9223372036854775806 bytes"
+  expect "{Error.empty_pattern}" == "the pattern is empty"
 }
 
 test "a refused slice says why" {

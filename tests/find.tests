@@ -1,0 +1,111 @@
+// Searches, as a user of the package makes them.
+import random
+import textrope { Backwards, OutOfRange, Rope }
+import ../helpers { Build, built }
+
+// Checks the answers of every kind of search.
+fn expect_matches(rope: Rope, pattern: Str, start: Int, end: Int, walk: [Int]) {
+  expect rope.find(pattern, start, end) == walk.first()
+  expect rope.matches(pattern, start, end).list() == walk
+  expect rope.count_matches(pattern, start, end) == walk.size
+}
+
+fn joined_from_chars(text: Str) -> Rope {
+  var rope = Rope()
+  for char in text.chars { rope = rope.concat(Rope("{char}")) }
+  rope
+}
+
+test "a match lies wholly inside the range, however the rope was made" {
+  text = "héllo\nworld héllo"
+  rope = each(Rope(text), joined_from_chars(text), Rope("ho\nworld héllo").insert(1, "éll"))
+  expect_matches(rope, "héllo", 0, 19, [0, 13])
+  expect_matches(rope, "héllo", 1, 19, [13])
+  expect_matches(rope, "héllo", 0, 18, [0])
+  expect_matches(rope, "héllo", 1, 18, [])
+  expect_matches(rope, "héllo", 7, 7, [])
+  expect_matches(rope, "o\nw", 0, 19, [5])
+}
+
+test "the walk's matches don't overlap" {
+  expect_matches(Rope("aaaaa"), "aa", 0, 5, [0, 2])
+  expect_matches(Rope("aaaaa"), "aa", 1, 5, [1, 3])
+}
+
+test "a walk that has ended stays ended, and outlives its pattern" {
+  rope = Rope("aaa")
+  var matches = rope.matches("a".repeat(2), 0, 3)
+  expect [matches.next(), matches.next(), matches.next()] == [0, none, none]
+}
+
+test "a pattern may be longer than any chunk" {
+  pattern = List.filled_by(20_000, n => "{n}é\n").join("")
+  false_start = pattern.first_bytes(100_000)
+  rope = Rope("{false_start}{pattern}.")
+  expect rope.chunks().all(chunk => chunk.size < pattern.size)
+  expect_matches(rope, pattern, 0, rope.byte_count(), [false_start.size])
+}
+
+type Call = find | matches | count_matches
+
+fn search(call: Call, rope: Rope, pattern: Str, start: Int, end: Int) {
+  match call {
+    :find => _ = rope.find(pattern, start, end)
+    :matches => _ = rope.matches(pattern, start, end)
+    :count_matches => _ = rope.count_matches(pattern, start, end)
+  }
+}
+
+test "a bad range is refused as a slice's is, and then an empty pattern" {
+  (call, rope, pattern) = (each(Call.all), Rope("héllo"), each("l", ""))
+  expect search(call, rope, pattern, 2, 6) fails :inside_char(2)
+  expect search(call, rope, pattern, 0, 7) fails :out_of_range(OutOfRange { position: 7, last: 6 })
+  expect search(call, rope, pattern, 4, 3) fails :backwards(Backwards { start: 4, end: 3 })
+  expect search(call, rope, pattern, Int.min_value(), Int.max_value()) fails :out_of_range(_)
+  expect search(call, rope, "", 0, 6) fails :empty_pattern
+  expect search(call, rope, "", 3, 3) fails :empty_pattern
+  expect_matches(rope, "héllo!", 0, 6, [])
+}
+
+// A slow search of a plain string, written from the ticket's words.
+
+fn is_plain_match(text: Str, pattern: Str, at: Int) -> Bool {
+  text.slice(at, at + pattern.size) == pattern
+}
+
+fn expect_plain_matches(rope: Rope, text: Str, pattern: Str, start: Int, end: Int) {
+  var walk = List<Int>()
+  for at in start..=end - pattern.size {
+    overlaps = walk.last() is some(last) and at < last + pattern.size
+    if is_plain_match(text, pattern, at) and not overlaps { walk.push(at) }
+  }
+
+  expect_matches(rope, pattern, start, end, walk)
+}
+
+// With so few characters, matches are common, and so are those that overlap or nearly match.
+table Alphabet | chars: List<Text> {
+  one_letter   | ["a", "a", "a", "a", "a", "a", "a", "b"]
+  two_letters  | ["a", "b"]
+  wide         | ["é", "É", "🦀", "\n"]
+}
+
+fn Alphabet.text(self, size: Int, edit rng: random.Rng) -> Text {
+  chars = @chars
+  List.filled_by(size, _ => chars[rng.below(chars.size)]).join("")
+}
+
+test "a search agrees with a plain string" (alphabet: Alphabet, build: Build, seed: u64) {
+  var rng = random.new(seed)
+  text = alphabet.text(rng.below(300), edit rng)
+  rope = built(text, build, seed)
+  for longest in [1, 2, 3, 5, 8, 100] {
+    // Most long patterns are taken from the text, or they would never match.
+    part = text.last_bytes(rng.below(text.size + 1)).first_bytes(1 + rng.below(longest))
+    made_up = part.is_empty() or rng.below(3) == 0
+    pattern = if made_up { alphabet.text(1 + rng.below(longest), edit rng) } else { copy part }
+    end = text.first_bytes(rng.below(text.size + 1)).size
+    expect_plain_matches(rope, text, pattern, 0, text.size)
+    expect_plain_matches(rope, text, pattern, text.first_bytes(rng.below(end + 1)).size, end)
+  }
+}
