@@ -421,11 +421,19 @@ pub fn Rope.find(self, pattern: Str, start: Int, end: Int) -> Int? fails Error {
   matches.next()
 }
 
+// Returns the position of the match that starts latest, even if it overlaps an earlier one. It's
+// sought from the range's end.
+pub fn Rope.find_last(self, pattern: Str, start: Int, end: Int) -> Int? fails Error {
+  @check_search(pattern, start, end)
+  var search = Search(self, pattern, start, end, :backward)
+  search.next()
+}
+
 // Walks the matches from left to right, and finds each only when it's asked for. Each is the first
 // that starts at or after the end of the one before.
 pub fn Rope.matches(self, pattern: Str, start: Int, end: Int) -> Matches fails Error {
   @check_search(pattern, start, end)
-  Matches { search: Search(self, pattern, start, end) }
+  Matches { search: Search(self, pattern, start, end, :forward) }
 }
 
 // Returns how many matches the walk gives.

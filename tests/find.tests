@@ -3,9 +3,10 @@ import random
 import textrope { Backwards, OutOfRange, Rope }
 import ../helpers { Build, built }
 
-// Checks the answers of every kind of search.
-fn expect_matches(rope: Rope, pattern: Str, start: Int, end: Int, walk: [Int]) {
+// Checks the answers of every kind of search. `last` is only needed if it isn't the walk's.
+fn expect_matches(rope: Rope, pattern: Str, start: Int, end: Int, walk: [Int], last: Int? = none) {
   expect rope.find(pattern, start, end) == walk.first()
+  expect rope.find_last(pattern, start, end) == (last else walk.last())
   expect rope.matches(pattern, start, end).list() == walk
   expect rope.count_matches(pattern, start, end) == walk.size
 }
@@ -27,8 +28,8 @@ test "a match lies wholly inside the range, however the rope was made" {
   expect_matches(rope, "o\nw", 0, 19, [5])
 }
 
-test "the walk's matches don't overlap" {
-  expect_matches(Rope("aaaaa"), "aa", 0, 5, [0, 2])
+test "the walk's matches don't overlap, but the last match may" {
+  expect_matches(Rope("aaaaa"), "aa", 0, 5, [0, 2], last: 3)
   expect_matches(Rope("aaaaa"), "aa", 1, 5, [1, 3])
 }
 
@@ -46,11 +47,12 @@ test "a pattern may be longer than any chunk" {
   expect_matches(rope, pattern, 0, rope.byte_count(), [false_start.size])
 }
 
-type Call = find | matches | count_matches
+type Call = find | find_last | matches | count_matches
 
 fn search(call: Call, rope: Rope, pattern: Str, start: Int, end: Int) {
   match call {
     :find => _ = rope.find(pattern, start, end)
+    :find_last => _ = rope.find_last(pattern, start, end)
     :matches => _ = rope.matches(pattern, start, end)
     :count_matches => _ = rope.count_matches(pattern, start, end)
   }
@@ -74,13 +76,15 @@ fn is_plain_match(text: Str, pattern: Str, at: Int) -> Bool {
 }
 
 fn expect_plain_matches(rope: Rope, text: Str, pattern: Str, start: Int, end: Int) {
-  var walk = List<Int>()
+  var walk = List<Int>(), last: Int? = none
   for at in start..=end - pattern.size {
-    overlaps = walk.last() is some(last) and at < last + pattern.size
-    if is_plain_match(text, pattern, at) and not overlaps { walk.push(at) }
+    if not is_plain_match(text, pattern, at) { continue }
+    overlaps = walk.last() is some(before) and at < before + pattern.size
+    if not overlaps { walk.push(at) }
+    last = at
   }
 
-  expect_matches(rope, pattern, start, end, walk)
+  expect_matches(rope, pattern, start, end, walk, last)
 }
 
 // With so few characters, matches are common, and so are those that overlap or nearly match.
