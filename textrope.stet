@@ -59,6 +59,16 @@ pub Chunks is Iterator {
   }
 }
 
+// What counts as a match. Both options know only ASCII.
+pub data Options {
+  // A to Z and a to z match each other. Every other character matches only itself.
+  ignore_case: Bool = false,
+
+  // A match has no word character just before it or just after it, even outside the range. Those
+  // are the ASCII letters and digits, the underscore, and every character outside ASCII.
+  whole_words: Bool = false,
+}
+
 // An iterator of the byte positions at which matches start. It borrows a rope.
 pub type Matches { search: Search }
 
@@ -416,29 +426,48 @@ pub inline fn Rope.line_to_char(self, line: Int) -> Int fails Error {
 
 // Returns the byte position of the earliest match that lies wholly inside a range of bytes. A
 // pattern has no special characters.
-pub fn Rope.find(self, pattern: Str, start: Int, end: Int) -> Int? fails Error {
-  var matches = @matches(pattern, start, end)
+pub fn Rope.find(self, pattern: Str, start: Int, end: Int, options: Options = Options {}) -> Int?
+    fails Error {
+  var matches = @matches(pattern, start, end, options)
   matches.next()
 }
 
 // Returns the position of the match that starts latest, even if it overlaps an earlier one. It's
 // sought from the range's end.
-pub fn Rope.find_last(self, pattern: Str, start: Int, end: Int) -> Int? fails Error {
+pub fn Rope.find_last(
+  self,
+  pattern: Str,
+  start: Int,
+  end: Int,
+  options: Options = Options {},
+) -> Int? fails Error {
   @check_search(pattern, start, end)
-  var search = Search(self, pattern, start, end, :backward)
+  var search = Search(self, pattern, start, end, options, :backward)
   search.next()
 }
 
 // Walks the matches from left to right, and finds each only when it's asked for. Each is the first
 // that starts at or after the end of the one before.
-pub fn Rope.matches(self, pattern: Str, start: Int, end: Int) -> Matches fails Error {
+pub fn Rope.matches(
+  self,
+  pattern: Str,
+  start: Int,
+  end: Int,
+  options: Options = Options {},
+) -> Matches fails Error {
   @check_search(pattern, start, end)
-  Matches { search: Search(self, pattern, start, end, :forward) }
+  Matches { search: Search(self, pattern, start, end, options, :forward) }
 }
 
 // Returns how many matches the walk gives.
-pub fn Rope.count_matches(self, pattern: Str, start: Int, end: Int) -> Int fails Error {
-  @matches(pattern, start, end).count()
+pub fn Rope.count_matches(
+  self,
+  pattern: Str,
+  start: Int,
+  end: Int,
+  options: Options = Options {},
+) -> Int fails Error {
+  @matches(pattern, start, end, options).count()
 }
 
 fn Rope.into_tree(take self) -> Tree {

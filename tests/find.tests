@@ -1,15 +1,27 @@
 // Searches, as a user of the package makes them.
 import random
-import textrope { Backwards, OutOfRange, Rope }
+import textrope { Backwards, Options, OutOfRange, Rope }
 import ../helpers { Build, built }
 
 // Checks the answers of every kind of search. `last` is only needed if it isn't the walk's.
-fn expect_matches(rope: Rope, pattern: Str, start: Int, end: Int, walk: [Int], last: Int? = none) {
-  expect rope.find(pattern, start, end) == walk.first()
-  expect rope.find_last(pattern, start, end) == (last else walk.last())
-  expect rope.matches(pattern, start, end).list() == walk
-  expect rope.count_matches(pattern, start, end) == walk.size
+fn expect_matches(
+  rope: Rope,
+  pattern: Str,
+  start: Int,
+  end: Int,
+  walk: [Int],
+  last: Int? = none,
+  options: Options = Options {},
+) {
+  expect rope.find(pattern, start, end, options) == walk.first()
+  expect rope.find_last(pattern, start, end, options) == (last else walk.last())
+  expect rope.matches(pattern, start, end, options).list() == walk
+  expect rope.count_matches(pattern, start, end, options) == walk.size
 }
+
+const any_case = Options { ignore_case: true }
+const words = Options { whole_words: true }
+const words_in_any_case = Options { ignore_case: true, whole_words: true }
 
 fn joined_from_chars(text: Str) -> Rope {
   var rope = Rope()
@@ -31,6 +43,29 @@ test "a match lies wholly inside the range, however the rope was made" {
 test "the walk's matches don't overlap, but the last match may" {
   expect_matches(Rope("aaaaa"), "aa", 0, 5, [0, 2], last: 3)
   expect_matches(Rope("aaaaa"), "aa", 1, 5, [1, 3])
+}
+
+test "only A to Z and a to z match each other when case is ignored" {
+  rope = Rope("Error ERROR érror Érror")
+  expect_matches(rope, "error", 0, 25, [])
+  expect_matches(rope, "error", 0, 25, [0, 6], options: any_case)
+  expect_matches(rope, "éRROR", 0, 25, [12], options: any_case)
+  expect_matches(Rope("[\{"), "\{", 0, 2, [1], options: any_case)
+}
+
+test "a whole word has no word character beside it, even outside the range" {
+  rope = Rope("cat cats _cat écat (Cat)")
+  expect_matches(rope, "cat", 0, 25, [0], options: words)
+  expect_matches(rope, "cat", 0, 25, [0, 21], options: words_in_any_case)
+  expect_matches(rope, "cat", 4, 7, [4])
+  expect_matches(rope, "cat", 4, 7, [], options: words)
+  expect_matches(rope, "cat", 10, 13, [], options: words)
+  expect_matches(Rope("--"), "-", 0, 2, [0, 1], options: words)
+}
+
+test "an occurrence that isn't a whole word hides none that overlaps it" {
+  expect_matches(Rope("ba a a"), "a a", 0, 6, [3], options: words)
+  expect_matches(Rope("a a ab"), "a a", 0, 6, [0], options: words)
 }
 
 test "a walk that has ended stays ended, and outlives its pattern" {
@@ -71,26 +106,52 @@ test "a bad range is refused as a slice's is, and then an empty pattern" {
 
 // A slow search of a plain string, written from the ticket's words.
 
-fn is_plain_match(text: Str, pattern: Str, at: Int) -> Bool {
-  text.slice(at, at + pattern.size) == pattern
+const capitals = "ABCDEFGHIJKLMNOPQRSTUVWXYZ"
+const small_letters = "abcdefghijklmnopqrstuvwxyz"
+
+fn without_capitals(text: Str) -> List<u8> {
+  text.bytes.map(byte => if capitals.find(byte) is some(n) { small_letters[n] } else { byte })
 }
 
-fn expect_plain_matches(rope: Rope, text: Str, pattern: Str, start: Int, end: Int) {
+fn is_word_char(char: Char) -> Bool {
+  char.utf8_size() > 1 or "{capitals}{small_letters}0123456789_".contains("{char}")
+}
+
+fn is_plain_match(text: Str, pattern: Str, at: Int, options: Options) -> Bool {
+  found = text.slice(at, at + pattern.size) else return false
+  is_same = found == pattern
+    or (options.ignore_case and without_capitals(found) == without_capitals(pattern))
+  if not is_same or not options.whole_words { return is_same }
+
+  (before, after) = (text[..at].last_bytes(4).chars.last(), text[at + found.size..].chars.first())
+  not [before, after].any(neighbor => neighbor is some(char) and is_word_char(char))
+}
+
+fn expect_plain_matches(
+  rope: Rope,
+  text: Str,
+  pattern: Str,
+  start: Int,
+  end: Int,
+  options: Options,
+) {
   var walk = List<Int>(), last: Int? = none
   for at in start..=end - pattern.size {
-    if not is_plain_match(text, pattern, at) { continue }
+    if not is_plain_match(text, pattern, at, options) { continue }
     overlaps = walk.last() is some(before) and at < before + pattern.size
     if not overlaps { walk.push(at) }
     last = at
   }
 
-  expect_matches(rope, pattern, start, end, walk, last)
+  expect_matches(rope, pattern, start, end, walk, last, options)
 }
 
 // With so few characters, matches are common, and so are those that overlap or nearly match.
 table Alphabet | chars: List<Text> {
   one_letter   | ["a", "a", "a", "a", "a", "a", "a", "b"]
   two_letters  | ["a", "b"]
+  cases        | ["a", "A", "b", " "]
+  words        | ["a", " ", " ", "-"]
   wide         | ["é", "É", "🦀", "\n"]
 }
 
@@ -99,7 +160,12 @@ fn Alphabet.text(self, size: Int, edit rng: random.Rng) -> Text {
   List.filled_by(size, _ => chars[rng.below(chars.size)]).join("")
 }
 
-test "a search agrees with a plain string" (alphabet: Alphabet, build: Build, seed: u64) {
+test "a search agrees with a plain string" (
+  alphabet: Alphabet,
+  build: Build,
+  options: Options,
+  seed: u64,
+) {
   var rng = random.new(seed)
   text = alphabet.text(rng.below(300), edit rng)
   rope = built(text, build, seed)
@@ -109,7 +175,26 @@ test "a search agrees with a plain string" (alphabet: Alphabet, build: Build, se
     made_up = part.is_empty() or rng.below(3) == 0
     pattern = if made_up { alphabet.text(1 + rng.below(longest), edit rng) } else { copy part }
     end = text.first_bytes(rng.below(text.size + 1)).size
-    expect_plain_matches(rope, text, pattern, 0, text.size)
-    expect_plain_matches(rope, text, pattern, text.first_bytes(rng.below(end + 1)).size, end)
+    expect_plain_matches(rope, text, pattern, 0, text.size, options)
+    expect_plain_matches(
+      rope,
+      text,
+      pattern,
+      text.first_bytes(rng.below(end + 1)).size,
+      end,
+      options,
+    )
+  }
+}
+
+test "both options treat every character as a plain search does" {
+  chars = List.filled_by(256, n => "{Char(u8(n))}") + ["\u{212a}", "🦀"]
+  text = chars.map(char => " ?{char} {char}? ").join("")
+  rope = Rope(text)
+  expect_plain_matches(rope, text, "?", 0, text.size, words)
+
+  all = chars.join("")
+  for char in chars {
+    expect_plain_matches(Rope(all), all, char, 0, all.size, any_case)
   }
 }
