@@ -4,13 +4,19 @@
 import ./textrope { Rope }
 
 // `chunk` is the rope's text from byte `start` on.
-pub type Reader { rope: read Rope, start: Int = 0, chunk: Str = "" }
+pub type Reader { pub readonly rope: read Rope, start: Int = 0, chunk: Str = "" }
 
 pub fn Reader.new(rope: Rope) -> Reader { Reader { rope } }
 
 pub inline fn Reader.byte(edit self, at: Int) -> u8 {
   @move_to(at)
   @chunk[at - @start]
+}
+
+// Returns the text from `start` to `end`, or as much of its start as is in one chunk.
+pub inline fn Reader.text(edit self, start: Int, end: Int) -> Str {
+  @move_to(start)
+  @chunk[start - @start..min(end - @start, @chunk.size)]
 }
 
 inline fn Reader.move_to(edit self, at: Int) {

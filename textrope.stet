@@ -13,6 +13,8 @@ import ./counts {
   Counts, breaks_in, chars_in, is_char_start, is_line_start, is_position, line_of, start_of_line,
 }
 import ./draft { Draft, is_small_edit }
+import ./reader { Reader }
+import ./rewrite { Rewrite }
 import ./search { Search }
 import ./tree { Tree, join }
 
@@ -470,6 +472,31 @@ pub fn Rope.count_matches(
   @matches(pattern, start, end, options).count()
 }
 
+// Returns a version with `replacement` in place of each match that the walk gives, and how many
+// those were. All are judged in the old text, so new text is never searched.
+pub fn Rope.replace_all(
+  self,
+  pattern: Str,
+  replacement: Str,
+  start: Int,
+  end: Int,
+  options: Options = Options {},
+) -> (Rope, Int) fails Error {
+  matches = @matches(pattern, start, end, options)
+  check_growth(matches, end - start, replacement.size - pattern.size, max_bytes - @byte_count())
+
+  var rewrite = Rewrite(), source = Reader(self), kept_from = 0, count = 0
+  for at in matches {
+    rewrite.keep(edit source, kept_from, at)
+    rewrite.add(replacement)
+    kept_from = at + pattern.size
+    count += 1
+  }
+
+  rewrite.keep(edit source, kept_from, @byte_count())
+  (rewrite.finish(), count)
+}
+
 fn Rope.into_tree(take self) -> Tree {
   claim result.holds((old self).bytes())
 
@@ -555,6 +582,14 @@ fn check_position(position: Int, last: Int) {
 
 fn check_room(kept: Int, added: Int) {
   if added > max_bytes - kept { fail Error.too_large }
+}
+
+// Refuses matches that would add more than `room` bytes, at `growth` each. This comes first, since
+// building such a result could run out of memory long before it was too large.
+fn check_growth(matches: Matches, range_size: Int, growth: Int, room: Int) {
+  if growth <= 0 { return }
+  most = room / growth
+  if most < range_size and (copy matches).get(most) is not none { fail Error.too_large }
 }
 
 // The plain string that a rope stands for. This is only for claims, and is never compiled.

@@ -1,7 +1,8 @@
-// Searches, as a user of the package makes them.
+// Finding and replacing, as a user of the package does them.
 import random
-import textrope { Backwards, Options, OutOfRange, Rope }
-import ../helpers { Build, built }
+import tasks
+import textrope { Backwards, Options, OutOfRange, Rope, max_bytes }
+import ../helpers { Build, Style, built, sample }
 
 // Checks the answers of every kind of search. `last` is only needed if it isn't the walk's.
 fn expect_matches(
@@ -17,6 +18,18 @@ fn expect_matches(
   expect rope.find_last(pattern, start, end, options) == (last else walk.last())
   expect rope.matches(pattern, start, end, options).list() == walk
   expect rope.count_matches(pattern, start, end, options) == walk.size
+
+  // The replacement would match, if it were searched.
+  (text, replacement) = (rope.text(), "é {pattern} ")
+  var edited = copy text
+  for at in reverse walk { edited.replace_range(at, at + pattern.size, replacement) }
+  expect_replaced(rope.replace_all(pattern, replacement, start, end, options), edited, walk.size)
+  expect rope.text() == text
+}
+
+fn expect_replaced(outcome: (Rope, Int), text: Str, count: Int) {
+  expect outcome.0.text() == text and outcome.1 == count
+  expect outcome.0 == Rope(text)
 }
 
 const any_case = Options { ignore_case: true }
@@ -82,7 +95,78 @@ test "a pattern may be longer than any chunk" {
   expect_matches(rope, pattern, 0, rope.byte_count(), [false_start.size])
 }
 
-type Call = find | find_last | matches | count_matches
+test "replace all puts in exactly what it's given, and leaves the old version" {
+  rope = Rope("aaaaa")
+  expect_replaced(rope.replace_all("aa", "baa", 0, 5), "baabaaa", 2)
+  expect_replaced(rope.replace_all("aa", "", 0, 5), "a", 2)
+  expect_replaced(rope.replace_all("aa", "é", 1, 4), "aéaa", 1)
+  expect_replaced(rope.replace_all("a", "", 0, 5), "", 5)
+  expect rope.text() == "aaaaa"
+
+  errors = Rope("Error ERROR érror Érror")
+  expect_replaced(errors.replace_all("error", "Ok", 0, 25, any_case), "Ok Ok érror Érror", 2)
+  expect_replaced(Rope("--").replace_all("-", "x", 0, 2, words), "xx", 2)
+}
+
+// The gaps are on both sides of the sizes at which text is shared, and at which a block is full.
+test "replace all agrees with a plain string, near or far apart" (style: Style, seed: u64) {
+  var rng = random.new(seed)
+  gaps = List.filled_by(6, _ => {
+    sample(style, [0, 1, 700, 2047, 2048, 5000, 70_000][rng.below(7)], rng.next())
+  })
+
+  pattern = "#".repeat([1, 3000][rng.below(2)])
+  replacement = sample(:mixed, [0, 3, 2049, 66_000][rng.below(4)])
+  text = gaps.join(pattern)
+  rope = built(text, if rng.below(2) == 0 { :whole } else { :typed }, seed)
+  expect_replaced(rope.replace_all(pattern, replacement, 0, text.size), gaps.join(replacement), 5)
+}
+
+test "a nearby match in a huge rope is found and replaced at once" {
+  var rope = Rope("ab\n")
+  for _ in 0..58 { rope = rope.concat(rope) }
+  size = 3 << 58
+  expect rope.find_last("b\na", 0, size) == size - 5
+  expect rope.find("b\na", 3 << 57, size) == (3 << 57) + 1
+
+  var matches = rope.matches("b\na", 0, size)
+  expect [matches.next(), matches.next(), matches.next()] == [1, 4, 7]
+
+  (edited, count) = rope.replace_all("b\na", "-", 0, 9)
+  expect count == 2 and edited.byte_count() == size - 4
+  expect edited.slice(0, 8).text() == "a--b\nab\n"
+}
+
+// Returns a rope that's all "a", and has room for this many more bytes.
+fn nearly_largest(room: Int) -> Rope {
+  var rope = Rope()
+  for _ in 0..62 { rope = rope.concat(rope).concat(Rope("aa")) }
+  rope.slice(room, max_bytes)
+}
+
+test "replace all is too large exactly when its result would be" {
+  largest = nearly_largest(0)
+  expect largest.replace_all("a", "bb", 0, 1) fails :too_large
+  expect largest.replace_all("a", "bb", 0, max_bytes) fails :too_large
+  expect largest.replace_all("a", "b", 0, 1).0.slice(0, 2).text() == "ba"
+  expect largest.replace_all("b", "bb", 0, 100).1 == 0
+  expect largest.replace_all("", "bb", 0, 1) fails :empty_pattern
+
+  room = each(6, 7)
+  rope = nearly_largest(room)
+  expect rope.replace_all("aa", "bbbb", 0, 7).0.byte_count() == max_bytes - room + 6
+  expect rope.replace_all("aa", "bbbb", 0, 8) fails :too_large
+}
+
+// The text that would fit comes to 10 GB.
+test "a result that's too large is refused before it's built" {
+  (rope, replacement) = (nearly_largest(10_000_000_000), "b".repeat(1_000_000))
+  tasks.isolated(limits: tasks.Limits { memory: 8 << 20 }, () => {
+    expect rope.replace_all("a", replacement, 0, 20_000) fails :too_large
+  })
+}
+
+type Call = find | find_last | matches | count_matches | replace_all
 
 fn search(call: Call, rope: Rope, pattern: Str, start: Int, end: Int) {
   match call {
@@ -90,6 +174,7 @@ fn search(call: Call, rope: Rope, pattern: Str, start: Int, end: Int) {
     :find_last => _ = rope.find_last(pattern, start, end)
     :matches => _ = rope.matches(pattern, start, end)
     :count_matches => _ = rope.count_matches(pattern, start, end)
+    :replace_all => _ = rope.replace_all(pattern, "x", start, end)
   }
 }
 
