@@ -4,8 +4,8 @@
 import random
 import runtime
 import sim
-import textrope { Rope }
-import ../helpers { Style, sample }
+import textrope { Options, Rope }
+import ../helpers { Build, Style, built, sample }
 
 data Work { steps: Int, allocated: Int }
 
@@ -80,4 +80,58 @@ test "scattered keys don't each cost a chunk" (seed: u64) {
   var rope = Rope(), rng = random.new(seed)
   for size in 0..1000 { rope = rope.insert(rng.below(size + 1), "x") }
   expect rope.chunks().count() <= 1000 / 16
+}
+
+test "a nearby match takes little work in either direction, however large the rope is" (
+  style: Style,
+  doublings: Doublings,
+  options: Options,
+  seed: u64,
+) {
+  var rope = Rope(sample(style, 130_000)), rng = random.new(seed)
+  for _ in 0..doublings { rope = rope.concat(rope) }
+  at = any_position(rope, edit rng)
+  rope = rope.insert(at, " needle ")
+  size = rope.byte_count()
+  (before, after) = (rope.char_to_byte(max(0, rope.byte_to_char(at) - 20)), at + 8)
+  work = work_of(() => {
+    expect rope.find("needle", before, size, options) == at + 1
+    expect rope.find_last("needle", 0, after, options) == at + 1
+    expect rope.matches("needle", before, size, options).first() == at + 1
+  })
+
+  expect work.steps <= 300_000 and work.allocated <= 500
+}
+
+// Each of these would take the text's length times the pattern's, if a search went back over the
+// text. In the last two, an occurrence at every other byte isn't a whole word.
+test "a repetitive search takes work for the pattern plus the text, and copies no text" {
+  (unit, pattern) = each(
+    ("aa", "a".repeat(1000) + "b"),
+    ("aa", "b" + "a".repeat(1000)),
+    ("aa", "a".repeat(500) + "b" + "a".repeat(500)),
+    ("a ", " a".repeat(500)),
+    ("a ", "a ".repeat(500)),
+  )
+  rope = built(unit.repeat(20_000), each(Build.whole, :pieces))
+  options = Options { ignore_case: each(false, true), whole_words: true }
+  work = work_of(() => {
+    expect rope.find(pattern, 0, 39_000, options) is none
+    expect rope.find_last(pattern, 0, 39_000, options) is none
+    expect rope.count_matches(pattern, 0, 39_000, options) == 0
+  })
+
+  expect work.steps <= 3 * 100 * (39_000 + pattern.size)
+  expect work.allocated <= 3 * 10 * pattern.size
+}
+
+test "where matches are few, replace all shares the rest with the old version" {
+  apart = each(20_000, 1_000_000)
+  rope = Rope("{sample(each(Style.prose, :one_line), apart)}#".repeat(2_000_000 / apart))
+  replacement = each("", "new")
+  work = work_of(() => {
+    expect rope.replace_all("#", replacement, 0, rope.byte_count()).1 == 2_000_000 / apart
+  })
+
+  expect work.allocated <= rope.byte_count() / 5
 }
