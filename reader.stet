@@ -19,6 +19,12 @@ pub inline fn Reader.text(edit self, start: Int, end: Int) -> Str {
   @chunk[start - @start..min(end - @start, @chunk.size)]
 }
 
+// Returns as much of the bytes from `start` to `end` as is in the same chunk as `at`.
+pub inline fn Reader.bytes_around(edit self, at: Int, start: Int, end: Int) -> [u8] {
+  @move_to(at)
+  @chunk.bytes[max(start - @start, 0)..min(end - @start, @chunk.size)]
+}
+
 inline fn Reader.move_to(edit self, at: Int) {
   if not 0 <= at - @start < @chunk.size { (@start, @chunk) = @rope.chunk_around(at) }
 }

@@ -1,6 +1,6 @@
 // Times each operation on ropes of several sizes. The largest needs about 3 GB of memory.
 import random
-import textrope { Rope }
+import textrope { Options, Rope }
 
 const calls = 200_000
 const log_line = "2027-01-06 09:00:00 request from Zoë took 12 µs, status 200\n"
@@ -39,6 +39,18 @@ fn time_reads(rope: Rope) {
   time("walk all chunks", 1, _ => rope.chunks().count())
 }
 
+fn time_searches(rope: Rope) {
+  (starts, size) = (line_starts(rope), rope.byte_count())
+  time("find nearby", calls, n => rope.find("status", starts[n], size) else 0)
+  time("find_last nearby", calls, n => rope.find_last("status", 0, starts[n]) else 0)
+  time("find, no match", 1, _ => rope.find("timed out", 0, size) else 0)
+  time("find_last, no match", 1, _ => rope.find_last("timed out", 0, size) else 0)
+
+  options = Options { ignore_case: true, whole_words: true }
+  time("count, both options", 1, _ => rope.count_matches("Status", 0, size, options))
+  time("replace on every line", 1, _ => rope.replace_all("\n", "\r\n", 0, size).1)
+}
+
 fn time_edits(original: Rope) {
   starts = line_starts(original)
   time("insert, old version kept", calls, n => original.insert(starts[n], "x").byte_count())
@@ -68,6 +80,7 @@ fn main() {
     })
 
     time_reads(rope)
+    time_searches(rope)
     time_edits(rope)
     time("insert in a plain string", 20, _ => {
       text.insert(text.first_bytes(text.size / 2).size, log_line)

@@ -58,7 +58,9 @@ fn memory_of<E: Copy>(make: fn() -> List<Rope> fails E) -> Int fails E | tasks.S
   })
 }
 
-fn memory_left() -> Int { runtime.read(:memory_left) else panic("the task has a limit") }
+fn memory_left() -> Int {
+  runtime.read(:memory_left) else panic("the task has a limit")
+}
 
 fn keep_many_versions(lines: Rope) {
   added = memory_of(() => {

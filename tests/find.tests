@@ -87,6 +87,19 @@ test "a walk that has ended stays ended, and outlives its pattern" {
   expect [matches.next(), matches.next(), matches.next()] == [0, none, none]
 }
 
+// Text that can't match is passed over many bytes at a time.
+test "a lone match is found at any distance from either end" {
+  size = each(1, 2, 32, 33, 34, 70)
+  pattern = "N".repeat(size - 1) + "e"
+  (found, options) = each((pattern, Options {}), (pattern.lower_ascii(), words_in_any_case))
+  for at in 0..=140 {
+    rope = Rope("-".repeat(at) + found + "-".repeat(140 - at))
+    expect_matches(rope, pattern, 0, 140 + size, [at], options: options)
+    expect_matches(rope, pattern, 0, at + size - 1, [], options: options)
+    expect_matches(rope, pattern, at + 1, 140 + size, [], options: options)
+  }
+}
+
 test "a pattern may be longer than any chunk" {
   pattern = List.filled_by(20_000, n => "{n}é\n").join("")
   false_start = pattern.first_bytes(100_000)
