@@ -11,7 +11,7 @@ import ./textrope { Options, Rope }
 pub type Direction = forward | backward
 
 // How a search sees a text of this size.
-data View { size: Int, direction: Direction, ignore_case: Bool }
+data View { size: Int, direction: Direction, options: Options }
 
 // Converts the position of some bytes in the text to theirs in the view, or the other way.
 inline fn View.place(self, at: Int, size: Int) -> Int {
@@ -19,14 +19,16 @@ inline fn View.place(self, at: Int, size: Int) -> Int {
 }
 
 inline fn View.fold(self, byte: u8) -> u8 {
-  if @ignore_case { byte.lower_ascii() } else { byte }
+  if @options.ignore_case { byte.lower_ascii() } else { byte }
 }
 
-// Whether there's a word character here. No byte of a character outside ASCII is in ASCII, so any
-// one of its bytes tells.
+// No byte of a character outside ASCII is in ASCII, so any one of a character's bytes tells.
+inline fn is_in_word(byte: u8) -> Bool {
+  byte is 'a'..='z' | 'A'..='Z' | '0'..='9' | '_' | 128..=255
+}
+
 inline fn View.has_word_at(self, edit reader: Reader, at: Int) -> Bool {
-  0 <= at < @size
-    and reader.byte(@place(at, 1)) is 'a'..='z' | 'A'..='Z' | '0'..='9' | '_' | 128..=255
+  0 <= at < @size and is_in_word(reader.byte(@place(at, 1)))
 }
 
 // Returns the text from `at` to `end`, or as much of it as is in the same chunk as `at`.
@@ -44,7 +46,11 @@ simd fn View.scan(self, part: [u8], pattern: Pattern, matched: Int) -> (Int, Int
     if now == 0 { at = view.skip(part, at, pattern.bytes) }
     now = pattern.advance(now, view.fold(part[view.place(at, 1)]))
     at += 1
-    if now == pattern.bytes.size { break }
+    if now < pattern.bytes.size { continue }
+
+    // In a long word, every byte may end an occurrence, and it's slow to return for each.
+    runs_on = @options.whole_words and at < part.size and is_in_word(part[view.place(at, 1)])
+    if not runs_on { break }
   }
 
   (at, now)
@@ -77,15 +83,7 @@ inline fn View.marks(self, text: [u8], at: Int, byte: u8) -> u32 {
 
 // The bytes from `at` to `end` have yet to be searched. The byte before an occurrence has a reader
 // of its own, since it may be many chunks back.
-pub type Search {
-  pattern: Pattern,
-  whole_words: Bool,
-  view: View,
-  ahead: Reader,
-  behind: Reader,
-  at: Int,
-  end: Int,
-}
+pub type Search { pattern: Pattern, view: View, ahead: Reader, behind: Reader, at: Int, end: Int }
 
 pub fn Search.new(
   rope: Rope,
@@ -95,13 +93,12 @@ pub fn Search.new(
   options: Options,
   direction: Direction,
 ) -> Search {
-  view = View { size: rope.byte_count(), direction, ignore_case: options.ignore_case }
+  view = View { size: rope.byte_count(), direction, options }
   pattern_view = View { ..view, size: pattern.size }
   bytes = List.filled_by(pattern.size, at => view.fold(pattern[pattern_view.place(at, 1)]))
   at = view.place(start, end - start)
   Search {
     pattern: Pattern(bytes),
-    whole_words: options.whole_words,
     view,
     ahead: Reader(rope),
     behind: Reader(rope),
@@ -122,9 +119,9 @@ pub fn Search.next(edit self) -> Int? {
     if matched < size { continue }
 
     start = @at - size
-    is_in_word = @whole_words
+    touches_word = @view.options.whole_words
       and (@view.has_word_at(edit @ahead, @at) or @view.has_word_at(edit @behind, start - 1))
-    if not is_in_word { return @view.place(start, size) }
+    if not touches_word { return @view.place(start, size) }
   }
 
   none

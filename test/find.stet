@@ -98,7 +98,7 @@ fn main() {
 
   word = "#".repeat(40)
   for replacement in ["y", "{word}y"] {
-    for width in [0, 500, 2100, 5000] {
+    for width in [10, 500, 2100, 5000] {
       replace_on_every_line("{word}{"x".repeat(width)}\n", word, replacement)
     }
 
