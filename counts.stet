@@ -279,6 +279,11 @@ pub spec fn is_piece(piece: [u8], text: [u8], byte: Int) -> Bool {
   0 <= byte < end and text.is_boundary(end) and text[byte..end] == piece
 }
 
+// Whether `piece` is whole characters of the text from `start` on, and has this byte.
+pub spec fn is_piece_around(piece: [u8], start: Int, text: [u8], byte: Int) -> Bool {
+  is_piece(piece, text, start) and start <= byte < start + piece.size
+}
+
 // Where a line starts. Those after the last are taken to start at the end of the text.
 pub spec fn start_of_line(text: [u8], line: Int) -> Int {
   opaque

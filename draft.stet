@@ -10,9 +10,9 @@ part proofs/draft
 import ./chunk { max_block, max_scan }
 import ./counts {
   Counts, agree_up_to, breaks_in, chars_in, edit_keeps_sides, find_break, find_char, has_part,
-  is_byte_position, is_line_position, is_piece, is_position, is_span, line_in_head, line_in_tail,
-  line_is_between, line_of, others_are_ordered, position_in_part, position_in_tail, share_head,
-  share_tail, span_is_part, spliced,
+  is_byte_position, is_line_position, is_piece, is_piece_around, is_position, is_span, line_in_head,
+  line_in_tail, line_is_between, line_of, others_are_ordered, position_in_part, position_in_tail,
+  share_head, share_tail, span_is_part, spliced,
 }
 import ./tree { Tree, join }
 
@@ -544,6 +544,13 @@ pub fn Draft.text_at(self, byte: Int) -> Str {
 
 // Returns all of the chunk that has a byte, after the position at which it starts.
 pub fn Draft.chunk_around(self, byte: Int) -> (Int, Str) {
+  proved require @is_sound() and 0 <= byte < @counts.bytes
+  claim is_piece_around(result.1.bytes, result.0, @text(), byte)
+  claim never panics
+  claim terminates
+
+  proof draft_has_parts(self)
+  proof text_has_pieces(self)
   (site, cursor) = (@typed.site.value, @cursor())
   if byte >= cursor.bytes {
     (start, chunk) = site.tree.chunk_around(byte - cursor.bytes + site.end.bytes)

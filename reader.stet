@@ -5,10 +5,22 @@ import ./textrope { Rope }
 
 // `chunk` is the rope's text from byte `start` on.
 pub type Reader { pub readonly rope: read Rope, start: Int = 0, chunk: Str = "" }
+  claim 0 <= @start <= @rope.bytes().size - @chunk.size
+    and @chunk.bytes == @rope.bytes()[@start..@start + @chunk.size]
 
-pub fn Reader.new(rope: Rope) -> Reader { Reader { rope } }
+pub fn Reader.new(rope: Rope) -> Reader {
+  claim result.rope.bytes() == rope.bytes()
+
+  Reader { rope }
+}
 
 pub inline fn Reader.byte(edit self, at: Int) -> u8 {
+  proved require 0 <= at < @rope.bytes().size
+  claim result == @rope.bytes()[at]
+  claim @rope.bytes() == (old self).rope.bytes()
+  claim never panics
+  claim terminates
+
   @move_to(at)
   @chunk[at - @start]
 }
@@ -19,12 +31,36 @@ pub inline fn Reader.text(edit self, start: Int, end: Int) -> Str {
   @chunk[start - @start..min(end - @start, @chunk.size)]
 }
 
-// Returns as much of the bytes from `start` to `end` as is in the same chunk as `at`.
-pub inline fn Reader.bytes_around(edit self, at: Int, start: Int, end: Int) -> [u8] {
-  @move_to(at)
-  @chunk.bytes[max(start - @start, 0)..min(end - @start, @chunk.size)]
+// These two return as many of the first or the last bytes of a range as are in one chunk.
+
+pub inline fn Reader.first_bytes(edit self, start: Int, end: Int) -> [u8] {
+  proved require 0 <= start < end <= @rope.bytes().size
+  claim 0 < result.size <= end - start and result == @rope.bytes()[start..start + result.size]
+  claim @rope.bytes() == (old self).rope.bytes()
+  claim never panics
+  claim terminates
+
+  @move_to(start)
+  @chunk.bytes[start - @start..min(end - @start, @chunk.size)]
+}
+
+pub inline fn Reader.last_bytes(edit self, start: Int, end: Int) -> [u8] {
+  proved require 0 <= start < end <= @rope.bytes().size
+  claim 0 < result.size <= end - start and result == @rope.bytes()[end - result.size..end]
+  claim @rope.bytes() == (old self).rope.bytes()
+  claim never panics
+  claim terminates
+
+  @move_to(end - 1)
+  @chunk.bytes[max(start - @start, 0)..end - @start]
 }
 
 inline fn Reader.move_to(edit self, at: Int) {
+  proved require 0 <= at < @rope.bytes().size
+  claim @start <= at < @start + @chunk.size
+  claim @rope.bytes() == (old self).rope.bytes()
+  claim never panics
+  claim terminates
+
   if not 0 <= at - @start < @chunk.size { (@start, @chunk) = @rope.chunk_around(at) }
 }

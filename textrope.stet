@@ -10,9 +10,11 @@ pub module
 
 import ./chunk { max_scan }
 import ./counts {
-  Counts, breaks_in, chars_in, is_char_start, is_line_start, is_position, line_of, start_of_line,
+  Counts, breaks_in, chars_in, is_char_start, is_line_start, is_piece_around, is_position, line_of,
+  start_of_line,
 }
 import ./draft { Draft, is_small_edit }
+import ./query { walk_starts_at_first }
 import ./reader { Reader }
 import ./rewrite { Rewrite }
 import ./search { Search }
@@ -73,9 +75,26 @@ pub data Options {
 
 // An iterator of the byte positions at which matches start. It borrows a rope.
 pub type Matches { search: Search }
+  claim @search.direction() is :forward
 
 pub Matches is Iterator {
-  fn next(edit self) -> Int? { @search.next() }
+  fn next(edit self) -> Int? {
+    spec was = (old self).query()
+
+    claim was.is_first(result)
+    claim match result {
+      some(at) => @query() == was.from(at + was.pattern.size)
+        and (old self).remaining() == [at] + @remaining()
+      none => (old self).remaining().size == 0 and @remaining().size == 0
+    }
+
+    claim never panics
+    claim terminates
+
+    found = @search.next()
+    proof walk_starts_at_first(was, found)
+    found
+  }
 }
 
 // Why a call was refused.
@@ -430,6 +449,14 @@ pub inline fn Rope.line_to_char(self, line: Int) -> Int fails Error {
 // pattern has no special characters.
 pub fn Rope.find(self, pattern: Str, start: Int, end: Int, options: Options = Options {}) -> Int?
     fails Error {
+  spec query = @query(pattern, start, end, options)
+
+  claim succeeds == can_search(@bytes(), pattern.bytes, start, end)
+  claim if succeeds { query.is_first(result) }
+  claim if fails error { error.is_for_search(@bytes(), start, end) }
+  claim never panics
+  claim terminates
+
   var matches = @matches(pattern, start, end, options)
   matches.next()
 }
@@ -443,6 +470,14 @@ pub fn Rope.find_last(
   end: Int,
   options: Options = Options {},
 ) -> Int? fails Error {
+  spec query = @query(pattern, start, end, options)
+
+  claim succeeds == can_search(@bytes(), pattern.bytes, start, end)
+  claim if succeeds { query.is_last(result) }
+  claim if fails error { error.is_for_search(@bytes(), start, end) }
+  claim never panics
+  claim terminates
+
   @check_search(pattern, start, end)
   var search = Search(self, pattern, start, end, options, :backward)
   search.next()
@@ -457,6 +492,17 @@ pub fn Rope.matches(
   end: Int,
   options: Options = Options {},
 ) -> Matches fails Error {
+  spec query = @query(pattern, start, end, options)
+
+  claim succeeds == can_search(@bytes(), pattern.bytes, start, end)
+  claim if succeeds {
+    result.query() == query and result.remaining() == query.walk()
+  }
+
+  claim if fails error { error.is_for_search(@bytes(), start, end) }
+  claim never panics
+  claim terminates
+
   @check_search(pattern, start, end)
   Matches { search: Search(self, pattern, start, end, options, :forward) }
 }
@@ -469,7 +515,23 @@ pub fn Rope.count_matches(
   end: Int,
   options: Options = Options {},
 ) -> Int fails Error {
-  @matches(pattern, start, end, options).count()
+  spec query = @query(pattern, start, end, options)
+
+  claim succeeds == can_search(@bytes(), pattern.bytes, start, end)
+  claim if succeeds { result == query.walk().size }
+  claim if fails error { error.is_for_search(@bytes(), start, end) }
+  claim never panics
+  claim terminates
+
+  var count = 0
+  for _ in @matches(pattern, start, end, options) {
+    invariant count + _rest.remaining().size == query.walk().size
+    decreases _rest.remaining().size
+
+    count += 1
+  }
+
+  count
 }
 
 // Returns a version with `replacement` in place of each match that the walk gives, and how many
@@ -527,6 +589,11 @@ inline fn Rope.only_chunk(self) -> Str? {
 
 // Returns all of the chunk that has a byte, after the position at which it starts.
 internal fn Rope.chunk_around(self, byte: Int) -> (Int, Str) {
+  proved require 0 <= byte < @bytes().size
+  claim is_piece_around(result.1.bytes, result.0, @bytes(), byte)
+  claim never panics
+  claim terminates
+
   match @state {
     :settled(tree) => tree.chunk_around(byte)
     :drafted(draft) => draft.chunk_around(byte)
@@ -620,6 +687,22 @@ pub spec fn is_line(text: [u8], line: Int, start: Int, end: Int) -> Bool {
 // The text that a walk has yet to yield.
 pub spec fn Chunks.rest(self) -> [u8] { @rope.bytes()[@byte..] }
 
+pub type Query = query.Query
+
+pub spec fn can_search(text: [u8], pattern: [u8], start: Int, end: Int) -> Bool {
+  is_range(text, start, end) and pattern.size > 0
+}
+
+// The same search of the plain string that a rope stands for.
+pub spec fn Rope.query(self, pattern: Str, start: Int, end: Int, options: Options) -> Query {
+  Query { text: @bytes(), pattern: pattern.bytes, start, end, options }
+}
+
+// The search that a walk has yet to make, and the matches that it has yet to yield.
+pub spec fn Matches.query(self) -> Query { @search.query() }
+
+pub spec fn Matches.remaining(self) -> [Int] { @query().walk() }
+
 // These say which Error a refused call fails with.
 
 pub spec fn Error.is_out_of_range(self, position: Int, last: Int) -> Bool {
@@ -643,6 +726,10 @@ pub spec fn Error.is_for_range(self, text: [u8], start: Int, end: Int) -> Bool {
 
 pub spec fn Error.is_for_edit(self, text: [u8], start: Int, end: Int) -> Bool {
   if is_range(text, start, end) { self is :too_large } else { @is_for_range(text, start, end) }
+}
+
+pub spec fn Error.is_for_search(self, text: [u8], start: Int, end: Int) -> Bool {
+  if is_range(text, start, end) { self is :empty_pattern } else { @is_for_range(text, start, end) }
 }
 
 proof fn line_of_is_line(text: [u8], line: Int) {

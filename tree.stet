@@ -6,9 +6,9 @@ part proofs/tree
 
 import ./chunk { Chunk, joined, max_scan, span_is_chunk }
 import ./counts {
-  Counts, Unit, counts_add_up, has_part, is_byte_position, is_line_position, is_piece, is_position,
-  is_span, line_in_part, line_is_between, line_of, part_in_part, positions_are_ordered,
-  span_in_part, spliced,
+  Counts, Unit, counts_add_up, has_part, is_byte_position, is_line_position, is_piece,
+  is_piece_around, is_position, is_span, line_in_part, line_is_between, line_of, part_in_part,
+  positions_are_ordered, span_in_part, spliced,
 }
 import ./node {
   Child, Entry, Node, Side, Spot, child_is_part, grown_is_sound, is_sound_on_edge, max_fused,
@@ -346,6 +346,11 @@ pub simd fn Tree.text_at(self, byte: Int) -> Str {
 
 // Returns all of the chunk that has a byte, after the position at which it starts.
 pub simd fn Tree.chunk_around(self, byte: Int) -> (Int, Str) {
+  proved require @is_sound() and 0 <= byte < @counts.bytes
+  claim is_piece_around(result.1.bytes, result.0, @text(), byte)
+  claim never panics
+  claim terminates
+
   place = @find(:bytes, byte, :walk)
   (byte - place.offset, place.chunk.text(0, place.size.bytes))
 }

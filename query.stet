@@ -1,0 +1,60 @@
+// What a search of a plain string finds. This is only for claims, and is never compiled.
+
+part proofs/query
+
+import ./textrope { Options }
+
+// A search for a pattern in the bytes of a text from `start` up to but not including `end`.
+pub spec data Query { text: [u8], pattern: [u8], start: Int, end: Int, options: Options }
+
+pub spec fn Query.has_match_at(self, at: Int) -> Bool {
+  @start <= at <= @end - @pattern.size and is_match(@text, at, @pattern, @options)
+}
+
+pub spec fn is_match(text: [u8], at: Int, pattern: [u8], options: Options) -> Bool {
+  opaque
+
+  claim if result { 0 <= at < at + pattern.size <= text.size }
+
+  end = at + pattern.size
+  0 <= at < end <= text.size
+    and (every k in 0..pattern.size { are_alike(text[at + k], pattern[k], options) })
+    and not (options.whole_words and (has_word_byte(text, at - 1) or has_word_byte(text, end)))
+}
+
+pub spec fn are_alike(a: u8, b: u8, options: Options) -> Bool {
+  a == b or (options.ignore_case and 'A' <= min(a, b) <= 'Z' and max(a, b) - min(a, b) == 'a' - 'A')
+}
+
+// Whether the text has a byte here, which is part of a word character.
+pub spec fn has_word_byte(text: [u8], at: Int) -> Bool {
+  byte = text.get(at) else return false
+  'a' <= byte <= 'z' or 'A' <= byte <= 'Z' or '0' <= byte <= '9' or byte == '_' or byte >= 128
+}
+
+// Whether this is the match that starts earliest, or none if there's no match.
+pub spec fn Query.is_first(self, found: Int?) -> Bool {
+  if found is some(at) and not @has_match_at(at) { return false }
+  every earlier in @start..(found else @end) { not @has_match_at(earlier) }
+}
+
+// Whether this is the match that starts latest, or none if there's no match.
+pub spec fn Query.is_last(self, found: Int?) -> Bool {
+  if found is some(at) and not @has_match_at(at) { return false }
+  every later in (found else @start - 1) + 1..@end { not @has_match_at(later) }
+}
+
+// The same search, from a later start.
+pub spec fn Query.from(self, start: Int) -> Query { Query { ..self, start } }
+
+// The matches from left to right. Each is the first at or after the end of the one before.
+pub spec fn Query.walk(self) -> [Int] {
+  opaque
+
+  decreases max(0, @end - @start)
+  claim result.size <= max(0, @end - @start)
+
+  if @start >= @end { return [] }
+  if @has_match_at(@start) { return [@start] + @from(@start + @pattern.size).walk() }
+  @from(@start + 1).walk()
+}
