@@ -44,6 +44,12 @@ pub spec fn Query.is_last(self, found: Int?) -> Bool {
   every later in (found else @start - 1) + 1..@end { not @has_match_at(later) }
 }
 
+// Whether a match, if there is one, starts and ends between characters.
+pub spec fn Query.can_cut_out(self, found: Int?) -> Bool {
+  at = found else return true
+  @text.is_boundary(at) and @text.is_boundary(at + @pattern.size)
+}
+
 // The same search, from a later start.
 pub spec fn Query.from(self, start: Int) -> Query { Query { ..self, start } }
 

@@ -7,9 +7,9 @@ part proofs/search
 
 import masks
 import ./pattern { Pattern, has_prefix, is_advance, prefix_shrinks }
-import ./query { Query, are_alike, has_word_byte, is_match }
+import ./query { Query, are_alike, has_word_byte, is_match, match_is_whole_chars }
 import ./reader { Reader }
-import ./textrope { Options, Rope }
+import ./textrope { Options, Rope, rope_is_utf8 }
 
 pub type Direction = forward | backward
 
@@ -169,6 +169,7 @@ pub type Search {
 }
   claim 0 <= @at <= @end <= @view.size == @ahead.rope.bytes().size
   claim @behind.rope.bytes() == @ahead.rope.bytes() and @pattern.bytes == @view.of(@given)
+  claim is_utf8(@given)
 
 pub fn Search.new(
   rope: Rope,
@@ -210,6 +211,7 @@ pub fn Search.next(edit self) -> Int? {
     :backward => was.is_last(result)
   }
 
+  claim was.can_cut_out(result)
   claim never panics
   claim terminates
 
@@ -238,6 +240,11 @@ pub fn Search.next(edit self) -> Int? {
   }
 
   proof hit_is_next_match(view, was, from, end, at, matched, found)
+  proof if found is some(place) {
+    rope_is_utf8(@ahead.rope, was.text.size)
+    match_is_whole_chars(was.text, place, was.pattern, was.options)
+  }
+
   @at = at
   found
 }

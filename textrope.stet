@@ -81,7 +81,7 @@ pub Matches is Iterator {
   fn next(edit self) -> Int? {
     spec was = (old self).query()
 
-    claim was.is_first(result)
+    claim was.is_first(result) and was.can_cut_out(result)
     claim match result {
       some(at) => @query() == was.from(at + was.pattern.size)
         and (old self).remaining() == [at] + @remaining()
@@ -452,7 +452,7 @@ pub fn Rope.find(self, pattern: Str, start: Int, end: Int, options: Options = Op
   spec query = @query(pattern, start, end, options)
 
   claim succeeds == can_search(@bytes(), pattern.bytes, start, end)
-  claim if succeeds { query.is_first(result) }
+  claim if succeeds { query.is_first(result) and query.can_cut_out(result) }
   claim if fails error { error.is_for_search(@bytes(), start, end) }
   claim never panics
   claim terminates
@@ -473,7 +473,7 @@ pub fn Rope.find_last(
   spec query = @query(pattern, start, end, options)
 
   claim succeeds == can_search(@bytes(), pattern.bytes, start, end)
-  claim if succeeds { query.is_last(result) }
+  claim if succeeds { query.is_last(result) and query.can_cut_out(result) }
   claim if fails error { error.is_for_search(@bytes(), start, end) }
   claim never panics
   claim terminates
@@ -739,4 +739,19 @@ proof fn line_of_is_line(text: [u8], line: Int) {
   require 0 <= line <= breaks_in(text)
 
   claim start <= end and is_line(text, line, start, end) and line_of(text, line) == text[start..end]
+}
+
+// A rope's text is valid UTF-8 up to any character, since each of its chunks is.
+internal proof fn rope_is_utf8(rope: Rope, end: Int) {
+  require rope.bytes().is_boundary(end)
+  decreases end
+  claim is_utf8(rope.bytes()[..end])
+
+  if end > 0 {
+    (start, chunk) = rope.chunk_around(end - 1)
+    rope_is_utf8(rope, start)
+    prove rope.bytes()[..end] == rope.bytes()[..start] + chunk.bytes[..end - start]
+    utf8_part(chunk.bytes, 0, end - start)
+    utf8_join(rope.bytes()[..start], chunk.bytes[..end - start])
+  }
 }

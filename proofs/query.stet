@@ -13,3 +13,19 @@ pub proof fn walk_starts_at_first(query: Query, found: Int?) {
     walk_starts_at_first(query.from(query.start + 1), found)
   }
 }
+
+// A match differs from the pattern only in ASCII letters, so it's whole characters too.
+pub proof fn match_is_whole_chars(text: [u8], at: Int, pattern: [u8], options: Options) {
+  require is_utf8(text), is_utf8(pattern), is_match(text, at, pattern, options)
+  claim text.is_boundary(at) and text.is_boundary(at + pattern.size)
+
+  lower_is_utf8(text)
+  lower_is_utf8(pattern)
+  prove appears_at(text.lower_ascii(), pattern.lower_ascii(), at)
+  utf8_match(text.lower_ascii(), pattern.lower_ascii(), at)
+}
+
+proof fn lower_is_utf8(text: [u8]) {
+  require is_utf8(text)
+  claim is_utf8(text.lower_ascii())
+}
