@@ -64,3 +64,27 @@ pub spec fn Query.walk(self) -> [Int] {
   if @has_match_at(@start) { return [@start] + @from(@start + @pattern.size).walk() }
   @from(@start + 1).walk()
 }
+
+// The text with a replacement in place of each of the walk's matches.
+pub spec fn Query.replaced(self, replacement: [u8]) -> [u8] {
+  replaced_from(@text, 0, @walk(), @pattern.size, replacement)
+}
+
+// The text from byte `from` on, with a replacement for the `size` bytes at each of some places,
+// which are in order.
+pub spec fn replaced_from(
+  text: [u8],
+  from: Int,
+  places: [Int],
+  size: Int,
+  replacement: [u8],
+) -> [u8] {
+  opaque
+
+  decreases places.size
+
+  at = places.first() else text.size
+  if not 0 <= from <= at <= text.size { return [] }
+  if places.size == 0 { return text[from..] }
+  text[from..at] + replacement + replaced_from(text, at + size, places[1..], size, replacement)
+}

@@ -1,12 +1,12 @@
 // Reads a rope at any position. It keeps the last chunk that it found, so a pass in either
 // direction searches the tree once for each chunk, and not for each byte.
 
-import ./textrope { Rope }
+import ./counts { is_piece }
+import ./textrope { Rope, is_range }
 
 // `chunk` is the rope's text from byte `start` on.
 pub type Reader { pub readonly rope: read Rope, start: Int = 0, chunk: Str = "" }
-  claim 0 <= @start <= @rope.bytes().size - @chunk.size
-    and @chunk.bytes == @rope.bytes()[@start..@start + @chunk.size]
+  claim @start >= 0 and (@chunk.is_empty() or is_piece(@chunk.bytes, @rope.bytes(), @start))
 
 pub fn Reader.new(rope: Rope) -> Reader {
   claim result.rope.bytes() == rope.bytes()
@@ -27,6 +27,14 @@ pub inline fn Reader.byte(edit self, at: Int) -> u8 {
 
 // Returns the text from `start` to `end`, or as much of its start as is in one chunk.
 pub inline fn Reader.text(edit self, start: Int, end: Int) -> Str {
+  spec text = (old self).rope.bytes()
+
+  proved require start < end and is_range(@rope.bytes(), start, end)
+  claim is_piece(result.bytes, text, start) and result.size <= end - start
+  claim @rope.bytes() == text
+  claim never panics
+  claim terminates
+
   @move_to(start)
   @chunk[start - @start..min(end - @start, @chunk.size)]
 }

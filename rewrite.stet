@@ -5,16 +5,35 @@
 
 import ./chunk { max_block, max_scan }
 import ./reader { Reader }
-import ./textrope { Error, Rope }
+import ./textrope { Error, Rope, is_range, max_bytes }
 
 // The text so far is `done` and then `gathered`. The last part that was shared ends at `shared_to`
 // in the old version. The shared parts may keep `wasted` more bytes of their blocks alive.
-pub type Rewrite { done: Rope, gathered: Text = "", shared_to: Int = 0, wasted: Int = 0 }
+pub type Rewrite {
+  done: Rope,
+  gathered: Text = "",
+  pub readonly shared_to: Int = 0,
+  wasted: Int = 0,
+}
+  claim @shared_to >= 0 and @wasted >= 0
 
-pub fn Rewrite.new() -> Rewrite { Rewrite { done: Rope() } }
+pub fn Rewrite.new() -> Rewrite {
+  claim result.text().size == 0 and result.shared_to == 0
+
+  Rewrite { done: Rope() }
+}
 
 // Adds a part of the old version, which comes after those that were kept before.
 pub fn Rewrite.keep(edit self, edit source: Reader, start: Int, end: Int) fails Error {
+  spec text = (old source).rope.bytes()
+
+  proved require is_range(source.rope.bytes(), start, end) and @shared_to <= start
+  proved require @text().size + (end - start) <= max_bytes
+  claim succeeds and @text() == (old self).text() + text[start..end]
+  claim @shared_to <= end and source.rope.bytes() == text
+  claim never panics except ["deep recursion"]
+  claim terminates
+
   // What lies between two shared parts stays alive if it's in the block at either end. That mustn't
   // come to more than the new text, as it could where most of the old is being removed.
   waste = min(start - @shared_to, 2 * max_block)
@@ -29,6 +48,10 @@ pub fn Rewrite.keep(edit self, edit source: Reader, start: Int, end: Int) fails 
 
   var at = start
   while at < end {
+    invariant start <= at <= end and text.is_boundary(at) and source.rope.bytes() == text
+    invariant @text() == (old self).text() + text[start..at] and @shared_to <= start
+    decreases end - at
+
     piece = source.text(at, end)
     @add(piece)
     at += piece.size
@@ -36,11 +59,23 @@ pub fn Rewrite.keep(edit self, edit source: Reader, start: Int, end: Int) fails 
 }
 
 pub inline fn Rewrite.add(edit self, text: Str) fails Error {
+  proved require @text().size + text.size <= max_bytes
+  claim succeeds and @text() == (old self).text() + text.bytes and @shared_to == old @shared_to
+  claim never panics except ["deep recursion"]
+  claim terminates
+
   if @gathered.size + text.size > max_block { @flush() }
   @gathered.add(text)
 }
 
-pub fn Rewrite.finish(take self) -> Rope fails Error { (take @done).concat(Rope(@gathered)) }
+pub fn Rewrite.finish(take self) -> Rope fails Error {
+  proved require @text().size <= max_bytes
+  claim succeeds and result.bytes() == (old self).text()
+  claim never panics except ["deep recursion"]
+  claim terminates
+
+  (take @done).concat(Rope(@gathered))
+}
 
 fn Rewrite.flush(edit self) fails Error {
   @append(Rope(@gathered))
@@ -51,3 +86,6 @@ fn Rewrite.flush(edit self) fails Error {
 fn Rewrite.append(edit self, take more: Rope) fails Error {
   @done = replace(edit @done, Rope()).concat(more)
 }
+
+// The new text so far. This is only for claims, and is never compiled.
+pub spec fn Rewrite.text(self) -> [u8] { @done.bytes() + @gathered.bytes }

@@ -14,7 +14,7 @@ import ./counts {
   start_of_line,
 }
 import ./draft { Draft, is_small_edit }
-import ./query { walk_starts_at_first }
+import ./query { replaced_from, replaced_has_size, walk_starts_at_first }
 import ./reader { Reader }
 import ./rewrite { Rewrite }
 import ./search { Search }
@@ -544,11 +544,35 @@ pub fn Rope.replace_all(
   end: Int,
   options: Options = Options {},
 ) -> (Rope, Int) fails Error {
+  spec query = @query(pattern, start, end, options)
+  spec edited = query.replaced(replacement.bytes)
+  spec is_valid = can_search(@bytes(), pattern.bytes, start, end)
+
+  claim succeeds == (is_valid and edited.size <= max_bytes)
+  claim if succeeds { result.0.bytes() == edited and result.1 == query.walk().size }
+  claim if fails error {
+    if is_valid { error is :too_large } else { error.is_for_search(@bytes(), start, end) }
+  }
+
+  claim never panics except ["deep recursion"]
+  claim terminates
+
   matches = @matches(pattern, start, end, options)
+  proof replaced_has_size(query, 0, replacement.bytes)
   check_growth(matches, end - start, replacement.size - pattern.size, max_bytes - @byte_count())
 
   var rewrite = Rewrite(), source = Reader(self), kept_from = 0, count = 0
   for at in matches {
+    // The new text so far, and what's still to be made of the old, come to the whole result.
+    invariant edited
+      == rewrite.text()
+        + replaced_from(@bytes(), kept_from, _rest.remaining(), pattern.size, replacement.bytes)
+    invariant count >= 0 and count + _rest.remaining().size == query.walk().size
+    invariant _rest.query() == query.from(_rest.query().start) and source.rope.bytes() == @bytes()
+    invariant rewrite.shared_to <= kept_from <= _rest.query().start
+      and @bytes().is_boundary(kept_from)
+    decreases _rest.remaining().size
+
     rewrite.keep(edit source, kept_from, at)
     rewrite.add(replacement)
     kept_from = at + pattern.size
@@ -654,6 +678,12 @@ fn check_room(kept: Int, added: Int) {
 // Refuses matches that would add more than `room` bytes, at `growth` each. This comes first, since
 // building such a result could run out of memory long before it was too large.
 fn check_growth(matches: Matches, range_size: Int, growth: Int, room: Int) {
+  proved require room >= 0 and matches.remaining().size <= range_size
+  claim fails == (matches.remaining().size * growth > room)
+  claim if fails { fails Error.too_large }
+  claim never panics
+  claim terminates
+
   if growth <= 0 { return }
   most = room / growth
   if most < range_size and (copy matches).get(most) is not none { fail Error.too_large }

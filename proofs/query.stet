@@ -29,3 +29,23 @@ proof fn lower_is_utf8(text: [u8]) {
   require is_utf8(text)
   claim is_utf8(text.lower_ascii())
 }
+
+// Each match changes the size by the same amount.
+pub proof fn replaced_has_size(query: Query, from: Int, replacement: [u8]) {
+  spec size = query.pattern.size
+
+  require 0 <= from <= query.start, from <= query.text.size
+  decreases max(0, query.end - query.start)
+
+  claim replaced_from(query.text, from, query.walk(), size, replacement).size
+    == query.text.size - from + query.walk().size * (replacement.size - size)
+
+  if query.start >= query.end { return }
+  if query.has_match_at(query.start) {
+    rest = query.from(query.start + size)
+    replaced_has_size(rest, query.start + size, replacement)
+    prove query.walk()[1..] == rest.walk()
+  } else {
+    replaced_has_size(query.from(query.start + 1), from, replacement)
+  }
+}
