@@ -1,6 +1,7 @@
 // Laws about several calls. This file is only here for its claims, and users can't import it.
 import ./counts { chars_in, chars_in_counts_chars, is_char_start, is_line_start }
-import ./textrope { Rope, is_range, max_bytes }
+import ./query { Query, replaced_from }
+import ./textrope { Options, Rope, can_search, is_range, max_bytes }
 import ./tree { height_is_logarithmic }
 
 // Converting a character position to bytes and back returns the same position.
@@ -57,6 +58,90 @@ pub fn counts_chars_as_a_string(rope: Rope) -> Bool {
 
   proof chars_in_counts_chars(rope.bytes())
   rope.char_count() == rope.text().char_count()
+}
+
+// What Find Next shows can be selected, and is the pattern itself unless case is ignored.
+pub fn match_is_selected(rope: Rope, pattern: Str, start: Int, end: Int, options: Options) -> Bool {
+  claim if can_search(rope.bytes(), pattern.bytes, start, end) {
+    succeeds and (result or options.ignore_case)
+  }
+
+  at = rope.find(pattern, start, end, options) else return true
+  rope.slice(at, at + pattern.size) == Rope(pattern)
+}
+
+// Replacing a string with itself loses nothing.
+pub fn same_text_is_put_back(rope: Rope, pattern: Str, start: Int, end: Int) -> Bool {
+  claim if can_search(rope.bytes(), pattern.bytes, start, end) { succeeds and result }
+
+  proof if is_range(rope.bytes(), start, end) {
+    same_bytes_are_put_back(rope.query(pattern, start, end, Options {}), 0)
+  }
+
+  rope.replace_all(pattern, pattern, start, end).0 == rope
+}
+
+proof fn same_bytes_are_put_back(query: Query, from: Int) {
+  require 0 <= from <= query.start, from <= query.text.size, not query.options.ignore_case
+  decreases max(0, query.end - query.start)
+  claim replaced_from(query.text, from, query.walk(), query.pattern.size, query.pattern)
+    == query.text[from..]
+
+  if query.start >= query.end { return }
+  if query.has_match_at(query.start) {
+    rest = query.from(query.start + query.pattern.size)
+    same_bytes_are_put_back(rest, rest.start)
+    prove query.walk()[1..] == rest.walk() and query.text[query.start..rest.start] == query.pattern
+  } else {
+    same_bytes_are_put_back(query.from(query.start + 1), from)
+  }
+}
+
+// Replacing in a selection never changes the text before it or after it.
+pub fn only_the_range_is_changed(
+  rope: Rope,
+  pattern: Str,
+  replacement: Str,
+  start: Int,
+  end: Int,
+  options: Options,
+) -> Rope {
+  spec was = rope.bytes()
+
+  claim if succeeds {
+    after = result.bytes().size - (was.size - end)
+    start <= after
+      and result.bytes()[..start] == was[..start]
+      and result.bytes()[after..] == was[end..]
+  }
+
+  proof if is_range(was, start, end) {
+    sides_are_kept(rope.query(pattern, start, end, options), 0, replacement.bytes)
+  }
+
+  rope.replace_all(pattern, replacement, start, end, options).0
+}
+
+proof fn sides_are_kept(query: Query, from: Int, replacement: [u8]) {
+  spec text = query.text
+  spec edited = replaced_from(text, from, query.walk(), query.pattern.size, replacement)
+  spec after = edited.size - (text.size - query.end)
+
+  require 0 <= from <= query.start <= query.end <= text.size
+  decreases query.end - query.start
+
+  claim query.start - from <= after
+    and edited[..query.start - from] == text[from..query.start]
+    and edited[after..] == text[query.end..]
+
+  if query.start == query.end { return }
+  if query.has_match_at(query.start) {
+    rest = query.from(query.start + query.pattern.size)
+    sides_are_kept(rest, rest.start, replacement)
+    prove query.walk()[1..] == rest.walk()
+  } else {
+    sides_are_kept(query.from(query.start + 1), from, replacement)
+  }
 }
 
 // The height of a rope's tree is logarithmic in the rope's own size, whatever it used to hold.

@@ -23,3 +23,10 @@ test "no text is lost by undoing an edit or by saving" {
   expect cut_is_undone(rope, text.size + 2, rope.byte_count())
   expect saved(rope) == "{text}é\n{text}".bytes and counts_chars_as_a_string(rope)
 }
+
+test "a match can be selected, and replacing loses no other text" {
+  rope = Rope("é a é a é").insert(3, "a ")
+  expect match_is_selected(rope, each("é", "a é", "?"), 2, rope.byte_count(), Options {})
+  expect same_text_is_put_back(rope, each("é", "a é", "?"), 2, rope.byte_count())
+  expect only_the_range_is_changed(rope, "é", "", 2, 11, Options {}).text() == "é a a  a é"
+}
