@@ -17,13 +17,11 @@ pub fn Pattern.new(take bytes: List<u8>) -> Pattern {
   claim terminates
 
   var fallbacks = List.filled(bytes.size, 0)
-  prove is_fallback(0, 1, bytes)
   for at in 1..bytes.size {
     invariant fallbacks.size == bytes.size and are_fallbacks(fallbacks, at, bytes)
 
     // The pattern is searched for in itself.
     matched = fallbacks[at - 1]
-    prove is_fallback(matched, at, bytes)
     next = advance(bytes, fallbacks, matched, bytes[at], proof_only(bytes), proof_only(at))
     proof fallback_is_next(bytes, at, matched, next)
     fallbacks[at] = next
@@ -64,21 +62,20 @@ inline fn advance(
 
   var kept = matched
   while kept == pattern.size or pattern[kept] != byte {
-    // No longer match goes on with this byte.
     invariant 0 <= kept <= matched and has_prefix(text, at - kept, pattern, kept)
+
+    // None of the longer matches goes on with this byte.
     invariant every start in at - matched..at - kept {
       not has_prefix(text, start, pattern, at + 1 - start)
     }
 
     decreases kept
 
-    proof prefix_grows(text, at - kept, pattern, kept)
     if kept == 0 { return 0 }
     proof fallback_misses_none(text, at, pattern, kept, fallbacks[kept - 1])
     kept = fallbacks[kept - 1]
   }
 
-  proof prefix_grows(text, at - kept, pattern, kept)
   kept + 1
 }
 

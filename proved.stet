@@ -91,7 +91,6 @@ proof fn same_bytes_are_put_back(query: Query, from: Int) {
   if query.has_match_at(query.start) {
     rest = query.from(query.start + query.pattern.size)
     same_bytes_are_put_back(rest, rest.start)
-    prove query.walk()[1..] == rest.walk() and query.text[query.start..rest.start] == query.pattern
   } else {
     same_bytes_are_put_back(query.from(query.start + 1), from)
   }
@@ -138,7 +137,6 @@ proof fn sides_are_kept(query: Query, from: Int, replacement: [u8]) {
   if query.has_match_at(query.start) {
     rest = query.from(query.start + query.pattern.size)
     sides_are_kept(rest, rest.start, replacement)
-    prove query.walk()[1..] == rest.walk()
   } else {
     sides_are_kept(query.from(query.start + 1), from, replacement)
   }

@@ -6,7 +6,7 @@
 part proofs/search
 
 import masks
-import ./pattern { Pattern, has_prefix, is_advance, prefix_shrinks }
+import ./pattern { Pattern, has_prefix }
 import ./query { Query, are_alike, has_word_byte, is_match, match_is_whole_chars }
 import ./reader { Reader }
 import ./textrope { Options, Rope, rope_is_utf8 }
@@ -93,18 +93,14 @@ simd fn View.scan(
       at = next
     }
 
-    spec was = now
     byte = view.fold(part[view.place(at, 1)])
-    prove byte == @of(part)[at]
     now = pattern.advance(now, byte, seen, proof_only(base + at))
-    proof advance_misses_none(self, seen, pattern.bytes, from, base + at, was, now)
     at += 1
     if now < pattern.bytes.size { continue }
 
     // In a long word, every byte may end an occurrence, and it's slow to return for each.
     runs_on = @options.whole_words and at < part.size and is_in_word(part[view.place(at, 1)])
     if not runs_on { break }
-    prove has_word_byte(@of(part), at)
   }
 
   (at, now)
@@ -124,7 +120,6 @@ inline fn View.skip(self, text: [u8], start: Int, pattern: [u8]) -> Int {
   other = min(pattern.size - 1, lanes)
   var at = start
   while at + other + lanes < text.size {
-    invariant start <= at < text.size
     invariant every place in start..at { is_ruled_out(@of(text), place, pattern) }
     decreases text.size - at
 
@@ -220,10 +215,8 @@ pub fn Search.next(edit self) -> Int? {
   spec from = @at
   var at = @at, matched = 0, found: Int? = none
   while at < end {
-    invariant @ahead.rope.bytes() == was.text and @behind.rope.bytes() == was.text
+    // The last `matched` bytes are the pattern's start, and no match has been passed over.
     invariant at <= end and view.has_passed(seen, @pattern.bytes, from, at, matched)
-    invariant matched < size or not view.is_hit(seen, at - size, @pattern.bytes)
-    invariant found is none
     decreases end - at
 
     part = view.part(edit @ahead, at, end)

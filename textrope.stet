@@ -525,7 +525,6 @@ pub fn Rope.count_matches(
 
   var count = 0
   for _ in @matches(pattern, start, end, options) {
-    invariant count + _rest.remaining().size == query.walk().size
     decreases _rest.remaining().size
 
     count += 1
@@ -780,8 +779,6 @@ internal proof fn rope_is_utf8(rope: Rope, end: Int) {
   if end > 0 {
     (start, chunk) = rope.chunk_around(end - 1)
     rope_is_utf8(rope, start)
-    prove rope.bytes()[..end] == rope.bytes()[..start] + chunk.bytes[..end - start]
-    utf8_part(chunk.bytes, 0, end - start)
     utf8_join(rope.bytes()[..start], chunk.bytes[..end - start])
   }
 }

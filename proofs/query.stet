@@ -19,9 +19,9 @@ pub proof fn match_is_whole_chars(text: [u8], at: Int, pattern: [u8], options: O
   require is_utf8(text), is_utf8(pattern), is_match(text, at, pattern, options)
   claim text.is_boundary(at) and text.is_boundary(at + pattern.size)
 
+  // Without their case, the two are still text, and one has the other's very bytes.
   lower_is_utf8(text)
   lower_is_utf8(pattern)
-  prove appears_at(text.lower_ascii(), pattern.lower_ascii(), at)
   utf8_match(text.lower_ascii(), pattern.lower_ascii(), at)
 }
 
@@ -44,7 +44,6 @@ pub proof fn replaced_has_size(query: Query, from: Int, replacement: [u8]) {
   if query.has_match_at(query.start) {
     rest = query.from(query.start + size)
     replaced_has_size(rest, query.start + size, replacement)
-    prove query.walk()[1..] == rest.walk()
   } else {
     replaced_has_size(query.from(query.start + 1), from, replacement)
   }
