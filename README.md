@@ -19,6 +19,27 @@ fn main() {
 }
 ```
 
+An editor's Find Next and Replace All look like this:
+
+```stet
+import local/textrope { Options, Rope }
+
+// Searches from the cursor to the end, and then wraps around.
+fn find_next(text: Rope, pattern: Str, cursor: Int) -> Int? {
+  text.find(pattern, cursor, text.byte_count()) else text.find(pattern, 0, text.byte_count())
+}
+
+fn main() {
+  text = Rope("cat, Cat and cats")
+  if find_next(text, "cat", 3) is some(at) { Console.print("{at}") }  // 13
+
+  options = Options { ignore_case: true, whole_words: true }
+  (edited, count) = text.replace_all("cat", "dog", 0, text.byte_count(), options)
+  Console.print("{count}: {edited}")  // 2: dog, dog and cats
+  Console.print("{text}")  // cat, Cat and cats
+}
+```
+
 demo/main.stet has an editor's buffer with undo, and a jump into a long log. Build it with `stet build demo/main.stet -o tmp/demo`.
 
 ## Calls
@@ -32,18 +53,29 @@ demo/main.stet has an editor's buffer with undo, and a jump into a long log. Bui
 | `byte_count()`, `char_count()`, `line_count()`, `is_empty()` | Its size, in constant time |
 | `byte_to_char`, `byte_to_line`, `char_to_byte`, `char_to_line`, `line_to_byte`, `line_to_char` | A position in another unit. A line's position is its start |
 | `chunks()` | An iterator of the text's pieces, which aren't copied and are never empty |
+| `find(pattern, start, end)` | The position of the match that starts earliest, or none |
+| `find_last(pattern, start, end)` | That of the one that starts latest, even if it overlaps an earlier one, or none |
+| `matches(pattern, start, end)` | An iterator of the matches' positions, each found when it's asked for. Each is the first that starts at or after the end of the one before |
+| `count_matches(pattern, start, end)` | How many that walk gives |
+| `replace_all(pattern, replacement, start, end)` | A version with each of the walk's matches replaced, and how many those were. New text is never searched |
 | `text()`, `"{rope}"` | The whole text as one string, in linear time |
 | `a == b` | Whether the texts are the same, in linear time |
 
 - **Positions** count from 0, and a range leaves out its end. Edits and slices take bytes, so to edit at a character, write `rope.insert(rope.char_to_byte(n), "x")`. The end of the text is a position too.
 - **A character** is a Unicode scalar value, so an accent that's written separately counts as one.
 - **A line break** is an LF, and belongs to the line that it ends. So CR LF is one break, and a lone CR is none. There's always one more line than there are breaks, and the last may be empty.
-- **A refused call** fails with an `Error`: `:out_of_range`, `:inside_char` for a byte position inside a character, `:backwards` for a range that ends before it starts, or `:too_large` for a result of more than `max_bytes`, which is 2^63 - 2.
+- **A match** is an occurrence of the pattern that lies wholly inside the range of bytes. Its position is its first byte, counted from the start of the rope. A pattern has no special characters, and may hold line breaks.
+- **`Options`** are a last argument that all five searches may be given. **Both options know only ASCII.**
+  - With `ignore_case`, A to Z and a to z match each other. Every other character matches only itself, so é doesn't match É.
+  - With `whole_words`, a match has no word character just before it or just after it, even outside the range. Those are the ASCII letters and digits, the underscore, and every character outside ASCII, even a curly quote or a dash.
+- **A refused call** fails with an `Error`: `:out_of_range`, `:inside_char` for a byte position inside a character, `:backwards` for a range that ends before it starts, `:empty_pattern` for a search of a good range for "", or `:too_large` for a result of more than `max_bytes`, which is 2^63 - 2.
 
 ## Speed
 - The text is copied once, into blocks of up to 64 KB that list their line breaks (chunk.stet). A chunk is a part of a block, so a cut copies no text, and a line is found without reading any.
 - The chunks are under a B-tree whose nodes are shared between versions (tree.stet, node.stet and starts.stet). Copying a rope takes constant time.
 - The latest small edit is kept beside the tree (draft.stet). So typing, backspacing and appending seldom change the tree, even if the rope is in a field or its old versions are kept. Once a run of added text nears 64 KB, the next edit there copies it into one block.
+- A search reads the chunks where they are, from the range's start, or from its end for the last match (search.stet and reader.stet). It never goes back over the text (pattern.stet), so it takes logarithmic time, plus the pattern's length, plus the text that it passes over. Its memory is 9 bytes for each of the pattern's.
+- `replace_all` shares each stretch of 2 KB or more between matches with the old version, and copies the rest into large blocks (rewrite.stet). It copies some longer ones too, where sharing them would keep more old text alive than the result has. So a few matches add little memory, and with one on every line, the result takes at most about twice as much as a new rope of its text.
 
 A rope keeps alive each block that it has a part of, whether it's a slice, a line or what's left after deletions. So a line of 80 bytes can hold 64 KB. To keep a few lines of a text that you're dropping, copy them, as in `Rope(part.text())`.
 
@@ -67,6 +99,9 @@ bench/main.stet times single calls, and bench/unusual.stet times tiny texts and 
 | Concatenate two large ropes | 0.6 µs | 0.7 µs | 1.4 µs |
 | Type in one place | 0.01 µs | 0.01 µs | 0.01 µs |
 | Insert a line somewhere new each time | 1.3 µs | 3.2 µs | 3.6 µs |
+| Find a nearby match, in either direction | 0.12 µs | 0.6 µs | 1.1 µs |
+| Search all of it, and find nothing | 64 µs | 6,900 µs | 210,000 µs |
+| Replace a match on every line | 770 µs | 39,000 µs | 1,300,000 µs |
 | Insert in the middle of a plain string | 16 µs | 1,900 µs | 99,000 µs |
 
 ## What's proved
@@ -74,7 +109,9 @@ These hold for every rope, of any size and however it was made. The claims are o
 - **Text.** A new rope has the string that it was given. Inserting, deleting, replacing, slicing, concatenating and taking a line give the same text as on a plain string, and `text()` returns that text.
 - **Positions.** The three counts, `is_empty()` and the six conversions give the plain string's answers, so none of them depends on where chunks end.
 - **Round trips.** Converting a character position to bytes and back returns the same position, and so does converting a byte position that's between characters.
-- **Refusals.** A call is refused exactly when a position is out of range or inside a character, a range is backwards, or the result would be too large. Its `Error` says which, and has the right numbers.
+- **Searches.** The first match, the last match, the walk and the count are those of the plain string, with any options. query.stet says what those are. Each match starts and ends between characters, so it can be sliced or edited.
+- **Replace all.** Its result is the old text with the replacement in place of each of the walk's matches, and its count is the walk's. So the text outside the range is kept, and with both options off, replacing a string with itself changes nothing.
+- **Refusals.** A call is refused exactly when a position is out of range or inside a character, a range is backwards, a pattern is empty, or the result would be too large. Its `Error` says which, and has the right numbers.
 - **Walks.** `chunks()` yields the whole text in order, and then ends. Each chunk is one or more whole characters.
 - **Equality.** `a == b` is true exactly when the texts are the same.
 - **Balance.** All chunks are at the same depth, and each has 1 to 65,536 bytes. A node has at most 16 children, and at least 4 unless it's on the tree's left or right edge. A root has at least two, and if those are just two nodes, they wouldn't fit in one (`Tree.is_sound`).
@@ -85,14 +122,16 @@ The language keeps one more rule. A shared block or node can't be changed, so ea
 
 ### Where the proofs stop
 - **Memory.** Running out of it ends the program. A rope that shares its parts can be far larger than memory, and `text()` then runs out, so save a rope with `chunks()`. No claim limits the unused parts of the blocks that a rope keeps alive.
-- **Time.** That a call ends doesn't say how soon. `==` reads all of two equal texts, even where they share their parts, so on ropes far larger than memory it may take years.
-- **The stack.** Making, editing, slicing and joining ropes and taking a line recurse a few calls deep for each of the tree's levels. That those fit on the stack is only tested, on a tree of 31 levels.
+- **Time.** That a call ends doesn't say how soon. `==` reads all of two equal texts, even where they share their parts, so on ropes far larger than memory it may take years. So may a search that has to pass over such a rope.
+- **The stack.** Making, editing, slicing and joining ropes and taking a line recurse a few calls deep for each of the tree's levels. That those fit on the stack is only tested, on a tree of 31 levels. `replace_all` slices and joins, so it recurses as they do.
 - **Stet itself.** The proofs assume the claims of its standard library, which are proved separately.
 
 ## What's only tested
 - That calls take logarithmic time. The height is proved, but not how much work a call does. tests/work.tests limits each call's steps and allocation, in ropes of up to about 2^59 bytes. Other tests edit, slice and convert in a rope of `max_bytes`, where a linear call would never finish, and test/large.stet keeps 20,000 versions of 256 MB.
-- That a block's lines are short enough for a search to read about 2 KB at most, that appended text is gathered into large blocks, that tiny chunks are fused, and that a key at the cursor needn't allocate. The other shortcuts under Speed are proved to give the right answers, but only the benchmarks show that they're taken.
+- That a search's work is the pattern's length plus the text's and never their product, that it copies no text, and that a nearby match is quick in a rope of any size (tests/work.tests). test/find.stet also times repetitive searches of 10 MB.
+- How much memory `replace_all` shares and takes (tests/work.tests and test/find.stet), and that it refuses a result that's too large before building any of it.
+- That a block's lines are short enough for finding a position to read about 2 KB at most, that appended text is gathered into large blocks, that tiny chunks are fused, and that a key at the cursor needn't allocate. The other shortcuts under Speed are proved to give the right answers, but only the benchmarks show that they're taken.
 - That text which is deleted a little at a time is freed. It's proved to leave the tree, apart from 2,048 bytes.
 - An `Error`'s message.
 
-The tests also run generated series of edits, of work at a cursor and of cutting and pasting, on ropes and on plain strings, and compare the versions.
+The tests also run generated series of edits, of work at a cursor and of cutting and pasting, on ropes and on plain strings, and compare the versions. They compare generated searches and replacements with a plain string's too.
