@@ -20,7 +20,5 @@ None.
 - If a range is wrong in several ways, its start is reported first, then its end, and then their order.
 - An edit that changes nothing, such as inserting "", is still refused at a bad position.
 - A block is freed once no version has any of its text, whether that was deleted at once or a little at a time. The exception is the last 2 KB that a version's small edits removed.
-- A search reports a bad range first, and then an empty pattern. A walk is refused when it's asked for, and never partway.
-- A search takes logarithmic time, plus the pattern's length, plus the text that it passes over, however repetitive they are. The last match is sought from the range's end, and no search copies the range.
-- Replace all is refused as too large exactly when its result would be, and before it has built any of it.
-- Where matches are few, the result of replace all shares the rest with the old version. Where there's one on every line, it takes at most about twice the memory of a rope made afresh from its text.
+- A walk is refused when it's asked for, and never partway.
+- The long stretches that replace all shares keep the chunks that they had. So if the old version took far more memory than a new rope would, the result may too.
