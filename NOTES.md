@@ -1,7 +1,7 @@
 # Notes
 
 ## Open questions
-None.
+- What should `keep_newest` leave when the limit falls inside a character of an overlong newest line? The ticket asks for as many bytes as the limit allows, but rule 3 forbids splitting a character, and rule 10 forbids going over. So that character is dropped whole, and up to 3 bytes of the limit go unused: "café\n" at 2 gives "\n". If not even the last character fits, as with "é" at 1, the text is empty, though the ticket says that the viewer shouldn't go blank.
 
 ## Rules that must always hold
 1. Any series of edits gives me the same text and positions as it would on a plain string.
@@ -13,6 +13,8 @@ None.
 7. A search finds exactly the matches that it would in a plain string, wherever chunks end, and I can slice or edit at either end of each.
 8. Replace all changes just the matches that the walk shows me, and no other byte. The version that I kept stays as it was.
 9. Finding a nearby match is quick in either direction, however large the rope is.
+10. What's left after I trim a log is the end of the old text, unchanged, and never has more bytes than the limit.
+11. When I trim a log, I never lose a whole line that would have fitted along with all that follows it.
 
 ## Other rules
 - A position between a CR and its LF is accepted like any other, and is on the line that they end.
@@ -22,3 +24,4 @@ None.
 - A block is freed once no version has any of its text, whether that was deleted at once or a little at a time. The exception is the last 2 KB that a version's small edits removed.
 - A walk is refused when it's asked for, and never partway.
 - The long stretches that replace all shares keep the chunks that they had. So if the old version took far more memory than a new rope would, the result may too.
+- An overlong newest line may be cut between its CR and its LF, so "a\r\n" trimmed to 1 byte is "\n".
