@@ -104,6 +104,7 @@ pub type Error =
   | backwards(Backwards)
   | too_large
   | empty_pattern
+  | negative_limit(Int)
 
 // A position, in the unit that the call takes, and the last one that the call would have accepted.
 pub data OutOfRange { position: Int, last: Int }
@@ -119,6 +120,7 @@ Error is Shown {
       :backwards(range) => "the range {range.start}..{range.end} ends before it starts"
       :too_large => "a rope can't have more than {max_bytes} bytes"
       :empty_pattern => "the pattern is empty"
+      :negative_limit(limit) => "the limit {limit} is negative"
     }
   }
 }
@@ -367,6 +369,17 @@ pub fn Rope.concat(take self, take other: Rope) -> Rope fails Error {
   }
 
   Rope { state: :settled(join(@into_tree(), other.into_tree())) }
+}
+
+// Returns a version of at most `limit` bytes, by dropping as few whole lines as it can from the
+// start. The newest line is the last that has any bytes. If that's over the limit by itself, as
+// many of its last characters are left as will fit.
+pub fn Rope.keep_newest(self, limit: Int) -> Rope fails Error {
+  if limit < 0 { fail Error.negative_limit(limit) }
+  size = @byte_count()
+  if size <= limit { return self }
+
+  @slice(@cut_from(size - limit).bytes, size)
 }
 
 // Returns the number of characters before a byte position.
@@ -629,12 +642,15 @@ inline fn Rope.before_byte(self, byte: Int) -> Counts {
   claim if fails error { error.is_for_byte(@bytes(), byte) }
 
   check_position(byte, @byte_count())
-  counts = match @state {
+  @try_before_byte(byte) else fail Error.inside_char(byte)
+}
+
+// Returns none for a position that's inside a character.
+inline fn Rope.try_before_byte(self, byte: Int) -> Counts? {
+  match @state {
     :settled(tree) => tree.before_byte(byte)
     :drafted(draft) => draft.before_byte(byte)
   }
-
-  counts else fail Error.inside_char(byte)
 }
 
 inline fn Rope.before_char(self, char: Int) -> Counts {
@@ -650,6 +666,24 @@ inline fn Rope.before_line(self, line: Int) -> Counts {
   match @state {
     :settled(tree) => tree.before_line(line)
     :drafted(draft) => draft.before_line(line)
+  }
+}
+
+// Returns the counts before the first line that starts at or after a byte and isn't empty. If
+// there's no such line, they're those before the first character there.
+fn Rope.cut_from(self, byte: Int) -> Counts {
+  first = @before_next_char(byte)
+  if first.breaks == @counts().breaks or @before_line(first.breaks) == first { return first }
+  next_line = @before_line(first.breaks + 1)
+  if next_line.bytes < @byte_count() { next_line } else { first }
+}
+
+// Returns the counts before a byte position, or after the character that it's inside.
+fn Rope.before_next_char(self, byte: Int) -> Counts {
+  var at = byte
+  loop {
+    if @try_before_byte(at) is some(counts) { return counts }
+    at += 1
   }
 }
 

@@ -149,6 +149,9 @@ test "the largest rope works, and can't grow" {
   expect rope.delete(7, 8).insert(7, "a").insert(8, "b") fails :too_large
   expect rope.replace(7, 9, "é").char_count() == max_bytes - 1
   expect rope.delete(1, max_bytes - 1).text() == "\n\n"
+  expect rope.keep_newest(2).text() == "\n\n"
+  expect rope.keep_newest(max_bytes - 1).byte_count() == max_bytes - 1
+  expect rope.keep_newest(Int.max_value()).byte_count() == max_bytes
   expect rope.slice(3, max_bytes - 3).insert(1 << 62, "é").line(1 << 62).text() == "é\n"
   expect rope.byte_to_char(1 << 62) == 1 << 62 and rope.char_to_byte(1 << 62) == 1 << 62
 }
@@ -206,6 +209,7 @@ test "each refusal has a message" {
     == "the range 3..1 ends before it starts"
   expect "{Error.too_large}" == "a rope can't have more than 9223372036854775806 bytes"
   expect "{Error.empty_pattern}" == "the pattern is empty"
+  expect "{Error.negative_limit(-1)}" == "the limit -1 is negative"
 }
 
 test "a refused slice says why" {
