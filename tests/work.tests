@@ -65,6 +65,26 @@ test "the work in a call grows with the logarithm of the size" (
   }
 }
 
+// With one line, a trim that looked for the next break would read all of the text.
+test "the work in a trim doesn't depend on how much is dropped or kept" (
+  style: Style,
+  doublings: Doublings,
+  is_appended: Bool,
+  seed: u64,
+) {
+  var rope = Rope(sample(style, 130_000)), rng = random.new(seed)
+  for _ in 0..doublings { rope = rope.concat(rope) }
+  if is_appended { rope = rope.insert(rope.byte_count(), "é\n") }
+  (size, bits) = (rope.byte_count(), u64(rope.byte_count()).bit_width())
+  for limit in [1, rng.below(size), size - 1] {
+    work = work_of(() => { expect rope.keep_newest(limit).byte_count() <= limit })
+    expect 0 < work.steps <= 120_000 + 2000 * bits
+    expect work.allocated <= 1500 * bits
+  }
+
+  expect work_of(() => { _ = rope.keep_newest(size) }).allocated == 0
+}
+
 test "a key and a backspace at the cursor allocate nothing, though the versions are kept" {
   var versions = List.filled(3, Rope(sample(:one_line, 130_000)).insert(1000, "a"))
   work = work_of(() => {
