@@ -521,6 +521,20 @@ pub fn Draft.slice(self, start: Counts, end: Counts) -> Tree {
   tree
 }
 
+// Whether the text before a position can be dropped by `without_start`.
+pub inline fn Draft.can_drop_start(self, start: Counts) -> Bool {
+  start.bytes <= @typed.site.start.bytes
+}
+
+// Drops the text before a position. The edit stays beside the tree, so a log that's trimmed after
+// each append still has its lines gathered into blocks.
+pub fn Draft.without_start(self, start: Counts) -> Draft {
+  site = @typed.site.value
+  (from, to) = (site.start.minus(start), site.end.minus(start))
+  tree = site.tree.slice(start, site.tree.counts)
+  Draft.new(tree, from, to, @added_text(@added_size()), loose: min(site.loose, from.bytes))
+}
+
 // Returns the text from a byte position to the end of the chunk that has it.
 pub fn Draft.text_at(self, byte: Int) -> Str {
   proved require @is_sound() and byte < @counts.bytes and @text().is_boundary(byte)

@@ -379,7 +379,13 @@ pub fn Rope.keep_newest(self, limit: Int) -> Rope fails Error {
   size = @byte_count()
   if size <= limit { return self }
 
-  @slice(@cut_from(size - limit).bytes, size)
+  start = @cut_from(size - limit)
+  match @state {
+    :drafted(draft) if draft.can_drop_start(start) => Rope {
+      state: :drafted(draft.without_start(start)),
+    }
+    else => @slice(start.bytes, size)
+  }
 }
 
 // Returns the number of characters before a byte position.

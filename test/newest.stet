@@ -18,7 +18,10 @@ fn main() {
   tasks.isolated(limits: tasks.Limits { memory: 1 << 30 }, () => {
     before = memory_left()
     var log = Rope()
-    for _ in 0..1_000_000 { log = log.insert(log.byte_count(), line).keep_newest(1_000_020) }
+    for _ in 0..1_000_000 {
+      log = log.insert(log.byte_count(), line).keep_newest(1_000_020)
+    }
+
     held = before - memory_left()
 
     verify(log.byte_count() == 1_000_000 and log.line_count() == 20_001, "the size")

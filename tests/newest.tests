@@ -109,3 +109,15 @@ test "a viewer that appends and trims agrees with a plain string" {
 
   for (version, version_text) in versions { expect_same(version, version_text) }
 }
+
+// The smaller limit cuts into the run of lines that's yet to be gathered.
+test "a log that's trimmed after each append doesn't keep a chunk for each line" {
+  (line, count) = ("é".repeat(24) + "x\n", each(1000, 4000))
+  var log = Rope()
+  for _ in 0..6000 {
+    log = log.insert(log.byte_count(), line).keep_newest(count * line.size)
+  }
+
+  expect_same(log, line.repeat(count))
+  expect log.chunks().count() <= 60
+}
