@@ -12,7 +12,7 @@ import ./counts {
   Counts, agree_up_to, breaks_in, chars_in, edit_keeps_sides, find_break, find_char, has_part,
   is_byte_position, is_line_position, is_piece, is_piece_around, is_position, is_span, line_in_head,
   line_in_tail, line_is_between, line_of, others_are_ordered, position_in_part, position_in_tail,
-  share_head, share_tail, span_is_part, spliced,
+  share_head, share_tail, span_in_part, span_is_part, spliced,
 }
 import ./tree { Tree, join }
 
@@ -529,9 +529,21 @@ pub inline fn Draft.can_drop_start(self, start: Counts) -> Bool {
 // Drops the text before a position. The edit stays beside the tree, so a log that's trimmed after
 // each append still has its lines gathered into blocks.
 pub fn Draft.without_start(self, start: Counts) -> Draft {
+  proved require @is_sound() and is_position(start, @text()) and @can_drop_start(start)
+  claim result.holds(@text()[start.bytes..])
+  claim never panics except ["deep recursion"]
+  claim terminates
+
+  proof draft_has_parts(self)
+  proof text_has_pieces(self)
   site = @typed.site.value
-  (from, to) = (site.start.minus(start), site.end.minus(start))
   tree = site.tree.slice(start, site.tree.counts)
+  proof {
+    span_is_part(site.tree.text(), start, site.tree.counts)
+    span_in_part(site.tree.text(), start, tree.text(), site.start, site.end)
+  }
+
+  (from, to) = (site.start.minus(start), site.end.minus(start))
   Draft.new(tree, from, to, @added_text(@added_size()), loose: min(site.loose, from.bytes))
 }
 

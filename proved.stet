@@ -1,5 +1,5 @@
 // Laws about several calls. This file is only here for its claims, and users can't import it.
-import ./counts { chars_in, chars_in_counts_chars, is_char_start, is_line_start }
+import ./counts { breaks_in, chars_in, chars_in_counts_chars, is_char_start, is_line_start }
 import ./query { Query, replaced_from }
 import ./textrope { Options, Rope, can_search, is_range, max_bytes }
 import ./tree { height_is_logarithmic }
@@ -140,6 +140,47 @@ proof fn sides_are_kept(query: Query, from: Int, replacement: [u8]) {
   } else {
     sides_are_kept(query.from(query.start + 1), from, replacement)
   }
+}
+
+// What's left of a log is its end, unchanged, and is never over the limit.
+pub fn only_the_end_is_left(log: Rope, limit: Int) -> Rope {
+  spec was = log.bytes()
+
+  claim if limit >= 0 {
+    succeeds
+      and result.bytes().size <= min(limit, was.size)
+      and result.bytes() == was[was.size - result.bytes().size..]
+  }
+
+  log.keep_newest(limit)
+}
+
+// No line is lost that would have fitted along with all that follows it.
+pub fn line_that_fits_is_kept(log: Rope, limit: Int, line: Int) -> Bool {
+  claim if limit >= 0 and 0 <= line <= breaks_in(log.bytes()) { succeeds and result }
+
+  needed = log.byte_count() - log.line_to_byte(line)
+  needed > limit or needed <= log.keep_newest(limit).byte_count()
+}
+
+// A viewer doesn't go blank if it has room for a character of any size.
+pub fn viewer_is_not_blank(log: Rope, limit: Int) -> Bool {
+  claim if limit >= 4 and log.bytes().size > 0 { succeeds and result }
+
+  proof if log.bytes().size > 0 { last_char_is_short(log) }
+  not log.keep_newest(limit).is_empty()
+}
+
+proof fn last_char_is_short(rope: Rope) {
+  spec size = rope.bytes().size
+
+  require size > 0
+
+  claim any at in size - 4..size { rope.bytes().is_boundary(at) }
+
+  (start, chunk) = rope.chunk_around(size - 1)
+  last = chunk.first_bytes(chunk.size - 1).size
+  prove chunk.size - 4 <= last and rope.bytes().is_boundary(start + last)
 }
 
 // The height of a rope's tree is logarithmic in the rope's own size, whatever it used to hold.

@@ -30,3 +30,10 @@ test "a match can be selected, and replacing loses no other text" {
   expect same_text_is_put_back(rope, each("é", "a é", "?"), 2, rope.byte_count())
   expect only_the_range_is_changed(rope, "é", "", 2, 11, Options {}).text() == "é a a  a é"
 }
+
+test "a trim leaves the end of a log, with each line that fits" {
+  log = Rope("one\ntwo\n").insert(8, "🦀🦀")
+  expect only_the_end_is_left(log, 13).text() == "two\n🦀🦀"
+  expect line_that_fits_is_kept(log, each(0..=17), each(0..=2))
+  expect viewer_is_not_blank(log, each(4..=17))
+}

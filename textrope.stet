@@ -10,8 +10,8 @@ pub module
 
 import ./chunk { max_scan }
 import ./counts {
-  Counts, breaks_in, chars_in, is_char_start, is_line_start, is_piece_around, is_position, line_of,
-  start_of_line,
+  Counts, breaks_in, chars_in, is_char_start, is_line_start, is_line_position, is_piece_around,
+  is_position, line_of, others_are_ordered, start_of_line,
 }
 import ./draft { Draft, is_small_edit }
 import ./query { replaced_from, replaced_has_size, walk_starts_at_first }
@@ -375,6 +375,16 @@ pub fn Rope.concat(take self, take other: Rope) -> Rope fails Error {
 // start. The newest line is the last that has any bytes. If that's over the limit by itself, as
 // many of its last characters are left as will fit.
 pub fn Rope.keep_newest(self, limit: Int) -> Rope fails Error {
+  claim succeeds == (limit >= 0)
+  claim if succeeds {
+    cut = @bytes().size - result.bytes().size
+    is_cut_for(@bytes(), max(0, @bytes().size - limit), cut) and result.bytes() == @bytes()[cut..]
+  }
+
+  claim if fails error { error is :negative_limit(refused) and refused == limit }
+  claim never panics except ["deep recursion"]
+  claim terminates
+
   if limit < 0 { fail Error.negative_limit(limit) }
   size = @byte_count()
   if size <= limit { return self }
@@ -678,16 +688,40 @@ inline fn Rope.before_line(self, line: Int) -> Counts {
 // Returns the counts before the first line that starts at or after a byte and isn't empty. If
 // there's no such line, they're those before the first character there.
 fn Rope.cut_from(self, byte: Int) -> Counts {
+  proved require 0 <= byte <= @bytes().size
+  claim succeeds and is_position(result, @bytes()) and is_cut_for(@bytes(), byte, result.bytes)
+  claim never panics
+  claim terminates
+
   first = @before_next_char(byte)
-  if first.breaks == @counts().breaks or @before_line(first.breaks) == first { return first }
+  prove every at in byte..first.bytes { not starts_line(@bytes(), at) } by {
+    line_starts_char(self, at)
+  }
+
+  proof later_lines_follow_breaks(@bytes(), first)
+  if first.breaks == @counts().breaks { return first }
+  its_line = @before_line(first.breaks)
+  proof others_are_ordered(@bytes(), first)
+  if its_line.bytes == first.bytes { return first }
   next_line = @before_line(first.breaks + 1)
+  proof no_line_starts_between(@bytes(), its_line, next_line)
   if next_line.bytes < @byte_count() { next_line } else { first }
 }
 
 // Returns the counts before a byte position, or after the character that it's inside.
 fn Rope.before_next_char(self, byte: Int) -> Counts {
+  proved require 0 <= byte <= @bytes().size
+  claim is_position(result, @bytes()) and result.bytes >= byte
+  claim every inside in byte..result.bytes { not @bytes().is_boundary(inside) }
+  claim never panics
+  claim terminates
+
   var at = byte
   loop {
+    invariant byte <= at <= @bytes().size
+    invariant every inside in byte..at { not @bytes().is_boundary(inside) }
+    decreases @bytes().size - at
+
     if @try_before_byte(at) is some(counts) { return counts }
     at += 1
   }
@@ -751,6 +785,24 @@ pub spec fn is_range(text: [u8], start: Int, end: Int) -> Bool {
 pub spec fn is_line(text: [u8], line: Int, start: Int, end: Int) -> Bool {
   is_line_start(text, line, start)
     and if line == breaks_in(text) { end == text.size } else { is_line_start(text, line + 1, end) }
+}
+
+// Whether a line that has some bytes starts here.
+pub spec fn starts_line(text: [u8], byte: Int) -> Bool {
+  0 <= byte < text.size and (byte == 0 or text[byte - 1] == '\n')
+}
+
+// Whether `cut` is where a text is trimmed to, if at least `excess` bytes have to go. It's the
+// first start of such a line from there on, or if there's none, the first position between
+// characters.
+pub spec fn is_cut_for(text: [u8], excess: Int, cut: Int) -> Bool {
+  if not (0 <= excess <= cut and text.is_boundary(cut)) { return false }
+  if starts_line(text, cut) {
+    return every at in excess..cut { not starts_line(text, at) }
+  }
+
+  (every at in excess..text.size { not starts_line(text, at) })
+    and every at in excess..cut { not text.is_boundary(at) }
 }
 
 // The text that a walk has yet to yield.
@@ -821,4 +873,28 @@ internal proof fn rope_is_utf8(rope: Rope, end: Int) {
     rope_is_utf8(rope, start)
     utf8_join(rope.bytes()[..start], chunk.bytes[..end - start])
   }
+}
+
+// A line never starts inside a character.
+proof fn line_starts_char(rope: Rope, at: Int) {
+  claim if starts_line(rope.bytes(), at) { rope.bytes().is_boundary(at) }
+
+  rope_is_utf8(rope, rope.bytes().size)
+  utf8_match(rope.bytes(), "\n".bytes, at - 1)
+}
+
+// A line that starts after a position has more breaks before it.
+proof fn later_lines_follow_breaks(text: [u8], from: Counts) {
+  require is_position(from, text)
+  claim every at in from.bytes + 1..text.size {
+    if starts_line(text, at) { from.breaks < breaks_in(text[..at]) <= breaks_in(text) }
+  }
+}
+
+proof fn no_line_starts_between(text: [u8], line: Counts, next: Counts) {
+  require is_line_position(line, text, line.breaks), is_line_position(next, text, line.breaks + 1)
+  claim every at in line.bytes + 1..next.bytes { not starts_line(text, at) }
+
+  later_lines_follow_breaks(text, line)
+  prove breaks_in(text[..next.bytes - 1]) == line.breaks
 }
