@@ -538,11 +538,7 @@ pub fn Draft.without_start(self, start: Counts) -> Draft {
   proof text_has_pieces(self)
   site = @typed.site.value
   tree = site.tree.slice(start, site.tree.counts)
-  proof {
-    span_is_part(site.tree.text(), start, site.tree.counts)
-    span_in_part(site.tree.text(), start, tree.text(), site.start, site.end)
-  }
-
+  proof span_in_part(site.tree.text(), start, tree.text(), site.start, site.end)
   (from, to) = (site.start.minus(start), site.end.minus(start))
   Draft.new(tree, from, to, @added_text(@added_size()), loose: min(site.loose, from.bytes))
 }

@@ -698,7 +698,6 @@ fn Rope.cut_from(self, byte: Int) -> Counts {
     line_starts_char(self, at)
   }
 
-  proof later_lines_follow_breaks(@bytes(), first)
   if first.breaks == @counts().breaks { return first }
   its_line = @before_line(first.breaks)
   proof others_are_ordered(@bytes(), first)
@@ -718,7 +717,6 @@ fn Rope.before_next_char(self, byte: Int) -> Counts {
 
   var at = byte
   loop {
-    invariant byte <= at <= @bytes().size
     invariant every inside in byte..at { not @bytes().is_boundary(inside) }
     decreases @bytes().size - at
 
@@ -880,21 +878,9 @@ proof fn line_starts_char(rope: Rope, at: Int) {
   claim if starts_line(rope.bytes(), at) { rope.bytes().is_boundary(at) }
 
   rope_is_utf8(rope, rope.bytes().size)
-  utf8_match(rope.bytes(), "\n".bytes, at - 1)
-}
-
-// A line that starts after a position has more breaks before it.
-proof fn later_lines_follow_breaks(text: [u8], from: Counts) {
-  require is_position(from, text)
-  claim every at in from.bytes + 1..text.size {
-    if starts_line(text, at) { from.breaks < breaks_in(text[..at]) <= breaks_in(text) }
-  }
 }
 
 proof fn no_line_starts_between(text: [u8], line: Counts, next: Counts) {
   require is_line_position(line, text, line.breaks), is_line_position(next, text, line.breaks + 1)
   claim every at in line.bytes + 1..next.bytes { not starts_line(text, at) }
-
-  later_lines_follow_breaks(text, line)
-  prove breaks_in(text[..next.bytes - 1]) == line.breaks
 }
