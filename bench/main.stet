@@ -70,6 +70,15 @@ fn time_edits(original: Rope) {
   report("delete a line anywhere", start, calls, rope.byte_count())
 }
 
+fn time_trims(original: Rope) {
+  var log = original, start = Clock.monotonic()
+  for _ in 0..calls {
+    log = log.insert(log.byte_count(), log_line).keep_newest(original.byte_count())
+  }
+
+  report("append a line and trim", start, calls, log.byte_count())
+}
+
 fn main() {
   for megabytes in [1, 32, 1000] {
     var text = log_line.repeat(megabytes * 1_000_000 / log_line.size), rope = Rope()
@@ -82,6 +91,7 @@ fn main() {
     time_reads(rope)
     time_searches(rope)
     time_edits(rope)
+    time_trims(rope)
     time("insert in a plain string", 20, _ => {
       text.insert(text.first_bytes(text.size / 2).size, log_line)
       1
