@@ -40,6 +40,27 @@ fn main() {
 }
 ```
 
+A viewer that follows a live log trims it after each append:
+
+```stet
+import local/textrope { Rope }
+
+type Viewer { log: Rope = Rope(), limit: Int }
+
+fn Viewer.append(edit self, text: Str) {
+  @log = @log.insert(@log.byte_count(), text).keep_newest(@limit)
+}
+
+fn main() {
+  var viewer = Viewer { limit: 12 }
+  for line in ["one\n", "two\n", "three\n"] { viewer.append(line) }
+  Console.print(viewer.log.text().trim_end())  // two, and then three
+
+  viewer.append("a line that's too long\n")
+  Console.print(viewer.log.text().trim_end())  // 's too long
+}
+```
+
 demo/main.stet has an editor's buffer with undo, and a jump into a long log. Build it with `stet build demo/main.stet -o tmp/demo`.
 
 ## Calls
@@ -50,6 +71,7 @@ demo/main.stet has an editor's buffer with undo, and a jump into a long log. Bui
 | `slice(start, end)` | That part, as a rope |
 | `line(n)` | A line with its break, as a rope |
 | `concat(other)` | This text followed by the other |
+| `keep_newest(limit)` | The end of the text, in at most that many bytes, with as few whole lines dropped as will make it fit |
 | `byte_count()`, `char_count()`, `line_count()`, `is_empty()` | Its size, in constant time |
 | `byte_to_char`, `byte_to_line`, `char_to_byte`, `char_to_line`, `line_to_byte`, `line_to_char` | A position in another unit. A line's position is its start |
 | `chunks()` | An iterator of the text's pieces, which aren't copied and are never empty |
@@ -64,16 +86,18 @@ demo/main.stet has an editor's buffer with undo, and a jump into a long log. Bui
 - **Positions** count from 0, and a range leaves out its end. Edits and slices take bytes, so to edit at a character, write `rope.insert(rope.char_to_byte(n), "x")`. The end of the text is a position too.
 - **A character** is a Unicode scalar value, so an accent that's written separately counts as one.
 - **A line break** is an LF, and belongs to the line that it ends. So CR LF is one break, and a lone CR is none. There's always one more line than there are breaks, and the last may be empty.
+- **The newest line** is the last that has any bytes. If it's over `keep_newest`'s limit by itself, counting its break, then as many of its last characters are left as will fit. A character is never split, so that may be up to 3 bytes under the limit, and a limit under 4 may leave nothing.
 - **A match** is an occurrence of the pattern that lies wholly inside the range of bytes. Its position is its first byte, counted from the start of the rope. A pattern has no special characters, and may hold line breaks.
 - **`Options`** are a last argument that all five searches may be given. **Both options know only ASCII.**
   - With `ignore_case`, A to Z and a to z match each other. Every other character matches only itself, so é doesn't match É.
   - With `whole_words`, a match has no word character just before it or just after it, even outside the range. Those are the ASCII letters and digits, the underscore, and every character outside ASCII, even a curly quote or a dash.
-- **A refused call** fails with an `Error`: `:out_of_range`, `:inside_char` for a byte position inside a character, `:backwards` for a range that ends before it starts, `:empty_pattern` for a search of a good range for "", or `:too_large` for a result of more than `max_bytes`, which is 2^63 - 2.
+- **A refused call** fails with an `Error`: `:out_of_range`, `:inside_char` for a byte position inside a character, `:backwards` for a range that ends before it starts, `:empty_pattern` for a search of a good range for "", `:negative_limit` for a limit below 0, which it gives, or `:too_large` for a result of more than `max_bytes`, which is 2^63 - 2.
 
 ## Speed
 - The text is copied once, into blocks of up to 64 KB that list their line breaks (chunk.stet). A chunk is a part of a block, so a cut copies no text, and a line is found without reading any.
 - The chunks are under a B-tree whose nodes are shared between versions (tree.stet, node.stet and starts.stet). Copying a rope takes constant time.
 - The latest small edit is kept beside the tree (draft.stet). So typing, backspacing and appending seldom change the tree, even if the rope is in a field or its old versions are kept. Once a run of added text nears 64 KB, the next edit there copies it into one block.
+- `keep_newest` takes logarithmic time, however much it drops and however long the lines are, and constant time if the text fits. It leaves the latest edit beside the tree unless it cuts into it, so a log that's trimmed after each append is still gathered into blocks.
 - A search reads the chunks where they are, from the range's start, or from its end for the last match (search.stet and reader.stet). It never goes back over the text (pattern.stet), so it takes logarithmic time, plus the pattern's length, plus the text that it passes over. Its memory is 9 bytes for each of the pattern's.
 - `replace_all` shares each stretch of 2 KB or more between matches with the old version, and copies the rest into large blocks (rewrite.stet). It copies some longer ones too, where sharing them would keep more old text alive than the result has. So a few matches add little memory, and with one on every line, the result takes at most about twice as much as a new rope of its text.
 
@@ -99,6 +123,7 @@ bench/main.stet times single calls, and bench/unusual.stet times tiny texts and 
 | Concatenate two large ropes | 0.6 µs | 0.7 µs | 1.4 µs |
 | Type in one place | 0.01 µs | 0.01 µs | 0.01 µs |
 | Insert a line somewhere new each time | 1.3 µs | 3.2 µs | 3.6 µs |
+| Append a line, and trim to the old size | 0.45 µs | 0.6 µs | 1 µs |
 | Find a nearby match, in either direction | 0.12 µs | 0.6 µs | 1.1 µs |
 | Search all of it, and find nothing | 64 µs | 6,900 µs | 210,000 µs |
 | Replace a match on every line | 770 µs | 39,000 µs | 1,300,000 µs |
@@ -111,7 +136,8 @@ These hold for every rope, of any size and however it was made. The claims are o
 - **Round trips.** Converting a character position to bytes and back returns the same position, and so does converting a byte position that's between characters.
 - **Searches.** The first match, the last match, the walk and the count are those of the plain string, with any options. query.stet says what those are. Each match starts and ends between characters, so it can be sliced or edited.
 - **Replace all.** Its result is the old text with the replacement in place of each of the walk's matches, and its count is the walk's. So the text outside the range is kept, and with both options off, replacing a string with itself changes nothing.
-- **Refusals.** A call is refused exactly when a position is out of range or inside a character, a range is backwards, a pattern is empty, or the result would be too large. Its `Error` says which, and has the right numbers.
+- **Trimming.** What `keep_newest` leaves is the end of the old text, unchanged, and never over the limit. No line is lost that would have fitted along with all that follows it. It starts with a complete line, unless the newest is over the limit, and then it's as many whole characters as fit. So with a limit of 4 or more, only an empty text gives an empty one.
+- **Refusals.** A call is refused exactly when a position is out of range or inside a character, a range is backwards, a pattern is empty, a limit is negative, or the result would be too large. Its `Error` says which, and has the right numbers.
 - **Walks.** `chunks()` yields the whole text in order, and then ends. Each chunk is one or more whole characters.
 - **Equality.** `a == b` is true exactly when the texts are the same.
 - **Balance.** All chunks are at the same depth, and each has 1 to 65,536 bytes. A node has at most 16 children, and at least 4 unless it's on the tree's left or right edge. A root has at least two, and if those are just two nodes, they wouldn't fit in one (`Tree.is_sound`).
@@ -123,15 +149,16 @@ The language keeps one more rule. A shared block or node can't be changed, so ea
 ### Where the proofs stop
 - **Memory.** Running out of it ends the program. A rope that shares its parts can be far larger than memory, and `text()` then runs out, so save a rope with `chunks()`. No claim limits the unused parts of the blocks that a rope keeps alive.
 - **Time.** That a call ends doesn't say how soon. `==` reads all of two equal texts, even where they share their parts, so on ropes far larger than memory it may take years. So may a search that has to pass over such a rope.
-- **The stack.** Making, editing, slicing and joining ropes and taking a line recurse a few calls deep for each of the tree's levels. That those fit on the stack is only tested, on a tree of 31 levels. `replace_all` slices and joins, so it recurses as they do.
+- **The stack.** Making, editing, slicing and joining ropes and taking a line recurse a few calls deep for each of the tree's levels. That those fit on the stack is only tested, on a tree of 31 levels. `replace_all` and `keep_newest` slice and join, so they recurse as those do.
 - **Stet itself.** The proofs assume the claims of its standard library, which are proved separately.
 
 ## What's only tested
 - That calls take logarithmic time. The height is proved, but not how much work a call does. tests/work.tests limits each call's steps and allocation, in ropes of up to about 2^59 bytes. Other tests edit, slice and convert in a rope of `max_bytes`, where a linear call would never finish, and test/large.stet keeps 20,000 versions of 256 MB.
 - That a search's work is the pattern's length plus the text's and never their product, that it copies no text, and that a nearby match is quick in a rope of any size (tests/work.tests). test/find.stet also times repetitive searches of 10 MB.
 - How much memory `replace_all` shares and takes (tests/work.tests and test/find.stet), and that it refuses a result that's too large before building any of it.
+- That a viewer which appends and trims holds little memory. test/newest.stet appends 1,000,000 lines, keeps 1 MB of them, and allows 10 MB.
 - That a block's lines are short enough for finding a position to read about 2 KB at most, that appended text is gathered into large blocks, that tiny chunks are fused, and that a key at the cursor needn't allocate. The other shortcuts under Speed are proved to give the right answers, but only the benchmarks show that they're taken.
 - That text which is deleted a little at a time is freed. It's proved to leave the tree, apart from 2,048 bytes.
 - An `Error`'s message.
 
-The tests also run generated series of edits, of work at a cursor and of cutting and pasting, on ropes and on plain strings, and compare the versions. They compare generated searches and replacements with a plain string's too.
+The tests also run generated series of edits, of work at a cursor and of cutting and pasting, on ropes and on plain strings, and compare the versions. They compare generated searches, replacements and trims with a plain string's too.
