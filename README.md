@@ -134,20 +134,20 @@ These hold for every rope, of any size and however it was made. The claims are o
 - **Text.** A new rope has the string that it was given. Inserting, deleting, replacing, slicing, concatenating and taking a line give the same text as on a plain string, and `text()` returns that text.
 - **Positions.** The three counts, `is_empty()` and the six conversions give the plain string's answers, so none of them depends on where chunks end.
 - **Round trips.** Converting a character position to bytes and back returns the same position, and so does converting a byte position that's between characters.
-- **Searches.** The first match, the last match, the walk and the count are those of the plain string, with any options. query.stet says what those are. Each match starts and ends between characters, so it can be sliced or edited.
+- **Searches.** The first match, the last match, the walk and the count are the same as in the plain string, with any options. query.stet defines them. Each match starts and ends between characters, so it can be sliced or edited.
 - **Replace all.** Its result is the old text with the replacement in place of each of the walk's matches, and its count is the walk's. So the text outside the range is kept, and with both options off, replacing a string with itself changes nothing.
-- **Trimming.** What `keep_newest` leaves is the end of the old text, unchanged, and never over the limit. No line is lost that would have fitted along with all that follows it. It starts with a complete line, unless the newest is over the limit, and then it's as many whole characters as fit. So with a limit of 4 or more, only an empty text gives an empty one.
+- **Trimming.** What `keep_newest` leaves is the end of the old text, unchanged, and never has more bytes than the limit. No line is lost that would have fitted along with all that follows it. The result starts with a complete line, unless the newest line is over the limit by itself. Then it has as many of that line's last characters as fit. So a limit of 4 or more never makes a text empty.
 - **Refusals.** A call is refused exactly when a position is out of range or inside a character, a range is backwards, a pattern is empty, a limit is negative, or the result would be too large. Its `Error` says which, and has the right numbers.
 - **Walks.** `chunks()` yields the whole text in order, and then ends. Each chunk is one or more whole characters.
 - **Equality.** `a == b` is true exactly when the texts are the same.
 - **Balance.** All chunks are at the same depth, and each has 1 to 65,536 bytes. A node has at most 16 children, and at least 4 unless it's on the tree's left or right edge. A root has at least two, and if those are just two nodes, they wouldn't fit in one (`Tree.is_sound`).
-- **Height.** It follows that a tree of height h has at least 4^(h - 2) bytes, and so no tree is higher than 33 (`height_is_logarithmic` in proofs/tree.stet). While small edits are kept beside the tree, it has at most 2,048 bytes more than the rope, so the height is logarithmic in the rope's own size too (`rope_is_low`).
-- **No panics, and no hangs.** Every call in the table of calls ends, joins included, whatever its arguments are. None of them overflows a number, narrows a count that doesn't fit, indexes out of range or reaches a `panic`.
+- **Height.** It follows that a tree of height h has at least 4^(h - 2) bytes, and so no tree is higher than 33 (`height_is_logarithmic` in proofs/tree.stet). A rope's tree may still have up to 2,048 bytes that were just deleted, but no more, so the height is logarithmic in the rope's own size too (`rope_is_low`).
+- **No panics, and no hangs.** Every call in the table of calls ends, whatever its arguments are. None of them overflows a number, narrows a count that doesn't fit, indexes out of range or reaches a `panic`.
 
 The language keeps one more rule. A shared block or node can't be changed, so earlier versions stay as they were. Tests check that too.
 
 ### Where the proofs stop
-- **Memory.** Running out of it ends the program. A rope that shares its parts can be far larger than memory, and `text()` then runs out, so save a rope with `chunks()`. No claim limits the unused parts of the blocks that a rope keeps alive.
+- **Memory.** Running out of it ends the program. A rope that shares its parts can be far larger than memory, and `text()` then runs out, so save a rope with `chunks()`. No claim limits the unused parts of the blocks that a rope keeps alive. So `keep_newest` limits the text and not the memory: a viewer that appends large batches and deletes most of each can hold hundreds of times its limit.
 - **Time.** That a call ends doesn't say how soon. `==` reads all of two equal texts, even where they share their parts, so on ropes far larger than memory it may take years. So may a search that has to pass over such a rope.
 - **The stack.** Making, editing, slicing and joining ropes and taking a line recurse a few calls deep for each of the tree's levels. That those fit on the stack is only tested, on a tree of 31 levels. `replace_all` and `keep_newest` slice and join, so they recurse as those do.
 - **Stet itself.** The proofs assume the claims of its standard library, which are proved separately.
@@ -156,7 +156,7 @@ The language keeps one more rule. A shared block or node can't be changed, so ea
 - That calls take logarithmic time. The height is proved, but not how much work a call does. tests/work.tests limits each call's steps and allocation, in ropes of up to about 2^59 bytes. Other tests edit, slice and convert in a rope of `max_bytes`, where a linear call would never finish, and test/large.stet keeps 20,000 versions of 256 MB.
 - That a search's work is the pattern's length plus the text's and never their product, that it copies no text, and that a nearby match is quick in a rope of any size (tests/work.tests). test/find.stet also times repetitive searches of 10 MB.
 - How much memory `replace_all` shares and takes (tests/work.tests and test/find.stet), and that it refuses a result that's too large before building any of it.
-- That a viewer which appends and trims holds little memory. test/newest.stet appends 1,000,000 lines, keeps 1 MB of them, and allows 10 MB.
+- That a viewer which only appends and trims holds little memory. test/newest.stet appends 1,000,000 lines, keeps 1 MB of them, and allows 10 MB.
 - That a block's lines are short enough for finding a position to read about 2 KB at most, that appended text is gathered into large blocks, that tiny chunks are fused, and that a key at the cursor needn't allocate. The other shortcuts under Speed are proved to give the right answers, but only the benchmarks show that they're taken.
 - That text which is deleted a little at a time is freed. It's proved to leave the tree, apart from 2,048 bytes.
 - An `Error`'s message.
