@@ -34,6 +34,15 @@ fn search_repetitive_text(ignore_case: Bool) {
   }
 }
 
+// At each character an occurrence ends, and its neighbor has to be looked up.
+fn search_one_long_word() {
+  (rope, pattern) = (Rope("é".repeat(1_000_000)), "é".repeat(10_000))
+  (size, options) = (rope.byte_count(), Options { whole_words: true })
+  verify_soon("the first whole word", () => rope.find(pattern, 0, size, options) is none)
+  verify_soon("the last whole word", () => rope.find_last(pattern, 0, size, options) is none)
+  verify_soon("the whole words", () => rope.count_matches(pattern, 0, size, options) == 0)
+}
+
 fn replace_everywhere(rope: Rope, pattern: Str, replacement: Str) -> (Rope, Int) {
   rope.replace_all(pattern, replacement, 0, rope.byte_count())
 }
@@ -91,6 +100,7 @@ fn replace_on_every_line(unit: Str, word: Str, replacement: Str) {
 
 fn main() {
   for ignore_case in [false, true] { search_repetitive_text(ignore_case) }
+  search_one_long_word()
 
   lines = Rope(("x".repeat(49) + "\n").repeat(1_000_000))
   convert_line_endings(lines)

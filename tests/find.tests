@@ -76,7 +76,34 @@ test "a whole word has no word character beside it, even outside the range" {
   expect_matches(Rope("--"), "-", 0, 2, [0, 1], options: words)
 }
 
+test "a byte order mark, punctuation, a symbol or a separator outside ASCII ends a word" {
+  text = "\u{feff}cat, “cat”, cat—dog, cat’s, cat\u{a0}!, cat"
+  rope = each(Rope(text), joined_from_chars(text))
+  expect_matches(rope, "cat", 0, 50, [3, 11, 19, 30, 39, 47], options: words)
+  expect rope.find_last("cat", 0, 47, words) == 39 and rope.find("cat", 11, 14, words) == 11
+  expect_replaced(
+    rope.replace_all("cat", "dog", 0, 50, words),
+    "\u{feff}dog, “dog”, dog—dog, dog’s, dog\u{a0}!, dog",
+    6,
+  )
+
+  wide = "«Cat» 🦀cat€ cat，cat。"
+  for other in [Rope(wide), joined_from_chars(wide)] {
+    expect_matches(other, "cat", 0, wide.size, [12, 19, 25], options: words)
+    expect_matches(other, "cat", 0, wide.size, [2, 12, 19, 25], options: words_in_any_case)
+  }
+}
+
+test "every other character outside ASCII is part of a word" {
+  text = "écat caté cat\u{301} cat\u{ad}alog 猫cat cat² \u{1d400}cat"
+  expect Rope(text).count_matches("cat", 0, text.size) == 7
+  expect_matches(Rope(text), "cat", 0, text.size, [], options: words)
+  expect_matches(Rope(text), "cat", 2, 5, [], options: words)
+}
+
 test "an occurrence that isn't a whole word hides none that overlaps it" {
+  expect_matches(Rope("éa—a—a"), "a—a", 0, 11, [6], options: words)
+  expect_matches(Rope("a—a—aé"), "a—a", 0, 11, [0], options: words)
   expect_matches(Rope("ba a a"), "a a", 0, 6, [3], options: words)
   expect_matches(Rope("a a ab"), "a a", 0, 6, [0], options: words)
 }
