@@ -2,6 +2,7 @@
 
 part proofs/query
 
+import unicode
 import ./textrope { Options }
 
 // A search for a pattern in the bytes of a text from `start` up to but not including `end`.
@@ -28,8 +29,29 @@ pub spec fn are_alike(a: u8, b: u8, options: Options) -> Bool {
 
 // Whether the text has a byte here, which is part of a word character.
 pub spec fn has_word_byte(text: [u8], at: Int) -> Bool {
-  byte = text.get(at) else return false
-  'a' <= byte <= 'z' or 'A' <= byte <= 'Z' or '0' <= byte <= '9' or byte == '_' or byte >= 128
+  opaque
+
+  claim if result { 0 <= at < text.size }
+
+  any start in at - 3..=at {
+    is_char_around(text, start, at) and is_word_point(utf8_point(text, start))
+  }
+}
+
+// Whether a character starts at `start`, and has the byte `at`.
+pub spec fn is_char_around(text: [u8], start: Int, at: Int) -> Bool {
+  0 <= start <= at < text.size and utf8_whole(text, start) and at < start + utf8_width(text[start])
+}
+
+// Whether this is the code point of a word character.
+pub spec fn is_word_point(point: Int) -> Bool {
+  if point < 128 {
+    return 'a' <= point <= 'z' or 'A' <= point <= 'Z' or '0' <= point <= '9' or point == '_'
+  }
+
+  narrow = u32.of(point) else return false
+  char = Char.of(narrow) else return false
+  point != 0xfeff and unicode.category(char).label[0] is not ('P' | 'S' | 'Z')
 }
 
 // Whether this is the match that starts earliest, or none if there's no match.

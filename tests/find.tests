@@ -2,6 +2,7 @@
 import random
 import tasks
 import textrope { Backwards, Options, OutOfRange, Rope, max_bytes }
+import unicode
 import ../helpers { Build, Style, built, sample }
 
 // Checks the answers of every kind of search. `last` is only needed if it isn't the walk's.
@@ -239,7 +240,12 @@ fn without_capitals(text: Str) -> List<u8> {
 }
 
 fn is_word_char(char: Char) -> Bool {
-  char.utf8_size() > 1 or "{capitals}{small_letters}0123456789_".contains("{char}")
+  if char.utf8_size() == 1 {
+    return "{capitals}{small_letters}0123456789_".contains("{char}")
+  }
+
+  is_separator = unicode.category(char) is :space_separator | :line_separator | :paragraph_separator
+  not (char == '\u{feff}' or unicode.is_punctuation_or_symbol(char) or is_separator)
 }
 
 fn is_plain_match(text: Str, pattern: Str, at: Int, options: Options) -> Bool {
@@ -278,6 +284,7 @@ table Alphabet | chars: List<Text> {
   cases        | ["a", "A", "b", " "]
   words        | ["a", " ", " ", "-"]
   wide         | ["é", "É", "🦀", "\n"]
+  prose        | ["a", "a", "é", "猫", "\u{1d400}", "\u{301}", "\u{a0}", "—", "🦀", "\u{feff}"]
 }
 
 fn Alphabet.text(self, size: Int, edit rng: random.Rng) -> Text {
@@ -322,4 +329,12 @@ test "both options treat every character as a plain search does" {
   for char in chars {
     expect_plain_matches(Rope(all), all, char, 0, all.size, any_case)
   }
+}
+
+// Each category's first and last characters are where a slip in a table or a range would show.
+test "a neighbor of any category ends a word just where it would in a plain search" {
+  ranges = unicode.category_ranges(each(unicode.Category.all).label) else panic("it's a category")
+  chars = ranges.filter_map(point => Char.of(u32(point)))
+  text = chars.map(char => " ?{char} {char}? ").join("")
+  expect_plain_matches(built(text, each(Build.whole, :pieces)), text, "?", 0, text.size, words)
 }
