@@ -1,7 +1,7 @@
 # Notes
 
 ## Open questions
-- What should `keep_newest` leave when the limit falls inside a character of an overlong newest line? The ticket asks for as many bytes as the limit allows, but rule 3 forbids splitting a character, and rule 10 forbids going over. So that character is dropped whole, and up to 3 bytes of the limit go unused: "café\n" at 2 gives "\n". If not even the last character fits, as with "é" at 1, the text is empty, though the ticket says that the viewer shouldn't go blank.
+None.
 
 ## Rules that must always hold
 1. Any series of edits gives me the same text and positions as it would on a plain string.
@@ -15,6 +15,7 @@
 9. Finding a nearby match is quick in either direction, however large the rope is.
 10. What's left after I trim a log is the end of the old text, unchanged, and never has more bytes than the limit.
 11. When I trim a log, I never lose a whole line that would have fitted along with all that follows it.
+12. A whole word is found exactly where neither neighbor is a word character, in either direction and wherever chunks end.
 
 ## Other rules
 - A position between a CR and its LF is accepted like any other, and is on the line that they end.

@@ -88,9 +88,10 @@ demo/main.stet has an editor's buffer with undo, and a jump into a long log. Bui
 - **A line break** is an LF, and belongs to the line that it ends. So CR LF is one break, and a lone CR is none. There's always one more line than there are breaks, and the last may be empty.
 - **The newest line** is the last that has any bytes. If it's over `keep_newest`'s limit by itself, counting its break, then as many of its last characters are left as will fit. A character is never split, so that may be up to 3 bytes under the limit, and a limit under 4 may leave nothing.
 - **A match** is an occurrence of the pattern that lies wholly inside the range of bytes. Its position is its first byte, counted from the start of the rope. A pattern has no special characters, and may hold line breaks.
-- **`Options`** are a last argument that all five searches may be given. **Both options know only ASCII.**
+- **`Options`** are a last argument that all five searches may be given.
   - With `ignore_case`, A to Z and a to z match each other. Every other character matches only itself, so é doesn't match É.
-  - With `whole_words`, a match has no word character just before it or just after it, even outside the range. Those are the ASCII letters and digits, the underscore, and every character outside ASCII, even a curly quote or a dash.
+  - With `whole_words`, a match has no word character just before it or just after it, even outside the range. In ASCII, those are the letters, the digits and the underscore. Outside ASCII, every character is one, except the byte order mark (U+FEFF) and those whose general category in Unicode 17.0 is punctuation, symbol or separator (P, S or Z). So a curly quote, a dash, an emoji or a no-break space ends a word, and a soft hyphen or an accent that's written separately doesn't.
+  - `whole_words` doesn't find the words of a language that's written without spaces, such as Chinese, Japanese or Thai.
 - **A refused call** fails with an `Error`: `:out_of_range`, `:inside_char` for a byte position inside a character, `:backwards` for a range that ends before it starts, `:empty_pattern` for a search of a good range for "", `:negative_limit` for a limit below 0, which it gives, or `:too_large` for a result of more than `max_bytes`, which is 2^63 - 2.
 
 ## Speed

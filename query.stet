@@ -32,6 +32,7 @@ pub spec fn has_word_byte(text: [u8], at: Int) -> Bool {
   opaque
 
   claim if result { 0 <= at < text.size }
+  claim if 0 <= at < text.size and text[at] < 128 { result == is_word_point(text[at]) }
 
   any start in at - 3..=at {
     is_char_around(text, start, at) and is_word_point(utf8_point(text, start))

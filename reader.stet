@@ -2,6 +2,7 @@
 // direction searches the tree once for each chunk, and not for each byte.
 
 import ./counts { is_piece }
+import ./query { char_is_in_text, is_char_around }
 import ./textrope { Rope, is_range }
 
 // `chunk` is the rope's text from byte `start` on.
@@ -23,6 +24,35 @@ pub inline fn Reader.byte(edit self, at: Int) -> u8 {
 
   @move_to(at)
   @chunk[at - @start]
+}
+
+// Returns the character that has a byte. All of it is in that byte's chunk.
+pub inline fn Reader.char_around(edit self, at: Int) -> Char {
+  spec text = (old self).rope.bytes()
+
+  proved require 0 <= at < @rope.bytes().size
+  claim any start in at - 3..=at {
+    is_char_around(text, start, at) and utf8_point(text, start) == Int(result)
+  }
+
+  claim @rope.bytes() == text
+  claim never panics
+  claim terminates
+
+  @move_to(at)
+  var start = at - @start
+  while not @chunk.is_boundary(start) {
+    invariant 0 <= start <= at - @start
+    invariant every inside in start + 1..=at - @start { not @chunk.bytes.is_boundary(inside) }
+    decreases start
+
+    start -= 1
+  }
+
+  spec rest = @chunk[start..].bytes
+  prove rest.size > 0
+  proof char_is_in_text(text, @start + start, rest, at)
+  @chunk[start..].chars.first() else panic("the chunk has the byte")
 }
 
 // Returns the text from `start` to `end`, or as much of its start as is in one chunk.

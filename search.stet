@@ -6,6 +6,7 @@
 part proofs/search
 
 import masks
+import unicode
 import ./pattern { Pattern, has_prefix }
 import ./query { Query, are_alike, has_word_byte, is_match, match_is_whole_chars }
 import ./reader { Reader }
@@ -27,20 +28,35 @@ inline fn View.fold(self, byte: u8) -> u8 {
   if @options.ignore_case { byte.lower_ascii() } else { byte }
 }
 
-// No byte of a character outside ASCII is in ASCII, so any one of a character's bytes tells.
-inline fn is_in_word(byte: u8) -> Bool {
-  byte is 'a'..='z' | 'A'..='Z' | '0'..='9' | '_' | 128..=255
+inline fn is_ascii_word_char(byte: u8) -> Bool { byte is 'a'..='z' | 'A'..='Z' | '0'..='9' | '_' }
+
+const byte_order_mark = '\u{feff}'
+
+// Whether the character that has this byte is a word character, if it's outside ASCII.
+fn has_wide_word_char(edit reader: Reader, at: Int) -> Bool {
+  spec text = (old reader).rope.bytes()
+
+  proved require 0 <= at < text.size and text[at] >= 128
+  claim result == has_word_byte(text, at) and reader.rope.bytes() == text
+  claim never panics
+  claim terminates
+
+  char = reader.char_around(at)
+  char != byte_order_mark and not unicode.category(char).label[0] is 'P' | 'S' | 'Z'
 }
 
 inline fn View.has_word_at(self, edit reader: Reader, at: Int) -> Bool {
   spec text = (old reader).rope.bytes()
 
   proved require @size == reader.rope.bytes().size
-  claim result == has_word_byte(@of(text), at) and reader.rope.bytes() == text
+  claim result == @has_word_byte(text, at) and reader.rope.bytes() == text
   claim never panics
   claim terminates
 
-  0 <= at < @size and is_in_word(reader.byte(@place(at, 1)))
+  if not 0 <= at < @size { return false }
+  place = @place(at, 1)
+  byte = reader.byte(place)
+  if byte < 128 { is_ascii_word_char(byte) } else { has_wide_word_char(edit reader, place) }
 }
 
 // Returns the text from `at` to `end`, or as much of it as is in the same chunk as `at`.
@@ -67,39 +83,41 @@ simd fn View.scan(
   part: [u8],
   pattern: Pattern,
   matched: Int,
-  seen: ProofOnly<List<u8>>,
+  text: ProofOnly<List<u8>>,
   base: ProofOnly<Int>,
 ) -> (Int, Int) {
+  spec seen = @of(text)
   spec from = base - matched
 
   proved require part.size > 0 and @is_part(part, seen, base) and seen.size <= Int.max_value()
   proved require has_prefix(seen, from, pattern.bytes, matched)
-  proved require matched < pattern.bytes.size or not @is_hit(seen, from, pattern.bytes)
+  proved require matched < pattern.bytes.size or not @is_hit(text, from, pattern.bytes)
   claim 0 < result.0 <= part.size
-    and @has_passed(seen, pattern.bytes, from, base + result.0, result.1)
+    and @has_passed(text, pattern.bytes, from, base + result.0, result.1)
   claim never panics
   claim terminates
 
   view = View { ..self, size: part.size }
   var at = 0, now = matched
   while at < part.size {
-    invariant 0 <= at <= part.size and @has_passed(seen, pattern.bytes, from, base + at, now)
-    invariant now < pattern.bytes.size or not @is_hit(seen, base + at - now, pattern.bytes)
+    invariant 0 <= at <= part.size and @has_passed(text, pattern.bytes, from, base + at, now)
+    invariant now < pattern.bytes.size or not @is_hit(text, base + at - now, pattern.bytes)
     decreases part.size - at
 
     if now == 0 {
       next = view.skip(part, at, pattern.bytes)
-      proof skip_misses_none(self, part, seen, base, pattern.bytes, from, at, next)
+      proof skip_misses_none(self, part, text, base, pattern.bytes, from, at, next)
       at = next
     }
 
     byte = view.fold(part[view.place(at, 1)])
-    now = pattern.advance(now, byte, seen, proof_only(base + at))
+    now = pattern.advance(now, byte, proof_only(seen), proof_only(base + at))
     at += 1
     if now < pattern.bytes.size { continue }
 
-    // In a long word, every byte may end an occurrence, and it's slow to return for each.
-    runs_on = @options.whole_words and at < part.size and is_in_word(part[view.place(at, 1)])
+    // In a long ASCII word, every byte may end an occurrence, and it's slow to return for each.
+    runs_on =
+      @options.whole_words and at < part.size and is_ascii_word_char(part[view.place(at, 1)])
     if not runs_on { break }
   }
 
@@ -211,16 +229,16 @@ pub fn Search.next(edit self) -> Int? {
   claim terminates
 
   (view, size, end) = (@view, @pattern.bytes.size, @end)
-  seen: ProofOnly<List<u8>> = proof_only(view.of(was.text))
+  text: ProofOnly<List<u8>> = proof_only(was.text)
   spec from = @at
   var at = @at, matched = 0, found: Int? = none
   while at < end {
     // The last `matched` bytes are the pattern's start, and no match has been passed over.
-    invariant at <= end and view.has_passed(seen, @pattern.bytes, from, at, matched)
+    invariant at <= end and view.has_passed(text, @pattern.bytes, from, at, matched)
     decreases end - at
 
     part = view.part(edit @ahead, at, end)
-    (passed, now) = view.scan(part, @pattern, matched, seen, proof_only(at))
+    (passed, now) = view.scan(part, @pattern, matched, text, proof_only(at))
     (at, matched) = (at + passed, now)
     if matched < size { continue }
 
@@ -282,17 +300,22 @@ spec fn View.is_part(self, part: [u8], seen: [u8], base: Int) -> Bool {
   0 <= base <= seen.size - part.size and @of(part) == seen[base..base + part.size]
 }
 
-// Whether there's a match here, once the text and the pattern are both as they're seen.
-spec fn View.is_hit(self, seen: [u8], at: Int, pattern: [u8]) -> Bool {
-  touches_word = has_word_byte(seen, at - 1) or has_word_byte(seen, at + pattern.size)
-  has_prefix(seen, at, pattern, pattern.size) and not (@options.whole_words and touches_word)
+// Whether the byte that's seen here is part of a word character.
+spec fn View.has_word_byte(self, text: [u8], at: Int) -> Bool {
+  has_word_byte(text, if @direction is :forward { at } else { text.size - 1 - at })
+}
+
+// Whether there's a match here. The position and the pattern are as they're seen.
+spec fn View.is_hit(self, text: [u8], at: Int, pattern: [u8]) -> Bool {
+  touches_word = @has_word_byte(text, at - 1) or @has_word_byte(text, at + pattern.size)
+  has_prefix(@of(text), at, pattern, pattern.size) and not (@options.whole_words and touches_word)
 }
 
 // Whether the last `matched` bytes before `at` match, and no hit from `from` on starts before them.
-spec fn View.has_passed(self, seen: [u8], pattern: [u8], from: Int, at: Int, matched: Int) -> Bool {
+spec fn View.has_passed(self, text: [u8], pattern: [u8], from: Int, at: Int, matched: Int) -> Bool {
   from <= at - matched
-    and has_prefix(seen, at - matched, pattern, matched)
-    and every start in from..at - matched { not @is_hit(seen, start, pattern) }
+    and has_prefix(@of(text), at - matched, pattern, matched)
+    and every start in from..at - matched { not @is_hit(text, start, pattern) }
 }
 
 // Whether one of the two bytes that `skip` tests is there, and is wrong.

@@ -63,13 +63,14 @@ pub Chunks is Iterator {
   }
 }
 
-// What counts as a match. Both options know only ASCII.
+// What counts as a match.
 pub data Options {
   // A to Z and a to z match each other. Every other character matches only itself.
   ignore_case: Bool = false,
 
   // A match has no word character just before it or just after it, even outside the range. Those
-  // are the ASCII letters and digits, the underscore, and every character outside ASCII.
+  // are the ASCII letters and digits, the underscore, and every character outside ASCII except the
+  // byte order mark and Unicode's punctuation, symbols and separators.
   whole_words: Bool = false,
 }
 

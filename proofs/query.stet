@@ -30,6 +30,17 @@ proof fn lower_is_utf8(text: [u8]) {
   claim is_utf8(text.lower_ascii())
 }
 
+// A piece's first character is one of the text's, and goes on until the next one starts.
+pub proof fn char_is_in_text(text: [u8], start: Int, piece: [u8], at: Int) {
+  require is_utf8(piece), 0 <= start <= at < start + piece.size <= text.size
+  require text[start..start + piece.size] == piece
+  require every inside in 1..=at - start { not piece.is_boundary(inside) }
+  claim is_char_around(text, start, at) and utf8_point(text, start) == utf8_point(piece, 0)
+
+  utf8_rest(piece)
+  prove piece.is_boundary(utf8_width(piece[0]))
+}
+
 // Each match changes the size by the same amount.
 pub proof fn replaced_has_size(query: Query, from: Int, replacement: [u8]) {
   spec size = query.pattern.size

@@ -338,3 +338,8 @@ test "a neighbor of any category ends a word just where it would in a plain sear
   text = chars.map(char => " ?{char} {char}? ").join("")
   expect_plain_matches(built(text, each(Build.whole, :pieces)), text, "?", 0, text.size, words)
 }
+
+// A later Stet may have newer tables.
+test "word characters are those of the Unicode version that README.md gives" {
+  expect unicode.version == "17.0.0"
+}
