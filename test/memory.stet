@@ -88,6 +88,14 @@ fn remove_sections() -> Rope {
   rope
 }
 
+// Each line has a small block of its own, so it's the chunks' nodes that take the memory.
+fn leave_first_bytes() -> Rope {
+  var rope = Rope()
+  for _ in 0..200_000 { rope = Rope(line).concat(rope) }
+  for n in 0..200_000 { rope = rope.delete(n + 1, n + line.size) }
+  rope
+}
+
 fn keep_versions_for_undo() {
   var versions: List<Rope> = [Rope(line.repeat(1_000_000))]
   before = memory_left()
@@ -118,6 +126,7 @@ fn check_all() {
   verify_held("lines, newest first", line, 800_000, 8_300_000, () => collect_lines(true))
   verify_held("lines, oldest first", line, 800_000, 1_000_000, () => collect_lines(false))
   verify_held("what replace all left", row('x'), 2_300_000, 23_300_000, remove_sections)
+  verify_held("a byte of each line", "x", 200_000, 2_300_000, leave_first_bytes)
   keep_versions_for_undo()
 }
 
