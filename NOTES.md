@@ -9,13 +9,14 @@ None.
 3. No character is split across chunks, and a byte position inside one is refused.
 4. If I convert a character position to bytes and back, I get the same position.
 5. No answer depends on where chunks end.
-6. Edits, slices and conversions take logarithmic time, plus the length of any new text, however the rope was made.
+6. Edits, joins, slices, trims and conversions take logarithmic time, plus the length of any new text, however the rope was made, and even when I make the same call again and again from one old version.
 7. A search finds exactly the matches that it would in a plain string, wherever chunks end, and I can slice or edit at either end of each.
 8. Replace all changes just the matches that the walk shows me, and no other byte. The version that I kept stays as it was.
 9. Finding a nearby match is quick in either direction, however large the rope is.
 10. What's left after I trim a log is the end of the old text, unchanged, and never has more bytes than the limit.
 11. When I trim a log, I never lose a whole line that would have fitted along with all that follows it.
 12. A whole word is found exactly where neither neighbor is a word character, in either direction and wherever chunks end.
+13. A rope that I keep alone holds at most about ten times its text, plus 256 KB, however it was made.
 
 ## Other rules
 - A position between a CR and its LF is accepted like any other, and is on the line that they end.

@@ -44,6 +44,19 @@ data Offsets { bytes: u16 = 0, chars: u16 = 0, breaks: u16 = 0 }
 // A chunk doesn't know where it ends. The tree keeps its counts, and passes them in as `size`.
 pub type Chunk { block: Frozen<Block>, start: Offsets = Offsets {} }
 
+// The memory of a block's own fields, and that of a guide.
+const block_header = 80
+const guide_memory = 80
+
+// The most memory that the allocator takes for this many bytes. It rounds small sizes up.
+inline fn allocated(size: Int) -> Int { size + min(size, 1024) / 4 + 16 }
+
+// The memory that the chunk keeps alive, which is all of its block.
+pub inline fn Chunk.memory(self) -> Int {
+  list = if @block.guide is none { 0 } else { guide_memory + allocated(4 * @block.breaks.size) }
+  block_header + allocated(@block.text.size) + list
+}
+
 // Makes a chunk of all of a short text.
 pub fn Chunk.of_short(take text: Text) -> Chunk {
   require text.size <= max_scan

@@ -598,6 +598,9 @@ pub spec fn Draft.text(self) -> [u8] {
 // The tree from before the edit.
 pub spec fn Draft.tree(self) -> Tree { @typed.site.tree }
 
+// Beside its tree, a draft has the typed text, and less than 1 KB of other fields.
+pub spec fn Draft.memory(self) -> Int { @tree().memory() + @typed.text.size + 1024 }
+
 // The text that goes in the site.
 pub spec fn Draft.added(self) -> [u8] { @typed.text.bytes + @keys.bytes() }
 

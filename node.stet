@@ -22,6 +22,9 @@ const roomy = min_children + 2
 // 40 bytes of the tree.
 pub const max_fused = 64
 
+// The memory of a node and of its list of children, when that's full.
+pub const node_memory = 528
+
 pub type Node { starts: Starts, pub readonly children: Children }
 
 pub type Children = chunks(List<Chunk>) | nodes(List<Frozen<Node>>)
@@ -1186,6 +1189,24 @@ pub spec fn text_in(entries: [Entry]) -> [u8] {
   opaque
 
   entries.flat_map(entry => entry.text())
+}
+
+// The memory of the node and all that's under it. What's shared is counted each time that it's
+// used.
+pub spec fn Node.memory(self) -> Int {
+  opaque
+
+  node_memory + @memory_before(@size())
+}
+
+spec fn Node.memory_before(self, index: Int) -> Int {
+  opaque
+
+  if not 0 < index <= @size() { return 0 }
+  @memory_before(index - 1) + match @children {
+    :chunks(chunks) => chunks[index - 1].memory()
+    :nodes(nodes) => nodes[index - 1].memory()
+  }
 }
 
 // Whether the node has the spot's height, is full enough for it, and counts rightly, and the same

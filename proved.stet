@@ -192,6 +192,11 @@ pub proof fn rope_is_low(rope: Rope) {
   height_is_logarithmic(rope.stored_tree())
 }
 
+// A rope holds at most ten times its text, plus 256 KB, however it was made.
+pub proof fn rope_holds_little(rope: Rope) {
+  claim rope.memory() <= 10 * rope.bytes().size + 256 * 1024
+}
+
 // The conversions' claims speak only of the text. These two show that they leave just one answer,
 // so it can't depend on where chunks end.
 

@@ -777,6 +777,14 @@ internal spec fn Rope.stored_tree(self) -> Tree {
   }
 }
 
+// The most memory that a rope keeps alive.
+internal spec fn Rope.memory(self) -> Int {
+  match @state {
+    :settled(tree) => tree.memory()
+    :drafted(draft) => draft.memory()
+  }
+}
+
 pub spec fn is_range(text: [u8], start: Int, end: Int) -> Bool {
   start <= end and text.is_boundary(start) and text.is_boundary(end)
 }

@@ -472,6 +472,14 @@ pub spec fn Tree.text(self) -> [u8] {
   }
 }
 
+pub spec fn Tree.memory(self) -> Int {
+  match @root {
+    :empty => 0
+    :chunk(chunk) => chunk.memory()
+    :branch(branch) => branch.node.memory()
+  }
+}
+
 // Whether the tree's counts are right, it's balanced, and it has no level that it could do without.
 // The bound on its height follows from these, by `height_is_logarithmic`.
 pub spec fn Tree.is_sound(self) -> Bool {
