@@ -2,6 +2,9 @@
 //
 // A chunk is cut in two without copying or reading its text. A large block lists its line breaks,
 // so a line is found without reading the text either, and any other position by reading one line.
+//
+// A chunk keeps all of its block alive. It's lean if it has enough text to be worth that, and one
+// that hasn't can be copied into a block of its own.
 
 part proofs/chunk
 
@@ -22,6 +25,9 @@ pub const max_scan = 2048
 // A block is ended by a stride that has no breaks, or so many that they aren't worth listing.
 const stride = max_scan / 2
 const max_stride_breaks = stride / 8
+
+// So this many breaks is more than any block lists.
+const max_listed = max_block / 8 + stride
 
 // The position of a line break in its block.
 data Break { byte: u16, char: u16 }
@@ -57,10 +63,23 @@ pub inline fn Chunk.memory(self) -> Int {
   block_header + allocated(@block.text.size) + list
 }
 
+// A lean chunk takes at most this much memory for each byte of its text, counting its share of the
+// tree's nodes.
+pub const max_bloat = 9
+pub const share_of_nodes = 176
+
+// A shorter chunk isn't lean, even in a block of its own.
+pub const min_lean = 36
+
+pub inline fn Chunk.is_lean(self, size: Int) -> Bool {
+  size >= min_lean and (@memory() + share_of_nodes).ceil_div(max_bloat) <= size
+}
+
 // Makes a chunk of all of a short text.
 pub fn Chunk.of_short(take text: Text) -> Chunk {
   require text.size <= max_scan
   claim result.bytes(text.size) == text.bytes
+  claim text.size < min_lean or result.is_lean(text.size)
   claim every size: Counts {
     if size.measure(text.bytes) and size.bytes > 0 { result.has_counts(size) }
   }
@@ -117,7 +136,7 @@ simd fn list_breaks(text: Str) -> (List<Break>, Counts) {
   require text.size <= max_block
   claim is_position(result.1, text.bytes)
   claim result.0.size == result.1.breaks and are_breaks(result.0, result.0.size, 0, text.bytes)
-  claim if result.1.bytes > stride + 3 { result.0.size > 0 }
+  claim result.0.size <= max_listed and (result.0.size > 0 or result.1.bytes <= stride + 3)
   claim never panics
   claim terminates
 
@@ -127,6 +146,7 @@ simd fn list_breaks(text: Str) -> (List<Break>, Counts) {
     invariant 0 <= at <= text.size and chars == chars_in(text.bytes[..at])
     invariant breaks.size == breaks_in(text.bytes[..at]) and (at == 0 or breaks.size > 0)
     invariant are_breaks(breaks, breaks.size, 0, text.bytes)
+    invariant 8 * breaks.size <= at or (at == text.size and breaks.size <= max_listed)
     decreases text.size - at
 
     spec start = at
@@ -295,6 +315,85 @@ pub fn Chunk.skip(edit self, skipped: Counts) {
     chars: u16(@start.chars + skipped.chars),
     breaks: u16(@start.breaks + skipped.breaks),
   }
+}
+
+// Copies the chunk out of its block, unless it's lean. That's at most a ninth of a block's memory.
+pub inline fn Chunk.make_lean(edit self, size: Counts) {
+  proved require @has_counts(size) and size.bytes >= min_lean
+  claim @is_lean_with(size, (old self).bytes(size.bytes))
+  claim never panics
+  claim terminates
+
+  if not @is_lean(size.bytes) { self = @in_own_block(size) }
+}
+
+// A copy that's this short is read as quickly as a list of its breaks would be.
+const max_unlisted_copy = 256
+
+fn Chunk.in_own_block(self, size: Counts) -> Chunk {
+  proved require @has_counts(size) and size.bytes >= min_lean
+  claim result.is_lean_with(size, @bytes(size.bytes))
+  claim never panics
+  claim terminates
+
+  proof chunk_is_in_block(self, size)
+  var block = Block { text: @text(0, size.bytes), breaks: [] }
+  if @block.guide is not none and size.breaks > 0 and size.bytes > max_unlisted_copy {
+    block.breaks.reserve_exact(size.breaks)
+    for n in 0..size.breaks {
+      invariant block.breaks.size == n and are_breaks(block.breaks, n, 0, @bytes(size.bytes))
+
+      after = @through_break(n, proof_only(size))
+      block.breaks.push(Break { byte: u16(after.bytes - 1), char: u16(after.chars - 1) })
+    }
+
+    block.guide = Box.of(Guide.of(block.breaks, size.bytes))
+  }
+
+  prove block.is_sound()
+  Chunk { block: Frozen.of(block) }
+}
+
+// Two neighbors with more bytes than this can both be lean, wherever their characters end.
+pub const max_fused = 2 * min_lean + 2
+
+// Makes two neighbors lean, when one is too short for that, by giving it a few characters of the
+// other. Returns the left one's new counts.
+pub fn even_out(
+  edit left: Chunk,
+  left_size: Counts,
+  edit right: Chunk,
+  right_size: Counts,
+) -> Counts {
+  spec both = (old left).bytes(left_size.bytes) + (old right).bytes(right_size.bytes)
+  spec total = left_size.plus(right_size)
+
+  proved require left.has_counts(left_size) and right.has_counts(right_size)
+  proved require min(left_size.bytes, right_size.bytes) < min_lean
+  proved require left_size.bytes + right_size.bytes > max_fused
+  claim result.is_valid() and result.precedes(total)
+  claim left.is_lean_with(result, both[..result.bytes])
+  claim right.is_lean_with(result.until(total), both[result.bytes..])
+  claim never panics
+  claim terminates
+
+  (head, tail) = (left.text(0, left_size.bytes), right.text(0, right_size.bytes))
+  if head.size < min_lean {
+    taken = tail.first_bytes(min_lean + 3 - head.size)
+    moved = Counts.of(taken)
+    left = Chunk.of_short(joined(head, taken))
+    right.skip(moved)
+    proof span_is_chunk(old right, right_size, moved, right_size, right, right_size.minus(moved))
+    right.make_lean(right_size.minus(moved))
+    return left_size.plus(moved)
+  }
+
+  given = head[head.first_bytes(head.size + tail.size - min_lean).size..]
+  kept = left_size.minus(Counts.of(given))
+  right = Chunk.of_short(joined(given, tail))
+  proof span_is_chunk(left, left_size, Counts {}, kept, left, kept)
+  left.make_lean(kept)
+  kept
 }
 
 // Returns the counts up to and including the break that has `n` others before it in the chunk.
@@ -481,9 +580,15 @@ pub spec fn Chunk.has_counts(self, size: Counts) -> Bool {
     and size.measure(@bytes(size.bytes))
 }
 
+pub spec fn Chunk.is_lean_with(self, size: Counts, text: [u8]) -> Bool {
+  @has_counts(size) and @is_lean(size.bytes) and @bytes(size.bytes) == text
+}
+
 spec fn Block.is_sound(self) -> Bool {
-  guide = @guide else return @breaks.is_empty() and @text.size <= max_scan
-  @text.size <= max_block
+  if @text.size > max_block { return false }
+  guide = @guide
+    else return @breaks.is_empty() and (@text.size <= max_scan or breaks_in(@text.bytes) == 0)
+  @breaks.size <= max_listed
     and 0 < @breaks.size == breaks_in(@text.bytes)
     and @breaks.size >> guide.shift < guide_size
     and are_breaks(@breaks, @breaks.size, 0, @text.bytes)

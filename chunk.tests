@@ -62,6 +62,41 @@ test "a chunk's searches agree with a plain walk, wherever it starts and ends" {
   }
 }
 
+test "a part that's made lean has the same text and searches, and little more memory" {
+  text = sample(each(Style.all), 60_000)
+  var (chunk, size) = Chunk.from_start_of(text)
+  skipped = text.first_bytes(size.bytes * each(0, 1) / 3)
+  part = text[skipped.size..size.bytes].first_bytes(each(min_lean + 3, 256, 260, 2100, 6000))
+  chunk.skip(plain_counts(skipped))
+  chunk.make_lean(plain_counts(part))
+  expect chunk.is_lean(part.size)
+  expect_searches(chunk, part)
+}
+
+test "a block's longest line is copied, though it has no break to list" {
+  long = "a".repeat(max_scan - 2) + "🦀"
+  text = "1234567\n".repeat(4096) + "\n" + long
+  var (chunk, size) = Chunk.from_start_of(text)
+  expect size.bytes == text.size
+  chunk.skip(plain_counts(text[..text.size - long.size]))
+  chunk.make_lean(plain_counts(long))
+  expect chunk.block.text == long
+  expect_searches(chunk, long)
+}
+
+test "a short chunk takes whole characters from a neighbor on either side" {
+  (short, long) = (sample(:wide, each(1, 4, 35)), sample(each(Style.wide, :prose), each(74, 9000)))
+  (a, b) = each((short, long), (long, short))
+  var (left, left_size) = Chunk.from_start_of(a)
+  var (right, right_size) = Chunk.from_start_of(b)
+  both = a[..left_size.bytes] + b[..right_size.bytes]
+  kept = even_out(edit left, left_size, edit right, right_size)
+  expect kept == plain_counts(both[..kept.bytes])
+  expect left.is_lean(kept.bytes) and right.is_lean(both.size - kept.bytes)
+  expect_searches(left, both[..kept.bytes])
+  expect_searches(right, both[kept.bytes..])
+}
+
 test "searches are right where lines are far from even" {
   short = "é234567\n".repeat(300)
   long = ("€".repeat(300) + "\n").repeat(8)

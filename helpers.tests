@@ -98,6 +98,8 @@ pub fn expect_sound_node(node: Node, height: Int, sides: [Side] = [:front, :back
     :chunks(chunks) => for index, chunk in chunks {
       expect height == 1
       expect_sound_chunk(chunk, node.counts_of(index))
+      is_on_edge = sides.any(side => index == if side is :front { 0 } else { size - 1 })
+      expect is_on_edge or chunk.is_lean(node.counts_of(index).bytes)
     }
     :nodes(nodes) => for index, child in nodes {
       expect node.counts_of(index) == child.counts()

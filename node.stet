@@ -3,10 +3,13 @@
 // All chunks are at the same depth. A node is at least a quarter full, unless it's on the tree's
 // left or right edge, where one child is enough. So cutting a tree only trims the nodes on one
 // path, and the work of balancing is left for when that edge is joined to another.
+//
+// In the same way, every chunk is lean, unless it's the tree's first or last. So a cut copies no
+// text, and at most two blocks are kept alive for little of theirs.
 
-part proofs/cuts, proofs/entries, proofs/growth, proofs/seams
+part proofs/cuts, proofs/entries, proofs/growth, proofs/lean, proofs/seams
 
-import ./chunk { Chunk, joined, span_is_chunk }
+import ./chunk { Chunk, even_out, joined, max_fused, min_lean, span_is_chunk }
 import ./counts {
   Counts, Unit, counts_add_up, has_part, is_position, is_span, positions_are_ordered, span_in_part,
   splice_in_part, spliced,
@@ -17,10 +20,6 @@ const min_children = 4
 
 // Mending a seam takes at most two of a node's children, so this many is enough to start with.
 const roomy = min_children + 2
-
-// Neighboring chunks with no more bytes than this are copied into one, since each chunk costs about
-// 40 bytes of the tree.
-pub const max_fused = 64
 
 // The memory of a node and of its list of children, when that's full.
 pub const node_memory = 528
@@ -141,7 +140,10 @@ fn Node.insert(edit self, index: Int, counts: Counts, take child: Child) {
       @nodes().reserve_exact(1)
       @nodes().insert(index, node)
     }
-    :chunk(chunk) => @chunks().insert(index, chunk)
+    :chunk(chunk) => {
+      @chunks().reserve_exact(1)
+      @chunks().insert(index, chunk)
+    }
   }
 
   prove every k in 0..@size() {
@@ -482,7 +484,14 @@ inline fn Node.splice_here(
 
   var node = @rebuilt(seam, last, start, end, added, size, spot)
   proof node_is_its_entries(node, spot)
-  if is_lowest { node.fuse(seam - 1, seam + 2, min_children, spot) } else { node.mend(seam, spot) }
+  if is_lowest {
+    node.make_lean(max(seam - 1, 0), min(seam + Int(added is not none) + 1, count), spot)
+    if node.size() < min_children { return :declined }
+    proof node_is_its_entries(node, spot)
+  } else {
+    node.mend(seam, spot)
+  }
+
   self = node
   :done
 }
@@ -505,7 +514,12 @@ inline fn Node.rebuilt(
     and (@is_lowest() or (added is none and seam > 0 and last < @size()))
   claim result.is_at(spot.height) and result.size() == count
   claim text_in(result.entries()) == @text_with(start, end, added, size)
-  claim are_mendable(result.entries(), spot, if @is_lowest() { 0 } else { seam })
+  claim if @is_lowest() {
+    are_lean_outside(result.entries(), spot, seam - 1, seam + Int(added is not none) + 1)
+  } else {
+    are_mendable(result.entries(), spot, seam)
+  }
+
   claim never panics except ["deep recursion"]
   claim terminates
 
@@ -523,9 +537,7 @@ inline fn Node.rebuilt(
 
   if added is some(chunk) { node.add(:back, size, :chunk(chunk)) }
   spec left = node.entries()
-  proof if added is some(chunk) {
-    chunk_is_added(head, Spot { ..spot, is_last: true }, chunk, size)
-  }
+  proof if added is some(chunk) { text_grows(left, 0, seam) }
 
   prove text_in(left) == @text()[..start.bytes] + chunk_text(added, size)
 
@@ -534,7 +546,12 @@ inline fn Node.rebuilt(
   proof {
     run_has_edge(tail, @spot_of_part(end, @total(), spot), Spot { ..spot, is_first: true })
     prove text_in(tail) == @text()[end.bytes..] and node.entries() == left + tail
-    sides_are_joined(left, tail, spot)
+    text_splits(node.entries(), left.size)
+    if @is_lowest() {
+      chunks_are_joined(head, left[seam..], tail, spot)
+    } else {
+      seam_is_between(left, tail, spot)
+    }
   }
 
   node
@@ -559,7 +576,7 @@ fn Node.split_and_splice(
   claim terminates
 
   middle = max_children / 2
-  kept = if start.bytes < @before(middle).bytes < end.bytes { middle + 2 } else { middle }
+  kept = if start.bytes < @before(middle).bytes < end.bytes { middle + 1 } else { middle }
   var half = @empty_sibling()
   divide(edit self, edit half, kept)
   proof {
@@ -765,8 +782,10 @@ fn Node.mend(edit self, seam: Int, spot: ProofOnly<Spot>) {
   claim terminates
 
   if @children is :chunks(_) {
-    proof chunks_are_sound_anywhere(@entries(), spot, seam, spot)
-    return @fuse(seam - 1, seam + 1, @size() - 2, spot)
+    proof seam_is_in_chunks(@entries(), spot, seam)
+    @make_lean(seam - 1, seam + 1, spot)
+    proof node_is_its_entries(self, spot)
+    return
   }
 
   // The seam is moved inside one roomy child, which is then mended in the same way.
@@ -839,33 +858,63 @@ fn mend_between_full(edit left: Node, edit right: Node, spot: ProofOnly<Spot>) {
   proof halves_are_sound(left, right, spot)
 }
 
-// Copies each small chunk from `first` to `last` into the one before it, if that's small too, for
-// as long as there are more than `keep`.
-fn Node.fuse(edit self, first: Int, last: Int, keep: Int, spot: ProofOnly<Spot>) {
-  proved require @is_sound(spot) and @is_lowest() and (keep >= min_children or spot.is_edge())
-  claim @holds((old self).text(), spot) and @total() == (old self).total()
-  claim min(keep, (old self).size()) <= @size() <= (old self).size()
+// Makes the chunks from `from` up to `to` lean. The node may lose a child for each of them.
+fn Node.make_lean(edit self, from: Int, to: Int, spot: ProofOnly<Spot>) {
+  proved require @is_at(1) and are_lean_outside(@entries(), spot, from, to)
+  proved require 0 <= from < to <= @size() and (@size() > to - from or spot.is_edge())
+  claim @is_at(1) and are_sound(@entries(), spot) and @total() == (old self).total()
+  claim text_in(@entries()) == text_in((old self).entries())
+  claim max(1, (old self).size() - (to - from)) <= @size() <= (old self).size()
   claim never panics
   claim terminates
 
-  for index in reverse max(first, 1)..min(last, @size() - 1) + 1 {
-    invariant index <= max(@size(), first)
+  for index in reverse from..to {
+    invariant @is_at(1) and are_lean_outside(@entries(), spot, from, index)
+    invariant text_in(@entries()) == text_in((old self).entries())
+      and @total() == (old self).total()
+    invariant max(max(1, index), (old self).size() - (to - index)) <= @size() <= (old self).size()
 
-    if @before(index + 1).bytes - @before(index - 1).bytes <= max_fused and @size() > keep {
-      @fuse_pair(index - 1, spot)
+    @make_one_lean(proof_only(from), index, spot)
+  }
+}
+
+// A chunk that's too short to be lean is fused with a neighbor, or takes some of its text. That's
+// the next one if it can be, so that an edit at the start of a line doesn't cut the line before.
+inline fn Node.make_one_lean(edit self, from: ProofOnly<Int>, index: Int, spot: ProofOnly<Spot>) {
+  proved require @is_at(1) and are_lean_outside(@entries(), spot, from, index + 1)
+  proved require 0 <= from <= index < @size() and (@size() > 1 or spot.is_edge())
+  claim @is_at(1) and are_lean_outside(@entries(), spot, from, index)
+  claim text_in(@entries()) == text_in((old self).entries()) and @total() == (old self).total()
+  claim max(1, (old self).size() - 1) <= @size() <= (old self).size()
+  claim never panics
+  claim terminates
+
+  size = @counts_of(index)
+  if size.bytes >= min_lean {
+    @chunks()[index].make_lean(size)
+    proof chunk_is_replaced(old self, self, spot, from, index)
+  } else if @size() > 1 {
+    pair = min(index, @size() - 2)
+    if @before(pair + 2).bytes - @before(pair).bytes <= max_fused {
+      @fuse_pair(pair)
+      proof short_chunk_is_mended(old self, self, spot, from, index, [@entry(pair)])
+    } else {
+      @even_out_pair(pair)
+      proof short_chunk_is_mended(old self, self, spot, from, index, [
+        @entry(pair),
+        @entry(pair + 1),
+      ])
     }
   }
 }
 
-inline fn Node.fuse_pair(edit self, index: Int, spot: ProofOnly<Spot>) {
-  proved require @is_sound(spot) and @is_lowest() and (@size() > min_children or spot.is_edge())
-  proved require 0 <= index < @size() - 1
+inline fn Node.fuse_pair(edit self, index: Int) {
+  proved require @has_chunk_pair(index)
     and @start(index + 2).bytes - @start(index).bytes <= max_fused
-  claim @holds((old self).text(), spot) and @total() == (old self).total()
-  claim @size() == (old self).size() - 1
+  claim @recuts_pair(old self, index, [@entry(index)]) and @size() == (old self).size() - 1
   claim never panics
 
-  proof pair_is_counted(self, spot, index)
+  proof pair_is_counted(self, index)
   (left, right) = (@counts_of(index).bytes, @counts_of(index + 1).bytes)
   edit chunks = @chunks()
   chunks[index] =
@@ -876,9 +925,29 @@ inline fn Node.fuse_pair(edit self, index: Int, spot: ProofOnly<Spot>) {
   proof {
     merger_has_entries(old self, self, index)
     text_of_few([@entry(index)])
-    prove @entry(index).is_sound(spot.child(index, @size()))
-    pair_is_replaced(old self, self, spot, index, [@entry(index)])
-    node_is_its_entries(self, spot)
+  }
+}
+
+inline fn Node.even_out_pair(edit self, index: Int) {
+  proved require @has_chunk_pair(index)
+    and @start(index + 2).bytes - @start(index).bytes > max_fused
+  proved require min(@entry(index).size.bytes, @entry(index + 1).size.bytes) < min_lean
+  claim @recuts_pair(old self, index, [@entry(index), @entry(index + 1)])
+  claim @size() == (old self).size()
+  claim min(@entry(index).size.bytes, @entry(index + 1).size.bytes) >= min_lean
+  claim never panics
+  claim terminates
+
+  proof pair_is_counted(self, index)
+  (left_size, right_size) = (@counts_of(index), @counts_of(index + 1))
+  kept = @chunks().edit_two(index, index + 1, (left, right) => {
+    even_out(edit left, left_size, edit right, right_size)
+  })
+
+  @starts.set(index + 1, @before(index).plus(kept))
+  proof {
+    shared_pair_has_entries(old self, self, index)
+    text_of_few([@entry(index), @entry(index + 1)])
   }
 }
 
@@ -1240,7 +1309,9 @@ pub spec fn Entry.is_sound(self, spot: Spot) -> Bool {
   decreases (max(0, spot.height), 2)
 
   match @child {
-    :chunk(chunk) => spot.height == 0 and chunk.has_counts(@size)
+    :chunk(chunk) => spot.height == 0
+      and chunk.has_counts(@size)
+      and (spot.is_edge() or chunk.is_lean(@size.bytes))
     :node(node) => node.is_sound(spot) and node.total() == @size
   }
 }
@@ -1392,7 +1463,7 @@ pub spec fn Node.keeps_children(self, start: Counts, end: Counts) -> Bool {
 
 // Whether a splice is sure to leave this node with neither too few chunks nor too many.
 pub spec fn Node.has_room_for(self, start: Counts, end: Counts) -> Bool {
-  @is_lowest() and min_children <= @size() <= max_children - 2 and @keeps_children(start, end)
+  @is_lowest() and roomy <= @size() <= max_children - 2 and @keeps_children(start, end)
 }
 
 spec fn Node.has_byte_in(self, index: Int, byte: Int) -> Bool {

@@ -15,12 +15,14 @@ fn build(
   }
 
   for index in 0..size {
+    on_edges = sides.filter(side => index == if side is :front { 0 } else { size - 1 })
     if sizes.size == 1 {
-      piece = "{text.size}é\n" + "a".repeat(text.size % 7 * 15)
+      // Only a chunk on an edge may be too short to be lean.
+      padding = if on_edges.is_empty() { min_lean } else { 0 }
+      piece = "{text.size}é\n" + "a".repeat(padding + text.size % 7 * 15)
       node.add(:back, Counts.of(piece), :chunk(Chunk.of_short(piece)))
       text.add(piece)
     } else {
-      on_edges = sides.filter(side => index == if side is :front { 0 } else { size - 1 })
       child = build(sizes[1..], edge_sizes[1..], edit text, on_edges)
       node.add(:back, child.counts(), :node(Frozen.of(child)))
     }

@@ -1,5 +1,5 @@
-// Returns a tree of line breaks that's as high as its size allows, since each chunk has one byte
-// and each node has the fewest children. They're shared, so it takes little memory.
+// Returns a tree of line breaks that's higher than a rope's of its size can be, since each chunk
+// has one byte and each node has the fewest children. They're shared, so it takes little memory.
 fn thinnest_tree(height: Int) -> Tree {
   var child: Child = :chunk(Chunk.of_short("\n")), counts = Counts.of("\n")
   for _ in 0..height {

@@ -167,25 +167,3 @@ proof fn run_has_edge(run: [Entry], spot: Spot, edge: Spot) {
     is_sound_on_edge(run[k], spot.child(k, run.size), edge.child(k, run.size))
   }
 }
-
-proof fn chunk_is_added(run: [Entry], spot: Spot, chunk: Chunk, size: Counts) {
-  spec added = Entry { child: :chunk(chunk), size }
-
-  require are_sound(run, spot), spot.height == 1, chunk.has_counts(size)
-
-  claim are_sound(run + [added], spot)
-  claim text_in(run + [added]) == text_in(run) + chunk.bytes(size.bytes)
-}
-
-// Chunks need no mending, and there either side may be empty.
-proof fn sides_are_joined(left: [Entry], right: [Entry], spot: Spot) {
-  require are_sound(left, Spot { ..spot, is_last: true }),
-    are_sound(right, Spot { ..spot, is_first: true })
-  require spot.height == 1 or (left.size > 0 and right.size > 0)
-  claim are_mendable(left + right, spot, if spot.height == 1 { 0 } else { left.size })
-  claim text_in(left + right) == text_in(left) + text_in(right)
-
-  if left.size == 0 { return }
-
-  if right.size == 0 { return }
-}

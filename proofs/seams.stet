@@ -80,11 +80,6 @@ proof fn seam_is_between(left: [Entry], right: [Entry], spot: Spot) {
   claim text_in(left + right) == text_in(left) + text_in(right)
 }
 
-proof fn chunks_are_sound_anywhere(entries: [Entry], spot: Spot, seam: Int, other: Spot) {
-  require are_mendable(entries, spot, seam), spot.height == 1, other.height == 1
-  claim are_sound(entries, other)
-}
-
 // A seam between two children is also one among their own children.
 proof fn seam_is_in_pair(node: Node, spot: Spot, seam: Int) {
   require node.has_seam(seam, spot), not node.is_lowest()
@@ -120,19 +115,21 @@ proof fn merger_has_entries(was: Node, now: Node, index: Int) {
   }
 }
 
-proof fn pair_is_counted(node: Node, spot: Spot, index: Int) {
-  spec left = node.entry(index)
-  spec right = node.entry(index + 1)
+proof fn shared_pair_has_entries(was: Node, now: Node, index: Int) {
+  require was.is_ordered(), now.is_lowest() == was.is_lowest()
+  require 0 <= index < was.size() - 1, now.size() == was.size()
+  require every k in 0..=now.size() { k == index + 1 or now.start(k) == was.start(k) }
+  require every k in 0..now.size() {
+    index <= k <= index + 1 or now.children.get(k) == was.children.get(k)
+  }
 
-  require node.is_sound(spot), node.is_lowest(), 0 <= index < node.size() - 1
+  require now.start(index).precedes(now.start(index + 1))
+  require now.start(index + 1).precedes(now.start(index + 2))
 
-  claim node.start(index).until(node.start(index + 2)).measure(left.text() + right.text())
-  claim left.child is :chunk(chunk) and chunk.has_counts(left.size)
-  claim right.child is :chunk(chunk) and chunk.has_counts(right.size)
-  claim are_sound_outside(node.entries(), spot, index, index + 2)
+  claim now.replaces_pair(was, index, [now.entry(index), now.entry(index + 1)])
 
-  child_is_part(node, spot, index)
-  child_is_part(node, spot, index + 1)
+  prove now.is_ordered()
+  prove every k in 0..now.size() { index <= k <= index + 1 or now.entry(k) == was.entry(k) }
 }
 
 proof fn pair_keeps_text(was: Node, now: Node, index: Int, added: [Entry]) {
@@ -191,11 +188,8 @@ proof fn shared_pair_is_mended(was: Node, now: Node, spot: Spot, index: Int) {
 
   claim now.is_mended(was, spot)
 
-  prove now.start(index).precedes(now.start(index + 1))
-    and now.start(index + 1).precedes(now.start(index + 2))
-  prove now.is_ordered()
+  shared_pair_has_entries(was, now, index)
   prove now.entry(index) == left.as_entry() and now.entry(index + 1) == right.as_entry()
-  prove every k in 0..now.size() { index <= k <= index + 1 or now.entry(k) == was.entry(k) }
 
   pair_has_text(was, index)
   pair_is_replaced(was, now, spot, index, [left.as_entry(), right.as_entry()])

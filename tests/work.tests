@@ -27,7 +27,8 @@ fn any_position(rope: Rope, edit rng: random.Rng) -> Int {
   rope.char_to_byte(rng.below(rope.char_count() + 1))
 }
 
-// The limits are about twice what the calls take. Reading or copying a whole block breaks them.
+// The limits leave room to copy the few KB beside a cut. Reading or copying a whole block breaks
+// them.
 test "the work in a call grows with the logarithm of the size" (
   style: Style,
   doublings: Doublings,
@@ -83,6 +84,23 @@ test "the work in a trim doesn't depend on how much is dropped or kept" (
   }
 
   expect work_of(() => { _ = rope.keep_newest(size) }).allocated == 0
+}
+
+// A part that's just too short for its block is the most that has to be copied. Those at the ends
+// of a slice are only copied once something is joined there.
+test "a call copies only a few KB, however often it's made from one version" {
+  (width, most) = each((80, 18_000), (8, 34_000))
+  kept = each(1, 35, 2100, 7400, 7600, 10_600, 10_800, 20_000)
+  first = Rope(("x".repeat(width - 1) + "\n").repeat(4 * 64_000 / width))
+  block = first.chunks().first()?.size else panic("there's some text")
+  (start, end) = (block - kept, 2 * block + kept)
+  middle = first.slice(start, end)
+  for _ in 0..3 {
+    expect work_of(() => { _ = first.slice(start, end) }).allocated <= 1000
+    expect work_of(() => { _ = first.keep_newest(block + kept) }).allocated <= 1000
+    expect work_of(() => { _ = first.delete(block + kept, 2 * block - kept) }).allocated <= most
+    expect work_of(() => { _ = middle.concat(middle) }).allocated <= most
+  }
 }
 
 test "a key and a backspace at the cursor allocate nothing, though the versions are kept" {

@@ -1,0 +1,93 @@
+// Lemmas about making a node's chunks lean.
+part of node
+
+// Whether these chunks would be sound as a node's children, if those in a range were lean.
+spec fn are_lean_outside(entries: [Entry], spot: Spot, from: Int, to: Int) -> Bool {
+  opaque
+
+  spot.height == 1 and every k in 0..entries.size {
+    entries[k].is_chunk(not (from <= k < to or spot.child(k, entries.size).is_edge()))
+  }
+}
+
+spec fn Entry.is_chunk(self, must_be_lean: Bool) -> Bool {
+  @child is :chunk(chunk)
+    and chunk.has_counts(@size)
+    and (not must_be_lean or chunk.is_lean(@size.bytes))
+}
+
+spec fn Node.has_chunk_pair(self, index: Int) -> Bool {
+  @is_at(1)
+    and 0 <= index < @size() - 1
+    and @entry(index).is_chunk(false)
+    and @entry(index + 1).is_chunk(false)
+}
+
+// Whether the text of two chunks is now in the added ones, and those are lean if they can be.
+spec fn Node.recuts_pair(self, was: Node, index: Int, added: [Entry]) -> Bool {
+  @replaces_pair(was, index, added)
+    and text_in(added) == was.entry(index).text() + was.entry(index + 1).text()
+    and every k in 0..added.size { added[k].is_chunk(added[k].size.bytes >= min_lean) }
+}
+
+proof fn seam_is_in_chunks(entries: [Entry], spot: Spot, seam: Int) {
+  require are_mendable(entries, spot, seam), spot.height == 1
+  claim are_lean_outside(entries, spot, seam - 1, seam + 1)
+}
+
+// Either side may be empty.
+proof fn chunks_are_joined(head: [Entry], added: [Entry], tail: [Entry], spot: Spot) {
+  require spot.height == 1, are_sound(head, Spot { ..spot, is_last: true })
+  require are_sound(tail, Spot { ..spot, is_first: true })
+  require every k in 0..added.size { added[k].is_chunk(false) }
+  claim are_lean_outside(head + added + tail, spot, head.size - 1, head.size + added.size + 1)
+}
+
+proof fn pair_is_counted(node: Node, index: Int) {
+  spec left = node.entry(index)
+  spec right = node.entry(index + 1)
+
+  require node.has_chunk_pair(index)
+
+  claim node.start(index).until(node.start(index + 2)).measure(left.text() + right.text())
+}
+
+proof fn chunk_is_replaced(was: Node, now: Node, spot: Spot, from: Int, index: Int) {
+  require are_lean_outside(was.entries(), spot, from, index + 1)
+  require 0 <= index < was.size() == now.size(), identical(now.starts, was.starts), now.is_lowest()
+  require every k in 0..now.size() { k == index or now.children.get(k) == was.children.get(k) }
+  require now.entry(index).is_chunk(true), now.entry(index).text() == was.entry(index).text()
+  claim are_lean_outside(now.entries(), spot, from, index)
+  claim text_in(now.entries()) == text_in(was.entries())
+
+  prove every k in 0..now.size() { k == index or now.entry(k) == was.entry(k) }
+  prove now.entries() == was.entries()[..index] + [now.entry(index)] + was.entries()[index + 1..]
+
+  text_of_few([now.entry(index)])
+  text_of_few(was.entries()[index..index + 1])
+  text_is_replaced(was.entries(), index, index + 1, [now.entry(index)])
+}
+
+// If two chunks are still too short once they're fused, then the neighbor wasn't lean either. So it
+// was on an edge, or is yet to be made lean, and the same goes for what's in its place.
+proof fn short_chunk_is_mended(
+  was: Node,
+  now: Node,
+  spot: Spot,
+  from: Int,
+  index: Int,
+  added: [Entry],
+) {
+  spec pair = min(index, was.size() - 2)
+
+  require was.is_at(1), are_lean_outside(was.entries(), spot, from, index + 1), 0 <= from <= index
+  require now.recuts_pair(was, pair, added)
+  require (added.size == 1 and added[0].size.is_sum(was.entry(pair).size, was.entry(pair + 1).size))
+    or (added.size == 2 and min(added[0].size.bytes, added[1].size.bytes) >= min_lean)
+
+  claim are_lean_outside(now.entries(), spot, from, index)
+  claim text_in(now.entries()) == text_in(was.entries())
+
+  text_of_few(was.entries()[pair..pair + 2])
+  text_is_replaced(was.entries(), pair, pair + 2, added)
+}
