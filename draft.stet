@@ -625,6 +625,8 @@ pub spec fn Draft.is_sound(self) -> Bool {
     @tree().is_sound() and @tree().counts.bytes <= @counts.bytes + max_scan
   }
 
+  claim if result { @memory() <= @tree().memory() + max_scan + 1024 }
+
   @keeps_rules()
 }
 

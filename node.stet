@@ -9,7 +9,10 @@
 
 part proofs/cuts, proofs/entries, proofs/growth, proofs/lean, proofs/seams
 
-import ./chunk { Chunk, even_out, joined, max_fused, min_lean, span_is_chunk }
+import ./chunk {
+  Chunk, block_is_small, even_out, joined, max_bloat, max_block_memory, max_fused, min_lean,
+  share_of_nodes, span_is_chunk,
+}
 import ./counts {
   Counts, Unit, counts_add_up, has_part, is_position, is_span, positions_are_ordered, span_in_part,
   splice_in_part, spliced,

@@ -2,7 +2,7 @@
 import ./counts { breaks_in, chars_in, chars_in_counts_chars, is_char_start, is_line_start }
 import ./query { Query, replaced_from }
 import ./textrope { Options, Rope, can_search, is_range, max_bytes }
-import ./tree { height_is_logarithmic }
+import ./tree { height_is_logarithmic, tree_holds_little }
 
 // Converting a character position to bytes and back returns the same position.
 pub fn char_round_trip(rope: Rope, char: Int) -> Int {
@@ -195,6 +195,8 @@ pub proof fn rope_is_low(rope: Rope) {
 // A rope holds at most ten times its text, plus 256 KB, however it was made.
 pub proof fn rope_holds_little(rope: Rope) {
   claim rope.memory() <= 10 * rope.bytes().size + 256 * 1024
+
+  tree_holds_little(rope.stored_tree())
 }
 
 // The conversions' claims speak only of the text. These two show that they leave just one answer,

@@ -4,15 +4,15 @@
 
 part proofs/tree
 
-import ./chunk { Chunk, joined, max_fused, max_scan, span_is_chunk }
+import ./chunk { Chunk, block_is_small, joined, max_fused, max_scan, span_is_chunk }
 import ./counts {
   Counts, Unit, counts_add_up, has_part, is_byte_position, is_line_position, is_piece,
   is_piece_around, is_position, is_span, line_in_part, line_is_between, line_of, part_in_part,
   positions_are_ordered, span_in_part, spliced,
 }
 import ./node {
-  Child, Entry, Node, Side, Spot, child_is_part, grown_is_sound, is_sound_on_edge, node_is_counted,
-  node_is_its_entries, only_child_is_root,
+  Child, Entry, Node, Side, Spot, child_is_part, grown_is_sound, is_sound_on_edge,
+  node_holds_little, node_is_counted, node_is_its_entries, only_child_is_root,
 }
 
 pub type Tree { pub readonly counts: Counts = Counts {}, pub readonly root: Root = :empty }

@@ -27,6 +27,16 @@ proof fn chunk_is_in_block(chunk: Chunk, size: Counts) {
   claim chunk.start.breaks + size.breaks <= breaks_in(chunk.block.text.bytes)
 }
 
+// No block takes more memory than this.
+pub const max_block_memory = max_block + 4 * max_listed + 1024
+
+pub proof fn block_is_small(chunk: Chunk, size: Counts) {
+  require chunk.has_counts(size)
+  claim chunk.memory() + share_of_nodes <= max_block_memory
+
+  chunk_is_in_block(chunk, size)
+}
+
 // The chunk's counts through one of its breaks, as the block's list has them.
 spec fn Chunk.after_listed(self, n: Int) -> Counts {
   if not 0 <= n < @block.breaks.size - @start.breaks { return Counts {} }

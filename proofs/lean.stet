@@ -1,4 +1,4 @@
-// Lemmas about making a node's chunks lean.
+// Lemmas about making a node's chunks lean, and about the memory that it then takes.
 part of node
 
 // Whether these chunks would be sound as a node's children, if those in a range were lean.
@@ -90,4 +90,40 @@ proof fn short_chunk_is_mended(
 
   text_of_few(was.entries()[pair..pair + 2])
   text_is_replaced(was.entries(), pair, pair + 2, added)
+}
+
+// Each edge may have a block that isn't worth its memory, and a thin node on every level.
+pub spec fn edge_memory(is_on_edge: Bool, height: Int) -> Int {
+  if is_on_edge { max_block_memory + height * node_memory } else { 0 }
+}
+
+// Four children's shares pay for their node, and leave one share for the node above.
+pub proof fn node_holds_little(node: Node, spot: Spot) {
+  require node.is_sound(spot)
+  decreases (max(0, spot.height), max_children + 1)
+  claim node.memory() + share_of_nodes
+    <= max_bloat * node.total().bytes
+      + edge_memory(spot.is_first, spot.height)
+      + edge_memory(spot.is_last, spot.height)
+
+  children_hold_little(node, spot, node.size())
+}
+
+proof fn children_hold_little(node: Node, spot: Spot, count: Int) {
+  require node.is_sound(spot), 0 <= count <= node.size()
+  decreases (max(0, spot.height), count)
+  claim node.memory_before(count) + count * share_of_nodes
+    <= max_bloat * node.start(count).bytes
+      + edge_memory(spot.is_first and count > 0, spot.height - 1)
+      + edge_memory(spot.is_last and count == node.size(), spot.height - 1)
+
+  if count == 0 { return }
+
+  last = count - 1
+  children_hold_little(node, spot, last)
+  child_is_part(node, spot, last)
+  match node.children {
+    :chunks(chunks) => block_is_small(chunks[last], node.entry(last).size)
+    :nodes(nodes) => node_holds_little(nodes[last], spot.child(last, node.size()))
+  }
 }

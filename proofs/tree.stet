@@ -1,4 +1,4 @@
-// Why a sound tree is low, and lemmas about its root.
+// Why a sound tree is low and takes little memory, and lemmas about its root.
 part of tree
 
 // Each level past the second takes four times as much text.
@@ -11,6 +11,24 @@ pub proof fn height_is_logarithmic(tree: Tree) {
     root_is_large(branch.node, branch.height)
     if branch.height > max_height {
       power_grows_with_exponent(4, max_height - 1, branch.height - 2)
+    }
+  }
+}
+
+// This leaves room under 256 KB for a draft, and for the text that it has yet to delete.
+pub proof fn tree_holds_little(tree: Tree) {
+  require tree.is_sound()
+  claim tree.memory() <= 10 * tree.counts.bytes + 220_000
+
+  height_is_logarithmic(tree)
+  match tree.root {
+    :empty => {}
+    :chunk(chunk) => block_is_small(chunk, tree.counts)
+    :branch(branch) => {
+      node_holds_little(branch.node, Spot.root(branch.height))
+
+      // The nodes on the edges only add up in a tree that's high, and so has a lot of text.
+      if branch.height > 10 { power_grows_with_exponent(4, 9, branch.height - 2) }
     }
   }
 }
