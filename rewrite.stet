@@ -34,16 +34,21 @@ pub fn Rewrite.keep(edit self, edit source: Reader, start: Int, end: Int) fails 
   claim never panics except ["deep recursion"]
   claim terminates
 
-  // What lies between two shared parts stays alive if it's in the block at either end. That mustn't
-  // come to more than the new text, as it could where most of the old is being removed.
-  waste = min(start - @shared_to, 2 * max_block)
-  new_size = @done.byte_count() + @gathered.size + (end - start)
-  if end - start >= max_scan and waste <= new_size - @wasted {
-    @flush()
-    @append(source.rope.slice(start, end))
-    @shared_to = end
-    @wasted += waste
-    return
+  if end - start >= max_scan {
+    // What lies between two shared parts stays alive if it's in the block at either end, and so may
+    // the old copy of an end that's copied. That mustn't come to more than the new text, as it
+    // could where most of the old is being removed.
+    part = source.rope.slice(start, end)
+    copied = part.sparse_ends()
+    waste = min(start - @shared_to, 2 * max_block) + copied
+    new_size = @done.byte_count() + @gathered.size + (end - start)
+    if copied < end - start and waste <= new_size - @wasted {
+      @flush()
+      @append(part)
+      @shared_to = end
+      @wasted += waste
+      return
+    }
   }
 
   var at = start

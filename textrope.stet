@@ -8,7 +8,7 @@
 
 pub module
 
-import ./chunk { max_scan }
+import ./chunk { max_block, max_scan }
 import ./counts {
   Counts, breaks_in, chars_in, is_char_start, is_line_start, is_line_position, is_piece_around,
   is_position, line_of, others_are_ordered, start_of_line,
@@ -311,7 +311,7 @@ pub fn Rope.replace(take self, start: Int, end: Int, text: Str) -> Rope fails Er
 }
 
 // Returns the text from byte `start` up to but not including byte `end`. It isn't copied, so the
-// result keeps alive each block, of up to 64 KB, that it has a part of.
+// result keeps alive all of the block, of up to 64 KB of text, that's at each of its ends.
 pub fn Rope.slice(self, start: Int, end: Int) -> Rope fails Error {
   claim succeeds == is_range(@bytes(), start, end)
   claim if succeeds { result.bytes() == @bytes()[start..end] }
@@ -651,6 +651,15 @@ internal fn Rope.chunk_around(self, byte: Int) -> (Int, Str) {
     :settled(tree) => tree.chunk_around(byte)
     :drafted(draft) => draft.chunk_around(byte)
   }
+}
+
+// Returns how many bytes would be copied out of their blocks, if text were joined at both ends.
+internal fn Rope.sparse_ends(self) -> Int {
+  claim 0 <= result <= 2 * max_block
+  claim never panics except ["deep recursion"]
+  claim terminates
+
+  (copy self).into_tree().sparse_ends()
 }
 
 inline fn Rope.before_byte(self, byte: Int) -> Counts {

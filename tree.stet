@@ -4,7 +4,7 @@
 
 part proofs/tree
 
-import ./chunk { Chunk, block_is_small, joined, max_fused, max_scan, span_is_chunk }
+import ./chunk { Chunk, block_is_small, joined, max_block, max_fused, max_scan, span_is_chunk }
 import ./counts {
   Counts, Unit, counts_add_up, has_part, is_byte_position, is_line_position, is_piece,
   is_piece_around, is_position, is_span, line_in_part, line_is_between, line_of, part_in_part,
@@ -353,6 +353,26 @@ pub simd fn Tree.chunk_around(self, byte: Int) -> (Int, Str) {
 
   place = @find(:bytes, byte, :walk)
   (byte - place.offset, place.chunk.text(0, place.size.bytes))
+}
+
+// Returns how many bytes would be copied out of their blocks, if text were joined at both ends.
+pub fn Tree.sparse_ends(self) -> Int {
+  proved require @is_sound()
+  claim 0 <= result <= 2 * max_block
+  claim never panics
+  claim terminates
+
+  if @counts.bytes == 0 { return 0 }
+  first = @find(:bytes, 0, :position).sparse_bytes()
+  if @height() == 0 {
+    first
+  } else {
+    first + @find(:bytes, @counts.bytes - 1, :position).sparse_bytes()
+  }
+}
+
+inline fn Place.sparse_bytes(self) -> Int {
+  if @chunk.is_lean(@size.bytes) { 0 } else { @size.bytes }
 }
 
 // A search only works out the counts that its caller reads.

@@ -89,13 +89,13 @@ fn keep_many_versions(lines: Rope) {
 }
 
 // The old version is dropped, so all that stays alive of it counts as the result's.
-fn replace_on_every_line(unit: Str, word: Str, replacement: Str) {
+fn replace_in_copies(unit: Str, word: Str, replacement: Str) {
   edited_unit = unit.replace(word, replacement)
   copies = 5_000_000 / edited_unit.size
   (text, edited) = (unit.repeat(copies), edited_unit.repeat(copies))
   replaced = memory_of(() => [replace_everywhere(Rope(text), word, replacement).0])
   afresh = memory_of(() => [Rope(edited)])
-  verify(4_000_000 < replaced <= afresh * 9 / 4, "the memory for lines of {unit.size} bytes")
+  verify(4_000_000 < replaced <= afresh * 9 / 4, "the memory for copies of {unit.size} bytes")
 }
 
 fn main() {
@@ -109,11 +109,18 @@ fn main() {
   word = "#".repeat(40)
   for replacement in ["y", "{word}y"] {
     for width in [10, 500, 2100, 5000] {
-      replace_on_every_line("{word}{"x".repeat(width)}\n", word, replacement)
+      replace_in_copies("{word}{"x".repeat(width)}\n", word, replacement)
     }
 
     // Each long line is worth sharing, but starts in a block of short ones, which are copied.
     mixed = "{word}\n".repeat(1400) + "{word}{"x".repeat(3000)}\n"
-    replace_on_every_line(mixed, word, replacement)
+    replace_in_copies(mixed, word, replacement)
+  }
+
+  // A part that's too short for its block is copied, while a longer one keeps that block alive.
+  (kept, removed) = ("x".repeat(79) + "\n", "#".repeat(79) + "\n")
+  for (gap, long) in [(200, 110), (400, 200), (320, 105)] {
+    short_parts = (removed + kept.repeat(27)).repeat(12)
+    replace_in_copies(removed.repeat(gap) + kept.repeat(long) + short_parts, removed, "")
   }
 }
