@@ -12,7 +12,7 @@ import ./counts {
 }
 import ./node {
   Child, Entry, Node, Side, Spot, child_is_part, grown_is_sound, is_sound_on_edge,
-  node_holds_little, node_is_counted, node_is_its_entries, only_child_is_root,
+  node_holds_little, node_is_counted, node_is_its_entries, only_child_is_root, two_chunks_are_root,
 }
 
 pub type Tree { pub readonly counts: Counts = Counts {}, pub readonly root: Root = :empty }
@@ -125,7 +125,14 @@ pub fn join(take left: Tree, take right: Tree) -> Tree {
   spot: ProofOnly<Spot> = proof_only(Spot.root(height + 1))
   var parent = Node.of(left_counts, left.into_child())
   proof only_child_is_root(parent, height + 1)
-  parent.add_and_mend(:back, right_counts, right.into_child(), spot)
+  if height == 0 {
+    // Both chunks stay on an edge, so neither has to be copied.
+    parent.add(:back, right_counts, right.into_child())
+    proof two_chunks_are_root(parent)
+  } else {
+    parent.add_and_mend(:back, right_counts, right.into_child(), spot)
+  }
+
   if parent.children_fit_in_one() { return rooted(parent.merge_all(spot), height) }
   rooted(Frozen.of(parent), height + 1)
 }

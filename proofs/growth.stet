@@ -39,6 +39,15 @@ pub proof fn only_child_is_root(parent: Node, height: Int) {
   claim parent.holds(only.text(), Spot.root(height))
 }
 
+pub proof fn two_chunks_are_root(parent: Node) {
+  require parent.is_ordered(), parent.size() == 2
+  require parent.entry(0).is_sound(Spot.root(0)), parent.entry(1).is_sound(Spot.root(0))
+  claim parent.holds(parent.entry(0).text() + parent.entry(1).text(), Spot.root(1))
+
+  node_is_its_entries(parent, Spot.root(1))
+  text_of_few(parent.entries())
+}
+
 // Once a child has been edited, its parent only has to recount it and take in any overflow.
 proof fn child_has_grown(
   was: Node,

@@ -103,6 +103,13 @@ test "a call copies only a few KB, however often it's made from one version" {
   }
 }
 
+test "joining two short slices copies neither" {
+  rope = Rope(sample(:prose, 60_000))
+  part = rope.slice(0, rope.line_to_byte(100))
+  expect part.byte_count() > 2048
+  expect work_of(() => { _ = part.concat(part) }).allocated <= 1000
+}
+
 test "a key and a backspace at the cursor allocate nothing, though the versions are kept" {
   var versions = List.filled(3, Rope(sample(:one_line, 130_000)).insert(1000, "a"))
   work = work_of(() => {
