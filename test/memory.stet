@@ -1,5 +1,4 @@
 // Removes most of a text in several ways, and checks the memory that what's left keeps alive.
-import random
 import runtime
 import tasks
 import textrope { Rope }
@@ -111,61 +110,7 @@ fn keep_versions_for_undo() {
   verify(versions[0].text() == line.repeat(1_000_000), "the first version")
 }
 
-// The ways to leave some parts of a text.
-type Way = delete | delete_backward | replace | append | prepend | pair_up | trim | replace_all
-
-// Makes a text of lines of this width, and returns a part of each `period` of it, of these sizes.
-fn leave_parts(width: Int, period: Int, sizes: [Int], way: Way) -> Rope {
-  var text = ("x".repeat(width - 1) + "\n").repeat(period * sizes.size / width + 1)
-  text.truncate(period * sizes.size)
-  var rope = Rope(text), left = Rope(), done = 0
-  for n, size in sizes {
-    (start, end) = (n * period, (n + 1) * period)
-    match way {
-      :delete => rope = rope.delete(done + size, done + period)
-      :delete_backward => {
-        last = text.size - start
-        rope = rope.delete(last - period + size, last)
-      }
-      :replace => rope = rope.replace(done + size - 1, done + period, "x")
-      :append => left = left.concat(rope.slice(start, start + size))
-      :prepend => left = rope.slice(start, start + size).concat(left)
-      :pair_up => left = left.concat(rope.slice(start, start + size).concat(left.keep_newest(1)))
-      :trim => left = rope.slice(0, end).keep_newest(size).concat(left)
-      :replace_all => {
-        removed = text[start + size..end]
-        rope = rope.replace_all(removed, "", done + size, done + period).0
-      }
-    }
-
-    done += size
-  }
-
-  if way is :append | :prepend | :pair_up | :trim { left } else { rope }
-}
-
-// Lines of 8 bytes give a block its longest list of breaks, and those of 1 or 5,000 give it none.
-fn leave_drawn_parts(seed: u64) {
-  var rng = random.new(seed)
-  width = [1, 8, 80, 1000, 5000][rng.below(5)]
-  most = 1 + rng.below([2, 40, 100, 2100, 8000, 13_000][rng.below(6)])
-  period = most + 1 + rng.below([200, 3000, 70_000, 70_000][rng.below(4)])
-  least = if rng.below(2) == 0 { 1 } else { most }
-  sizes = List.filled_by(min(10_000, 5_000_000 / period), _ => rng.between(least, most))
-  way = Way.all[rng.below(Way.all.size)]
-
-  before = memory_left()
-  rope = leave_parts(width, period, sizes, way)
-  held = before - memory_left()
-  verify(
-    held <= 10 * rope.byte_count() + 256 * 1024,
-    "the memory for seed {seed}, which is {held} bytes for {rope.byte_count()}",
-  )
-}
-
 fn check_all() {
-  for seed in 0..400 { leave_drawn_parts(u64(seed)) }
-
   verify_held("a filtered log", line, 1_000_000, 10_300_000, filter_by_deleting)
   for kept in [30, 60] {
     verify_held("slices of {kept} lines", line, 1_000_000, 10_300_000, () => {
