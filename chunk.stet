@@ -336,7 +336,6 @@ fn Chunk.in_own_block(self, size: Counts) -> Chunk {
   claim never panics
   claim terminates
 
-  proof chunk_is_in_block(self, size)
   var block = Block { text: @text(0, size.bytes), breaks: [] }
   if @block.guide is not none and size.breaks > 0 and size.bytes > max_unlisted_copy {
     block.breaks.reserve_exact(size.breaks)

@@ -486,7 +486,6 @@ inline fn Node.splice_here(
   }
 
   var node = @rebuilt(seam, last, start, end, added, size, spot)
-  proof node_is_its_entries(node, spot)
   if is_lowest {
     node.make_lean(max(seam - 1, 0), min(seam + Int(added is not none) + 1, count), spot)
     if node.size() < min_children { return :declined }
@@ -786,9 +785,7 @@ fn Node.mend(edit self, seam: Int, spot: ProofOnly<Spot>) {
 
   if @children is :chunks(_) {
     proof seam_is_in_chunks(@entries(), spot, seam)
-    @make_lean(seam - 1, seam + 1, spot)
-    proof node_is_its_entries(self, spot)
-    return
+    return @make_lean(seam - 1, seam + 1, spot)
   }
 
   // The seam is moved inside one roomy child, which is then mended in the same way.
@@ -941,7 +938,6 @@ inline fn Node.even_out_pair(edit self, index: Int) {
   claim never panics
   claim terminates
 
-  proof pair_is_counted(self, index)
   (left_size, right_size) = (@counts_of(index), @counts_of(index + 1))
   kept = @chunks().edit_two(index, index + 1, (left, right) => {
     even_out(edit left, left_size, edit right, right_size)

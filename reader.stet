@@ -42,6 +42,7 @@ pub inline fn Reader.char_around(edit self, at: Int) -> Char {
   @move_to(at)
   var start = at - @start
   while not @chunk.is_boundary(start) {
+    // No character starts among the bytes that were passed.
     invariant 0 <= start <= at - @start
     invariant every inside in start + 1..=at - @start { not @chunk.bytes.is_boundary(inside) }
     decreases start
@@ -49,9 +50,7 @@ pub inline fn Reader.char_around(edit self, at: Int) -> Char {
     start -= 1
   }
 
-  spec rest = @chunk[start..].bytes
-  prove rest.size > 0
-  proof char_is_in_text(text, @start + start, rest, at)
+  proof char_is_in_text(text, @start + start, @chunk[start..].bytes, at)
   @chunk[start..].chars.first() else panic("the chunk has the byte")
 }
 

@@ -33,8 +33,6 @@ pub const max_block_memory = max_block + 4 * max_listed + 1024
 pub proof fn block_is_small(chunk: Chunk, size: Counts) {
   require chunk.has_counts(size)
   claim chunk.memory() + share_of_nodes <= max_block_memory
-
-  chunk_is_in_block(chunk, size)
 }
 
 // The chunk's counts through one of its breaks, as the block's list has them.

@@ -45,7 +45,6 @@ pub proof fn two_chunks_are_root(parent: Node) {
   claim parent.holds(parent.entry(0).text() + parent.entry(1).text(), Spot.root(1))
 
   node_is_its_entries(parent, Spot.root(1))
-  text_of_few(parent.entries())
 }
 
 // Once a child has been edited, its parent only has to recount it and take in any overflow.

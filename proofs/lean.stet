@@ -60,11 +60,8 @@ proof fn chunk_is_replaced(was: Node, now: Node, spot: Spot, from: Int, index: I
   claim are_lean_outside(now.entries(), spot, from, index)
   claim text_in(now.entries()) == text_in(was.entries())
 
-  prove every k in 0..now.size() { k == index or now.entry(k) == was.entry(k) }
   prove now.entries() == was.entries()[..index] + [now.entry(index)] + was.entries()[index + 1..]
 
-  text_of_few([now.entry(index)])
-  text_of_few(was.entries()[index..index + 1])
   text_is_replaced(was.entries(), index, index + 1, [now.entry(index)])
 }
 
@@ -88,7 +85,6 @@ proof fn short_chunk_is_mended(
   claim are_lean_outside(now.entries(), spot, from, index)
   claim text_in(now.entries()) == text_in(was.entries())
 
-  text_of_few(was.entries()[pair..pair + 2])
   text_is_replaced(was.entries(), pair, pair + 2, added)
 }
 

@@ -36,9 +36,6 @@ pub proof fn char_is_in_text(text: [u8], start: Int, piece: [u8], at: Int) {
   require text[start..start + piece.size] == piece
   require every inside in 1..=at - start { not piece.is_boundary(inside) }
   claim is_char_around(text, start, at) and utf8_point(text, start) == utf8_point(piece, 0)
-
-  utf8_rest(piece)
-  prove piece.is_boundary(utf8_width(piece[0]))
 }
 
 // Each match changes the size by the same amount.

@@ -129,7 +129,6 @@ proof fn shared_pair_has_entries(was: Node, now: Node, index: Int) {
   claim now.replaces_pair(was, index, [now.entry(index), now.entry(index + 1)])
 
   prove now.is_ordered()
-  prove every k in 0..now.size() { index <= k <= index + 1 or now.entry(k) == was.entry(k) }
 }
 
 proof fn pair_keeps_text(was: Node, now: Node, index: Int, added: [Entry]) {
