@@ -25,5 +25,5 @@ None.
 - An edit that changes nothing, such as inserting "", is still refused at a bad position.
 - A block is freed once no version has any of its text, whether that was deleted at once or a little at a time. The exception is the last 2 KB that a version's small edits removed.
 - A walk is refused when it's asked for, and never partway.
-- The long stretches that replace all shares keep the chunks that they had. So if the old version took far more memory than a new rope would, the result may too.
+- The long stretches that replace all shares keep the chunks that they had. So if the old version took several times the memory that a new rope would, the result may too, within rule 13.
 - An overlong newest line may be cut between its CR and its LF, so "a\r\n" trimmed to 1 byte is "\n".

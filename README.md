@@ -1,5 +1,5 @@
 # textrope
-An immutable rope for large UTF-8 texts, as a Stet package. An edit returns a new version and leaves the old one as it was, so undo is a list of ropes. Edits, slices and conversions between byte, character and line positions take logarithmic time, plus the length of any new text.
+An immutable rope for large UTF-8 texts, as a Stet package. An edit returns a new version and leaves the old one as it was, so undo is a list of ropes. Edits, slices and conversions between byte, character and line positions take logarithmic time, plus the length of any new text. A rope that's kept alone holds at most about ten times its text, plus 256 KB, however it was made.
 
 Add it to a project with `stet add PATH/TO/THIS/FOLDER local/textrope`, and then:
 
@@ -95,47 +95,53 @@ demo/main.stet has an editor's buffer with undo, and a jump into a long log. Bui
 - **A refused call** fails with an `Error`: `:out_of_range`, `:inside_char` for a byte position inside a character, `:backwards` for a range that ends before it starts, `:empty_pattern` for a search of a good range for "", `:negative_limit` for a limit below 0, which it gives, or `:too_large` for a result of more than `max_bytes`, which is 2^63 - 2.
 
 ## Speed
-- The text is copied once, into blocks of up to 64 KB that list their line breaks (chunk.stet). A chunk is a part of a block, so a cut copies no text, and a line is found without reading any.
+- The text is copied once, into blocks of up to 64 KB that list their line breaks (chunk.stet). A chunk is a part of a block, so a slice copies none of it, and a line is found without reading any.
+- An edit or a join may copy what's left of a block on each side of where it cuts or joins, if that's under a ninth of the block's memory (see Memory). For lines of 80 bytes that's under 8 KB, and it's never 12 KB. So cutting 2 to 8 KB out of a large text and joining it on takes about 1 µs, where a longer part takes half that.
 - The chunks are under a B-tree whose nodes are shared between versions (tree.stet, node.stet and starts.stet). Copying a rope takes constant time.
-- The latest small edit is kept beside the tree (draft.stet). So typing, backspacing and appending seldom change the tree, even if the rope is in a field or its old versions are kept. Once a run of added text nears 64 KB, the next edit there copies it into one block.
+- The latest small edit is kept beside the tree (draft.stet). So typing, backspacing and appending seldom change the tree, even if the rope is in a field or its old versions are kept. Once a run of added text nears 64 KB, the next edit there copies it into one block, and so does each of many branches from that version.
 - `keep_newest` takes logarithmic time, however much it drops and however long the lines are, and constant time if the text fits. It leaves the latest edit beside the tree unless it cuts into it, so a log that's trimmed after each append is still gathered into blocks.
 - A search reads the chunks where they are, from the range's start, or from its end for the last match (search.stet and reader.stet). It never goes back over the text (pattern.stet), so it takes logarithmic time, plus the pattern's length, plus the text that it passes over. Its memory is 9 bytes for each of the pattern's.
-- `replace_all` shares each stretch of 2 KB or more between matches with the old version, and copies the rest into large blocks (rewrite.stet). It copies some longer ones too, where sharing them would keep more old text alive than the result has. So a few matches add little memory, and with one on every line, the result takes at most about twice as much as a new rope of its text.
-
-A rope keeps alive each block that it has a part of, whether it's a slice, a line or what's left after deletions. So a line of 80 bytes can hold 64 KB. To keep a few lines of a text that you're dropping, copy them, as in `Rope(part.text())`.
+- `replace_all` shares the long stretches between matches with the old version, and copies the rest into large blocks (rewrite.stet). It copies those under 2 KB, any part that's under a ninth of its block, and some longer ones, where sharing them would keep more old text alive than the result has. So a few matches add little memory. With one every few KB most of the text is copied, and with one on every line, the result takes at most about twice as much as a new rope of its text.
 
 bench/load.stet times an editor and a log viewer. These are the best of five runs on one noisy machine, and the memory is the peak, with the caller's own copy of the file:
 
-| Editor: 1.4 s, 116 MB | ms | Log viewer: 1.3 s, 424 MB | ms |
+| Editor: 1.8 s, 236 MB | ms | Log viewer: 1.2 s, 424 MB | ms |
 |-|-:|-|-:|
-| Open 50 MB | 20 | Load 250 MB in pieces | 70 |
-| 2,000,000 keystrokes, and 100,000 versions | 82 | Append 2,000,000 lines, or 160 MB | 221 |
-| 50,000 screens of 60 lines | 255 | Jump to 2,000,000 random lines | 971 |
-| Cut and paste 100,000 blocks | 882 | | |
-| Save | 58 | | |
+| Open 50 MB | 18 | Load 250 MB in pieces | 85 |
+| 2,000,000 keystrokes, and 100,000 versions | 105 | Append 2,000,000 lines, or 160 MB | 292 |
+| 50,000 screens of 60 lines | 270 | Jump to 2,000,000 random lines | 727 |
+| Cut and paste 100,000 blocks | 1,121 | | |
+| Save | 46 | | |
 
 bench/main.stet times single calls, and bench/unusual.stet times tiny texts and those with very long or very short lines.
 
 | | 1 MB | 32 MB | 1 GB |
 |-|-:|-:|-:|
-| Convert a random line to bytes | 0.01 µs | 0.04 µs | 0.3 µs |
-| Convert a random character to bytes | 0.13 µs | 0.45 µs | 2 µs |
-| Slice a random range | 0.16 µs | 0.8 µs | 2.1 µs |
-| Concatenate two large ropes | 0.6 µs | 0.7 µs | 1.4 µs |
+| Convert a random line to bytes | 0.01 µs | 0.03 µs | 0.1 µs |
+| Convert a random character to bytes | 0.11 µs | 0.31 µs | 0.75 µs |
+| Slice a random range | 0.15 µs | 0.6 µs | 1.6 µs |
+| Concatenate two large ropes | 0.6 µs | 0.7 µs | 1.3 µs |
 | Type in one place | 0.01 µs | 0.01 µs | 0.01 µs |
-| Insert a line somewhere new each time | 1.3 µs | 3.2 µs | 3.6 µs |
-| Append a line, and trim to the old size | 0.45 µs | 0.6 µs | 1 µs |
-| Find a nearby match, in either direction | 0.12 µs | 0.6 µs | 1.1 µs |
-| Search all of it, and find nothing | 64 µs | 6,900 µs | 210,000 µs |
-| Replace a match on every line | 770 µs | 39,000 µs | 1,300,000 µs |
-| Insert in the middle of a plain string | 16 µs | 1,900 µs | 99,000 µs |
+| Insert a line somewhere new each time | 1 µs | 1.9 µs | 3.3 µs |
+| Append a line, and trim to the old size | 0.4 µs | 0.6 µs | 0.8 µs |
+| Find a nearby match, in either direction | 0.11 µs | 0.3 µs | 0.8 µs |
+| Search all of it, and find nothing | 60 µs | 4,300 µs | 130,000 µs |
+| Replace a match on every line | 610 µs | 21,000 µs | 710,000 µs |
+| Insert in the middle of a plain string | 17 µs | 1,300 µs | 45,000 µs |
+
+## Memory
+A rope that's kept alone holds at most about ten times as many bytes as its text has, plus 256 KB, however it was made. There's nothing to call or to copy for that. A new rope of ordinary text holds about 5% more than its text.
+
+A chunk keeps all of its block alive. So every chunk but a rope's first and last has at least a ninth of the memory that it costs, and at least 36 bytes. Where an edit or a join would leave less, that chunk is copied into a block of its own, or joined to a neighbor.
+
+The first and last chunks are the reason for the 256 KB. A line or a short slice isn't copied, so a line of 80 bytes can hold its block of 64 KB. The bound is for each rope, so to keep many lines of a text that you're dropping, join them into one rope, or copy each, as in `Rope(line.text())`.
 
 ## What's proved
 These hold for every rope, of any size and however it was made. The claims are on the public calls in textrope.stet, those about several calls are in proved.stet, and proofs/ has the lemmas.
 - **Text.** A new rope has the string that it was given. Inserting, deleting, replacing, slicing, concatenating and taking a line give the same text as on a plain string, and `text()` returns that text.
 - **Positions.** The three counts, `is_empty()` and the six conversions give the plain string's answers, so none of them depends on where chunks end.
 - **Round trips.** Converting a character position to bytes and back returns the same position, and so does converting a byte position that's between characters.
-- **Searches.** The first match, the last match, the walk and the count are the same as in the plain string, with any options. query.stet defines them. Each match starts and ends between characters, so it can be sliced or edited.
+- **Searches.** The first match, the last match, the walk and the count are the same as in the plain string, with any options. query.stet defines them, and whole words by the character on either side. A character's category comes from Stet's Unicode tables, which the claims take as right. Each match starts and ends between characters, so it can be sliced or edited.
 - **Replace all.** Its result is the old text with the replacement in place of each of the walk's matches, and its count is the walk's. So the text outside the range is kept, and with both options off, replacing a string with itself changes nothing.
 - **Trimming.** What `keep_newest` leaves is the end of the old text, unchanged, and never has more bytes than the limit. No line is lost that would have fitted along with all that follows it. The result starts with a complete line, unless the newest line is over the limit by itself. Then it has as many of that line's last characters as fit. So a limit of 4 or more never makes a text empty.
 - **Refusals.** A call is refused exactly when a position is out of range or inside a character, a range is backwards, a pattern is empty, a limit is negative, or the result would be too large. Its `Error` says which, and has the right numbers.
@@ -143,12 +149,13 @@ These hold for every rope, of any size and however it was made. The claims are o
 - **Equality.** `a == b` is true exactly when the texts are the same.
 - **Balance.** All chunks are at the same depth, and each has 1 to 65,536 bytes. A node has at most 16 children, and at least 4 unless it's on the tree's left or right edge. A root has at least two, and if those are just two nodes, they wouldn't fit in one (`Tree.is_sound`).
 - **Height.** It follows that a tree of height h has at least 4^(h - 2) bytes, and so no tree is higher than 33 (`height_is_logarithmic` in proofs/tree.stet). A rope's tree may still have up to 2,048 bytes that were just deleted, but no more, so the height is logarithmic in the rope's own size too (`rope_is_low`).
+- **Memory.** A rope's blocks, nodes and latest edit come to at most ten times its text, plus 256 KB (`rope_holds_little` in proved.stet). That counts all of a block for each chunk of it. The size of each block and node is an estimate, and that those are right is only tested.
 - **No panics, and no hangs.** Every call in the table of calls ends, whatever its arguments are. None of them overflows a number, narrows a count that doesn't fit, indexes out of range or reaches a `panic`.
 
 The language keeps one more rule. A shared block or node can't be changed, so earlier versions stay as they were. Tests check that too.
 
 ### Where the proofs stop
-- **Memory.** Running out of it ends the program. A rope that shares its parts can be far larger than memory, and `text()` then runs out, so save a rope with `chunks()`. No claim limits the unused parts of the blocks that a rope keeps alive. So `keep_newest` limits the text and not the memory: a viewer that appends large batches and deletes most of each can hold hundreds of times its limit.
+- **Memory.** Running out of it ends the program. A rope that shares its parts can be far larger than memory, and `text()` then runs out, so save a rope with `chunks()`. The estimates are for 64-bit native builds, and leave out the 400 bytes of wider counts in a node that has had 2 GB under it.
 - **Time.** That a call ends doesn't say how soon. `==` reads all of two equal texts, even where they share their parts, so on ropes far larger than memory it may take years. So may a search that has to pass over such a rope.
 - **The stack.** Making, editing, slicing and joining ropes and taking a line recurse a few calls deep for each of the tree's levels. That those fit on the stack is only tested, on a tree of 31 levels. `replace_all` and `keep_newest` slice and join, so they recurse as those do.
 - **Stet itself.** The proofs assume the claims of its standard library, which are proved separately.
@@ -157,8 +164,9 @@ The language keeps one more rule. A shared block or node can't be changed, so ea
 - That calls take logarithmic time. The height is proved, but not how much work a call does. tests/work.tests limits each call's steps and allocation, in ropes of up to about 2^59 bytes. Other tests edit, slice and convert in a rope of `max_bytes`, where a linear call would never finish, and test/large.stet keeps 20,000 versions of 256 MB.
 - That a search's work is the pattern's length plus the text's and never their product, that it copies no text, and that a nearby match is quick in a rope of any size (tests/work.tests). test/find.stet also times repetitive searches of 10 MB.
 - How much memory `replace_all` shares and takes (tests/work.tests and test/find.stet), and that it refuses a result that's too large before building any of it.
-- That a viewer which only appends and trims holds little memory. test/newest.stet appends 1,000,000 lines, keeps 1 MB of them, and allows 10 MB.
-- That a block's lines are short enough for finding a position to read about 2 KB at most, that appended text is gathered into large blocks, that tiny chunks are fused, and that a key at the cursor needn't allocate. The other shortcuts under Speed are proved to give the right answers, but only the benchmarks show that they're taken.
+- That the memory which is really allocated is within the bound. test/bound.stet measures it for drawn ways of leaving parts of a text, and for the parts that waste the most. test/memory.stet measures viewers, editors and `replace_all` on texts of up to 160 MB, and test/newest.stet a viewer that appends 1,000,000 lines.
+- That an edit or a join copies only a few KB (tests/work.tests), and that undo is cheap: 10,000 versions of 80 MB add about 40 MB, and test/memory.stet allows 100.
+- That a block's lines are short enough for finding a position to read about 2 KB at most, that appended text is gathered into large blocks, and that a key at the cursor needn't allocate. The other shortcuts under Speed are proved to give the right answers, but only the benchmarks show that they're taken.
 - That text which is deleted a little at a time is freed. It's proved to leave the tree, apart from 2,048 bytes.
 - An `Error`'s message.
 

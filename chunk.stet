@@ -18,15 +18,15 @@ import ./counts {
 // The most bytes in a block. Every offset inside one fits in a u16.
 pub const max_block = 65_536
 
-// About the most bytes that a search has to read. Only a block of this size or less may go without
-// a list of its breaks, and no line in a block is more than a character longer.
+// About the most bytes that a search has to read. Only a block of this size or less may leave out
+// the list if it has breaks, and no line in a block is more than a character longer.
 pub const max_scan = 2048
 
 // A block is ended by a stride that has no breaks, or so many that they aren't worth listing.
 const stride = max_scan / 2
 const max_stride_breaks = stride / 8
 
-// So this many breaks is more than any block lists.
+// So no block lists more breaks than this.
 const max_listed = max_block / 8 + stride
 
 // The position of a line break in its block.
