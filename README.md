@@ -161,10 +161,10 @@ The language keeps one more rule. A shared block or node can't be changed, so ea
 - **Stet itself.** The proofs assume the claims of its standard library, which are proved separately.
 
 ## What's only tested
-- That calls take logarithmic time. The height is proved, but not how much work a call does. user_tests/work.tests limits each call's steps and allocation, in ropes of up to about 2^59 bytes. Other tests edit, slice and convert in a rope of `max_bytes`, where a linear call would never finish, and test/large.stet keeps 20,000 versions of 256 MB.
-- That a search's work is the pattern's length plus the text's and never their product, that it copies no text, and that a nearby match is quick in a rope of any size (user_tests/work.tests). test/find.stet also times repetitive searches of 10 MB.
-- How much memory `replace_all` shares and takes (user_tests/work.tests and test/find.stet), and that it refuses a result that's too large before building any of it.
-- That the memory which is really allocated is within the bound. test/bound.stet measures it for drawn ways of leaving parts of a text, and for the parts that waste the most. test/memory.stet measures viewers, editors and `replace_all` on texts of up to 160 MB, and test/newest.stet a viewer that appends 1,000,000 lines.
+- That calls take logarithmic time. The height is proved, but not how much work a call does. user_tests/work.tests limits each call's steps and allocation, in ropes of up to about 2^59 bytes. Other tests edit, slice and convert in a rope of `max_bytes`, where a linear call would never finish, and test/large_edits.stet keeps 20,000 versions of 256 MB.
+- That a search's work is the pattern's length plus the text's and never their product, that it copies no text, and that a nearby match is quick in a rope of any size (user_tests/work.tests). test/large_searches.stet also times repetitive searches of 10 MB.
+- How much memory `replace_all` shares and takes (user_tests/work.tests and test/large_searches.stet), and that it refuses a result that's too large before building any of it.
+- That the memory which is really allocated is within the bound. test/bound.stet measures it for drawn ways of leaving parts of a text, and for the parts that waste the most. test/memory.stet measures viewers, editors and `replace_all` on texts of up to 160 MB, and test/log_viewer.stet a viewer that appends 1,000,000 lines.
 - That an edit or a join copies only a few KB (user_tests/work.tests), and that undo is cheap: 10,000 versions of 80 MB add about 40 MB, and test/memory.stet allows 100.
 - That a block's lines are short enough for finding a position to read about 2 KB at most, that appended text is gathered into large blocks, and that a key at the cursor needn't allocate. The other shortcuts under Speed are proved to give the right answers, but only the benchmarks show that they're taken.
 - That text which is deleted a little at a time is freed. It's proved to leave the tree, apart from 2,048 bytes.

@@ -1,23 +1,9 @@
 // Checks the bound on a rope's memory against what's really allocated, which the proof can't see.
 import random
-import runtime
-import tasks
 import textrope { Rope }
+import ./checks { verify, with_held_memory }
 
-data Mismatch { what: Text }
-
-fn verify(holds: Bool, what: Str) {
-  if not holds { fail Mismatch { what } }
-}
-
-fn memory_left() -> Int {
-  runtime.read(:memory_left) else panic("the task has a limit")
-}
-
-fn verify_bound<E>(what: Str, make: fn() -> Rope fails E) fails E | Mismatch {
-  before = memory_left()
-  rope = make()
-  held = before - memory_left()
+fn verify_bound(what: Str, rope: Rope, held: Int) {
   size = rope.byte_count()
   verify(held <= 10 * size + 256 * 1024, "the memory for {what}, which is {held} bytes for {size}")
 }
@@ -70,14 +56,15 @@ fn leave_drawn_parts(seed: u64) {
   sizes = List.filled_by(min(10_000, 5_000_000 / period), _ => rng.between(least, most))
   way = Way.all[rng.below(Way.all.size)]
 
-  verify_bound("seed {seed}", () => leave_parts(width, period, sizes, way))
+  (rope, held) = with_held_memory(() => leave_parts(width, period, sizes, way))
+  verify_bound("seed {seed}", rope, held)
 }
 
 // The parts are on both sides of the least that's left in its block, which wastes the most.
 fn leave_least_parts(width: Int, block: Int) {
   text = lines(width, block)
   for percent in 10..=20 {
-    verify_bound("{percent}% of blocks of {block}", () => {
+    (rope, held) = with_held_memory(() => {
       var left = Rope()
       for _ in 0..2_000_000 / block {
         left = Rope(text).slice(0, block * percent / 100).concat(left)
@@ -85,18 +72,16 @@ fn leave_least_parts(width: Int, block: Int) {
 
       left
     })
+
+    verify_bound("{percent}% of blocks of {block}", rope, held)
   }
 }
 
-fn check_all() {
+fn main() {
   for seed in 0..400 { leave_drawn_parts(u64(seed)) }
 
   // The allocator rounds 641 up by the most.
   for block in [641, 2048, 65_536] {
     for width in [8, 80] { leave_least_parts(width, block) }
   }
-}
-
-fn main() {
-  tasks.isolated(limits: tasks.Limits { memory: 1 << 31 }, check_all)
 }

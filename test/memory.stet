@@ -1,26 +1,19 @@
 // Removes most of a text in several ways, and checks the memory that what's left keeps alive.
-import runtime
 import tasks
 import textrope { Rope }
-
-data Mismatch { what: Text }
-
-fn verify(holds: Bool, what: Str) {
-  if not holds { fail Mismatch { what } }
-}
-
-fn memory_left() -> Int {
-  runtime.read(:memory_left) else panic("the task has a limit")
-}
+import ./checks { Mismatch, verify, with_held_memory }
 
 const line = "x".repeat(79) + "\n"
 
 // Checks that a rope is copies of `unit`, and that it holds less than `limit` bytes.
-fn verify_held<E>(what: Str, unit: Str, size: Int, limit: Int, make: fn() -> Rope fails E)
-    fails E | Mismatch {
-  before = memory_left()
-  rope = make()
-  held = before - memory_left()
+fn verify_held<E: Copy>(
+  what: Str,
+  unit: Str,
+  size: Int,
+  limit: Int,
+  make: concurrent fn() -> Rope fails E,
+) fails E | Mismatch | tasks.StopReport {
+  (rope, held) = with_held_memory(make)
   verify(rope.text() == unit.repeat(size / unit.size), "the text of {what}")
   verify(held < limit, "the memory of {what}, which is {held} bytes")
 }
@@ -96,21 +89,22 @@ fn leave_first_bytes() -> Rope {
   rope
 }
 
-fn keep_versions_for_undo() {
-  var versions: List<Rope> = [Rope(line.repeat(1_000_000))]
-  before = memory_left()
-  for n in 0..10_000 {
-    versions.push(versions[n].insert(versions[n].line_to_byte(n * 7919 % 900_000), "#"))
-    if n == 999 {
-      verify(before - memory_left() < 6_000_000, "the memory of 1,000 versions")
+fn keep_versions_for_undo(count: Int, limit: Int) {
+  first = Rope(line.repeat(1_000_000))
+  (kept, held) = with_held_memory(() => {
+    var versions: List<Rope> = [first]
+    for n in 0..count {
+      versions.push(versions[n].insert(versions[n].line_to_byte(n * 7919 % 900_000), "#"))
     }
-  }
 
-  verify(before - memory_left() < 100_000_000, "the memory of 10,000 versions")
-  verify(versions[0].text() == line.repeat(1_000_000), "the first version")
+    versions
+  })
+
+  verify(held < limit, "the memory of {count} versions, which is {held} bytes")
+  verify(kept[0].text() == line.repeat(1_000_000), "the first version")
 }
 
-fn check_all() {
+fn main() {
   verify_held("a filtered log", line, 1_000_000, 10_300_000, filter_by_deleting)
   for kept in [30, 60] {
     verify_held("slices of {kept} lines", line, 1_000_000, 10_300_000, () => {
@@ -127,9 +121,6 @@ fn check_all() {
   verify_held("lines, oldest first", line, 800_000, 1_000_000, () => collect_lines(false))
   verify_held("what replace all left", row('x'), 2_300_000, 23_300_000, remove_sections)
   verify_held("a byte of each line", "x", 200_000, 2_300_000, leave_first_bytes)
-  keep_versions_for_undo()
-}
-
-fn main() {
-  tasks.isolated(limits: tasks.Limits { memory: 1 << 31 }, check_all)
+  keep_versions_for_undo(1000, 6_000_000)
+  keep_versions_for_undo(10_000, 100_000_000)
 }

@@ -2,15 +2,10 @@
 // If an edit copied the text, the versions would need terabytes.
 import random
 import textrope { Rope }
+import ./checks { verify }
 
 const line_count = 8_000_000
 const edit_count = 20_000
-
-data Mismatch { what: Text }
-
-fn verify(holds: Bool, what: Str) {
-  if not holds { fail Mismatch { what } }
-}
 
 // Every line has 32 bytes and 26 characters, so its position is easy to work out.
 fn log_line(n: Int) -> Text { "{n.zero_pad(8)} é € 🦀 request ok\n" }

@@ -1,13 +1,6 @@
 // Searches and replaces in large texts, and checks the time and the memory that it takes.
-import runtime
-import tasks
 import textrope { Options, Rope }
-
-data Mismatch { what: Text }
-
-fn verify(holds: Bool, what: Str) {
-  if not holds { fail Mismatch { what } }
-}
+import ./checks { Mismatch, verify, with_held_memory }
 
 fn verify_soon<E>(what: Str, holds: fn() -> Bool fails E) fails E | Mismatch {
   start = Clock.monotonic()
@@ -55,24 +48,8 @@ fn convert_line_endings(lines: Rope) {
   verify(replace_everywhere(converted, "\r\n", "\n") == (lines, 1_000_000), "converting back")
 }
 
-// Returns the memory that some new versions hold, to within about 256 KB.
-fn memory_of<E: Copy>(make: fn() -> List<Rope> fails E) -> Int fails E | tasks.StopReport {
-  tasks.isolated(limits: tasks.Limits { memory: 1 << 30 }, () => {
-    before = memory_left()
-    versions = make()
-    held = before - memory_left()
-
-    // This keeps them alive until they've been measured.
-    if versions.is_empty() { 0 } else { held }
-  })
-}
-
-fn memory_left() -> Int {
-  runtime.read(:memory_left) else panic("the task has a limit")
-}
-
 fn keep_many_versions(lines: Rope) {
-  added = memory_of(() => {
+  (_, added) = with_held_memory(() => {
     var versions: List<Rope> = [lines.insert(25_000_000, "<0>")]
     for n in 0..100 {
       (version, count) = replace_everywhere(versions[n], "<{n}>", "<{n + 1}>")
@@ -93,8 +70,8 @@ fn replace_in_copies(unit: Str, word: Str, replacement: Str) {
   edited_unit = unit.replace(word, replacement)
   copies = 5_000_000 / edited_unit.size
   (text, edited) = (unit.repeat(copies), edited_unit.repeat(copies))
-  replaced = memory_of(() => [replace_everywhere(Rope(text), word, replacement).0])
-  afresh = memory_of(() => [Rope(edited)])
+  (_, replaced) = with_held_memory(() => replace_everywhere(Rope(text), word, replacement))
+  (_, afresh) = with_held_memory(() => Rope(edited))
   verify(4_000_000 < replaced <= afresh * 9 / 4, "the memory for copies of {unit.size} bytes")
 }
 
