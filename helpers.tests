@@ -1,8 +1,9 @@
-// What the tests share: sample texts, and a check of a tree's shape.
+// What the tests share: sample texts and ropes, and checks of a rope's text and shape.
 import random
-import ./chunk { Chunk }
+import ./chunk { Chunk, max_block, max_fused, max_scan, min_lean }
 import ./counts { Counts }
 import ./node { Node, Side }
+import ./starts { max_children }
 import ./textrope { Rope }
 import ./tree { Tree }
 
@@ -41,7 +42,7 @@ pub fn built(text: Str, build: Build, seed: u64 = 1) -> Rope {
       // These are as short as they can be without being fused, and go in front to stay apart.
       var rope = Rope(), rest = text
       while not rest.is_empty() {
-        piece = rest.last_bytes(36 + rng.below(8))
+        piece = rest.last_bytes(min_lean + rng.below(8))
         rope = Rope(piece).concat(rope)
         rest = rest[..rest.size - piece.size]
       }
@@ -66,8 +67,40 @@ pub fn built(text: Str, build: Build, seed: u64 = 1) -> Rope {
   }
 }
 
-// Sizes on both sides of each point where a new tree changes shape.
-pub const sizes: List<Int> = [0, 1, 32, 33, 2048, 2049, 32_768, 32_769, 65_536, 65_537, 160_000]
+// Returns a rope of `max_bytes` bytes, which are all this one.
+pub fn largest_rope(byte: Str) -> Rope {
+  var rope = Rope()
+  for _ in 0..62 { rope = rope.concat(rope).concat(Rope(byte.repeat(2))) }
+  rope
+}
+
+// Sizes on both sides of each point where a new tree, or the join of two, changes shape.
+pub const sizes: List<Int> = [
+  0,
+  1,
+  min_lean - 1,  // A chunk is too short to stay as it is between two others.
+  min_lean,
+  max_fused / 2,  // Two chunks are fused.
+  max_fused / 2 + 1,
+  max_scan,  // A block that doesn't list its breaks is full.
+  max_scan + 1,
+  max_children * max_scan,  // So is a node of those.
+  max_children * max_scan + 1,
+  max_block,  // A block that lists them is full.
+  max_block + 1,
+  160_000,
+]
+
+// Checks a rope's text, its counts, its walk and the shape of its tree.
+pub fn expect_holds(rope: Rope, text: Str) {
+  expect rope.text() == text
+  expect rope.byte_count() == text.size and rope.is_empty() == text.is_empty()
+  expect rope.char_count() == text.char_count()
+  expect rope.line_count() == text.count("\n") + 1
+  expect rope.chunks().list().join("") == text
+  expect rope.chunks().all(chunk => not chunk.is_empty())
+  expect_sound((copy rope).into_tree())
+}
 
 // Checks the shape that makes a tree's operations logarithmic, and the counts that it has stored.
 pub fn expect_sound(tree: Tree) {

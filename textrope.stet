@@ -612,7 +612,7 @@ pub fn Rope.replace_all(
   (rewrite.finish(), count)
 }
 
-fn Rope.into_tree(take self) -> Tree {
+internal fn Rope.into_tree(take self) -> Tree {
   claim result.holds((old self).bytes())
 
   match take @state {

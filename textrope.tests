@@ -2,20 +2,10 @@ import cores
 import random
 import tasks
 import ./chunk { max_block }
-import ./helpers { Style, expect_sound, sample, sizes }
+import ./helpers { Style, expect_holds, expect_sound, largest_rope, sample, sizes }
 
 // The tree that a rope has once any draft is settled.
 fn Rope.tree(self) -> Tree { (copy self).into_tree() }
-
-fn expect_holds(rope: Rope, text: Str) {
-  expect rope.text() == text
-  expect rope.byte_count() == text.size and rope.is_empty() == text.is_empty()
-  expect rope.char_count() == text.char_count()
-  expect rope.line_count() == text.count("\n") + 1
-  expect rope.chunks().list().join("") == text
-  expect rope.chunks().all(chunk => not chunk.is_empty())
-  expect_sound(rope.tree())
-}
 
 test "a rope counts bytes, characters and lines" {
   rope = Rope("né\r\n🦀\r€\n")
@@ -127,17 +117,10 @@ test "a CR and an LF that are joined make one break" {
   expect rope.line_count() == 2 and rope.line_to_byte(1) == 301 and rope.byte_to_line(300) == 0
 }
 
-// Returns a rope of `max_bytes` line breaks.
-fn largest_rope() -> Rope {
-  var rope = Rope()
-  for _ in 0..62 { rope = rope.concat(rope).concat(Rope("\n\n")) }
-  rope
-}
-
 // A call whose time grew in step with the size would never finish here.
 test "the largest rope works, and can't grow" {
   set_time_limit(120s)
-  rope = largest_rope()
+  rope = largest_rope("\n")
   expect rope.byte_count() == max_bytes and rope.line_count() == Int.max_value()
   expect rope.line_to_char(max_bytes) == max_bytes and rope.char_to_line(1 << 62) == 1 << 62
   expect rope.chunks().first() is some(chunk) and chunk.starts_with("\n")

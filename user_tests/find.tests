@@ -3,7 +3,7 @@ import random
 import tasks
 import textrope { Backwards, Options, OutOfRange, Rope, max_bytes }
 import unicode
-import ../helpers { Build, Style, built, sample }
+import ../helpers { Build, Style, built, largest_rope, sample }
 
 // Checks the answers of every kind of search. `last` is only needed if it isn't the walk's.
 fn expect_matches(
@@ -179,14 +179,10 @@ test "a nearby match in a huge rope is found and replaced at once" {
 }
 
 // Returns a rope that's all "a", and has room for this many more bytes.
-fn nearly_largest(room: Int) -> Rope {
-  var rope = Rope()
-  for _ in 0..62 { rope = rope.concat(rope).concat(Rope("aa")) }
-  rope.slice(room, max_bytes)
-}
+fn with_room_for(room: Int) -> Rope { largest_rope("a").slice(room, max_bytes) }
 
 test "replace all is too large exactly when its result would be" {
-  largest = nearly_largest(0)
+  largest = with_room_for(0)
   expect largest.replace_all("a", "bb", 0, 1) fails :too_large
   expect largest.replace_all("a", "bb", 0, max_bytes) fails :too_large
   expect largest.replace_all("a", "b", 0, 1).0.slice(0, 2).text() == "ba"
@@ -194,14 +190,14 @@ test "replace all is too large exactly when its result would be" {
   expect largest.replace_all("", "bb", 0, 1) fails :empty_pattern
 
   room = each(6, 7)
-  rope = nearly_largest(room)
+  rope = with_room_for(room)
   expect rope.replace_all("aa", "bbbb", 0, 7).0.byte_count() == max_bytes - room + 6
   expect rope.replace_all("aa", "bbbb", 0, 8) fails :too_large
 }
 
 // The text that would fit comes to 10 GB.
 test "a result that's too large is refused before it's built" {
-  (rope, replacement) = (nearly_largest(10_000_000_000), "b".repeat(1_000_000))
+  (rope, replacement) = (with_room_for(10_000_000_000), "b".repeat(1_000_000))
   tasks.isolated(limits: tasks.Limits { memory: 8 << 20 }, () => {
     expect rope.replace_all("a", replacement, 0, 20_000) fails :too_large
   })
@@ -230,7 +226,8 @@ test "a bad range is refused as a slice's is, and then an empty pattern" {
   expect_matches(rope, "héllo!", 0, 6, [])
 }
 
-// A slow search of a plain string, written from the ticket's words.
+// A slow search of a plain string, by the rules that README.md gives. It shares no code with the
+// rope's search, or with the definitions in query.stet.
 
 const capitals = "ABCDEFGHIJKLMNOPQRSTUVWXYZ"
 const small_letters = "abcdefghijklmnopqrstuvwxyz"

@@ -1,18 +1,13 @@
 // Keeping the newest part of a log, as a user of the package does it.
 import random
 import textrope { Rope }
-import ../helpers { Build, Style, built, sample }
-
-fn expect_same(rope: Rope, text: Str) {
-  expect rope.text() == text and rope.byte_count() == text.size
-  expect rope.char_count() == text.char_count() and rope.line_count() == text.count("\n") + 1
-}
+import ../helpers { Build, Style, built, expect_holds, sample }
 
 fn expect_kept(text: Str, limits: [Int], kept: Str) {
   for build in Build.all {
     rope = built(text, build)
-    for limit in limits { expect_same(rope.keep_newest(limit), kept) }
-    expect_same(rope, text)
+    for limit in limits { expect_holds(rope.keep_newest(limit), kept) }
+    expect_holds(rope, text)
   }
 }
 
@@ -90,7 +85,7 @@ test "every limit leaves what it would of a plain string" (
   text = sample(style, size, seed)
   rope = built(text, build, seed)
   for limit in 0..=text.size + 1 {
-    expect_same(rope.keep_newest(limit), plainly_kept(text, limit))
+    expect_holds(rope.keep_newest(limit), plainly_kept(text, limit))
   }
 }
 
@@ -107,7 +102,7 @@ test "a viewer that appends and trims agrees with a plain string" {
     if n % 100 == 99 { versions.push((log, text)) }
   }
 
-  for (version, version_text) in versions { expect_same(version, version_text) }
+  for (version, version_text) in versions { expect_holds(version, version_text) }
 }
 
 // The smaller limit cuts into the run of lines that's yet to be gathered.
@@ -118,6 +113,6 @@ test "a log that's trimmed after each append doesn't keep a chunk for each line"
     log = log.insert(log.byte_count(), line).keep_newest(count * line.size)
   }
 
-  expect_same(log, line.repeat(count))
+  expect_holds(log, line.repeat(count))
   expect log.chunks().count() <= 60
 }
