@@ -1,22 +1,10 @@
 // Times each operation on ropes of several sizes. The largest needs about 3 GB of memory.
 import random
 import textrope { Options, Rope }
+import ./timing { report, time }
 
 const calls = 200_000
 const log_line = "2027-01-06 09:00:00 request from Zoë took 12 µs, status 200\n"
-
-fn report(name: Str, start: MonotonicTime, count: Int, result: Int) {
-  nanos = (Clock.monotonic() - start).micros() * 1000 / count
-  Console.print("  {name.pad_end(28)}{nanos.with_commas().pad_start(14)} ns  ({result})")
-}
-
-// Prints the mean time of a step. Its results are summed and printed, so that no work is dropped.
-fn time<E>(name: Str, count: Int, step: fn(Int) -> Int fails E) fails E {
-  start = Clock.monotonic()
-  var sum = 0
-  for n in 0..count { sum += step(n) }
-  report(name, start, count, sum)
-}
 
 // Returns positions that are between characters, in a rope that's all `log_line`s.
 fn line_starts(rope: Rope) -> List<Int> {

@@ -1,36 +1,28 @@
 // Times ropes that are unlike the load in load.stet: tiny ones, and texts of unusual kinds.
 import random
 import textrope { Rope }
+import ./timing { time }
 
 const calls = 200_000
-
-// Prints the mean time of a step. Its results are summed and printed, so that no work is dropped.
-fn time<E>(name: Str, count: Int, step: fn() -> Int fails E) fails E {
-  start = Clock.monotonic()
-  var sum = 0
-  for _ in 0..count { sum += step() }
-  nanos = (Clock.monotonic() - start).micros() * 1000 / count
-  Console.print("  {name.pad_end(28)}{nanos.with_commas().pad_start(14)} ns  ({sum})")
-}
 
 fn time_text(name: Str, text: Str) {
   Console.print(name)
   var rope = Rope(), rng = random.new(1)
-  time("new", (50_000_000 / text.size).clamp(1, calls), () => {
+  time("new", (50_000_000 / text.size).clamp(1, calls), _ => {
     rope = Rope(text)
     rope.line_count()
   })
 
-  time("char_to_byte", calls, () => rope.char_to_byte(rng.below(rope.char_count())))
-  time("line_to_byte", calls, () => rope.line_to_byte(rng.below(rope.line_count())))
-  time("line", calls, () => rope.line(rng.below(rope.line_count())).byte_count())
-  time("insert anywhere", calls, () => {
+  time("char_to_byte", calls, _ => rope.char_to_byte(rng.below(rope.char_count())))
+  time("line_to_byte", calls, _ => rope.line_to_byte(rng.below(rope.line_count())))
+  time("line", calls, _ => rope.line(rng.below(rope.line_count())).byte_count())
+  time("insert anywhere", calls, _ => {
     edited = rope.insert(rope.char_to_byte(rng.below(rope.char_count())), "x")
     if text.size > 1000 { rope = edited }
     edited.byte_count()
   })
 
-  time("walk all chunks", 1, () => rope.chunks().map(chunk => chunk.size).sum())
+  time("walk all chunks", 1, _ => rope.chunks().map(chunk => chunk.size).sum())
 }
 
 fn main() {
