@@ -1,45 +1,6 @@
 // Lemmas about cutting a range out of a node.
 part of node
 
-// A position in the node, as one in a child. If it's outside that child, this is the nearer end.
-spec fn Node.within(self, index: Int, position: Counts) -> Counts {
-  if position.bytes <= @start(index).bytes { return Counts {} }
-  if position.bytes >= @start(index + 1).bytes { return @entry(index).size }
-  @start(index).until(position)
-}
-
-// Whether this is what `add_part` makes of one of the source's children.
-spec fn Entry.is_trimmed(
-  self,
-  source: Node,
-  index: Int,
-  start: Counts,
-  end: Counts,
-  spot: Spot,
-) -> Bool {
-  @size == source.within(index, start).until(source.within(index, end))
-    and @child.is_trimmed(source, index, start, end, spot)
-}
-
-spec fn Child.is_trimmed(
-  self,
-  source: Node,
-  index: Int,
-  start: Counts,
-  end: Counts,
-  spot: Spot,
-) -> Bool {
-  opaque
-
-  (from, to, whole) = (source.within(index, start), source.within(index, end), source.entry(index))
-  match self {
-    :chunk(chunk) => whole.child is :chunk(was) and chunk.is_rest(was, from)
-    :node(node) => whole.child is :node(was)
-      and ((node == was and from.until(to) == whole.size)
-        or node.is_part(was, from, to, spot.child(index, source.size())))
-  }
-}
-
 // Less is asked of a node on an edge.
 pub proof fn is_sound_on_edge(entry: Entry, spot: Spot, edge: Spot) {
   require entry.is_sound(spot), edge.height == spot.height
