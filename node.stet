@@ -7,7 +7,7 @@
 // In the same way, every chunk is lean, unless it's the tree's first or last. So a cut copies no
 // text, and at most two blocks are kept alive for little of theirs.
 
-part nodes/cuts
+part nodes/cuts, nodes/splices
 part proofs/cuts, proofs/entries, proofs/growth, proofs/lean, proofs/seams
 
 import ./chunk {
@@ -191,268 +191,6 @@ fn Node.remove_start(edit self, index: Int) {
   claim never panics
 
   @starts.move(index, index + 1, @size() + 1, Counts {})
-}
-
-// A node that overflows is split, and its second half is returned.
-pub type Spliced = done | split(Frozen<Node>) | declined
-
-// Replaces a range with a chunk of `size`, or with nothing, under the lowest node that has all of
-// the range. Declines if that would leave this node too empty or change one of its edges.
-pub simd fn Node.splice(
-  edit self,
-  start: Counts,
-  end: Counts,
-  added: Chunk?,
-  size: Counts,
-  spot: ProofOnly<Spot>,
-) -> Spliced {
-  spec height = spot.height
-
-  proved require @can_splice(start, end, added, size, spot)
-  decreases (height, @size(), 2)
-  claim @is_spliced(old self, result, (old self).text_with(start, end, added, size), spot)
-  claim if (old self).has_room_for(start, end) { result is :done }
-  claim never panics except ["deep recursion"]
-  claim terminates
-
-  proof node_is_counted(self, spot)
-  first = @find(:bytes, max(0, start.bytes - 1))
-  if @children is :nodes(_) and end.bytes <= @before(first + 1).bytes {
-    outcome = @splice_in_child(first, start, end, added, size, spot)
-    if outcome is not :declined { return outcome }
-  }
-
-  @splice_here(first, start, end, added, size, spot)
-}
-
-inline fn Node.splice_in_child(
-  edit self,
-  index: Int,
-  start: Counts,
-  end: Counts,
-  added: Chunk?,
-  size: Counts,
-  spot: ProofOnly<Spot>,
-) -> Spliced {
-  spec height = spot.height
-
-  proved require @can_splice(start, end, added, size, spot)
-    and not @is_lowest()
-    and 0 <= index < @size()
-  proved require @start(index).bytes <= start.bytes and end.bytes <= @start(index + 1).bytes
-  decreases (height, @size(), 1)
-  claim @is_spliced(old self, result, (old self).text_with(start, end, added, size), spot)
-  claim never panics except ["deep recursion"]
-  claim terminates
-
-  proof {
-    node_is_counted(self, spot)
-    child_is_part(self, spot, index)
-    span_in_part(@text(), @start(index), @child(index).text(), start, end)
-  }
-
-  (from, to) = (start.minus(@before(index)), end.minus(@before(index)))
-  below: ProofOnly<Spot> = proof_only(spot.child(index, @size()))
-  spec edited = @child(index).text_with(from, to, added, size)
-  proof splice_in_part(
-    @text(),
-    @start(index),
-    @child(index).text(),
-    from.bytes,
-    to.bytes,
-    chunk_text(added, size),
-  )
-
-  // allow(deep-input): this recurses for each level, and a tree has at most `max_height` of them.
-  outcome = @nodes()[index].edit_value(it => it.splice(from, to, added, size, below))
-  if outcome is :declined { return :declined }
-
-  proof child_has_grown(old self, self, spot, index, outcome.half(), :back, edited)
-  @recount(index)
-  proof node_is_its_entries(self, spot)
-  :split(half) = take outcome else return :done
-  @insert_or_split(index + 1, half, spot)
-}
-
-// Makes a new node of what's on either side of the range. The child `first` has the byte before it.
-inline fn Node.splice_here(
-  edit self,
-  first: Int,
-  start: Counts,
-  end: Counts,
-  added: Chunk?,
-  size: Counts,
-  spot: ProofOnly<Spot>,
-) -> Spliced {
-  spec height = spot.height
-
-  proved require @can_splice(start, end, added, size, spot)
-    and @has_byte_in(first, max(0, start.bytes - 1))
-  decreases (height, @size(), 1)
-  claim @is_spliced(old self, result, (old self).text_with(start, end, added, size), spot)
-  claim if (old self).has_room_for(start, end) { result is :done }
-  claim never panics except ["deep recursion"]
-  claim terminates
-
-  proof node_is_counted(self, spot)
-  is_lowest = @children is :chunks(_)
-  (has_head, has_tail) = (start.bytes > 0, end.bytes < @counts().bytes)
-  if not is_lowest and not (has_head and has_tail and added is none) { return :declined }
-
-  seam = if has_head { first + 1 } else { 0 }
-  last = if has_tail { @find(:bytes, end.bytes) } else { @size() }
-  count = seam + Int(added is not none) + @size() - last
-  proof range_takes_children(self, spot, seam, last, start, end)
-  if is_lowest and count > max_children { return @split_and_splice(start, end, added, size, spot) }
-  if not (if is_lowest { min_children } else { roomy }) <= count <= max_children {
-    return :declined
-  }
-
-  var node = @rebuilt(seam, last, start, end, added, size, spot)
-  if is_lowest {
-    node.make_lean(max(seam - 1, 0), min(seam + Int(added is not none) + 1, count), spot)
-    if node.size() < min_children { return :declined }
-    proof node_is_its_entries(node, spot)
-  } else {
-    node.mend(seam, spot)
-  }
-
-  self = node
-  :done
-}
-
-// The first `seam` children have the text before the range, and those from `last` on have the rest.
-inline fn Node.rebuilt(
-  self,
-  seam: Int,
-  last: Int,
-  start: Counts,
-  end: Counts,
-  added: Chunk?,
-  size: Counts,
-  spot: ProofOnly<Spot>,
-) -> Node {
-  spec count = seam + Int(added is not none) + @size() - last
-
-  proved require @can_splice(start, end, added, size, spot) and @surrounds(seam, last, start, end)
-  proved require count <= max_children
-    and (@is_lowest() or (added is none and seam > 0 and last < @size()))
-  claim result.is_at(spot.height) and result.size() == count
-  claim text_in(result.entries()) == @text_with(start, end, added, size)
-  claim if @is_lowest() {
-    are_lean_outside(result.entries(), spot, seam - 1, seam + Int(added is not none) + 1)
-  } else {
-    are_mendable(result.entries(), spot, seam)
-  }
-
-  claim never panics except ["deep recursion"]
-  claim terminates
-
-  proof {
-    node_is_counted(self, spot)
-    child_is_part(self, spot, 0)
-    child_is_part(self, spot, @size() - 1)
-  }
-
-  var node = @empty_sibling(room: seam + Int(added is not none) + @size() - last)
-  if seam > 0 { node.add_part(self, 0, seam - 1, Counts {}, start, spot) }
-  spec head = node.entries()
-  proof run_has_edge(head, @spot_of_part(Counts {}, start, spot), Spot { ..spot, is_last: true })
-  prove text_in(head) == @text()[..start.bytes] and node.total().bytes == start.bytes
-
-  if added is some(chunk) { node.add(:back, size, :chunk(chunk)) }
-  spec left = node.entries()
-  proof if added is some(chunk) { text_grows(left, 0, seam) }
-
-  prove text_in(left) == @text()[..start.bytes] + chunk_text(added, size)
-
-  if last < @size() { node.add_part(self, last, @size() - 1, end, @counts(), spot) }
-  spec tail = node.entries()[left.size..]
-  proof {
-    run_has_edge(tail, @spot_of_part(end, @total(), spot), Spot { ..spot, is_first: true })
-    prove text_in(tail) == @text()[end.bytes..] and node.entries() == left + tail
-    text_splits(node.entries(), left.size)
-    if @is_lowest() {
-      chunks_are_joined(head, left[seam..], tail, spot)
-    } else {
-      seam_is_between(left, tail, spot)
-    }
-  }
-
-  node
-}
-
-// A range that overflows a node of chunks takes in at most two of them, so it fits in one half.
-fn Node.split_and_splice(
-  edit self,
-  start: Counts,
-  end: Counts,
-  added: Chunk?,
-  size: Counts,
-  spot: ProofOnly<Spot>,
-) -> Spliced {
-  spec height = spot.height
-
-  proved require @can_splice(start, end, added, size, spot)
-  proved require @is_lowest() and @size() >= max_children - 1 and @keeps_children(start, end)
-  decreases (height, @size(), 0)
-  claim @is_spliced(old self, result, (old self).text_with(start, end, added, size), spot)
-  claim never panics except ["deep recursion"]
-  claim terminates
-
-  middle = max_children / 2
-  kept = if start.bytes < @before(middle).bytes < end.bytes { middle + 1 } else { middle }
-  var half = @empty_sibling()
-  divide(edit self, edit half, kept)
-  proof {
-    node_is_its_entries(old self, spot)
-    prove @entries() + half.entries() == (old self).entries()
-    halves_are_sound(self, half, spot)
-    range_is_in_half(self, half, spot, start, end, chunk_text(added, size))
-  }
-
-  offset = @counts()
-  outcome = if end.bytes <= offset.bytes {
-    @splice(start, end, added, size, proof_only(spot.left()))
-  } else {
-    half.splice(start.minus(offset), end.minus(offset), added, size, proof_only(spot.right()))
-  }
-
-  if outcome is not :done { panic("half of a node has room for a splice") }
-  :split(Frozen.of(half))
-}
-
-fn Node.insert_or_split(
-  edit self,
-  index: Int,
-  take node: Frozen<Node>,
-  spot: ProofOnly<Spot>,
-) -> Spliced {
-  spec all = (old self).entries()[..index] + [(old node).as_entry()] + (old self).entries()[index..]
-
-  proved require 0 < index <= @size() and @can_grow_to(all, node, spot)
-  claim result is not :declined and @has_grown(result.half(), :back, text_in(all), spot)
-  claim never panics
-  claim terminates
-
-  if @size() < max_children {
-    @insert(index, node.counts(), :node(node))
-    proof node_is_its_entries(self, spot)
-    return :done
-  }
-
-  middle = max_children / 2
-  var half = @empty_sibling()
-  divide(edit self, edit half, middle)
-  if index <= middle {
-    @insert(index, node.counts(), :node(node))
-  } else {
-    half.insert(index - middle, node.counts(), :node(node))
-  }
-
-  prove @entries() + half.entries() == all
-  proof halves_are_sound(self, half, spot)
-  :split(Frozen.of(half))
 }
 
 // Adds a subtree at one side of the node that's `depth` levels down on that edge. If this node has
@@ -1214,61 +952,4 @@ spec fn Node.can_grow_to(self, all: [Entry], added: Node, spot: Spot) -> Bool {
     and are_sound(all, spot)
     and added.is_ordered()
     and @total().bytes + added.total().bytes <= Int.max_value()
-}
-
-pub spec fn chunk_text(chunk: Chunk?, size: Counts) -> [u8] {
-  if chunk is some(given) { given.bytes(size.bytes) } else { [] }
-}
-
-pub spec fn Node.text_with(self, start: Counts, end: Counts, added: Chunk?, size: Counts) -> [u8] {
-  spliced(@text(), start.bytes, end.bytes, chunk_text(added, size))
-}
-
-pub spec fn Node.can_splice(
-  self,
-  start: Counts,
-  end: Counts,
-  added: Chunk?,
-  size: Counts,
-  spot: Spot,
-) -> Bool {
-  @is_sound(spot)
-    and is_span(start, end, @text())
-    and (if added is some(chunk) { chunk.has_counts(size) } else { true })
-    and @text_with(start, end, added, size).size <= Int.max_value()
-}
-
-pub spec fn Spliced.half(self) -> Frozen<Node>? {
-  if self is :split(half) { half } else { none }
-}
-
-pub spec fn Node.is_spliced(self, was: Node, outcome: Spliced, text: [u8], spot: Spot) -> Bool {
-  if outcome is :declined {
-    identical(self, was)
-  } else {
-    @has_grown(outcome.half(), :back, text, spot)
-  }
-}
-
-// Whether each child has some text outside the range.
-pub spec fn Node.keeps_children(self, start: Counts, end: Counts) -> Bool {
-  every k in 0..@size() {
-    @start(k).bytes < start.bytes or end.bytes < @start(k + 1).bytes
-  }
-}
-
-// Whether a splice is sure to leave this node with neither too few chunks nor too many.
-pub spec fn Node.has_room_for(self, start: Counts, end: Counts) -> Bool {
-  @is_lowest() and roomy <= @size() <= max_children - 2 and @keeps_children(start, end)
-}
-
-spec fn Node.has_byte_in(self, index: Int, byte: Int) -> Bool {
-  0 <= index < @size() and @start(index).bytes <= byte < @start(index + 1).bytes
-}
-
-// Whether just the first `seam` children have text before a range, and those from `last` on after
-// it.
-spec fn Node.surrounds(self, seam: Int, last: Int, start: Counts, end: Counts) -> Bool {
-  (if start.bytes == 0 { seam == 0 } else { @has_byte_in(seam - 1, start.bytes - 1) })
-    and (if end.bytes == @total().bytes { last == @size() } else { @has_byte_in(last, end.bytes) })
 }
