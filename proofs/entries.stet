@@ -144,15 +144,6 @@ proof fn halves_are_sound(left: Node, right: Node, spot: Spot) {
   node_is_its_entries(left, spot.left())
 }
 
-// Whether the entries are sound, apart from those in a range.
-spec fn are_sound_outside(entries: [Entry], spot: Spot, from: Int, to: Int) -> Bool {
-  opaque
-
-  spot.height > 0 and every k in 0..entries.size {
-    from <= k < to or entries[k].is_sound(spot.child(k, entries.size))
-  }
-}
-
 proof fn run_is_replaced(was: [Entry], spot: Spot, from: Int, to: Int, added: [Entry]) {
   spec now = was[..from] + added + was[to..]
 

@@ -1,55 +1,5 @@
-// Lemmas about mending the seam where two edges meet, and the terms that its helpers' claims use.
+// Lemmas about mending the seam where two edges meet.
 part of node
-
-// The children of the child at `index`, and then those of the next.
-spec fn Node.pair(self, index: Int) -> [Entry] {
-  @child(index).entries() + @child(index + 1).entries()
-}
-
-// The spot that those two children share.
-spec fn Spot.pair(self, index: Int, size: Int) -> Spot { @child(index, size - 1) }
-
-// Whether the node would be sound if the child at `index` and the next were.
-spec fn Node.is_sound_around(self, index: Int, spot: Spot) -> Bool {
-  (left, right) = (@child(index), @child(index + 1))
-  @is_at(spot.height)
-    and 0 <= index < @size() - 1
-    and are_sound_outside(@entries(), spot, index, index + 2)
-    and are_siblings(left, right)
-    and left.is_at(spot.height - 1)
-    and @start(index + 1).is_sum(@start(index), left.total())
-    and @start(index + 2).is_sum(@start(index + 1), right.total())
-}
-
-// Whether two neighbors' children would be sound if the seam among them were mended.
-spec fn share_seam(left: Node, right: Node, seam: Int, spot: Spot) -> Bool {
-  are_siblings(left, right)
-    and left.is_at(spot.height)
-    and 0 < seam < left.size() + right.size()
-    and are_mendable(left.entries() + right.entries(), spot, seam)
-}
-
-spec fn Node.has_seam_in_pair(self, index: Int, seam: Int, spot: Spot) -> Bool {
-  @is_sound_around(index, spot)
-    and share_seam(@child(index), @child(index + 1), seam, spot.pair(index, @size()))
-}
-
-// Whether dividing `both` children at `kept` leaves the seam in a roomy node, and the other node
-// full enough. Two full nodes are mended in another way.
-spec fn can_share(both: Int, kept: Int, seam: Int) -> Bool {
-  if both == 2 * max_children { return seam == max_children }
-  min_children <= kept <= max_children
-    and min_children <= both - kept <= max_children
-    and ((seam < kept and kept >= roomy) or (seam > kept and both - kept >= roomy))
-}
-
-// Whether the node has the text that it had, and its children are now sound.
-spec fn Node.is_mended(self, was: Node, spot: Spot) -> Bool {
-  @is_at(spot.height)
-    and are_sound(@entries(), spot)
-    and @text() == was.text()
-    and @total() == was.total()
-}
 
 // Whether the node has `added` in place of the child that was at `index` and the next.
 spec fn Node.replaces_pair(self, was: Node, index: Int, added: [Entry]) -> Bool {
