@@ -1,35 +1,6 @@
 // Lemmas about making a node's chunks lean, and about the memory that it then takes.
 part of node
 
-// Whether these chunks would be sound as a node's children, if those in a range were lean.
-spec fn are_lean_outside(entries: [Entry], spot: Spot, from: Int, to: Int) -> Bool {
-  opaque
-
-  spot.height == 1 and every k in 0..entries.size {
-    entries[k].is_chunk(not (from <= k < to or spot.child(k, entries.size).is_edge()))
-  }
-}
-
-spec fn Entry.is_chunk(self, must_be_lean: Bool) -> Bool {
-  @child is :chunk(chunk)
-    and chunk.has_counts(@size)
-    and (not must_be_lean or chunk.is_lean(@size.bytes))
-}
-
-spec fn Node.has_chunk_pair(self, index: Int) -> Bool {
-  @is_at(1)
-    and 0 <= index < @size() - 1
-    and @entry(index).is_chunk(false)
-    and @entry(index + 1).is_chunk(false)
-}
-
-// Whether the text of two chunks is now in the added ones, and those are lean if they can be.
-spec fn Node.recuts_pair(self, was: Node, index: Int, added: [Entry]) -> Bool {
-  @replaces_pair(was, index, added)
-    and text_in(added) == was.entry(index).text() + was.entry(index + 1).text()
-    and every k in 0..added.size { added[k].is_chunk(added[k].size.bytes >= min_lean) }
-}
-
 proof fn seam_is_in_chunks(entries: [Entry], spot: Spot, seam: Int) {
   require are_mendable(entries, spot, seam), spot.height == 1
   claim are_lean_outside(entries, spot, seam - 1, seam + 1)
