@@ -1,15 +1,6 @@
 // Lemmas about mending the seam where two edges meet.
 part of node
 
-// Whether the node has `added` in place of the child that was at `index` and the next.
-spec fn Node.replaces_pair(self, was: Node, index: Int, added: [Entry]) -> Bool {
-  @is_ordered()
-    and @is_lowest() == was.is_lowest()
-    and @total() == was.total()
-    and 0 <= index < was.size() - 1
-    and @entries() == was.entries()[..index] + added + was.entries()[index + 2..]
-}
-
 proof fn edges_meet(node: Node, spot: Spot, side: Side, added: Entry) {
   spec all = side.add(node.entries(), [added])
 
