@@ -27,12 +27,14 @@ pub simd fn Node.splice(
 
   proof node_is_counted(self, spot)
   first = @find(:bytes, max(0, start.bytes - 1))
-  if @children is :nodes(_) and end.bytes <= @before(first + 1).bytes {
+  if @children is :chunks(_) { return @splice_chunks(first, start, end, added, size, spot) }
+  if end.bytes <= @before(first + 1).bytes {
     outcome = @splice_in_child(first, start, end, added, size, spot)
     if outcome is not :declined { return outcome }
   }
 
-  @splice_here(first, start, end, added, size, spot)
+  // A chunk can't go between two nodes.
+  if added is none { @delete_among_nodes(first, start, end, spot) } else { :declined }
 }
 
 inline fn Node.splice_in_child(
@@ -84,8 +86,8 @@ inline fn Node.splice_in_child(
   @insert_or_split(index + 1, half, spot)
 }
 
-// Makes a new node of what's on either side of the range. The child `first` has the byte before it.
-inline fn Node.splice_here(
+// Splices in a node of chunks. The child `first` has the byte before the range.
+inline fn Node.splice_chunks(
   edit self,
   first: Int,
   start: Counts,
@@ -96,8 +98,8 @@ inline fn Node.splice_here(
 ) -> Spliced {
   spec height = spot.height
 
-  proved require @can_splice(start, end, added, size, spot)
-    and @has_byte_in(first, max(0, start.bytes - 1))
+  proved require @can_splice(start, end, added, size, spot) and @is_lowest()
+  proved require @has_byte_in(first, max(0, start.bytes - 1))
   decreases (height, @size(), 1)
   claim @is_spliced(old self, result, (old self).text_with(start, end, added, size), spot)
   claim if (old self).has_room_for(start, end) { result is :done }
@@ -105,91 +107,123 @@ inline fn Node.splice_here(
   claim terminates
 
   proof node_is_counted(self, spot)
-  is_lowest = @children is :chunks(_)
-  (has_head, has_tail) = (start.bytes > 0, end.bytes < @counts().bytes)
-  if not is_lowest and not (has_head and has_tail and added is none) { return :declined }
-
-  seam = if has_head { first + 1 } else { 0 }
-  last = if has_tail { @find(:bytes, end.bytes) } else { @size() }
-  count = seam + Int(added is not none) + @size() - last
+  seam = if start.bytes > 0 { first + 1 } else { 0 }
+  last = if end.bytes < @counts().bytes { @find(:bytes, end.bytes) } else { @size() }
+  tail_at = if added is none { seam } else { seam + 1 }
+  count = tail_at + @size() - last
   proof range_takes_children(self, spot, seam, last, start, end)
-  if is_lowest and count > max_children { return @split_and_splice(start, end, added, size, spot) }
-  if not (if is_lowest { min_children } else { roomy }) <= count <= max_children {
-    return :declined
-  }
 
-  var node = @rebuilt(seam, last, start, end, added, size, spot)
-  if is_lowest {
-    node.make_lean(max(seam - 1, 0), min(seam + Int(added is not none) + 1, count), spot)
-    if node.size() < min_children { return :declined }
-    proof node_is_its_entries(node, spot)
-  } else {
-    node.mend(seam, spot)
-  }
+  // allow(deep-input): a node is only split once, since each half has room for the splice.
+  if count > max_children { return @split_and_splice(start, end, added, size, spot) }
+  if count < min_children { return :declined }
 
+  var node = @head(seam, start, count, spot)
+  spec head = node.entries()
+  if added is some(chunk) { node.add(:back, size, :chunk(chunk)) }
+  spec left = node.entries()
+  proof if added is some(chunk) { text_grows(left, 0, seam) }
+
+  prove text_in(left) == @text()[..start.bytes] + chunk_text(added, size)
+  node.add_tail(self, last, end, spot)
+  proof chunks_are_joined(head, left[seam..], node.entries()[tail_at..], spot)
+
+  // Only the added chunk and those that were cut may not be lean.
+  node.make_lean(max(seam - 1, 0), min(tail_at + 1, count), spot)
+  if node.size() < min_children { return :declined }
+  proof node_is_its_entries(node, spot)
   self = node
   :done
 }
 
-// The first `seam` children have the text before the range, and those from `last` on have the rest.
-inline fn Node.rebuilt(
-  self,
-  seam: Int,
-  last: Int,
+// Deletes a range that no one child node could. The child `first` has the byte before it.
+inline fn Node.delete_among_nodes(
+  edit self,
+  first: Int,
   start: Counts,
   end: Counts,
-  added: Chunk?,
-  size: Counts,
   spot: ProofOnly<Spot>,
-) -> Node {
-  spec count = seam + Int(added is not none) + @size() - last
+) -> Spliced {
+  proved require @is_sound(spot) and not @is_lowest() and is_span(start, end, @text())
+  proved require @has_byte_in(first, max(0, start.bytes - 1))
+  claim @is_spliced(old self, result, spliced((old self).text(), start.bytes, end.bytes, []), spot)
+  claim never panics except ["deep recursion"]
+  claim terminates
 
-  proved require @can_splice(start, end, added, size, spot) and @surrounds(seam, last, start, end)
-  proved require count <= max_children
-    and (@is_lowest() or (added is none and seam > 0 and last < @size()))
-  claim result.is_at(spot.height) and result.size() == count
-  claim text_in(result.entries()) == @text_with(start, end, added, size)
-  claim if @is_lowest() {
-    are_lean_outside(result.entries(), spot, seam - 1, seam + Int(added is not none) + 1)
-  } else {
-    are_mendable(result.entries(), spot, seam)
-  }
+  proof node_is_counted(self, spot)
+  if start.bytes == 0 or end.bytes >= @counts().bytes { return :declined }
+  (seam, last) = (first + 1, @find(:bytes, end.bytes))
+  count = seam + @size() - last
+  if not roomy <= count <= max_children { return :declined }
 
+  var node = @head(seam, start, count, spot)
+  spec head = node.entries()
+  node.add_tail(self, last, end, spot)
+  proof seam_is_between(head, node.entries()[seam..], spot)
+  node.mend(seam, spot)
+  self = node
+  :done
+}
+
+// Returns a node of the text before `start`, which is in the first `seam` children. It has room for
+// `room` children in all.
+inline fn Node.head(self, seam: Int, start: Counts, room: Int, spot: ProofOnly<Spot>) -> Node {
+  proved require @is_sound(spot) and is_position(start, @text()) and @has_head_in(seam, start)
+  proved require 0 <= room <= max_children
+  claim result.is_at(spot.height) and result.size() == seam and result.total().bytes == start.bytes
+  claim text_in(result.entries()) == @text()[..start.bytes]
+  claim are_sound(result.entries(), Spot { ..spot, is_last: true })
   claim never panics except ["deep recursion"]
   claim terminates
 
   proof {
     node_is_counted(self, spot)
     child_is_part(self, spot, 0)
-    child_is_part(self, spot, @size() - 1)
   }
 
-  var node = @empty_sibling(room: seam + Int(added is not none) + @size() - last)
+  var node = @empty_sibling(room)
   if seam > 0 { node.add_part(self, 0, seam - 1, Counts {}, start, spot) }
-  spec head = node.entries()
-  proof run_has_edge(head, @spot_of_part(Counts {}, start, spot), Spot { ..spot, is_last: true })
-  prove text_in(head) == @text()[..start.bytes] and node.total().bytes == start.bytes
-
-  if added is some(chunk) { node.add(:back, size, :chunk(chunk)) }
-  spec left = node.entries()
-  proof if added is some(chunk) { text_grows(left, 0, seam) }
-
-  prove text_in(left) == @text()[..start.bytes] + chunk_text(added, size)
-
-  if last < @size() { node.add_part(self, last, @size() - 1, end, @counts(), spot) }
-  spec tail = node.entries()[left.size..]
-  proof {
-    run_has_edge(tail, @spot_of_part(end, @total(), spot), Spot { ..spot, is_first: true })
-    prove text_in(tail) == @text()[end.bytes..] and node.entries() == left + tail
-    text_splits(node.entries(), left.size)
-    if @is_lowest() {
-      chunks_are_joined(head, left[seam..], tail, spot)
-    } else {
-      seam_is_between(left, tail, spot)
-    }
-  }
+  proof run_has_edge(node.entries(), @spot_of_part(Counts {}, start, spot), Spot {
+    ..spot,
+    is_last: true,
+  })
 
   node
+}
+
+// Adds the text of `source` after `end`, which is in its children from `last` on.
+inline fn Node.add_tail(edit self, source: Node, last: Int, end: Counts, spot: ProofOnly<Spot>) {
+  spec kept = (old self).size()
+
+  proved require source.is_sound(spot) and is_position(end, source.text())
+  proved require source.has_tail_in(last, end)
+  proved require @is_at(spot.height) and kept + source.size() - last <= max_children
+  proved require @total().bytes + source.text().size - end.bytes <= Int.max_value()
+  claim @is_at(spot.height) and @size() == kept + source.size() - last
+  claim @entries() == (old self).entries() + @entries()[kept..]
+  claim text_in(@entries()) == text_in((old self).entries()) + source.text()[end.bytes..]
+  claim are_sound(@entries()[kept..], Spot { ..spot, is_first: true })
+  claim never panics except ["deep recursion"]
+  claim terminates
+
+  proof {
+    node_is_counted(source, spot)
+    child_is_part(source, spot, source.size() - 1)
+  }
+
+  if last < source.size() {
+    @add_part(source, last, source.size() - 1, end, source.counts(), spot)
+  }
+
+  spec tail = @entries()[kept..]
+  proof {
+    run_has_edge(tail, source.spot_of_part(end, source.total(), spot), Spot {
+      ..spot,
+      is_first: true,
+    })
+
+    prove text_in(tail) == source.text()[end.bytes..]
+    text_splits(@entries(), kept)
+  }
 }
 
 // A range that overflows a node of chunks takes in at most two of them, so it fits in one half.
@@ -317,9 +351,12 @@ spec fn Node.has_byte_in(self, index: Int, byte: Int) -> Bool {
   0 <= index < @size() and @start(index).bytes <= byte < @start(index + 1).bytes
 }
 
-// Whether just the first `seam` children have text before a range, and those from `last` on after
-// it.
-spec fn Node.surrounds(self, seam: Int, last: Int, start: Counts, end: Counts) -> Bool {
-  (if start.bytes == 0 { seam == 0 } else { @has_byte_in(seam - 1, start.bytes - 1) })
-    and (if end.bytes == @total().bytes { last == @size() } else { @has_byte_in(last, end.bytes) })
+// Whether just the first `seam` children have text before a position.
+spec fn Node.has_head_in(self, seam: Int, start: Counts) -> Bool {
+  if start.bytes == 0 { seam == 0 } else { @has_byte_in(seam - 1, start.bytes - 1) }
+}
+
+// Whether just the children from `last` on have text after a position.
+spec fn Node.has_tail_in(self, last: Int, end: Counts) -> Bool {
+  if end.bytes == @total().bytes { last == @size() } else { @has_byte_in(last, end.bytes) }
 }

@@ -124,9 +124,8 @@ proof fn range_takes_children(
   start: Counts,
   end: Counts,
 ) {
-  require node.is_sound(spot),
-    is_span(start, end, node.text()),
-    node.surrounds(seam, last, start, end)
+  require node.is_sound(spot), is_span(start, end, node.text())
+  require node.has_head_in(seam, start), node.has_tail_in(last, end)
   claim seam <= last + 1 and node.keeps_children(start, end) == (last <= seam)
 
   unfold node.starts.is_ordered(node.size())
