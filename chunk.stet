@@ -14,6 +14,7 @@ import ./counts {
   is_line_position, is_position, is_span, line_is_between, line_of, mask_counts, position_in_part,
   span_is_part,
 }
+import ./footprint { allocated, block_header, guide_memory, max_bloat, min_lean, share_of_nodes }
 
 // The most bytes in a block. Every offset inside one fits in a u16.
 pub const max_block = 65_536
@@ -50,27 +51,13 @@ data Offsets { bytes: u16 = 0, chars: u16 = 0, breaks: u16 = 0 }
 // A chunk doesn't know where it ends. The tree keeps its counts, and passes them in as `size`.
 pub type Chunk { block: Frozen<Block>, start: Offsets = Offsets {} }
 
-// The memory of a block's own fields, and that of a guide.
-const block_header = 80
-const guide_memory = 80
-
-// The most memory that the allocator takes for this many bytes. It rounds small sizes up.
-inline fn allocated(size: Int) -> Int { size + min(size, 1024) / 4 + 16 }
-
 // The memory that the chunk keeps alive, which is all of its block.
 pub inline fn Chunk.memory(self) -> Int {
   list = if @block.guide is none { 0 } else { guide_memory + allocated(4 * @block.breaks.size) }
   block_header + allocated(@block.text.size) + list
 }
 
-// A lean chunk takes at most this much memory for each byte of its text, counting its share of the
-// tree's nodes.
-pub const max_bloat = 9
-pub const share_of_nodes = 176
-
-// A shorter chunk isn't lean, even in a block of its own.
-pub const min_lean = 36
-
+// Whether the chunk has enough text for the memory that it costs.
 pub inline fn Chunk.is_lean(self, size: Int) -> Bool {
   size >= min_lean and (@memory() + share_of_nodes).ceil_div(max_bloat) <= size
 }

@@ -141,20 +141,21 @@ pub simd fn find_break(text: [u8], n: Int) -> Int {
   find_nth(text, n, is_break)
 }
 
-const block_size = 32
+// How many bytes are counted at once, which is a vector of them.
+const group_size = 32
 
 inline fn find_nth(text: [u8], n: Int, matches: fn(u8) -> Bool) -> Int {
   proved require n >= 0
 
-  // Counting is vectorized, so it's quicker to pass over whole blocks first.
+  // Counting is vectorized, so it's quicker to pass over whole groups first.
   var start = 0, to_pass = n
-  while start + block_size <= text.size {
+  while start + group_size <= text.size {
     invariant 0 <= start <= text.size and 0 <= to_pass == n - text[..start].count(matches)
 
-    in_block = text[start..start + block_size].count(matches)
-    if in_block > to_pass { break }
-    to_pass -= in_block
-    start += block_size
+    in_group = text[start..start + group_size].count(matches)
+    if in_group > to_pass { break }
+    to_pass -= in_group
+    start += group_size
   }
 
   for at in start..text.size {

@@ -1,7 +1,8 @@
 // What the tests share: sample texts and ropes, and checks of a rope's text and shape.
 import random
-import ./chunk { Chunk, max_block, max_fused, max_scan, min_lean }
+import ./chunk { Chunk, max_block, max_fused, max_scan }
 import ./counts { Counts }
+import ./footprint { min_lean }
 import ./node { Node, Side }
 import ./starts { max_children }
 import ./textrope { Rope }

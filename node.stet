@@ -15,19 +15,14 @@ part nodes/cuts, nodes/splices, nodes/joins, nodes/seams, nodes/lean, nodes/term
 part proofs/cuts, proofs/entries, proofs/growth, proofs/lean, proofs/seams
 
 import ./chunk {
-  Chunk, block_is_small, even_out, joined, max_bloat, max_block_memory, max_fused, min_lean,
-  share_of_nodes, span_is_chunk,
+  Chunk, block_is_small, even_out, joined, max_block_memory, max_fused, span_is_chunk,
 }
 import ./counts {
   Counts, Unit, counts_add_up, has_part, is_position, is_span, positions_are_ordered, span_in_part,
   splice_in_part, spliced,
 }
-import ./starts { Starts, max_children }
-
-const min_children = 4
-
-// The memory of a node and of its list of children, when that's full.
-pub const node_memory = 528
+import ./footprint { max_bloat, min_lean, node_memory, share_of_nodes }
+import ./starts { Starts, max_children, min_children }
 
 pub type Node { starts: Starts, pub readonly children: Children }
 

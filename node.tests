@@ -1,3 +1,4 @@
+import sim
 import ./helpers { expect_sound_node }
 
 // Returns a node whose levels have these sizes from the top down, and adds its text to `text`. The
@@ -93,4 +94,10 @@ test "the thinnest and the fullest edges are mended" {
     [each(2, 16), each(1, 16)],
     each(Side.all),
   )
+}
+
+test "a full node takes no more memory than its estimate" {
+  var text = ""
+  node = build([0], [max_children], edit text)
+  expect 0 < sim.bytes_allocated(() => { _ = Frozen.of(copy node) }) <= node_memory
 }

@@ -6,6 +6,9 @@ import ./counts { Counts, Unit }
 // A search compares this many starts at once.
 pub const max_children = 16
 
+// A node has at least this many children, unless it's on one of the tree's edges.
+pub const min_children = 4
+
 // Each unit has an array of its own, so that a search compares all of them at once. The first of
 // each is 0, and what's past the whole node's counts is ignored.
 data Columns<N: Plain> {
