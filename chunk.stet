@@ -19,8 +19,8 @@ import ./footprint { allocated, block_header, guide_memory, max_bloat, min_lean,
 // The most bytes in a block. Every offset inside one fits in a u16.
 pub const max_block = 65_536
 
-// About the most bytes that a search has to read. Only a block of this size or less may leave out
-// the list if it has breaks, and no line in a block is more than a character longer.
+// About the most bytes that are read to find a position. Only a block of this size or less may
+// leave out the list if it has breaks, and no line in a block is more than a character longer.
 pub const max_scan = 2048
 
 // A block is ended by a stride that has no breaks, or so many that they aren't worth listing.

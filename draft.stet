@@ -16,6 +16,14 @@ import ./counts {
 }
 import ./tree { Tree, join }
 
+// The most bytes that a draft adds. They go into the tree as one block that doesn't list its
+// breaks, so this can't be more than `max_scan`.
+pub const max_added = max_scan
+
+// The most bytes of its tree that a draft removes. They aren't freed until it's settled, so the
+// bounds on a rope's height and memory allow for them. It needn't match `max_added`.
+pub const max_removed = 2048
+
 // The part of `tree` from `start` to `end` is being replaced. Many versions share one of these.
 // The `loose` bytes before `start` are short chunks, from earlier drafts of the same run of text.
 type Site { tree: Tree, start: Counts, end: Counts, loose: Int }
@@ -70,14 +78,14 @@ inline fn Draft.added_text(self, size: Int, more: Str = "") -> Text {
 
 // Whether an edit is small enough for a draft.
 pub fn is_small_edit(start: Counts, end: Counts, text: Str) -> Bool {
-  end.bytes - start.bytes <= max_scan and text.size <= max_scan
+  end.bytes - start.bytes <= max_removed and text.size <= max_added
 }
 
 pub fn Draft.new(take tree: Tree, start: Counts, end: Counts, text: Str, loose: Int = 0) -> Draft {
   spec edited = spliced((old tree).text(), start.bytes, end.bytes, text.bytes)
 
   proved require Site { tree, start, end, loose }.is_sound()
-  proved require text.size <= max_scan and edited.size <= Int.max_value()
+  proved require text.size <= max_added and edited.size <= Int.max_value()
   claim result.holds(edited)
   claim never panics
   claim terminates
@@ -119,16 +127,22 @@ inline fn start_of(text: [u8], end: Counts, whole: ProofOnly<List<u8>>) -> Count
   end.minus(Counts.of(text))
 }
 
-// Each edit copies the text so far, so short additions get a lower limit.
+// Each edit copies the draft's text so far, while settling it costs an edit of the tree. So an
+// edit may copy a little whatever its size, and more for each byte that it adds. A key then copies
+// under 300 bytes, and lines of 75 bytes or more fill the draft. These two only affect speed.
+const copied_per_edit = 256
+const copied_per_byte = 24
+
+// Whether a draft should take `added` more bytes after `kept` of its own.
 inline fn has_room(kept: Int, added: Int) -> Bool {
-  added == 0 or kept + added <= min(max_scan, 256 + 24 * added)
+  added == 0 or kept + added <= min(max_added, copied_per_edit + copied_per_byte * added)
 }
 
 // Whether `text` can be inserted at a byte position by `extended`.
 pub inline fn Draft.can_extend(self, at: Int, text: Str) -> Bool {
   proved require @is_sound()
   claim if result {
-    at == @at_cursor().bytes and @text().is_boundary(at) and @added().size + text.size <= max_scan
+    at == @at_cursor().bytes and @text().is_boundary(at) and @added().size + text.size <= max_added
   }
 
   claim never panics
@@ -141,7 +155,7 @@ pub inline fn Draft.extended(take self, text: Str) -> Draft {
   spec at = (old self).at_cursor()
   spec edited = spliced((old self).text(), at.bytes, at.bytes, text.bytes)
 
-  proved require @is_sound() and @added().size + text.size <= max_scan
+  proved require @is_sound() and @added().size + text.size <= max_added
   proved require @counts.bytes + text.size <= Int.max_value()
   claim result.holds(edited)
   claim never panics
@@ -231,7 +245,7 @@ pub fn Draft.replace(take self, start: Counts, end: Counts, text: Str) -> Draft 
   // The draft would have `kept` of its added bytes, and leave out `removed` of the tree's.
   kept = max(0, start.bytes - typed.site.start.bytes)
   removed = @in_tree(end).bytes - min(start.bytes, typed.site.start.bytes)
-  if removed > max_scan or not has_room(kept, text.size) { return @run_on(start, end, text) }
+  if removed > max_removed or not has_room(kept, text.size) { return @run_on(start, end, text) }
 
   cursor = start.plus(Counts.of(text))
   proof {
@@ -273,7 +287,7 @@ fn Draft.run_on(take self, start: Counts, end: Counts, text: Str) -> Draft {
   proof draft_has_parts(self)
   (site, cursor) = (@typed.site.value, @cursor())
   run = site.loose + @added_size()
-  if run + max_scan <= max_block {
+  if run + max_added <= max_block {
     return Draft.new(@settle(), start, end, text, loose: max(0, run - (cursor.bytes - start.bytes)))
   }
 
@@ -298,7 +312,7 @@ fn Draft.widened(self, start: Counts, end: Counts) -> Frozen<Site> {
   spec to = end.bytes - @at_cursor().bytes + was.end.bytes
 
   proved require @is_sound() and is_span(start, end, @text()) and end.bytes >= @at_cursor().bytes
-  proved require to - from <= max_scan
+  proved require to - from <= max_removed
   claim result.is_sound() and result.tree.text() == was.tree.text()
   claim result.start.bytes == from and result.end.bytes == to
   claim never panics
@@ -622,10 +636,10 @@ pub spec fn Draft.is_sound(self) -> Bool {
 
   claim if result { @counts.is_all(@text()) }
   claim if result {
-    @tree().is_sound() and @tree().counts.bytes <= @counts.bytes + max_scan
+    @tree().is_sound() and @tree().counts.bytes <= @counts.bytes + max_removed
   }
 
-  claim if result { @memory() <= @tree().memory() + max_scan + 1024 }
+  claim if result { @memory() <= @tree().memory() + max_added + 1024 }
 
   @keeps_rules()
 }
@@ -634,7 +648,7 @@ spec fn Draft.keeps_rules(self) -> Bool {
   @typed.site.is_sound()
     and @keys.size <= max_keys
     and (every k in 0..@keys.size { @keys.chars[k] != '\n' })
-    and @added().size <= max_scan
+    and @added().size <= max_added
     and @counts.is_all(@text())
     and is_position(@typed.end, @text())
     and @typed.end.bytes == @typed.site.start.bytes + @typed.text.size
@@ -646,7 +660,7 @@ pub spec fn Draft.holds(self, text: [u8]) -> Bool { @text() == text and @is_soun
 spec fn Site.is_sound(self) -> Bool {
   @tree.is_sound()
     and is_span(@start, @end, @tree.text())
-    and @end.bytes - @start.bytes <= max_scan
+    and @end.bytes - @start.bytes <= max_removed
     and 0 <= @loose <= max_block
     and @tree.text().is_boundary(@start.bytes - @loose)
 }

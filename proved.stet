@@ -1,5 +1,6 @@
 // Laws about several calls. This file is only here for its claims, and users can't import it.
 import ./counts { breaks_in, chars_in, chars_in_counts_chars, is_char_start, is_line_start }
+import ./draft { max_removed }
 import ./query { Query, replaced_from }
 import ./textrope { Options, Rope, can_search, is_range, max_bytes }
 import ./tree { height_is_logarithmic, tree_holds_little }
@@ -187,9 +188,17 @@ proof fn last_char_is_short(rope: Rope) {
 pub proof fn rope_is_low(rope: Rope) {
   spec height = rope.stored_tree().height()
 
-  claim if height >= 2 { 4.power(height - 2) <= rope.bytes().size + 2048 }
+  claim if height >= 2 { 4.power(height - 2) <= rope.bytes().size + max_removed }
 
   height_is_logarithmic(rope.stored_tree())
+}
+
+// The next two have the figures that README.md promises, and not the code's constants, so that a
+// change to a constant can't loosen them.
+
+// Deleted text leaves a rope's tree, apart from 2 KB.
+pub proof fn deleted_text_is_dropped(rope: Rope) {
+  claim rope.stored_tree().counts.bytes <= rope.bytes().size + 2 * 1024
 }
 
 // A rope holds at most ten times its text, plus 256 KB, however it was made.

@@ -3,9 +3,13 @@
 // A long part is shared with the old version. Short parts and added text are gathered into large
 // blocks, since a chunk for each would take several times the memory.
 
-import ./chunk { max_block, max_scan }
+import ./chunk { max_block }
 import ./reader { Reader }
 import ./textrope { Error, Rope, is_range, max_bytes }
+
+// A shorter part is always copied, since it isn't worth a slice, a join and a chunk of its own.
+// This trades time against memory, and no other limit depends on it.
+const min_shared = 2048
 
 // The text so far is `done` and then `gathered`. The last part that was shared ends at `shared_to`
 // in the old version. The shared parts may keep `wasted` more bytes of their blocks alive.
@@ -34,7 +38,7 @@ pub fn Rewrite.keep(edit self, edit source: Reader, start: Int, end: Int) fails 
   claim never panics except ["deep recursion"]
   claim terminates
 
-  if end - start >= max_scan {
+  if end - start >= min_shared {
     // What lies between two shared parts stays alive if it's in the block at either end, and so may
     // the old copy of an end that's copied. That mustn't come to more than the new text, as it
     // could where most of the old is being removed.

@@ -8,12 +8,12 @@
 
 pub module
 
-import ./chunk { max_block, max_scan }
+import ./chunk { max_block }
 import ./counts {
   Counts, breaks_in, chars_in, is_char_start, is_line_start, is_line_position, is_piece_around,
   is_position, line_of, others_are_ordered, start_of_line,
 }
-import ./draft { Draft, is_small_edit }
+import ./draft { Draft, is_small_edit, max_added, max_removed }
 import ./query { replaced_from, replaced_has_size, walk_starts_at_first }
 import ./reader { Reader }
 import ./rewrite { Rewrite }
@@ -31,7 +31,7 @@ pub type Rope { state: State }
   }
 
   // Deleted text doesn't pile up in a rope's tree, where it would cost memory and time.
-  claim @stored_tree().counts.bytes <= @bytes().size + 2048
+  claim @stored_tree().counts.bytes <= @bytes().size + max_removed
 
 // After a small edit, a rope is a draft, which has that edit beside the tree from before it.
 type State = settled(Tree) | drafted(Draft)
@@ -364,8 +364,8 @@ pub fn Rope.concat(take self, take other: Rope) -> Rope fails Error {
 
   check_room(@byte_count(), other.byte_count())
 
-  // A short text is appended as any other is, so that many of them don't make many small chunks.
-  if other.byte_count() <= max_scan and other.only_chunk() is some(text) {
+  // A text that fits in a draft is inserted, so that many of them don't make many small chunks.
+  if other.byte_count() <= max_added and other.only_chunk() is some(text) {
     return @insert(@byte_count(), text)
   }
 
