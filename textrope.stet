@@ -8,7 +8,6 @@
 
 pub module
 
-import ./chunk { max_block }
 import ./counts {
   Counts, breaks_in, chars_in, is_char_start, is_line_start, is_line_position, is_piece_around,
   is_position, line_of, others_are_ordered, start_of_line,
@@ -598,7 +597,7 @@ pub fn Rope.replace_all(
         + replaced_from(@bytes(), kept_from, _rest.remaining(), pattern.size, replacement.bytes)
     invariant count >= 0 and count + _rest.remaining().size == query.walk().size
     invariant _rest.query() == query.from(_rest.query().start) and source.rope.bytes() == @bytes()
-    invariant rewrite.shared_to <= kept_from <= _rest.query().start
+    invariant rewrite.shared_to() <= kept_from <= _rest.query().start
       and @bytes().is_boundary(kept_from)
     decreases _rest.remaining().size
 
@@ -651,15 +650,6 @@ internal fn Rope.chunk_around(self, byte: Int) -> (Int, Str) {
     :settled(tree) => tree.chunk_around(byte)
     :drafted(draft) => draft.chunk_around(byte)
   }
-}
-
-// Returns how many bytes would be copied out of their blocks, if text were joined at both ends.
-internal fn Rope.sparse_ends(self) -> Int {
-  claim 0 <= result <= 2 * max_block
-  claim never panics except ["deep recursion"]
-  claim terminates
-
-  (copy self).into_tree().sparse_ends()
 }
 
 inline fn Rope.before_byte(self, byte: Int) -> Counts {

@@ -363,22 +363,20 @@ pub simd fn Tree.chunk_around(self, byte: Int) -> (Int, Str) {
 }
 
 // Returns how many bytes would be copied out of their blocks, if text were joined at both ends.
-pub fn Tree.sparse_ends(self) -> Int {
+// Those are the first and the last chunk's, unless they're lean.
+pub fn Tree.copied_if_joined(self) -> Int {
   proved require @is_sound()
   claim 0 <= result <= 2 * max_block
   claim never panics
   claim terminates
 
   if @counts.bytes == 0 { return 0 }
-  first = @find(:bytes, 0, :position).sparse_bytes()
-  if @height() == 0 {
-    first
-  } else {
-    first + @find(:bytes, @counts.bytes - 1, :position).sparse_bytes()
-  }
+  first = @find(:bytes, 0, :position).size_unless_lean()
+  if @height() == 0 { return first }
+  first + @find(:bytes, @counts.bytes - 1, :position).size_unless_lean()
 }
 
-inline fn Place.sparse_bytes(self) -> Int {
+inline fn Place.size_unless_lean(self) -> Int {
   if @chunk.is_lean(@size.bytes) { 0 } else { @size.bytes }
 }
 
