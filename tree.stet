@@ -108,33 +108,40 @@ pub fn join(take left: Tree, take right: Tree) -> Tree {
   if right.counts.bytes == 0 { return left }
   if left.height() > right.height() { return left.with_shorter(:back, right) }
   if left.height() < right.height() { return right.with_shorter(:front, left) }
-  if left.counts.bytes <= max_fused - right.counts.bytes and left.height() == 0 {
-    text = joined(left.text_at(0), right.text_at(0))
-    proof counts_add_up(
-      left.counts,
-      left.text(),
-      right.counts,
-      right.text(),
-      left.counts.plus(right.counts),
-    )
-    return Tree { counts: left.counts.plus(right.counts), root: :chunk(Chunk.of_short(text)) }
-  }
+  if left.height() == 0 { return join_chunks(left, right) }
 
   proof height_is_logarithmic(left)
   (height, left_counts, right_counts) = (left.height(), left.counts, right.counts)
   spot: ProofOnly<Spot> = proof_only(Spot.root(height + 1))
   var parent = Node.of(left_counts, left.into_child())
   proof only_child_is_root(parent, height + 1)
-  if height == 0 {
-    // Both chunks stay on an edge, so neither has to be copied.
-    parent.add(:back, right_counts, right.into_child())
-    proof two_chunks_are_root(parent)
-  } else {
-    parent.add_and_mend(:back, right_counts, right.into_child(), spot)
-  }
-
+  parent.add_and_mend(:back, right_counts, right.into_child(), spot)
   if parent.children_fit_in_one() { return rooted(parent.merge_all(spot), height) }
   rooted(Frozen.of(parent), height + 1)
+}
+
+// Joins two trees of one chunk each. Both stay on an edge, so neither has to be made lean, and
+// they're only copied if they're too short to be worth a node.
+inline fn join_chunks(take left: Tree, take right: Tree) -> Tree {
+  proved require left.is_sound() and left.root is :chunk(_)
+  proved require right.is_sound() and right.root is :chunk(_)
+  claim result.holds(left.text() + right.text())
+  claim never panics
+
+  (left_size, right_size) = (left.counts, right.counts)
+  counts = left_size.plus(right_size)
+  proof counts_add_up(left_size, left.text(), right_size, right.text(), counts)
+  :chunk(first) = take left.root else panic("the tree is one chunk")
+  :chunk(second) = take right.root else panic("the tree is one chunk")
+  if counts.bytes <= max_fused {
+    text = joined(first.text(0, left_size.bytes), second.text(0, right_size.bytes))
+    return Tree { counts, root: :chunk(Chunk.of_short(text)) }
+  }
+
+  var parent = Node.of(left_size, :chunk(first))
+  parent.add(:back, right_size, :chunk(second))
+  proof two_chunks_are_root(parent)
+  Tree { counts, root: :branch(Branch { node: Frozen.of(parent), height: 1 }) }
 }
 
 fn Tree.with_shorter(take self, side: Side, take other: Tree) -> Tree {
