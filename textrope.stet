@@ -8,6 +8,9 @@
 
 pub module
 
+part rope/trim
+part proofs/textrope
+
 import ./counts {
   Counts, breaks_in, chars_in, is_char_start, is_line_start, is_line_position, is_piece_around,
   is_position, line_of, others_are_ordered, start_of_line,
@@ -96,6 +99,10 @@ pub Matches is Iterator {
     found
   }
 }
+
+// A search of a plain string, which the searches' claims compare a rope's with. A caller only needs
+// it for claims of its own.
+pub type Query = query.Query
 
 // Why a call was refused.
 pub type Error =
@@ -685,46 +692,6 @@ inline fn Rope.before_line(self, line: Int) -> Counts {
   }
 }
 
-// Returns the counts before the first line that starts at or after a byte and isn't empty. If
-// there's no such line, they're those before the first character there.
-fn Rope.cut_from(self, byte: Int) -> Counts {
-  proved require 0 <= byte <= @bytes().size
-  claim succeeds and is_position(result, @bytes()) and is_cut_for(@bytes(), byte, result.bytes)
-  claim never panics
-  claim terminates
-
-  first = @before_next_char(byte)
-  prove every at in byte..first.bytes { not starts_line(@bytes(), at) } by {
-    line_starts_char(self, at)
-  }
-
-  if first.breaks == @counts().breaks { return first }
-  its_line = @before_line(first.breaks)
-  proof others_are_ordered(@bytes(), first)
-  if its_line.bytes == first.bytes { return first }
-  next_line = @before_line(first.breaks + 1)
-  proof no_line_starts_between(@bytes(), its_line, next_line)
-  if next_line.bytes < @byte_count() { next_line } else { first }
-}
-
-// Returns the counts before a byte position, or after the character that it's inside.
-fn Rope.before_next_char(self, byte: Int) -> Counts {
-  proved require 0 <= byte <= @bytes().size
-  claim is_position(result, @bytes()) and result.bytes >= byte
-  claim every inside in byte..result.bytes { not @bytes().is_boundary(inside) }
-  claim never panics
-  claim terminates
-
-  var at = byte
-  loop {
-    invariant every inside in byte..at { not @bytes().is_boundary(inside) }
-    decreases @bytes().size - at
-
-    if @try_before_byte(at) is some(counts) { return counts }
-    at += 1
-  }
-}
-
 // Returns the counts before each end of a range of bytes.
 inline fn Rope.range(self, start: Int, end: Int) -> (Counts, Counts) {
   from = @before_byte(start)
@@ -760,7 +727,9 @@ fn check_growth(matches: Matches, range_size: Int, growth: Int, room: Int) {
   if most < range_size and (copy matches).get(most) is not none { fail Error.too_large }
 }
 
-// The plain string that a rope stands for. This is only for claims, and is never compiled.
+// The claims are written in terms of these definitions, which are never compiled.
+
+// The plain string that a rope stands for.
 pub spec fn Rope.bytes(self) -> [u8] {
   match @state {
     :settled(tree) => tree.text()
@@ -814,8 +783,6 @@ pub spec fn is_cut_for(text: [u8], excess: Int, cut: Int) -> Bool {
 // The text that a walk has yet to yield.
 pub spec fn Chunks.rest(self) -> [u8] { @rope.bytes()[@byte..] }
 
-pub type Query = query.Query
-
 pub spec fn can_search(text: [u8], pattern: [u8], start: Int, end: Int) -> Bool {
   is_range(text, start, end) and pattern.size > 0
 }
@@ -857,38 +824,4 @@ pub spec fn Error.is_for_edit(self, text: [u8], start: Int, end: Int) -> Bool {
 
 pub spec fn Error.is_for_search(self, text: [u8], start: Int, end: Int) -> Bool {
   if is_range(text, start, end) { self is :empty_pattern } else { @is_for_range(text, start, end) }
-}
-
-proof fn line_of_is_line(text: [u8], line: Int) {
-  spec start = start_of_line(text, line)
-  spec end = start_of_line(text, line + 1)
-
-  require 0 <= line <= breaks_in(text)
-
-  claim start <= end and is_line(text, line, start, end) and line_of(text, line) == text[start..end]
-}
-
-// A rope's text is valid UTF-8 up to any character, since each of its chunks is.
-internal proof fn rope_is_utf8(rope: Rope, end: Int) {
-  require rope.bytes().is_boundary(end)
-  decreases end
-  claim is_utf8(rope.bytes()[..end])
-
-  if end > 0 {
-    (start, chunk) = rope.chunk_around(end - 1)
-    rope_is_utf8(rope, start)
-    utf8_join(rope.bytes()[..start], chunk.bytes[..end - start])
-  }
-}
-
-// A line never starts inside a character.
-proof fn line_starts_char(rope: Rope, at: Int) {
-  claim if starts_line(rope.bytes(), at) { rope.bytes().is_boundary(at) }
-
-  rope_is_utf8(rope, rope.bytes().size)
-}
-
-proof fn no_line_starts_between(text: [u8], line: Counts, next: Counts) {
-  require is_line_position(line, text, line.breaks), is_line_position(next, text, line.breaks + 1)
-  claim every at in line.bytes + 1..next.bytes { not starts_line(text, at) }
 }
