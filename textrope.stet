@@ -5,10 +5,12 @@
 //
 // Positions count from 0. A character is a Unicode scalar value. A line break is an LF, so CR LF is
 // one break and a lone CR is none.
+//
+// This file has the public types and calls, and then the terms that their claims are written in.
 
 pub module
 
-part rope/trim
+part rope/state, rope/checks, rope/trim
 part proofs/textrope
 
 import ./counts {
@@ -34,9 +36,6 @@ pub type Rope { state: State }
 
   // Deleted text doesn't pile up in a rope's tree, where it would cost memory and time.
   claim @stored_tree().counts.bytes <= @bytes().size + max_removed
-
-// After a small edit, a rope is a draft, which has that edit beside the tree from before it.
-type State = settled(Tree) | drafted(Draft)
 
 // An iterator of Strs, which are borrowed from a rope.
 pub type Chunks { rope: read Rope, byte: Int }
@@ -618,115 +617,6 @@ pub fn Rope.replace_all(
   (rewrite.finish(), count)
 }
 
-internal fn Rope.into_tree(take self) -> Tree {
-  claim result.holds((old self).bytes())
-
-  match take @state {
-    :settled(tree) => tree
-    :drafted(draft) => draft.settle()
-  }
-}
-
-inline fn Rope.counts(self) -> Counts {
-  claim result.is_all(@bytes()) and result.bytes <= max_bytes
-
-  match @state {
-    :settled(tree) => tree.counts
-    :drafted(draft) => draft.counts
-  }
-}
-
-// Returns the whole text if it's in one piece, as a line usually is.
-inline fn Rope.only_chunk(self) -> Str? {
-  claim if result is some(text) { text.bytes == @bytes() }
-  claim never panics
-
-  :settled(tree) = @state else return none
-  :chunk(chunk) = tree.root else return none
-  chunk.text(0, tree.counts.bytes)
-}
-
-// Returns all of the chunk that has a byte, after the position at which it starts.
-internal fn Rope.chunk_around(self, byte: Int) -> (Int, Str) {
-  proved require 0 <= byte < @bytes().size
-  claim is_piece_around(result.1.bytes, result.0, @bytes(), byte)
-  claim never panics
-  claim terminates
-
-  match @state {
-    :settled(tree) => tree.chunk_around(byte)
-    :drafted(draft) => draft.chunk_around(byte)
-  }
-}
-
-inline fn Rope.before_byte(self, byte: Int) -> Counts {
-  claim succeeds == @bytes().is_boundary(byte)
-  claim if succeeds { result.bytes == byte and is_position(result, @bytes()) }
-  claim if fails error { error.is_for_byte(@bytes(), byte) }
-
-  check_position(byte, @byte_count())
-  @try_before_byte(byte) else fail Error.inside_char(byte)
-}
-
-// Returns none for a position that's inside a character.
-inline fn Rope.try_before_byte(self, byte: Int) -> Counts? {
-  match @state {
-    :settled(tree) => tree.before_byte(byte)
-    :drafted(draft) => draft.before_byte(byte)
-  }
-}
-
-inline fn Rope.before_char(self, char: Int) -> Counts {
-  check_position(char, @char_count())
-  match @state {
-    :settled(tree) => tree.before_char(char)
-    :drafted(draft) => draft.before_char(char)
-  }
-}
-
-inline fn Rope.before_line(self, line: Int) -> Counts {
-  check_position(line, @line_count() - 1)
-  match @state {
-    :settled(tree) => tree.before_line(line)
-    :drafted(draft) => draft.before_line(line)
-  }
-}
-
-// Returns the counts before each end of a range of bytes.
-inline fn Rope.range(self, start: Int, end: Int) -> (Counts, Counts) {
-  from = @before_byte(start)
-  to = if end == start { from } else { @before_byte(end) }
-  if end < start { fail Error.backwards(Backwards { start, end }) }
-  (from, to)
-}
-
-fn Rope.check_search(self, pattern: Str, start: Int, end: Int) {
-  _ = @range(start, end)
-  if pattern.is_empty() { fail Error.empty_pattern }
-}
-
-fn check_position(position: Int, last: Int) {
-  if position < 0 or position > last { fail Error.out_of_range(OutOfRange { position, last }) }
-}
-
-fn check_room(kept: Int, added: Int) {
-  if added > max_bytes - kept { fail Error.too_large }
-}
-
-// Refuses matches that would add more than `room` bytes, at `growth` each. This comes first, since
-// building such a result could run out of memory long before it was too large.
-fn check_growth(matches: Matches, range_size: Int, growth: Int, room: Int) {
-  proved require room >= 0 and matches.remaining().size <= range_size
-  claim fails == (matches.remaining().size * growth > room)
-  claim if fails { fails Error.too_large }
-  claim never panics
-  claim terminates
-
-  if growth <= 0 { return }
-  most = room / growth
-  if most < range_size and (copy matches).get(most) is not none { fail Error.too_large }
-}
-
 // The claims are written in terms of these definitions, which are never compiled.
 
 // The plain string that a rope stands for.
@@ -734,22 +624,6 @@ pub spec fn Rope.bytes(self) -> [u8] {
   match @state {
     :settled(tree) => tree.text()
     :drafted(draft) => draft.text()
-  }
-}
-
-// The tree that a rope keeps alive, and that its calls search.
-internal spec fn Rope.stored_tree(self) -> Tree {
-  match @state {
-    :settled(tree) => tree
-    :drafted(draft) => draft.tree()
-  }
-}
-
-// The most memory that a rope keeps alive.
-internal spec fn Rope.memory(self) -> Int {
-  match @state {
-    :settled(tree) => tree.memory()
-    :drafted(draft) => draft.memory()
   }
 }
 
