@@ -1,4 +1,7 @@
 // Laws about several calls. This file is only here for its claims, and users can't import it.
+
+part proofs/laws
+
 import ./counts { breaks_in, chars_in, chars_in_counts_chars, is_char_start, is_line_start }
 import ./draft { max_removed }
 import ./query { Query, replaced_from }
@@ -82,21 +85,6 @@ pub fn same_text_is_put_back(rope: Rope, pattern: Str, start: Int, end: Int) -> 
   rope.replace_all(pattern, pattern, start, end).0 == rope
 }
 
-proof fn same_bytes_are_put_back(query: Query, from: Int) {
-  require 0 <= from <= query.start, from <= query.text.size, not query.options.ignore_case
-  decreases max(0, query.end - query.start)
-  claim replaced_from(query.text, from, query.walk(), query.pattern.size, query.pattern)
-    == query.text[from..]
-
-  if query.start >= query.end { return }
-  if query.has_match_at(query.start) {
-    rest = query.from(query.start + query.pattern.size)
-    same_bytes_are_put_back(rest, rest.start)
-  } else {
-    same_bytes_are_put_back(query.from(query.start + 1), from)
-  }
-}
-
 // Replacing in a selection never changes the text before it or after it.
 pub fn only_the_range_is_changed(
   rope: Rope,
@@ -120,27 +108,6 @@ pub fn only_the_range_is_changed(
   }
 
   rope.replace_all(pattern, replacement, start, end, options).0
-}
-
-proof fn sides_are_kept(query: Query, from: Int, replacement: [u8]) {
-  spec text = query.text
-  spec edited = replaced_from(text, from, query.walk(), query.pattern.size, replacement)
-  spec after = edited.size - (text.size - query.end)
-
-  require 0 <= from <= query.start <= query.end <= text.size
-  decreases query.end - query.start
-
-  claim query.start - from <= after
-    and edited[..query.start - from] == text[from..query.start]
-    and edited[after..] == text[query.end..]
-
-  if query.start == query.end { return }
-  if query.has_match_at(query.start) {
-    rest = query.from(query.start + query.pattern.size)
-    sides_are_kept(rest, rest.start, replacement)
-  } else {
-    sides_are_kept(query.from(query.start + 1), from, replacement)
-  }
 }
 
 // What's left of a log is its end, unchanged, and is never over the limit.
@@ -170,18 +137,6 @@ pub fn viewer_is_not_blank(log: Rope, limit: Int) -> Bool {
 
   proof if log.bytes().size > 0 { last_char_is_short(log) }
   not log.keep_newest(limit).is_empty()
-}
-
-proof fn last_char_is_short(rope: Rope) {
-  spec size = rope.bytes().size
-
-  require size > 0
-
-  claim any at in size - 4..size { rope.bytes().is_boundary(at) }
-
-  (start, chunk) = rope.chunk_around(size - 1)
-  last = chunk.first_bytes(chunk.size - 1).size
-  prove chunk.size - 4 <= last and rope.bytes().is_boundary(start + last)
 }
 
 // The height of a rope's tree is logarithmic in the rope's own size, whatever it used to hold.
