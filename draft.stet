@@ -11,10 +11,10 @@ import ./chunk { max_block, max_scan }
 import ./counts {
   Counts, agree_up_to, breaks_in, chars_in, edit_keeps_sides, find_break, find_char, has_part,
   is_byte_position, is_line_position, is_piece, is_piece_around, is_position, is_span, line_in_head,
-  line_in_tail, line_is_between, line_of, others_are_ordered, position_in_part, position_in_tail,
-  share_head, share_tail, span_in_part, span_is_part, spliced,
+  line_in_tail, line_is_between_its_ends, line_of, others_are_ordered, position_in_part,
+  position_in_tail, share_head, share_tail, span_in_part, span_is_part, spliced,
 }
-import ./tree { Tree, join }
+import ./tree { Tree, join, slice_line }
 
 // The most bytes that a draft adds. They go into the tree as one block that doesn't list its
 // breaks, so this can't be more than `max_scan`.
@@ -502,19 +502,8 @@ pub inline fn Draft.line(self, line: Int) -> Tree {
     return site.tree.line(line - cursor.breaks + site.end.breaks)
   }
 
-  @typed_line(line)
-}
-
-fn Draft.typed_line(self, line: Int) -> Tree {
-  proved require @is_sound() and 0 <= line <= @counts.breaks
-  claim result.holds(line_of(@text(), line))
-  claim never panics except ["deep recursion"]
-  claim terminates
-
-  start = @before_line(line)
-  end = if line < @counts.breaks { @before_line(line + 1) } else { @counts }
-  proof line_is_between(@text(), line, start, end)
-  @slice(start, end)
+  proof line_is_between_its_ends(@text(), line)
+  slice_line(line, @counts, n => @before_line(n), (start, end) => @slice(start, end))
 }
 
 pub fn Draft.slice(self, start: Counts, end: Counts) -> Tree {

@@ -7,8 +7,8 @@ part proofs/tree
 import ./chunk { Chunk, block_is_small, joined, max_block, max_fused, max_scan, span_is_chunk }
 import ./counts {
   Counts, Unit, counts_add_up, has_part, is_byte_position, is_line_position, is_piece,
-  is_piece_around, is_position, is_span, line_in_part, line_is_between, line_of, part_in_part,
-  positions_are_ordered, span_in_part, spliced,
+  is_piece_around, is_position, is_span, line_in_part, line_is_between_its_ends, line_of,
+  part_in_part, positions_are_ordered, span_in_part, spliced,
 }
 import ./node {
   Child, Entry, Node, Side, Spot, child_is_part, grown_is_sound, is_sound_on_edge,
@@ -271,19 +271,21 @@ pub simd fn Tree.line(self, line: Int) -> Tree {
     }
   }
 
-  @line_across_chunks(line)
+  proof line_is_between_its_ends(@text(), line)
+  slice_line(line, @counts, n => @before_line(n), (start, end) => @slice(start, end))
 }
 
-fn Tree.line_across_chunks(self, line: Int) -> Tree {
-  proved require @is_sound() and 0 <= line <= @counts.breaks
-  claim result.holds(line_of(@text(), line))
-  claim never panics except ["deep recursion"]
-  claim terminates
-
-  start = @before_line(line)
-  end = if line < @counts.breaks { @before_line(line + 1) } else { @counts }
-  proof line_is_between(@text(), line, start, end)
-  @slice(start, end)
+// Takes a line that may be in several chunks, by finding each of its ends. The counts and the two
+// functions are a tree's or a draft's, whose own claims cover this.
+pub inline fn slice_line(
+  line: Int,
+  counts: Counts,
+  before_line: fn(Int) -> Counts,
+  slice: fn(Counts, Counts) -> Tree,
+) -> Tree {
+  start = before_line(line)
+  end = if line < counts.breaks { before_line(line + 1) } else { counts }
+  slice(start, end)
 }
 
 // A node on the way is copied if another version has it too, and is otherwise changed in place.

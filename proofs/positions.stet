@@ -108,6 +108,20 @@ pub proof fn line_is_between(text: [u8], line: Int, start: Counts, end: Counts) 
   if end.breaks > line { line_starts_at(text, line + 1, end.bytes) }
 }
 
+// The same, for ends that are yet to be found.
+pub proof fn line_is_between_its_ends(text: [u8], line: Int) {
+  claim every start: Counts {
+    every end: Counts {
+      if is_line_position(start, text, line)
+          and (is_line_position(end, text, line + 1) or (end.is_all(text) and end.breaks == line)) {
+        start.precedes(end) and line_of(text, line) == text[start.bytes..end.bytes]
+      }
+    }
+  } by {
+    line_is_between(text, line, start, end)
+  }
+}
+
 // A line of a part is one of the whole text, unless it may go on past either end of the part.
 pub proof fn line_in_part(text: [u8], start: Counts, part: [u8], line: Int) {
   require has_part(text, start, part), 0 <= line <= breaks_in(part)
