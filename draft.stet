@@ -10,7 +10,7 @@ part proofs/draft
 import ./chunk { max_block, max_scan }
 import ./counts {
   Counts, agree_up_to, breaks_in, chars_in, edit_keeps_sides, find_break, find_char, has_part,
-  is_byte_position, is_line_position, is_piece, is_piece_around, is_position, is_span, line_in_head,
+  is_byte_position, is_line_position, is_piece_around, is_position, is_span, line_in_head,
   line_in_tail, line_is_between_its_ends, line_of, others_are_ordered, position_in_part,
   position_in_tail, share_head, share_tail, span_in_part, span_is_part, spliced,
 }
@@ -299,7 +299,9 @@ fn Draft.run_on(take self, start: Counts, end: Counts, text: Str) -> Draft {
     invariant gathered.bytes == @text()[first.bytes..first.bytes + gathered.size]
     decreases run - gathered.size
 
-    gathered.add(@text_at(first.bytes + gathered.size))
+    at = first.bytes + gathered.size
+    (chunk_start, chunk) = @chunk_around(at)
+    gathered.add(chunk[at - chunk_start..])
   }
 
   Draft.new(site.tree.replace(first, site.end, Tree.of(gathered)), start, end, text)
@@ -546,31 +548,11 @@ pub fn Draft.without_start(self, start: Counts) -> Draft {
   Draft.new(tree, from, to, @added_text(@added_size()), loose: min(site.loose, from.bytes))
 }
 
-// Returns the text from a byte position to the end of the chunk that has it.
-pub fn Draft.text_at(self, byte: Int) -> Str {
-  proved require @is_sound() and byte < @counts.bytes and @text().is_boundary(byte)
-  claim is_piece(result.bytes, @text(), byte)
-  claim if byte < @at_cursor().bytes { byte + result.size <= @at_cursor().bytes }
-  claim never panics
-  claim terminates
-
-  proof draft_has_parts(self)
-  (site, cursor) = (@typed.site.value, @cursor())
-  if byte >= cursor.bytes {
-    piece = site.tree.text_at(byte - cursor.bytes + site.end.bytes)
-    return piece
-  }
-
-  proof text_has_pieces(self)
-  if byte >= @typed.end.bytes { return @keys.text()[byte - @typed.end.bytes..] }
-  if byte >= site.start.bytes { return @typed.text[byte - site.start.bytes..] }
-  site.tree.text_at(byte).first_bytes(site.start.bytes - byte)
-}
-
 // Returns all of the chunk that has a byte, after the position at which it starts.
 pub fn Draft.chunk_around(self, byte: Int) -> (Int, Str) {
   proved require @is_sound() and 0 <= byte < @counts.bytes
   claim is_piece_around(result.1.bytes, result.0, @text(), byte)
+  claim if byte < @at_cursor().bytes { result.0 + result.1.size <= @at_cursor().bytes }
   claim never panics
   claim terminates
 

@@ -42,7 +42,7 @@ pub type Chunks { rope: read Rope, byte: Int }
   claim @rope.bytes().is_boundary(@byte)
 
 pub Chunks is Iterator {
-  fn next(edit self) -> Str? {
+  inline fn next(edit self) -> Str? {
     // Each chunk is the next one or more whole characters, until there are none left.
     claim match result {
       some(chunk) =>
@@ -54,11 +54,10 @@ pub Chunks is Iterator {
     claim terminates
 
     if @byte == @rope.byte_count() { return none }
-    chunk = match @rope.state {
-      :settled(tree) => tree.text_at(@byte)
-      :drafted(draft) => draft.text_at(@byte)
-    }
 
+    // A walk stops at the start of each chunk, so testing for that saves it the cost of slicing.
+    (start, around) = @rope.chunk_around(@byte)
+    chunk = if start == @byte { around } else { around[@byte - start..] }
     @byte += chunk.size
     chunk
   }

@@ -6,9 +6,9 @@ part proofs/tree
 
 import ./chunk { Chunk, block_is_small, joined, max_block, max_fused, max_scan, span_is_chunk }
 import ./counts {
-  Counts, Unit, counts_add_up, has_part, is_byte_position, is_line_position, is_piece,
-  is_piece_around, is_position, is_span, line_in_part, line_is_between_its_ends, line_of,
-  part_in_part, positions_are_ordered, span_in_part, spliced,
+  Counts, Unit, counts_add_up, has_part, is_byte_position, is_line_position, is_piece_around,
+  is_position, is_span, line_in_part, line_is_between_its_ends, line_of, part_in_part,
+  positions_are_ordered, span_in_part, spliced,
 }
 import ./node {
   Child, Entry, Node, Side, Spot, child_is_part, grown_is_sound, is_sound_on_edge,
@@ -348,22 +348,11 @@ pub simd fn Tree.before_line(self, line: Int) -> Counts {
   place.in_tree(place.chunk.through_break(place.offset, place.true_size), proof_only(@text()))
 }
 
-// Returns the text from a byte position to the end of the chunk that has it. This is for walks.
-pub simd fn Tree.text_at(self, byte: Int) -> Str {
-  proved require @is_sound() and byte < @counts.bytes and @text().is_boundary(byte)
-  claim is_piece(result.bytes, @text(), byte)
-  claim if @height() == 0 { byte + result.size == @counts.bytes }
-  claim never panics
-  claim terminates
-
-  place = @find(:bytes, byte, :walk)
-  place.chunk.text(place.offset, place.size.bytes)
-}
-
 // Returns all of the chunk that has a byte, after the position at which it starts.
 pub simd fn Tree.chunk_around(self, byte: Int) -> (Int, Str) {
   proved require @is_sound() and 0 <= byte < @counts.bytes
   claim is_piece_around(result.1.bytes, result.0, @text(), byte)
+  claim if @height() == 0 { result.1.size == @counts.bytes }
   claim never panics
   claim terminates
 

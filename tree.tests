@@ -13,6 +13,11 @@ fn thinnest_tree(height: Int) -> Tree {
   rooted(root, height)
 }
 
+fn text_from(tree: Tree, byte: Int) -> Str {
+  (start, chunk) = tree.chunk_around(byte)
+  chunk[byte - start..]
+}
+
 // The proofs leave out running out of stack, so this takes each recursion about as deep as it goes.
 test "a very high tree is cut, joined and spliced" {
   tree = thinnest_tree(31)
@@ -26,5 +31,5 @@ test "a very high tree is cut, joined and spliced" {
 
   edited = tree.replace(start, end, Tree.of("é"))
   expect edited.counts == Counts { bytes: size + 1, chars: size, breaks: size - 1 }
-  expect edited.line(at).counts == Counts.of("é\n") and edited.text_at(at).starts_with("é")
+  expect edited.line(at).counts == Counts.of("é\n") and text_from(edited, at).starts_with("é")
 }
