@@ -54,25 +54,12 @@ pub inline fn Reader.char_around(edit self, at: Int) -> Char {
   @chunk[start..].chars.first() else panic("the chunk has the byte")
 }
 
-// Returns the text from `start` to `end`, or as much of its start as is in one chunk.
-pub inline fn Reader.text(edit self, start: Int, end: Int) -> Str {
-  spec text = (old self).rope.bytes()
-
-  proved require start < end and is_range(@rope.bytes(), start, end)
-  claim is_piece(result.bytes, text, start) and result.size <= end - start
-  claim @rope.bytes() == text
-  claim never panics
-  claim terminates
-
-  @move_to(start)
-  @chunk[start - @start..min(end - @start, @chunk.size)]
-}
-
 // These two return as many of the first or the last bytes of a range as are in one chunk.
 
 pub inline fn Reader.first_bytes(edit self, start: Int, end: Int) -> [u8] {
   proved require 0 <= start < end <= @rope.bytes().size
   claim 0 < result.size <= end - start and result == @rope.bytes()[start..start + result.size]
+  claim @start <= start and start + result.size == min(end, @start + @chunk.size)
   claim @rope.bytes() == (old self).rope.bytes()
   claim never panics
   claim terminates
@@ -90,6 +77,20 @@ pub inline fn Reader.last_bytes(edit self, start: Int, end: Int) -> [u8] {
 
   @move_to(end - 1)
   @chunk.bytes[max(start - @start, 0)..end - @start]
+}
+
+// Returns `first_bytes` as a string, for a range that's whole characters. A search's needn't be.
+pub inline fn Reader.text(edit self, start: Int, end: Int) -> Str {
+  spec text = (old self).rope.bytes()
+
+  proved require start < end and is_range(@rope.bytes(), start, end)
+  claim is_piece(result.bytes, text, start) and result.size <= end - start
+  claim @rope.bytes() == text
+  claim never panics
+  claim terminates
+
+  size = @first_bytes(start, end).size
+  @chunk[start - @start..start - @start + size]
 }
 
 inline fn Reader.move_to(edit self, at: Int) {
