@@ -90,28 +90,33 @@ pub fn Draft.new(take tree: Tree, start: Counts, end: Counts, text: Str, loose: 
   claim never panics
   claim terminates
 
-  cursor = start.plus(Counts.of(text))
+  added = Counts.of(text)
+  cursor = start.plus(added)
   proof edit_keeps_sides(tree.text(), start, end, text.bytes, cursor)
   proof others_are_ordered(tree.text(), end)
   counts = cursor.plus(tree.counts.minus(end))
-  line_start = if cursor.breaks > start.breaks {
-    last_line_start(text, cursor, proof_only(edited))
-  } else {
-    tree.before_line(start.breaks)
-  }
-
+  line_start = last_line_start(text, added.breaks, cursor, proof_only(edited))
+    else tree.before_line(start.breaks)
   prove is_line_position(line_start, edited, cursor.breaks)
   site = Frozen.of(Site { tree, start, end, loose })
   Draft { counts, typed: Frozen.of(Typed { site, text, end: cursor, line_start }) }
 }
 
-// Returns the position after the last break in a text that ends at `end`.
-inline fn last_line_start(text: Str, end: Counts, whole: ProofOnly<List<u8>>) -> Counts {
-  proved require ends_at(whole, end, text.bytes) and breaks_in(text.bytes) > 0
-  claim is_line_position(result, whole, end.breaks)
+// Returns the start of the line that a text ends on, if that's inside the text. It has this many
+// breaks, and ends at `end`. If it has none, the line starts where it did before the text was
+// added.
+inline fn last_line_start(
+  text: Str,
+  breaks: Int,
+  end: Counts,
+  whole: ProofOnly<List<u8>>,
+) -> Counts? {
+  proved require ends_at(whole, end, text.bytes) and breaks == breaks_in(text.bytes)
+  claim if result is some(start) { is_line_position(start, whole, end.breaks) } else { breaks == 0 }
   claim never panics
   claim terminates
 
+  if breaks == 0 { return none }
   if text.bytes.last() == '\n' { return end }
   last = text.bytes.find_last('\n') else panic("the text has a break")
   start_of(text.bytes[last + 1..], end, whole)
@@ -151,6 +156,8 @@ pub inline fn Draft.can_extend(self, at: Int, text: Str) -> Bool {
   at == @cursor().bytes and has_room(@added_size(), text.size)
 }
 
+// Inserts at the cursor. `replace` could do that too, but this has to stay for the speed of typing
+// and appending, since it needs no position looked up, and holds a key without allocating.
 pub inline fn Draft.extended(take self, text: Str) -> Draft {
   spec at = (old self).at_cursor()
   spec edited = spliced((old self).text(), at.bytes, at.bytes, text.bytes)
@@ -180,12 +187,7 @@ pub inline fn Draft.extended(take self, text: Str) -> Draft {
 
   added = Counts.of(text)
   end = @cursor().plus(added)
-  line_start = if added.breaks == 0 {
-    @typed.line_start
-  } else {
-    last_line_start(text, end, proof_only(edited))
-  }
-
+  line_start = last_line_start(text, added.breaks, end, proof_only(edited)) else @typed.line_start
   prove is_line_position(line_start, edited, end.breaks)
   typed = Typed { site: @typed.site, text: @added_text(@added_size(), text), end, line_start }
   Draft { counts: @counts.plus(added), typed: Frozen.of(typed) }
@@ -247,19 +249,16 @@ pub fn Draft.replace(take self, start: Counts, end: Counts, text: Str) -> Draft 
   removed = @in_tree(end).bytes - min(start.bytes, typed.site.start.bytes)
   if removed > max_removed or not has_room(kept, text.size) { return @run_on(start, end, text) }
 
-  cursor = start.plus(Counts.of(text))
+  added = Counts.of(text)
+  cursor = start.plus(added)
   proof {
     others_are_ordered(@text(), end)
     site_is_edited(self, start.bytes, end.bytes, text.bytes)
     edit_keeps_sides(@text(), start, end, text.bytes, cursor)
   }
 
-  line_start = if cursor.breaks > start.breaks {
-    last_line_start(text, cursor, proof_only(edited))
-  } else {
-    @before_line(start.breaks)
-  }
-
+  line_start =
+    last_line_start(text, added.breaks, cursor, proof_only(edited)) else @before_line(start.breaks)
   prove is_line_position(line_start, edited, cursor.breaks)
   site = if start.bytes >= typed.site.start.bytes and end.bytes == @cursor().bytes {
     typed.site
