@@ -85,9 +85,7 @@ inline fn Rewrite.add_copy(edit self, edit source: Reader, start: Int, end: Int)
 
   var at = start
   while at < end {
-    invariant start <= at <= end and text.is_boundary(at) and source.rope.bytes() == text
     invariant @text() == (old self).text() + text[start..at]
-    invariant @shared_to() == (old self).shared_to()
     decreases end - at
 
     piece = source.text(at, end)

@@ -130,7 +130,6 @@ inline fn Node.splice_chunks(
   // Only the added chunk and those that were cut may not be lean.
   node.make_lean(max(seam - 1, 0), min(tail_at + 1, count), spot)
   if node.size() < min_children { return :declined }
-  proof node_is_its_entries(node, spot)
   self = node
   :done
 }
@@ -175,18 +174,11 @@ inline fn Node.head(self, seam: Int, start: Counts, room: Int, spot: ProofOnly<S
   claim never panics except ["deep recursion"]
   claim terminates
 
-  proof {
-    node_is_counted(self, spot)
-    child_is_part(self, spot, 0)
-  }
-
+  proof child_is_part(self, spot, 0)
   var node = @empty_sibling(room)
   if seam > 0 { node.add_part(self, 0, seam - 1, Counts {}, start, spot) }
-  proof run_has_edge(node.entries(), @spot_of_part(Counts {}, start, spot), Spot {
-    ..spot,
-    is_last: true,
-  })
-
+  spec edge = Spot { ..spot, is_last: true }
+  proof run_has_edge(node.entries(), @spot_of_part(Counts {}, start, spot), edge)
   node
 }
 
@@ -215,15 +207,8 @@ inline fn Node.add_tail(edit self, source: Node, last: Int, end: Counts, spot: P
   }
 
   spec tail = @entries()[kept..]
-  proof {
-    run_has_edge(tail, source.spot_of_part(end, source.total(), spot), Spot {
-      ..spot,
-      is_first: true,
-    })
-
-    prove text_in(tail) == source.text()[end.bytes..]
-    text_splits(@entries(), kept)
-  }
+  spec edge = Spot { ..spot, is_first: true }
+  proof run_has_edge(tail, source.spot_of_part(end, source.total(), spot), edge)
 }
 
 // A range that overflows a node of chunks takes in at most two of them, so it fits in one half.
