@@ -20,4 +20,8 @@
 - An edit that changes nothing, such as inserting "", is still refused at a bad position.
 - A walk is refused when it's asked for, and never partway.
 - A block is freed once no version has any of its text, whether that was deleted at once or a little at a time. The exception is the last 2 KB that a version's small edits removed.
-- If a version takes several times the memory that a new rope would, so may what replace all makes of it, within rule 11.
+- An edit or a join may copy what's left of a block on each side of where it cuts or joins. That's under 8 KB for lines of 80 bytes, and never 12 KB.
+- Once a run of added text nears 64 KB, the next edit there copies it into one block, and so does each of many branches from that version.
+- A trim takes constant time if the text already fits.
+- A search copies no text, and takes 9 bytes of memory for each of the pattern's.
+- Replace all adds little memory where matches are few, and copies most of the text where there's one every few KB. Its result takes at most about twice as much as a new rope would, unless the old version already took more.
