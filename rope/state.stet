@@ -33,7 +33,7 @@ inline fn Rope.only_chunk(self) -> Str? {
 }
 
 // Returns all of the chunk that has a byte, after the position at which it starts.
-internal inline fn Rope.chunk_around(self, byte: Int) -> (Int, Str) {
+internal fn Rope.chunk_around(self, byte: Int) -> (Int, Str) {
   proved require 0 <= byte < @bytes().size
   claim is_piece_around(result.1.bytes, result.0, @bytes(), byte)
   claim never panics
